@@ -1,0 +1,43 @@
+import ./layout { Width }
+import ./signals
+
+const mono: Layout = Layout { width: 2, channels: 1 }
+
+type Few = Int where 1 <= it <= 5
+
+// This leaves out `pack`, whose plain form would stand in for most generated inputs.
+test "every method restores any bytes" (
+  bytes: List<u8>,
+  width: Width,
+  channels: Few,
+  method: Method,
+) {
+  layout = Layout { width, channels }
+  plain = bytes[..bytes.size - bytes.size % layout.frame_size()]
+  label = Label { method, layout, size: plain.size, checksum: 0 }
+  expect decode(encode(plain, layout, method), label) == plain
+}
+
+test "silence shrinks" {
+  plain = signals.silence(4000)
+  piece = pack(plain, mono, each(Method.all.filter(method => method is not :plain)))
+  expect piece.payload.size < plain.size / 50
+  expect piece.unpack() == plain
+}
+
+test "a piece that would grow is sent plain" {
+  plain = signals.noise(4000)
+  piece = pack(plain, mono, each(Method.all))
+  expect piece.label.method is :plain and piece.payload == plain
+  expect piece.unpack() == plain
+}
+
+test "a flipped bit never gives wrong samples" {
+  plain = signals.silence(200) + signals.noise(20)
+  piece = pack(plain, mono, each(Method.all))
+  for bit in 0..8 * piece.payload.size {
+    var damaged = copy piece
+    damaged.payload[bit / 8] ^= u8(1) << (bit % 8)
+    if damaged.unpack() is some(bytes) { expect bytes == plain }
+  }
+}
