@@ -2,19 +2,26 @@
 must not panic
 
 import crc
-import ./layout { Layout, PieceSize }
+import cursor
+import cursor/low_bits { Reader, Writer }
+import ./bit_codes { Damaged }
+import ./differences
+import ./layout { Layout, PieceSize, max_piece_size }
 import ./runs
+import ./tracks
 
-pub type Method = plain | runs
+const first_sample_bits = 32
+
+pub type Method = plain | runs | differences
 
 // What a piece says about itself. The size and the checksum are those of its plain form.
 pub data Label { method: Method, layout: Layout, size: PieceSize, checksum: u32 }
 
 pub data Piece { label: Label, payload: List<u8> }
 
-// Whether these bytes can be a piece: they're whole frames, and not too many.
+// Whether these bytes can be a piece: they're one or more whole frames, and not too many.
 pub fn fits(plain: [u8], layout: Layout) -> Bool {
-  PieceSize.of(plain.size) is not none and plain.size % layout.frame_size() == 0
+  0 < plain.size <= max_piece_size and plain.size % layout.frame_size() == 0
 }
 
 // Packs by `method`, but returns the plain form unless that makes the piece smaller.
@@ -51,6 +58,7 @@ fn encode(plain: [u8], layout: Layout, method: Method) -> List<u8> {
   match method {
     :plain => plain
     :runs => runs.pack(plain, layout.frame_size())
+    :differences => encode_tracks(plain, layout, bit_codes.write_fixed)
   }
 }
 
@@ -58,5 +66,38 @@ fn decode(payload: [u8], label: Label) -> List<u8>? {
   match label.method {
     :plain => payload
     :runs => runs.unpack(payload, label.layout.frame_size(), label.size)
+    :differences => decode_tracks(payload, label, bit_codes.read_fixed) catch _ { none }
   }
+}
+
+// Writes each channel in turn: its first sample, and then the steps from there.
+fn encode_tracks(plain: [u8], layout: Layout, write_steps: fn(edit Writer, [i32])) -> List<u8> {
+  require fits(plain, layout)
+
+  var writer = Writer.new()
+  for channel in 0..layout.channels {
+    track = tracks.read(plain, layout, channel)
+    writer.put(track[0], first_sample_bits)
+    write_steps(edit writer, differences.steps_of(track))
+  }
+
+  writer.finish()
+}
+
+fn decode_tracks(
+  payload: [u8],
+  label: Label,
+  read_steps: fn(edit Reader, PieceSize) -> List<i32> fails Damaged | cursor.Error,
+) -> List<u8> {
+  var plain = List.filled(label.size, u8(0)), reader = low_bits.reader(payload)
+  if not fits(plain, label.layout) { fail Damaged {} }
+  frame_count = label.size / label.layout.frame_size()
+  for channel in 0..label.layout.channels {
+    first = i32(reader.signed(first_sample_bits))
+    track = differences.track_of(first, read_steps(edit reader, frame_count - 1))
+    tracks.write(edit plain, label.layout, channel, track)
+  }
+
+  if reader.remaining() >= 8 { fail Damaged {} }
+  plain
 }

@@ -13,7 +13,7 @@ test "every method restores any bytes" (
   method: Method,
 ) {
   layout = Layout { width, channels }
-  plain = bytes[..bytes.size - bytes.size % layout.frame_size()]
+  plain = bytes + List.filled(layout.frame_size() - bytes.size % layout.frame_size(), u8(0x80))
   label = Label { method, layout, size: plain.size, checksum: 0 }
   expect decode(encode(plain, layout, method), label) == plain
 }
@@ -38,6 +38,23 @@ test "a flipped bit never gives wrong samples" {
   for bit in 0..8 * piece.payload.size {
     var damaged = copy piece
     damaged.payload[bit / 8] ^= u8(1) << (bit % 8)
-    if damaged.unpack() is some(bytes) { expect bytes == plain }
+    unpacked = damaged.unpack()
+    expect unpacked is none or unpacked == plain
+  }
+}
+
+test "differences shrink a slow track, which runs can't" {
+  plain = signals.tongue(4000)
+  piece = pack(plain, mono, :differences)
+  expect piece.payload.size < plain.size / 3
+  expect piece.unpack() == plain
+  expect pack(plain, mono, :runs).label.method is :plain
+}
+
+test "a payload that's cut short or too long is refused" {
+  piece = pack(signals.silence(200) + signals.noise(20), mono, each(Method.all))
+  expect Piece { ..piece, payload: piece.payload + [0] }.unpack() is none
+  for size in 0..piece.payload.size {
+    expect Piece { ..piece, payload: piece.payload[..size] }.unpack() is none
   }
 }

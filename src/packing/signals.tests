@@ -13,3 +13,11 @@ pub fn noise(count: Size) -> List<u8> {
   var rng = random.new(1)
   to_bytes(count, _ => rng.below(1 << 16))
 }
+
+fn rounded(level: F64) -> Int { level.round().to_int() else panic("a level is finite") }
+
+// A sensor that sweeps slowly, with a little jitter.
+pub fn tongue(count: Size) -> List<u8> {
+  var rng = random.new(2)
+  to_bytes(count, i => 9000 + rounded(3000.0 * (F64(i) / 500.0).sin()) + rng.below(3))
+}
