@@ -52,3 +52,72 @@ pub fn read_fixed(edit reader: Reader, count: PieceSize) -> List<i32> fails Dama
 
   numbers
 }
+
+// ## Rice codes, which are tight
+
+// A code whose high part is this large is written whole, so that a click can't take millions of
+// bits.
+const escape = 24
+
+// A block's mode is 0 if all its numbers are 0, and otherwise one more than its shift. Each code is
+// split at the shift: its high part is written in unary, and its low bits as they are.
+pub fn write_rice(edit writer: Writer, numbers: [i32]) {
+  for block in numbers.chunks(block_size) {
+    var total = 0
+    for number in block { total += to_code(number) }
+
+    if total == 0 {
+      writer.put(0, mode_bits)
+      continue
+    }
+
+    // The best shift is close to the logarithm of the mean code.
+    shift = max((total / block.size).bit_width() - 1, 0)
+    writer.put(shift + 1, mode_bits)
+    for number in block { put_rice(edit writer, to_code(number), shift) }
+  }
+}
+
+inline fn put_rice(edit writer: Writer, code: u32, shift: Int) {
+  require 0 <= shift < 32
+
+  high = Int(code >> shift)
+  if high < escape {
+    writer.put(1 << high, high + 1)
+    writer.put(code, shift)
+  } else {
+    writer.put(0, escape)
+    writer.put(code, 32)
+  }
+}
+
+pub fn read_rice(edit reader: Reader, count: PieceSize) -> List<i32> fails Damaged | cursor.Error {
+  claim if succeeds { result.size == count }
+
+  var numbers = List.filled(count, i32(0))
+  for start in 0..count by block_size {
+    mode = reader.unsigned(mode_bits)
+    if mode > 32 { fail Damaged {} }
+    if mode == 0 { continue }
+    for edit number in numbers[start..min(start + block_size, count)] {
+      number = from_code(next_rice(edit reader, mode - 1))
+    }
+  }
+
+  numbers
+}
+
+inline fn next_rice(edit reader: Reader, shift: Int) -> u32 fails Damaged | cursor.Error {
+  require 0 <= shift < 32
+
+  bits = reader.peek()
+  high = bits.trailing_zeros()
+  if high >= escape {
+    reader.skip(escape)
+    return u32(reader.unsigned(32))
+  }
+
+  reader.skip(high + 1 + shift)
+  low = (bits >> (high + 1)) & ((u64(1) << shift) - 1)
+  u32.of((u64(high) << shift) | low) else fail Damaged {}
+}

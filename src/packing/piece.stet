@@ -7,12 +7,13 @@ import cursor/low_bits { Reader, Writer }
 import ./bit_codes { Damaged }
 import ./differences
 import ./layout { Layout, PieceSize, max_piece_size }
+import ./prediction
 import ./runs
 import ./tracks
 
 const first_sample_bits = 32
 
-pub type Method = plain | runs | differences
+pub type Method = plain | runs | differences | prediction
 
 // What a piece says about itself. The size and the checksum are those of its plain form.
 pub data Label { method: Method, layout: Layout, size: PieceSize, checksum: u32 }
@@ -59,6 +60,7 @@ fn encode(plain: [u8], layout: Layout, method: Method) -> List<u8> {
     :plain => plain
     :runs => runs.pack(plain, layout.frame_size())
     :differences => encode_tracks(plain, layout, bit_codes.write_fixed)
+    :prediction => encode_tracks(plain, layout, prediction.write)
   }
 }
 
@@ -67,6 +69,7 @@ fn decode(payload: [u8], label: Label) -> List<u8>? {
     :plain => payload
     :runs => runs.unpack(payload, label.layout.frame_size(), label.size)
     :differences => decode_tracks(payload, label, bit_codes.read_fixed) catch _ { none }
+    :prediction => decode_tracks(payload, label, prediction.read) catch _ { none }
   }
 }
 

@@ -58,3 +58,21 @@ test "a payload that's cut short or too long is refused" {
     expect Piece { ..piece, payload: piece.payload[..size] }.unpack() is none
   }
 }
+
+test "prediction packs speech tighter than differences do" {
+  plain = signals.speech(4000)
+  piece = pack(plain, mono, :prediction)
+  expect piece.payload.size < pack(plain, mono, :differences).payload.size * 3 / 4
+  expect piece.unpack() == plain
+}
+
+test "samples that swing between the ends of their range are restored" {
+  layout = Layout { width: each(1..=4), channels: 2 }
+  lowest = List.filled(layout.width - 1, u8(0)) + [0x80]
+  highest = lowest.map(byte => ~byte)
+  plain =
+    List.filled_by(300, i => if i % 3 == 0 { lowest } else { highest }).flat_map(sample => sample)
+  method = each(Method.all)
+  label = Label { method, layout, size: plain.size, checksum: 0 }
+  expect decode(encode(plain, layout, method), label) == plain
+}

@@ -21,3 +21,13 @@ pub fn tongue(count: Size) -> List<u8> {
   var rng = random.new(2)
   to_bytes(count, i => 9000 + rounded(3000.0 * (F64(i) / 500.0).sin()) + rng.below(3))
 }
+
+// A vowel: a buzz and some breath, through one resonance.
+pub fn speech(count: Size) -> List<u8> {
+  var rng = random.new(3), latest = 0.0, earlier = 0.0
+  to_bytes(count, i => {
+    source = F64(rng.below(41) - 20) + if i % 130 == 0 { 1500.0 } else { 0.0 }
+    (latest, earlier) = (source + 1.8 * latest - 0.97 * earlier, latest)
+    rounded(latest)
+  })
+}

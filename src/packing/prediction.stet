@@ -1,0 +1,89 @@
+// Guesses each step of a track from the eight before it, and writes only the guess's error. The
+// weights are fitted to each track of each piece, so they follow the resonances of speech.
+//
+// Only the fitting uses floats. The weights are sent as whole numbers, so both ends guess alike.
+must not panic
+
+import arrays
+import cursor
+import math
+import cursor/low_bits { Reader, Writer }
+import ./bit_codes { Damaged }
+import ./layout { PieceSize }
+
+const order = 8
+const weight_bits = 16
+const fraction_bits = 11
+
+// The first is for the latest step.
+type Weights = [i16; order]
+
+pub fn write(edit writer: Writer, steps: [i32]) {
+  weights = fit(steps)
+  for weight in weights { writer.put(weight, weight_bits) }
+
+  bit_codes.write_rice(edit writer, errors_of(steps, weights))
+}
+
+pub fn read(edit reader: Reader, count: PieceSize) -> List<i32> fails Damaged | cursor.Error {
+  claim if succeeds { result.size == count }
+
+  var weights = [i16(0); order]
+  for edit weight in weights { weight = i16(reader.signed(weight_bits)) }
+
+  steps_of(bit_codes.read_rice(edit reader, count), weights)
+}
+
+// The first few steps have too little before them, and are guessed to be 0.
+inline fn guess(steps: [i32], at: Int, weights: Weights) -> i32 {
+  require 0 <= at < steps.size
+
+  if at < order { return 0 }
+  var sum = 1 << (fraction_bits - 1)
+  for back in reverse 0..order { sum += Int(weights[back]) * steps[at - 1 - back] }
+
+  i32.wrap(sum >> fraction_bits)
+}
+
+fn errors_of(steps: [i32], weights: Weights) -> List<i32> {
+  List.filled_by(steps.size, at => steps[at] -% guess(steps, at, weights))
+}
+
+fn steps_of(errors: [i32], weights: Weights) -> List<i32> {
+  claim result.size == errors.size
+
+  var steps = copy errors
+  for at in 0..steps.size { steps[at] = errors[at] +% guess(steps, at, weights) }
+
+  steps
+}
+
+// Finds the weights with the least squared error, by Levinson and Durbin's method. Poor weights
+// only cost bits, so one that's out of range is clamped.
+fn fit(steps: [i32]) -> Weights {
+  if steps.size <= order { return [i16(0); order] }
+  levels = steps.map(step => F64(step))
+  var correlation = [0.0; order + 1]
+  for lag in 0..=order {
+    correlation[lag] = math.dot(levels[lag..], levels[..levels.size - lag])
+  }
+
+  var weights = [0.0; order], error = correlation[0]
+  for known in 0..order {
+    if error <= 0.0 { break }
+    var unexplained = correlation[known + 1]
+    for i in 0..known { unexplained -= weights[i] * correlation[known - i] }
+
+    reflection = unexplained / error
+    before = weights
+    for i in 0..known { weights[i] -= reflection * before[known - 1 - i] }
+
+    weights[known] = reflection
+    error *= 1.0 - reflection * reflection
+  }
+
+  arrays.map(
+    weights,
+    weight => i16((weight * F64(1 << fraction_bits)).round().to_int_clamped(-32_768, 32_767)),
+  )
+}
