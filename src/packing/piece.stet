@@ -53,7 +53,8 @@ pub fn Piece.unpack(self) -> List<u8>? {
   if plain.size == @label.size and crc.crc32(0, plain) == @label.checksum { plain } else { none }
 }
 
-fn encode(plain: [u8], layout: Layout, method: Method) -> List<u8> {
+// Packs by `method`, whatever size that comes to.
+pub fn encode(plain: [u8], layout: Layout, method: Method) -> List<u8> {
   require fits(plain, layout)
 
   match method {
