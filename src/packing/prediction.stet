@@ -62,7 +62,7 @@ fn steps_of(errors: [i32], weights: Weights) -> List<i32> {
 // only cost bits, so one that's out of range is clamped.
 fn fit(steps: [i32]) -> Weights {
   if steps.size <= order { return [i16(0); order] }
-  levels = steps.map(step => F64(step))
+  levels = tapered(steps)
   var correlation = [0.0; order + 1]
   for lag in 0..=order {
     correlation[lag] = math.dot(levels[lag..], levels[..levels.size - lag])
@@ -86,4 +86,9 @@ fn fit(steps: [i32]) -> Weights {
     weights,
     weight => i16((weight * F64(1 << fraction_bits)).round().to_int_clamped(-32_768, 32_767)),
   )
+}
+
+// Fades the steps in and out (a Welch window), so that the fit doesn't take their ends for jumps.
+fn tapered(steps: [i32]) -> List<F64> {
+  List.filled_by(steps.size, i => F64(steps[i]) * F64(i + 1) * F64(steps.size - i))
 }

@@ -10,7 +10,7 @@ fn expect_close_estimates(plain: [u8], layout: Layout) {
 }
 
 test "an estimate is off by at most a twentieth of the piece" {
-  count = 1 << 16
+  count = 1 << 17
   for plain in [
     signals.silence(count),
     signals.tongue(count),
