@@ -1,0 +1,111 @@
+// What one download has learned about its link, and about how fast each end is at each method.
+must not panic
+
+import arrays
+import ./choice { Forecast }
+import ./packing/layout { PieceSize }
+import ./packing/piece { Method }
+import ./stages { Times }
+
+// A pace is the time for this many bytes.
+const mebibyte = 1 << 20
+
+// Until it's measured, the link is taken to be slow. Packing too tightly wastes milliseconds, where
+// packing too loosely can waste seconds.
+const first_link_pace = 1s
+
+// A smaller piece comes in a packet or two, and its times are mostly overhead.
+const min_size_to_time = 8 << 10
+
+// The link is averaged over this many pieces, since data arrives in bursts.
+const link_memory = 16
+
+// A method that looked slow is never chosen, and so never timed again. After this many pieces it
+// gets a new chance.
+const method_memory = 256
+
+// The pace of packing or unpacking, as measured on an ordinary computer with 16-bit samples.
+table typical_pace(method: Method) -> Duration {
+  :plain       => 400us
+  :runs        => 700us
+  :differences => 2500us
+  :prediction  => 6500us
+}
+
+// How one piece went. `sent` is `tried`, unless the piece grew and was sent plain.
+pub data Delivery {
+  tried: Method,
+  sent: Method,
+  plain_size: PieceSize,
+  sent_size: PieceSize,
+  times: Times,
+}
+
+// One end's latest three paces at one method, and how many pieces ago the last of them was.
+type Gauge { paces: [Duration; 3], age: Int = 0 } where 0 <= age < method_memory
+
+type Gauges = [Gauge; 4]
+
+data Transfer { size: PieceSize, time: Duration }
+
+pub type Speeds {
+  packing: Gauges = new_gauges(),
+  unpacking: Gauges = new_gauges(),
+  transfers: Deque<Transfer> = Deque(),
+  link_pace: Duration = first_link_pace,
+}
+
+pub fn Speeds.new() -> Speeds { Speeds {} }
+
+pub fn Speeds.forecast(self, method: Method, plain_size: PieceSize, size: PieceSize) -> Forecast {
+  times = Times {
+    packing: @packing[Int(method)].pace() * plain_size / mebibyte,
+    sending: @link_pace * size / mebibyte,
+    unpacking: @unpacking[Int(method)].pace() * plain_size / mebibyte,
+  }
+
+  Forecast { method, size, times }
+}
+
+pub fn Speeds.learn(edit self, delivery: Delivery) {
+  Delivery { tried, sent, plain_size, sent_size, times } = delivery
+  if plain_size >= min_size_to_time {
+    record(edit @packing, tried, times.packing * mebibyte / plain_size)
+    record(edit @unpacking, sent, times.unpacking * mebibyte / plain_size)
+  }
+
+  if sent_size >= min_size_to_time {
+    var size: Int = sent_size, time = times.sending
+    for earlier in @transfers {
+      size += earlier.size
+      time += earlier.time
+    }
+
+    @link_pace = time * mebibyte / size
+    @transfers.push_back(Transfer { size: sent_size, time: times.sending })
+    if @transfers.size >= link_memory { _ = @transfers.pop_front() }
+  }
+}
+
+fn new_gauges() -> Gauges { arrays.map(Method.all, Gauge.new) }
+
+fn record(edit gauges: Gauges, used: Method, pace: Duration) {
+  for method in Method.all {
+    edit gauge = gauges[Int(method)]
+    if method == used {
+      gauge = Gauge { paces: [gauge.paces[1], gauge.paces[2], pace] }
+    } else if gauge.age + 1 < method_memory {
+      gauge.age += 1
+    } else {
+      gauge = Gauge.new(method)
+    }
+  }
+}
+
+fn Gauge.new(method: Method) -> Gauge { Gauge { paces: [typical_pace(method); 3] } }
+
+// The median, so that one hiccup changes nothing.
+fn Gauge.pace(self) -> Duration {
+  [a, b, c] = @paces
+  max(min(a, b), min(max(a, b), c))
+}

@@ -1,0 +1,70 @@
+const whole = 256 << 10
+
+fn delivery(method: Method, times: Times) -> Delivery {
+  Delivery { tried: method, sent: method, plain_size: whole, sent_size: whole / 2, times }
+}
+
+fn Speeds.times(self, method: Method) -> Times { @forecast(method, whole, whole / 2).times }
+
+test "a new download expects typical computers and a slow link" {
+  expect Speeds.new().times(:prediction)
+    == Times { packing: 1625us, sending: 125ms, unpacking: 1625us }
+}
+
+test "each stage is learned by itself, and each method" {
+  var speeds = Speeds.new()
+  measured = Times { packing: 20ms, sending: 3ms, unpacking: 50ms }
+  for _ in 0..2 { speeds.learn(delivery(:prediction, measured)) }
+
+  expect speeds.times(:prediction) == measured
+  expect speeds.times(:differences) == Times { packing: 625us, sending: 3ms, unpacking: 625us }
+}
+
+test "one hiccup doesn't count against a method" {
+  var speeds = Speeds.new()
+  for time in [2ms, 2ms, 900ms] { speeds.learn(delivery(:runs, Times { unpacking: time })) }
+
+  expect speeds.times(:runs).unpacking == 2ms
+}
+
+test "a method that looked slow gets another chance" {
+  var speeds = Speeds.new()
+  for _ in 0..2 { speeds.learn(delivery(:runs, Times { unpacking: 1s })) }
+  for _ in 1..method_memory { speeds.learn(delivery(:plain, Times {})) }
+
+  expect speeds.times(:runs).unpacking == 1s
+  speeds.learn(delivery(:plain, Times {}))
+  expect speeds.times(:runs).unpacking == 175us
+}
+
+test "the link's speed is an average of its latest pieces" {
+  var speeds = Speeds.new()
+  speeds.learn(delivery(:plain, Times { sending: 160ms }))
+  for _ in 1..link_memory { speeds.learn(delivery(:plain, Times {})) }
+
+  expect speeds.times(:plain).sending == 10ms
+  speeds.learn(delivery(:plain, Times {}))
+  expect speeds.times(:plain).sending == 0ms
+}
+
+test "a tiny piece teaches nothing" {
+  var speeds = Speeds.new()
+  tiny = Delivery {
+    ..delivery(:plain, Times { packing: 1s, unpacking: 1s }),
+    plain_size: 44,
+    sent_size: 44,
+  }
+
+  for _ in 0..3 { speeds.learn(tiny) }
+
+  expect speeds.times(:plain) == Speeds.new().times(:plain)
+}
+
+test "a piece that grew is charged to the method that was tried, and unpacked as plain" {
+  var speeds = Speeds.new()
+  grown = Delivery { ..delivery(:runs, Times { packing: 9ms, unpacking: 7ms }), sent: :plain }
+  for _ in 0..2 { speeds.learn(grown) }
+
+  expect speeds.times(:runs).packing == 9ms and speeds.times(:runs).unpacking == 175us
+  expect speeds.times(:plain).packing == 100us and speeds.times(:plain).unpacking == 7ms
+}
