@@ -1,5 +1,6 @@
 // These tests run the real main on a simulated network, disk and clock.
-import server/scenarios { checkpoint, run_command, send_sigterm, write_bytes }
+import server/scenarios { checkpoint, main_host, run_command, send_sigterm, write_bytes }
+import ./packing/signals { silence, wav }
 
 with scenarios
 
@@ -48,5 +49,57 @@ test "a shutdown doesn't wait for an idle client" {
     send_sigterm()
     expect since.exit_codes() == [0]
     expect checkpoint().at - since.at < 1000
+  })
+}
+
+// ## Downloads, line by line
+
+test "a download, worked by hand" {
+  with_server([("lab/a b", "abc")], () => {
+    since = checkpoint()
+    expect send("a", "get a b\n") == "start 0 3\npiece 0 3 1 1 891568578 plain 3\nabc"
+    expect send("a", "got 200 700\n") == "done unpacking 0 200 700\n"
+    expect since.was_logged(`download finished: name="a b" bytes=3 sent=3 limit=unpacking`)
+  })
+}
+
+test "nothing but the folder's own visible files can be fetched" {
+  with_server([("lab/.key", "x"), ("lab/old/d", "x"), ("secret", "x")], () => {
+    for i, name in ["../secret", "/secret", ".key", "old/d", "..", "old\\d", "a\0", ""] {
+      expect send("bad-{i}", "get {name}\n") == "error bad_request\n"
+    }
+
+    for name in ["old", "secret"] { expect send(name, "get {name}\n") == "error not_found\n" }
+  })
+}
+
+test "a bad receipt ends the download" {
+  with_server([("lab/a", "1")], () => {
+    since = checkpoint()
+    _ = send("a", "get a\n")
+    receipt = each("got 1", "got -1 1", "got 1 99999999999999999999", "list")
+    expect send("a", "{receipt}\n") == "error bad_request\n"
+    expect since.was_logged("download interrupted")
+  })
+}
+
+test "the server keeps only so far ahead, and stops if the file is written to" {
+  set_time_limit(120s)
+  with_server([("lab/a", wav(silence(70 << 17)))], () => {
+    expect send("a", "get a\n").count("piece ") == 64
+    expect send("a", "got 1 1\n").count("piece ") == 1
+
+    main_host().edit_disk(disk => disk.files["lab/a"].push(0))
+    expect send("a", "got 1 1\n") == "error changed\n"
+  })
+}
+
+test "a shutdown doesn't wait for a download" {
+  with_server([("lab/a", "1")], () => {
+    _ = send("a", "get a\n")
+    since = checkpoint()
+    send_sigterm()
+    expect since.exit_codes() == [0] and checkpoint().at - since.at < 1000
+    expect send("a", "") == "error stopping\n"
   })
 }

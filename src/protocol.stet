@@ -1,7 +1,18 @@
 // The lines that a client and the server exchange. PROTOCOL.md describes them.
 must not panic
 
+import ./packing/layout { PieceSize }
+import ./packing/piece { Label }
+import ./stages { Stage, Times }
+
 pub const max_line_size = 1024
+
+// The most pieces that the server sends ahead of the client's receipts.
+pub const max_in_flight = 64
+
+// How long either end of a download waits for a silent peer. A piece can take minutes on a bad
+// link.
+pub const patience = 5m
 
 // The name of a file that may be shared. It can't leave the folder, or name a hidden file.
 pub type Name = Text where is_name(it), "isn't the name of a shared file"
@@ -14,24 +25,51 @@ fn is_name(text: Str) -> Bool {
 
 pub table Refusal | meaning: Str {
   bad_request     | "the server didn't understand the request"
+  not_found       | "the server has no such file"
+  changed         | "the file changed on the server during the download"
   unreadable      | "the server couldn't read its files"
   full            | "the server has too many clients"
+  stopping        | "the server is shutting down"
 }
 
-// A line from the client.
-pub type Request = list
+// The client's first line.
+pub type Request = list | get(Name)
+
+// The client's answer to a piece, with how long it took to arrive, and to unpack and save.
+pub data Receipt { receiving: Duration, unpacking: Duration }
 
 // A line from the server.
-pub type Reply = file(size: Size, name: Name) | end | error(Refusal)
+pub type Reply =
+  | file(size: Size, name: Name)
+  | end
+  | start(from: Size, size: Size)
+  | piece(start: Size, label: Label, payload_size: PieceSize)
+  | done(limit: Stage, totals: Times)
+  | error(Refusal)
 
 pub fn Request.parse(line: [u8]) -> Request? {
-  if line == "list" { :list } else { none }
+  text = try line.utf8()
+  if text == "list" { return :list }
+  :get(try Name.of(try text.strip_prefix("get ")))
+}
+
+pub fn Receipt.parse(line: [u8]) -> Receipt? {
+  ["got", receiving, unpacking] = (try line.utf8()).split(' ').list()[..] else return none
+  Receipt { receiving: try parse_time(receiving), unpacking: try parse_time(unpacking) }
 }
 
 pub fn Reply.line(self) -> Text {
   match self {
     :file(size, name) => "file {size} {name}\n"
     :end => "end\n"
+    :start(from, size) => "start {from} {size}\n"
+    :piece(start, Label { method, layout, size, checksum }, payload_size) => "piece {start} {size} {layout.width} {layout.channels} {checksum} {method.name} {payload_size}\n"
+    :done(limit, Times { packing, sending, unpacking }) =>
+      "done {limit.name} {packing.micros()} {sending.micros()} {unpacking.micros()}\n"
     :error(refusal) => "error {refusal.name}\n"
   }
 }
+
+fn parse_size(word: Str) -> Size? { Size.of(try word.parse_digits(10)) }
+
+fn parse_time(word: Str) -> Duration? { Duration.checked_from_micros(try parse_size(word)) }

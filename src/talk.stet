@@ -1,10 +1,18 @@
 // The server's side of a connection: it reads one request, and answers it.
 import io
 import net
+import tasks
 import server/listener
+import ./download
 import ./protocol { Name, Refusal, Reply, Request }
+import ./recording { Recording }
 
-pub const options: listener.Options = listener.Options { shutdown_timeout: 4s }
+pub const options: listener.Options = listener.Options {
+  shutdown_timeout: 4s,
+  write_timeout: protocol.patience,
+  memory_per_connection: 2 << 20,
+  limits: tasks.Limits { cpu: :per_slice(10s), memory: 64 << 20 },
+}
 
 pub fn handle_connection(edit connection: listener.Connection, folder: Path) {
   connection.mark_idle()
@@ -18,6 +26,7 @@ fn answer(edit connection: listener.Connection, folder: Path, line: [u8]) {
   request = Request.parse(line) else fail Refusal.bad_request
   match request {
     :list => send_list(edit connection, folder)
+    :get(name) => download.send(edit connection, name, Recording.open(folder, name))
   }
 }
 
@@ -41,6 +50,7 @@ pub fn send_goodbye(socket: net.Conn, reason: listener.EndReason) {
   match reason {
     :full => _ = Net.write(socket, Reply.error(:full).line())
     :too_long => _ = Net.write(socket, Reply.error(:bad_request).line())
-    :draining | :idle | :stopped(_) | :closed | :aborted => {}
+    :draining => _ = Net.write(socket, Reply.error(:stopping).line())
+    :idle | :stopped(_) | :closed | :aborted => {}
   }
 }

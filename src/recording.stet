@@ -1,0 +1,43 @@
+// A shared file that's open for one download.
+import io
+import ./outline { Outline, Span }
+import ./packing/layout { max_piece_size }
+import ./protocol { Name, Refusal }
+
+pub type Recording { file: io.File, opened_as: io.Stat, pub readonly outline: Outline }
+
+// An io.Folder follows no link, so nothing outside the folder can be opened.
+pub fn Recording.open(folder: Path, name: Name) -> Recording fails Refusal {
+  shared = io.Folder.open_to_read(folder) catch e { fail unreadable(e) }
+  file = shared.open(name) catch e {
+    fail if e.reason is :missing | :is_folder | :not_file | :link {
+      Refusal.not_found
+    } else {
+      unreadable(e)
+    }
+  }
+
+  opened_as = file.stat() catch e { fail unreadable(e) }
+  head = read_unchanged(file, opened_as, 0, min(opened_as.size, max_piece_size))
+  Recording { file, opened_as, outline: Outline.of(head, opened_as.size) }
+}
+
+pub fn Recording.size(self) -> Size { @outline.size }
+
+pub fn Recording.read(self, span: Span) -> List<u8> fails Refusal {
+  read_unchanged(@file, @opened_as, span.start, span.size)
+}
+
+// Fails if the file has been written to since it was opened, or a download would mix two versions.
+fn read_unchanged(file: io.File, opened_as: io.Stat, at: Size, size: Size) -> List<u8>
+    fails Refusal {
+  bytes = file.read_exact(at, size) catch e { fail unreadable(e) }
+  now = file.stat() catch e { fail unreadable(e) }
+  if now.size != opened_as.size or now.modified != opened_as.modified { fail Refusal.changed }
+  bytes else fail Refusal.changed
+}
+
+fn unreadable(failure: io.Error) -> Refusal {
+  Log.line("couldn't read a recording: {failure}")
+  :unreadable
+}
