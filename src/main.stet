@@ -1,19 +1,35 @@
 // squeeze serve --listen HOST:PORT --recordings FOLDER
+// squeeze list --from HOST:PORT
+// squeeze fetch NAME --from HOST:PORT --into FOLDER
 import cli
 import io
 import net
+import settings
 import server/listener
+import ./client
+import ./protocol { Name }
 import ./talk
 
 // Shares recordings, packing each piece only as tightly as pays off on the link.
 type Command =
-  | serve(Serve)  // share the files in a folder
+  | serve(ServeOptions)              // share the files in a folder
+  | list(ListOptions)                // show the size and name of each file that a server shares
+  | fetch(name: Name, FetchOptions)  // download a file
 
 Command is cli.Cli
 
-data Serve {
+data ServeOptions {
   listen: net.Address,   // where clients connect
   recordings: cli.File,  // the folder to share
+}
+
+data ListOptions {
+  from: settings.Peer,  // the server
+}
+
+data FetchOptions {
+  from: settings.Peer,  // the server
+  into: cli.File,       // the folder to save it in
 }
 
 fn serve(address: net.Address, folder: Path) -> u8 {
@@ -34,5 +50,17 @@ fn main() -> u8 {
   command = cli.read<Command>("squeeze") catch e { return cli.report(e) }
   match command {
     :serve(options) => serve(options.listen, options.recordings.path())
+    :list(options) => {
+      client.list(options.from) catch e { return io.report(1, "squeeze: {e}") }
+      0
+    }
+    :fetch(name, options) => {
+      report = client.fetch(options.from, name, options.into.path()) catch e {
+        return io.report(1, "squeeze: {e}")
+      }
+
+      for line in report.lines() { Console.print(line) }
+      0
+    }
   }
 }

@@ -1,6 +1,9 @@
 // These tests run the real main on a simulated network, disk and clock.
-import server/scenarios { checkpoint, main_host, run_command, send_sigterm, write_bytes }
-import ./packing/signals { silence, wav }
+import tasks
+import server/scenarios {
+  CommandResult, checkpoint, main_host, read_file_bytes, run_command, send_sigterm, write_bytes,
+}
+import ./packing/signals { noise, silence, speech, tongue, wav }
 
 with scenarios
 
@@ -101,5 +104,55 @@ test "a shutdown doesn't wait for a download" {
     send_sigterm()
     expect since.exit_codes() == [0] and checkpoint().at - since.at < 1000
     expect send("a", "") == "error stopping\n"
+  })
+}
+
+// ## The client
+
+const piece_samples = 1 << 17
+
+// Three whole pieces and a short one, each of which suits a different method.
+fn session() -> List<u8> {
+  wav(concat([speech(piece_samples), silence(piece_samples), noise(piece_samples), tongue(9000)]))
+}
+
+fn fetch(name: Str, into: Str = "home") -> CommandResult {
+  run_command("fetch {name} --from 127.0.0.1:8090 --into {into}")
+}
+
+test "the client lists the files" {
+  with_server([("lab/b c.wav", "12345"), ("lab/a", "")], () => {
+    expect run_command("list --from 127.0.0.1:8090") == CommandResult { stdout: "0 a\n5 b c.wav\n" }
+  })
+}
+
+test "a fetched file is the same, byte for byte" {
+  file =
+    each(session(), wav(tongue(9000), 3, 2) + "notes".bytes, wav([]), [], copy "a TextGrid".bytes)
+  with_server([("lab/a", file)], () => {
+    result = fetch("a")
+    expect result.exit_code == 0 and result.stdout.starts_with("saved {file.size} bytes")
+    expect read_file_bytes("home/a") == file
+    expect read_file_bytes("home/.a.part") is none
+  })
+}
+
+test "a fetch never replaces a file, and leaves nothing if there's nothing to fetch" {
+  with_server([("lab/a", "new"), ("home/a", "old")], () => {
+    expect fetch("a").exit_code == 1
+    expect read_file_bytes("home/a") == "old".bytes
+    expect fetch("b")
+      == CommandResult { exit_code: 1, stderr: "squeeze: the server has no such file\n" }
+    expect read_file_bytes("home/.b.part") is none
+    expect fetch("../a").exit_code == 2
+  })
+}
+
+test "clients that fetch at once all get the file, and only one of them to a folder" {
+  file = wav(tongue(300))
+  with_server([("lab/a", file)], () => {
+    codes = simulate(only: [], () => tasks.map(["x", "x", "y"], into => fetch("a", into).exit_code))
+    expect codes[..2].sorted() == [0, 1] and codes[2] == 0
+    expect read_file_bytes("x/a") == file and read_file_bytes("y/a") == file
   })
 }

@@ -1,8 +1,8 @@
 // The lines that a client and the server exchange. PROTOCOL.md describes them.
 must not panic
 
-import ./packing/layout { PieceSize }
-import ./packing/piece { Label }
+import ./packing/layout { Channels, Layout, PieceSize, Width }
+import ./packing/piece { Label, Method }
 import ./stages { Stage, Times }
 
 pub const max_line_size = 1024
@@ -47,11 +47,20 @@ pub type Reply =
   | done(limit: Stage, totals: Times)
   | error(Refusal)
 
+pub fn Request.line(self) -> Text {
+  match self {
+    :list => "list\n"
+    :get(name) => "get {name}\n"
+  }
+}
+
 pub fn Request.parse(line: [u8]) -> Request? {
   text = try line.utf8()
   if text == "list" { return :list }
   :get(try Name.of(try text.strip_prefix("get ")))
 }
+
+pub fn Receipt.line(self) -> Text { "got {@receiving.micros()} {@unpacking.micros()}\n" }
 
 pub fn Receipt.parse(line: [u8]) -> Receipt? {
   ["got", receiving, unpacking] = (try line.utf8()).split(' ').list()[..] else return none
@@ -67,6 +76,43 @@ pub fn Reply.line(self) -> Text {
     :done(limit, Times { packing, sending, unpacking }) =>
       "done {limit.name} {packing.micros()} {sending.micros()} {unpacking.micros()}\n"
     :error(refusal) => "error {refusal.name}\n"
+  }
+}
+
+pub fn Reply.parse(line: [u8]) -> Reply? {
+  text = try line.utf8()
+  if text.strip_prefix("file ") is some(rest) {
+    (size, name) = rest.cut(' ')
+    return :file(try parse_size(size), try Name.of(try name))
+  }
+
+  match text.split(' ').list() {
+    ["end"] => :end
+    ["start", from, size] => :start(try parse_size(from), try parse_size(size))
+    ["piece", start, size, width, channels, checksum, method, payload_size] => {
+      label = Label {
+        method: try Method.from_name(method),
+        layout: Layout {
+          width: try Width.of(try parse_size(width)),
+          channels: try Channels.of(try parse_size(channels)),
+        },
+        size: try PieceSize.of(try parse_size(size)),
+        checksum: try u32.of(try parse_size(checksum)),
+      }
+
+      :piece(try parse_size(start), label, try PieceSize.of(try parse_size(payload_size)))
+    }
+    ["done", limit, packing, sending, unpacking] => {
+      totals = Times {
+        packing: try parse_time(packing),
+        sending: try parse_time(sending),
+        unpacking: try parse_time(unpacking),
+      }
+
+      :done(try Stage.from_name(limit), totals)
+    }
+    ["error", refusal] => :error(try Refusal.from_name(refusal))
+    else => none
   }
 }
 

@@ -1,0 +1,34 @@
+fn unterminated(line: Str) -> [u8] { line.trim_suffix("\n").bytes }
+
+test "a request reads back" (request: Request) {
+  expect Request.parse(unterminated(request.line())) == request
+}
+
+test "a receipt reads back" (receiving: u32, unpacking: u32) {
+  receipt = Receipt { receiving: Int(receiving) * 1us, unpacking: Int(unpacking) * 1us }
+  expect Receipt.parse(unterminated(receipt.line())) == receipt
+}
+
+test "a piece's line reads back" (start: Size, label: Label, payload_size: PieceSize) {
+  reply = Reply.piece(start, label, payload_size)
+  expect Reply.parse(unterminated(reply.line())) == reply
+}
+
+test "every other reply reads back" {
+  totals = Times { packing: 1us, sending: 2s, unpacking: 3h }
+  reply = each(
+    Reply.file(7, " a b "),
+    Reply.end,
+    Reply.start(1, 2),
+    Reply.done(:unpacking, totals),
+    Reply.error(:changed),
+  )
+  expect Reply.parse(unterminated(reply.line())) == reply
+}
+
+test "a piece that's out of range is refused" {
+  expect Reply.parse("piece 0 2 2 1 0 runs 2") is not none
+  expect Reply.parse(
+    "piece 0 {each("262145 2 1 0 runs 2", "2 5 1 0 runs 2", "2 2 0 0 runs 2", "2 2 1 0 zip 2", "2 2 1 0 runs 262145")}"
+  ) is none
+}
