@@ -10,11 +10,12 @@ import system
 import tasks
 import server/listener { Connection, EndReason }
 import ./packing/piece { Method, Piece }
+import ./prefix { Prefix }
 import ./protocol { Name, Receipt, Reply, Request }
 import ./stages { Stage, Times }
 
-// What one run of `fetch` did.
-pub data Report { size: Size, tally: Tally, limit: Stage, totals: Times }
+// What one run of `fetch` did. `kept` is how much it had from an earlier run.
+pub data Report { size: Size, kept: Size, tally: Tally, limit: Stage, totals: Times }
 
 // The bytes that came over the link, and the number of pieces that came by each method.
 data Tally { received: Int = 0, pieces: [Int; 4] = [0; 4] }
@@ -38,33 +39,52 @@ pub fn list(server: settings.Peer) {
 }
 
 // Downloads to a hidden file, which gets the recording's name only once all of it is on the disk.
+// If an earlier run left that file, this one goes on from there.
 pub fn fetch(server: settings.Peer, name: Name, into: Path) -> Report {
   folder = io.Folder.open_or_create(into)
   if folder.exists(name) { fail folder.error(name, :exists) }
-  socket = net.connect(server.host, server.port)
-  var connection = listener.wrap_outgoing(socket.id(), protocol.patience)
-  socket.add(Request.get(name).line())
-  :start(0, size) = read_reply(edit connection) else fail out_of_turn()
-
   partial_name = ".{name}.part"
-  partial = folder.open_to_write(partial_name)
-  partial.lock(wait: 0s)
+  partial = open_locked(folder, partial_name)
+  report = complete(server, name, partial) catch e {
+    if partial.size() == 0 { folder.remove(partial_name) }
+    fail e
+  }
 
-  // Another run may have just finished, and then the file that's open here is its result.
-  if folder.exists(name) { fail folder.error(name, :exists) }
-  partial.resize(0)
-
-  // A task of its own receives the pieces, so that unpacking doesn't look like a slow link.
-  (_, tally) = Queue.new<Arrival>(protocol.max_in_flight).with_handle(
-    arrivals => tasks.all(
-      () => receive_pieces(edit connection, 0, size, arrivals),
-      () => save_pieces(socket.id(), partial, arrivals),
-    )
-  )
-  :done(limit, totals) = read_reply(edit connection) else fail out_of_turn()
   partial.sync()
   folder.rename_new(partial_name, name)
-  Report { size, tally, limit, totals }
+  report
+}
+
+fn open_locked(folder: io.Folder, name: Str) -> io.File {
+  file = folder.open_to_write(name)
+  file.lock(wait: 0s)
+
+  // The run that held the lock before may have renamed or removed the file since it was opened.
+  named = folder.stat(name) else fail folder.error(name, :busy)
+  if not named.is_same_file(file.stat()) { fail folder.error(name, :busy) }
+  file
+}
+
+fn complete(server: settings.Peer, name: Name, partial: io.File) -> Report {
+  held = Prefix.of(partial, partial.size())
+  request: Request = if held.size == 0 { :get(name) } else { :resume(name, held) }
+  socket = net.connect(server.host, server.port)
+  var connection = listener.wrap_outgoing(socket.id(), protocol.patience)
+  socket.add(request.line())
+  :start(from, size) = read_reply(edit connection) else fail out_of_turn()
+  if from > size or (from != 0 and from != held.size) { fail out_of_turn() }
+  partial.resize(from)
+
+  // A task of its own receives the pieces, so that unpacking doesn't look like a slow link.
+  (_, tally) = Queue.new<Arrival>(protocol.max_in_flight).with_handle(arrivals => {
+    tasks.all(
+      () => receive_pieces(edit connection, from, size, arrivals),
+      () => save_pieces(socket.id(), partial, arrivals),
+    )
+  })
+
+  :done(limit, totals) = read_reply(edit connection) else fail out_of_turn()
+  Report { size, kept: from, tally, limit, totals }
 }
 
 fn receive_pieces(edit connection: Connection, from: Size, size: Size, arrivals: Arrivals) {
@@ -131,7 +151,7 @@ pub fn Report.lines(self) -> List<Text> {
   counts = Method.all.map(method => "{@tally.pieces[Int(method)]} {method.name}")
   times = Stage.all.map(stage => "{stage.name} {@totals.of(stage).float_seconds().to_fixed(3)} s")
   [
-    "saved {@size} bytes, received {@tally.received}",
+    "saved {@size} bytes: kept {@kept}, and received the rest as {@tally.received}",
     "pieces: {counts.join(", ")}",
     "limited by {@limit.name}: {times.join(", ")}",
   ]

@@ -32,10 +32,10 @@ type Download {
   sent_size: Int = 0,
 }
 
-pub fn send(edit connection: Connection, name: Name, take recording: Recording) {
+pub fn send(edit connection: Connection, name: Name, take recording: Recording, from: Size) {
   connection.idle_timeout = protocol.patience
-  connection.send(Reply.start(0, recording.size()).line())
-  var download = Download { recording, position: 0 }
+  connection.send(Reply.start(from, recording.size()).line())
+  var download = Download { recording, position: from }
   download.send_pieces(edit connection) catch e {
     download.log(name, "interrupted")
     fail e

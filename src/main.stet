@@ -14,7 +14,7 @@ import ./talk
 type Command =
   | serve(ServeOptions)              // share the files in a folder
   | list(ListOptions)                // show the size and name of each file that a server shares
-  | fetch(name: Name, FetchOptions)  // download a file
+  | fetch(name: Name, FetchOptions)  // download a file, or resume its download
 
 Command is cli.Cli
 

@@ -1,7 +1,8 @@
 // These tests run the real main on a simulated network, disk and clock.
 import tasks
 import server/scenarios {
-  CommandResult, checkpoint, main_host, read_file_bytes, run_command, send_sigterm, write_bytes,
+  CommandResult, checkpoint, main_host, read_file_bytes, run_command, send_sigterm, start,
+  write_bytes,
 }
 import ./packing/signals { noise, silence, speech, tongue, wav }
 
@@ -154,5 +155,46 @@ test "clients that fetch at once all get the file, and only one of them to a fol
     codes = simulate(only: [], () => tasks.map(["x", "x", "y"], into => fetch("a", into).exit_code))
     expect codes[..2].sorted() == [0, 1] and codes[2] == 0
     expect read_file_bytes("x/a") == file and read_file_bytes("y/a") == file
+  })
+}
+
+// ## Resuming
+
+test "a download resumes from any byte" {
+  file = wav(tongue(600), 3, 2) + "notes".bytes
+  kept = each(1, 43, 44, 45, 50, 700, file.size - 5, file.size - 1, file.size)
+  with_server([("lab/a", file), ("home/.a.part", file[..kept])], () => {
+    expect fetch("a").stdout.contains("kept {kept},")
+    expect read_file_bytes("home/a") == file
+  })
+}
+
+test "a download starts again if what's kept isn't the start of the server's file" {
+  file = wav(tongue(600))
+  kept = each(wav(speech(600))[..700], file[..700] + [0, 0], file + [0])
+  with_server([("lab/a", file), ("home/.a.part", kept)], () => {
+    expect fetch("a").stdout.contains("kept 0,")
+    expect read_file_bytes("home/a") == file
+  })
+}
+
+test "a fetch that's refused keeps what it had" {
+  with_server([("lab/b", ""), ("home/.a.part", "12")], () => {
+    expect fetch("a").exit_code == 1
+    expect read_file_bytes("home/.a.part") == "12".bytes
+  })
+}
+
+test "whatever fails, a finished file is right, and another fetch finishes the job" {
+  set_time_limit(120s)
+  file = wav(tongue(300)) + "notes".bytes
+  with_server([("lab/a", file)], () => {
+    result = simulate(() => fetch("a"))
+    start([])  // A power cut after the command leaves the server down.
+    if result.exit_code != 0 and read_file_bytes("home/a") is none {
+      expect fetch("a").exit_code == 0
+    }
+
+    expect read_file_bytes("home/a") == file
   })
 }

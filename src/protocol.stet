@@ -1,8 +1,10 @@
 // The lines that a client and the server exchange. PROTOCOL.md describes them.
 must not panic
 
+import codec
 import ./packing/layout { Channels, Layout, PieceSize, Width }
 import ./packing/piece { Label, Method }
+import ./prefix { Prefix }
 import ./stages { Stage, Times }
 
 pub const max_line_size = 1024
@@ -33,7 +35,7 @@ pub table Refusal | meaning: Str {
 }
 
 // The client's first line.
-pub type Request = list | get(Name)
+pub type Request = list | get(Name) | resume(Name, Prefix)
 
 // The client's answer to a piece, with how long it took to arrive, and to unpack and save.
 pub data Receipt { receiving: Duration, unpacking: Duration }
@@ -51,13 +53,20 @@ pub fn Request.line(self) -> Text {
   match self {
     :list => "list\n"
     :get(name) => "get {name}\n"
+    :resume(name, held) => "resume {held.size} {codec.hex(held.digest)} {name}\n"
   }
 }
 
 pub fn Request.parse(line: [u8]) -> Request? {
   text = try line.utf8()
   if text == "list" { return :list }
-  :get(try Name.of(try text.strip_prefix("get ")))
+  if text.strip_prefix("get ") is some(name) { return :get(try Name.of(name)) }
+  (size, rest) = (try text.strip_prefix("resume ")).cut(' ')
+  (digest, name) = (try rest).cut(' ')
+  :resume(try Name.of(try name), Prefix {
+    size: try parse_size(size),
+    digest: try parse_digest(digest),
+  })
 }
 
 pub fn Receipt.line(self) -> Text { "got {@receiving.micros()} {@unpacking.micros()}\n" }
@@ -117,5 +126,13 @@ pub fn Reply.parse(line: [u8]) -> Reply? {
 }
 
 fn parse_size(word: Str) -> Size? { Size.of(try word.parse_digits(10)) }
+
+fn parse_digest(word: Str) -> [u8; 32]? {
+  bytes = try codec.from_hex(word)
+  if bytes.size != 32 { return none }
+  var digest = [u8(0); 32]
+  digest.copy_from(bytes)
+  digest
+}
 
 fn parse_time(word: Str) -> Duration? { Duration.checked_from_micros(try parse_size(word)) }

@@ -2,6 +2,7 @@
 import io
 import ./outline { Outline, Span }
 import ./packing/layout { max_piece_size }
+import ./prefix { Prefix }
 import ./protocol { Name, Refusal }
 
 pub type Recording { file: io.File, opened_as: io.Stat, pub readonly outline: Outline }
@@ -26,6 +27,19 @@ pub fn Recording.size(self) -> Size { @outline.size }
 
 pub fn Recording.read(self, span: Span) -> List<u8> fails Refusal {
   read_unchanged(@file, @opened_as, span.start, span.size)
+}
+
+pub fn Recording.starts_with(self, held: Prefix) -> Bool fails Refusal {
+  if held.size > @size() { return false }
+  own = Prefix.of(@file, held.size) catch e {
+    fail match e.reason {
+      :changed => Refusal.changed
+      :canceled => Refusal.stopping
+      else => unreadable(e)
+    }
+  }
+
+  own == held
 }
 
 // Fails if the file has been written to since it was opened, or a download would mix two versions.

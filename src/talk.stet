@@ -26,7 +26,12 @@ fn answer(edit connection: listener.Connection, folder: Path, line: [u8]) {
   request = Request.parse(line) else fail Refusal.bad_request
   match request {
     :list => send_list(edit connection, folder)
-    :get(name) => download.send(edit connection, name, Recording.open(folder, name))
+    :get(name) => download.send(edit connection, name, Recording.open(folder, name), 0)
+    :resume(name, held) => {
+      recording = Recording.open(folder, name)
+      from = if recording.starts_with(held) { held.size } else { 0 }
+      download.send(edit connection, name, recording, from)
+    }
   }
 }
 
