@@ -1,9 +1,12 @@
 // These tests run the real main on a simulated network, disk and clock.
 import tasks
 import server/scenarios {
-  CommandResult, checkpoint, main_host, read_file_bytes, run_command, send_sigterm, start,
-  write_bytes,
+  CommandResult, HostProcess, checkpoint, close, listen_at, main_host, read_file_bytes, run_command,
+  send_sigterm, start, start_command, write_bytes,
 }
+import ./packing/layout { Layout }
+import ./packing/piece { Method, Piece }
+import ./protocol { Receipt, Reply }
 import ./packing/signals { noise, silence, speech, tongue, wav }
 
 with scenarios
@@ -196,5 +199,126 @@ test "whatever fails, a finished file is right, and another fetch finishes the j
     }
 
     expect read_file_bytes("home/a") == file
+  })
+}
+
+// ## The client, against a server that the test plays
+
+fn piece_message(at: Size, plain: [u8], method: Method) -> List<u8> {
+  packed = piece.pack(plain, Layout { width: 2, channels: 1 }, method)
+  concat([Reply.piece(at, packed.label, packed.payload.size).line(), packed.payload])
+}
+
+// Starts a fetch, sends it `bytes`, hangs up, and returns the client once it has exited.
+fn fetch_from_test(bytes: [u8]) -> HostProcess {
+  listen_at("server", 9000)
+  client = start_command("fetch a --from 127.0.0.1:9000 --into home")
+  _ = send("server", "")
+  _ = write_bytes("server", bytes, 1s)
+  close("server")
+  _ = client.wait_for_exit(5s)
+  client
+}
+
+test "a download that's cut off goes on by another method" {
+  file = tongue(600)
+  scenarios.run(main, autostart: false, () => {
+    first = fetch_from_test(concat(["start 0 1200\n", piece_message(0, file[..500], :prediction)]))
+    expect first.exit_code() == 1 and first.stderr().contains("the connection was lost")
+    expect read_file_bytes("home/a") is none
+
+    rest = piece_message(500, file[500..], :differences)
+    second = fetch_from_test(concat(["start 500 1200\n", rest, "done sending 1000 3000 2000\n"]))
+    expect second.stdout().lines()[1..] == [
+      "pieces: 0 plain, 0 runs, 1 differences, 0 prediction",
+      "limited by sending: packing 0.001 s, sending 0.003 s, unpacking 0.002 s",
+    ]
+    expect read_file_bytes("home/a") == file
+  })
+}
+
+test "a piece that's damaged or out of place is never saved" {
+  plain = tongue(100)
+  var damaged = piece_message(0, plain, each(Method.all))
+  damaged[damaged.size - 9] ^= 1
+  scenarios.run(main, autostart: false, () => {
+    for bytes in [
+      concat(["start 0 200\n", damaged]),
+      concat(["start 0 200\n", piece_message(2, plain, :plain)]),
+      concat(["start 0 100\n", piece_message(0, plain, :plain)]),
+      concat(["start 100 300\n", piece_message(100, plain, :plain)]),
+      copy "start 0 200\n".bytes,
+    ] {
+      expect fetch_from_test(concat([bytes, "done sending 0 0 0\n"])).exit_code() == 1
+      expect read_file_bytes("home/a") is none and read_file_bytes("home/.a.part") is none
+    }
+  })
+}
+
+test "the client's receipt says how long a piece took to arrive" {
+  scenarios.run(main, autostart: false, () => {
+    listen_at("server", 9000)
+    _ = start_command("fetch a --from 127.0.0.1:9000 --into home")
+    expect send("server", "") == "get a\n"
+
+    // Each of these waits a second for a reply, and only the second wait is inside the piece.
+    expect send("server", "start 0 3\n") == ""
+    expect send("server", "piece 0 3 1 1 891568578 plain 3\na") == ""
+    receipt = Receipt.parse(send("server", "bc").trim()) else panic("that's no receipt")
+    expect 1s <= receipt.receiving < 1100ms and receipt.unpacking < 100ms
+  })
+}
+
+// ## The choice of method, with a client that the test plays
+
+// Downloads lab/a. Each receipt is that of a link of this many bytes a second, and of a client that
+// takes `prediction_time` over a predicted piece. Returns the methods, and the limit.
+fn play_client(link_speed: Int, prediction_time: Duration) -> (List<Method>, Text) {
+  var input = write_bytes("a", "get a\n", 1s).bytes(), methods = List<Method>()
+  var restored = List<u8>()
+  loop {
+    end = input.find('\n') else panic("the server stopped early")
+    var used = end + 1, receipt = ""
+    match Reply.parse(input[..end]) else panic("that's no reply") {
+      :piece(_, label, size) => {
+        restored.extend(
+          Piece { label, payload: input[used..used + size] }.unpack() else panic("it's damaged")
+        )
+        used += size
+        methods.push(label.method)
+        unpacking = if label.method is :prediction { prediction_time } else { 100us }
+        receipt = Receipt { receiving: 1s * size / link_speed, unpacking }.line()
+      }
+      :done(limit, _) => {
+        expect read_file_bytes("lab/a") == restored
+        return (methods, limit.name)
+      }
+      else => {}
+    }
+
+    input = input[used..] + write_bytes("a", receipt, 1s).bytes()
+  }
+}
+
+test "on a slow link, each piece goes by the method that suits it" {
+  with_server([("lab/a", session())], () => {
+    (methods, limit) = play_client(100_000, 2ms)
+    expect methods[1..] == [:prediction, :runs, :plain, :prediction] and limit == "sending"
+  })
+}
+
+test "the same speech is squeezed for a slow link, and not for a fast link or a slow client" {
+  set_time_limit(120s)
+  (link_speed, prediction_time, method, expected_limit) = each(
+    (1_000_000, 2ms, Method.prediction, "sending"),
+    (1_000_000, 10s, Method.differences, "unpacking"),
+    (10_000_000_000, 2ms, Method.plain, "unpacking"),
+  )
+
+  // The server can't get past the silence until it has the receipts for the pieces before it.
+  lead = noise(piece_samples) + speech(2 * piece_samples) + silence(64 * piece_samples)
+  with_server([("lab/a", wav(lead + speech(piece_samples)))], () => {
+    (methods, limit) = play_client(link_speed, prediction_time)
+    expect methods.last() == method and limit == expected_limit
   })
 }
