@@ -1,0 +1,135 @@
+// Runs the built server and client over real sockets: a long recording on a fast link, a short one
+// through a relay that slows the link down, a download that's cut off, and many clients at once.
+import exec
+import io
+import net
+import random
+import settings
+import tasks
+
+const rate = 16_000  // samples a second
+
+// Ten seconds in three channels: sound that's speech for five of them and silence for the rest, and
+// two tongue sensors, which rest during the silence.
+fn ten_seconds() -> List<u8> {
+  var bytes = List<u8>(), rng = random.new(1), latest = 0.0, earlier = 0.0
+  for i in 0..5 * rate {
+    source = F64(rng.below(41) - 20) + if i % 130 == 0 { 1500.0 } else { 0.0 }
+    (latest, earlier) = (source + 1.8 * latest - 0.97 * earlier, latest)
+    for level in [latest, 3000.0 * (F64(i) / 500.0).sin(), 5000.0 * (F64(i) / 900.0).cos()] {
+      bytes.put_le16(u16.wrap(level.to_int() else panic("a level is finite")))
+    }
+  }
+
+  bytes + List.filled(bytes.size, u8(0))
+}
+
+fn save_recording(path: Path, seconds: Int) {
+  part = ten_seconds()
+  var header = copy "RIFF".bytes
+  header.put_le32(u32(36 + seconds * rate * 6))
+  header.extend("WAVEfmt ")
+  for word in [16, 1 | (3 << 16), rate, rate * 6, 6 | (16 << 16)] { header.put_le32(u32(word)) }
+
+  header.extend("data")
+  header.put_le32(u32(seconds * rate * 6))
+  io.save_with(path, durable: false, add => {
+    add(header)
+    for _ in 0..seconds / 10 { add(part) }
+  })
+}
+
+// Relays one connection to the server. It passes on `speed` bytes a second, and `quota` in all.
+fn relay(listener: net.Conn, server_port: net.Port, speed: Int, quota: Int) {
+  :ok(client) = Net.accept(listener) else panic("the client didn't connect")
+  server = net.connect("127.0.0.1", server_port)
+  tasks.cancel_when(
+    () => {
+      var left = quota
+      while left > 0 {
+        var bytes = List<u8>()
+        :ok(size) = Net.read(server, edit bytes, min(left, speed / 200)) else return
+        _ = tasks.sleep(1s * size / speed)
+        if Net.write(client, bytes) is not :sent { return }
+        left -= size
+      }
+    },
+    () => {
+      loop {
+        var bytes = List<u8>()
+        if Net.read(client, edit bytes, 4096) is not :ok(_) { return }
+        _ = Net.write(server, bytes)
+      }
+    },
+  )
+}
+
+fn fetch(program: Str, name: Str, port: net.Port, into: Str) -> exec.RunResult {
+  arguments: List<Text> = ["fetch", name, "--from", "127.0.0.1:{port.number()}", "--into", into]
+  exec.run(exec.any_program(program, arguments), timeout: 50s)
+}
+
+// Checks that a fetch made an exact copy, and returns what it printed.
+fn checked(result: exec.RunResult, name: Str, into: Str) -> Text {
+  report = (result.output_if_ok() else panic("the fetch into {into} failed")).utf8_lossy()
+  if io.read("./{into}/{name}") != io.read("lab/{name}") { panic("the copy in {into} differs") }
+  report
+}
+
+fn number_before(report: Str, word: Str) -> Int {
+  report.cut_text(word).0.words().last()?.to_int() else panic("there's no count of {word}")
+}
+
+fn main() {
+  program = Env.get("PROGRAM") else panic("PROGRAM isn't set")
+  port = settings.port("PORT") else panic("PORT isn't set")
+  relay_port = net.Port.of(port.number() + 1) else panic("PORT is too high")
+  io.make_folders("lab")
+  save_recording("lab/long.wav", 3600)
+  save_recording("lab/short.wav", 60)
+
+  command = exec.any_program(program, [
+    "serve",
+    "--listen",
+    "127.0.0.1:{port.number()}",
+    "--recordings",
+    "lab",
+  ])
+  :started(server) = exec.start(command, exec.Start { output: :pipe, error: :inherit })
+    else panic("the server didn't start")
+  if Exec.stream(server, :output)?.next() is none { panic("the server didn't start") }
+  listener = net.listen("127.0.0.1", relay_port)
+
+  // An hour of sound is 1,320 pieces. Only the first few, before the link is measured, are
+  // squeezed.
+  fast = checked(fetch(program, "long.wav", port, "fast"), "long.wav", "fast")
+  Console.print(fast)
+  if number_before(fast, " prediction") > 330 { panic("a fast link was kept waiting") }
+
+  (_, through_relay) = tasks.all(
+    () => relay(listener, port, 400_000, 1 << 30),
+    () => fetch(program, "short.wav", relay_port, "slow"),
+  )
+  slow = checked(through_relay, "short.wav", "slow")
+  Console.print(slow)
+  if number_before(slow, " prediction") < 10 { panic("a slow link wasn't spared") }
+  if not slow.contains("limited by sending") { panic("a slow link wasn't the limit") }
+
+  (_, cut_off) = tasks.all(
+    () => relay(listener, port, 1_000_000, 400_000),
+    () => fetch(program, "short.wav", relay_port, "resumed"),
+  )
+  if cut_off.code() != 1 or io.exists("resumed/short.wav") {
+    panic("half a download passed for whole")
+  }
+
+  resumed = checked(fetch(program, "short.wav", port, "resumed"), "short.wav", "resumed")
+  Console.print(resumed)
+  if resumed.contains("kept 0,") { panic("the download started again") }
+
+  for i, result in tasks.map_index(20, i => fetch(program, "short.wav", port, "crowd-{i}")) {
+    _ = checked(result, "short.wav", "crowd-{i}")
+  }
+
+  if exec.stop(server, :term, 10s) is not :exited(0) { panic("the server didn't stop cleanly") }
+}
