@@ -46,14 +46,14 @@ type Gauge { paces: [Duration; 3], age: Int = 0 } where 0 <= age < method_memory
 
 type Gauges = [Gauge; 4]
 
-data Transfer { size: PieceSize, time: Duration }
+data Transfer { size: PieceSize, time: Duration } where size >= min_size_to_time
 
 pub type Speeds {
   packing: Gauges = new_gauges(),
   unpacking: Gauges = new_gauges(),
-  transfers: Deque<Transfer> = Deque(),
+  transfers: List<Transfer> = [],
   link_pace: Duration = first_link_pace,
-}
+} where transfers.size <= link_memory
 
 pub fn Speeds.new() -> Speeds { Speeds {} }
 
@@ -75,15 +75,12 @@ pub fn Speeds.learn(edit self, delivery: Delivery) {
   }
 
   if sent_size >= min_size_to_time {
-    var size: Int = sent_size, time = times.sending
-    for earlier in @transfers {
-      size += earlier.size
-      time += earlier.time
-    }
+    if @transfers.size == link_memory { _ = @transfers.remove(0) }
+    @transfers.push(Transfer { size: sent_size, time: times.sending })
+    var time = 0s
+    for transfer in @transfers { time += transfer.time }
 
-    @link_pace = time * mebibyte / size
-    @transfers.push_back(Transfer { size: sent_size, time: times.sending })
-    if @transfers.size >= link_memory { _ = @transfers.pop_front() }
+    @link_pace = time * mebibyte / @transfers.sum(transfer => transfer.size)
   }
 }
 

@@ -37,5 +37,6 @@ pub fn estimate_size(plain: [u8], layout: Layout, method: Method) -> PieceSize {
   }
 
   sampled_steps = excerpt_count * excerpt_steps
+  if sampled_size >= sampled_steps * frame_size { return plain.size }
   min(start_size + sampled_size * (frames - 1) / sampled_steps, plain.size)
 }
