@@ -10,13 +10,25 @@ pub fn steps_of(track: [i32]) -> List<i32> {
 
 pub fn track_of(first: i32, steps: [i32]) -> List<i32> {
   require steps.size < 1 << 32
-  claim result.size == steps.size + 1
+  claim result.size == steps.size + 1 and result[0] == first
+  claim every i in 0..steps.size { result[i + 1] == result[i] +% steps[i] }
 
   var track = List.filled(steps.size + 1, first), sample = first
   for i, step in steps {
+    invariant sample == track[i] and track[0] == first
+    invariant every done in 0..i { track[done + 1] == track[done] +% steps[done] }
+
     sample +%= step
     track[i + 1] = sample
   }
 
   track
+}
+
+pub proof fn every_track_is_restored(track: [i32]) {
+  require 1 <= track.size < 1 << 32
+  claim track_of(track[0], steps_of(track)) == track
+
+  spec restored = track_of(track[0], steps_of(track))
+  prove every i in 0..track.size { restored[i] == track[i] }
 }

@@ -37,6 +37,9 @@ pub fn pack(plain: [u8], layout: Layout, method: Method) -> Piece {
     result.label.method == method and result.payload.size < plain.size
   }
 
+  // The steps are proved one by one, apart from splitting frames into tracks and the bit codes.
+  tested claim result.unpack() == plain
+
   label = Label { method, layout, size: plain.size, checksum: crc.crc32(0, plain) }
   payload = encode(plain, layout, method)
   if method is not :plain and payload.size < plain.size { return Piece { label, payload } }

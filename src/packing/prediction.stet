@@ -51,11 +51,44 @@ fn errors_of(steps: [i32], weights: Weights) -> List<i32> {
 
 fn steps_of(errors: [i32], weights: Weights) -> List<i32> {
   claim result.size == errors.size
+  claim every at in 0..errors.size { result[at] == errors[at] +% guess(result, at, weights) }
 
   var steps = copy errors
-  for at in 0..steps.size { steps[at] = errors[at] +% guess(steps, at, weights) }
+  for at in 0..steps.size {
+    invariant every done in 0..at { steps[done] == errors[done] +% guess(steps, done, weights) }
+
+    steps[at] = errors[at] +% guess(steps, at, weights)
+  }
 
   steps
+}
+
+// However good or bad the weights are.
+pub proof fn all_steps_are_restored(steps: [i32], weights: Weights) {
+  claim steps_of(errors_of(steps, weights), weights) == steps
+
+  spec errors = errors_of(steps, weights)
+  spec restored = steps_of(errors, weights)
+  prove every at in 0..steps.size + 1 { restored[..at] == steps[..at] } by {
+    if at > 0 {
+      same_past_gives_same_step(restored, steps, errors[at - 1], at - 1, weights)
+    }
+  }
+}
+
+proof fn same_past_gives_same_step(
+  restored: [i32],
+  steps: [i32],
+  error: i32,
+  at: Int,
+  weights: Weights,
+) {
+  require 0 <= at < steps.size, restored.size == steps.size, restored[..at] == steps[..at]
+  require error == steps[at] -% guess(steps, at, weights)
+  require restored[at] == error +% guess(restored, at, weights)
+  claim restored[..at + 1] == steps[..at + 1]
+
+  prove guess(restored, at, weights) == guess(steps, at, weights)
 }
 
 // Finds the weights with the least squared error, by Levinson and Durbin's method. Poor weights

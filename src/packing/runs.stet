@@ -12,16 +12,50 @@ const counts_size = 4
 // A shorter run would hardly pay for its counts.
 const min_run = 8
 
+// Whether each byte from `start` to `end` is the same as the one a frame before it.
+spec fn repeats(plain: [u8], frame_size: Int, start: Int, end: Int) -> Bool {
+  every i in start..end {
+    0 < frame_size <= i < plain.size and plain[i] == plain[i - frame_size]
+  }
+}
+
+// Whether `steps` are a way to write `plain` from `at` to `to`.
+spec fn describes(steps: [u8], plain: [u8], frame_size: Int, at: Int, to: Int) -> Bool {
+  decreases steps.size
+
+  if steps.size < counts_size { return steps.size == 0 and at == to }
+  new_count = Int(steps[0]) + 256 * Int(steps[1])
+  start = at + new_count
+  end = start + Int(steps[2]) + 256 * Int(steps[3])
+  0 <= at
+    and end <= plain.size
+    and counts_size + new_count <= steps.size
+    and steps[counts_size..counts_size + new_count] == plain[at..start]
+    and repeats(plain, frame_size, start, end)
+    and describes(steps[counts_size + new_count..], plain, frame_size, end, to)
+}
+
 pub fn pack(plain: [u8], frame_size: FrameSize) -> List<u8> {
   require plain.size <= layout.max_piece_size
+  claim describes(result, plain, frame_size, 0, plain.size)
 
   var packed = List<u8>(), at = 0
   while at < plain.size {
+    invariant describes(packed, plain, frame_size, 0, at)
+
+    spec before = packed
     start = run_start(plain, frame_size, at, min(at + max_count, plain.size))
     end = run_end(plain, frame_size, start, min(start + max_count, plain.size))
     packed.put_le16(u16(start - at))
     packed.put_le16(u16(end - start))
     packed.extend(plain[at..start])
+    spec step = packed[before.size..]
+    prove packed == before + step
+    prove step.size == counts_size + start - at and step[counts_size..] == plain[at..start]
+    prove Int(step[0]) + 256 * Int(step[1]) == start - at
+    prove Int(step[2]) + 256 * Int(step[3]) == end - start
+    prove describes(step, plain, frame_size, at, end)
+    proof steps_join(before, step, plain, frame_size, 0, at, end)
     at = end
   }
 
@@ -44,6 +78,7 @@ fn run_start(plain: [u8], frame_size: FrameSize, from: Int, limit: Int) -> Int {
 fn run_end(plain: [u8], frame_size: FrameSize, start: Int, limit: Int) -> Int {
   require 0 <= start <= limit <= plain.size
   claim start <= result <= limit
+  claim repeats(plain, frame_size, start, result)
 
   if start < frame_size { return start }
   var at = start
@@ -55,9 +90,20 @@ fn run_end(plain: [u8], frame_size: FrameSize, start: Int, limit: Int) -> Int {
 // Returns none unless the steps make exactly `size` bytes.
 pub fn unpack(packed: [u8], frame_size: FrameSize, size: PieceSize) -> List<u8>? {
   claim if result is some(plain) { plain.size == size }
+  claim every original: [u8] {
+    if original.size == size and describes(packed, original, frame_size, 0, size) {
+      result is some(plain) and plain == original
+    }
+  }
 
   var plain = List.filled(size, u8(0)), at = 0, rest = packed
   while not rest.is_empty() {
+    invariant every original: [u8] {
+      if original.size == size and describes(packed, original, frame_size, 0, size) {
+        describes(rest, original, frame_size, at, size) and plain[..at] == original[..at]
+      }
+    }
+
     new_count = Int(try rest.le16(0))
     start = at + new_count
     end = start + Int(try rest.le16(2))
@@ -66,6 +112,16 @@ pub fn unpack(packed: [u8], frame_size: FrameSize, size: PieceSize) -> List<u8>?
     if end > start {
       if start < frame_size { return none }
       repeat_frame(edit plain[start - frame_size..end], frame_size)
+    }
+
+    prove repeats(plain, frame_size, start, end)
+    prove every original: [u8] {
+      if original.size == size and describes(packed, original, frame_size, 0, size) {
+        plain[..end] == original[..end]
+      }
+    } by {
+      prove plain[..start] == original[..start]
+      runs_agree(plain, original, frame_size, start, end)
     }
 
     rest = rest[counts_size + new_count..]
@@ -77,10 +133,55 @@ pub fn unpack(packed: [u8], frame_size: FrameSize, size: PieceSize) -> List<u8>?
 
 // Fills `run` with copies of its first frame, doubling the filled part each time.
 fn repeat_frame(edit run: [u8], frame_size: FrameSize) {
+  require frame_size <= run.size
+  claim run[..frame_size] == (old run)[..frame_size]
+    and repeats(run, frame_size, frame_size, run.size)
+
   var filled: Int = frame_size
   while filled < run.size {
+    invariant frame_size <= filled <= run.size and (filled % frame_size == 0 or filled == run.size)
+    invariant every i in 0..filled { run[i] == (old run)[i % frame_size] }
+
     count = min(filled, run.size - filled)
     run.copy_items(0, filled, count)
     filled += count
   }
+}
+
+pub proof fn every_piece_is_restored(plain: [u8], frame_size: FrameSize) {
+  require plain.size <= layout.max_piece_size
+  claim unpack(pack(plain, frame_size), frame_size, plain.size) is some(restored)
+    and restored == plain
+}
+
+proof fn steps_join(
+  first: [u8],
+  second: [u8],
+  plain: [u8],
+  frame_size: Int,
+  at: Int,
+  middle: Int,
+  to: Int,
+) {
+  require describes(first, plain, frame_size, at, middle),
+    describes(second, plain, frame_size, middle, to)
+  decreases first.size
+  claim describes(first + second, plain, frame_size, at, to)
+
+  if first.size >= counts_size {
+    step_size = counts_size + Int(first[0]) + 256 * Int(first[1])
+    end = at + step_size - counts_size + Int(first[2]) + 256 * Int(first[3])
+    steps_join(first[step_size..], second, plain, frame_size, end, middle, to)
+    prove (first + second)[step_size..] == first[step_size..] + second
+    prove (first + second)[counts_size..step_size] == first[counts_size..step_size]
+  }
+}
+
+// A run is fixed by what comes before it.
+proof fn runs_agree(a: [u8], b: [u8], frame_size: Int, start: Int, end: Int) {
+  require 0 <= start <= end <= a.size, a.size == b.size, a[..start] == b[..start]
+  require repeats(a, frame_size, start, end), repeats(b, frame_size, start, end)
+  claim a[..end] == b[..end]
+
+  prove every i in start..end + 1 { a[..i] == b[..i] }
 }
