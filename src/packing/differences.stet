@@ -16,7 +16,6 @@ pub fn track_of(first: i32, steps: [i32]) -> List<i32> {
   var track = List.filled(steps.size + 1, first), sample = first
   for i, step in steps {
     invariant sample == track[i] and track[0] == first
-    invariant every done in 0..i { track[done + 1] == track[done] +% steps[done] }
 
     sample +%= step
     track[i + 1] = sample

@@ -37,7 +37,7 @@ pub fn pack(plain: [u8], layout: Layout, method: Method) -> Piece {
     result.label.method == method and result.payload.size < plain.size
   }
 
-  // The steps are proved one by one, apart from splitting frames into tracks and the bit codes.
+  // Runs, differences and prediction each have a proof. The tracks and the bit codes don't.
   tested claim result.unpack() == plain
 
   label = Label { method, layout, size: plain.size, checksum: crc.crc32(0, plain) }

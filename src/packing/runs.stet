@@ -41,6 +41,7 @@ pub fn pack(plain: [u8], frame_size: FrameSize) -> List<u8> {
 
   var packed = List<u8>(), at = 0
   while at < plain.size {
+    // The steps so far describe the bytes so far, and each pass joins one more to them.
     invariant describes(packed, plain, frame_size, 0, at)
 
     spec before = packed
@@ -50,11 +51,6 @@ pub fn pack(plain: [u8], frame_size: FrameSize) -> List<u8> {
     packed.put_le16(u16(end - start))
     packed.extend(plain[at..start])
     spec step = packed[before.size..]
-    prove packed == before + step
-    prove step.size == counts_size + start - at and step[counts_size..] == plain[at..start]
-    prove Int(step[0]) + 256 * Int(step[1]) == start - at
-    prove Int(step[2]) + 256 * Int(step[3]) == end - start
-    prove describes(step, plain, frame_size, at, end)
     proof steps_join(before, step, plain, frame_size, 0, at, end)
     at = end
   }
@@ -114,13 +110,11 @@ pub fn unpack(packed: [u8], frame_size: FrameSize, size: PieceSize) -> List<u8>?
       repeat_frame(edit plain[start - frame_size..end], frame_size)
     }
 
-    prove repeats(plain, frame_size, start, end)
     prove every original: [u8] {
       if original.size == size and describes(packed, original, frame_size, 0, size) {
         plain[..end] == original[..end]
       }
     } by {
-      prove plain[..start] == original[..start]
       runs_agree(plain, original, frame_size, start, end)
     }
 
@@ -172,8 +166,6 @@ proof fn steps_join(
     step_size = counts_size + Int(first[0]) + 256 * Int(first[1])
     end = at + step_size - counts_size + Int(first[2]) + 256 * Int(first[3])
     steps_join(first[step_size..], second, plain, frame_size, end, middle, to)
-    prove (first + second)[step_size..] == first[step_size..] + second
-    prove (first + second)[counts_size..step_size] == first[counts_size..step_size]
   }
 }
 
