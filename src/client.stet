@@ -43,7 +43,10 @@ pub fn list(server: settings.Peer) {
 pub fn fetch(server: settings.Peer, name: Name, into: Path) -> Report {
   folder = io.Folder.open_or_create(into)
   if folder.exists(name) { fail folder.error(name, :exists) }
-  partial_name = ".{name}.part"
+
+  // A name can have 255 bytes. Two that are cut to the same one do no harm, as what's kept is
+  // checked.
+  partial_name = ".{name.first_bytes(249)}.part"
   partial = open_locked(folder, partial_name)
   report = complete(server, name, partial) catch e {
     if partial.size() == 0 { folder.remove(partial_name) }

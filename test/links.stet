@@ -1,6 +1,7 @@
 // Runs the built server and client over real sockets: a long recording on a fast link, a short one
 // through a relay that slows the link down, a download that's cut off, and many clients at once.
 import exec
+import file_details
 import io
 import net
 import random
@@ -130,6 +131,14 @@ fn main() {
   for i, result in tasks.map_index(20, i => fetch(program, "short.wav", port, "crowd-{i}")) {
     _ = checked(result, "short.wav", "crowd-{i}")
   }
+
+  longest_name = "n".repeat(255)
+  io.save("lab/{longest_name}", "a TextGrid")
+  _ = checked(fetch(program, longest_name, port, "odd"), longest_name, "odd")
+
+  io.save("secret", "not for sharing")
+  file_details.make_symlink("../secret", "lab/link")
+  if fetch(program, "link", port, "odd").code() != 1 { panic("a link led out of the folder") }
 
   if exec.stop(server, :term, 10s) is not :exited(0) { panic("the server didn't stop cleanly") }
 }

@@ -76,3 +76,12 @@ test "samples that swing between the ends of their range are restored" {
   label = Label { method, layout, size: plain.size, checksum: 0 }
   expect decode(encode(plain, layout, method), label) == plain
 }
+
+test "the widest frame is restored" {
+  set_time_limit(120s)
+  layout = Layout { width: 1, channels: 65_535 }
+  plain = signals.silence(2 * 65_535)
+  method = each(Method.all)
+  label = Label { method, layout, size: plain.size, checksum: 0 }
+  expect decode(encode(plain, layout, method), label) == plain
+}
