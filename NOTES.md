@@ -13,3 +13,15 @@
 5. Each piece goes by the method whose slowest stage (packing, sending or unpacking) is expected to be quickest.
 6. The stage that I'm told limited my download is the one that took longest.
 7. Nobody can read anything outside the shared folder.
+
+## Other rules
+- Only regular files directly in the folder are shared. A name that begins with a dot, has a backslash or a control character below the space, or isn't UTF-8 is left out.
+- A WAV file whose samples don't begin in its first 256 KiB, or are wider than 32 bits, is sent as a track of bytes.
+- A file that's replaced by a rename during a download arrives as it was when that download began.
+- A download begins by assuming a link of 1 MiB/s, so its first few pieces are squeezed on any link.
+- A method that has looked too slow is reconsidered after 256 pieces.
+- Packing time includes reading, sampling and waiting for a core. Unpacking time includes saving. The link's round-trip delay, and checking what a resumed download has kept, count toward no stage.
+- If stages tie, the limit is sending, and then packing. A download that's interrupted is reported only in the server's log.
+- Either end gives up on a download after five minutes of silence. A shutdown interrupts downloads, which can then be resumed.
+- `fetch` keeps an unfinished download as `.NAME.part`. It refuses to replace a file, or to run while another fetch has the same file in the same folder.
+- The exit code is 2 for a bad option or a shared folder that can't be opened, and 1 for any other failure.
