@@ -1,7 +1,6 @@
 // What one download has learned about its link, and about how fast each end is at each method.
 must not panic
 
-import arrays
 import ./choice { Forecast }
 import ./packing/layout { PieceSize }
 import ./packing/piece { Method }
@@ -44,6 +43,7 @@ pub data Delivery {
 // One end's latest three paces at one method, and how many pieces ago the last of them was.
 type Gauge { paces: [Duration; 3], age: Int = 0 } where 0 <= age < method_memory
 
+// There's one for each method, in their order.
 type Gauges = [Gauge; 4]
 
 data Transfer { size: PieceSize, time: Duration } where size >= min_size_to_time
@@ -84,7 +84,9 @@ pub fn Speeds.learn(edit self, delivery: Delivery) {
   }
 }
 
-fn new_gauges() -> Gauges { arrays.map(Method.all, Gauge.new) }
+fn new_gauges() -> Gauges {
+  [Gauge.new(:plain), Gauge.new(:runs), Gauge.new(:differences), Gauge.new(:prediction)]
+}
 
 fn record(edit gauges: Gauges, used: Method, pace: Duration) {
   for method in Method.all {

@@ -4,7 +4,6 @@
 // Only the fitting uses floats. The weights are sent as whole numbers, so both ends guess alike.
 must not panic
 
-import arrays
 import cursor
 import math
 import cursor/low_bits { Reader, Writer }
@@ -115,10 +114,12 @@ fn fit(steps: [i32]) -> Weights {
     error *= 1.0 - reflection * reflection
   }
 
-  arrays.map(
-    weights,
-    weight => i16((weight * F64(1 << fraction_bits)).round().to_int_clamped(-32_768, 32_767)),
-  )
+  var whole = [i16(0); order]
+  for i, weight in weights {
+    whole[i] = i16((weight * F64(1 << fraction_bits)).round().to_int_clamped(-32_768, 32_767))
+  }
+
+  whole
 }
 
 // Fades the steps in and out (a Welch window), so that the fit doesn't take their ends for jumps.
