@@ -1,0 +1,80 @@
+// Fixed prefix codes for pairs of small numbers. Coding two at once halves the work, and lets a
+// number take less than a bit.
+
+pub const max_length = 11
+pub const book_count = 7
+
+pub type Book = Int where 0 <= it < book_count
+
+// How often each number comes up, in a thousand, from the quietest book to the loudest. Each is
+// half a bell curve. A book's last number is its cap, which stands for all from there on.
+const frequencies: List<List<Int>> = [
+  [797, 188, 14, 1],
+  [731, 236, 29, 3],
+  [649, 283, 59, 8, 1],
+  [552, 314, 105, 23, 4, 1],
+  [459, 316, 152, 53, 15, 4, 2],
+  [366, 291, 184, 95, 40, 15, 5, 2, 1],
+  [262, 233, 186, 132, 85, 50, 27, 13, 6, 3, 3],
+]
+
+// A pair is a byte, with its first number in the low four bits.
+pub data Books {
+  caps: [u32; 8] = [0; 8],
+
+  // By 256 times the book, plus the pair: 256 times its code, plus the code's length.
+  codes: [u32; 8 << 8] = [0; 8 << 8],
+
+  // By book and the next 11 bits: 256 times the pair that they begin with, plus its code's length.
+  pairs: [[u16; 1 << max_length]; book_count] = [[0; 1 << max_length]; book_count],
+}
+
+pub const books: Books = make_books()
+
+data Entry { pair: Int, weight: Int, length: Int = max_length }
+
+// The codes are canonical: they count up, in order of length and then of pair.
+fn make_books() -> Books {
+  var made = Books {}
+  for book, counts in frequencies {
+    made.caps[book] = u32(counts.size - 1)
+    var used = 0
+    for entry in fitted_entries(counts).sorted_by(entry => entry.length) {
+      code = Int(u16(used).reverse_bits()) >> (16 - max_length)
+      made.codes[256 * book + entry.pair] = u32(256 * code + entry.length)
+      for bits in code..1 << max_length by 1 << entry.length {
+        made.pairs[book][bits] = u16(256 * entry.pair + entry.length)
+      }
+
+      used += entry.room()
+    }
+  }
+
+  made
+}
+
+// How many of the patterns of 11 bits begin with this entry's code.
+fn Entry.room(self) -> Int { 1 << (max_length - @length) }
+
+// Every code starts at the longest length. Then the one that gains most for the room that it takes
+// is shortened, until no room is left.
+fn fitted_entries(counts: [Int]) -> List<Entry> {
+  var entries = List<Entry>()
+  for second, second_count in counts {
+    for first, first_count in counts {
+      entries.push(Entry { pair: 16 * second + first, weight: first_count * second_count })
+    }
+  }
+
+  var spare = (1 << max_length) - entries.size
+  while spare > 0 {
+    best = entries.find_max_by(entry => {
+      if entry.room() <= spare { entry.weight << entry.length } else { 0 }
+    }) else break
+
+    spare -= entries[best].room()
+    entries[best].length -= 1
+  }
+
+  entries
+}

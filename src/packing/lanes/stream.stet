@@ -1,0 +1,74 @@
+// A lane's stream of bits, lowest first.
+must not panic
+
+import hint
+import cursor/low_bits
+import ../bit_codes { Damaged }
+
+// A stream makes room for this many bytes at a time.
+const growth = 1024
+
+// The last `pending` bits are in `word`, and in the byte after the first `size`.
+pub type Stream { bytes: List<u8>, size: Size = 0, word: u64 = 0, pending: Pending = 0 }
+  where size < bytes.size
+
+type Pending = Int where 0 <= it < 8
+
+pub fn Stream.new(expected_size: Size) -> Stream {
+  Stream { bytes: List.filled(expected_size + growth, u8(0)) }
+}
+
+// Padded with zeros to a whole byte.
+pub fn Stream.written(self) -> [u8] { @bytes[..@size + Int(@pending > 0)] }
+
+// `bits` has to fit in `count` bits.
+pub inline fn Stream.put(edit self, bits: u64, count: Int) {
+  require 0 <= count <= 56
+
+  if @size + 8 > @bytes.size { @grow() }
+  word = @word | (bits <<% @pending)
+  total = @pending + count
+  @bytes.store_le64(@size, word)
+  @size += total >> 3
+  @word = word >> (total & 56)
+  @pending = total & 7
+}
+
+fn Stream.grow(edit self) {
+  claim @size + 8 <= @bytes.size
+
+  hint.no_inline()
+  @bytes.grow_by(growth, 0)
+}
+
+// Elias's gamma code of `number + 1`: a zero for each bit below its highest, a one, and those bits.
+pub inline fn Stream.put_gamma(edit self, number: u32) {
+  value = u64(number) + 1
+  width = value.bit_width() - 1
+  top = u64(1) << width
+  if width < 28 {
+    return @put(top | ((value ^ top) <<% (width + 1)), 2 * width + 1)
+  }
+
+  @put(top, width + 1)
+  @put(value ^ top, width)
+}
+
+// A reader is only its position in the payload, in bits. Past the end it reads zeros, and whoever
+// reads a stream checks where it ended.
+pub inline fn peek(payload: [u8], position: u32) -> u64 { low_bits.peek_at(payload, position) }
+
+pub inline fn read_bits(payload: [u8], edit position: u32, count: Int) -> u32 {
+  require 0 <= count <= 32
+
+  bits = peek(payload, position) & ((u64(1) << count) - 1)
+  position +%= u32(count)
+  u32.wrap(bits)
+}
+
+pub inline fn read_gamma(payload: [u8], edit position: u32) -> u32 fails Damaged {
+  width = peek(payload, position).trailing_zeros()
+  if width > 32 { fail Damaged {} }
+  position +%= u32(width + 1)
+  u32.of((1 << width) - 1 + Int(read_bits(payload, edit position, width))) else fail Damaged {}
+}
