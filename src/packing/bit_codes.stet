@@ -14,13 +14,13 @@ const mode_bits = 6
 pub data Damaged {}
 
 // The numbers 0, -1, 1, -2, 2… have the codes 0, 1, 2, 3, 4…
-inline fn to_code(number: i32) -> u32 {
+pub inline fn to_code(number: i32) -> u32 {
   claim from_code(result) == number by bits
 
   (u32.wrap(number) <<% 1) ^ u32.wrap(number >> 31)
 }
 
-inline fn from_code(code: u32) -> i32 { i32.wrap((code >> 1) ^ (u32(0) -% (code & 1))) }
+pub inline fn from_code(code: u32) -> i32 { i32.wrap((code >> 1) ^ (u32(0) -% (code & 1))) }
 
 // ## Fixed widths, which are quick
 
