@@ -18,16 +18,20 @@ const first_shifted = 8  // From here on, the last two books take turns, as low 
 const max_mode = first_shifted + 2 * 30 - 1
 
 // If no more of a block's numbers than this aren't 0, it only says where those are.
-const max_few = 12
+const max_few = 8
 const gap_bits = 3
+
+pub type Count = Int where 1 <= it <= block_size
+type Lane = masks.Lane16
+
+pub type Block = [Row; block_size]
+
+// An entry of a book for each two rows of a block.
+type Entries = [[u16; lanes]; block_size / 2]
 
 // A bit for each row of a block, in two halves.
 type Marks = [Row; 2]
 const half_size = 32
-
-inline fn marks_of(marks: Marks, lane: Int) -> u64 {
-  u64(marks[0][lane]) | (u64(marks[1][lane]) << half_size)
-}
 
 // What each lane's mode stands for. A number's high part is what's left after the shift.
 data Settings { book: Row, shift: Row, cap: Row }
@@ -49,14 +53,43 @@ inline fn settings_of(modes: Row) -> Settings {
   Settings { book, shift, cap }
 }
 
-inline fn lanes_where(test: fn(masks.Lane16) -> Bool) -> u16 { masks.bitmask_x16(test) }
+inline fn lanes_where(test: fn(Lane) -> Bool) -> u64 { masks.bitmask_x16(test) }
 
-inline fn each_lane<E>(chosen: u16, visit: fn(masks.Lane16) fails E) {
-  var left = chosen
+inline fn each_lane<E>(chosen: u64, visit: fn(Lane) fails E) {
+  each_bit(chosen, bit => visit(bit % lanes))
+}
+
+inline fn each_mark<E>(marks: Marks, lane: Lane, visit: fn(masks.Lane64) fails E) {
+  each_bit(u64(marks[0][lane]) | (u64(marks[1][lane]) << half_size), visit)
+}
+
+inline fn each_bit<E>(mask: u64, visit: fn(masks.Lane64) fails E) {
+  var left = mask
   while left != 0 {
     visit(left.trailing_zeros())
     left &= left - 1
   }
+}
+
+// Marks the high parts that are at their lane's cap. `highs_of` gives those of a pair of rows.
+inline fn mark_capped(count: Count, cap: Row, highs_of: fn(masks.Lane32) -> [Row; 2]) -> Marks {
+  var capped: Marks = [zeros; 2]
+  for half in 0..2 {
+    var marks = zeros, bit: Row = [1; lanes]
+    for pair in half * half_size / 2..min((half + 1) * half_size / 2, (count + 1) / 2) {
+      highs = highs_of(pair)
+      for i in 0..2 {
+        for k in 0..lanes {
+          marks[k] = if highs[i][k] == cap[k] { marks[k] | bit[k] } else { marks[k] }
+          bit[k] +%= bit[k]
+        }
+      }
+    }
+
+    capped[half] = marks
+  }
+
+  capped
 }
 
 inline fn largest_of(row: Row) -> u32 {
@@ -74,105 +107,80 @@ pub fn Writer.new(expected_size: Size) -> Writer {
 }
 
 // If `count` is odd, the row after the last has to be zeros.
-pub simd fn Writer.write(edit self, block: [Row; block_size], count: Int) {
-  require 1 <= count <= block_size
-
+pub simd fn Writer.write(edit self, block: Block, count: Count) {
   modes = choose_modes(block[..count])
   Settings { book, shift, cap } = settings_of(modes)
-  var changes = zeros
+  var changes = zeros, entries: Entries = [[0; lanes]; block_size / 2]
   for k in 0..lanes {
     changes[k] = bit_codes.to_code(i32.wrap(modes[k] -% @modes[k]))
   }
 
   @modes = modes
-  var entries = [[u16(0); lanes]; block_size / 2], capped: Marks = [zeros; 2]
-  pair_count = (count + 1) / 2
-  for half in 0..2 {
-    var marks = zeros, bit: Row = [1; lanes]
-    for pair in half * half_size / 2..min((half + 1) * half_size / 2, pair_count) {
-      var first = block[2 * pair], second = block[2 * pair + 1], entry = [u16(0); lanes]
-      for k in 0..lanes {
-        first[k] = min(first[k] >> Int(shift[k] & 31), cap[k])
-        second[k] = min(second[k] >> Int(shift[k] & 31), cap[k])
-        marks[k] = if first[k] == cap[k] { marks[k] | bit[k] } else { marks[k] }
-        bit[k] +%= bit[k]
-        marks[k] = if second[k] == cap[k] { marks[k] | bit[k] } else { marks[k] }
-        bit[k] +%= bit[k]
-      }
-
-      for k in 0..lanes {
-        entry[k] = u16.wrap((book[k] <<% 8) | (second[k] <<% 4) | first[k])
-      }
-
-      entries[pair] = entry
+  capped = mark_capped(count, cap, pair => {
+    var highs = [block[2 * pair], block[2 * pair + 1]], wide = zeros, entry = [u16(0); lanes]
+    for i in 0..2 {
+      for k in 0..lanes { highs[i][k] = min(highs[i][k] >> Int(shift[k] & 31), cap[k]) }
     }
 
-    capped[half] = marks
-  }
-
-  paired = lanes_where(k => modes[k] >= first_paired)
-  for lane in 0..lanes { @streams[lane].put_gamma(changes[lane]) }
-
-  each_lane(paired, lane => {
-    edit out = @streams[lane]
-    for group in 0..pair_count / 4 {
-      var bits = u64(0), length = u64(0)
-      for i in reverse 0..4 {
-        code = u64(books.codes[entries[4 * group + i][lane]])
-        bits = (bits <<% Int(code & 63)) | (code >> 8)
-        length +%= code
-      }
-
-      out.put(bits, Int(length & 63))
+    for k in 0..lanes {
+      wide[k] = (book[k] <<% 8) | (highs[1][k] <<% 4) | highs[0][k]
     }
 
-    for pair in pair_count / 4 * 4..pair_count {
-      code = books.codes[entries[pair][lane]]
-      out.put(code >> 8, code & 15)
-    }
+    for k in 0..lanes { entry[k] = u16.wrap(wide[k]) }
+
+    entries[pair] = entry
+    highs
   })
 
-  for plane in 0..largest_of(shift) {
+  for lane in 0..lanes {
+    edit out = @streams[lane]
+    out.put_gamma(changes[lane])
+    if modes[lane] >= first_paired {
+      out.put_short_codes((count + 1) / 2, pair => books.codes[entries[pair][lane] & 0x7ff])
+    }
+  }
+
+  @write_low_bits(block, count, shift)
+  paired = lanes_where(k => modes[k] >= first_paired)
+  each_lane(paired & lanes_where(k => (capped[0][k] | capped[1][k]) != 0), lane => {
+    each_mark(capped, lane, row => {
+      @streams[lane].put_gamma((block[row][lane] >> Int(shift[lane] & 31)) -% cap[lane])
+    })
+  })
+
+  each_lane(~paired & lanes_where(k => modes[k] != all_zeros), lane => {
+    edit out = @streams[lane]
+    var next = 0
+    each_mark(capped, lane, row => {
+      gap = (row - next) & (block_size - 1)
+      out.put(u64(2 * gap + 1) <<% (gap >> gap_bits), (gap >> gap_bits) + 1 + gap_bits)
+      if modes[lane] == few_spikes { out.put_gamma(block[row][lane] -% 1) }
+      next = row + 1
+    })
+
+    if next < count { out.put(0, (count - next + 7) >> gap_bits) }
+  })
+}
+
+// Writes every number's lowest bit, then every number's next, and so on up to the shift.
+inline fn Writer.write_low_bits(edit self, block: Block, count: Count, shift: Row) {
+  for place in 0..Int(largest_of(shift) & 31) {
     for start in 0..count by half_size {
       rows = block[start..min(start + half_size, count)]
       var bits = zeros
       for _, row in reverse rows {
         for k in 0..lanes {
-          bits[k] = (bits[k] +% bits[k]) | ((row[k] >> Int(plane & 31)) & 1)
+          bits[k] = bits[k].rotate_left(1) | (row[k] & (u32(1) << place))
         }
       }
 
-      each_lane(
-        lanes_where(k => shift[k] > plane),
-        lane => @streams[lane].put(bits[lane], rows.size),
-      )
+      for k in 0..lanes { bits[k] = bits[k].rotate_right(place) }
+
+      each_lane(lanes_where(k => shift[k] > u32(place)), lane => {
+        @streams[lane].put(bits[lane], rows.size)
+      })
     }
   }
-
-  each_lane(paired & lanes_where(k => (capped[0][k] | capped[1][k]) != 0), lane => {
-    var left = marks_of(capped, lane)
-    while left != 0 {
-      @streams[lane].put_gamma(
-        (block[left.trailing_zeros()][lane] >> Int(shift[lane] & 31)) -% cap[lane]
-      )
-      left &= left - 1
-    }
-  })
-
-  each_lane(~paired & lanes_where(k => modes[k] != all_zeros), lane => {
-    edit out = @streams[lane]
-    var left = marks_of(capped, lane), next = 0
-    while left != 0 {
-      row = left.trailing_zeros()
-      gap = (row - next) & 63
-      out.put(u64(2 * (gap & 7) + 1) << (gap >> gap_bits), (gap >> gap_bits) + 1 + gap_bits)
-      if modes[lane] == few_spikes { out.put_gamma(block[row][lane] -% 1) }
-      next = row + 1
-      left &= left - 1
-    }
-
-    out.put(0, (count - next + 7) >> gap_bits)
-  })
 }
 
 // A mode only has to be roughly right, since any that's paired can write any numbers.
@@ -221,88 +229,99 @@ inline fn choose_modes(rows: [Row]) -> Row {
 pub data Reader { positions: Row, modes: Row = zeros }
 
 // If `count` is odd, the row after the last is overwritten too.
-pub simd fn Reader.read(edit self, payload: [u8], edit block: [Row; block_size], count: Int)
-    fails Damaged {
-  require 1 <= count <= block_size
-
-  var changes = zeros
+pub simd fn Reader.read(edit self, payload: [u8], edit block: Block, count: Count) fails Damaged {
+  var changes = zeros, modes = @modes
   for lane in 0..lanes { changes[lane] = read_gamma(payload, edit @positions[lane]) }
-
-  var modes = @modes
   for k in 0..lanes { modes[k] +%= u32.wrap(bit_codes.from_code(changes[k])) }
 
   if largest_of(modes) > max_mode { fail Damaged {} }
   @modes = modes
   Settings { book, shift, cap } = settings_of(modes)
-
-  // Each code waits for the one before it, so the lanes take turns, and their waits overlap.
   paired = lanes_where(k => modes[k] >= first_paired)
+  var entries: Entries = [[0; lanes]; block_size / 2]
   pair_count = (count + 1) / 2
-  var entries = [[u16(0); lanes]; block_size / 2]
   for group in 0..pair_count / 4 {
-    each_lane(paired, lane => {
-      var bits = peek(payload, @positions[lane]), length = u32(0)
-      own = Int(book[lane])
-      for i in 0..4 {
-        entry = books.pairs[own][Int(bits & ((1 << pairs.max_length) - 1))]
-        entries[4 * group + i][lane] = entry
-        bits >>= Int(entry & 63)
-        length +%= u32(entry)
-      }
-
-      @positions[lane] +%= length & 255
-    })
+    each_lane(paired, lane => @read_pairs(payload, edit entries, book, lane, 4 * group, 4))
   }
 
-  for pair in pair_count / 4 * 4..pair_count {
-    each_lane(paired, lane => {
-      bits = peek(payload, @positions[lane])
-      entry = books.pairs[book[lane]][Int(bits & ((1 << pairs.max_length) - 1))]
-      entries[pair][lane] = entry
-      @positions[lane] +%= u32(entry & 255)
-    })
+  for pair in pair_count - pair_count % 4..pair_count {
+    each_lane(paired, lane => @read_pairs(payload, edit entries, book, lane, pair, 1))
   }
 
-  var capped: Marks = [zeros; 2]
-  for half in 0..2 {
-    var marks = zeros, bit: Row = [1; lanes]
-    for pair in half * half_size / 2..min((half + 1) * half_size / 2, pair_count) {
-      var first = zeros, second = zeros
-      for k in 0..lanes { second[k] = entries[pair][k] }
-      for k in 0..lanes {
-        first[k] = (second[k] >> 8) & 15
-        second[k] >>= 12
-        marks[k] = if first[k] == cap[k] { marks[k] | bit[k] } else { marks[k] }
-        bit[k] +%= bit[k]
-        marks[k] = if second[k] == cap[k] { marks[k] | bit[k] } else { marks[k] }
-        bit[k] +%= bit[k]
-        first[k] <<%= Int(shift[k] & 31)
-        second[k] <<%= Int(shift[k] & 31)
-      }
-
-      block[2 * pair] = first
-      block[2 * pair + 1] = second
+  capped = mark_capped(count, cap, pair => {
+    var highs = [zeros; 2]
+    for k in 0..lanes { highs[1][k] = entries[pair][k] }
+    for k in 0..lanes {
+      (highs[0][k], highs[1][k]) = ((highs[1][k] >> 8) & 15, highs[1][k] >> 12)
     }
 
-    capped[half] = marks
+    for i in 0..2 {
+      var row = zeros
+      for k in 0..lanes { row[k] = highs[i][k] <<% Int(shift[k] & 31) }
+
+      block[2 * pair + i] = row
+    }
+
+    highs
+  })
+
+  @read_low_bits(payload, edit block, count, shift)
+  each_lane(paired & lanes_where(k => (capped[0][k] | capped[1][k]) != 0), lane => {
+    each_mark(capped, lane, row => {
+      block[row][lane] +%= read_gamma(payload, edit @positions[lane]) <<% Int(shift[lane] & 31)
+    })
+  })
+
+  each_lane(~paired & lanes_where(k => modes[k] != all_zeros), lane => {
+    @read_few(payload, edit block, count, lane)
+  })
+}
+
+// Each code waits for the one before it. So the lanes take short turns, and their waits overlap.
+inline fn Reader.read_pairs(
+  edit self,
+  payload: [u8],
+  edit entries: Entries,
+  book: Row,
+  lane: Lane,
+  first: Int,
+  count: Int,
+) {
+  require 0 <= first, 0 <= count <= 4, first <= block_size / 2 - count
+
+  // How far the top bit moves is the length of the codes.
+  position = @positions[lane]
+  var bits = peek(payload, position) | (1 << 63)
+  for i in 0..count {
+    entry = books.pairs[book[lane] & 7][Int(bits & ((1 << pairs.max_length) - 1))]
+    entries[first + i][lane] = entry
+    bits >>= Int(entry & 63)
   }
 
-  for plane in 0..largest_of(shift) {
+  @positions[lane] = position +% u32(bits.leading_zeros())
+}
+
+inline fn Reader.read_low_bits(
+  edit self,
+  payload: [u8],
+  edit block: Block,
+  count: Count,
+  shift: Row,
+) {
+  for place in 0..Int(largest_of(shift) & 31) {
     for start in 0..count by half_size {
       size = min(half_size, count - start)
-      var read = zeros
-      each_lane(lanes_where(k => shift[k] > plane), lane => {
-        read[lane] = read_bits(payload, edit @positions[lane], size)
+      var words = zeros, bits = zeros
+      each_lane(lanes_where(k => shift[k] > u32(place)), lane => {
+        words[lane] = read_bits(payload, edit @positions[lane], size)
       })
 
-      var bits = zeros
-      for k in 0..lanes { bits[k] = read[k].rotate_left(Int(plane & 31)) }
+      for k in 0..lanes { bits[k] = words[k].rotate_left(place) }
 
-      mask = u32(1) << Int(plane & 31)
       for i in start..start + size {
         var row = block[i]
         for k in 0..lanes {
-          row[k] |= bits[k] & mask
+          row[k] |= bits[k] & (u32(1) << place)
           bits[k] = bits[k].rotate_right(1)
         }
 
@@ -310,34 +329,28 @@ pub simd fn Reader.read(edit self, payload: [u8], edit block: [Row; block_size],
       }
     }
   }
+}
 
-  each_lane(paired & lanes_where(k => (capped[0][k] | capped[1][k]) != 0), lane => {
-    var left = marks_of(capped, lane)
-    while left != 0 {
-      block[left.trailing_zeros()][lane] +%= read_gamma(payload, edit @positions[lane])
-        <<% Int(shift[lane] & 31)
-      left &= left - 1
-    }
-  })
+inline fn Reader.read_few(edit self, payload: [u8], edit block: Block, count: Count, lane: Lane)
+    fails Damaged {
+  var position = @positions[lane], row = 0
+  loop {
+    invariant 0 <= row <= count
 
-  each_lane(~paired & lanes_where(k => modes[k] != all_zeros), lane => {
-    var position = @positions[lane], row = 0
-    loop {
-      bits = peek(payload, position)
-      eights = bits.trailing_zeros()
-      if eights << gap_bits >= count - row { break }
-      row += (eights << gap_bits) + Int((bits >> (eights + 1)) & 7)
-      position +%= u32(eights + 1 + gap_bits)
-      if row >= count { fail Damaged {} }
-      block[row][lane] = if modes[lane] == few_spikes {
-        read_gamma(payload, edit position) +% 1
-      } else {
-        1
-      }
-
-      row += 1
+    bits = peek(payload, position)
+    eights = bits.trailing_zeros()
+    if eights << gap_bits >= count - row { break }
+    row += (eights << gap_bits) + Int((bits >> (eights + 1)) & 7)
+    position +%= u32(eights + 1 + gap_bits)
+    if row >= count { fail Damaged {} }
+    block[row][lane] = if @modes[lane] == few_spikes {
+      read_gamma(payload, edit position) +% 1
+    } else {
+      1
     }
 
-    @positions[lane] = position +% u32((count - row + 7) >> gap_bits)
-  })
+    row += 1
+  }
+
+  @positions[lane] = position +% u32((count - row + 7) >> gap_bits)
 }

@@ -1,7 +1,5 @@
 import random
 
-type Count = Int where 1 <= it <= block_size
-
 // Each lane has its own size of number, and its own share of zeros and of clicks.
 fn any_block(seed: Int, count: Count) -> [Row; block_size] {
   var rng = random.new(seed), block = [zeros; block_size]
@@ -38,4 +36,14 @@ test "blocks read back, and use up their streams" (seed: u32, counts: [Count; 3]
   }
 
   expect reader.positions.map(position => Int(position).ceil_div(8)) == ends
+}
+
+test "a block with few ones, worked by hand" {
+  var block = [zeros; block_size], writer = Writer.new(0)
+  block[13][0] = 1
+  writer.write(block, block_size)
+
+  // The mode rises by 2, a gap of 13 is one eight and 5, and seven more eights reach the end.
+  expect writer.streams[0].written() == [0b1_10_01_100, 0b000000_10, 0b0]
+  expect writer.streams[1].written() == [0b1]
 }

@@ -1,10 +1,9 @@
 // Fixed prefix codes for pairs of small numbers. Coding two at once halves the work, and lets a
 // number take less than a bit.
 
-pub const max_length = 11
-pub const book_count = 7
+import ./stream
 
-pub type Book = Int where 0 <= it < book_count
+pub const max_length = 11
 
 // How often each number comes up, in a thousand, from the quietest book to the loudest. Each is
 // half a bell curve. A book's last number is its cap, which stands for all from there on.
@@ -18,15 +17,15 @@ const frequencies: List<List<Int>> = [
   [262, 233, 186, 132, 85, 50, 27, 13, 6, 3, 3],
 ]
 
-// A pair is a byte, with its first number in the low four bits.
+// A pair is a byte, with its first number in the low four bits. There's room for eight books.
 pub data Books {
   caps: [u32; 8] = [0; 8],
 
-  // By 256 times the book, plus the pair: 256 times its code, plus the code's length.
-  codes: [u32; 8 << 8] = [0; 8 << 8],
+  // By 256 times the book, plus the pair: its code, as `stream.short_code` gives it.
+  codes: [u64; 8 << 8] = [0; 8 << 8],
 
   // By book and the next 11 bits: 256 times the pair that they begin with, plus its code's length.
-  pairs: [[u16; 1 << max_length]; book_count] = [[0; 1 << max_length]; book_count],
+  pairs: [[u16; 1 << max_length]; 8] = [[0; 1 << max_length]; 8],
 }
 
 pub const books: Books = make_books()
@@ -41,7 +40,7 @@ fn make_books() -> Books {
     var used = 0
     for entry in fitted_entries(counts).sorted_by(entry => entry.length) {
       code = Int(u16(used).reverse_bits()) >> (16 - max_length)
-      made.codes[256 * book + entry.pair] = u32(256 * code + entry.length)
+      made.codes[256 * book + entry.pair] = stream.short_code(u16(code), entry.length)
       for bits in code..1 << max_length by 1 << entry.length {
         made.pairs[book][bits] = u16(256 * entry.pair + entry.length)
       }

@@ -1,9 +1,9 @@
 test "any bits begin with exactly the code of one pair" {
-  for book in 0..book_count {
+  for book in 0..frequencies.size {
     var seen = Set<Int>()
     for bits, entry in books.pairs[book] {
       (pair, length) = (Int(entry) / 256, Int(entry) % 256)
-      expect length > 0 and books.codes[256 * book + pair] == 256 * (bits % (1 << length)) + length
+      expect length > 0 and books.codes[256 * book + pair] == stream.short_code(u16(bits), length)
       seen.add(pair)
     }
 
