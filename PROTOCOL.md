@@ -38,3 +38,36 @@ Numbers are written in blocks of 64, of which a channel's last may be shorter. A
 
 - In **differences**, the numbers are the steps, and each code takes `mode` bits.
 - In **prediction**, eight signed 16-bit weights come first, and the numbers are each step less its guess. The guess for the first eight steps is 0. After that it's `(1024 + w[0] * step[i-1] + … + w[7] * step[i-8]) >> 11`, summed in 64 bits. With `high = code >> (mode - 1)`, a code is `high` zero bits, a one bit, and its low `mode - 1` bits. If `high` is 24 or more, it's instead 24 zero bits and the whole code in 32.
+
+## Lanes
+**lanes** is prediction too, arranged so that a processor can work on 16 stretches of a piece at once. The decoder in src/packing/lanes/lanes.tests follows this section a number at a time.
+
+If a piece has F frames, each of its 16 *lanes* has R, which is F / 16 rounded up, and lane k begins at frame `min(k * R, F - R)`. Where two overlap, the later one counts. The payload is 16 little-endian 32-bit sizes, and then that many bytes for each lane: a stream of bits, lowest first, padded with zeros. A *gamma* is n zero bits, a one bit and n more bits x, and stands for `2^n - 1 + x`.
+
+A stream has each channel in turn. First comes the lane's first sample, in `8 * WIDTH` bits. Lane 0 then has 5 bits of *places*, from 0 to 20, which hold for every lane. The R - 1 steps follow, each as a number that says how far it is from a guess. With H for twice the guess, rounded down, the step is `(H >> 1) - m`, where m is the number whose code is `number ^ (H & 1)`. Whole numbers wrap at 32 bits, and samples at their width.
+
+### Guesses
+If places isn't 0, the guess is by **trend**. `guess`, `speed`, `acceleration` and `gear` start at 0, H is `guess >> (places - 1)`, and after each step, with `g = max(gear, 1)`:
+
+    miss = (step << places) - guess
+    acceleration += miss >> (3 * g + 3)
+    speed += acceleration + (miss >> (2 * g + 1))
+    guess = speed - miss + (miss >> g)
+
+After every 16 steps, take their values of `miss >> g`. L is the size of their sum, S is the sum of their sizes, both unsigned, and Q is `S >> 2`. Gear 0 becomes 2. Any other goes up if L <= Q, and otherwise down if L > S - Q, but stays from 1 to 4.
+
+If places is 0, the guess is by **resonance**. Before every 1,408 steps comes a 5-bit count, up to 16, and the codes of that many *dials*. The rest are 0. Dials 0 to 3 have 7 bits, 4 to 7 have 6, and the others 5. All that follows is in 32-bit floats. A dial d of b bits has `t = d / 2^(b-1)` and `r = t * (2 - |t|)`. From each dial n in turn, `w[i]` becomes `w[i] - r * w[n-1-i]` for all i below n at once, and `w[n]` is r. Step i of a lane uses only its first i dials. The guess is the sum of `w[j] * step[i-1-j]`, taken by fused multiply-adds from the highest j down, and H is limited to ±2^30.
+
+### Blocks
+The numbers come in blocks of 64, of which a channel's last may be shorter. A block begins with a gamma, the code of the change from the mode of the stream's last block, or from 0.
+
+| Mode | The numbers |
+|-|-|
+| 0 | All are 0. |
+| 1, 2 | For each that isn't 0, with `gap` zeros before it: `gap >> 3` zero bits, a one bit, and the gap's low 3 bits. In mode 2 the number is 1, and in mode 1 it's one more than a gamma, which comes next. At the end is a zero bit for each 8 zeros that are left, rounded up. |
+| 3 to 7 | They use book `mode - 3`, and a shift of 0. |
+| 8 to 67 | They use book `5 + mode % 2`, and a shift of `(mode - 8) / 2`. |
+
+With a book, each `number >> shift` is limited to the book's cap, and those come in pairs, with a 0 added to an odd count. Next comes bit 0 of every number, then bit 1, and so on below the shift. Last, for each that was at the cap, a gamma says how much to add to it before it's shifted.
+
+src/packing/lanes/pairs.stet lists each book's frequencies, from 0 to its cap. A pair is `16 * second + first`, and its weight is the product of their frequencies. Every pair's length starts at 11. While any can be shortened by a bit and still leave a prefix code, the one of those with the largest `weight << length` is, or on a tie the lowest pair. The codes are canonical, by length and then pair, and are written highest bit first, as in DEFLATE.

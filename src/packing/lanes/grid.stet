@@ -64,25 +64,26 @@ pub fn Grid.blank(layout: Layout, frames: PieceSize) -> Grid {
   Grid { layout, frames, words: List.filled(rows, zeros) }
 }
 
-// Puts each lane back in its place in the piece.
+// Puts each lane back in its place in the piece. It goes from their ends, so that where two
+// overlap, the later lane is written last.
 pub simd fn Grid.restore(self, edit plain: [u8]) {
   require plain.size <= max_piece_size, @frames == frames_in_lane(plain.size, @layout)
 
   starts = lane_starts(plain.size, @layout)
   lane_size = @frames * @layout.frame_size()
-  for line in 0..lane_size / line_size {
-    tile = transposed(@tile(line))
-    for lane in 0..lanes {
-      store_line(edit plain, starts[lane] + line * line_size, tile[lane])
-    }
-  }
-
   rest = lane_size % line_size
   last = transposed(@tile(lane_size / line_size))
   for lane, start in starts {
     var padded = [u8(0); line_size]
     store_line(edit padded, 0, last[lane])
     plain[start + lane_size - rest..start + lane_size].copy_from(padded[..rest])
+  }
+
+  for line in reverse 0..lane_size / line_size {
+    tile = transposed(@tile(line))
+    for lane in 0..lanes {
+      store_line(edit plain, starts[lane] + line * line_size, tile[lane])
+    }
   }
 }
 

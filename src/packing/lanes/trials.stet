@@ -1,0 +1,59 @@
+// Tries both predictors on the start of each lane of a track.
+must not panic
+
+import ./blocks { block_size }
+import ./fitting
+import ./grid { Grid, lanes, zeros }
+import ./trend { Places, Trend, max_places }
+
+// A trend needs the first block to settle, so only the second is judged.
+pub const trial_steps = 2 * block_size
+
+pub type Predictor = by_trend(Places) | by_resonance
+
+// The better predictor, and roughly the bits that it takes for a step.
+pub data Trial { predictor: Predictor, bits: F32 }
+
+pub simd fn Trial.of(grid: Grid, channel: Int) -> Trial {
+  require 0 <= channel < grid.layout.channels, grid.frames > trial_steps
+
+  var rows = [zeros; trial_steps], all_bits = zeros, widest = u32(0)
+  grid.read_steps(channel, 0, edit rows)
+  for row in rows {
+    for k in 0..lanes { all_bits[k] |= i32.wrap(row[k]).abs() }
+  }
+
+  for k in 0..lanes { widest |= all_bits[k] }
+
+  // This leaves room for steps 16 times as large as these.
+  places = (27 - widest.bit_width()).clamp(1, max_places)
+  var filter = Trend.new(places), squares = [F32(0); lanes]
+  filter.encode(edit rows)
+  for row in rows[block_size..] {
+    for k in 0..lanes {
+      halves = F32(i32.wrap(row[k])) + 0.5
+      squares[k] += halves * halves * (0.25 / F32(block_size))
+    }
+  }
+
+  trend_bits = mean_bits(squares)
+
+  // A fit to so few steps flatters itself, and knows nothing of rounding.
+  noise = fitting.fit(grid, channel, block_size, block_size, 4).noise
+  for k in 0..lanes { squares[k] = F32(noise[k]) * 1.2 + 0.07 }
+
+  resonance_bits = mean_bits(squares)
+  if trend_bits <= resonance_bits {
+    return Trial { predictor: :by_trend(places), bits: trend_bits }
+  }
+
+  Trial { predictor: :by_resonance, bits: resonance_bits }
+}
+
+// The entropy of bell curves with these mean squares. A float's bits are close to its logarithm.
+inline fn mean_bits(squares: [F32; lanes]) -> F32 {
+  var logarithms = u32(0)
+  for k in 0..lanes { logarithms +%= squares[k].bits() / lanes }
+
+  (F32(logarithms) / F32(1 << 23) - 127.0) / 2.0 + 2.05
+}
