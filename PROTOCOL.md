@@ -8,6 +8,7 @@ A line is UTF-8, has at most 1,024 bytes, and ends with a line feed. Its words h
 |-|-|
 | `list` | `file SIZE NAME` for each file, and then `end` |
 | `get NAME` | a download from byte 0 |
+| `fetch NAME` | the same, but pieces may come in lanes |
 | `resume SIZE SHA256 NAME` | a download from byte SIZE if the file's first SIZE bytes have that hash (in hex), and otherwise from byte 0 |
 
 In place of any line, the server may send `error WORD` and close. The word is `bad_request`, `not_found`, `changed`, `unreadable`, `full` or `stopping`.

@@ -70,7 +70,7 @@ fn open_locked(folder: io.Folder, name: Str) -> io.File {
 
 fn complete(server: settings.Peer, name: Name, partial: io.File) -> Report {
   held = Prefix.of(partial, partial.size())
-  request: Request = if held.size == 0 { :get(name) } else { :resume(name, held) }
+  request: Request = if held.size == 0 { :fetch(name) } else { :resume(name, held) }
   socket = net.connect(server.host, server.port)
   var connection = listener.wrap_outgoing(socket.id(), protocol.patience)
   socket.add(request.line())
@@ -124,7 +124,7 @@ fn save_pieces(socket: net.ConnId, partial: io.File, arrivals: Arrivals) -> Tall
     plain = unpacked else fail error.other("the piece at byte {start} is damaged")
     partial.write_at(start, plain)
     tally.received += packed.payload.size
-    tally.pieces[Int(packed.label.method)] += 1
+    tally.pieces[Int(reported_as(packed.label.method))] += 1
 
     // If the connection is gone, the task that reads from it finds out, and knows more about why.
     _ = Net.write(socket, Receipt { receiving, unpacking: Clock.monotonic() - began }.line())
@@ -150,8 +150,14 @@ fn disconnected(reason: EndReason) -> error.Error {
 
 fn canceled() -> error.Error { error.other("the download was canceled") }
 
+fn reported_as(method: Method) -> Method {
+  if method is :lanes { :prediction } else { method }
+}
+
 pub fn Report.lines(self) -> List<Text> {
-  counts = Method.all.map(method => "{@tally.pieces[Int(method)]} {method.name}")
+  counts = Method.all
+    .filter(method => reported_as(method) == method)
+    .map(method => "{@tally.pieces[Int(method)]} {method.name}")
   times = Stage.all.map(stage => "{stage.name} {@totals.of(stage).float_seconds().to_fixed(3)} s")
   [
     "saved {@size} bytes: kept {@kept}, and received the rest as {@tally.received}",

@@ -4,11 +4,9 @@ import cores
 import net
 import tasks
 import server/listener { Connection, EndReason }
-import ./choice
 import ./outline { Span }
-import ./packing/layout { Layout }
-import ./packing/piece { Method, Piece }
-import ./packing/sampling
+import ./packing/piece
+import ./planning
 import ./protocol { Name, Receipt, Refusal, Reply }
 import ./recording { Recording }
 import ./speeds { Delivery, Speeds }
@@ -23,6 +21,7 @@ data Packed { message: List<u8>, delivery: Delivery }
 type Download {
   recording: Recording,
   position: Size,
+  knows_lanes: Bool,
   speeds: Speeds = Speeds.new(),
   in_flight: Deque<Delivery> = Deque(),
 
@@ -32,10 +31,16 @@ type Download {
   sent_size: Int = 0,
 }
 
-pub fn send(edit connection: Connection, name: Name, take recording: Recording, from: Size) {
+pub fn send(
+  edit connection: Connection,
+  name: Name,
+  take recording: Recording,
+  from: Size,
+  knows_lanes: Bool = false,
+) {
   connection.idle_timeout = protocol.patience
   connection.send(Reply.start(from, recording.size()).line())
-  var download = Download { recording, position: from }
+  var download = Download { recording, position: from, knows_lanes }
   download.send_pieces(edit connection) catch e {
     download.log(name, "interrupted")
     fail e
@@ -46,7 +51,7 @@ pub fn send(edit connection: Connection, name: Name, take recording: Recording, 
 }
 
 fn Download.send_pieces(edit self, edit connection: Connection) {
-  var ready = pack(@load_next(), @speeds)
+  var ready = pack(@load_next(), @speeds, @knows_lanes)
   while ready is some(packed) {
     while @in_flight.size >= protocol.max_in_flight
         or (@in_flight.size > 0 and has_input(connection)) {
@@ -55,8 +60,10 @@ fn Download.send_pieces(edit self, edit connection: Connection) {
 
     @in_flight.push_back(packed.delivery)
     loaded = @load_next()
-    (_, next) =
-      tasks.all(() => send_now(edit connection, packed.message), () => pack(loaded, @speeds))
+    (_, next) = tasks.all(
+      () => send_now(edit connection, packed.message),
+      () => pack(loaded, @speeds, @knows_lanes),
+    )
     ready = next
   }
 
@@ -82,11 +89,11 @@ fn Download.load_next(edit self) -> Loaded? {
 }
 
 // The time includes any wait for a free core, so a busy server packs more lightly.
-fn pack(next: Loaded?, speeds: Speeds) -> Packed? {
+fn pack(next: Loaded?, speeds: Speeds, knows_lanes: Bool) -> Packed? {
   Loaded { span, plain, time } = try next
   began = Clock.monotonic()
   (tried, packed) = cores.compute(() => {
-    method = best_method(plain, span.layout, speeds)
+    method = planning.best_method(plain, span.layout, speeds, knows_lanes)
     (method, piece.pack(plain, span.layout, method))
   }) else fail EndReason.aborted
 
@@ -101,14 +108,6 @@ fn pack(next: Loaded?, speeds: Speeds) -> Packed? {
   }
 
   Packed { message, delivery }
-}
-
-fn best_method(plain: [u8], layout: Layout, speeds: Speeds) -> Method {
-  forecasts = Method.all.map(method => {
-    speeds.forecast(method, plain.size, sampling.estimate_size(plain, layout, method))
-  })
-
-  choice.choose(forecasts[Int(Method.plain)], forecasts).method
 }
 
 fn Download.read_receipt(edit self, edit connection: Connection) {

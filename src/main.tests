@@ -239,8 +239,11 @@ test "a download that's cut off goes on by another method" {
 
 test "a piece that's damaged or out of place is never saved" {
   plain = tongue(100)
-  var damaged = piece_message(0, plain, each(Method.all))
-  damaged[damaged.size - 9] ^= 1
+  method = each(Method.all)
+  var damaged = piece_message(0, plain, method)
+
+  // In so short a piece the last lane covers the one before it, where a flipped bit does no damage.
+  damaged[damaged.size - if method is :lanes { 5 } else { 9 }] ^= 1
   scenarios.run(main, autostart: false, () => {
     for bytes in [
       concat(["start 0 200\n", damaged]),
@@ -259,7 +262,7 @@ test "the client's receipt says how long a piece took to arrive" {
   scenarios.run(main, autostart: false, () => {
     listen_at("server", 9000)
     _ = start_command("fetch a --from 127.0.0.1:9000 --into home")
-    expect send("server", "") == "get a\n"
+    expect send("server", "") == "fetch a\n"
 
     // Each of these waits a second for a reply, and only the second wait is inside the piece.
     expect send("server", "start 0 3\n") == ""
@@ -273,8 +276,12 @@ test "the client's receipt says how long a piece took to arrive" {
 
 // Downloads lab/a. Each receipt is that of a link of this many bytes a second, and of a client that
 // takes `prediction_time` over a predicted piece. Returns the methods, and the limit.
-fn play_client(link_speed: Int, prediction_time: Duration) -> (List<Method>, Text) {
-  var input = write_bytes("a", "get a\n", 1s).bytes(), methods = List<Method>()
+fn play_client(
+  link_speed: Int,
+  prediction_time: Duration,
+  request: Str = "get",
+) -> (List<Method>, Text) {
+  var input = write_bytes("a", "{request} a\n", 1s).bytes(), methods = List<Method>()
   var restored = List<u8>()
   loop {
     end = input.find('\n') else panic("the server stopped early")
@@ -286,7 +293,7 @@ fn play_client(link_speed: Int, prediction_time: Duration) -> (List<Method>, Tex
         )
         used += size
         methods.push(label.method)
-        unpacking = if label.method is :prediction { prediction_time } else { 100us }
+        unpacking = if label.method is :prediction | :lanes { prediction_time } else { 100us }
         receipt = Receipt { receiving: 1s * size / link_speed, unpacking }.line()
       }
       :done(limit, _) => {
@@ -301,9 +308,10 @@ fn play_client(link_speed: Int, prediction_time: Duration) -> (List<Method>, Tex
 }
 
 test "on a slow link, each piece goes by the method that suits it" {
+  (request, prediction) = each(("get", Method.prediction), ("fetch", Method.lanes))
   with_server([("lab/a", session())], () => {
-    (methods, limit) = play_client(100_000, 2ms)
-    expect methods[1..] == [:prediction, :runs, :plain, :prediction] and limit == "sending"
+    (methods, limit) = play_client(100_000, 2ms, request)
+    expect methods[1..] == [prediction, :runs, :plain, prediction] and limit == "sending"
   })
 }
 

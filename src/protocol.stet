@@ -34,8 +34,8 @@ pub table Refusal | meaning: Str {
   stopping        | "the server is shutting down"
 }
 
-// The client's first line.
-pub type Request = list | get(Name) | resume(Name, Prefix)
+// The client's first line. `fetch` is `get` from a client that can unpack lanes.
+pub type Request = list | get(Name) | fetch(Name) | resume(Name, Prefix)
 
 // The client's answer to a piece, with how long it took to arrive, and to unpack and save.
 pub data Receipt { receiving: Duration, unpacking: Duration }
@@ -53,6 +53,7 @@ pub fn Request.line(self) -> Text {
   match self {
     :list => "list\n"
     :get(name) => "get {name}\n"
+    :fetch(name) => "fetch {name}\n"
     :resume(name, held) => "resume {held.size} {codec.hex(held.digest)} {name}\n"
   }
 }
@@ -61,6 +62,7 @@ pub fn Request.parse(line: [u8]) -> Request? {
   text = try line.utf8()
   if text == "list" { return :list }
   if text.strip_prefix("get ") is some(name) { return :get(try Name.of(name)) }
+  if text.strip_prefix("fetch ") is some(name) { return :fetch(try Name.of(name)) }
   (size, rest) = (try text.strip_prefix("resume ")).cut(' ')
   (digest, name) = (try rest).cut(' ')
   :resume(try Name.of(try name), Prefix {

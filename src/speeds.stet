@@ -29,6 +29,7 @@ table typical_pace(method: Method) -> Duration {
   :runs        => 700us
   :differences => 2500us
   :prediction  => 6500us
+  :lanes       => 1300us
 }
 
 // How one piece went. `sent` is `tried`, unless the piece grew and was sent plain.
@@ -44,7 +45,7 @@ pub data Delivery {
 type Gauge { paces: [Duration; 3], age: Int = 0 } where 0 <= age < method_memory
 
 // There's one for each method, in their order.
-type Gauges = [Gauge; 4]
+type Gauges = [Gauge; 5]
 
 data Transfer { size: PieceSize, time: Duration } where size >= min_size_to_time
 
@@ -85,7 +86,13 @@ pub fn Speeds.learn(edit self, delivery: Delivery) {
 }
 
 fn new_gauges() -> Gauges {
-  [Gauge.new(:plain), Gauge.new(:runs), Gauge.new(:differences), Gauge.new(:prediction)]
+  [
+    Gauge.new(:plain),
+    Gauge.new(:runs),
+    Gauge.new(:differences),
+    Gauge.new(:prediction),
+    Gauge.new(:lanes),
+  ]
 }
 
 fn record(edit gauges: Gauges, used: Method, pace: Duration) {

@@ -27,6 +27,8 @@ fn answer(edit connection: listener.Connection, folder: Path, line: [u8]) {
   match request {
     :list => send_list(edit connection, folder)
     :get(name) => download.send(edit connection, name, Recording.open(folder, name), 0)
+    :fetch(name) =>
+      download.send(edit connection, name, Recording.open(folder, name), 0, knows_lanes: true)
     :resume(name, held) => {
       recording = Recording.open(folder, name)
       from = if recording.starts_with(held) { held.size } else { 0 }

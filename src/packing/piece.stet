@@ -6,6 +6,7 @@ import cursor
 import cursor/low_bits { Reader, Writer }
 import ./bit_codes { Damaged }
 import ./differences
+import ./lanes/lanes
 import ./layout { Layout, PieceSize, max_piece_size }
 import ./prediction
 import ./runs
@@ -13,7 +14,8 @@ import ./tracks
 
 const first_sample_bits = 32
 
-pub type Method = plain | runs | differences | prediction
+// `lanes` is a quicker and tighter prediction, for long tracks and for clients that know it.
+pub type Method = plain | runs | differences | prediction | lanes
 
 // What a piece says about itself. The size and the checksum are those of its plain form.
 pub data Label { method: Method, layout: Layout, size: PieceSize, checksum: u32 }
@@ -37,7 +39,7 @@ pub fn pack(plain: [u8], layout: Layout, method: Method) -> Piece {
     result.label.method == method and result.payload.size < plain.size
   }
 
-  // Runs, differences and prediction each have a proof. The tracks and the bit codes don't.
+  // Runs, differences and prediction each have a proof. The tracks, the bit codes and lanes don't.
   tested claim result.unpack() == plain
 
   label = Label { method, layout, size: plain.size, checksum: crc.crc32(0, plain) }
@@ -65,6 +67,7 @@ pub fn encode(plain: [u8], layout: Layout, method: Method) -> List<u8> {
     :runs => runs.pack(plain, layout.frame_size())
     :differences => encode_tracks(plain, layout, bit_codes.write_fixed)
     :prediction => encode_tracks(plain, layout, prediction.write)
+    :lanes => lanes.pack(plain, layout)
   }
 }
 
@@ -74,6 +77,12 @@ fn decode(payload: [u8], label: Label) -> List<u8>? {
     :runs => runs.unpack(payload, label.layout.frame_size(), label.size)
     :differences => decode_tracks(payload, label, bit_codes.read_fixed) catch _ { none }
     :prediction => decode_tracks(payload, label, prediction.read) catch _ { none }
+    :lanes => {
+      var plain = List.filled(label.size, u8(0))
+      if not fits(plain, label.layout) { return none }
+      lanes.unpack(payload, label.layout, edit plain) catch _ { return none }
+      plain
+    }
   }
 }
 

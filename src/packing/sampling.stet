@@ -1,6 +1,10 @@
 // Estimates how large a piece would be by each method, from a few short excerpts of it.
 must not panic
 
+import ./bit_codes
+import ./lanes/blocks { block_size }
+import ./lanes/grid { Grid, lanes, zeros }
+import ./lanes/trials { trial_steps }
 import ./layout { Layout, PieceSize }
 import ./piece { Method }
 
@@ -13,17 +17,49 @@ const excerpt_frames = excerpt_steps + 1
 const frames_per_excerpt = 32 * excerpt_frames
 const min_excerpts = 3
 
-pub fn estimate_size(plain: [u8], layout: Layout, method: Method) -> PieceSize {
+// Each lane pays to start each track, which only long tracks make up for.
+const min_frames_for_lanes = 4096
+
+pub fn suits_lanes(plain: [u8], layout: Layout) -> Bool {
+  plain.size / layout.frame_size() >= min_frames_for_lanes
+}
+
+// If lanes are among the rivals, differences are judged on the same excerpts as they are. Otherwise
+// the luck of the excerpts could decide between the two.
+pub fn estimate_size(
+  plain: [u8],
+  layout: Layout,
+  method: Method,
+  against_lanes: Bool = false,
+) -> PieceSize {
   require piece.fits(plain, layout)
 
   // What would grow is sent plain.
   claim result <= plain.size
 
   if method is :plain { return plain.size }
+  if suits_lanes(plain, layout) {
+    if method is :lanes {
+      return estimate_from_lanes(
+        plain,
+        layout,
+        (excerpts, channel) => bits_in_lanes(excerpts, channel),
+      )
+    }
+
+    if method is :differences and against_lanes {
+      return estimate_from_lanes(
+        plain,
+        layout,
+        (excerpts, channel) => bits_in_differences(excerpts, channel),
+      )
+    }
+  }
+
   frame_size = layout.frame_size()
   frames = plain.size / frame_size
   excerpt_count = max(frames / frames_per_excerpt, min_excerpts)
-  if frames <= excerpt_count * excerpt_frames {
+  if method is :lanes or frames <= excerpt_count * excerpt_frames {
     return piece.pack(plain, layout, method).payload.size
   }
 
@@ -39,4 +75,39 @@ pub fn estimate_size(plain: [u8], layout: Layout, method: Method) -> PieceSize {
   sampled_steps = excerpt_count * excerpt_steps
   if sampled_size >= sampled_steps * frame_size { return plain.size }
   min(start_size + sampled_size * (frames - 1) / sampled_steps, plain.size)
+}
+
+// The excerpts are the starts of the lanes. `step_bits` gives the cost of a step in one channel.
+inline fn estimate_from_lanes(
+  plain: [u8],
+  layout: Layout,
+  step_bits: fn(Grid, Int) -> F32,
+) -> PieceSize {
+  require piece.fits(plain, layout), suits_lanes(plain, layout)
+  claim result <= plain.size
+
+  excerpts = Grid.of(plain, layout, trial_steps + 1)
+  var frame_bits = F32(0)
+  for channel in 0..layout.channels { frame_bits += step_bits(excerpts, channel) }
+
+  (frame_bits * F32(plain.size / layout.frame_size()) / 8.0).to_int_clamped(0, plain.size)
+}
+
+// Modes, dials and the start of each lane add about a tenth of a bit.
+inline fn bits_in_lanes(excerpts: Grid, channel: Int) -> F32 {
+  trials.step_bits(excerpts, channel) + 0.1
+}
+
+simd fn bits_in_differences(excerpts: Grid, channel: Int) -> F32 {
+  require 0 <= channel < excerpts.layout.channels, excerpts.frames > trial_steps
+
+  var steps = [zeros; block_size], all_bits = zeros, total = 0
+  excerpts.read_steps(channel, trial_steps - block_size, edit steps)
+  for row in steps {
+    for k in 0..lanes { all_bits[k] |= bit_codes.to_code(i32.wrap(row[k])) }
+  }
+
+  for bits in all_bits { total += bits.bit_width() }
+
+  F32(total) / F32(lanes) + F32(bit_codes.mode_bits) / F32(block_size)
 }

@@ -3,6 +3,7 @@ must not panic
 
 import ./blocks { block_size }
 import ./fitting
+import ./resonance { Resonance }
 import ./grid { Grid, lanes, zeros }
 import ./trend { Places, Trend, max_places }
 
@@ -11,8 +12,8 @@ pub const trial_steps = 2 * block_size
 
 pub type Predictor = by_trend(Places) | by_resonance
 
-// The better predictor, and roughly the bits that it takes for a step.
-pub data Trial { predictor: Predictor, bits: F32 }
+// The better predictor, and roughly the bits that the trend takes for a step.
+pub data Trial { predictor: Predictor, trend_bits: F32 }
 
 pub simd fn Trial.of(grid: Grid, channel: Int) -> Trial {
   require 0 <= channel < grid.layout.channels, grid.frames > trial_steps
@@ -31,7 +32,7 @@ pub simd fn Trial.of(grid: Grid, channel: Int) -> Trial {
   filter.encode(edit rows)
   for row in rows[block_size..] {
     for k in 0..lanes {
-      halves = F32(i32.wrap(row[k])) + 0.5
+      halves = F32(row[k]) + 0.5
       squares[k] += halves * halves * (0.25 / F32(block_size))
     }
   }
@@ -42,12 +43,39 @@ pub simd fn Trial.of(grid: Grid, channel: Int) -> Trial {
   noise = fitting.fit(grid, channel, block_size, block_size, 4).noise
   for k in 0..lanes { squares[k] = F32(noise[k]) * 1.2 + 0.07 }
 
-  resonance_bits = mean_bits(squares)
-  if trend_bits <= resonance_bits {
-    return Trial { predictor: :by_trend(places), bits: trend_bits }
+  predictor: Predictor = if trend_bits <= mean_bits(squares) {
+    :by_trend(places)
+  } else {
+    :by_resonance
   }
 
-  Trial { predictor: :by_resonance, bits: resonance_bits }
+  Trial { predictor, trend_bits }
+}
+
+// Roughly the bits that the better predictor takes for a step.
+pub simd fn step_bits(grid: Grid, channel: Int) -> F32 {
+  require 0 <= channel < grid.layout.channels, grid.frames > trial_steps
+
+  trial = Trial.of(grid, channel)
+  if trial.predictor is :by_trend(_) { return trial.trend_bits }
+
+  // A voice's pulses cost far less than their squares suggest, so this goes by the mean code.
+  var rows = [zeros; trial_steps], filter = Resonance.new(), squares = [F32(0); lanes]
+  grid.read_steps(channel, 0, edit rows)
+  filter.tune(fitting.fit(grid, channel, 0, trial_steps, 8).dials)
+  filter.encode(edit rows[..block_size])
+  filter.encode(edit rows[block_size..])
+  for row in rows[8..] {
+    for k in 0..lanes { squares[k] += F32(row[k]) + 0.5 }
+  }
+
+  // A bell curve's mean code is 1.6 times its standard deviation.
+  for k in 0..lanes {
+    deviation = squares[k] / (1.6 * F32(trial_steps - 8))
+    squares[k] = deviation * deviation
+  }
+
+  mean_bits(squares)
 }
 
 // The entropy of bell curves with these mean squares. A float's bits are close to its logarithm.
