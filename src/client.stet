@@ -4,14 +4,16 @@ import error
 import io
 import net
 import printf
-import queue { Queue }
 import settings
 import system
 import tasks
 import server/listener { Connection, EndReason }
+import ./inbox { Arrival, Inbox }
+import ./packing/layout
 import ./packing/piece { Method, Piece }
 import ./prefix { Prefix }
-import ./protocol { Name, Receipt, Reply, Request }
+import ./protocol { Name, Reply, Request }
+import ./saving
 import ./stages { Stage, Times }
 
 // What one run of `fetch` did. `kept` is how much it had from an earlier run.
@@ -20,10 +22,11 @@ pub data Report { size: Size, kept: Size, tally: Tally, limit: Stage, totals: Ti
 // The bytes that came over the link, and the number of pieces that came by each method.
 data Tally { received: Int = 0, pieces: [Int; 4] = [0; 4] }
 
-// A piece that has arrived, and how long its payload took to.
-data Arrival { start: Size, piece: Piece, receiving: Duration }
+// More threads than this would only wait for their turn at the file.
+const max_savers = 2
 
-type Arrivals = concurrent fn(take queue.Request<Arrival>) -> queue.Response<Arrival>
+// Each item is a saver to start, and says how many there are.
+locked port Savers = cores.Crew<Int>
 
 pub fn list(server: settings.Peer) {
   socket = net.connect(server.host, server.port)
@@ -48,7 +51,7 @@ pub fn fetch(server: settings.Peer, name: Name, into: Path) -> Report {
   // checked.
   partial_name = ".{name.first_bytes(249)}.part"
   partial = open_locked(folder, partial_name)
-  report = complete(server, name, partial) catch e {
+  report = complete_with_savers(server, name, partial) catch e {
     if partial.size() == 0 { folder.remove(partial_name) }
     fail e
   }
@@ -68,6 +71,16 @@ fn open_locked(folder: io.Folder, name: Str) -> io.File {
   file
 }
 
+fn complete_with_savers(server: settings.Peer, name: Name, partial: io.File) -> Report {
+  with Inbox = inbox.Contents.new(), Savers = cores.Crew<Int>.new() {
+    cores.with_threads(
+      Savers,
+      () => complete(server, name, partial),
+      savers => saving.save_pieces(partial, savers),
+    )
+  }
+}
+
 fn complete(server: settings.Peer, name: Name, partial: io.File) -> Report {
   held = Prefix.of(partial, partial.size())
   request: Request = if held.size == 0 { :fetch(name) } else { :resume(name, held) }
@@ -78,57 +91,67 @@ fn complete(server: settings.Peer, name: Name, partial: io.File) -> Report {
   if from > size or (from != 0 and from != held.size) { fail out_of_turn() }
   partial.resize(from)
 
-  // A task of its own receives the pieces, so that unpacking doesn't look like a slow link.
-  (_, tally) = Queue.new<Arrival>(protocol.max_in_flight).with_handle(arrivals => {
-    tasks.all(
-      () => receive_pieces(edit connection, from, size, arrivals),
-      () => save_pieces(socket.id(), partial, arrivals),
-    )
-  })
+  // This thread only receives the pieces, so that unpacking doesn't look like a slow link.
+  Inbox.open(from)
+  savers = min(min(cores.count(), max_savers), (size - from).ceil_div(layout.max_piece_size))
+  for _ in 0..savers {
+    if not Savers.start(savers) { fail error.other("a thread couldn't be started") }
+  }
+
+  (tally, _, _) = tasks.all(
+    () => receive_pieces(edit connection, from, size),
+    () => saving.send_receipts(socket.id(), size),
+    () => saving.keep_syncing(partial),
+  )
 
   :done(limit, totals) = read_reply(edit connection) else fail out_of_turn()
   Report { size, kept: from, tally, limit, totals }
 }
 
-fn receive_pieces(edit connection: Connection, from: Size, size: Size, arrivals: Arrivals) {
-  var position = from
+fn receive_pieces(edit connection: Connection, from: Size, size: Size) -> Tally {
+  var position = from, tally = Tally {}
   while position < size {
     :piece(start, label, payload_size) = read_reply(edit connection) else fail out_of_turn()
     if start != position or label.size > size - position { fail out_of_turn() }
     began = Clock.monotonic()
-    payload = connection.read_exact(payload_size) catch e { fail disconnected(e) }
+    payload = read_payload(edit connection, payload_size) catch e { fail disconnected(e) }
     arrival = Arrival {
       start,
       piece: Piece { label, payload },
       receiving: Clock.monotonic() - began,
     }
 
-    if not queue.put(arrivals, arrival) { fail canceled() }
+    Inbox.add(arrival)
+    tally.received += payload_size
+    tally.pieces[Int(reported_as(label.method))] += 1
     position += label.size
+    if not inbox.made_room.wait_until(forever, () => Inbox.has_room()) { fail saving.canceled() }
   }
 
-  queue.close(arrivals)
+  Inbox.close()
+  tally
 }
 
-fn save_pieces(socket: net.ConnId, partial: io.File, arrivals: Arrivals) -> Tally {
-  var tally = Tally {}
-  loop {
-    Arrival { start, piece: packed, receiving } = match queue.pop(arrivals) {
-      :ok(arrival) => arrival
-      :done => return tally
-      :not_yet => fail canceled()
+// What the connection hasn't buffered is read straight into the payload, which saves copying it.
+fn read_payload(edit connection: Connection, size: Size) -> List<u8> fails EndReason {
+  var payload = List<u8>()
+  payload.reserve_exact(size)
+  payload.extend(connection.buffered().first_items(size))
+  connection.skip(payload.size)
+  while payload.size < size {
+    wanted = size - payload.size
+    match tasks.limit_waits(
+      protocol.patience,
+      () => Net.read(connection.socket, edit payload, wanted),
+    ) {
+      :ok(_) => {}
+      :closed => fail EndReason.closed
+      :timed_out => fail EndReason.idle
+      :canceled | :malformed => fail EndReason.aborted
     }
-
-    began = Clock.monotonic()
-    unpacked = cores.compute(() => packed.unpack()) else fail canceled()
-    plain = unpacked else fail error.other("the piece at byte {start} is damaged")
-    partial.write_at(start, plain)
-    tally.received += packed.payload.size
-    tally.pieces[Int(reported_as(packed.label.method))] += 1
-
-    // If the connection is gone, the task that reads from it finds out, and knows more about why.
-    _ = Net.write(socket, Receipt { receiving, unpacking: Clock.monotonic() - began }.line())
   }
+
+  payload
 }
 
 fn read_reply(edit connection: Connection) -> Reply {
@@ -147,8 +170,6 @@ fn disconnected(reason: EndReason) -> error.Error {
     error.other("the connection was lost ({reason})")
   }
 }
-
-fn canceled() -> error.Error { error.other("the download was canceled") }
 
 fn reported_as(method: Method) -> Method {
   if method is :lanes { :prediction } else { method }

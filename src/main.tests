@@ -258,6 +258,23 @@ test "a piece that's damaged or out of place is never saved" {
   })
 }
 
+test "nothing is saved after a damaged piece, so the file has no hole" {
+  size = 200_000
+  good = piece_message(0, silence(size / 2), :runs)
+  var damaged = piece_message(size, silence(size / 2), :runs)
+  damaged[damaged.size - 1] ^= 1
+  scenarios.run(main, autostart: false, () => {
+    client = fetch_from_test(concat([
+      "start 0 {2 * size + 2}\n",
+      good,
+      damaged,
+      piece_message(2 * size, "ab", :plain),
+    ]))
+    expect client.stderr() == "squeeze: the piece at byte {size} is damaged\n"
+    expect read_file_bytes("home/.a.part") == silence(size / 2)
+  })
+}
+
 test "the client's receipt says how long a piece took to arrive" {
   scenarios.run(main, autostart: false, () => {
     listen_at("server", 9000)

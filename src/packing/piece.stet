@@ -49,13 +49,14 @@ pub fn pack(plain: [u8], layout: Layout, method: Method) -> Piece {
 }
 
 // Returns the plain form, or none if the piece is damaged.
-pub fn Piece.unpack(self) -> List<u8>? {
+pub fn Piece.unpack(take self) -> List<u8>? {
   claim if result is some(plain) {
     plain.size == @label.size and crc.crc32(0, plain) == @label.checksum
   }
 
-  plain = try decode(@payload, @label)
-  if plain.size == @label.size and crc.crc32(0, plain) == @label.checksum { plain } else { none }
+  Piece { label, payload } = take self
+  plain = if label.method is :plain { payload } else { try decode(payload, label) }
+  if plain.size == label.size and crc.crc32(0, plain) == label.checksum { plain } else { none }
 }
 
 // Packs by `method`, whatever size that comes to.

@@ -1,0 +1,78 @@
+// The client's unpacking stage, which takes pieces from the inbox to the disk.
+import error
+import io
+import net
+import tasks
+import ./inbox { Arrival, Inbox }
+import ./protocol { Receipt }
+
+// Receipts that come closer together than this share a packet.
+const receipt_interval = 1ms
+
+// The disk is put to work as pieces are saved, so that the last sync has little left to do.
+const sync_interval = 5ms
+const min_size_to_sync = 4 << 20
+
+pub fn canceled() -> error.Error { error.other("the download was canceled") }
+
+// Runs on each of `savers` threads, until the inbox is closed and empty.
+pub fn save_pieces(partial: io.File, savers: Int) {
+  loop {
+    var next: tasks.Next<Arrival> = :not_yet
+    _ = inbox.arrived.wait_until(forever, () => {
+      next = Inbox.take_next()
+      next is not :not_yet
+    })
+
+    :ok(arrival) = take next else return
+    save(partial, arrival, savers) catch e { return Inbox.give_up(e) }
+  }
+}
+
+fn save(partial: io.File, take arrival: Arrival, savers: Int) fails error.Error {
+  Arrival { start, piece, receiving } = take arrival
+  began = Clock.monotonic()
+  plain = piece.unpack() else fail error.other("the piece at byte {start} is damaged")
+  decoding = Clock.monotonic() - began
+
+  // A file with a hole in it couldn't be resumed.
+  if not inbox.saved_more.wait_until(forever, () => Inbox.saved_size() == start) { fail canceled() }
+  turn_began = Clock.monotonic()
+  partial.write_at(start, plain) catch e { fail error.other("{e}") }
+  writing = Clock.monotonic() - turn_began
+
+  // The savers decode side by side, but write one at a time.
+  unpacking = max((decoding + writing) / savers, writing)
+  Inbox.mark_saved(start + plain.size, Receipt { receiving, unpacking })
+}
+
+// Returns once `size` bytes are saved, or fails as a saver did.
+pub fn send_receipts(socket: net.ConnId, size: Size) fails error.Error {
+  loop {
+    news = Inbox.take_news()
+    if news.failure is some(failure) { fail failure }
+
+    // If the connection is gone, the task that reads from it finds out, and knows more about why.
+    if not news.receipts.is_empty() {
+      _ = Net.write(socket, news.receipts.map(Receipt.line).join(""))
+    }
+
+    if news.saved == size { return }
+    _ = inbox.arrived_all.wait_until(receipt_interval, () => Inbox.is_closed())
+    if not inbox.saved_more.wait_until(forever, () => Inbox.has_news()) { fail canceled() }
+  }
+}
+
+// Returns once the last piece has arrived.
+pub fn keep_syncing(partial: io.File) {
+  var synced = 0
+  while not Inbox.is_closed() and not tasks.is_canceled() {
+    saved = Inbox.saved_size()
+    if saved - synced >= min_size_to_sync {
+      partial.sync()
+      synced = saved
+    } else {
+      _ = inbox.arrived_all.wait_until(sync_interval, () => Inbox.is_closed())
+    }
+  }
+}
