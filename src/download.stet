@@ -5,18 +5,22 @@ import net
 import tasks
 import server/listener { Connection, EndReason }
 import ./outline { Span }
-import ./packing/piece
+import ./packing/piece { Label, Piece }
 import ./planning
 import ./protocol { Name, Receipt, Refusal, Reply }
 import ./recording { Recording }
 import ./speeds { Delivery, Speeds }
 import ./stages { Times }
 
-// A piece that's been read from the disk.
-data Loaded { span: Span, plain: List<u8>, time: Duration }
+// The most pieces that are packed at once, each on a core of its own.
+const max_batch_size = 3
 
-// A piece that's ready for the link. Its delivery has only the time for packing so far.
-data Packed { message: List<u8>, delivery: Delivery }
+// A place to prepare a piece, whose memory is used again for later ones.
+data Slot { span: Span, plain: List<u8> = [], packed: Packed? = none }
+
+// A piece that's ready for the link. If it goes plain, its payload is left in the slot. Its
+// delivery has only the time for packing so far.
+data Packed { label: Label, payload: List<u8>, delivery: Delivery }
 
 type Download {
   recording: Recording,
@@ -40,6 +44,7 @@ pub fn send(
 ) {
   connection.idle_timeout = protocol.patience
   connection.send(Reply.start(from, recording.size()).line())
+  connection.flush()
   var download = Download { recording, position: from, knows_lanes }
   download.send_pieces(edit connection) catch e {
     download.log(name, "interrupted")
@@ -50,64 +55,83 @@ pub fn send(
   connection.send(Reply.done(download.totals.limit(), download.totals).line())
 }
 
+// The system holds what's written until the link takes it, so a batch is packed while the one
+// before it is still being sent.
 fn Download.send_pieces(edit self, edit connection: Connection) {
-  var ready = pack(@load_next(), @speeds, @knows_lanes)
-  while ready is some(packed) {
+  var slots = List<Slot>()
+  loop {
     while @in_flight.size >= protocol.max_in_flight
         or (@in_flight.size > 0 and has_input(connection)) {
       @read_receipt(edit connection)
     }
 
-    @in_flight.push_back(packed.delivery)
-    loaded = @load_next()
-    (_, next) = tasks.all(
-      () => send_now(edit connection, packed.message),
-      () => pack(loaded, @speeds, @knows_lanes),
-    )
-    ready = next
+    if @position >= @recording.size() { break }
+    var count = 0
+    while count < min(min(max_batch_size, cores.count()), protocol.max_in_flight - @in_flight.size)
+        and @position < @recording.size() {
+      span = @recording.outline.span_at(@position)
+      if count < slots.size { slots[count].span = span } else { slots.push(Slot { span }) }
+      @position += span.size
+      count += 1
+    }
+
+    @send_batch(edit connection, edit slots[..count])
   }
 
   while @in_flight.size > 0 { @read_receipt(edit connection) }
 }
 
-fn has_input(connection: Connection) -> Bool {
-  connection.buffered_size() > 0 or not net.read_would_block(connection.socket)
-}
-
-fn send_now(edit connection: Connection, message: [u8]) {
-  connection.send(message)
-  connection.flush()
-}
-
-fn Download.load_next(edit self) -> Loaded? {
-  if @position >= @recording.size() { return none }
+fn Download.send_batch(edit self, edit connection: Connection, edit batch: [Slot]) {
   began = Clock.monotonic()
-  span = @recording.outline.span_at(@position)
-  plain = @recording.read(span)
-  @position += span.size
-  Loaded { span, plain, time: Clock.monotonic() - began }
+  last = batch.size - 1
+  tasks.each(edit batch, (i, edit slot) => @prepare(edit slot, on_helper: i < last))
+  elapsed = Clock.monotonic() - began
+  var total = 1us
+  for slot in batch { total += slot.packed?.delivery.times.packing else 0s }
+
+  for edit slot in batch {
+    Packed { label, payload, delivery } = slot.packed.take() else panic("each slot was prepared")
+    line = Reply.piece(slot.span.start, label, delivery.sent_size).line()
+    bytes = if label.method is :plain { slot.plain[..] } else { payload[..] }
+    if tasks.idle_write_timeout(protocol.patience, () => Net.write_pieces(connection.socket, [
+      line.bytes,
+      bytes,
+    ])) is not :sent {
+      fail EndReason.aborted
+    }
+
+    packing = elapsed * delivery.times.packing.micros() / total.micros()
+    @in_flight.push_back(Delivery { ..delivery, times: Times { packing } })
+  }
 }
 
 // The time includes any wait for a free core, so a busy server packs more lightly.
-fn pack(next: Loaded?, speeds: Speeds, knows_lanes: Bool) -> Packed? {
-  Loaded { span, plain, time } = try next
+fn Download.prepare(self, edit slot: Slot, on_helper: Bool) {
   began = Clock.monotonic()
-  (tried, packed) = cores.compute(() => {
-    method = planning.best_method(plain, span.layout, speeds, knows_lanes)
-    (method, piece.pack(plain, span.layout, method))
-  }) else fail EndReason.aborted
-
-  message =
-    concat([Reply.piece(span.start, packed.label, packed.payload.size).line(), packed.payload])
-  delivery = Delivery {
-    tried,
-    sent: packed.label.method,
-    plain_size: plain.size,
-    sent_size: packed.payload.size,
-    times: Times { packing: time + (Clock.monotonic() - began) },
+  @recording.read(slot.span, edit slot.plain)
+  (plain, layout) = (slot.plain[..], slot.span.layout)
+  tried = planning.best_method(plain, layout, @speeds, @knows_lanes)
+  Piece { label, payload } = if tried is :plain {
+    Piece { label: Label.of(plain, layout, :plain), payload: [] }
+  } else if on_helper {
+    cores.compute(() => piece.pack(plain, layout, tried)) else fail EndReason.aborted
+  } else {
+    piece.pack(plain, layout, tried)
   }
 
-  Packed { message, delivery }
+  delivery = Delivery {
+    tried,
+    sent: label.method,
+    plain_size: plain.size,
+    sent_size: if label.method is :plain { plain.size } else { payload.size },
+    times: Times { packing: Clock.monotonic() - began },
+  }
+
+  slot.packed = Packed { label, payload, delivery }
+}
+
+fn has_input(connection: Connection) -> Bool {
+  connection.buffered_size() > 0 or not net.read_would_block(connection.socket)
 }
 
 fn Download.read_receipt(edit self, edit connection: Connection) {

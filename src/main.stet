@@ -2,6 +2,7 @@
 // squeeze list --from HOST:PORT
 // squeeze fetch NAME --from HOST:PORT --into FOLDER
 import cli
+import cores
 import io
 import net
 import settings
@@ -32,17 +33,25 @@ data FetchOptions {
   into: cli.File,       // the folder to save it in
 }
 
+data NotListening {}
+
 fn serve(address: net.Address, folder: Path) -> u8 {
   _ = io.Folder.open_to_read(folder) catch e { return io.report(2, "squeeze: {e}") }
-  has_listened = listener.serve(
-    address.host,
-    address.port,
-    talk.options,
-    port => Console.line("listening on {address.line_with_port(port)}"),
-    connection => talk.handle_connection(edit connection, folder),
-    talk.send_goodbye,
-  )
-  if has_listened { 0 } else { 1 }
+  cores.each(cores.count(), _ => {
+    has_listened = listener.serve(
+      address.host,
+      address.port,
+      talk.options,
+      port => Console.line("listening on {address.line_with_port(port)}"),
+      connection => talk.handle_connection(edit connection, folder),
+      talk.send_goodbye,
+    )
+    if not has_listened { fail NotListening {} }
+  }) catch NotListening(_) {
+    return 1
+  }
+
+  0
 }
 
 // The exit code is 2 for a bad option, and 1 for any other failure.

@@ -1,4 +1,5 @@
 // These tests run the real main on a simulated network, disk and clock.
+import sim
 import tasks
 import server/scenarios {
   CommandResult, HostProcess, checkpoint, close, listen_at, main_host, read_file_bytes, run_command,
@@ -62,6 +63,7 @@ test "a shutdown doesn't wait for an idle client" {
 // ## Downloads, line by line
 
 test "a download, worked by hand" {
+  sim.set_max_delay(0ms)  // Reading the file would count as 2 ms of packing.
   with_server([("lab/a b", "abc")], () => {
     since = checkpoint()
     expect send("a", "get a b\n") == "start 0 3\npiece 0 3 1 1 891568578 plain 3\nabc"
@@ -334,6 +336,7 @@ test "on a slow link, each piece goes by the method that suits it" {
 
 test "the same speech is squeezed for a slow link, and not for a fast link or a slow client" {
   set_time_limit(120s)
+  sim.set_max_delay(0ms)  // Reading the file would count as 2 ms of packing.
   (link_speed, prediction_time, method, expected_limit) = each(
     (1_000_000, 2ms, Method.prediction, "sending"),
     (1_000_000, 10s, Method.differences, "unpacking"),

@@ -19,14 +19,17 @@ pub fn Recording.open(folder: Path, name: Name) -> Recording fails Refusal {
   }
 
   opened_as = file.stat() catch e { fail unreadable(e) }
-  head = read_unchanged(file, opened_as, 0, min(opened_as.size, max_piece_size))
+  var head = List.filled(min(opened_as.size, max_piece_size), u8(0))
+  read_unchanged(file, opened_as, 0, edit head)
   Recording { file, opened_as, outline: Outline.of(head, opened_as.size) }
 }
 
 pub fn Recording.size(self) -> Size { @outline.size }
 
-pub fn Recording.read(self, span: Span) -> List<u8> fails Refusal {
-  read_unchanged(@file, @opened_as, span.start, span.size)
+pub fn Recording.read(self, span: Span, edit bytes: List<u8>) fails Refusal {
+  bytes.truncate(span.size)
+  bytes.grow_to(span.size, 0)
+  read_unchanged(@file, @opened_as, span.start, edit bytes)
 }
 
 pub fn Recording.starts_with(self, held: Prefix) -> Bool fails Refusal {
@@ -43,12 +46,11 @@ pub fn Recording.starts_with(self, held: Prefix) -> Bool fails Refusal {
 }
 
 // Fails if the file has been written to since it was opened, or a download would mix two versions.
-fn read_unchanged(file: io.File, opened_as: io.Stat, at: Size, size: Size) -> List<u8>
-    fails Refusal {
-  bytes = file.read_exact(at, size) catch e { fail unreadable(e) }
+fn read_unchanged(file: io.File, opened_as: io.Stat, at: Size, edit bytes: [u8]) fails Refusal {
+  size = file.read_at(at, edit bytes) catch e { fail unreadable(e) }
   now = file.stat() catch e { fail unreadable(e) }
   if now.size != opened_as.size or now.modified != opened_as.modified { fail Refusal.changed }
-  bytes else fail Refusal.changed
+  if size < bytes.size { fail Refusal.changed }
 }
 
 fn unreadable(failure: io.Error) -> Refusal {

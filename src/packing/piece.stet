@@ -27,6 +27,13 @@ pub fn fits(plain: [u8], layout: Layout) -> Bool {
   0 < plain.size <= max_piece_size and plain.size % layout.frame_size() == 0
 }
 
+pub fn Label.of(plain: [u8], layout: Layout, method: Method) -> Label {
+  require fits(plain, layout)
+  claim result.method == method
+
+  Label { method, layout, size: plain.size, checksum: crc.crc32(0, plain) }
+}
+
 // Packs by `method`, but returns the plain form unless that makes the piece smaller.
 pub fn pack(plain: [u8], layout: Layout, method: Method) -> Piece {
   require fits(plain, layout)
@@ -42,7 +49,7 @@ pub fn pack(plain: [u8], layout: Layout, method: Method) -> Piece {
   // Runs, differences and prediction each have a proof. The tracks, the bit codes and lanes don't.
   tested claim result.unpack() == plain
 
-  label = Label { method, layout, size: plain.size, checksum: crc.crc32(0, plain) }
+  label = Label.of(plain, layout, method)
   payload = encode(plain, layout, method)
   if method is not :plain and payload.size < plain.size { return Piece { label, payload } }
   Piece { label: Label { ..label, method: :plain }, payload: plain }
