@@ -2,8 +2,8 @@
 must not panic
 
 import ./bit_codes
-import ./lanes/blocks { block_size }
-import ./lanes/grid { Grid, lanes, zeros }
+import ./lanes/grid { Grid }
+import ./lanes/rows { block_size, lanes, zeros }
 import ./lanes/trials { trial_steps }
 import ./layout { Layout, PieceSize }
 import ./piece { Method }

@@ -4,11 +4,12 @@ must not panic
 
 import masks
 import ../bit_codes { Damaged }
-import ./grid { Row, lanes, zeros }
 import ./pairs { books }
+import ./rows {
+  Block, Count, Lane, Plane, Row, bits_of, block_size, each_bit, each_lane, half_size, lanes,
+  lanes_where, largest_of, zeros,
+}
 import ./stream { Stream, peek, read_bits, read_gamma }
-
-pub const block_size = 64
 
 const all_zeros = 0
 const few_spikes = 1
@@ -21,17 +22,8 @@ const max_mode = first_shifted + 2 * 30 - 1
 const max_few = 8
 const gap_bits = 3
 
-pub type Count = Int where 1 <= it <= block_size
-type Lane = masks.Lane16
-
-pub type Block = [Row; block_size]
-
 // An entry of a book for each two rows of a block.
 type Entries = [[u16; lanes]; block_size / 2]
-
-// A bit for each row of a block, in two halves.
-type Marks = [Row; 2]
-const half_size = 32
 
 // What each lane's mode stands for. A number's high part is what's left after the shift.
 data Settings { book: Row, shift: Row, cap: Row }
@@ -53,27 +45,9 @@ inline fn settings_of(modes: Row) -> Settings {
   Settings { book, shift, cap }
 }
 
-inline fn lanes_where(test: fn(Lane) -> Bool) -> u64 { masks.bitmask_x16(test) }
-
-inline fn each_lane<E>(chosen: u64, visit: fn(Lane) fails E) {
-  each_bit(chosen, bit => visit(bit % lanes))
-}
-
-inline fn each_mark<E>(marks: Marks, lane: Lane, visit: fn(masks.Lane64) fails E) {
-  each_bit(u64(marks[0][lane]) | (u64(marks[1][lane]) << half_size), visit)
-}
-
-inline fn each_bit<E>(mask: u64, visit: fn(masks.Lane64) fails E) {
-  var left = mask
-  while left != 0 {
-    visit(left.trailing_zeros())
-    left &= left - 1
-  }
-}
-
 // Marks the high parts that are at their lane's cap. `highs_of` gives those of a pair of rows.
-inline fn mark_capped(count: Count, cap: Row, highs_of: fn(masks.Lane32) -> [Row; 2]) -> Marks {
-  var capped: Marks = [zeros; 2]
+inline fn mark_capped(count: Count, cap: Row, highs_of: fn(masks.Lane32) -> [Row; 2]) -> Plane {
+  var capped: Plane = [zeros; 2]
   for half in 0..2 {
     var marks = zeros, bit: Row = [1; lanes]
     for pair in half * half_size / 2..min((half + 1) * half_size / 2, (count + 1) / 2) {
@@ -92,12 +66,6 @@ inline fn mark_capped(count: Count, cap: Row, highs_of: fn(masks.Lane32) -> [Row
   capped
 }
 
-inline fn largest_of(row: Row) -> u32 {
-  var largest = u32(0)
-  for k in 0..lanes { largest = max(largest, row[k]) }
-  largest
-}
-
 // ## Writing
 
 pub type Writer { pub streams: List<Stream>, modes: Row = zeros } where streams.size == lanes
@@ -108,7 +76,7 @@ pub fn Writer.new(expected_size: Size) -> Writer {
 
 // If `count` is odd, the row after the last has to be zeros.
 pub simd fn Writer.write(edit self, block: Block, count: Count) {
-  modes = choose_modes(block[..count])
+  modes = choose_modes(block, count)
   Settings { book, shift, cap } = settings_of(modes)
   var changes = zeros, entries: Entries = [[0; lanes]; block_size / 2]
   for k in 0..lanes {
@@ -143,7 +111,7 @@ pub simd fn Writer.write(edit self, block: Block, count: Count) {
   @write_low_bits(block, count, shift)
   paired = lanes_where(k => modes[k] >= first_paired)
   each_lane(paired & lanes_where(k => (capped[0][k] | capped[1][k]) != 0), lane => {
-    each_mark(capped, lane, row => {
+    each_bit(bits_of(capped, lane), row => {
       @streams[lane].put_gamma((block[row][lane] >> Int(shift[lane] & 31)) -% cap[lane])
     })
   })
@@ -151,7 +119,7 @@ pub simd fn Writer.write(edit self, block: Block, count: Count) {
   each_lane(~paired & lanes_where(k => modes[k] != all_zeros), lane => {
     edit out = @streams[lane]
     var next = 0
-    each_mark(capped, lane, row => {
+    each_bit(bits_of(capped, lane), row => {
       gap = (row - next) & (block_size - 1)
       out.put(u64(2 * gap + 1) <<% (gap >> gap_bits), (gap >> gap_bits) + 1 + gap_bits)
       if modes[lane] == few_spikes { out.put_gamma(block[row][lane] -% 1) }
@@ -165,28 +133,19 @@ pub simd fn Writer.write(edit self, block: Block, count: Count) {
 // Writes every number's lowest bit, then every number's next, and so on up to the shift.
 inline fn Writer.write_low_bits(edit self, block: Block, count: Count, shift: Row) {
   for place in 0..Int(largest_of(shift) & 31) {
-    for start in 0..count by half_size {
-      rows = block[start..min(start + half_size, count)]
-      var bits = zeros
-      for _, row in reverse rows {
-        for k in 0..lanes {
-          bits[k] = bits[k].rotate_left(1) | (row[k] & (u32(1) << place))
-        }
-      }
-
-      for k in 0..lanes { bits[k] = bits[k].rotate_right(place) }
-
-      each_lane(lanes_where(k => shift[k] > u32(place)), lane => {
-        @streams[lane].put(bits[lane], rows.size)
-      })
-    }
+    plane = rows.plane_of(block, count, place)
+    each_lane(lanes_where(k => shift[k] > u32(place)), lane => {
+      edit out = @streams[lane]
+      out.put(plane[0][lane], min(count, half_size))
+      if count > half_size { out.put(plane[1][lane], count - half_size) }
+    })
   }
 }
 
 // A mode only has to be roughly right, since any that's paired can write any numbers.
-inline fn choose_modes(rows: [Row]) -> Row {
+inline fn choose_modes(block: Block, count: Count) -> Row {
   var sum = zeros, largest = zeros, nonzero = zeros
-  for row in rows {
+  for row in block[..count] {
     for k in 0..lanes {
       sum[k] +%= row[k]
       largest[k] = max(largest[k], row[k])
@@ -195,8 +154,8 @@ inline fn choose_modes(rows: [Row]) -> Row {
   }
 
   var modes = zeros
-  scale = F32(block_size) / F32(rows.size)
-  few = u32.wrap(max_few * rows.size / block_size)
+  scale = F32(block_size) / F32(count)
+  few = u32.wrap(max_few * count / block_size)
   for k in 0..lanes {
     // One click shouldn't set the mode, and a sum of very large numbers has wrapped.
     usual =
@@ -267,7 +226,7 @@ pub simd fn Reader.read(edit self, payload: [u8], edit block: Block, count: Coun
 
   @read_low_bits(payload, edit block, count, shift)
   each_lane(paired & lanes_where(k => (capped[0][k] | capped[1][k]) != 0), lane => {
-    each_mark(capped, lane, row => {
+    each_bit(bits_of(capped, lane), row => {
       block[row][lane] +%= read_gamma(payload, edit @positions[lane]) <<% Int(shift[lane] & 31)
     })
   })
@@ -309,25 +268,17 @@ inline fn Reader.read_low_bits(
   shift: Row,
 ) {
   for place in 0..Int(largest_of(shift) & 31) {
-    for start in 0..count by half_size {
-      size = min(half_size, count - start)
-      var words = zeros, bits = zeros
-      each_lane(lanes_where(k => shift[k] > u32(place)), lane => {
-        words[lane] = read_bits(payload, edit @positions[lane], size)
-      })
-
-      for k in 0..lanes { bits[k] = words[k].rotate_left(place) }
-
-      for i in start..start + size {
-        var row = block[i]
-        for k in 0..lanes {
-          row[k] |= bits[k] & (u32(1) << place)
-          bits[k] = bits[k].rotate_right(1)
-        }
-
-        block[i] = row
+    var plane: Plane = [zeros; 2]
+    each_lane(lanes_where(k => shift[k] > u32(place)), lane => {
+      edit position = @positions[lane]
+      for half in 0..2 {
+        plane[half][lane] = u32.wrap(peek(payload, position +% u32(half * half_size)))
       }
-    }
+
+      position +%= u32(count)
+    })
+
+    rows.add_plane(edit block, count, place, plane)
   }
 }
 

@@ -1,9 +1,9 @@
 // Fits a resonance to each lane of a track. A poor fit only costs bits.
 must not panic
 
-import ./blocks { block_size }
-import ./grid { Grid, Row, lanes, zeros }
+import ./grid { Grid }
 import ./resonance { Dials, dial_bits, order }
+import ./rows { Row, block_size, lanes, zeros }
 
 type Sums = [F64; lanes]
 const blank: Sums = [0.0; lanes]

@@ -3,13 +3,7 @@
 must not panic
 
 import ../layout { Layout, PieceSize, Width, max_piece_size }
-
-pub const lanes = 16
-
-// One number for each lane.
-pub type Row = [u32; lanes]
-
-pub const zeros: Row = [0; lanes]
+import ./rows { Row, lanes, zeros }
 
 // Bytes move in and out of a grid in squares of 32-bit words, with one line from each lane.
 type Tile = [Row; lanes]
@@ -60,8 +54,8 @@ pub simd fn Grid.of(plain: [u8], layout: Layout, frames: PieceSize) -> Grid {
 }
 
 pub fn Grid.blank(layout: Layout, frames: PieceSize) -> Grid {
-  rows = (frames * layout.frame_size() / line_size + 1) * lanes
-  Grid { layout, frames, words: List.filled(rows, zeros) }
+  size = (frames * layout.frame_size() / line_size + 1) * lanes
+  Grid { layout, frames, words: List.filled(size, zeros) }
 }
 
 // Puts each lane back in its place in the piece. It goes from their ends, so that where two
@@ -167,9 +161,9 @@ inline fn store_samples(edit words: [Row], at: Size, width: Width, samples: Row)
 // ## Tiles
 
 inline fn Grid.tile(self, line: Int) -> Tile {
-  rows = @words[line * lanes..(line + 1) * lanes]
+  words = @words[line * lanes..(line + 1) * lanes]
   var tile = [zeros; lanes]
-  for i in 0..lanes { tile[i] = rows[i] }
+  for i in 0..lanes { tile[i] = words[i] }
   tile
 }
 

@@ -4,10 +4,11 @@ must not panic
 
 import ../bit_codes { Damaged, from_code, to_code }
 import ../layout { Layout, PieceSize, max_piece_size }
-import ./blocks { Reader, Writer, block_size }
+import ./blocks { Reader, Writer }
 import ./fitting { Fit }
-import ./grid { Grid, Row, frames_in_lane, lanes, zeros }
+import ./grid { Grid, frames_in_lane }
 import ./resonance { Dials, Resonance, dial_bits, order }
+import ./rows { Row, block_size, lanes, zeros }
 import ./stream { read_bits }
 import ./trend { Places, Trend }
 import ./trials { Predictor, Trial, trial_steps }

@@ -3,9 +3,8 @@
 // Each float operation is rounded as IEEE 754 says, in the order written, so both ends guess alike.
 must not panic
 
-import ./blocks { block_size }
-import ./grid { Row, lanes, zeros }
 import ./guesses
+import ./rows { Row, block_size, lanes, zeros }
 
 pub const order = 16
 

@@ -5,8 +5,8 @@
 // Its arithmetic wraps. That can only spoil a guess, and both ends guess alike.
 must not panic
 
-import ./grid { Row, lanes, zeros }
 import ./guesses
+import ./rows { Row, lanes, zeros }
 
 // The binary places that the filter's numbers have.
 pub type Places = Int where 1 <= it <= max_places

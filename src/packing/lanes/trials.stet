@@ -1,10 +1,10 @@
 // Tries both predictors on the start of each lane of a track.
 must not panic
 
-import ./blocks { block_size }
 import ./fitting
+import ./grid { Grid }
 import ./resonance { Resonance }
-import ./grid { Grid, lanes, zeros }
+import ./rows { block_size, lanes, zeros }
 import ./trend { Places, Trend, max_places }
 
 // A trend needs the first block to settle, so only the second is judged.
