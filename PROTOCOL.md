@@ -8,7 +8,7 @@ A line is UTF-8, has at most 1,024 bytes, and ends with a line feed. Its words h
 |-|-|
 | `list` | `file SIZE NAME` for each file, and then `end` |
 | `get NAME` | a download from byte 0 |
-| `fetch NAME` | the same, but pieces may come in lanes |
+| `fetch NAME` | the same, but pieces may also come by `planes` or `lanes` |
 | `resume SIZE SHA256 NAME` | a download from byte SIZE if the file's first SIZE bytes have that hash (in hex), and otherwise from byte 0 |
 
 In place of any line, the server may send `error WORD` and close. The word is `bad_request`, `not_found`, `changed`, `unreadable`, `full` or `stopping`.
@@ -41,9 +41,13 @@ Numbers are written in blocks of 64, of which a channel's last may be shorter. A
 - In **prediction**, eight signed 16-bit weights come first, and the numbers are each step less its guess. The guess for the first eight steps is 0. After that it's `(1024 + w[0] * step[i-1] + … + w[7] * step[i-8]) >> 11`, summed in 64 bits. With `high = code >> (mode - 1)`, a code is `high` zero bits, a one bit, and its low `mode - 1` bits. If `high` is 24 or more, it's instead 24 zero bits and the whole code in 32.
 
 ## Lanes
-**lanes** is prediction too, arranged so that a processor can work on 16 stretches of a piece at once. The decoder in src/packing/lanes/lanes.tests follows this section a number at a time.
+**planes** and **lanes** are differences and prediction again, arranged so that a processor can work on 16 stretches of a piece at once. In src/packing/lanes/, planes.tests and lanes.tests each have a plain version that follows this section.
 
-If a piece has F frames, each of its 16 *lanes* has R, which is F / 16 rounded up, and lane k begins at frame `min(k * R, F - R)`. Where two overlap, the later one counts. The payload is 16 little-endian 32-bit sizes, and then that many bytes for each lane: a stream of bits, lowest first, padded with zeros. A *gamma* is n zero bits, a one bit and n more bits x, and stands for `2^n - 1 + x`.
+If a piece has F frames, each of its 16 *lanes* has R, which is F / 16 rounded up, and lane k begins at frame `min(k * R, F - R)`. Where two overlap, the later one counts. Its steps wrap at the samples' width.
+
+In **planes**, each channel in turn has every lane's first sample, in WIDTH bytes, and then their steps in blocks of 64, of which the last may be shorter. A block has a byte for each lane, with the width of its largest code, from 0 to 32. Then, for each bit of a code from the lowest, each lane that's wide enough has that bit of all its codes, padded to whole bytes.
+
+In **lanes**, the payload is 16 little-endian 32-bit sizes, and then that many bytes for each lane: a stream of bits, lowest first, padded with zeros. A *gamma* is n zero bits, a one bit and n more bits x, and stands for `2^n - 1 + x`.
 
 A stream has each channel in turn. First comes the lane's first sample, in `8 * WIDTH` bits. Lane 0 then has 5 bits of *places*, from 0 to 20, which hold for every lane. The R - 1 steps follow, each as a number that says how far it is from a guess. With H for twice the guess, rounded down, the step is `(H >> 1) - m`, where m is the number whose code is `number ^ (H & 1)`. Whole numbers wrap at 32 bits, and samples at their width.
 

@@ -123,7 +123,7 @@ fn receive_pieces(edit connection: Connection, from: Size, size: Size) -> Tally 
 
     Inbox.add(arrival)
     tally.received += payload_size
-    tally.pieces[Int(reported_as(label.method))] += 1
+    tally.pieces[Int(piece.kind_of(label.method))] += 1
     position += label.size
     if not inbox.made_room.wait_until(forever, () => Inbox.has_room()) { fail saving.canceled() }
   }
@@ -171,13 +171,9 @@ fn disconnected(reason: EndReason) -> error.Error {
   }
 }
 
-fn reported_as(method: Method) -> Method {
-  if method is :lanes { :prediction } else { method }
-}
-
 pub fn Report.lines(self) -> List<Text> {
   counts = Method.all
-    .filter(method => reported_as(method) == method)
+    .filter(method => piece.kind_of(method) == method)
     .map(method => "{@tally.pieces[Int(method)]} {method.name}")
   times = Stage.all.map(stage => "{stage.name} {@totals.of(stage).float_seconds().to_fixed(3)} s")
   [

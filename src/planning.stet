@@ -10,14 +10,18 @@ import ./speeds { Speeds }
 pub fn best_method(plain: [u8], layout: Layout, speeds: Speeds, knows_lanes: Bool) -> Method {
   require piece.fits(plain, layout)
 
-  in_lanes = knows_lanes and sampling.suits_lanes(plain, layout)
-  prediction: Method = if in_lanes { :lanes } else { :prediction }
+  packings: [Method; 3] = if knows_lanes and sampling.suits_lanes(plain, layout) {
+    [:runs, :planes, :lanes]
+  } else {
+    [:runs, :differences, :prediction]
+  }
+
   just_send = speeds.forecast(:plain, plain.size, plain.size)
   var best = just_send
-  for method in [Method.runs, Method.differences, prediction] {
+  for method in packings {
     // A method that would lose even if it packed to nothing isn't worth sampling.
     if speeds.forecast(method, plain.size, 0).times.slowest() > best.times.slowest() { continue }
-    size = sampling.estimate_size(plain, layout, method, in_lanes)
+    size = sampling.estimate_size(plain, layout, method)
     best = choice.choose(just_send, [best, speeds.forecast(method, plain.size, size)])
   }
 

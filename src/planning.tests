@@ -17,7 +17,7 @@ test "skipping samples never changes the choice" (history: List<(Method, u8, u8,
 
   plain = signals.silence(quiet) + signals.speech(200)
   layout = Layout { width: 2, channels: 1 }
-  forecasts = Method.all.filter(method => method is not :lanes).map(method => {
+  forecasts = Method.all.filter(method => piece.kind_of(method) == method).map(method => {
     learned.forecast(method, plain.size, sampling.estimate_size(plain, layout, method))
   })
 

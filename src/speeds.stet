@@ -29,6 +29,7 @@ table typical_pace(method: Method) -> Duration {
   :runs        => 700us
   :differences => 2500us
   :prediction  => 6500us
+  :planes      => 800us
   :lanes       => 1300us
 }
 
@@ -45,7 +46,7 @@ pub data Delivery {
 type Gauge { paces: [Duration; 3], age: Int = 0 } where 0 <= age < method_memory
 
 // There's one for each method, in their order.
-type Gauges = [Gauge; 5]
+type Gauges = [Gauge; 6]
 
 data Transfer { size: PieceSize, time: Duration } where size >= min_size_to_time
 
@@ -91,6 +92,7 @@ fn new_gauges() -> Gauges {
     Gauge.new(:runs),
     Gauge.new(:differences),
     Gauge.new(:prediction),
+    Gauge.new(:planes),
     Gauge.new(:lanes),
   ]
 }

@@ -9,7 +9,7 @@ import ./layout { PieceSize }
 const block_size = 64
 
 // Each block begins with a number of this many bits, which says how the rest of it is coded.
-pub const mode_bits = 6
+const mode_bits = 6
 
 pub data Damaged {}
 

@@ -7,6 +7,7 @@ import cursor/low_bits { Reader, Writer }
 import ./bit_codes { Damaged }
 import ./differences
 import ./lanes/lanes
+import ./lanes/planes
 import ./layout { Layout, PieceSize, max_piece_size }
 import ./prediction
 import ./runs
@@ -14,8 +15,16 @@ import ./tracks
 
 const first_sample_bits = 32
 
-// `lanes` is a quicker and tighter prediction, for long tracks and for clients that know it.
-pub type Method = plain | runs | differences | prediction | lanes
+// `planes` and `lanes` are far quicker forms of differences and prediction, for long tracks and for
+// clients that know them.
+pub type Method = plain | runs | differences | prediction | planes | lanes
+
+// What a user is told that a method is.
+pub table kind_of(method: Method) -> Method {
+  :planes => :differences
+  :lanes  => :prediction
+  else    => method
+}
 
 // What a piece says about itself. The size and the checksum are those of its plain form.
 pub data Label { method: Method, layout: Layout, size: PieceSize, checksum: u32 }
@@ -46,7 +55,8 @@ pub fn pack(plain: [u8], layout: Layout, method: Method) -> Piece {
     result.label.method == method and result.payload.size < plain.size
   }
 
-  // Runs, differences and prediction each have a proof. The tracks, the bit codes and lanes don't.
+  // Runs, differences and prediction each have a proof. The tracks, the bit codes, planes and lanes
+  // don't.
   tested claim result.unpack() == plain
 
   label = Label.of(plain, layout, method)
@@ -75,6 +85,7 @@ pub fn encode(plain: [u8], layout: Layout, method: Method) -> List<u8> {
     :runs => runs.pack(plain, layout.frame_size())
     :differences => encode_tracks(plain, layout, bit_codes.write_fixed)
     :prediction => encode_tracks(plain, layout, prediction.write)
+    :planes => planes.pack(plain, layout)
     :lanes => lanes.pack(plain, layout)
   }
 }
@@ -85,10 +96,15 @@ fn decode(payload: [u8], label: Label) -> List<u8>? {
     :runs => runs.unpack(payload, label.layout.frame_size(), label.size)
     :differences => decode_tracks(payload, label, bit_codes.read_fixed) catch _ { none }
     :prediction => decode_tracks(payload, label, prediction.read) catch _ { none }
-    :lanes => {
+    :planes | :lanes => {
       var plain = List.filled(label.size, u8(0))
       if not fits(plain, label.layout) { return none }
-      lanes.unpack(payload, label.layout, edit plain) catch _ { return none }
+      if label.method is :planes {
+        planes.unpack(payload, label.layout, edit plain) catch _ { return none }
+      } else {
+        lanes.unpack(payload, label.layout, edit plain) catch _ { return none }
+      }
+
       plain
     }
   }

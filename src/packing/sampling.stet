@@ -24,14 +24,7 @@ pub fn suits_lanes(plain: [u8], layout: Layout) -> Bool {
   plain.size / layout.frame_size() >= min_frames_for_lanes
 }
 
-// If lanes are among the rivals, differences are judged on the same excerpts as they are. Otherwise
-// the luck of the excerpts could decide between the two.
-pub fn estimate_size(
-  plain: [u8],
-  layout: Layout,
-  method: Method,
-  against_lanes: Bool = false,
-) -> PieceSize {
+pub fn estimate_size(plain: [u8], layout: Layout, method: Method) -> PieceSize {
   require piece.fits(plain, layout)
 
   // What would grow is sent plain.
@@ -47,11 +40,11 @@ pub fn estimate_size(
       )
     }
 
-    if method is :differences and against_lanes {
+    if method is :planes {
       return estimate_from_lanes(
         plain,
         layout,
-        (excerpts, channel) => bits_in_differences(excerpts, channel),
+        (excerpts, channel) => bits_in_planes(excerpts, channel),
       )
     }
   }
@@ -59,7 +52,7 @@ pub fn estimate_size(
   frame_size = layout.frame_size()
   frames = plain.size / frame_size
   excerpt_count = max(frames / frames_per_excerpt, min_excerpts)
-  if method is :lanes or frames <= excerpt_count * excerpt_frames {
+  if method is :planes | :lanes or frames <= excerpt_count * excerpt_frames {
     return piece.pack(plain, layout, method).payload.size
   }
 
@@ -98,7 +91,7 @@ inline fn bits_in_lanes(excerpts: Grid, channel: Int) -> F32 {
   trials.step_bits(excerpts, channel) + 0.1
 }
 
-simd fn bits_in_differences(excerpts: Grid, channel: Int) -> F32 {
+simd fn bits_in_planes(excerpts: Grid, channel: Int) -> F32 {
   require 0 <= channel < excerpts.layout.channels, excerpts.frames > trial_steps
 
   var steps = [zeros; block_size], all_bits = zeros, total = 0
@@ -109,5 +102,5 @@ simd fn bits_in_differences(excerpts: Grid, channel: Int) -> F32 {
 
   for bits in all_bits { total += bits.bit_width() }
 
-  F32(total) / F32(lanes) + F32(bit_codes.mode_bits) / F32(block_size)
+  F32(total) / F32(lanes) + 8.0 / F32(block_size)
 }

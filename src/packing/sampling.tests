@@ -5,9 +5,7 @@ const mono: Layout = Layout { width: 2, channels: 1 }
 fn expect_close_estimates(plain: [u8], layout: Layout) {
   for method in Method.all {
     actual = piece.pack(plain, layout, method).payload.size
-    for against_lanes in [false, true] {
-      expect (estimate_size(plain, layout, method, against_lanes) - actual).abs() <= plain.size / 20
-    }
+    expect (estimate_size(plain, layout, method) - actual).abs() <= plain.size / 20
   }
 }
 
