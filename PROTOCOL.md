@@ -8,8 +8,11 @@ A line is UTF-8, has at most 1,024 bytes, and ends with a line feed. Its words h
 |-|-|
 | `list` | `file SIZE NAME` for each file, and then `end` |
 | `get NAME` | a download from byte 0 |
-| `fetch NAME` | the same, but pieces may also come by `planes` or `lanes` |
 | `resume SIZE SHA256 NAME` | a download from byte SIZE if the file's first SIZE bytes have that hash (in hex), and otherwise from byte 0 |
+| `fetch NAME` | a download from byte 0 |
+| `rest SIZE SEED NAME` | a download from byte SIZE, with a `kept` line, or from byte 0 if the file is shorter than that |
+
+Only `fetch` and `rest` may be answered by the methods `planes` and `lanes`. An older server refuses those two requests, and the client then asks again by `get` or `resume`.
 
 In place of any line, the server may send `error WORD` and close. The word is `bad_request`, `not_found`, `changed`, `unreadable`, `full` or `stopping`.
 
@@ -25,6 +28,11 @@ Pieces come in order. Each stands for SIZE bytes of the file from START, at most
 The client answers every piece, and the server sends at most 64 ahead of the answers. RECEIVING is the time from the end of the piece's line to the end of its payload, so a client should keep reading while it unpacks. UNPACKING includes saving.
 
 `done` has the total time of each stage. LIMIT names the longest: `packing`, `sending` or `unpacking`.
+
+## Checking what was kept
+After `rest`, the server starts sending pieces at once, while both ends take the fingerprint of their first SIZE bytes. Somewhere between `start` and `done`, it sends `kept FINGERPRINT`, in hex. If that isn't the client's own, the client has to hang up and fetch the whole file.
+
+SEED is 32 bytes in hex, which must be random and new. The key is the SHA-256 of the seed followed by a byte, for each byte from 0 to 133 in turn. The SIZE bytes are cut into blocks of 4,096, and the last is padded with zeros. A block gives four sums, which take the key from its bytes 0, 64, 128 and 192 on. For each, add the key to the block as 32-bit words that wrap, multiply the words two by two, and add the products in 64 bits that wrap. The fingerprint is the SHA-256 of all the sums. Words and sums are little-endian.
 
 ## The methods
 No payload depends on any other piece.

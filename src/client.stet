@@ -8,12 +8,13 @@ import settings
 import system
 import tasks
 import server/listener { Connection, EndReason }
+import ./fingerprint { Seed }
 import ./inbox { Arrival, Inbox }
 import ./packing/layout
 import ./packing/piece { Method, Piece }
 import ./prefix { Prefix }
-import ./protocol { Name, Reply, Request }
-import ./saving
+import ./protocol { Name, Refusal, Reply, Request }
+import ./saving { Stale }
 import ./stages { Stage, Times }
 
 // What one run of `fetch` did. `kept` is how much it had from an earlier run.
@@ -25,8 +26,9 @@ data Tally { received: Int = 0, pieces: [Int; 4] = [0; 4] }
 // More threads than this would only wait for their turn at the file.
 const max_savers = 2
 
-// Each item is a saver to start, and says how many there are.
-locked port Savers = cores.Crew<Int>
+type Job = save(savers: Int) | check(kept: Size, seed: Seed)
+
+locked port Threads = cores.Crew<Job>
 
 pub fn list(server: settings.Peer) {
   socket = net.connect(server.host, server.port)
@@ -51,7 +53,7 @@ pub fn fetch(server: settings.Peer, name: Name, into: Path) -> Report {
   // checked.
   partial_name = ".{name.first_bytes(249)}.part"
   partial = open_locked(folder, partial_name)
-  report = complete_with_savers(server, name, partial) catch e {
+  report = complete(server, name, partial) catch e {
     if partial.size() == 0 { folder.remove(partial_name) }
     fail e
   }
@@ -71,35 +73,61 @@ fn open_locked(folder: io.Folder, name: Str) -> io.File {
   file
 }
 
-fn complete_with_savers(server: settings.Peer, name: Name, partial: io.File) -> Report {
-  with Inbox = inbox.Contents.new(), Savers = cores.Crew<Int>.new() {
-    cores.with_threads(
-      Savers,
-      () => complete(server, name, partial),
-      savers => saving.save_pieces(partial, savers),
+fn complete(server: settings.Peer, name: Name, partial: io.File) -> Report {
+  held = partial.size()
+  var seed: Seed = [0; 32]
+  seed.copy_from(Random.bytes(32))
+  request: Request = if held == 0 { :fetch(name) } else { :rest(name, held, seed) }
+  (download(server, request, partial) catch Stale(_) {
+    download(server, :fetch(name), partial)
+  }) catch NotUnderstood(_) {
+    // It's a server from before those requests.
+    download(
+      server,
+      if held == 0 { :get(name) } else { :resume(name, Prefix.of(partial, held)) },
+      partial,
     )
   }
 }
 
-fn complete(server: settings.Peer, name: Name, partial: io.File) -> Report {
-  held = Prefix.of(partial, partial.size())
-  request: Request = if held.size == 0 { :fetch(name) } else { :resume(name, held) }
+fn download(server: settings.Peer, request: Request, partial: io.File) -> Report {
+  with Inbox = inbox.Contents.new(), Threads = cores.Crew<Job>.new() {
+    cores.with_threads(
+      Threads,
+      () => converse(server, request, partial),
+      job => {
+        match job {
+          :save(savers) => saving.save_pieces(partial, savers)
+          :check(kept, seed) => saving.check_kept(partial, kept, seed)
+        }
+      },
+    )
+  }
+}
+
+fn start_thread(job: Job) {
+  if not Threads.start(job) { fail error.other("a thread couldn't be started") }
+}
+
+fn converse(server: settings.Peer, request: Request, partial: io.File) -> Report {
   socket = net.connect(server.host, server.port)
   var connection = listener.wrap_outgoing(socket.id(), protocol.patience)
   socket.add(request.line())
   :start(from, size) = read_reply(edit connection) else fail out_of_turn()
-  if from > size or (from != 0 and from != held.size) { fail out_of_turn() }
+  if from > size or (from != 0 and from != request.held_size()) { fail out_of_turn() }
   partial.resize(from)
 
+  // What's kept is checked while the rest arrives.
+  needs_check = from > 0 and request is :rest(_, _, _)
+  Inbox.open(from, if needs_check { :unchecked } else { :good })
+  if needs_check and request is :rest(_, _, seed) { start_thread(:check(from, seed)) }
+
   // This thread only receives the pieces, so that unpacking doesn't look like a slow link.
-  Inbox.open(from)
   savers = min(min(cores.count(), max_savers), (size - from).ceil_div(layout.max_piece_size))
-  for _ in 0..savers {
-    if not Savers.start(savers) { fail error.other("a thread couldn't be started") }
-  }
+  for _ in 0..savers { start_thread(:save(savers)) }
 
   (tally, _, _) = tasks.all(
-    () => receive_pieces(edit connection, from, size),
+    () => receive_pieces(edit connection, from, size, needs_check),
     () => saving.send_receipts(socket.id(), size),
     () => saving.keep_syncing(partial),
   )
@@ -108,10 +136,17 @@ fn complete(server: settings.Peer, name: Name, partial: io.File) -> Report {
   Report { size, kept: from, tally, limit, totals }
 }
 
-fn receive_pieces(edit connection: Connection, from: Size, size: Size) -> Tally {
-  var position = from, tally = Tally {}
-  while position < size {
-    :piece(start, label, payload_size) = read_reply(edit connection) else fail out_of_turn()
+fn receive_pieces(edit connection: Connection, from: Size, size: Size, needs_check: Bool) -> Tally {
+  var position = from, tally = Tally {}, awaits_fingerprint = needs_check
+  while position < size or awaits_fingerprint {
+    reply = read_reply(edit connection)
+    if awaits_fingerprint and reply is :kept(digest) {
+      Inbox.add_fingerprint(digest)
+      awaits_fingerprint = false
+      continue
+    }
+
+    :piece(start, label, payload_size) = reply else fail out_of_turn()
     if start != position or label.size > size - position { fail out_of_turn() }
     began = Clock.monotonic()
     payload = read_payload(edit connection, payload_size) catch e { fail disconnected(e) }
@@ -157,8 +192,15 @@ fn read_payload(edit connection: Connection, size: Size) -> List<u8> fails EndRe
 fn read_reply(edit connection: Connection) -> Reply {
   line = connection.read_line(protocol.max_line_size) catch e { fail disconnected(e) }
   reply = Reply.parse(line) else fail out_of_turn()
+  if reply is :error(:bad_request) { fail NotUnderstood {} }
   if reply is :error(refusal) { fail error.other("{system.unquoted_line(refusal.meaning)}") }
   reply
+}
+
+pub data NotUnderstood {}
+
+pub NotUnderstood is Shown {
+  fn text(self) -> LogLine { system.unquoted_line(Refusal.bad_request.meaning) }
 }
 
 fn out_of_turn() -> error.Error { error.other("the server doesn't follow the protocol") }

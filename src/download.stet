@@ -2,8 +2,10 @@
 // unpacking an earlier one. Its receipts say how long that took, which steers the pieces to come.
 import cores
 import net
+import queue { Queue }
 import tasks
 import server/listener { Connection, EndReason }
+import ./fingerprint { Seed }
 import ./outline { Span }
 import ./packing/piece { Label, Piece }
 import ./planning
@@ -22,8 +24,15 @@ data Slot { span: Span, plain: List<u8> = [], packed: Packed? = none }
 // delivery has only the time for packing so far.
 data Packed { label: Label, payload: List<u8>, delivery: Delivery }
 
+// Where a download begins. With a seed, the client is also sent the fingerprint of what's before
+// that.
+pub data Terms { from: Size = 0, seed: Seed? = none, knows_lanes: Bool = false }
+
+// Holds the `kept` or `error` line that comes of taking a fingerprint, until it's sent.
+type Verdicts = concurrent fn(take queue.Request<Reply>) -> queue.Response<Reply>
+
 type Download {
-  recording: Recording,
+  recording: read Recording,
   position: Size,
   knows_lanes: Bool,
   speeds: Speeds = Speeds.new(),
@@ -35,18 +44,17 @@ type Download {
   sent_size: Int = 0,
 }
 
-pub fn send(
-  edit connection: Connection,
-  name: Name,
-  take recording: Recording,
-  from: Size,
-  knows_lanes: Bool = false,
-) {
+pub fn send(edit connection: Connection, name: Name, recording: Recording, terms: Terms) {
   connection.idle_timeout = protocol.patience
-  connection.send(Reply.start(from, recording.size()).line())
+  connection.send(Reply.start(terms.from, recording.size()).line())
   connection.flush()
-  var download = Download { recording, position: from, knows_lanes }
-  download.send_pieces(edit connection) catch e {
+  var download = Download { recording, position: terms.from, knows_lanes: terms.knows_lanes }
+  _ = Queue.new<Reply>(1).with_handle(verdicts => {
+    tasks.all(
+      () => download.send_pieces(edit connection, verdicts),
+      () => take_fingerprint(recording, terms, verdicts),
+    )
+  }) catch e {
     download.log(name, "interrupted")
     fail e
   }
@@ -55,9 +63,26 @@ pub fn send(
   connection.send(Reply.done(download.totals.limit(), download.totals).line())
 }
 
+fn take_fingerprint(recording: Recording, terms: Terms, verdicts: Verdicts) {
+  if terms.seed is some(seed) {
+    _ = queue.put(verdicts, Reply.kept(recording.fingerprint(terms.from, seed)) catch e {
+      Reply.error(e)
+    })
+  }
+
+  queue.close(verdicts)
+}
+
+fn send_verdict(edit connection: Connection, next: tasks.Next<Reply>) {
+  :ok(verdict) = next else return
+  if verdict is :error(refusal) { fail refusal }
+  connection.send(verdict.line())
+  connection.flush()
+}
+
 // The system holds what's written until the link takes it, so a batch is packed while the one
 // before it is still being sent.
-fn Download.send_pieces(edit self, edit connection: Connection) {
+fn Download.send_pieces(edit self, edit connection: Connection, verdicts: Verdicts) {
   var slots = List<Slot>()
   loop {
     while @in_flight.size >= protocol.max_in_flight
@@ -76,8 +101,10 @@ fn Download.send_pieces(edit self, edit connection: Connection) {
     }
 
     @send_batch(edit connection, edit slots[..count])
+    send_verdict(edit connection, queue.try_pop(verdicts))
   }
 
+  send_verdict(edit connection, queue.pop(verdicts))
   while @in_flight.size > 0 { @read_receipt(edit connection) }
 }
 

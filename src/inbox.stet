@@ -2,6 +2,7 @@
 // order.
 import error
 import tasks
+import ./fingerprint { Fingerprint }
 import ./packing/piece { Piece }
 import ./protocol { Receipt }
 
@@ -14,7 +15,7 @@ const max_waiting_size = 768 << 10
 pub const arrived = tasks.Notify.new()
 pub const arrived_all = tasks.Notify.new()
 pub const made_room = tasks.Notify.new()
-pub const saved_more = tasks.Notify.new()
+pub const progressed = tasks.Notify.new()
 
 pub locked port Inbox = Contents {
   open,
@@ -26,28 +27,34 @@ pub locked port Inbox = Contents {
   has_news,
   saved_size,
   mark_saved,
+  add_fingerprint,
   give_up,
   take_news,
 }
 
+// Whether what was kept from an earlier run is the start of the server's file.
+pub type Kept = unchecked | half_checked(Fingerprint) | good | stale
+
 // The file has been saved up to `saved`.
 pub type Contents {
   saved: Size = 0,
+  kept: Kept = :unchecked,
   waiting: Deque<Arrival> = Deque(),
   waiting_size: Int = 0,
   closed: Bool = false,
+  changed: Bool = false,
   receipts: List<Receipt> = [],
   failure: error.Error? = none,
 }
 
-// What the savers have done since the receiver last asked.
-pub data News { saved: Size, receipts: List<Receipt>, failure: error.Error? }
+// What the other threads have done since the receiver last asked.
+pub data News { saved: Size, kept: Kept, receipts: List<Receipt>, failure: error.Error? }
 
 pub fn Contents.new() -> Contents { Contents {} }
 
 // ## For the receiver
 
-fn Contents.open(edit self, from: Size) { self = Contents { saved: from } }
+fn Contents.open(edit self, from: Size, kept: Kept) { self = Contents { saved: from, kept } }
 
 fn Contents.has_room(self) -> Bool {
   @waiting_size < max_waiting_size and @waiting.size < protocol.max_in_flight
@@ -68,10 +75,11 @@ fn Contents.close(edit self) {
 
 fn Contents.is_closed(self) -> Bool { @closed }
 
-fn Contents.has_news(self) -> Bool { not @receipts.is_empty() or @failure is not none }
+fn Contents.has_news(self) -> Bool { @changed }
 
 fn Contents.take_news(edit self) -> News {
-  News { saved: @saved, receipts: @receipts.take(), failure: @failure.take() }
+  @changed = false
+  News { saved: @saved, kept: @kept, receipts: @receipts.take(), failure: @failure.take() }
 }
 
 // ## For the savers
@@ -88,10 +96,28 @@ fn Contents.saved_size(self) -> Size { @saved }
 fn Contents.mark_saved(edit self, end: Size, receipt: Receipt) {
   @saved = end
   @receipts.push(receipt)
-  saved_more.wake_all()
+  @announce()
 }
 
 fn Contents.give_up(edit self, take failure: error.Error) {
   if @failure is none { @failure = failure }
-  saved_more.wake_all()
+  @announce()
+}
+
+// ## For both
+
+// Takes the client's fingerprint and the server's, in either order.
+fn Contents.add_fingerprint(edit self, digest: Fingerprint) {
+  @kept = match @kept {
+    :unchecked => :half_checked(digest)
+    :half_checked(other) if other == digest => :good
+    else => :stale
+  }
+
+  @announce()
+}
+
+fn Contents.announce(edit self) {
+  @changed = true
+  progressed.wake_all()
 }

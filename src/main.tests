@@ -1,13 +1,16 @@
 // These tests run the real main on a simulated network, disk and clock.
+import codec
+import sha256
 import sim
 import tasks
 import server/scenarios {
   CommandResult, HostProcess, checkpoint, close, listen_at, main_host, read_file_bytes, run_command,
   send_sigterm, start, start_command, write_bytes,
 }
+import ./fingerprint
 import ./packing/layout { Layout }
 import ./packing/piece { Method, Piece }
-import ./protocol { Receipt, Reply }
+import ./protocol { Receipt, Reply, Request }
 import ./packing/signals { noise, silence, speech, tongue, wav }
 
 with scenarios
@@ -183,6 +186,14 @@ test "a download starts again if what's kept isn't the start of the server's fil
   })
 }
 
+test "an older client resumes by the hash of what it has" {
+  (held, from) = each(("ab", 2), ("ax", 0))
+  with_server([("lab/a", "abc")], () => {
+    expect send("a", "resume 2 {codec.hex(sha256.sha256(held))} a\n")
+      .starts_with("start {from} 3\n")
+  })
+}
+
 test "a fetch that's refused keeps what it had" {
   with_server([("lab/b", ""), ("home/.a.part", "12")], () => {
     expect fetch("a").exit_code == 1
@@ -211,12 +222,25 @@ fn piece_message(at: Size, plain: [u8], method: Method) -> List<u8> {
   concat([Reply.piece(at, packed.label, packed.payload.size).line(), packed.payload])
 }
 
-// Starts a fetch, sends it `bytes`, hangs up, and returns the client once it has exited.
-fn fetch_from_test(bytes: [u8]) -> HostProcess {
+// Starts a fetch, sends it `bytes`, hangs up, and returns the client once it has exited. If it asks
+// for the rest of the file, the fingerprint of `kept` follows the first line.
+fn fetch_from_test(bytes: [u8], kept: [u8]? = none) -> HostProcess {
   listen_at("server", 9000)
   client = start_command("fetch a --from 127.0.0.1:9000 --into home")
-  _ = send("server", "")
-  _ = write_bytes("server", bytes, 1s)
+  request = Request.parse(send("server", "").trim())
+  var answer = copy bytes
+  if request is some(:rest(_, _, seed)) and kept is some(held) {
+    digest =
+      fingerprint.of(held.size, seed, (at, edit into) => into.copy_from(held[at..at + into.size]))
+    second_line = bytes.find_or_end('\n') + 1
+    answer.replace_range(
+      second_line,
+      second_line,
+      Reply.kept(digest else panic("canceled")).line().into_bytes(),
+    )
+  }
+
+  _ = write_bytes("server", answer, 1s)
   close("server")
   _ = client.wait_for_exit(5s)
   client
@@ -230,12 +254,35 @@ test "a download that's cut off goes on by another method" {
     expect read_file_bytes("home/a") is none
 
     rest = piece_message(500, file[500..], :differences)
-    second = fetch_from_test(concat(["start 500 1200\n", rest, "done sending 1000 3000 2000\n"]))
+    second = fetch_from_test(
+      concat(["start 500 1200\n", rest, "done sending 1000 3000 2000\n"]),
+      file[..500],
+    )
     expect second.stdout().lines()[1..] == [
       "pieces: 0 plain, 0 runs, 1 differences, 0 prediction",
       "limited by sending: packing 0.001 s, sending 0.003 s, unpacking 0.002 s",
     ]
     expect read_file_bytes("home/a") == file
+  })
+}
+
+test "a resumed download isn't finished without the server's fingerprint" {
+  scenarios.run(main, autostart: false, files: [("home/.a.part", "ab")], () => {
+    answer = concat(["start 2 4\n", piece_message(2, "cd", :plain), "done sending 0 0 0\n"])
+    expect fetch_from_test(answer).exit_code() == 1
+    expect read_file_bytes("home/a") is none
+  })
+}
+
+test "a server that doesn't know the newer requests is asked in the older way" {
+  (held, older) = each(("", "get a\n"), ("ab", "resume 2 {codec.hex(sha256.sha256("ab"))} a\n"))
+  scenarios.run(main, autostart: false, files: [("home/.a.part", held)], () => {
+    listen_at("server", 9000)
+    _ = start_command("fetch a --from 127.0.0.1:9000 --into home")
+    _ = send("server", "")
+    listen_at("again", 9000)
+    _ = send("server", "error bad_request\n")
+    expect send("again", "") == older
   })
 }
 

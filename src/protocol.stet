@@ -2,6 +2,7 @@
 must not panic
 
 import codec
+import ./fingerprint { Fingerprint, Seed }
 import ./packing/layout { Channels, Layout, PieceSize, Width }
 import ./packing/piece { Label, Method }
 import ./prefix { Prefix }
@@ -34,8 +35,14 @@ pub table Refusal | meaning: Str {
   stopping        | "the server is shutting down"
 }
 
-// The client's first line. `fetch` is `get` from a client that can unpack lanes.
-pub type Request = list | get(Name) | fetch(Name) | resume(Name, Prefix)
+// The client's first line. `fetch` and `rest` are from a client that knows planes and lanes, and
+// take the places of `get` and `resume`.
+pub type Request =
+  | list
+  | get(Name)
+  | resume(Name, Prefix)
+  | fetch(Name)
+  | rest(name: Name, from: Size, seed: Seed)
 
 // The client's answer to a piece, with how long it took to arrive, and to unpack and save.
 pub data Receipt { receiving: Duration, unpacking: Duration }
@@ -46,14 +53,25 @@ pub type Reply =
   | end
   | start(from: Size, size: Size)
   | piece(start: Size, label: Label, payload_size: PieceSize)
+  | kept(Fingerprint)
   | done(limit: Stage, totals: Times)
   | error(Refusal)
+
+// How much of the file the client says that it has.
+pub fn Request.held_size(self) -> Size {
+  match self {
+    :resume(_, held) => held.size
+    :rest(_, from, _) => from
+    :list | :get(_) | :fetch(_) => 0
+  }
+}
 
 pub fn Request.line(self) -> Text {
   match self {
     :list => "list\n"
     :get(name) => "get {name}\n"
     :fetch(name) => "fetch {name}\n"
+    :rest(name, from, seed) => "rest {from} {codec.hex(seed)} {name}\n"
     :resume(name, held) => "resume {held.size} {codec.hex(held.digest)} {name}\n"
   }
 }
@@ -63,12 +81,13 @@ pub fn Request.parse(line: [u8]) -> Request? {
   if text == "list" { return :list }
   if text.strip_prefix("get ") is some(name) { return :get(try Name.of(name)) }
   if text.strip_prefix("fetch ") is some(name) { return :fetch(try Name.of(name)) }
-  (size, rest) = (try text.strip_prefix("resume ")).cut(' ')
-  (digest, name) = (try rest).cut(' ')
-  :resume(try Name.of(try name), Prefix {
-    size: try parse_size(size),
-    digest: try parse_digest(digest),
-  })
+  [verb, size_word, hex, name_word] = text.split_n(' ', 4)[..] else return none
+  (size, digest, name) = (try parse_size(size_word), try parse_digest(hex), try Name.of(name_word))
+  match verb {
+    "resume" => :resume(name, Prefix { size, digest })
+    "rest" => :rest(name, size, digest)
+    else => none
+  }
 }
 
 pub fn Receipt.line(self) -> Text { "got {@receiving.micros()} {@unpacking.micros()}\n" }
@@ -84,6 +103,7 @@ pub fn Reply.line(self) -> Text {
     :end => "end\n"
     :start(from, size) => "start {from} {size}\n"
     :piece(start, Label { method, layout, size, checksum }, payload_size) => "piece {start} {size} {layout.width} {layout.channels} {checksum} {method.name} {payload_size}\n"
+    :kept(digest) => "kept {codec.hex(digest)}\n"
     :done(limit, Times { packing, sending, unpacking }) =>
       "done {limit.name} {packing.micros()} {sending.micros()} {unpacking.micros()}\n"
     :error(refusal) => "error {refusal.name}\n"
@@ -113,6 +133,7 @@ pub fn Reply.parse(line: [u8]) -> Reply? {
 
       :piece(try parse_size(start), label, try PieceSize.of(try parse_size(payload_size)))
     }
+    ["kept", digest] => :kept(try parse_digest(digest))
     ["done", limit, packing, sending, unpacking] => {
       totals = Times {
         packing: try parse_time(packing),

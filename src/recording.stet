@@ -1,5 +1,6 @@
 // A shared file that's open for one download.
 import io
+import ./fingerprint { Fingerprint, Seed }
 import ./outline { Outline, Span }
 import ./packing/layout { max_piece_size }
 import ./prefix { Prefix }
@@ -30,6 +31,12 @@ pub fn Recording.read(self, span: Span, edit bytes: List<u8>) fails Refusal {
   bytes.truncate(span.size)
   bytes.grow_to(span.size, 0)
   read_unchanged(@file, @opened_as, span.start, edit bytes)
+}
+
+// Of the first `size` bytes.
+pub fn Recording.fingerprint(self, size: Size, seed: Seed) -> Fingerprint fails Refusal {
+  fingerprint.of(size, seed, (at, edit bytes) => read_unchanged(@file, @opened_as, at, edit bytes))
+    else fail Refusal.stopping
 }
 
 pub fn Recording.starts_with(self, held: Prefix) -> Bool fails Refusal {

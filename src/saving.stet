@@ -3,6 +3,7 @@ import error
 import io
 import net
 import tasks
+import ./fingerprint { Seed }
 import ./inbox { Arrival, Inbox }
 import ./protocol { Receipt }
 
@@ -36,7 +37,7 @@ fn save(partial: io.File, take arrival: Arrival, savers: Int) fails error.Error 
   decoding = Clock.monotonic() - began
 
   // A file with a hole in it couldn't be resumed.
-  if not inbox.saved_more.wait_until(forever, () => Inbox.saved_size() == start) { fail canceled() }
+  if not inbox.progressed.wait_until(forever, () => Inbox.saved_size() == start) { fail canceled() }
   turn_began = Clock.monotonic()
   partial.write_at(start, plain) catch e { fail error.other("{e}") }
   writing = Clock.monotonic() - turn_began
@@ -46,20 +47,35 @@ fn save(partial: io.File, take arrival: Arrival, savers: Int) fails error.Error 
   Inbox.mark_saved(start + plain.size, Receipt { receiving, unpacking })
 }
 
-// Returns once `size` bytes are saved, or fails as a saver did.
-pub fn send_receipts(socket: net.ConnId, size: Size) fails error.Error {
+// Runs on a thread of its own.
+pub fn check_kept(partial: io.File, size: Size, seed: Seed) {
+  digest = fingerprint.of(size, seed, (at, edit bytes) => {
+    if partial.read_at(at, edit bytes) < bytes.size { fail partial.error(:changed) }
+  }) catch e {
+    return Inbox.give_up(error.other("{e}"))
+  }
+
+  if digest is some(own) { Inbox.add_fingerprint(own) }
+}
+
+// What was kept isn't the start of the server's file.
+pub data Stale {}
+
+// Returns once `size` bytes are saved and what was kept has proved good, or fails as a thread did.
+pub fn send_receipts(socket: net.ConnId, size: Size) fails error.Error | Stale {
   loop {
     news = Inbox.take_news()
     if news.failure is some(failure) { fail failure }
+    if news.kept is :stale { fail Stale {} }
 
     // If the connection is gone, the task that reads from it finds out, and knows more about why.
     if not news.receipts.is_empty() {
       _ = Net.write(socket, news.receipts.map(Receipt.line).join(""))
     }
 
-    if news.saved == size { return }
+    if news.saved == size and news.kept is :good { return }
     _ = inbox.arrived_all.wait_until(receipt_interval, () => Inbox.is_closed())
-    if not inbox.saved_more.wait_until(forever, () => Inbox.has_news()) { fail canceled() }
+    if not inbox.progressed.wait_until(forever, () => Inbox.has_news()) { fail canceled() }
   }
 }
 

@@ -3,7 +3,7 @@ import io
 import net
 import tasks
 import server/listener
-import ./download
+import ./download { Terms }
 import ./protocol { Name, Refusal, Reply, Request }
 import ./recording { Recording }
 
@@ -26,13 +26,19 @@ fn answer(edit connection: listener.Connection, folder: Path, line: [u8]) {
   request = Request.parse(line) else fail Refusal.bad_request
   match request {
     :list => send_list(edit connection, folder)
-    :get(name) => download.send(edit connection, name, Recording.open(folder, name), 0)
-    :fetch(name) =>
-      download.send(edit connection, name, Recording.open(folder, name), 0, knows_lanes: true)
+    :get(name) => download.send(edit connection, name, Recording.open(folder, name), Terms {})
+    :fetch(name) => download.send(edit connection, name, Recording.open(folder, name), Terms {
+      knows_lanes: true,
+    })
     :resume(name, held) => {
       recording = Recording.open(folder, name)
       from = if recording.starts_with(held) { held.size } else { 0 }
-      download.send(edit connection, name, recording, from)
+      download.send(edit connection, name, recording, Terms { from })
+    }
+    :rest(name, from, seed) => {
+      recording = Recording.open(folder, name)
+      terms = if from <= recording.size() { Terms { from, seed } } else { Terms {} }
+      download.send(edit connection, name, recording, Terms { ..terms, knows_lanes: true })
     }
   }
 }
