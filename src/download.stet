@@ -1,28 +1,26 @@
 // Sends one recording. While a piece is on the link, the next is being packed, and the client is
 // unpacking an earlier one. Its receipts say how long that took, which steers the pieces to come.
-import cores
 import net
 import queue { Queue }
 import tasks
 import server/listener { Connection, EndReason }
 import ./fingerprint { Seed }
+import ./helping { Job, Jobs, Ticket }
 import ./outline { Span }
-import ./packing/piece { Label, Piece }
-import ./planning
+import ./preparing { Prepared }
 import ./protocol { Name, Receipt, Refusal, Reply }
 import ./recording { Recording }
 import ./speeds { Delivery, Speeds }
 import ./stages { Times }
 
-// The most pieces that are packed at once, each on a core of its own.
-const max_batch_size = 3
+// If the link takes longer than this over a piece, one core can keep up with it.
+const max_time_for_help = 600us
 
-// A place to prepare a piece, whose memory is used again for later ones.
-data Slot { span: Span, plain: List<u8> = [], packed: Packed? = none }
+// With help, every other piece goes to the helper, which then always has its next one waiting.
+const lookahead = 4
 
-// A piece that's ready for the link. If it goes plain, its payload is left in the slot. Its
-// delivery has only the time for packing so far.
-data Packed { label: Label, payload: List<u8>, delivery: Delivery }
+// A piece that's soon to be sent, with a ticket if the helper has been offered it.
+type Upcoming { span: Span, ticket: Ticket? }
 
 // Where a download begins. With a seed, the client is also sent the fingerprint of what's before
 // that.
@@ -35,6 +33,12 @@ type Download {
   recording: read Recording,
   position: Size,
   knows_lanes: Bool,
+  helper: Int,
+  presence: helping.Presence,
+  wants_help: Bool = false,
+  was_helped: Bool = false,
+  upcoming: Deque<Upcoming> = Deque(),
+  plain: List<u8> = [],
   speeds: Speeds = Speeds.new(),
   in_flight: Deque<Delivery> = Deque(),
 
@@ -44,11 +48,25 @@ type Download {
   sent_size: Int = 0,
 }
 
-pub fn send(edit connection: Connection, name: Name, recording: Recording, terms: Terms) {
+// `helper` is the core that may pack some of the pieces.
+pub fn send(
+  edit connection: Connection,
+  name: Name,
+  recording: Recording,
+  terms: Terms,
+  helper: Int,
+) {
   connection.idle_timeout = protocol.patience
   connection.send(Reply.start(terms.from, recording.size()).line())
   connection.flush()
-  var download = Download { recording, position: terms.from, knows_lanes: terms.knows_lanes }
+  var download = Download {
+    recording,
+    position: terms.from,
+    knows_lanes: terms.knows_lanes,
+    helper,
+    presence: Jobs.enter(),
+  }
+
   _ = Queue.new<Reply>(1).with_handle(verdicts => {
     tasks.all(
       () => download.send_pieces(edit connection, verdicts),
@@ -80,27 +98,19 @@ fn send_verdict(edit connection: Connection, next: tasks.Next<Reply>) {
   connection.flush()
 }
 
-// The system holds what's written until the link takes it, so a batch is packed while the one
+// The system holds what's written until the link takes it, so a piece is packed while the one
 // before it is still being sent.
 fn Download.send_pieces(edit self, edit connection: Connection, verdicts: Verdicts) {
-  var slots = List<Slot>()
   loop {
     while @in_flight.size >= protocol.max_in_flight
         or (@in_flight.size > 0 and has_input(connection)) {
       @read_receipt(edit connection)
     }
 
-    if @position >= @recording.size() { break }
-    var count = 0
-    while count < min(min(max_batch_size, cores.count()), protocol.max_in_flight - @in_flight.size)
-        and @position < @recording.size() {
-      span = @recording.outline.span_at(@position)
-      if count < slots.size { slots[count].span = span } else { slots.push(Slot { span }) }
-      @position += span.size
-      count += 1
-    }
-
-    @send_batch(edit connection, edit slots[..count])
+    @look_ahead()
+    Upcoming { span, ticket } = @upcoming.pop_front() else break
+    prepared = @prepare(span, ticket)
+    @send_piece(connection, span.start, prepared)
     send_verdict(edit connection, queue.try_pop(verdicts))
   }
 
@@ -108,53 +118,57 @@ fn Download.send_pieces(edit self, edit connection: Connection, verdicts: Verdic
   while @in_flight.size > 0 { @read_receipt(edit connection) }
 }
 
-fn Download.send_batch(edit self, edit connection: Connection, edit batch: [Slot]) {
-  began = Clock.monotonic()
-  last = batch.size - 1
-  tasks.each(edit batch, (i, edit slot) => @prepare(edit slot, on_helper: i < last))
-  elapsed = Clock.monotonic() - began
-  var total = 1us
-  for slot in batch { total += slot.packed?.delivery.times.packing else 0s }
-
-  for edit slot in batch {
-    Packed { label, payload, delivery } = slot.packed.take() else panic("each slot was prepared")
-    line = Reply.piece(slot.span.start, label, delivery.sent_size).line()
-    bytes = if label.method is :plain { slot.plain[..] } else { payload[..] }
-    if tasks.idle_write_timeout(protocol.patience, () => Net.write_pieces(connection.socket, [
-      line.bytes,
-      bytes,
-    ])) is not :sent {
-      fail EndReason.aborted
+fn Download.look_ahead(edit self) {
+  while @position < @recording.size() and @upcoming.size < if @wants_help { lookahead } else { 1 } {
+    span = @recording.span_at(@position)
+    @position += span.size
+    var ticket: Ticket? = none
+    if @upcoming.last() is some(before) and before.ticket is none {
+      job = Job { version: @recording.version, span, speeds: @speeds, knows_lanes: @knows_lanes }
+      ticket = Jobs.offer(@helper, job)
     }
 
-    packing = elapsed * delivery.times.packing.micros() / total.micros()
-    @in_flight.push_back(Delivery { ..delivery, times: Times { packing } })
+    @upcoming.push_back(Upcoming { span, ticket })
   }
 }
 
-// The time includes any wait for a free core, so a busy server packs more lightly.
-fn Download.prepare(self, edit slot: Slot, on_helper: Bool) {
+// While two cores pack side by side, each piece holds up the stage for half of its time.
+fn Download.prepare(edit self, span: Span, take ticket: Ticket?) -> Prepared {
   began = Clock.monotonic()
-  @recording.read(slot.span, edit slot.plain)
-  (plain, layout) = (slot.plain[..], slot.span.layout)
-  tried = planning.best_method(plain, layout, @speeds, @knows_lanes)
-  Piece { label, payload } = if tried is :plain {
-    Piece { label: Label.of(plain, layout, :plain), payload: [] }
-  } else if on_helper {
-    cores.compute(() => piece.pack(plain, layout, tried)) else fail EndReason.aborted
-  } else {
-    piece.pack(plain, layout, tried)
+  if take ticket is some(held) and held.collect() is some(prepared) {
+    @was_helped = true
+    return Prepared { ..prepared, time: (prepared.time + (Clock.monotonic() - began)) / 2 }
   }
 
+  var own = preparing.prepare(@recording, span, @speeds, @knows_lanes, edit @plain)
+  if @was_helped { own.time /= 2 }
+  @was_helped = false
+  own
+}
+
+fn Download.send_piece(edit self, connection: Connection, start: Size, prepared: Prepared) {
+  label = prepared.piece.label
+  payload = if prepared.piece.payload.is_empty() { @plain[..] } else { prepared.piece.payload[..] }
+  line = Reply.piece(start, label, payload.size).line()
+  written = tasks.idle_write_timeout(protocol.patience, () => Net.write_pieces(connection.socket, [
+    line.bytes,
+    payload,
+  ]))
+  if written is not :sent { fail EndReason.aborted }
   delivery = Delivery {
-    tried,
+    tried: prepared.tried,
     sent: label.method,
-    plain_size: plain.size,
-    sent_size: if label.method is :plain { plain.size } else { payload.size },
-    times: Times { packing: Clock.monotonic() - began },
+    plain_size: label.size,
+    sent_size: payload.size,
+    times: Times { packing: prepared.time },
   }
 
-  slot.packed = Packed { label, payload, delivery }
+  @in_flight.push_back(delivery)
+  if label.method is not :runs {
+    sending = @speeds.forecast(label.method, label.size, delivery.sent_size).times.sending
+    @wants_help =
+      label.method is not :plain and sending < max_time_for_help and helping.has_idle_cores()
+  }
 }
 
 fn has_input(connection: Connection) -> Bool {

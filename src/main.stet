@@ -6,8 +6,10 @@ import cores
 import io
 import net
 import settings
+import tasks
 import server/listener
 import ./client
+import ./helping { Jobs }
 import ./protocol { Name }
 import ./talk
 
@@ -37,21 +39,31 @@ data NotListening {}
 
 fn serve(address: net.Address, folder: Path) -> u8 {
   _ = io.Folder.open_to_read(folder) catch e { return io.report(2, "squeeze: {e}") }
-  cores.each(cores.count(), _ => {
-    has_listened = listener.serve(
-      address.host,
-      address.port,
-      talk.options,
-      port => Console.line("listening on {address.line_with_port(port)}"),
-      connection => talk.handle_connection(edit connection, folder),
-      talk.send_goodbye,
-    )
-    if not has_listened { fail NotListening {} }
-  }) catch NotListening(_) {
-    return 1
+  core_count = cores.count()
+  with Jobs = helping.Board.new() {
+    cores.each(core_count, core => {
+      tasks.cancel_when(
+        () => listen(address, folder, helper: (core + 1) % core_count),
+        () => helping.help(core, folder),
+      )
+    }) catch NotListening(_) {
+      return 1
+    }
   }
 
   0
+}
+
+fn listen(address: net.Address, folder: Path, helper: Int) {
+  has_listened = listener.serve(
+    address.host,
+    address.port,
+    talk.options,
+    port => Console.line("listening on {address.line_with_port(port)}"),
+    connection => talk.handle_connection(edit connection, folder, helper),
+    talk.send_goodbye,
+  )
+  if not has_listened { fail NotListening {} }
 }
 
 // The exit code is 2 for a bad option, and 1 for any other failure.

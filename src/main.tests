@@ -397,3 +397,14 @@ test "the same speech is squeezed for a slow link, and not for a fast link or a 
     expect methods.last() == method and limit == expected_limit
   })
 }
+
+test "on a quick link, pieces that a second core prepares arrive in order, packed or plain" {
+  set_time_limit(120s)
+  lead = noise(piece_samples) + silence(64 * piece_samples)
+  rest = concat([tongue(4 * piece_samples), noise(2 * piece_samples)])
+  with_server([("lab/a", wav(lead + rest))], () => {
+    (methods, _) = play_client(80_000_000, 100us, "fetch")
+    expect methods.last_items(6).map(method => method is :plain)
+      == [false, false, false, false, true, true]
+  })
+}

@@ -6,7 +6,10 @@ import ./packing/layout { max_piece_size }
 import ./prefix { Prefix }
 import ./protocol { Name, Refusal }
 
-pub type Recording { file: io.File, opened_as: io.Stat, pub readonly outline: Outline }
+pub type Recording { file: io.File, pub readonly version: Version }
+
+// A file as it was when a download opened it.
+pub type Version { name: Name, stat: io.Stat, outline: Outline }
 
 // An io.Folder follows no link, so nothing outside the folder can be opened.
 pub fn Recording.open(folder: Path, name: Name) -> Recording fails Refusal {
@@ -22,21 +25,36 @@ pub fn Recording.open(folder: Path, name: Name) -> Recording fails Refusal {
   opened_as = file.stat() catch e { fail unreadable(e) }
   var head = List.filled(min(opened_as.size, max_piece_size), u8(0))
   read_unchanged(file, opened_as, 0, edit head)
-  Recording { file, opened_as, outline: Outline.of(head, opened_as.size) }
+  Recording {
+    file,
+    version: Version { name, stat: opened_as, outline: Outline.of(head, opened_as.size) },
+  }
 }
 
-pub fn Recording.size(self) -> Size { @outline.size }
+// Returns none unless the name still leads to the same file.
+pub fn Recording.reopen(folder: Path, version: Version) -> Recording? {
+  file = io.Folder.open_to_read(folder).open(version.name) catch _ { return none }
+  stat = file.stat() catch _ { return none }
+  if stat.is_same_file(version.stat) { Recording { file, version } } else { none }
+}
+
+pub fn Recording.span_at(self, at: Size) -> Span { @version.outline.span_at(at) }
+
+pub fn Recording.size(self) -> Size { @version.outline.size }
 
 pub fn Recording.read(self, span: Span, edit bytes: List<u8>) fails Refusal {
   bytes.truncate(span.size)
   bytes.grow_to(span.size, 0)
-  read_unchanged(@file, @opened_as, span.start, edit bytes)
+  read_unchanged(@file, @version.stat, span.start, edit bytes)
 }
 
 // Of the first `size` bytes.
 pub fn Recording.fingerprint(self, size: Size, seed: Seed) -> Fingerprint fails Refusal {
-  fingerprint.of(size, seed, (at, edit bytes) => read_unchanged(@file, @opened_as, at, edit bytes))
-    else fail Refusal.stopping
+  fingerprint.of(
+    size,
+    seed,
+    (at, edit bytes) => read_unchanged(@file, @version.stat, at, edit bytes),
+  ) else fail Refusal.stopping
 }
 
 pub fn Recording.starts_with(self, held: Prefix) -> Bool fails Refusal {

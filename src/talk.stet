@@ -14,32 +14,32 @@ pub const options: listener.Options = listener.Options {
   limits: tasks.Limits { cpu: :per_slice(10s), memory: 64 << 20 },
 }
 
-pub fn handle_connection(edit connection: listener.Connection, folder: Path) {
+// `helper` is the core that may pack some of this connection's pieces.
+pub fn handle_connection(edit connection: listener.Connection, folder: Path, helper: Int) {
   connection.mark_idle()
   line = connection.read_line(protocol.max_line_size)
-  answer(edit connection, folder, line) catch Refusal(refusal) {
+  answer(edit connection, folder, line, helper) catch Refusal(refusal) {
     connection.send(Reply.error(refusal).line())
   }
 }
 
-fn answer(edit connection: listener.Connection, folder: Path, line: [u8]) {
+fn answer(edit connection: listener.Connection, folder: Path, line: [u8], helper: Int) {
   request = Request.parse(line) else fail Refusal.bad_request
   match request {
     :list => send_list(edit connection, folder)
-    :get(name) => download.send(edit connection, name, Recording.open(folder, name), Terms {})
-    :fetch(name) => download.send(edit connection, name, Recording.open(folder, name), Terms {
-      knows_lanes: true,
-    })
-    :resume(name, held) => {
+    :get(name) | :resume(name, _) | :fetch(name) | :rest(name, _, _) => {
       recording = Recording.open(folder, name)
-      from = if recording.starts_with(held) { held.size } else { 0 }
-      download.send(edit connection, name, recording, Terms { from })
+      download.send(edit connection, name, recording, terms_of(request, recording), helper)
     }
-    :rest(name, from, seed) => {
-      recording = Recording.open(folder, name)
-      terms = if from <= recording.size() { Terms { from, seed } } else { Terms {} }
-      download.send(edit connection, name, recording, Terms { ..terms, knows_lanes: true })
-    }
+  }
+}
+
+fn terms_of(request: Request, recording: Recording) -> Terms {
+  match request {
+    :resume(_, held) => Terms { from: if recording.starts_with(held) { held.size } else { 0 } }
+    :rest(_, from, seed) if from <= recording.size() => Terms { from, seed, knows_lanes: true }
+    :rest(_, _, _) | :fetch(_) => Terms { knows_lanes: true }
+    :list | :get(_) => Terms {}
   }
 }
 
