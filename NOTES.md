@@ -19,7 +19,7 @@
 - A WAV file whose samples don't begin in its first 256 KiB, or are wider than 32 bits, is sent as a track of bytes.
 - A file that's replaced by a rename during a download arrives as it was when that download began.
 - A download begins by assuming a link of 1 MiB/s, so its first few pieces are squeezed on any link. Only payloads of 8 KiB or more measure the link, so a file that packs smaller than that throughout stays squeezed.
-- A method that has looked too slow is reconsidered after 256 pieces.
+- A method that has looked too slow is reconsidered after 256 pieces. One that hasn't been timed is taken to be held up as much as any lighter one is.
 - Packing time includes reading, sampling and waiting for a core. Unpacking time includes saving. The link's round-trip delay, and checking what a resumed download has kept, count toward no stage.
 - If stages tie, the limit is sending, and then packing. A download that's interrupted is reported only in the server's log.
 - Either end gives up on a download after five minutes of silence. A shutdown interrupts downloads, which can then be resumed.

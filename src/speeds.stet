@@ -17,11 +17,15 @@ const first_link_pace = 1s
 const min_size_to_time = 8 << 10
 
 // The link is averaged over this many pieces, since data arrives in bursts.
-const link_memory = 16
+const link_memory = 128
 
 // A method that looked slow is never chosen, and so never timed again. After this many pieces it
 // gets a new chance.
 const method_memory = 256
+
+// An end's pace is averaged over this many pieces, since a busy computer loses its time in a few
+// long waits.
+const pace_memory = 64
 
 // The pace of packing or unpacking, as measured on an ordinary computer with 16-bit samples.
 table typical_pace(method: Method) -> Duration {
@@ -42,8 +46,8 @@ pub data Delivery {
   times: Times,
 }
 
-// One end's latest three paces at one method, and how many pieces ago the last of them was.
-type Gauge { paces: [Duration; 3], age: Int = 0 } where 0 <= age < method_memory
+// One end's latest paces at one method, and how many pieces ago the last of them was.
+type Gauge { paces: List<Duration> = [], age: Int = 0 } where 0 <= age < method_memory
 
 // There's one for each method, in their order.
 type Gauges = [Gauge; 6]
@@ -61,9 +65,9 @@ pub fn Speeds.new() -> Speeds { Speeds {} }
 
 pub fn Speeds.forecast(self, method: Method, plain_size: PieceSize, size: PieceSize) -> Forecast {
   times = Times {
-    packing: @packing[Int(method)].pace() * plain_size / mebibyte,
+    packing: expected_pace(@packing, method) * plain_size / mebibyte,
     sending: @link_pace * size / mebibyte,
-    unpacking: @unpacking[Int(method)].pace() * plain_size / mebibyte,
+    unpacking: expected_pace(@unpacking, method) * plain_size / mebibyte,
   }
 
   Forecast { method, size, times }
@@ -86,34 +90,45 @@ pub fn Speeds.learn(edit self, delivery: Delivery) {
   }
 }
 
-fn new_gauges() -> Gauges {
-  [
-    Gauge.new(:plain),
-    Gauge.new(:runs),
-    Gauge.new(:differences),
-    Gauge.new(:prediction),
-    Gauge.new(:planes),
-    Gauge.new(:lanes),
-  ]
-}
+fn new_gauges() -> Gauges { [Gauge {}, Gauge {}, Gauge {}, Gauge {}, Gauge {}, Gauge {}] }
 
 fn record(edit gauges: Gauges, used: Method, pace: Duration) {
   for method in Method.all {
     edit gauge = gauges[Int(method)]
     if method == used {
-      gauge = Gauge { paces: [gauge.paces[1], gauge.paces[2], pace] }
+      if gauge.paces.size == pace_memory { _ = gauge.paces.remove(0) }
+      gauge.paces.push(pace)
+      gauge.age = 0
     } else if gauge.age + 1 < method_memory {
       gauge.age += 1
     } else {
-      gauge = Gauge.new(method)
+      gauge = Gauge {}
     }
   }
 }
 
-fn Gauge.new(method: Method) -> Gauge { Gauge { paces: [typical_pace(method); 3] } }
+// A method that hasn't been timed is taken to be held up as much as any lighter one is. Otherwise a
+// busy computer would keep trying the heaviest.
+fn expected_pace(gauges: Gauges, method: Method) -> Duration {
+  if gauges[Int(method)].pace() is some(pace) { return pace }
+  var delay = 0s
+  for other in Method.all {
+    if typical_pace(other) < typical_pace(method) and gauges[Int(other)].pace() is some(pace) {
+      delay = max(delay, pace - typical_pace(other))
+    }
+  }
 
-// The median, so that one hiccup changes nothing.
-fn Gauge.pace(self) -> Duration {
-  [a, b, c] = @paces
-  max(min(a, b), min(max(a, b), c))
+  typical_pace(method) + delay
+}
+
+// The slowest is left out, so that one hiccup changes nothing.
+fn Gauge.pace(self) -> Duration? {
+  if @paces.size < 2 { return none }
+  var total = 0s, slowest = 0s
+  for pace in @paces {
+    total += min(pace, slowest)
+    slowest = max(pace, slowest)
+  }
+
+  total / (@paces.size - 1)
 }

@@ -39,7 +39,7 @@ test "a method that looked slow gets another chance" {
 
 test "the link's speed is an average of its latest pieces" {
   var speeds = Speeds.new()
-  speeds.learn(delivery(:plain, Times { sending: 160ms }))
+  speeds.learn(delivery(:plain, Times { sending: 10ms * link_memory }))
   for _ in 1..link_memory { speeds.learn(delivery(:plain, Times {})) }
 
   expect speeds.times(:plain).sending == 10ms
@@ -65,6 +65,15 @@ test "a piece that grew is charged to the method that was tried, and unpacked as
   grown = Delivery { ..delivery(:runs, Times { packing: 9ms, unpacking: 7ms }), sent: :plain }
   for _ in 0..2 { speeds.learn(grown) }
 
-  expect speeds.times(:runs).packing == 9ms and speeds.times(:runs).unpacking == 175us
+  // Unpacking runs hasn't been timed, so it's expected to take its usual 75 us more than plain.
+  expect speeds.times(:runs).packing == 9ms and speeds.times(:runs).unpacking == 7075us
   expect speeds.times(:plain).packing == 100us and speeds.times(:plain).unpacking == 7ms
+}
+
+test "a method that hasn't been timed is held up as much as a lighter one" {
+  var speeds = Speeds.new()
+  for _ in 0..2 { speeds.learn(delivery(:planes, Times { packing: 1200us })) }
+
+  expect speeds.times(:lanes).packing == Speeds.new().times(:lanes).packing + 1ms
+  expect speeds.times(:plain).packing == Speeds.new().times(:plain).packing
 }
