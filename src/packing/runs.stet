@@ -4,6 +4,7 @@
 // and then the new bytes. A repeated byte is the same as the one a frame before it.
 must not panic
 
+import masks
 import ./layout { FrameSize, PieceSize }
 
 const max_count = 0xffff
@@ -59,11 +60,22 @@ pub fn pack(plain: [u8], frame_size: FrameSize) -> List<u8> {
 }
 
 // Returns where the first run from `from` on begins, or `limit` if none does before that.
-fn run_start(plain: [u8], frame_size: FrameSize, from: Int, limit: Int) -> Int {
+simd fn run_start(plain: [u8], frame_size: FrameSize, from: Int, limit: Int) -> Int {
   require 0 <= from <= limit <= plain.size
   claim from <= result <= limit
 
-  for at in max(from, frame_size)..min(limit, plain.size - min_run + 1) {
+  // Skip 64 bytes at a time while no 8 in a row are repeated. A run may begin in their last 7.
+  var first = max(from, frame_size)
+  while first < limit and first + 64 <= plain.size {
+    var same = masks.bitmask_x64(k => plain[first + k] == plain[first - frame_size + k])
+    same &= same >> 1
+    same &= same >> 2
+    same &= same >> 4
+    first += min(same.trailing_zeros(), 64 - 7)
+    if same != 0 { break }
+  }
+
+  for at in first..min(limit, plain.size - min_run + 1) {
     if plain.load_le64(at) == plain.load_le64(at - frame_size) { return at }
   }
 

@@ -34,3 +34,21 @@ test "steps that don't make the piece are refused" {
   expect unpack(steps, 2, 4) is none  // There's no whole frame to repeat.
   expect unpack(steps[..each(0..5)], 1, 4) is none
 }
+
+test "a run is found where a search byte by byte finds it" (
+  edits: List<(u8, Small)>,
+  frame_size: Small,
+  from: u8,
+) {
+  var plain = List.filled_by(400, i => u8(i % 251))
+  for (start, count) in edits.first_items(3) {
+    for i in 100 + Int(start)..100 + Int(start) + count { plain[i] = plain[i - frame_size] }
+  }
+
+  var at = max(Int(from), frame_size)
+  while at < 380 and plain[at..at + min_run] != plain[at - frame_size..at - frame_size + min_run] {
+    at += 1
+  }
+
+  expect run_start(plain, frame_size, from, 380) == at
+}
