@@ -168,9 +168,8 @@ fn receive_pieces(edit connection: Connection, from: Size, size: Size, needs_che
 }
 
 // What the connection hasn't buffered is read straight into the payload, which saves copying it.
-fn read_payload(edit connection: Connection, size: Size) -> List<u8> fails EndReason {
-  var payload = List<u8>()
-  payload.reserve_exact(size)
+fn read_payload(edit connection: Connection, size: layout.PieceSize) -> List<u8> fails EndReason {
+  var payload = Inbox.take_buffer(size)
   payload.extend(connection.buffered().first_items(size))
   connection.skip(payload.size)
   while payload.size < size {

@@ -7,6 +7,7 @@ import server/listener { Connection, EndReason }
 import ./fingerprint { Seed }
 import ./helping { Job, Jobs, Ticket }
 import ./outline { Span }
+import ./packing/piece { Workspace }
 import ./preparing { Prepared }
 import ./protocol { Name, Receipt, Refusal, Reply }
 import ./recording { Recording }
@@ -39,6 +40,7 @@ type Download {
   was_helped: Bool = false,
   upcoming: Deque<Upcoming> = Deque(),
   plain: List<u8> = [],
+  workspace: Workspace = Workspace.new(),
   speeds: Speeds = Speeds.new(),
   in_flight: Deque<Delivery> = Deque(),
 
@@ -109,8 +111,7 @@ fn Download.send_pieces(edit self, edit connection: Connection, verdicts: Verdic
 
     @look_ahead()
     Upcoming { span, ticket } = @upcoming.pop_front() else break
-    prepared = @prepare(span, ticket)
-    @send_piece(connection, span.start, prepared)
+    @send_next(connection, span, ticket)
     send_verdict(edit connection, queue.try_pop(verdicts))
   }
 
@@ -133,20 +134,27 @@ fn Download.look_ahead(edit self) {
 }
 
 // While two cores pack side by side, each piece holds up the stage for half of its time.
-fn Download.prepare(edit self, span: Span, take ticket: Ticket?) -> Prepared {
+fn Download.send_next(edit self, connection: Connection, span: Span, take ticket: Ticket?) {
   began = Clock.monotonic()
   if take ticket is some(held) and held.collect() is some(prepared) {
     @was_helped = true
-    return Prepared { ..prepared, time: (prepared.time + (Clock.monotonic() - began)) / 2 }
+    time = prepared.time + (Clock.monotonic() - began)
+    return @send_piece(connection, span.start, prepared.value, time / 2)
   }
 
-  var own = preparing.prepare(@recording, span, @speeds, @knows_lanes, edit @plain)
-  if @was_helped { own.time /= 2 }
+  own = preparing.prepare(@recording, span, @speeds, @knows_lanes, edit @plain, edit @workspace)
+  @send_piece(connection, span.start, own, if @was_helped { own.time / 2 } else { own.time })
+  @workspace.reuse(own.piece)
   @was_helped = false
-  own
 }
 
-fn Download.send_piece(edit self, connection: Connection, start: Size, prepared: Prepared) {
+fn Download.send_piece(
+  edit self,
+  connection: Connection,
+  start: Size,
+  prepared: Prepared,
+  packing: Duration,
+) {
   label = prepared.piece.label
   payload = if prepared.piece.payload.is_empty() { @plain[..] } else { prepared.piece.payload[..] }
   line = Reply.piece(start, label, payload.size).line()
@@ -160,7 +168,7 @@ fn Download.send_piece(edit self, connection: Connection, start: Size, prepared:
     sent: label.method,
     plain_size: label.size,
     sent_size: payload.size,
-    times: Times { packing: prepared.time },
+    times: Times { packing },
   }
 
   @in_flight.push_back(delivery)

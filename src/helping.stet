@@ -3,6 +3,7 @@
 import cores
 import tasks
 import ./outline { Span }
+import ./packing/piece { Workspace }
 import ./preparing { Prepared }
 import ./recording { Recording, Version }
 import ./speeds { Speeds }
@@ -10,7 +11,7 @@ import ./speeds { Speeds }
 // The helper reads the piece for itself, so that only the packed form has to pass between cores.
 pub data Job { version: Version, span: Span, speeds: Speeds, knows_lanes: Bool }
 
-type Progress = offered(core: Int, job: Job) | begun | done(Prepared?)
+type Progress = offered(core: Int, job: Job) | begun | done(Frozen<Prepared>?)
 
 // Each is derived by a number: that of the helping core, and that of the ticket.
 const offered = tasks.Notify.new()
@@ -41,25 +42,39 @@ pub fn has_idle_cores() -> Bool { 2 * Jobs.download_count() <= cores.count() }
 
 // Each core runs this beside its listener, until it's canceled.
 pub fn help(core: Int, folder: Path) {
-  var plain = List<u8>()
+  var plain = List<u8>(), workspace = Workspace.new()
   while offered.derive(core).wait_for_item(() => Jobs.begin(core)) is :ok((number, job)) {
-    Jobs.finish(number, job.run(folder, edit plain))
+    Jobs.finish(number, job.run(folder, edit plain, edit workspace))
   }
 }
 
 // If anything is wrong, the download does the job again by itself, and deals with that.
-fn Job.run(self, folder: Path, edit plain: List<u8>) -> Prepared? {
+fn Job.run(
+  self,
+  folder: Path,
+  edit plain: List<u8>,
+  edit workspace: Workspace,
+) -> Frozen<Prepared>? {
   source = try Recording.reopen(folder, @version)
-  var prepared = preparing.prepare(source, @span, @speeds, @knows_lanes, edit plain) catch _ {
+  prepared = preparing.prepare(
+    source,
+    @span,
+    @speeds,
+    @knows_lanes,
+    edit plain,
+    edit workspace,
+  ) catch _ {
     return none
   }
 
-  if prepared.piece.label.method is :plain { prepared.piece.payload = plain.take() }
-  prepared
+  var handed_over = copy prepared
+  if prepared.piece.payload.is_empty() { handed_over.piece.payload = plain }
+  workspace.reuse(prepared.piece)
+  Frozen.of(handed_over)
 }
 
 // Waits for the piece, or returns none if the helper was too busy to begin it, or couldn't read it.
-pub fn Ticket.collect(take self) -> Prepared? {
+pub fn Ticket.collect(take self) -> Frozen<Prepared>? {
   next = finished.derive(Int.wrap(@number)).wait_for_item(() => Jobs.take_back(@number))
   :ok(:done(prepared)) = take next else return none
   prepared
@@ -93,7 +108,7 @@ fn Board.begin(edit self, core: Int) -> (u64, Job)? {
   none
 }
 
-fn Board.finish(edit self, number: u64, take prepared: Prepared?) {
+fn Board.finish(edit self, number: u64, take prepared: Frozen<Prepared>?) {
   edit progress = @jobs.get(number) else return
   progress = :done(prepared)
   finished.derive(Int.wrap(number)).wake_all()

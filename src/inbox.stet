@@ -3,14 +3,19 @@
 import error
 import tasks
 import ./fingerprint { Fingerprint }
+import ./packing/layout { PieceSize, max_piece_size }
 import ./packing/piece { Piece }
 import ./protocol { Receipt }
 
 // A piece that has arrived, and how long its payload took to.
 pub data Arrival { start: Size, piece: Piece, receiving: Duration }
 
-// Receiving pauses while the payloads that wait have this many bytes.
+// Receiving pauses while the payloads that wait have this many bytes, or are this many.
 const max_waiting_size = 768 << 10
+const max_waiting_count = 24
+
+// Payloads' buffers are used again, and come in two sizes.
+const small_buffer_size = 96 << 10
 
 pub const arrived = tasks.Notify.new()
 pub const arrived_all = tasks.Notify.new()
@@ -21,6 +26,8 @@ pub locked port Inbox = Contents {
   open,
   has_room,
   add,
+  take_buffer,
+  give_back,
   take_next,
   close,
   is_closed,
@@ -41,6 +48,8 @@ pub type Contents {
   kept: Kept = :unchecked,
   waiting: Deque<Arrival> = Deque(),
   waiting_size: Int = 0,
+  small_buffers: List<List<u8>> = [],
+  large_buffers: List<List<u8>> = [],
   closed: Bool = false,
   changed: Bool = false,
   receipts: List<Receipt> = [],
@@ -57,7 +66,16 @@ pub fn Contents.new() -> Contents { Contents {} }
 fn Contents.open(edit self, from: Size, kept: Kept) { self = Contents { saved: from, kept } }
 
 fn Contents.has_room(self) -> Bool {
-  @waiting_size < max_waiting_size and @waiting.size < protocol.max_in_flight
+  @waiting_size < max_waiting_size and @waiting.size < max_waiting_count
+}
+
+// Returns an empty list with room for `size` bytes.
+fn Contents.take_buffer(edit self, size: PieceSize) -> List<u8> {
+  is_small = size <= small_buffer_size
+  var buffer = (if is_small { @small_buffers.pop() } else { @large_buffers.pop() }) else []
+  buffer.clear()
+  buffer.reserve_exact(if is_small { small_buffer_size } else { max_piece_size })
+  buffer
 }
 
 fn Contents.add(edit self, take arrival: Arrival) {
@@ -89,6 +107,14 @@ fn Contents.take_next(edit self) -> tasks.Next<Arrival> {
   @waiting_size -= arrival.piece.payload.size
   made_room.wake_all()
   :ok(arrival)
+}
+
+fn Contents.give_back(edit self, take buffer: List<u8>) {
+  if buffer.size <= small_buffer_size {
+    @small_buffers.push(buffer)
+  } else {
+    @large_buffers.push(buffer)
+  }
 }
 
 fn Contents.saved_size(self) -> Size { @saved }

@@ -1,7 +1,7 @@
 // The server's packing stage, which takes a piece from the disk to the link.
 import tasks
 import ./outline { Span }
-import ./packing/piece { Label, Method, Piece }
+import ./packing/piece { Label, Method, Piece, Workspace }
 import ./planning
 import ./protocol { Refusal }
 import ./recording { Recording }
@@ -18,6 +18,7 @@ pub fn prepare(
   speeds: Speeds,
   knows_lanes: Bool,
   edit plain: List<u8>,
+  edit workspace: Workspace,
 ) -> Prepared fails Refusal {
   // The time includes any wait for the core, so a busy server packs more lightly.
   began = Clock.monotonic()
@@ -27,7 +28,7 @@ pub fn prepare(
   packed = if tried is :plain {
     Piece { label: Label.of(plain, span.layout, :plain), payload: [] }
   } else {
-    piece.pack(plain, span.layout, tried)
+    workspace.pack(plain, span.layout, tried)
   }
 
   Prepared { piece: packed, tried, time: Clock.monotonic() - began }

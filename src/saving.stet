@@ -5,6 +5,7 @@ import net
 import tasks
 import ./fingerprint { Seed }
 import ./inbox { Arrival, Inbox }
+import ./packing/piece { Workspace }
 import ./protocol { Receipt }
 
 // Receipts that come closer together than this share a packet.
@@ -18,6 +19,7 @@ pub fn canceled() -> error.Error { error.other("the download was canceled") }
 
 // Runs on each of `savers` threads, until the inbox is closed and empty.
 pub fn save_pieces(partial: io.File, savers: Int) {
+  var workspace = Workspace.new()
   loop {
     var next: tasks.Next<Arrival> = :not_yet
     _ = inbox.arrived.wait_until(forever, () => {
@@ -26,14 +28,17 @@ pub fn save_pieces(partial: io.File, savers: Int) {
     })
 
     :ok(arrival) = take next else return
-    save(partial, arrival, savers) catch e { return Inbox.give_up(e) }
+    save(partial, arrival, savers, edit workspace) catch e { return Inbox.give_up(e) }
+    Inbox.give_back(take arrival.piece.payload)
   }
 }
 
-fn save(partial: io.File, take arrival: Arrival, savers: Int) fails error.Error {
-  Arrival { start, piece, receiving } = take arrival
+fn save(partial: io.File, arrival: Arrival, savers: Int, edit workspace: Workspace)
+    fails error.Error {
+  Arrival { start, piece: packed, receiving } = arrival
   began = Clock.monotonic()
-  plain = piece.unpack() else fail error.other("the piece at byte {start} is damaged")
+  if not workspace.unpack(packed) { fail error.other("the piece at byte {start} is damaged") }
+  plain = workspace.plain_form(packed)
   decoding = Clock.monotonic() - began
 
   // A file with a hole in it couldn't be resumed.

@@ -5,6 +5,11 @@ const mono: Layout = Layout { width: 2, channels: 1 }
 
 type Few = Int where 1 <= it <= 5
 
+fn decode(payload: [u8], label: Label) -> List<u8>? {
+  var workspace = Workspace.new()
+  workspace.decode(payload, label)
+}
+
 // This leaves out `pack`, whose plain form would stand in for most generated inputs.
 test "every method restores any bytes" (
   bytes: List<u8>,
@@ -84,4 +89,21 @@ test "the widest frame is restored" {
   method = each(Method.all)
   label = Label { method, layout, size: plain.size, checksum: 0 }
   expect decode(encode(plain, layout, method), label) == plain
+}
+
+test "a piece doesn't depend on what its workspace was used for before" (
+  pieces: [(u8, Width, Few, Method); 3],
+) {
+  var packer = Workspace.new(), unpacker = Workspace.new()
+  for (count, width, channels, method) in pieces {
+    layout = Layout { width, channels }
+    plain = List.filled_by((600 + Int(count)) * layout.frame_size(), i => {
+      if i % width == 0 { count +% u8.wrap(i / 50) } else { count }
+    })
+
+    piece = packer.pack(plain, layout, method)
+    expect piece == pack(plain, layout, method)
+    expect unpacker.unpack(piece) and unpacker.plain_form(piece) == plain
+    packer.reuse(piece)
+  }
 }

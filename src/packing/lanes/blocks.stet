@@ -70,8 +70,12 @@ inline fn mark_capped(count: Count, cap: Row, highs_of: fn(masks.Lane32) -> [Row
 
 pub type Writer { pub streams: List<Stream>, modes: Row = zeros } where streams.size == lanes
 
-pub fn Writer.new(expected_size: Size) -> Writer {
-  Writer { streams: List.filled_by(lanes, _ => Stream.new(expected_size / lanes)) }
+pub fn Writer.new() -> Writer { Writer { streams: List.filled(lanes, Stream.new()) } }
+
+pub fn Writer.clear(edit self) {
+  for edit out in @streams { out.clear() }
+
+  @modes = zeros
 }
 
 // If `count` is odd, the row after the last has to be zeros.

@@ -19,7 +19,7 @@ fn any_block(seed: Int, count: Count) -> [Row; block_size] {
 }
 
 test "blocks read back, and use up their streams" (seed: u32, counts: [Count; 3]) {
-  var writer = Writer.new(0)
+  var writer = Writer.new()
   for i, count in counts { writer.write(any_block(Int(seed) + i, count), count) }
 
   var payload = List<u8>(), reader = Reader { positions: zeros }, ends = List<Int>()
@@ -39,7 +39,7 @@ test "blocks read back, and use up their streams" (seed: u32, counts: [Count; 3]
 }
 
 test "a block with few ones, worked by hand" {
-  var block = [zeros; block_size], writer = Writer.new(0)
+  var block = [zeros; block_size], writer = Writer.new()
   block[13][0] = 1
   writer.write(block, block_size)
 

@@ -2,7 +2,7 @@
 // vector instruction takes a step in all of them.
 must not panic
 
-import ../layout { Layout, PieceSize, Width, max_piece_size }
+import ../layout { Layout, PieceSize, Width, max_piece_size, single_bytes }
 import ./rows { Row, lanes, zeros }
 
 // Bytes move in and out of a grid in squares of 32-bit words, with one line from each lane.
@@ -25,13 +25,27 @@ fn lane_starts(size: PieceSize, layout: Layout) -> [Int; lanes] {
   starts
 }
 
+pub fn Grid.new() -> Grid { Grid { layout: single_bytes, frames: 0, words: [] } }
+
 // Takes the first `frames` frames of each lane.
-pub simd fn Grid.of(plain: [u8], layout: Layout, frames: PieceSize) -> Grid {
+pub fn Grid.of(plain: [u8], layout: Layout, frames: PieceSize) -> Grid {
   require plain.size <= max_piece_size, frames <= frames_in_lane(plain.size, layout)
+  claim result.layout == layout and result.frames == frames
+
+  var grid = Grid.new()
+  grid.load(plain, layout, frames)
+  grid
+}
+
+// Does the same, in the memory that this grid already has.
+pub simd fn Grid.load(edit self, plain: [u8], layout: Layout, frames: PieceSize) {
+  require plain.size <= max_piece_size, frames <= frames_in_lane(plain.size, layout)
+  claim @layout == layout and @frames == frames
 
   starts = lane_starts(plain.size, layout)
   lane_size = frames * layout.frame_size()
-  var words = List<Row>(), tile = [zeros; lanes]
+  var words = @words.take(), tile = [zeros; lanes]
+  words.clear()
   words.reserve_exact((lane_size / line_size + 1) * lanes)
   for line in 0..lane_size / line_size {
     for lane in 0..lanes {
@@ -50,12 +64,18 @@ pub simd fn Grid.of(plain: [u8], layout: Layout, frames: PieceSize) -> Grid {
   }
 
   words.extend(transposed(last))
-  Grid { layout, frames, words }
+  self = Grid { layout, frames, words }
 }
 
-pub fn Grid.blank(layout: Layout, frames: PieceSize) -> Grid {
+// Makes room for samples. Until they're set, they're whatever was there before.
+pub fn Grid.reshape(edit self, layout: Layout, frames: PieceSize) {
+  claim @layout == layout and @frames == frames
+
   size = (frames * layout.frame_size() / line_size + 1) * lanes
-  Grid { layout, frames, words: List.filled(size, zeros) }
+  var words = @words.take()
+  words.reserve_exact(size - words.size)
+  words.grow_to(size, zeros)
+  self = Grid { layout, frames, words }
 }
 
 // Puts each lane back in its place in the piece. It goes from their ends, so that where two
@@ -90,7 +110,6 @@ pub inline fn Grid.samples(self, channel: Int, frame: Int) -> Row {
   load_samples(@words, frame * @layout.frame_size() + channel * @layout.width, @layout.width)
 }
 
-// A blank grid's samples can each be set once.
 pub inline fn Grid.set_samples(edit self, channel: Int, frame: Int, samples: Row) {
   require 0 <= channel < @layout.channels, 0 <= frame < @frames
 
@@ -147,16 +166,20 @@ inline fn store_samples(edit words: [Row], at: Size, width: Width, samples: Row)
   shift = 8 * (at % 4)
   mask = u32.max_value() >> (32 - 8 * width)
   var row = words[at / 4]
-  for k in 0..lanes { row[k] |= (samples[k] & mask) <<% shift }
+  for k in 0..lanes { row[k] = blend(row[k], samples[k] <<% shift, mask <<% shift) }
 
   words[at / 4] = row
   if at % 4 + width > 4 {
     var next = words[at / 4 + 1]
-    for k in 0..lanes { next[k] |= (samples[k] & mask) >> (32 - shift) }
+    for k in 0..lanes {
+      next[k] = blend(next[k], samples[k] >> (32 - shift), mask >> (32 - shift))
+    }
 
     words[at / 4 + 1] = next
   }
 }
+
+inline fn blend(word: u32, bits: u32, mask: u32) -> u32 { (word & ~mask) | (bits & mask) }
 
 // ## Tiles
 

@@ -14,7 +14,8 @@ test "a lane's steps are those of its stretch of the track, and restore it" (
   plain = copy signals.noise(size)[..size]
   frames = (count + 15) / 16
   grid = Grid.of(plain, layout, frames)
-  var rebuilt = Grid.blank(layout, frames), steps = List.filled(frames - 1, zeros)
+  var rebuilt = Grid.of(plain.reversed(), layout, frames), steps = List.filled(frames - 1, zeros)
+  rebuilt.reshape(layout, frames)
   range = 1 << (8 * width)
   for channel in 0..channels {
     track = tracks.read(plain, layout, channel)

@@ -22,19 +22,23 @@ const section_size = 22 * block_size
 
 // ## Packing
 
-pub fn pack(plain: [u8], layout: Layout) -> List<u8> {
+// `grid` and `writer` are only scratch space.
+pub fn pack(
+  plain: [u8],
+  layout: Layout,
+  edit grid: Grid,
+  edit writer: Writer,
+  edit payload: List<u8>,
+) {
   require layout.frame_size() <= plain.size <= max_piece_size
 
-  grid = Grid.of(plain, layout, frames_in_lane(plain.size, layout))
-  var writer = Writer.new(plain.size / 8)
+  grid.load(plain, layout, frames_in_lane(plain.size, layout))
+  writer.clear()
   for channel in 0..layout.channels { write_track(edit writer, grid, channel) }
 
-  var payload = List<u8>()
-  payload.reserve_exact(writer.streams.sum(out => 4 + out.written().size))
+  payload.clear()
   for out in writer.streams { payload.put_le32(u32.wrap(out.written().size)) }
   for out in writer.streams { payload.extend(out.written()) }
-
-  payload
 }
 
 fn write_track(edit writer: Writer, grid: Grid, channel: Int) {
@@ -108,7 +112,7 @@ fn write_dials(edit writer: Writer, fit: Fit) {
 
 // ## Unpacking
 
-pub fn unpack(payload: [u8], layout: Layout, edit plain: [u8]) fails Damaged {
+pub fn unpack(payload: [u8], layout: Layout, edit grid: Grid, edit plain: [u8]) fails Damaged {
   require layout.frame_size() <= plain.size <= max_piece_size
 
   var reader = Reader { positions: zeros }, ends = [0; lanes], end = 4 * lanes
@@ -119,7 +123,7 @@ pub fn unpack(payload: [u8], layout: Layout, edit plain: [u8]) fails Damaged {
   }
 
   if end != payload.size { fail Damaged {} }
-  var grid = Grid.blank(layout, frames_in_lane(plain.size, layout))
+  grid.reshape(layout, frames_in_lane(plain.size, layout))
   for channel in 0..layout.channels { read_track(edit reader, payload, edit grid, channel) }
 
   for lane, position in reader.positions {

@@ -159,9 +159,9 @@ fn plain_unpack(payload: [u8], layout: Layout, size: Size) -> List<u8> {
 
 // Returns the payload's size.
 fn expect_restored(plain: [u8], layout: Layout) -> Int {
-  payload = pack(plain, layout)
-  var restored = List.filled(plain.size, u8(7))
-  unpack(payload, layout, edit restored)
+  payload = piece.encode(plain, layout, :lanes)
+  var restored = List.filled(plain.size, u8(7)), grid = Grid.new()
+  unpack(payload, layout, edit grid, edit restored)
   expect restored == plain
   expect plain_unpack(payload, layout, plain.size) == plain
   payload.size
@@ -205,8 +205,8 @@ test "a damaged payload is refused, or read as the plain decoder reads it" (
   is_slow: Bool,
 ) {
   var plain = if is_slow { signals.tongue(2200) } else { signals.speech(700) }
-  var payload = pack(plain, mono)
+  var payload = piece.encode(plain, mono, :lanes), grid = Grid.new()
   payload[at % payload.size] = byte
-  unpack(payload, mono, edit plain) catch Damaged(_) { return }
+  unpack(payload, mono, edit grid, edit plain) catch Damaged(_) { return }
   expect plain == plain_unpack(payload, mono, plain.size)
 }

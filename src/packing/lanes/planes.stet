@@ -10,12 +10,13 @@ import ./rows { Block, Count, Plane, block_size, each_lane, lanes, lanes_where, 
 // A block has a width for each lane, and then up to 32 planes of 8 bytes for each.
 const max_block_size = lanes * (1 + 32 * 8)
 
-pub fn pack(plain: [u8], layout: Layout) -> List<u8> {
+// `grid` is only scratch space.
+pub fn pack(plain: [u8], layout: Layout, edit grid: Grid, edit payload: List<u8>) {
   require layout.frame_size() <= plain.size <= max_piece_size
 
-  grid = Grid.of(plain, layout, frames_in_lane(plain.size, layout))
-  var payload = List<u8>(), block = [zeros; block_size], packed = [u8(0); max_block_size + 8]
-  payload.reserve_exact(plain.size / 2)
+  grid.load(plain, layout, frames_in_lane(plain.size, layout))
+  var block = [zeros; block_size], packed = [u8(0); max_block_size + 8]
+  payload.clear()
   for channel in 0..layout.channels {
     for sample in grid.samples(channel, 0) { payload.extend(sample.le_bytes()[..layout.width]) }
 
@@ -26,8 +27,6 @@ pub fn pack(plain: [u8], layout: Layout) -> List<u8> {
       payload.extend(packed[..size])
     }
   }
-
-  payload
 }
 
 // Returns the size of what it wrote.
@@ -57,11 +56,11 @@ simd fn write_block(edit block: Block, count: Count, edit out: [u8; max_block_si
   at
 }
 
-pub fn unpack(payload: [u8], layout: Layout, edit plain: [u8]) fails Damaged {
+pub fn unpack(payload: [u8], layout: Layout, edit grid: Grid, edit plain: [u8]) fails Damaged {
   require layout.frame_size() <= plain.size <= max_piece_size
 
-  var grid = Grid.blank(layout, frames_in_lane(plain.size, layout)), block = [zeros; block_size]
-  var rest = payload
+  grid.reshape(layout, frames_in_lane(plain.size, layout))
+  var rest = payload, block = [zeros; block_size]
   for channel in 0..layout.channels {
     if rest.size < lanes * layout.width { fail Damaged {} }
     var samples = zeros

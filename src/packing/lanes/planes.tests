@@ -55,10 +55,11 @@ test "planes are what the plain version writes, and read back" (
     signals.speech(count),
     signals.noise(count),
   ])[..size].list()
-  payload = pack(plain, layout)
+  var grid = Grid.new(), payload = List<u8>()
+  pack(plain, layout, edit grid, edit payload)
   expect payload == plain_pack(plain, layout)
 
   var restored = List.filled(size, u8(7))
-  unpack(payload, layout, edit restored)
+  unpack(payload, layout, edit grid, edit restored)
   expect restored == plain
 }

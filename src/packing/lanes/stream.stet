@@ -14,9 +14,9 @@ pub type Stream { bytes: List<u8>, size: Size = 0, word: u64 = 0, pending: Pendi
 
 type Pending = Int where 0 <= it < 8
 
-pub fn Stream.new(expected_size: Size) -> Stream {
-  Stream { bytes: List.filled(expected_size + growth, u8(0)) }
-}
+pub fn Stream.new() -> Stream { Stream { bytes: [0] } }
+
+pub fn Stream.clear(edit self) { (@size, @pending) = (0, 0) }
 
 // Padded with zeros to a whole byte.
 pub fn Stream.written(self) -> [u8] { @bytes[..@size + Int(@pending > 0)] }

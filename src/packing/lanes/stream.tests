@@ -1,5 +1,5 @@
 test "gamma codes, worked by hand" {
-  var stream = Stream.new(0)
+  var stream = Stream.new()
   for number in [u32(0), 1, 5] { stream.put_gamma(number) }
 
   expect stream.written() == [0b0_100_0_10_1, 0b1]
@@ -7,7 +7,7 @@ test "gamma codes, worked by hand" {
 
 test "gamma codes and plain bits read back" (numbers: List<u32>) {
   all = (numbers + [0, (1 << 28) - 2, (1 << 28) - 1, u32.max_value()]).repeat(40)
-  var stream = Stream.new(0), position = u32(0)
+  var stream = Stream.new(), position = u32(0)
   for number in all {
     stream.put_gamma(number)
     stream.put(number, 32)
