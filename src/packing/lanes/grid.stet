@@ -12,6 +12,10 @@ const line_size = 4 * lanes
 // Row i of `words` has the ith 32-bit word of each lane's bytes. So a sample is at the same place
 // in every lane, whatever the layout.
 pub type Grid { pub readonly layout: Layout, pub readonly frames: PieceSize, words: List<Row> }
+  claim @frames == 0 or @words.size >= rows_for(@frames * @layout.frame_size())
+
+// Whole tiles, the last of which is only partly used.
+inline fn rows_for(lane_size: Size) -> Size { (lane_size / line_size + 1) * lanes }
 
 // The frames in each lane of a piece. If they don't divide evenly, the last lanes overlap.
 pub fn frames_in_lane(size: PieceSize, layout: Layout) -> PieceSize {
@@ -46,8 +50,10 @@ pub simd fn Grid.load(edit self, plain: [u8], layout: Layout, frames: PieceSize)
   lane_size = frames * layout.frame_size()
   var words = @words.take(), tile = [zeros; lanes]
   words.clear()
-  words.reserve_exact((lane_size / line_size + 1) * lanes)
+  words.reserve_exact(rows_for(lane_size))
   for line in 0..lane_size / line_size {
+    invariant words.size == line * lanes
+
     for lane in 0..lanes {
       tile[lane] = load_line(plain, starts[lane] + line * line_size)
     }
@@ -71,7 +77,7 @@ pub simd fn Grid.load(edit self, plain: [u8], layout: Layout, frames: PieceSize)
 pub fn Grid.reshape(edit self, layout: Layout, frames: PieceSize) {
   claim @layout == layout and @frames == frames
 
-  size = (frames * layout.frame_size() / line_size + 1) * lanes
+  size = rows_for(frames * layout.frame_size())
   var words = @words.take()
   words.reserve_exact(size - words.size)
   words.grow_to(size, zeros)
@@ -81,7 +87,7 @@ pub fn Grid.reshape(edit self, layout: Layout, frames: PieceSize) {
 // Puts each lane back in its place in the piece. It goes from their ends, so that where two
 // overlap, the later lane is written last.
 pub simd fn Grid.restore(self, edit plain: [u8]) {
-  require plain.size <= max_piece_size, @frames == frames_in_lane(plain.size, @layout)
+  require plain.size <= max_piece_size, @frames > 0, @frames == frames_in_lane(plain.size, @layout)
 
   starts = lane_starts(plain.size, @layout)
   lane_size = @frames * @layout.frame_size()
@@ -103,17 +109,25 @@ pub simd fn Grid.restore(self, edit plain: [u8]) {
 
 // ## Samples and steps
 
+// Where a sample begins in each lane's bytes.
+inline fn Grid.place_of(self, channel: Int, frame: Int) -> Size {
+  require 0 <= channel < @layout.channels, 0 <= frame < @frames
+  claim result + @layout.width <= 4 * @words.size
+
+  frame * @layout.frame_size() + channel * @layout.width
+}
+
 // Each lane's sample is in its low bits, and the bits above those mean nothing.
 pub inline fn Grid.samples(self, channel: Int, frame: Int) -> Row {
   require 0 <= channel < @layout.channels, 0 <= frame < @frames
 
-  load_samples(@words, frame * @layout.frame_size() + channel * @layout.width, @layout.width)
+  load_samples(@words, @place_of(channel, frame), @layout.width)
 }
 
 pub inline fn Grid.set_samples(edit self, channel: Int, frame: Int, samples: Row) {
   require 0 <= channel < @layout.channels, 0 <= frame < @frames
 
-  at = frame * @layout.frame_size() + channel * @layout.width
+  at = @place_of(channel, frame)
   store_samples(edit @words, at, @layout.width, samples)
 }
 

@@ -13,8 +13,8 @@ test "any bits begin with exactly the code of one pair" {
 
 test "a book wastes less than a twentieth of a bit on a number" {
   for counts in frequencies {
-    total = F64(counts.sum().pow(2))
-    waste = fitted_entries(counts).sum(entry => {
+    total = F64(Int(counts.sum()).pow(2))
+    waste = (fitted_entries(counts) else panic("it fits")).sum(entry => {
       share = F64(entry.weight) / total
       share * (F64(entry.length) + share.log2())
     })

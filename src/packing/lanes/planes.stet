@@ -46,11 +46,16 @@ simd fn write_block(edit block: Block, count: Count, edit out: [u8; max_block_si
   for k in 0..lanes { out[k] = u8.wrap(widths[k]) }
 
   for place in 0..min(Int(largest_of(widths)), 32) {
+    invariant 0 <= at <= lanes * (1 + 8 * place)
+
     plane = rows.plane_of(block, count, place)
-    each_lane(lanes_where(k => widths[k] > u32(place)), lane => {
+    for lane in 0..lanes {
+      invariant 0 <= at <= lanes * (1 + 8 * place) + 8 * lane
+
+      // If the lane is too narrow for this plane, the next one writes over its bits.
       out.store_le64(at, rows.bits_of(plane, lane))
-      at += (count + 7) / 8
-    })
+      at += Int(widths[lane] > u32(place)) * ((count + 7) / 8)
+    }
   }
 
   at
