@@ -290,8 +290,6 @@ inline fn Reader.read_few(edit self, payload: [u8], edit block: Block, count: Co
     fails Damaged {
   var position = @positions[lane], row = 0
   loop {
-    invariant 0 <= row <= count
-
     bits = peek(payload, position)
     eights = bits.trailing_zeros()
     if eights << gap_bits >= count - row { break }

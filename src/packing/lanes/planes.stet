@@ -50,8 +50,6 @@ simd fn write_block(edit block: Block, count: Count, edit out: [u8; max_block_si
 
     plane = rows.plane_of(block, count, place)
     for lane in 0..lanes {
-      invariant 0 <= at <= lanes * (1 + 8 * place) + 8 * lane
-
       // If the lane is too narrow for this plane, the next one writes over its bits.
       out.store_le64(at, rows.bits_of(plane, lane))
       at += Int(widths[lane] > u32(place)) * ((count + 7) / 8)

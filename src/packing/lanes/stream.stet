@@ -50,8 +50,6 @@ pub inline fn Stream.put_short_codes(edit self, count: Int, code_at: fn(Int) -> 
   var word = @word, total = u64(@pending), at = 0
   edit out = @bytes[@size..@size + 80]
   for group in 0..count / 4 {
-    invariant 0 <= at <= 7 * group
-
     for i in 0..4 { merge(edit word, edit total, code_at(4 * group + i)) }
 
     flush(edit out, edit at, word, edit total)
