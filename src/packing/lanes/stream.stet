@@ -1,7 +1,6 @@
 // A lane's stream of bits, lowest first.
 must not panic
 
-import hint
 import cursor/low_bits
 import ../bit_codes { Damaged }
 
@@ -83,7 +82,6 @@ inline fn flush(edit out: [u8], edit at: Int, word: u64, edit total: u64) {
 fn Stream.grow(edit self) {
   claim @size + growth <= @bytes.size
 
-  hint.no_inline()
   @bytes.grow_by(growth, 0)
 }
 
