@@ -107,6 +107,27 @@ fn main() {
   Console.print(fast)
   if number_before(fast, " prediction") > 330 { panic("a fast link was kept waiting") }
 
+  // Here the vector code and a second core keep up with the link. The file is replaced on the way,
+  // which neither core may notice.
+  io.save("lab/replaced.wav", io.read("lab/long.wav"))
+  (_, _, while_replaced) = tasks.all(
+    () => relay(listener, port, 100_000_000, 1 << 30),
+    () => {
+      while (io.open("quick/.replaced.wav.part").size() catch io.Error { reason: :missing, .. } {
+        0
+      }) == 0 {
+        if io.exists("quick/replaced.wav") { break }
+        _ = tasks.sleep(5ms)
+      }
+
+      io.save("lab/replaced.wav", "a new version")
+    },
+    () => fetch(program, "replaced.wav", relay_port, "quick"),
+  )
+  quick = (while_replaced.output_if_ok() else panic("a rename broke a download")).utf8_lossy()
+  Console.print(quick)
+  if io.read("quick/replaced.wav") != io.read("lab/long.wav") { panic("the copy in quick differs") }
+
   (_, through_relay) = tasks.all(
     () => relay(listener, port, 400_000, 1 << 30),
     () => fetch(program, "short.wav", relay_port, "slow"),
@@ -127,6 +148,14 @@ fn main() {
   resumed = checked(fetch(program, "short.wav", port, "resumed"), "short.wav", "resumed")
   Console.print(resumed)
   if resumed.contains("kept 0,") { panic("the download started again") }
+
+  var stale = io.read("lab/long.wav")
+  stale.truncate(stale.size / 2)
+  stale[stale.size / 2] ^= 1
+  io.make_folders("stale")
+  io.save("stale/.long.wav.part", stale)
+  restarted = checked(fetch(program, "long.wav", port, "stale"), "long.wav", "stale")
+  if not restarted.contains("kept 0,") { panic("a flipped bit was kept") }
 
   for i, result in tasks.map_index(20, i => fetch(program, "short.wav", port, "crowd-{i}")) {
     _ = checked(result, "short.wav", "crowd-{i}")
