@@ -4,6 +4,7 @@
 - **Who may download?** The spec has no accounts, so anyone who can reach the port can list and fetch every shared file, unencrypted. Recordings of people may need more than that.
 - **What is a recording?** The spec names no format. Here it's a WAV file, whose channels may be sound or sensor tracks. Any other file is sent as a single track of bytes.
 - **How do recordings get in?** The spec only has downloads, so the laboratory copies files into a folder, which the server only reads.
+- **Must older clients and servers keep working?** They do: either end falls back on the first protocol's requests and methods. If nobody needs that, `get`, `resume` and src/prefix.stet can go.
 
 ## Rules that must always hold
 1. Every sample that I download is exactly the whole number that was recorded. If it can't be, I get an error and no finished file.
@@ -20,7 +21,8 @@
 - A file that's replaced by a rename during a download arrives as it was when that download began.
 - A download begins by assuming a link of 1 MiB/s, so its first few pieces are squeezed on any link. Only payloads of 8 KiB or more measure the link, so a file that packs smaller than that throughout stays squeezed.
 - A method that has looked too slow is reconsidered after 256 pieces. One that hasn't been timed is taken to be held up as much as any lighter one is.
-- Packing time includes reading, sampling and waiting for a core. Unpacking time includes saving. The link's round-trip delay, and checking what a resumed download has kept, count toward no stage.
+- Packing time includes reading, sampling and waiting for a core. Unpacking time includes writing to the file. Where two cores share a stage, its time is halved. The link's round-trip delay and syncing the disk count toward no stage. Nor does checking what a resumed download has kept, apart from keeping a core busy.
+- What a resumed download has kept is checked while the rest arrives. If it's wrong, the client connects again and fetches the whole file, and the server logs the first try as interrupted.
 - If stages tie, the limit is sending, and then packing. A download that's interrupted is reported only in the server's log.
 - Either end gives up on a download after five minutes of silence. A shutdown interrupts downloads, which can then be resumed.
 - `fetch` keeps an unfinished download as `.NAME.part`. It refuses to replace a file, or to run while another fetch has the same file in the same folder.
