@@ -228,6 +228,8 @@ pub simd fn Reader.read(edit self, payload: [u8], edit block: Block, count: Coun
     highs
   })
 
+  // The number that fills out an odd count has to be 0.
+  if count % 2 == 1 and largest_of(block[count]) > 0 { fail Damaged {} }
   @read_low_bits(payload, edit block, count, shift)
   each_lane(paired & lanes_where(k => (capped[0][k] | capped[1][k]) != 0), lane => {
     each_bit(bits_of(capped, lane), row => {

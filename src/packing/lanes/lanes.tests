@@ -210,3 +210,10 @@ test "a damaged payload is refused, or read as the plain decoder reads it" (
   unpack(payload, mono, edit grid, edit plain) catch Damaged(_) { return }
   expect plain == plain_unpack(payload, mono, plain.size)
 }
+
+test "a pair that fills out an odd count with anything but 0 is refused" {
+  var plain = signals.speech(700), grid = Grid.new()
+  var payload = piece.encode(plain, mono, :lanes)
+  payload[43_159 % payload.size] = 23  // A generated test found this.
+  expect unpack(payload, mono, edit grid, edit plain) fails Damaged {}
+}
