@@ -1,5 +1,6 @@
 // Runs the built server and client over real sockets: a long recording on a fast link, a short one
-// through a relay that slows the link down, a download that's cut off, and many clients at once.
+// through a relay that slows the link down, an even link and a bursty one, a download that's cut
+// off, and many clients at once.
 import exec
 import file_details
 import io
@@ -7,6 +8,7 @@ import net
 import random
 import settings
 import tasks
+import ./timing { Report }
 
 const rate = 16_000  // samples a second
 
@@ -136,6 +138,26 @@ fn main() {
   Console.print(slow)
   if number_before(slow, " prediction") < 10 { panic("a slow link wasn't spared") }
   if not slow.contains("limited by sending") { panic("a slow link wasn't the limit") }
+
+  // Even an unoptimized build keeps up with this speed. slow/tones.stet tries quicker ones.
+  io.save("lab/tones.wav", timing.tones(40))
+  [even, bursty] = [timing.even(800_000), timing.bursty(800_000)].map(link => {
+    into = "lots-of-{link.lot}"
+    (_, result) = tasks.all(
+      () => link.relay(listener, port),
+      () => fetch(program, "tones.wav", relay_port, into),
+    )
+    output = checked(result, "tones.wav", into)
+    Console.print(output)
+    report = Report.parse(output) else panic("that's no report")
+    if report.limit != "sending" or not report.is_true_to(link) {
+      panic("a full link was mistimed")
+    }
+
+    report.received
+  }) else panic("there are two links")
+
+  if 5 * bursty > 6 * even { panic("a bursty link was taken for a faster one") }
 
   (_, cut_off) = tasks.all(
     () => relay(listener, port, 1_000_000, 400_000),

@@ -1,0 +1,73 @@
+// Times the built program on 20 minutes of tones, over quick links. It needs an idle computer, so
+// the gate doesn't run it. After `stet build`, run it in an empty folder, with the full path of
+// tmp/main in PROGRAM.
+import exec
+import io
+import net
+import tasks
+import /test/timing { Link, Report, bursty, even }
+
+const server_port: net.Port = 7410
+const relay_port: net.Port = 7411
+
+// Fetches the file over the link, or else straight from the server, and checks the copy.
+fn fetch(program: Str, file: [u8], link: Link?, kept: Size = 0) -> Report {
+  io.save("home/.tones.wav.part", file[..kept])
+  port = if link is none { server_port } else { relay_port }
+  arguments: List<Text> = [
+    "fetch",
+    "tones.wav",
+    "--from",
+    "127.0.0.1:{port.number()}",
+    "--into",
+    "home",
+  ]
+  listener = net.listen("127.0.0.1", relay_port)
+  (_, result) = tasks.all(
+    () => if link is some(shaped) { shaped.relay(listener, server_port) },
+    () => exec.run(exec.any_program(program, arguments), timeout: 50s),
+  )
+  output = (result.output_if_ok() else panic("the fetch failed")).utf8_lossy()
+  Console.print(output)
+  if io.read("home/tones.wav") != file { panic("the copy differs") }
+  io.remove("home/tones.wav")
+  report = Report.parse(output) else panic("that's no report")
+  if link is some(shaped) and not report.is_true_to(shaped) { panic("{shaped} was mistimed") }
+  report
+}
+
+fn main() {
+  program = Env.get("PROGRAM") else panic("PROGRAM isn't set")
+  file = timing.tones(1200)
+  io.make_folders("lab")
+  io.make_folders("home")
+  io.save("lab/tones.wav", file)
+  command = exec.any_program(program, [
+    "serve",
+    "--listen",
+    "127.0.0.1:{server_port.number()}",
+    "--recordings",
+    "lab",
+  ])
+  :started(server) =
+    exec.start(command, exec.Start { output: :pipe }) else panic("the server didn't start")
+  if Exec.stream(server, :output)?.next() is none { panic("the server didn't start") }
+
+  // Which stage is the limit at this speed depends on the computer.
+  for link in [even(125_000_000), bursty(125_000_000)] { _ = fetch(program, file, link) }
+
+  for speed in [12_500_000, 50_000_000] {
+    (smooth, in_bursts) = (fetch(program, file, even(speed)), fetch(program, file, bursty(speed)))
+    if in_bursts.limit != "sending" { panic("a full link wasn't the limit") }
+    if 5 * in_bursts.received > 6 * smooth.received {
+      panic("a bursty link was taken for a faster one")
+    }
+  }
+
+  _ = fetch(program, file, bursty(12_500_000), kept: file.size / 2)
+  if fetch(program, file, none).received < file.size * 9 / 10 {
+    panic("a fast link was kept waiting")
+  }
+
+  if exec.stop(server, :term, 10s) is not :exited(0) { panic("the server didn't stop cleanly") }
+}

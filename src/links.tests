@@ -1,0 +1,113 @@
+// These tests run the real main at both ends of a simulated link, and check what it reports. Work
+// takes no time here, and the simulated network carries only 64 MB/s, so the choice of methods and
+// quicker links are left to scripts.
+import net
+import sim
+import system
+import server/scenarios { checkpoint, read_file_bytes, run_command }
+import ./main
+import /test/timing { Link, Report, bursty, even, tones }
+
+with scenarios
+
+// The milliseconds that the server takes to read a piece, and the client to write one.
+data Ends { read_ms: Int = 0, write_ms: Int = 0 }
+
+Ends is Disk {
+  fn read_at_yielding(
+    self,
+    file: system.OpenFile,
+    at: Int,
+    edit into: [u8],
+  ) -> Disk.read_at_yielding {
+    Sim.delay(@read_ms)
+    Disk.read_at_yielding(file, at, edit into)
+  }
+
+  fn write_at(self, file: system.OpenFile, at: Int, data: [u8]) -> Disk.write_at {
+    Sim.delay(@write_ms)
+    Disk.write_at(file, at, data)
+  }
+
+  forward open,
+    open_like,
+    open_to_change,
+    open_above,
+    save_target,
+    draft,
+    draft_in_turn,
+    draft_like,
+    create_to_replace,
+    publish,
+    copy_range,
+    read_at,
+    sync,
+    sync_yielding,
+    resize,
+    reserve,
+    truncate_and_reopen,
+    size,
+    stat_file,
+    lock,
+    is_locked,
+    sync_parent,
+    unlink,
+    keep_open,
+    free_space,
+    close,
+    real_path
+}
+
+// Fetches `file` over the link, with its first `kept` bytes there already. Checks that the copy is
+// exact, and that the server's log agrees with the report.
+fn fetch(file: [u8], link: Link, ends: Ends = Ends {}, kept: Size = 0) -> Report {
+  sim.set_max_delay(0ms)  // The only delays are those of `link` and `ends`.
+  var output = "", logged = ""
+  scenarios.run(
+    () => with Disk = ends { main.main() },
+    settings: ["serve", "--listen", "127.0.0.1:8090", "--recordings", "lab"],
+    files: [("lab/a", file), ("home/.a.part", file[..kept])],
+    beside: () => link.relay(net.listen("127.0.0.1", 9000) catch e { panic("{e}") }, 8090),
+    () => {
+      since = checkpoint()
+      output = run_command("fetch a --from 127.0.0.1:9000 --into home").stdout
+      logged = since.log_lines().join(" ")
+      expect read_file_bytes("home/a") == file
+    },
+  )
+
+  report = Report.parse(output) else panic("that's no report")
+  expect logged.contains(" sent={report.received} limit={report.limit} ")
+  expect ((sending_in(logged) else panic("there's no time")) - report.sending).abs() < 1ms
+  report
+}
+
+fn sending_in(log: Str) -> Duration? {
+  word = try (try log.cut_text("sending=").1).words().first()
+  seconds = if word.strip_suffix("ms") is some(ms) {
+    (try ms.to_float()) / 1000.0
+  } else {
+    try word.trim_suffix("s").to_float()
+  }
+
+  Duration.from_float_seconds(seconds)
+}
+
+test "a full link is timed truly, whether it's even or bursty" {
+  link = each(even(12_500_000), bursty(12_500_000), bursty(50_000_000))
+  report = fetch(tones(30), link)
+  expect report.is_true_to(link) and report.limit == "sending"
+}
+
+test "a resumed download's sending time is that of the rest" {
+  (file, link) = (tones(30), bursty(12_500_000))
+  report = fetch(file, link, kept: file.size / 2)
+  expect report.is_true_to(link) and report.received < file.size / 2 / 10
+}
+
+test "a link that waits for a slow end isn't sending" {
+  set_time_limit(120s)
+  (ends, limit) = each((Ends { write_ms: 20 }, "unpacking"), (Ends { read_ms: 20 }, "packing"))
+  report = fetch(tones(60), bursty(125_000_000), ends)
+  expect report.limit == limit and report.sending < 1s
+}

@@ -1,0 +1,110 @@
+// What the tests of a download's times share: a recording, links of known speeds, and the report.
+import math { tau }
+import net
+import queue { Queue }
+import random
+import tasks
+
+// Seven channels at 48 kHz: a tone of 200 Hz with a little noise, and sines of 1 to 6 Hz. Lanes
+// pack it to a fourteenth, and planes to a sixth.
+pub fn tones(seconds: Size) -> List<u8> {
+  var second = List<u8>(), rng = random.new(1)
+  for frame in 0..48_000 {
+    phase = tau * F64(frame) / 48_000.0
+    for channel in 0..7 {
+      level = if channel == 0 {
+        8000.0 * (200.0 * phase).sin() + F64(rng.below(17) - 8)
+      } else {
+        1000.0 * (F64(channel) * phase).sin()
+      }
+
+      second.put_le16(u16.wrap(level.round().to_int() else panic("a level is finite")))
+    }
+  }
+
+  var file = copy "RIFF".bytes
+  file.put_le32(u32(36 + seconds * second.size))
+  file.extend("WAVEfmt ")
+  for word in [16, 1 | (7 << 16), 48_000, second.size, 14 | (16 << 16)] { file.put_le32(u32(word)) }
+
+  file.extend("data")
+  file.put_le32(u32(seconds * second.size))
+  for _ in 0..seconds { file.extend(second) }
+
+  file
+}
+
+// ## Links
+
+// It carries `speed` bytes a second, in lots of up to `lot` bytes. Each lot is handed over whole,
+// `latency` after a line of that speed would have finished carrying it.
+pub data Link { speed: Int, lot: Int, latency: Duration = 0s }
+
+pub fn even(speed: Int) -> Link { Link { speed, lot: 4344 } }
+
+pub fn bursty(speed: Int) -> Link { Link { speed, lot: 64 << 10 } }
+
+data Lot { bytes: List<u8>, due: MonotonicTime }
+
+const max_queued_size = 4_000_000
+
+fn Link.carry(self, from: net.ConnId, to: net.ConnId) {
+  Queue.new<Lot>(max_queued_size / @lot).with_handle(lots => {
+    _ = tasks.all(
+      () => {
+        var free_at = Clock.monotonic(), bytes = List<u8>()
+        while Net.read(from, edit bytes, @lot) is :ok(size) {
+          free_at = max(free_at, Clock.monotonic()) + 1s * size / @speed
+          _ = queue.put(lots, Lot { bytes: bytes.take(), due: free_at + @latency })
+        }
+
+        queue.close(lots)
+      },
+      () => {
+        while queue.pop(lots) is :ok(lot) {
+          if lot.due > Clock.monotonic() { _ = Timer.sleep(lot.due - Clock.monotonic()) }
+          _ = Net.write(to, lot.bytes)
+        }
+      },
+    )
+  })
+}
+
+// Passes one connection on to the server.
+pub fn Link.relay(self, listener: net.Conn, server_port: net.Port) {
+  :ok(client) = Net.accept(listener) else return
+  server = net.connect("127.0.0.1", server_port) catch e { panic("{e}") }
+  tasks.cancel_when(() => @carry(client.id(), server.id()), () => @carry(server.id(), client.id()))
+}
+
+pub fn Link.time_for(self, size: Int) -> Duration { 1s * size / @speed }
+
+// ## Reports
+
+// What `fetch` printed.
+pub data Report {
+  received: Int,
+  limit: Text,
+  packing: Duration,
+  sending: Duration,
+  unpacking: Duration,
+}
+
+pub fn Report.parse(output: Str) -> Report? {
+  [sizes, _, times] = output.lines() else return none
+  ["limited", "by", limit, _, packing, _, _, sending, _, _, unpacking, _] =
+    times.words().list() else return none
+  Report {
+    received: try sizes.words().last()?.to_int(),
+    limit: limit.trim_suffix(":"),
+    packing: try Duration.from_float_seconds(try packing.to_float()),
+    sending: try Duration.from_float_seconds(try sending.to_float()),
+    unpacking: try Duration.from_float_seconds(try unpacking.to_float()),
+  }
+}
+
+// Whether the sending time is within a fifth of what the link needs for the bytes received.
+pub fn Report.is_true_to(self, link: Link) -> Bool {
+  busy = link.time_for(@received)
+  (@sending - busy).abs() <= busy / 5
+}
