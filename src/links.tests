@@ -6,6 +6,8 @@ import sim
 import system
 import server/scenarios { checkpoint, read_file_bytes, run_command }
 import ./main
+import ./packing/layout
+import ./stages { Stage, Times }
 import /test/timing { Link, Report, bursty, even, tones }
 
 with scenarios
@@ -20,12 +22,12 @@ Ends is Disk {
     at: Int,
     edit into: [u8],
   ) -> Disk.read_at_yielding {
-    Sim.delay(@read_ms)
+    _ = Timer.sleep(1ms * @read_ms)
     Disk.read_at_yielding(file, at, edit into)
   }
 
   fn write_at(self, file: system.OpenFile, at: Int, data: [u8]) -> Disk.write_at {
-    Sim.delay(@write_ms)
+    Sim.block_core(@write_ms)
     Disk.write_at(file, at, data)
   }
 
@@ -110,4 +112,42 @@ test "a link that waits for a slow end isn't sending" {
   (ends, limit) = each((Ends { write_ms: 20 }, "unpacking"), (Ends { read_ms: 20 }, "packing"))
   report = fetch(tones(60), bursty(125_000_000), ends)
   expect report.limit == limit and report.sending < 1s
+}
+
+type Speed = Int where 20_000 <= it <= 25_000_000
+type LotSize = Int where 1500 <= it <= 64 << 10
+type Milliseconds = Int where 0 <= it <= 40
+
+test "on any link, between any ends, the stage that's named really took longest" (
+  speed: Speed,
+  lot: LotSize,
+  latency: Milliseconds,
+  read_ms: Milliseconds,
+  write_ms: Milliseconds,
+  is_resumed: Bool,
+) {
+  set_time_limit(120s)
+  (file, link) = (tones(15), Link { speed, lot, latency: 1ms * latency })
+  kept = if is_resumed { file.size / 4 } else { 0 }
+  report = fetch(file, link, Ends { read_ms, write_ms }, kept)
+  pieces = (file.size - kept).ceil_div(layout.max_piece_size)
+
+  // Reading takes as little as half the time, depending on how much a second core helps.
+  expect 1ms * read_ms * pieces / 2 <= report.packing <= 1ms * read_ms * (pieces + 1)
+  real = Times {
+    packing: report.packing,
+    sending: link.time_for(report.received),
+    unpacking: 1ms * write_ms * pieces,
+  }
+
+  // A shorter download is one that README.md says can't be timed.
+  if real.slowest() >= 250ms {
+    named = Stage.from_name(report.limit) else panic("that's no stage")
+    expect real.of(named) >= real.slowest() * 4 / 5
+    if real.limit() is :sending { expect report.is_true_to(link) }
+  }
+
+  // Whatever the limit is, an idle link isn't sending. The simulated clock moves in whole
+  // milliseconds, so this link can really hold a piece for one more than it should.
+  expect report.sending <= real.sending * 6 / 5 + 1ms * pieces
 }

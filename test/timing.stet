@@ -73,7 +73,7 @@ fn Link.carry(self, from: net.ConnId, to: net.ConnId) {
 // Passes one connection on to the server.
 pub fn Link.relay(self, listener: net.Conn, server_port: net.Port) {
   :ok(client) = Net.accept(listener) else return
-  server = net.connect("127.0.0.1", server_port) catch e { panic("{e}") }
+  server = net.connect("127.0.0.1", server_port) catch _ { return }
   tasks.cancel_when(() => @carry(client.id(), server.id()), () => @carry(server.id(), client.id()))
 }
 
