@@ -11,19 +11,20 @@ A line is UTF-8, has at most 1,024 bytes, and ends with a line feed. Its words h
 | `resume SIZE SHA256 NAME` | a download from byte SIZE if the file's first SIZE bytes have that hash (in hex), and otherwise from byte 0 |
 | `fetch NAME` | a download from byte 0 |
 | `rest SIZE SEED NAME` | a download from byte SIZE, with a `kept` line, or from byte 0 if the file is shorter than that |
+| `timed fetch …`, `timed rest …` | the same as without `timed`, but each piece's line ends with SENT |
 
-Only `fetch` and `rest` may be answered by the methods `planes` and `lanes`. An older server refuses those two requests, and the client then asks again by `get` or `resume`.
+Only `fetch` and `rest` may be answered by the methods `planes` and `lanes`. An older server refuses a request that it doesn't know. The client then asks again without `timed`, and after that by `get` or `resume`.
 
 In place of any line, the server may send `error WORD` and close. The word is `bad_request`, `not_found`, `changed`, `unreadable`, `full` or `stopping`.
 
 ## A download
     server: start FROM FILE_SIZE
-    server: piece START SIZE WIDTH CHANNELS CRC32 METHOD PAYLOAD_SIZE, and then the payload
+    server: piece START SIZE WIDTH CHANNELS CRC32 METHOD PAYLOAD_SIZE [SENT], and then the payload
     client: got RECEIVING UNPACKING
             … and so on for each piece …
     server: done LIMIT PACKING SENDING UNPACKING
 
-Pieces come in order. Each stands for SIZE bytes of the file from START, at most 262,144, and CRC32 is their checksum. Those bytes are whole *frames*, each with one little-endian sample of WIDTH bytes (1 to 4) for each channel.
+Pieces come in order. Each stands for SIZE bytes of the file from START, at most 262,144, and CRC32 is their checksum. Those bytes are whole *frames*, each with one little-endian sample of WIDTH bytes (1 to 4) for each channel. SENT is the time from when the server sent `start` to when it began to send this piece.
 
 The client answers every piece, and the server sends at most 64 ahead of the answers. RECEIVING is the time from the end of the piece's line to the end of its payload, so a client should keep reading while it unpacks. UNPACKING includes saving.
 

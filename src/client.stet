@@ -77,9 +77,9 @@ fn complete(server: settings.Peer, name: Name, partial: io.File) -> Report {
   held = partial.size()
   var seed: Seed = [0; 32]
   seed.copy_from(Random.bytes(32))
-  request: Request = if held == 0 { :fetch(name) } else { :rest(name, held, seed) }
+  request: Request = if held == 0 { :fetch(name, false) } else { :rest(name, held, seed, false) }
   (download(server, request, partial) catch Stale(_) {
-    download(server, :fetch(name), partial)
+    download(server, :fetch(name, false), partial)
   }) catch NotUnderstood(_) {
     // It's a server from before those requests.
     download(
@@ -118,9 +118,9 @@ fn converse(server: settings.Peer, request: Request, partial: io.File) -> Report
   partial.resize(from)
 
   // What's kept is checked while the rest arrives.
-  needs_check = from > 0 and request is :rest(_, _, _)
+  needs_check = from > 0 and request is :rest(_, _, _, _)
   Inbox.open(from, if needs_check { :unchecked } else { :good })
-  if needs_check and request is :rest(_, _, seed) { start_thread(:check(from, seed)) }
+  if needs_check and request is :rest(_, _, seed, _) { start_thread(:check(from, seed)) }
 
   // This thread only receives the pieces, so that unpacking doesn't look like a slow link.
   savers = min(min(cores.count(), max_savers), (size - from).ceil_div(layout.max_piece_size))
@@ -146,7 +146,7 @@ fn receive_pieces(edit connection: Connection, from: Size, size: Size, needs_che
       continue
     }
 
-    :piece(start, label, payload_size) = reply else fail out_of_turn()
+    :piece(start, label, payload_size, _) = reply else fail out_of_turn()
     if start != position or label.size > size - position { fail out_of_turn() }
     began = Clock.monotonic()
     payload = read_payload(edit connection, payload_size) catch e { fail disconnected(e) }

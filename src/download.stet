@@ -25,7 +25,12 @@ type Upcoming { span: Span, ticket: Ticket? }
 
 // Where a download begins. With a seed, the client is also sent the fingerprint of what's before
 // that.
-pub data Terms { from: Size = 0, seed: Seed? = none, knows_lanes: Bool = false }
+pub data Terms {
+  from: Size = 0,
+  seed: Seed? = none,
+  knows_lanes: Bool = false,
+  is_timed: Bool = false,
+}
 
 // Holds the `kept` or `error` line that comes of taking a fingerprint, until it's sent.
 type Verdicts = concurrent fn(take queue.Request<Reply>) -> queue.Response<Reply>
@@ -34,6 +39,7 @@ type Download {
   recording: read Recording,
   position: Size,
   knows_lanes: Bool,
+  started_at: MonotonicTime?,  // if the client asked to be told when each piece is sent
   helper: Int,
   presence: helping.Presence,
   wants_help: Bool = false,
@@ -59,12 +65,14 @@ pub fn send(
   helper: Int,
 ) {
   connection.idle_timeout = protocol.patience
+  started_at = Clock.monotonic()
   connection.send(Reply.start(terms.from, recording.size()).line())
   connection.flush()
   var download = Download {
     recording,
     position: terms.from,
     knows_lanes: terms.knows_lanes,
+    started_at: if terms.is_timed { started_at } else { none },
     helper,
     presence: Jobs.enter(),
   }
@@ -157,7 +165,8 @@ fn Download.send_piece(
 ) {
   label = prepared.piece.label
   payload = if prepared.piece.payload.is_empty() { @plain[..] } else { prepared.piece.payload[..] }
-  line = Reply.piece(start, label, payload.size).line()
+  sent_after = @started_at.map(time => Clock.monotonic() - time)
+  line = Reply.piece(start, label, payload.size, sent_after).line()
   written = tasks.idle_write_timeout(protocol.patience, () => Net.write_pieces(connection.socket, [
     line.bytes,
     payload,

@@ -5,7 +5,7 @@ import sim
 import tasks
 import server/scenarios {
   CommandResult, HostProcess, checkpoint, close, listen_at, main_host, read_file_bytes, run_command,
-  send_sigterm, start, start_command, write_bytes,
+  send_sigterm, start, start_command, wait, write_bytes,
 }
 import ./fingerprint
 import ./packing/layout { Layout }
@@ -72,6 +72,20 @@ test "a download, worked by hand" {
     expect send("a", "get a b\n") == "start 0 3\npiece 0 3 1 1 891568578 plain 3\nabc"
     expect send("a", "got 200 700\n") == "done unpacking 0 200 700\n"
     expect since.was_logged(`download finished: name="a b" bytes=3 sent=3 limit=unpacking`)
+  })
+}
+
+test "a timed download says when each piece is sent" {
+  sim.set_max_delay(0ms)
+  with_server([("lab/a", wav(silence(64 << 17)))], () => {
+    early = send("a", "timed fetch a\n")
+    expect early.lines()[1].starts_with("piece 0 44 ") and early.lines()[1].ends_with(" plain 44 0")
+
+    // The 65th piece has to wait for a receipt.
+    wait(3s)
+    :piece(_, _, _, some(sent_after)) =
+      Reply.parse(send("a", "got 1 1\n").cut('\n').0) else panic("that's no timed piece")
+    expect 3s < sent_after < 3200ms
   })
 }
 
@@ -219,7 +233,7 @@ test "whatever fails, a finished file is right, and another fetch finishes the j
 
 fn piece_message(at: Size, plain: [u8], method: Method) -> List<u8> {
   packed = piece.pack(plain, Layout { width: 2, channels: 1 }, method)
-  concat([Reply.piece(at, packed.label, packed.payload.size).line(), packed.payload])
+  concat([Reply.piece(at, packed.label, packed.payload.size, none).line(), packed.payload])
 }
 
 // Starts a fetch, sends it `bytes`, hangs up, and returns the client once it has exited. If it asks
@@ -229,7 +243,7 @@ fn fetch_from_test(bytes: [u8], kept: [u8]? = none) -> HostProcess {
   client = start_command("fetch a --from 127.0.0.1:9000 --into home")
   request = Request.parse(send("server", "").trim())
   var answer = copy bytes
-  if request is some(:rest(_, _, seed)) and kept is some(held) {
+  if request is some(:rest(_, _, seed, _)) and kept is some(held) {
     digest =
       fingerprint.of(held.size, seed, (at, edit into) => into.copy_from(held[at..at + into.size]))
     second_line = bytes.find_or_end('\n') + 1
@@ -353,7 +367,7 @@ fn play_client(
     end = input.find('\n') else panic("the server stopped early")
     var used = end + 1, receipt = ""
     match Reply.parse(input[..end]) else panic("that's no reply") {
-      :piece(_, label, size) => {
+      :piece(_, label, size, _) => {
         restored.extend(
           Piece { label, payload: input[used..used + size] }.unpack() else panic("it's damaged")
         )

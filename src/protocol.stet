@@ -36,23 +36,23 @@ pub table Refusal | meaning: Str {
 }
 
 // The client's first line. `fetch` and `rest` are from a client that knows planes and lanes, and
-// take the places of `get` and `resume`.
+// take the places of `get` and `resume`. If they're timed, each piece says when it was sent.
 pub type Request =
   | list
   | get(Name)
   | resume(Name, Prefix)
-  | fetch(Name)
-  | rest(name: Name, from: Size, seed: Seed)
+  | fetch(name: Name, is_timed: Bool)
+  | rest(name: Name, from: Size, seed: Seed, is_timed: Bool)
 
 // The client's answer to a piece, with how long it took to arrive, and to unpack and save.
 pub data Receipt { receiving: Duration, unpacking: Duration }
 
-// A line from the server.
+// A line from the server. `sent_after` is the time from sending `start` to sending the piece.
 pub type Reply =
   | file(size: Size, name: Name)
   | end
   | start(from: Size, size: Size)
-  | piece(start: Size, label: Label, payload_size: PieceSize)
+  | piece(start: Size, label: Label, payload_size: PieceSize, sent_after: Duration?)
   | kept(Fingerprint)
   | done(limit: Stage, totals: Times)
   | error(Refusal)
@@ -61,8 +61,8 @@ pub type Reply =
 pub fn Request.held_size(self) -> Size {
   match self {
     :resume(_, held) => held.size
-    :rest(_, from, _) => from
-    :list | :get(_) | :fetch(_) => 0
+    :rest(_, from, _, _) => from
+    :list | :get(_) | :fetch(_, _) => 0
   }
 }
 
@@ -70,22 +70,28 @@ pub fn Request.line(self) -> Text {
   match self {
     :list => "list\n"
     :get(name) => "get {name}\n"
-    :fetch(name) => "fetch {name}\n"
-    :rest(name, from, seed) => "rest {from} {codec.hex(seed)} {name}\n"
+    :fetch(name, is_timed) => "{timed_word(is_timed)}fetch {name}\n"
+    :rest(name, from, seed, is_timed) =>
+      "{timed_word(is_timed)}rest {from} {codec.hex(seed)} {name}\n"
     :resume(name, held) => "resume {held.size} {codec.hex(held.digest)} {name}\n"
   }
+}
+
+fn timed_word(is_timed: Bool) -> Str {
+  if is_timed { "timed " } else { "" }
 }
 
 pub fn Request.parse(line: [u8]) -> Request? {
   text = try line.utf8()
   if text == "list" { return :list }
   if text.strip_prefix("get ") is some(name) { return :get(try Name.of(name)) }
-  if text.strip_prefix("fetch ") is some(name) { return :fetch(try Name.of(name)) }
-  [verb, size_word, hex, name_word] = text.split_n(' ', 4)[..] else return none
+  (is_timed, asked) = (text.starts_with("timed "), text.trim_prefix("timed "))
+  if asked.strip_prefix("fetch ") is some(name) { return :fetch(try Name.of(name), is_timed) }
+  [verb, size_word, hex, name_word] = asked.split_n(' ', 4)[..] else return none
   (size, digest, name) = (try parse_size(size_word), try parse_digest(hex), try Name.of(name_word))
   match verb {
-    "resume" => :resume(name, Prefix { size, digest })
-    "rest" => :rest(name, size, digest)
+    "resume" if not is_timed => :resume(name, Prefix { size, digest })
+    "rest" => :rest(name, size, digest, is_timed)
     else => none
   }
 }
@@ -102,7 +108,10 @@ pub fn Reply.line(self) -> Text {
     :file(size, name) => "file {size} {name}\n"
     :end => "end\n"
     :start(from, size) => "start {from} {size}\n"
-    :piece(start, Label { method, layout, size, checksum }, payload_size) => "piece {start} {size} {layout.width} {layout.channels} {checksum} {method.name} {payload_size}\n"
+    :piece(start, Label { method, layout, size, checksum }, payload_size, sent_after) => {
+      time = if sent_after is some(after) { " {after.micros()}" } else { "" }
+      "piece {start} {size} {layout.width} {layout.channels} {checksum} {method.name} {payload_size}{time}\n"
+    }
     :kept(digest) => "kept {codec.hex(digest)}\n"
     :done(limit, Times { packing, sending, unpacking }) =>
       "done {limit.name} {packing.micros()} {sending.micros()} {unpacking.micros()}\n"
@@ -117,10 +126,12 @@ pub fn Reply.parse(line: [u8]) -> Reply? {
     return :file(try parse_size(size), try Name.of(try name))
   }
 
-  match text.split(' ').list() {
+  words = text.split(' ').list()
+  match words {
     ["end"] => :end
     ["start", from, size] => :start(try parse_size(from), try parse_size(size))
-    ["piece", start, size, width, channels, checksum, method, payload_size] => {
+    ["piece", start, size, width, channels, checksum, method, payload_size, ..]
+        if words.size <= 9 => {
       label = Label {
         method: try Method.from_name(method),
         layout: Layout {
@@ -131,7 +142,18 @@ pub fn Reply.parse(line: [u8]) -> Reply? {
         checksum: try u32.of(try parse_size(checksum)),
       }
 
-      :piece(try parse_size(start), label, try PieceSize.of(try parse_size(payload_size)))
+      sent_after: Duration? = if words.get(8) is some(word) {
+        some(try parse_time(word))
+      } else {
+        none
+      }
+
+      :piece(
+        try parse_size(start),
+        label,
+        try PieceSize.of(try parse_size(payload_size)),
+        sent_after,
+      )
     }
     ["kept", digest] => :kept(try parse_digest(digest))
     ["done", limit, packing, sending, unpacking] => {

@@ -27,7 +27,7 @@ fn answer(edit connection: listener.Connection, folder: Path, line: [u8], helper
   request = Request.parse(line) else fail Refusal.bad_request
   match request {
     :list => send_list(edit connection, folder)
-    :get(name) | :resume(name, _) | :fetch(name) | :rest(name, _, _) => {
+    :get(name) | :resume(name, _) | :fetch(name, _) | :rest(name, _, _, _) => {
       recording = Recording.open(folder, name)
       download.send(edit connection, name, recording, terms_of(request, recording), helper)
     }
@@ -37,8 +37,13 @@ fn answer(edit connection: listener.Connection, folder: Path, line: [u8], helper
 fn terms_of(request: Request, recording: Recording) -> Terms {
   match request {
     :resume(_, held) => Terms { from: if recording.starts_with(held) { held.size } else { 0 } }
-    :rest(_, from, seed) if from <= recording.size() => Terms { from, seed, knows_lanes: true }
-    :rest(_, _, _) | :fetch(_) => Terms { knows_lanes: true }
+    :rest(_, from, seed, is_timed) if from <= recording.size() => Terms {
+      from,
+      seed,
+      knows_lanes: true,
+      is_timed,
+    }
+    :rest(_, _, _, is_timed) | :fetch(_, is_timed) => Terms { knows_lanes: true, is_timed }
     :list | :get(_) => Terms {}
   }
 }
