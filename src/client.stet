@@ -10,6 +10,7 @@ import tasks
 import server/listener { Connection, EndReason }
 import ./fingerprint { Seed }
 import ./inbox { Arrival, Inbox }
+import ./meter { Meter }
 import ./packing/layout
 import ./packing/piece { Method, Piece }
 import ./prefix { Prefix }
@@ -73,20 +74,33 @@ fn open_locked(folder: io.Folder, name: Str) -> io.File {
   file
 }
 
+// An older server doesn't know timed requests, and the oldest doesn't know `fetch` or `rest` at
+// all.
 fn complete(server: settings.Peer, name: Name, partial: io.File) -> Report {
+  fetch_rest(server, name, partial, is_timed: true) catch NotUnderstood(_) {
+    fetch_rest(server, name, partial, is_timed: false) catch NotUnderstood(_) {
+      held = partial.size()
+      download(
+        server,
+        if held == 0 { :get(name) } else { :resume(name, Prefix.of(partial, held)) },
+        partial,
+      )
+    }
+  }
+}
+
+fn fetch_rest(server: settings.Peer, name: Name, partial: io.File, is_timed: Bool) -> Report {
   held = partial.size()
   var seed: Seed = [0; 32]
   seed.copy_from(Random.bytes(32))
-  request: Request = if held == 0 { :fetch(name, false) } else { :rest(name, held, seed, false) }
-  (download(server, request, partial) catch Stale(_) {
-    download(server, :fetch(name, false), partial)
-  }) catch NotUnderstood(_) {
-    // It's a server from before those requests.
-    download(
-      server,
-      if held == 0 { :get(name) } else { :resume(name, Prefix.of(partial, held)) },
-      partial,
-    )
+  request: Request = if held == 0 {
+    :fetch(name, is_timed)
+  } else {
+    :rest(name, held, seed, is_timed)
+  }
+
+  download(server, request, partial) catch Stale(_) {
+    download(server, :fetch(name, is_timed), partial)
   }
 }
 
@@ -114,6 +128,7 @@ fn converse(server: settings.Peer, request: Request, partial: io.File) -> Report
   var connection = listener.wrap_outgoing(socket.id(), protocol.patience)
   socket.add(request.line())
   :start(from, size) = read_reply(edit connection) else fail out_of_turn()
+  var link = Meter.new(Clock.monotonic())
   if from > size or (from != 0 and from != request.held_size()) { fail out_of_turn() }
   partial.resize(from)
 
@@ -127,7 +142,7 @@ fn converse(server: settings.Peer, request: Request, partial: io.File) -> Report
   for _ in 0..savers { start_thread(:save(savers)) }
 
   (tally, _, _) = tasks.all(
-    () => receive_pieces(edit connection, from, size, needs_check),
+    () => receive_pieces(edit connection, edit link, from, size, needs_check),
     () => saving.send_receipts(socket.id(), size),
     () => saving.keep_syncing(partial),
   )
@@ -136,9 +151,16 @@ fn converse(server: settings.Peer, request: Request, partial: io.File) -> Report
   Report { size, kept: from, tally, limit, totals }
 }
 
-fn receive_pieces(edit connection: Connection, from: Size, size: Size, needs_check: Bool) -> Tally {
+fn receive_pieces(
+  edit connection: Connection,
+  edit link: Meter,
+  from: Size,
+  size: Size,
+  needs_check: Bool,
+) -> Tally {
   var position = from, tally = Tally {}, awaits_fingerprint = needs_check
   while position < size or awaits_fingerprint {
+    wait_for_input(edit connection, edit link) catch e { fail disconnected(e) }
     reply = read_reply(edit connection)
     if awaits_fingerprint and reply is :kept(digest) {
       Inbox.add_fingerprint(digest)
@@ -146,20 +168,28 @@ fn receive_pieces(edit connection: Connection, from: Size, size: Size, needs_che
       continue
     }
 
-    :piece(start, label, payload_size, _) = reply else fail out_of_turn()
+    :piece(start, label, payload_size, sent_after) = reply else fail out_of_turn()
     if start != position or label.size > size - position { fail out_of_turn() }
     began = Clock.monotonic()
-    payload = read_payload(edit connection, payload_size) catch e { fail disconnected(e) }
-    arrival = Arrival {
-      start,
-      piece: Piece { label, payload },
-      receiving: Clock.monotonic() - began,
+    payload = read_payload(edit connection, edit link, payload_size) catch e {
+      fail disconnected(e)
     }
 
-    Inbox.add(arrival)
+    now = Clock.monotonic()
+
+    // Unless the server says when it sent the piece, only the time since its line is known.
+    receiving = if sent_after is some(after) {
+      link.arrive(now, after, payload_size)
+    } else {
+      now - began
+    }
+
+    Inbox.add(Arrival { start, piece: Piece { label, payload }, receiving })
     tally.received += payload_size
     tally.pieces[Int(piece.kind_of(label.method))] += 1
     position += label.size
+    if Inbox.has_room() { continue }
+    link.look_away()
     if not inbox.made_room.wait_until(forever, () => Inbox.has_room()) { fail saving.canceled() }
   }
 
@@ -168,12 +198,19 @@ fn receive_pieces(edit connection: Connection, from: Size, size: Size, needs_che
 }
 
 // What the connection hasn't buffered is read straight into the payload, which saves copying it.
-fn read_payload(edit connection: Connection, size: layout.PieceSize) -> List<u8> fails EndReason {
+fn read_payload(edit connection: Connection, edit link: Meter, size: layout.PieceSize) -> List<u8>
+    fails EndReason {
   var payload = Inbox.take_buffer(size)
-  payload.extend(connection.buffered().first_items(size))
-  connection.skip(payload.size)
   while payload.size < size {
+    wait_for_input(edit connection, edit link)
     wanted = size - payload.size
+    buffered_size = min(connection.buffered_size(), wanted)
+    if buffered_size > 0 {
+      payload.extend(connection.buffered()[..buffered_size])
+      connection.skip(buffered_size)
+      continue
+    }
+
     match tasks.limit_waits(
       protocol.patience,
       () => Net.read(connection.socket, edit payload, wanted),
@@ -186,6 +223,20 @@ fn read_payload(edit connection: Connection, size: layout.PieceSize) -> List<u8>
   }
 
   payload
+}
+
+const never_woken = tasks.Notify.new()
+
+// This keeps looking while it waits, since only that tells a slow link from a client that woke
+// late.
+fn wait_for_input(edit connection: Connection, edit link: Meter) fails EndReason {
+  began = Clock.monotonic()
+  var now = began
+  while connection.buffered_size() == 0 and net.read_would_block(connection.socket) {
+    if now - began >= protocol.patience { fail EndReason.idle }
+    _ = connection.wait_for_input_or(never_woken, link.miss(now, now - began), () => false)
+    now = Clock.monotonic()
+  }
 }
 
 fn read_reply(edit connection: Connection) -> Reply {

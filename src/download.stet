@@ -47,7 +47,7 @@ type Download {
   upcoming: Deque<Upcoming> = Deque(),
   plain: List<u8> = [],
   workspace: Workspace = Workspace.new(),
-  speeds: Speeds = Speeds.new(),
+  speeds: Speeds,
   in_flight: Deque<Delivery> = Deque(),
 
   // These count the pieces that the client has confirmed.
@@ -75,6 +75,7 @@ pub fn send(
     started_at: if terms.is_timed { started_at } else { none },
     helper,
     presence: Jobs.enter(),
+    speeds: if terms.is_timed { Speeds.for_timed_client() } else { Speeds.new() },
   }
 
   _ = Queue.new<Reply>(1).with_handle(verdicts => {

@@ -289,14 +289,20 @@ test "a resumed download isn't finished without the server's fingerprint" {
 }
 
 test "a server that doesn't know the newer requests is asked in the older way" {
-  (held, older) = each(("", "get a\n"), ("ab", "resume 2 {codec.hex(sha256.sha256("ab"))} a\n"))
+  (held, untimed, older) = each(
+    ("", "fetch a\n", "get a\n"),
+    ("ab", "rest 2 ", "resume 2 {codec.hex(sha256.sha256("ab"))} a\n"),
+  )
   scenarios.run(main, autostart: false, files: [("home/.a.part", held)], () => {
     listen_at("server", 9000)
     _ = start_command("fetch a --from 127.0.0.1:9000 --into home")
     _ = send("server", "")
     listen_at("again", 9000)
     _ = send("server", "error bad_request\n")
-    expect send("again", "") == older
+    expect send("again", "").starts_with(untimed)
+    listen_at("once more", 9000)
+    _ = send("again", "error bad_request\n")
+    expect send("once more", "") == older
   })
 }
 
@@ -338,17 +344,44 @@ test "nothing is saved after a damaged piece, so the file has no hole" {
   })
 }
 
-test "the client's receipt says how long a piece took to arrive" {
+test "if a piece doesn't say when it was sent, its receipt says how long its payload took" {
   scenarios.run(main, autostart: false, () => {
     listen_at("server", 9000)
     _ = start_command("fetch a --from 127.0.0.1:9000 --into home")
-    expect send("server", "") == "fetch a\n"
+    expect send("server", "") == "timed fetch a\n"
 
     // Each of these waits a second for a reply, and only the second wait is inside the piece.
     expect send("server", "start 0 3\n") == ""
     expect send("server", "piece 0 3 1 1 891568578 plain 3\na") == ""
     receipt = Receipt.parse(send("server", "bc").trim()) else panic("that's no receipt")
     expect 1s <= receipt.receiving < 1100ms and receipt.unpacking < 100ms
+  })
+}
+
+test "if it does say, its receipt counts the wait for all of it, but not for the server" {
+  (sent_after, expected) = each((0s, 2s), (1s, 1s), (2s, 0s))
+  scenarios.run(main, autostart: false, () => {
+    listen_at("server", 9000)
+    _ = start_command("fetch a --from 127.0.0.1:9000 --into home")
+    _ = send("server", "")
+
+    // Each of these waits a second for a reply.
+    expect send("server", "start 0 3\n") == "" and send("server", "") == ""
+    reply = send("server", "piece 0 3 1 1 891568578 plain 3 {sent_after.micros()}\nabc")
+    receipt = Receipt.parse(reply.trim()) else panic("that's no receipt")
+    expect (receipt.receiving - expected).abs() < 150ms
+  })
+}
+
+test "the client gives up after five minutes of silence, between pieces or inside one" {
+  scenarios.run(main, autostart: false, () => {
+    listen_at("server", 9000)
+    client = start_command("fetch a --from 127.0.0.1:9000 --into home")
+    _ = send("server", "")
+    _ = send("server", "start 0 3\n{each("", "piece 0 3 1 1 891568578 plain 3 0\na")}")
+    wait(295s)
+    expect client.exit_code() is none
+    expect client.wait_for_exit(10s) == 1 and client.stderr().contains("the connection was lost")
   })
 }
 

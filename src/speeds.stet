@@ -63,6 +63,13 @@ pub type Speeds {
 
 pub fn Speeds.new() -> Speeds { Speeds {} }
 
+// A client's meter can't see a link's time until that adds up to a millisecond or so. This begins
+// with that much on the books, so that quick receipts for a few small pieces don't let loose a
+// flood of plain ones.
+pub fn Speeds.for_timed_client() -> Speeds {
+  Speeds { transfers: [Transfer { size: min_size_to_time, time: 1ms }] }
+}
+
 pub fn Speeds.forecast(self, method: Method, plain_size: PieceSize, size: PieceSize) -> Forecast {
   times = Times {
     packing: expected_pace(@packing, method) * plain_size / mebibyte,

@@ -47,6 +47,15 @@ test "the link's speed is an average of its latest pieces" {
   expect speeds.times(:plain).sending == 0ms
 }
 
+test "a timed client's link is believed to be fast only as it keeps showing that it is" {
+  var speeds = Speeds.for_timed_client()
+  speeds.learn(delivery(:plain, Times {}))
+  expect 900us < speeds.times(:plain).sending < 1ms
+  for _ in 1..link_memory { speeds.learn(delivery(:plain, Times {})) }
+
+  expect speeds.times(:plain).sending == 0ms
+}
+
 test "a tiny piece teaches nothing" {
   var speeds = Speeds.new()
   tiny = Delivery {

@@ -1,0 +1,176 @@
+import ./choice
+import ./packing/piece { Method }
+import ./protocol
+import ./speeds { Delivery, Speeds }
+import ./stages { Times }
+import /test/timing { Link, bursty, even }
+
+// A meter, with the client's clock.
+type Client { meter: Meter, now: MonotonicTime }
+
+fn Client.new() -> Client {
+  Client { meter: Meter.new(Clock.monotonic()), now: Clock.monotonic() }
+}
+
+// Keeps looking until bytes come at `due`, and wakes `lateness` after that.
+fn Client.wait_until(edit self, due: MonotonicTime, lateness: Duration = 0s) {
+  began = @now
+  while @now < due {
+    next_look = @now + @meter.miss(@now, @now - began)
+    @now = if next_look < due { next_look } else { due + lateness }
+  }
+}
+
+// Waits for a piece that comes whole, `arrival` after the test began.
+fn Client.receive(
+  edit self,
+  sent: Duration,
+  arrival: Duration,
+  lateness: Duration = 0s,
+) -> Duration {
+  @wait_until(Clock.monotonic() + arrival, lateness)
+  @meter.arrive(@now, sent, 20_000)
+}
+
+test "a piece that comes all at once is charged for the wait since it was sent" {
+  var client = Client.new()
+  expect 850ms < client.receive(sent: 1s, arrival: 2s) <= 1s
+}
+
+test "a client that wakes late isn't a slow link" {
+  var client = Client.new()
+  expect client.receive(sent: 1s, arrival: 1s + 10us, lateness: 1s) == 0s
+}
+
+test "a link that's held up by a client isn't sending" {
+  var client = Client.new()
+  client.wait_until(client.now + 100us)
+  if each(true, false) {
+    client.now += 5s  // It's frozen.
+  } else {
+    for _ in 0..2500 {
+      client.meter.look_away()
+      client.now += 2ms
+      _ = client.meter.miss(client.now, 0s)
+    }
+  }
+
+  expect client.receive(sent: 0s, arrival: 5s + 200us) < 1ms
+}
+
+test "what the link carries while the client isn't reading is charged at its recent pace" {
+  var client = Client.new(), total = 0s
+  for i in 1..=100 {
+    if i == 51 {
+      client.meter.look_away()
+      client.now += 400ms
+    }
+
+    total += client.receive(sent: 0s, arrival: 10ms * i)
+  }
+
+  expect 950ms < total <= 1s
+}
+
+test "a slow link isn't remembered forever by a client that's always behind" {
+  var client = Client.new(), time = 0s
+  for i in 1..=100 { _ = client.receive(sent: 0s, arrival: 10ms * i) }
+
+  for _ in 0..5000 {
+    client.meter.look_away()
+    client.now += 10ms
+    time = client.meter.arrive(client.now, 0s, 20_000)
+  }
+
+  expect time < 1ms
+}
+
+// ## Whole downloads, with the times of a real computer
+
+// What becomes of a piece of the ticket's tones. Each end takes `time` over it.
+table Packing | method: Method | size: PieceSize | time: Duration {
+  plain       | :plain         | 262_144         | 60us
+  planes      | :planes        | 44_000          | 90us
+  lanes       | :lanes         | 18_500          | 127us
+}
+
+data Outcome { received: Int = 0, totals: Times = Times {} }
+
+// Sends 20 minutes of tones, choosing each piece's method from the receipts that have come by then.
+// Now and then the client wakes `lateness` late.
+fn download(link: Link, lateness: Duration = 0s) -> Outcome {
+  var client = Client.new(), speeds = Speeds.for_timed_client(), outcome = Outcome {}
+  var receipts = Deque<(MonotonicTime, Delivery)>(), now = client.now, link_free_at = client.now
+  started_at = client.now
+  for number in 0..3077 {
+    while receipts.first() is some((due, delivery))
+        and (due <= now or receipts.size == protocol.max_in_flight) {
+      now = max(now, due)
+      speeds.learn(delivery)
+      _ = receipts.pop_front()
+    }
+
+    forecasts = Packing.all.map(each => speeds.forecast(each.method, max_piece_size, each.size))
+    method = choice.choose(forecasts[0], forecasts).method
+    packing = Packing.from_name(method.name) else panic("only those were offered")
+    now += packing.time
+    for at in 0..packing.size by link.lot {
+      link_free_at = max(link_free_at, now) + link.time_for(min(link.lot, packing.size - at))
+      client.wait_until(link_free_at, if number % 7 == 0 { lateness } else { 0s })
+    }
+
+    sending = client.meter.arrive(client.now, now - started_at, packing.size)
+    times = Times { packing: packing.time, sending, unpacking: packing.time }
+    receipts.push_back(
+      (
+        client.now + 1ms,
+        Delivery {
+          tried: method,
+          sent: method,
+          plain_size: max_piece_size,
+          sent_size: packing.size,
+          times,
+        },
+      )
+    )
+    outcome.received += packing.size
+    outcome.totals.add(times)
+  }
+
+  outcome
+}
+
+type Speed = Int where 100_000 <= it <= 125_000_000
+type Lateness = Int where 0 <= it <= 6000
+
+fn check_full_link(speed: Int, lateness: Duration) {
+  (smooth, in_bursts) = (download(even(speed), lateness), download(bursty(speed), lateness))
+  for outcome in [smooth, in_bursts] {
+    busy = even(speed).time_for(outcome.received)
+    expect (outcome.totals.sending - busy).abs() <= busy / 5
+    expect outcome.totals.limit() is :sending
+  }
+
+  expect 5 * in_bursts.received <= 6 * smooth.received
+}
+
+test "a full link is the limit, and is spared alike whether it's even or bursty" {
+  check_full_link(each(12_500_000, 50_000_000, 125_000_000), 0s)
+}
+
+test "a client that's a few milliseconds late for every seventh piece still times the link" {
+  check_full_link(27_165_933, 2348us)
+}
+
+test "a full link is timed truly at any speed, if the client often wakes late" (
+  speed: Speed,
+  micros: Lateness,
+) {
+  check_full_link(speed, 1us * micros)
+}
+
+test "on loopback nearly everything goes plain, even if the client is often late" {
+  outcome = download(bursty(5_000_000_000), each(0s, 300us, 3ms))
+  expect outcome.received > 3077 * max_piece_size * 95 / 100
+  expect outcome.totals.limit() is not :sending
+}
