@@ -32,7 +32,13 @@ fn fetch(program: Str, file: [u8], link: Link?, kept: Size = 0) -> Report {
   if io.read("home/tones.wav") != file { panic("the copy differs") }
   io.remove("home/tones.wav")
   report = Report.parse(output) else panic("that's no report")
-  if link is some(shaped) and not report.is_true_to(shaped) { panic("{shaped} was mistimed") }
+  if link is some(shaped) {
+    is_full = shaped.time_for(report.received) >= max(report.packing, report.unpacking)
+    if (is_full or report.limit == "sending") and not report.is_true_to(shaped) {
+      panic("a link was mistimed")
+    }
+  }
+
   report
 }
 
@@ -64,7 +70,14 @@ fn main() {
     }
   }
 
-  _ = fetch(program, file, bursty(12_500_000), kept: file.size / 2)
+  // The link also has to wait while the server checks what was kept, which isn't sending.
+  for link in [bursty(12_500_000), bursty(50_000_000)] {
+    resumed = fetch(program, file, link, kept: file.size / 2)
+    if resumed.sending > link.time_for(resumed.received) + 30ms {
+      panic("an idle link was counted")
+    }
+  }
+
   if fetch(program, file, none).received < file.size * 9 / 10 {
     panic("a fast link was kept waiting")
   }

@@ -166,7 +166,14 @@ fn Download.send_piece(
 ) {
   label = prepared.piece.label
   payload = if prepared.piece.payload.is_empty() { @plain[..] } else { prepared.piece.payload[..] }
-  sent_after = @started_at.map(time => Clock.monotonic() - time)
+
+  // If other tasks are due a turn, the write would give them one first, and that would pass for
+  // time on the link. So they have it now, and it counts as packing, like any other wait for the
+  // core.
+  ready_at = Clock.monotonic()
+  if not tasks.yield_now() { fail Refusal.stopping }
+  now = Clock.monotonic()
+  sent_after = @started_at.map(time => now - time)
   line = Reply.piece(start, label, payload.size, sent_after).line()
   written = tasks.idle_write_timeout(protocol.patience, () => Net.write_pieces(connection.socket, [
     line.bytes,
@@ -178,7 +185,7 @@ fn Download.send_piece(
     sent: label.method,
     plain_size: label.size,
     sent_size: payload.size,
-    times: Times { packing },
+    times: Times { packing: packing + (now - ready_at) },
   }
 
   @in_flight.push_back(delivery)
