@@ -1,10 +1,7 @@
 # Notes
 
 ## Open questions about the spec
-- **Who may download?** The spec has no accounts, so anyone who can reach the port can list and fetch every shared file, unencrypted. Recordings of people may need more than that.
-- **What is a recording?** The spec names no format. Here it's a WAV file, whose channels may be sound or sensor tracks. Any other file is sent as a single track of bytes.
-- **How do recordings get in?** The spec only has downloads, so the laboratory copies files into a folder, which the server only reads.
-- **Must older clients and servers keep working?** They do: either end falls back on the first protocol's requests and methods. If nobody needs that, `get`, `resume` and src/prefix.stet can go.
+None.
 
 ## Rules that must always hold
 1. Every sample that I download is exactly the whole number that was recorded. If it can't be, I get an error and no finished file.
@@ -12,14 +9,18 @@
 3. When I resume a download, I end up with the file that the server has now, and never a mix of two.
 4. No piece is sent larger than its plain form.
 5. Each piece goes by the method whose slowest stage (packing, sending or unpacking) is expected to be quickest.
-6. The stage that I'm told limited my download is the one that took longest.
+6. The stage that I'm told limited my download is the one that really took longest.
 7. Nobody can read anything outside the shared folder.
+8. A link that delivers in bursts isn't taken for a faster one.
 
 ## Other rules
+- There's no upload. Recordings are copied into the folder, which the server only reads.
+- Older clients and servers keep working. Either end falls back on the requests and methods that both know.
+- When the link holds a download back, the sending time is within a fifth of the bytes received in that run divided by the link's speed, within the limits that README.md gives. Time that the link spends idle, waiting for either end, isn't sending.
 - Only regular files directly in the folder are shared. A name that begins with a dot, has a backslash or a control character below the space, or isn't UTF-8 is left out.
 - A WAV file whose samples don't begin in its first 256 KiB, or are wider than 32 bits, is sent as a track of bytes.
 - A file that's replaced by a rename during a download arrives as it was when that download began.
-- A download begins by assuming a link of 1 MiB/s, so its first few pieces are squeezed on any link. Only payloads of 8 KiB or more measure the link, so a file that packs smaller than that throughout stays squeezed.
+- A download begins by assuming a link of 1 MiB/s, so its first few pieces are squeezed on any link. A link that shows no delay is believed by degrees, over about the first 2 MB received. Only payloads of 8 KiB or more measure the link, so a file that packs smaller than that throughout stays squeezed.
 - A method that has looked too slow is reconsidered after 256 pieces. One that hasn't been timed is taken to be held up as much as any lighter one is.
 - Packing time includes reading, sampling and waiting for a core. Unpacking time includes writing to the file. Where two cores share a stage, its time is halved. The link's round-trip delay and syncing the disk count toward no stage. Nor does checking what a resumed download has kept, apart from keeping a core busy.
 - What a resumed download has kept is checked while the rest arrives. If it's wrong, the client connects again and fetches the whole file, and the server logs the first try as interrupted.
