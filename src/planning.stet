@@ -2,13 +2,49 @@
 must not panic
 
 import ./choice
-import ./packing/layout { Layout }
+import ./packing/layout { Layout, PieceSize }
 import ./packing/piece { Method }
 import ./packing/sampling
 import ./speeds { Speeds }
 
+// Differences and prediction are each offered in one form: the quick one, if the client knows it
+// and the piece is long enough.
+spec fn is_offered(method: Method, is_quick: Bool) -> Bool {
+  match method {
+    :plain | :runs => true
+    :differences | :prediction => not is_quick
+    :planes | :lanes => is_quick
+  }
+}
+
+// How long the slowest stage is expected to take, if `method` packs `plain_size` bytes to `size`.
+spec fn expected_time(
+  speeds: Speeds,
+  method: Method,
+  plain_size: PieceSize,
+  size: PieceSize,
+) -> Duration {
+  opaque
+  speeds.forecast(method, plain_size, size).times.slowest()
+}
+
 pub fn best_method(plain: [u8], layout: Layout, speeds: Speeds, knows_lanes: Bool) -> Method {
+  spec is_quick = knows_lanes and sampling.suits_lanes(plain, layout)
   require piece.fits(plain, layout)
+  claim is_offered(result, is_quick)
+
+  // No packing that's expected to shrink the piece is quicker, even of those that weren't sampled.
+  claim every other: Method {
+    if is_offered(other, is_quick) and sampling.estimate_size(plain, layout, other) < plain.size {
+      expected_time(speeds, result, plain.size, sampling.estimate_size(plain, layout, result))
+        <= expected_time(speeds, other, plain.size, sampling.estimate_size(plain, layout, other))
+    }
+  }
+
+  // Nobody is expected to wait for a packing that saves nothing, or is slower than just sending.
+  claim result is :plain or sampling.estimate_size(plain, layout, result) < plain.size
+  claim expected_time(speeds, result, plain.size, sampling.estimate_size(plain, layout, result))
+    <= expected_time(speeds, :plain, plain.size, plain.size)
 
   packings: [Method; 3] = if knows_lanes and sampling.suits_lanes(plain, layout) {
     [:runs, :planes, :lanes]
@@ -18,7 +54,25 @@ pub fn best_method(plain: [u8], layout: Layout, speeds: Speeds, knows_lanes: Boo
 
   just_send = speeds.forecast(:plain, plain.size, plain.size)
   var best = just_send
-  for method in packings {
+  for done, method in packings {
+    invariant best == just_send or (best.size < plain.size and packings.has(best.method))
+    invariant best.size == sampling.estimate_size(plain, layout, best.method)
+    invariant best.times.slowest() == expected_time(speeds, best.method, plain.size, best.size)
+    invariant best.times.slowest() <= just_send.times.slowest()
+    invariant every other in packings[..done] {
+      if sampling.estimate_size(plain, layout, other) < plain.size {
+        best.times.slowest()
+          <= expected_time(speeds, other, plain.size, sampling.estimate_size(plain, layout, other))
+      }
+    }
+
+    prove every size: PieceSize {
+      expected_time(speeds, method, plain.size, 0)
+        <= expected_time(speeds, method, plain.size, size)
+    } by {
+      smaller_is_no_slower(speeds, method, plain.size, size)
+    }
+
     // A method that would lose even if it packed to nothing isn't worth sampling.
     if speeds.forecast(method, plain.size, 0).times.slowest() > best.times.slowest() { continue }
     size = sampling.estimate_size(plain, layout, method)
@@ -26,4 +80,14 @@ pub fn best_method(plain: [u8], layout: Layout, speeds: Speeds, knows_lanes: Boo
   }
 
   best.method
+}
+
+proof fn smaller_is_no_slower(
+  speeds: Speeds,
+  method: Method,
+  plain_size: PieceSize,
+  size: PieceSize,
+) {
+  claim expected_time(speeds, method, plain_size, 0)
+    <= expected_time(speeds, method, plain_size, size)
 }

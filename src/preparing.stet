@@ -20,6 +20,13 @@ pub fn prepare(
   edit plain: List<u8>,
   edit workspace: Workspace,
 ) -> Prepared fails Refusal {
+  // The piece goes by the best method for the bytes that were read, or plain if that didn't shrink
+  // it.
+  claim if succeeds {
+    result.tried == planning.best_method(plain, span.layout, speeds, knows_lanes)
+      and (result.piece.label.method == result.tried or result.piece.label.method is :plain)
+  }
+
   // The time includes any wait for the core, so a busy server packs more lightly.
   began = Clock.monotonic()
   if not tasks.yield_now() { fail Refusal.stopping }

@@ -44,7 +44,7 @@ pub data Delivery {
   plain_size: PieceSize,
   sent_size: PieceSize,
   times: Times,
-}
+} where times.sending >= 0s
 
 // One end's latest paces at one method, and how many pieces ago the last of them was.
 type Gauge { paces: List<Duration> = [], age: Int = 0 } where 0 <= age < method_memory
@@ -52,14 +52,14 @@ type Gauge { paces: List<Duration> = [], age: Int = 0 } where 0 <= age < method_
 // There's one for each method, in their order.
 type Gauges = [Gauge; 6]
 
-data Transfer { size: PieceSize, time: Duration } where size >= min_size_to_time
+data Transfer { size: PieceSize, time: Duration } where size >= min_size_to_time and time >= 0s
 
 pub type Speeds {
   packing: Gauges = new_gauges(),
   unpacking: Gauges = new_gauges(),
   transfers: List<Transfer> = [],
   link_pace: Duration = first_link_pace,
-} where transfers.size <= link_memory
+} where transfers.size <= link_memory and link_pace >= 0s
 
 pub fn Speeds.new() -> Speeds { Speeds {} }
 
@@ -71,6 +71,8 @@ pub fn Speeds.for_timed_client() -> Speeds {
 }
 
 pub fn Speeds.forecast(self, method: Method, plain_size: PieceSize, size: PieceSize) -> Forecast {
+  claim result.method == method and result.size == size
+
   times = Times {
     packing: expected_pace(@packing, method) * plain_size / mebibyte,
     sending: @link_pace * size / mebibyte,

@@ -29,6 +29,7 @@ pub fn estimate_size(plain: [u8], layout: Layout, method: Method) -> PieceSize {
 
   // What would grow is sent plain.
   claim result <= plain.size
+  claim if method is :plain { result == plain.size }
 
   if method is :plain { return plain.size }
   if suits_lanes(plain, layout) {
