@@ -64,6 +64,9 @@ pub fn send(
   terms: Terms,
   helper: Int,
 ) {
+  // Anything else that's written is a line, which goes through the connection.
+  claim never uses Net.write_pieces except [Download.send_piece]
+
   connection.idle_timeout = protocol.patience
   started_at = Clock.monotonic()
   connection.send(Reply.start(terms.from, recording.size()).line())
@@ -145,10 +148,10 @@ fn Download.look_ahead(edit self) {
 // While two cores pack side by side, each piece holds up the stage for half of its time.
 fn Download.send_next(edit self, connection: Connection, span: Span, take ticket: Ticket?) {
   began = Clock.monotonic()
-  if take ticket is some(held) and held.collect() is some(prepared) {
+  if take ticket is some(held) and held.collect() is some(parcel) {
     @was_helped = true
-    time = prepared.time + (Clock.monotonic() - began)
-    return @send_piece(connection, span.start, prepared.value, time / 2)
+    time = parcel.prepared.time + (Clock.monotonic() - began)
+    return @send_piece(connection, span.start, parcel.prepared, time / 2)
   }
 
   own = preparing.prepare(@recording, span, @speeds, @knows_lanes, edit @plain, edit @workspace)
@@ -164,8 +167,26 @@ fn Download.send_piece(
   prepared: Prepared,
   packing: Duration,
 ) {
+  proved require prepared.piece.label.admits(prepared.payload(@plain))
+
+  // It writes one line and one payload, which is the plain form or is smaller than the line says
+  // that is.
+  claim before Net.write_pieces(_, parts) {
+    parts.size == 2
+      and parts[1] == prepared.payload(old @plain)
+      and prepared.piece.label.admits(parts[1])
+      and last Reply.line(reply) returned line
+      and parts[0] == line.bytes
+      and reply is :piece(at, label, size, _)
+      and at == start
+      and label == prepared.piece.label
+      and size == parts[1].size
+  }
+
+  claim Net.write_pieces.calls.size <= 1
+
   label = prepared.piece.label
-  payload = if prepared.piece.payload.is_empty() { @plain[..] } else { prepared.piece.payload[..] }
+  payload = prepared.payload(@plain)
 
   // If other tasks are due a turn, the write would give them one first, and that would pass for
   // time on the link. So they have it now, and it counts as packing, like any other wait for the

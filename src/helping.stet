@@ -4,14 +4,14 @@ import cores
 import tasks
 import ./outline { Span }
 import ./packing/piece { Workspace }
-import ./preparing { Prepared }
+import ./preparing { Parcel }
 import ./recording { Recording, Version }
 import ./speeds { Speeds }
 
 // The helper reads the piece for itself, so that only the packed form has to pass between cores.
 pub data Job { version: Version, span: Span, speeds: Speeds, knows_lanes: Bool }
 
-type Progress = offered(core: Int, job: Job) | begun | done(Frozen<Prepared>?)
+type Progress = offered(core: Int, job: Job) | begun | done(Frozen<Parcel>?)
 
 // Each is derived by a number: that of the helping core, and that of the ticket.
 const offered = tasks.Notify.new()
@@ -49,12 +49,7 @@ pub fn help(core: Int, folder: Path) {
 }
 
 // If anything is wrong, the download does the job again by itself, and deals with that.
-fn Job.run(
-  self,
-  folder: Path,
-  edit plain: List<u8>,
-  edit workspace: Workspace,
-) -> Frozen<Prepared>? {
+fn Job.run(self, folder: Path, edit plain: List<u8>, edit workspace: Workspace) -> Frozen<Parcel>? {
   source = try Recording.reopen(folder, @version)
   prepared = preparing.prepare(
     source,
@@ -67,17 +62,16 @@ fn Job.run(
     return none
   }
 
-  var handed_over = copy prepared
-  if prepared.piece.payload.is_empty() { handed_over.piece.payload = plain }
+  parcel = Parcel.of(prepared, plain)
   workspace.reuse(prepared.piece)
-  Frozen.of(handed_over)
+  Frozen.of(parcel)
 }
 
 // Waits for the piece, or returns none if the helper was too busy to begin it, or couldn't read it.
-pub fn Ticket.collect(take self) -> Frozen<Prepared>? {
+pub fn Ticket.collect(take self) -> Frozen<Parcel>? {
   next = finished.derive(Int.wrap(@number)).wait_for_item(() => Jobs.take_back(@number))
-  :ok(:done(prepared)) = take next else return none
-  prepared
+  :ok(:done(parcel)) = take next else return none
+  parcel
 }
 
 fn Board.enter(edit self) -> Presence {
@@ -108,9 +102,9 @@ fn Board.begin(edit self, core: Int) -> (u64, Job)? {
   none
 }
 
-fn Board.finish(edit self, number: u64, take prepared: Frozen<Prepared>?) {
+fn Board.finish(edit self, number: u64, take parcel: Frozen<Parcel>?) {
   edit progress = @jobs.get(number) else return
-  progress = :done(prepared)
+  progress = :done(parcel)
   finished.derive(Int.wrap(number)).wake_all()
 }
 

@@ -404,6 +404,7 @@ fn play_client(
         restored.extend(
           Piece { label, payload: input[used..used + size] }.unpack() else panic("it's damaged")
         )
+        expect size < label.size or (size == label.size and label.method is :plain)
         used += size
         methods.push(label.method)
         unpacking = if label.method is :prediction | :lanes { prediction_time } else { 100us }

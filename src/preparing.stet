@@ -10,6 +10,24 @@ import ./speeds { Speeds }
 // A piece that's ready for the link, the method that was tried on it, and how long that all took.
 pub data Prepared { piece: Piece, tried: Method, time: Duration }
 
+// A piece that has all of its payload with it, and so can be handed to another core.
+pub type Parcel { pub readonly prepared: Prepared }
+  claim @prepared.piece.label.size > 0 and @prepared.piece.label.admits(@prepared.piece.payload)
+
+// What's sent for the piece. `plain` is where it was read.
+pub fn Prepared.payload(self, plain: [u8]) -> [u8] {
+  if @piece.label.method is :plain and @piece.payload.is_empty() { plain } else { @piece.payload }
+}
+
+pub fn Parcel.of(prepared: Prepared, plain: [u8]) -> Parcel {
+  proved require plain.size > 0 and prepared.piece.label.size == plain.size
+  proved require prepared.piece.label.admits(prepared.payload(plain))
+  claim result.prepared.piece.payload == prepared.payload(plain)
+
+  whole = Piece { label: prepared.piece.label, payload: prepared.payload(plain) }
+  Parcel { prepared: Prepared { piece: whole, tried: prepared.tried, time: prepared.time } }
+}
+
 // Reads the piece into `plain`. If it goes plain, it's sent from there, and its payload is left
 // empty.
 pub fn prepare(
@@ -25,6 +43,14 @@ pub fn prepare(
   claim if succeeds {
     result.tried == planning.best_method(plain, span.layout, speeds, knows_lanes)
       and (result.piece.label.method == result.tried or result.piece.label.method is :plain)
+  }
+
+  // What's sent is the span's own bytes, or a packing that's smaller.
+  claim if succeeds {
+    0 < plain.size == span.size
+      and result.piece.label.size == span.size
+      and result.piece.label.admits(result.payload(plain))
+      and (result.piece.label.method is not :plain or result.payload(plain) == plain)
   }
 
   // The time includes any wait for the core, so a busy server packs more lightly.

@@ -43,6 +43,8 @@ pub fn Recording.span_at(self, at: Size) -> Span { @version.outline.span_at(at) 
 pub fn Recording.size(self) -> Size { @version.outline.size }
 
 pub fn Recording.read(self, span: Span, edit bytes: List<u8>) fails Refusal {
+  claim bytes.size == span.size
+
   bytes.truncate(span.size)
   bytes.grow_to(span.size, 0)
   read_unchanged(@file, @version.stat, span.start, edit bytes)

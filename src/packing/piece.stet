@@ -33,6 +33,11 @@ pub data Label { method: Method, layout: Layout, size: PieceSize, checksum: u32 
 
 pub data Piece { label: Label, payload: List<u8> }
 
+// Whether a payload is either the plain form that the label describes, or smaller than that.
+pub spec fn Label.admits(self, payload: [u8]) -> Bool {
+  if @method is :plain { payload.size == @size } else { payload.size < @size }
+}
+
 // Memory that's used again for piece after piece, so that it stays in the cache and doesn't
 // fragment the heap. `spare` becomes the next payload or plain form.
 pub type Workspace { grid: Grid, writer: blocks.Writer, spare: List<u8> = [] }
@@ -51,7 +56,7 @@ pub fn fits(plain: [u8], layout: Layout) -> Bool {
 
 pub fn Label.of(plain: [u8], layout: Layout, method: Method) -> Label {
   require fits(plain, layout)
-  claim result.method == method
+  claim result.method == method and result.layout == layout and result.size == plain.size
 
   Label { method, layout, size: plain.size, checksum: crc.crc32(0, plain) }
 }
@@ -69,7 +74,7 @@ pub fn Workspace.pack(edit self, plain: [u8], layout: Layout, method: Method) ->
   require fits(plain, layout)
 
   // No piece is sent larger than its plain form.
-  claim result.payload.size <= plain.size
+  claim result.label.size == plain.size and result.payload.size <= plain.size
   claim if result.label.method is :plain {
     result.payload == plain
   } else {
