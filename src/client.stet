@@ -47,6 +47,14 @@ pub fn list(server: settings.Peer) {
 // Downloads to a hidden file, which gets the recording's name only once all of it is on the disk.
 // If an earlier run left that file, this one goes on from there.
 pub fn fetch(server: settings.Peer, name: Name, into: Path) -> Report {
+  // The file gets its name only after its latest download has succeeded, and it has been synced
+  // since.
+  claim before io.Folder.rename_new(_, _, _, _, _) {
+    last complete returned _ and after complete returned _ { io.File.sync returned _ }
+  }
+
+  claim never uses io.Folder.rename
+
   folder = io.Folder.open_or_create(into)
   if folder.exists(name) { fail folder.error(name, :exists) }
 
@@ -77,6 +85,8 @@ fn open_locked(folder: io.Folder, name: Str) -> io.File {
 // An older server doesn't know timed requests, and the oldest doesn't know `fetch` or `rest` at
 // all.
 fn complete(server: settings.Peer, name: Name, partial: io.File) -> Report {
+  claim if succeeds { last download returned _ }
+
   fetch_rest(server, name, partial, is_timed: true) catch NotUnderstood(_) {
     fetch_rest(server, name, partial, is_timed: false) catch NotUnderstood(_) {
       held = partial.size()
@@ -105,6 +115,8 @@ fn fetch_rest(server: settings.Peer, name: Name, partial: io.File, is_timed: Boo
 }
 
 fn download(server: settings.Peer, request: Request, partial: io.File) -> Report {
+  claim if succeeds { converse returned _ }
+
   with Inbox = inbox.Contents.new(), Threads = cores.Crew<Job>.new() {
     cores.with_threads(
       Threads,
@@ -124,6 +136,31 @@ fn start_thread(job: Job) {
 }
 
 fn converse(server: settings.Peer, request: Request, partial: io.File) -> Report {
+  // Whatever is kept begins as unchecked, unless the server was sent its hash and chose to go on
+  // from there.
+  claim before Inbox.open(from, kept) {
+    (kept is :unchecked
+        or (kept is :good and (from == 0 or (request is :resume(_, held) and from == held.size))))
+      and any io.File.resize(_, size) returned _ { size == from }
+  }
+
+  claim Inbox.open.calls.size <= 1
+
+  // All that's kept is checked, with the seed that the server was sent.
+  claim before start_thread(job) {
+    if job is :check(size, seed) {
+      request is :rest(_, held, sent, _)
+        and size == held
+        and seed == sent
+        and not start_thread called
+    }
+  }
+
+  // It succeeds only once all of the file is saved, and what was kept has proved good.
+  claim if succeeds {
+    any saving.send_receipts(_, size) returned _ { size == result.size }
+  }
+
   socket = net.connect(server.host, server.port)
   var connection = listener.wrap_outgoing(socket.id(), protocol.patience)
   socket.add(request.line())
@@ -158,8 +195,13 @@ fn receive_pieces(
   size: Size,
   needs_check: Bool,
 ) -> Tally {
+  // The server gives only one of the two fingerprints.
+  claim Inbox.add_fingerprint.calls.size <= 1
+
   var position = from, tally = Tally {}, awaits_fingerprint = needs_check
   while position < size or awaits_fingerprint {
+    invariant Inbox.add_fingerprint.calls.size <= if awaits_fingerprint { 0 } else { 1 }
+
     wait_for_input(edit connection, edit link) catch e { fail disconnected(e) }
     reply = read_reply(edit connection)
     if awaits_fingerprint and reply is :kept(digest) {

@@ -96,6 +96,8 @@ pub fn send(
 }
 
 fn take_fingerprint(recording: Recording, terms: Terms, verdicts: Verdicts) {
+  claim before Recording.fingerprint(_, size, seed) { size == terms.from and terms.seed == seed }
+
   if terms.seed is some(seed) {
     _ = queue.put(verdicts, Reply.kept(recording.fingerprint(terms.from, seed)) catch e {
       Reply.error(e)

@@ -55,6 +55,8 @@ pub type Contents {
   receipts: List<Receipt> = [],
   failure: error.Error? = none,
 }
+  // Nothing but a fingerprint changes the verdict on what was kept, once a download has begun.
+  claim every method except [open, add_fingerprint] { @kept == old @kept }
 
 // What the other threads have done since the receiver last asked.
 pub data News { saved: Size, kept: Kept, receipts: List<Receipt>, failure: error.Error? }
@@ -63,7 +65,11 @@ pub fn Contents.new() -> Contents { Contents {} }
 
 // ## For the receiver
 
-fn Contents.open(edit self, from: Size, kept: Kept) { self = Contents { saved: from, kept } }
+fn Contents.open(edit self, from: Size, kept: Kept) {
+  claim @saved == from and @kept == kept
+
+  self = Contents { saved: from, kept }
+}
 
 fn Contents.has_room(self) -> Bool {
   @waiting_size < max_waiting_size and @waiting.size < max_waiting_count
@@ -96,6 +102,8 @@ fn Contents.is_closed(self) -> Bool { @closed }
 fn Contents.has_news(self) -> Bool { @changed }
 
 fn Contents.take_news(edit self) -> News {
+  claim result.kept == @kept and result.saved == @saved
+
   @changed = false
   News { saved: @saved, kept: @kept, receipts: @receipts.take(), failure: @failure.take() }
 }
@@ -134,6 +142,11 @@ fn Contents.give_up(edit self, take failure: error.Error) {
 
 // Takes the client's fingerprint and the server's, in either order.
 fn Contents.add_fingerprint(edit self, digest: Fingerprint) {
+  // It takes two that are the same to make it good.
+  claim (@kept is :good) == (old @kept == Kept.half_checked(digest))
+  claim (@kept == Kept.half_checked(digest)) == (old @kept is :unchecked)
+  claim if @kept is :half_checked(first) { first == digest }
+
   @kept = match @kept {
     :unchecked => :half_checked(digest)
     :half_checked(other) if other == digest => :good

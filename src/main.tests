@@ -229,11 +229,31 @@ test "whatever fails, a finished file is right, and another fetch finishes the j
   })
 }
 
+test "whatever fails, the start of an older version never ends up in a finished file" {
+  set_time_limit(120s)
+  file = wav(tongue(300))
+  with_server([("lab/a", file), ("home/.a.part", wav(speech(300))[..400])], () => {
+    result = simulate(() => fetch("a"))
+    start([])
+    if result.exit_code != 0 and read_file_bytes("home/a") is none {
+      expect fetch("a").exit_code == 0
+    }
+
+    expect read_file_bytes("home/a") == file
+  })
+}
+
 // ## The client, against a server that the test plays
 
 fn piece_message(at: Size, plain: [u8], method: Method) -> List<u8> {
   packed = piece.pack(plain, Layout { width: 2, channels: 1 }, method)
   concat([Reply.piece(at, packed.label, packed.payload.size, none).line(), packed.payload])
+}
+
+fn kept_line(held: [u8], seed: fingerprint.Seed) -> Text {
+  digest =
+    fingerprint.of(held.size, seed, (at, edit into) => into.copy_from(held[at..at + into.size]))
+  Reply.kept(digest else panic("canceled")).line()
 }
 
 // Starts a fetch, sends it `bytes`, hangs up, and returns the client once it has exited. If it asks
@@ -244,14 +264,8 @@ fn fetch_from_test(bytes: [u8], kept: [u8]? = none) -> HostProcess {
   request = Request.parse(send("server", "").trim())
   var answer = copy bytes
   if request is some(:rest(_, _, seed, _)) and kept is some(held) {
-    digest =
-      fingerprint.of(held.size, seed, (at, edit into) => into.copy_from(held[at..at + into.size]))
     second_line = bytes.find_or_end('\n') + 1
-    answer.replace_range(
-      second_line,
-      second_line,
-      Reply.kept(digest else panic("canceled")).line().into_bytes(),
-    )
+    answer.replace_range(second_line, second_line, kept_line(held, seed).into_bytes())
   }
 
   _ = write_bytes("server", answer, 1s)
@@ -285,6 +299,28 @@ test "a resumed download isn't finished without the server's fingerprint" {
     answer = concat(["start 2 4\n", piece_message(2, "cd", :plain), "done sending 0 0 0\n"])
     expect fetch_from_test(answer).exit_code() == 1
     expect read_file_bytes("home/a") is none
+  })
+}
+
+test "a resumed download that has all of its pieces still waits for the verdict on what was kept" {
+  (start_of_file, is_good) = each(("ab", true), ("xb", false))
+  scenarios.run(main, autostart: false, files: [("home/.a.part", "ab")], () => {
+    listen_at("server", 9000)
+    _ = start_command("fetch a --from 127.0.0.1:9000 --into home")
+    some(:rest(_, 2, seed, _)) =
+      Request.parse(send("server", "").trim()) else panic("that's no resume")
+    _ = write_bytes("server", concat(["start 2 4\n", piece_message(2, "cd", :plain)]), 1s)
+    wait(10s)
+    expect read_file_bytes("home/.a.part") == "abcd".bytes and read_file_bytes("home/a") is none
+
+    listen_at("again", 9000)
+    _ = send("server", "{kept_line(start_of_file, seed)}done sending 0 0 0\n")
+    wait(1s)  // The client hangs up before it syncs the file and names it.
+    if is_good {
+      expect read_file_bytes("home/a") == "abcd".bytes
+    } else {
+      expect send("again", "") == "timed fetch a\n" and read_file_bytes("home/a") is none
+    }
   })
 }
 

@@ -35,6 +35,18 @@ pub fn save_pieces(partial: io.File, savers: Int) {
 
 fn save(partial: io.File, arrival: Arrival, savers: Int, edit workspace: Workspace)
     fails error.Error {
+  // A piece is written at its own place, and only if it has passed its check.
+  claim before io.File.write_at(_, at, bytes) {
+    at == arrival.start
+      and arrival.piece.label.describes(bytes)
+      and last Inbox.saved_size returned at
+  }
+
+  // It only counts as saved once that write has succeeded.
+  claim before Inbox.mark_saved(end, _) {
+    end == arrival.start + arrival.piece.label.size and io.File.write_at returned _
+  }
+
   Arrival { start, piece: packed, receiving } = arrival
   began = Clock.monotonic()
   if not workspace.unpack(packed) { fail error.other("the piece at byte {start} is damaged") }
@@ -54,6 +66,9 @@ fn save(partial: io.File, arrival: Arrival, savers: Int, edit workspace: Workspa
 
 // Runs on a thread of its own.
 pub fn check_kept(partial: io.File, size: Size, seed: Seed) {
+  // The client gives only one of the two fingerprints.
+  claim Inbox.add_fingerprint.calls.size <= 1
+
   digest = fingerprint.of(size, seed, (at, edit bytes) => {
     if partial.read_at(at, edit bytes) < bytes.size { fail partial.error(:changed) }
   }) catch e {
@@ -68,6 +83,10 @@ pub data Stale {}
 
 // Returns once `size` bytes are saved and what was kept has proved good, or fails as a thread did.
 pub fn send_receipts(socket: net.ConnId, size: Size) fails error.Error | Stale {
+  claim if succeeds {
+    last Inbox.take_news returned news and news.saved == size and news.kept is :good
+  }
+
   loop {
     news = Inbox.take_news()
     if news.failure is some(failure) { fail failure }

@@ -35,6 +35,15 @@ fn answer(edit connection: listener.Connection, folder: Path, line: [u8], helper
 }
 
 fn terms_of(request: Request, recording: Recording) -> Terms {
+  // A download only skips what the client says that it has. Then either that matched the file's
+  // start, or the client will be sent the fingerprint to check it by.
+  claim if succeeds and result.from > 0 {
+    (request is :rest(_, from, seed, _) and result.from == from and result.seed == seed)
+      or (request is :resume(_, held)
+        and result.from == held.size
+        and Recording.starts_with(_, held) returned true)
+  }
+
   match request {
     :resume(_, held) => Terms { from: if recording.starts_with(held) { held.size } else { 0 } }
     :rest(_, from, seed, is_timed) if from <= recording.size() => Terms {

@@ -118,7 +118,7 @@ pub fn Workspace.plain_form(self, piece: Piece) -> [u8] {
   if piece.label.method is :plain { piece.payload } else { @spare }
 }
 
-fn Label.describes(self, plain: [u8]) -> Bool {
+pub fn Label.describes(self, plain: [u8]) -> Bool {
   plain.size == @size and crc.crc32(0, plain) == @checksum
 }
 
