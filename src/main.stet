@@ -38,6 +38,22 @@ data FetchOptions {
 data NotListening {}
 
 fn serve(address: net.Address, folder: Path) -> u8 {
+  // The server opens no folder but the shared one, and no file but a visible one that's directly in
+  // it.
+  claim before io.Folder.open_to_read(path) { path == folder }
+  claim before io.Folder.open(_, path) { protocol.stays_in_folder(path) }
+  claim before io.Folder.list(_, path) { path == "" }
+
+  // It has no other way to a file, and never writes one.
+  claim never uses files except [
+    io.Folder.open_to_read,
+    io.Folder.open,
+    io.Folder.list,
+    io.File.stat,
+    io.File.read_at,
+    io.File.read_exact,
+  ]
+
   _ = io.Folder.open_to_read(folder) catch e { return io.report(2, "squeeze: {e}") }
   core_count = cores.count()
   with Jobs = helping.Board.new() {

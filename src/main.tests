@@ -1,7 +1,9 @@
 // These tests run the real main on a simulated network, disk and clock.
 import codec
+import file_details
 import sha256
 import sim
+import system
 import tasks
 import server/scenarios {
   CommandResult, HostProcess, checkpoint, close, listen_at, main_host, read_file_bytes, run_command,
@@ -96,6 +98,43 @@ test "nothing but the folder's own visible files can be fetched" {
     }
 
     for name in ["old", "secret"] { expect send(name, "get {name}\n") == "error not_found\n" }
+  })
+}
+
+test "a symbolic link isn't listed or followed, by any request" {
+  target = each("../secret", "/secret", "a", ".key", "..")
+  zeros = "00".repeat(32)
+  with_server([("lab/a", "1"), ("lab/.key", "x"), ("secret", "x")], () => {
+    main_host().edit_disk(disk => with Fs, Disk, FileInfo, FileControl = edit disk {
+      file_details.make_symlink(system.any_path(target), "lab/link") catch e { panic("{e}") }
+    })
+
+    expect send("list", "list\n") == "file 1 a\nend\n"
+    for verb in [
+      "get",
+      "fetch",
+      "timed fetch",
+      "resume 1 {zeros}",
+      "rest 1 {zeros}",
+      "timed rest 1 {zeros}",
+    ] {
+      expect send(verb, "{verb} link\n") == "error not_found\n"
+      expect send("{verb} below", "{verb} link/secret\n") == "error bad_request\n"
+    }
+  })
+}
+
+// The fake disk fails the test if the server reads what a planted link leads to.
+test "a file that's swapped for a link or a pipe just as it's looked up is never read" {
+  turn = each(0..12)
+  with_server([("lab/a", "ours")], () => {
+    main_host().edit_disk(disk => disk.simulate_swap_attack("lab", turn))
+    for i in 0..2 {
+      reply = send("{i}", "fetch a\n")
+      expect reply.starts_with("start 0 ") or reply == "error not_found\n"
+    }
+
+    expect main_host().edit_disk(disk => disk.was_swapped())
   })
 }
 

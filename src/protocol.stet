@@ -20,7 +20,16 @@ pub const patience = 5m
 // The name of a file that may be shared. It can't leave the folder, or name a hidden file.
 pub type Name = Text where is_name(it), "isn't the name of a shared file"
 
+// Whether a path can only mean a visible entry of the folder itself, on any system.
+pub spec fn stays_in_folder(path: [u8]) -> Bool {
+  path.size > 0
+    and path[0] != '.'
+    and every byte in path { byte != '/' and byte != '\\' and byte != 0 }
+}
+
 fn is_name(text: Str) -> Bool {
+  claim if result { stays_in_folder(text) }
+
   1 <= text.size <= 255
     and not text.starts_with(".")
     and text.bytes.all(byte => byte >= ' ' and byte != '/' and byte != '\\')

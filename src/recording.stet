@@ -13,6 +13,9 @@ pub type Version { name: Name, stat: io.Stat, outline: Outline }
 
 // An io.Folder follows no link, so nothing outside the folder can be opened.
 pub fn Recording.open(folder: Path, name: Name) -> Recording fails Refusal {
+  claim before io.Folder.open_to_read(path) { path == folder }
+  claim before io.Folder.open(_, path) { path == name }
+
   shared = io.Folder.open_to_read(folder) catch e { fail unreadable(e) }
   file = shared.open(name) catch e {
     fail if e.reason is :missing | :is_folder | :not_file | :link {
@@ -33,6 +36,8 @@ pub fn Recording.open(folder: Path, name: Name) -> Recording fails Refusal {
 
 // Returns none unless the name still leads to the same file.
 pub fn Recording.reopen(folder: Path, version: Version) -> Recording? {
+  claim before io.Folder.open_to_read(path) { path == folder }
+
   file = io.Folder.open_to_read(folder).open(version.name) catch _ { return none }
   stat = file.stat() catch _ { return none }
   if stat.is_same_file(version.stat) { Recording { file, version } } else { none }
