@@ -24,7 +24,7 @@ fn fetch(program: Str, file: [u8], link: Link?, kept: Size = 0) -> Report {
   ]
   listener = net.listen("127.0.0.1", relay_port)
   (_, result) = tasks.all(
-    () => if link is some(shaped) { shaped.relay(listener, server_port) },
+    () => if link is some(shaped) { _ = shaped.relay(listener, server_port) },
     () => exec.run(exec.any_program(program, arguments), timeout: 50s),
   )
   output = (result.output_if_ok() else panic("the fetch failed")).utf8_lossy()

@@ -7,8 +7,9 @@ import system
 import server/scenarios { checkpoint, read_file_bytes, run_command }
 import ./main
 import ./packing/layout
+import ./packing/signals
 import ./stages { Stage, Times }
-import /test/timing { Link, Report, bursty, even, tones }
+import /test/timing { Change, Link, Report, bursty, even, tones }
 
 with scenarios
 
@@ -69,7 +70,7 @@ fn fetch(file: [u8], link: Link, ends: Ends = Ends {}, kept: Size = 0) -> Report
     () => with Disk = ends { main.main() },
     settings: ["serve", "--listen", "127.0.0.1:8090", "--recordings", "lab"],
     files: [("lab/a", file), ("home/.a.part", file[..kept])],
-    beside: () => link.relay(net.listen("127.0.0.1", 9000) catch e { panic("{e}") }, 8090),
+    beside: () => _ = link.relay(net.listen("127.0.0.1", 9000) catch e { panic("{e}") }, 8090),
     () => {
       since = checkpoint()
       output = run_command("fetch a --from 127.0.0.1:9000 --into home").stdout
@@ -112,6 +113,21 @@ test "a link that waits for a slow end isn't sending" {
   (ends, limit) = each((Ends { write_ms: 20 }, "unpacking"), (Ends { read_ms: 20 }, "packing"))
   report = fetch(tones(60), bursty(125_000_000), ends)
   expect report.limit == limit and report.sending < 1s
+}
+
+test "a link that stays full is timed truly when its speed rises or falls" {
+  (before, after) = each((500_000, 12_500_000), (12_500_000, 500_000))
+  link = Link { ..bursty(before), change: Change { after: 1s * 700_000 / before, speed: after } }
+  report = fetch(tones(30), link)
+  expect report.is_true_to(link) and report.limit == "sending"
+}
+
+// Noise goes plain, so the client soon has no room for more, and can't watch the link.
+test "a link that speeds up isn't charged for the time that a slow client then takes" {
+  set_time_limit(120s)
+  link = Link { ..bursty(2_000_000), change: Change { after: 1s, speed: 50_000_000 } }
+  report = fetch(signals.wav(signals.noise(70 << 17)), link, Ends { write_ms: 40 })
+  expect report.limit == "unpacking" and report.is_true_to(link)
 }
 
 type Speed = Int where 20_000 <= it <= 25_000_000

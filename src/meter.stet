@@ -24,6 +24,10 @@ const memory = 256
 // A client that's behind can't see the link speed up, so the pace loses this part at each pause.
 const fading = 2048
 
+// The pace is forgotten once pieces have beaten it by this part of the time that it's based on. A
+// piece's first such part doesn't count, so that chance doesn't add up.
+const margin = 8
+
 // The pace counts this many bytes more than were measured, so that a few bytes can't set it.
 const ballast = 16 << 10
 
@@ -44,6 +48,9 @@ pub type Meter {
   unwatched: Duration = 0s,
   recent_time: Duration = 0s,
   recent_size: Size = 0,
+
+  // How far the latest pieces are ahead of that pace.
+  lead: Duration = 0s,
 } where recent_size <= memory * (max_piece_size + 1) and recent_time >= 0s and unwatched >= 0s
 
 // `now` is when the `start` line came.
@@ -86,7 +93,8 @@ pub fn Meter.arrive(
 
   @origin = min(@origin, now - sent_after)
   began = min(max(@free_at, @origin + sent_after), now)
-  expected = min(@recent_time * size / (@recent_size + ballast), now - began)
+  at_pace = @recent_time * size / (@recent_size + ballast)
+  expected = min(at_pace, now - began)
   overdue = max(@missed_at - jitter - (began + expected), 0s)
   time = expected + max(overdue - @unwatched, 0s)
 
@@ -95,6 +103,10 @@ pub fn Meter.arrive(
     @recent_time += time - @recent_time / memory
     @recent_size += size - @recent_size / memory
   }
+
+  // If the link has sped up, its old pace would charge it for all the time that either end takes.
+  @lead = max(@lead + at_pace - at_pace / margin - time, 0s)
+  if @lead > @recent_time / margin { (@recent_time, @recent_size, @lead) = (0s, 0, 0s) }
 
   @free_at = began + expected + overdue
   @unwatched = 0s

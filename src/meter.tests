@@ -85,6 +85,19 @@ test "a slow link isn't remembered forever by a client that's always behind" {
   expect time < 1ms
 }
 
+test "a pace that the link has since outrun is forgotten, even by a client that's behind" {
+  var client = Client.new(), total = 0s
+  for i in 1..=100 { _ = client.receive(sent: 0s, arrival: 10ms * i) }
+
+  for _ in 0..1000 {
+    client.meter.look_away()
+    client.now += 1ms
+    total += client.meter.arrive(client.now, 0s, 20_000)
+  }
+
+  expect total < 50ms
+}
+
 // ## Whole downloads, with the times of a real computer
 
 // What becomes of a piece of the ticket's tones. Each end takes `time` over it.

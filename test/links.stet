@@ -144,7 +144,7 @@ fn main() {
   [even, bursty] = [timing.even(800_000), timing.bursty(800_000)].map(link => {
     into = "lots-of-{link.lot}"
     (_, result) = tasks.all(
-      () => link.relay(listener, port),
+      () => _ = link.relay(listener, port),
       () => fetch(program, "tones.wav", relay_port, into),
     )
     output = checked(result, "tones.wav", into)

@@ -38,46 +38,80 @@ pub fn tones(seconds: Size) -> List<u8> {
 
 // It carries `speed` bytes a second, in lots of up to `lot` bytes. Each lot is handed over whole,
 // `latency` after a line of that speed would have finished carrying it.
-pub data Link { speed: Int, lot: Int, latency: Duration = 0s }
+pub data Link { speed: Int, lot: Int, latency: Duration = 0s, change: Change? = none }
+
+// The link has this speed once it has been open for a while.
+pub data Change { after: Duration, speed: Int }
+
+// What a link did. `busy` is how long its speed needed for the bytes. `held` is how long it had any
+// on their way, which is more if the relay itself was kept waiting.
+pub data Usage { busy: Duration = 0s, held: Duration = 0s }
 
 pub fn even(speed: Int) -> Link { Link { speed, lot: 4344 } }
 
 pub fn bursty(speed: Int) -> Link { Link { speed, lot: 64 << 10 } }
 
-data Lot { bytes: List<u8>, due: MonotonicTime }
+data Lot { bytes: List<u8>, taken_at: MonotonicTime, time: Duration, due: MonotonicTime }
 
 const max_queued_size = 4_000_000
 
-fn Link.carry(self, from: net.ConnId, to: net.ConnId) {
+fn Link.speed_after(self, time: Duration) -> Int {
+  if @change is some(change) and time >= change.after { change.speed } else { @speed }
+}
+
+fn Link.carry(self, from: net.ConnId, to: net.ConnId, edit usage: Usage) {
+  opened_at = Clock.monotonic()
   Queue.new<Lot>(max_queued_size / @lot).with_handle(lots => {
     _ = tasks.all(
       () => {
-        var free_at = Clock.monotonic(), bytes = List<u8>()
+        var handed_at = opened_at
+        while queue.pop(lots) is :ok(lot) {
+          if lot.due > Clock.monotonic() { _ = Timer.sleep(lot.due - Clock.monotonic()) }
+          usage.busy += lot.time
+          _ = Net.write(to, lot.bytes)
+          now = Clock.monotonic()
+          usage.held += now - max(lot.taken_at, handed_at)
+          handed_at = now
+        }
+      },
+      () => {
+        var free_at = opened_at, bytes = List<u8>()
         while Net.read(from, edit bytes, @lot) is :ok(size) {
-          free_at = max(free_at, Clock.monotonic()) + 1s * size / @speed
-          _ = queue.put(lots, Lot { bytes: bytes.take(), due: free_at + @latency })
+          taken_at = Clock.monotonic()
+          began = max(free_at, taken_at)
+          time = 1s * size / @speed_after(began - opened_at)
+          free_at = began + time
+          _ = queue.put(lots, Lot { bytes: bytes.take(), taken_at, time, due: free_at + @latency })
         }
 
         queue.close(lots)
-      },
-      () => {
-        while queue.pop(lots) is :ok(lot) {
-          if lot.due > Clock.monotonic() { _ = Timer.sleep(lot.due - Clock.monotonic()) }
-          _ = Net.write(to, lot.bytes)
-        }
       },
     )
   })
 }
 
-// Passes one connection on to the server.
-pub fn Link.relay(self, listener: net.Conn, server_port: net.Port) {
-  :ok(client) = Net.accept(listener) else return
-  server = net.connect("127.0.0.1", server_port) catch _ { return }
-  tasks.cancel_when(() => @carry(client.id(), server.id()), () => @carry(server.id(), client.id()))
+// Passes one connection on to the server. Returns what the link did on the way to the client.
+pub fn Link.relay(self, listener: net.Conn, server_port: net.Port) -> Usage {
+  var up = Usage {}, down = Usage {}
+  :ok(client) = Net.accept(listener) else return down
+  server = net.connect("127.0.0.1", server_port) catch _ { return down }
+  tasks.cancel_when_with(
+    edit down,
+    () => @carry(client.id(), server.id(), edit up),
+    (edit lent) => @carry(server.id(), client.id(), edit lent),
+  )
+  down
 }
 
-pub fn Link.time_for(self, size: Int) -> Duration { 1s * size / @speed }
+// If its speed changes, the link is taken to have been full until then.
+pub fn Link.time_for(self, size: Int) -> Duration {
+  time = 1s * size / @speed
+  if @change is some(change) and time > change.after {
+    return change.after + (time - change.after) * @speed / change.speed
+  }
+
+  time
+}
 
 // ## Reports
 
