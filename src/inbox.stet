@@ -10,9 +10,11 @@ import ./protocol { Receipt }
 // A piece that has arrived, and how long its payload took to.
 pub data Arrival { start: Size, piece: Piece, receiving: Duration }
 
-// Receiving pauses while the payloads that wait have this many bytes, or are this many.
-const max_waiting_size = 768 << 10
-const max_waiting_count = 24
+// Receiving pauses while the payloads that wait have this many bytes, or are this many. The link
+// can't be timed during a pause, so there's room for all that the server may send ahead, if it's
+// packed to a sixth or so.
+const max_waiting_size = 3 << 20
+const max_waiting_count = protocol.max_in_flight
 
 // Payloads' buffers are used again, and come in two sizes.
 const small_buffer_size = 96 << 10
@@ -71,8 +73,11 @@ fn Contents.open(edit self, from: Size, kept: Kept) {
   self = Contents { saved: from, kept }
 }
 
-fn Contents.has_room(self) -> Bool {
-  @waiting_size < max_waiting_size and @waiting.size < max_waiting_count
+fn Contents.has_room(self) -> Bool { has_room_after(@waiting.size, @waiting_size) }
+
+// Whether receiving goes on, with `count` payloads waiting that have `size` bytes in all.
+pub fn has_room_after(count: Int, size: Int) -> Bool {
+  size < max_waiting_size and count < max_waiting_count
 }
 
 // Returns an empty list with room for `size` bytes.

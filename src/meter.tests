@@ -1,4 +1,5 @@
 import ./choice
+import ./inbox
 import ./packing/piece { Method }
 import ./protocol
 import ./speeds { Delivery, Speeds }
@@ -110,10 +111,12 @@ table Packing | method: Method | size: PieceSize | time: Duration {
 data Outcome { received: Int = 0, totals: Times = Times {} }
 
 // Sends 20 minutes of tones, choosing each piece's method from the receipts that have come by then.
-// Now and then the client wakes `lateness` late.
-fn download(link: Link, lateness: Duration = 0s) -> Outcome {
+// Now and then the client wakes `lateness` late. Other work on its computer holds up the unpacking
+// of each piece by `holdup`.
+fn download(link: Link, lateness: Duration = 0s, holdup: Duration = 0s) -> Outcome {
   var client = Client.new(), speeds = Speeds.for_timed_client(), outcome = Outcome {}
   var receipts = Deque<(MonotonicTime, Delivery)>(), now = client.now, link_free_at = client.now
+  var waiting = Deque<(MonotonicTime, Int)>(), saver_free_at = client.now
   started_at = client.now
   for number in 0..3077 {
     while receipts.first() is some((due, delivery))
@@ -133,10 +136,25 @@ fn download(link: Link, lateness: Duration = 0s) -> Outcome {
     }
 
     sending = client.meter.arrive(client.now, now - started_at, packing.size)
-    times = Times { packing: packing.time, sending, unpacking: packing.time }
+    times = Times { packing: packing.time, sending, unpacking: packing.time + holdup }
+
+    // The piece waits for its turn to be unpacked, and the client for room to put another.
+    turn = max(saver_free_at, client.now)
+    saver_free_at = turn + times.unpacking
+    waiting.push_back((turn, packing.size))
+    while waiting.first() is some((taken_at, _)) {
+      if taken_at > client.now {
+        if inbox.has_room_after(waiting.size, waiting.map(each => each.1).sum()) { break }
+        client.meter.look_away()
+        client.now = taken_at
+      }
+
+      _ = waiting.pop_front()
+    }
+
     receipts.push_back(
       (
-        client.now + 1ms,
+        saver_free_at + 1ms,
         Delivery {
           tried: method,
           sent: method,
@@ -180,6 +198,15 @@ test "a full link is timed truly at any speed, if the client often wakes late" (
   micros: Lateness,
 ) {
   check_full_link(speed, 1us * micros)
+}
+
+test "a link that a busy client only just falls behind is still timed truly, and spared" {
+  (link, holdup) =
+    each((bursty(60_000_000), 200us), (even(60_000_000), 200us), (bursty(30_000_000), 550us))
+  outcome = download(link, each(0s, 3ms), holdup)
+  busy = link.time_for(outcome.received)
+  expect (outcome.totals.sending - busy).abs() <= busy / 5
+  expect 5 * outcome.received <= 6 * 3077 * Packing.lanes.size
 }
 
 test "on loopback nearly everything goes plain, even if the client is often late" {
