@@ -73,10 +73,13 @@ pub fn Speeds.for_timed_client() -> Speeds {
 pub fn Speeds.forecast(self, method: Method, plain_size: PieceSize, size: PieceSize) -> Forecast {
   claim result.method == method and result.size == size
 
+  // Every method ends by writing the same bytes. If one seems to unpack quicker than plain, the
+  // disk was just quicker when it was timed.
+  unpacking_pace = max(expected_pace(@unpacking, method), expected_pace(@unpacking, :plain))
   times = Times {
     packing: expected_pace(@packing, method) * plain_size / mebibyte,
     sending: @link_pace * size / mebibyte,
-    unpacking: expected_pace(@unpacking, method) * plain_size / mebibyte,
+    unpacking: unpacking_pace * plain_size / mebibyte,
   }
 
   Forecast { method, size, times }

@@ -86,3 +86,14 @@ test "a method that hasn't been timed is held up as much as a lighter one" {
   expect speeds.times(:lanes).packing == Speeds.new().times(:lanes).packing + 1ms
   expect speeds.times(:plain).packing == Speeds.new().times(:plain).packing
 }
+
+test "a disk that was slow while plain pieces were written doesn't make packing look quicker" {
+  var speeds = Speeds.new()
+  for _ in 0..9 { speeds.learn(delivery(:planes, Times { unpacking: 150us })) }
+  for _ in 0..9 { speeds.learn(delivery(:plain, Times { unpacking: 400us })) }
+
+  expect speeds.times(:planes).unpacking == 400us
+  expect choice.choose(speeds.forecast(:plain, whole, whole), [
+    speeds.forecast(:planes, whole, 1000),
+  ]).method is :plain
+}
