@@ -5,7 +5,7 @@ import exec
 import io
 import net
 import tasks
-import /test/timing { Link, Report, bursty, even }
+import /test/timing { Change, Link, Report, Usage, bursty, even }
 
 const server_port: net.Port = 7410
 const relay_port: net.Port = 7411
@@ -23,8 +23,8 @@ fn fetch(program: Str, file: [u8], link: Link?, kept: Size = 0) -> Report {
     "home",
   ]
   listener = net.listen("127.0.0.1", relay_port)
-  (_, result) = tasks.all(
-    () => if link is some(shaped) { _ = shaped.relay(listener, server_port) },
+  (usage, result) = tasks.all(
+    () => if link is some(shaped) { shaped.relay(listener, server_port) } else { Usage {} },
     () => exec.run(exec.any_program(program, arguments), timeout: 50s),
   )
   output = (result.output_if_ok() else panic("the fetch failed")).utf8_lossy()
@@ -32,14 +32,32 @@ fn fetch(program: Str, file: [u8], link: Link?, kept: Size = 0) -> Report {
   if io.read("home/tones.wav") != file { panic("the copy differs") }
   io.remove("home/tones.wav")
   report = Report.parse(output) else panic("that's no report")
-  if link is some(shaped) {
-    is_full = shaped.time_for(report.received) >= max(report.packing, report.unpacking)
-    if (is_full or report.limit == "sending") and not report.is_true_to(shaped) {
-      panic("a link was mistimed")
-    }
-  }
-
+  if link is not none { check_times(report, usage) }
   report
+}
+
+// The relay shares this computer, and at the highest speeds it can't always keep to its own. The
+// link then really is slower, so a time is only too long if it's more than the relay held the bytes
+// for.
+fn check_times(report: Report, usage: Usage) {
+  Console.print("the link needed {usage.busy}, and held bytes for {usage.held}")
+  if report.sending > max(usage.busy * 6 / 5, usage.held) { panic("a link was charged too much") }
+
+  slowest_end = max(report.packing, report.unpacking)
+  if (usage.busy >= slowest_end or report.limit == "sending")
+      and report.sending < usage.busy * 4 / 5 {
+    panic("a link was charged too little")
+  }
+}
+
+// Keeps one core busy meanwhile.
+fn while_busy<E>(work: fn() fails E) {
+  :started(other) = exec.start(
+    exec.any_program("timeout", ["60", "cksum", "/dev/zero"]),
+    exec.Start {},
+  ) else panic("the other work didn't start")
+  work()
+  _ = exec.stop(other, :term, 10s)
 }
 
 fn main() {
@@ -69,6 +87,21 @@ fn main() {
       panic("a bursty link was taken for a faster one")
     }
   }
+
+  for (before, after) in [(5_000_000, 1_000_000_000), (60_000_000, 15_000_000)] {
+    changing = Link {
+      ..bursty(before),
+      change: Change { after: 1s * 5_000_000 / before, speed: after },
+    }
+
+    if fetch(program, file, changing).limit != "sending" {
+      panic("a changing link wasn't the limit")
+    }
+  }
+
+  while_busy(
+    () => for link in [even(60_000_000), bursty(60_000_000)] { _ = fetch(program, file, link) }
+  )
 
   // The link also has to wait while the server checks what was kept, which isn't sending.
   for link in [bursty(12_500_000), bursty(50_000_000)] {
