@@ -1,12 +1,12 @@
 fn fixed(numbers: [i32]) -> List<u8> {
   var writer = Writer.new()
-  write_fixed(edit writer, numbers)
+  write(edit writer, :fixed, numbers)
   writer.finish()
 }
 
 fn from_fixed(bytes: [u8], count: PieceSize) -> List<i32> {
   var reader = low_bits.reader(bytes)
-  read_fixed(edit reader, count)
+  read(edit reader, :fixed, count)
 }
 
 test "fixed widths, worked by hand" {
@@ -31,13 +31,13 @@ test "an impossible width, or too few bits, is refused" {
 
 fn rice(numbers: [i32]) -> List<u8> {
   var writer = Writer.new()
-  write_rice(edit writer, numbers)
+  write(edit writer, :rice, numbers)
   writer.finish()
 }
 
 fn from_rice(bytes: [u8], count: PieceSize) -> List<i32> {
   var reader = low_bits.reader(bytes)
-  read_rice(edit reader, count)
+  read(edit reader, :rice, count)
 }
 
 test "Rice codes, worked by hand" {

@@ -2,20 +2,13 @@
 must not panic
 
 import crc
-import cursor
-import cursor/low_bits { Reader, Writer }
-import ./bit_codes { Damaged }
-import ./differences
+import ./channels
 import ./lanes/blocks
 import ./lanes/grid { Grid }
 import ./lanes/lanes
 import ./lanes/planes
 import ./layout { Layout, PieceSize, max_piece_size }
-import ./prediction
 import ./runs
-import ./tracks
-
-const first_sample_bits = 32
 
 // `planes` and `lanes` are far quicker forms of differences and prediction, for long tracks and for
 // clients that know them.
@@ -38,6 +31,28 @@ pub spec fn Label.admits(self, payload: [u8]) -> Bool {
   if @method is :plain { payload.size == @size } else { payload.size < @size }
 }
 
+// Whether a payload is a way to write `plain` by this method. Each method's module says what that
+// means, and proves that its packer makes such a payload and that its unpacker restores `plain`.
+spec fn is_packing(payload: [u8], method: Method, plain: [u8], layout: Layout) -> Bool {
+  opaque
+  match method {
+    :plain => payload == plain
+    :runs => runs.describes(payload, plain, layout.frame_size(), 0, plain.size)
+    :differences => channels.describes(payload, :fixed, plain, layout)
+    :prediction => channels.describes(payload, :rice, plain, layout)
+    :planes => false
+    :lanes => false
+  }
+}
+
+// Whether this label and payload stand for `plain`.
+pub spec fn Label.stands_for(self, payload: [u8], plain: [u8]) -> Bool {
+  plain.size <= max_piece_size
+    and fits(plain, @layout)
+    and @describes(plain)
+    and is_packing(payload, @method, plain, @layout)
+}
+
 // Memory that's used again for piece after piece, so that it stays in the cache and doesn't
 // fragment the heap. `spare` becomes the next payload or plain form.
 pub type Workspace { grid: Grid, writer: blocks.Writer, spare: List<u8> = [] }
@@ -56,7 +71,7 @@ pub fn fits(plain: [u8], layout: Layout) -> Bool {
 
 pub fn Label.of(plain: [u8], layout: Layout, method: Method) -> Label {
   require fits(plain, layout)
-  claim result.method == method and result.layout == layout and result.size == plain.size
+  claim result.method == method and result.layout == layout and result.describes(plain)
 
   Label { method, layout, size: plain.size, checksum: crc.crc32(0, plain) }
 }
@@ -81,8 +96,9 @@ pub fn Workspace.pack(edit self, plain: [u8], layout: Layout, method: Method) ->
     result.label.method == method and result.payload.size < plain.size
   }
 
-  // Runs, differences and prediction each have a proof. The tracks, the bit codes, planes and lanes
-  // don't.
+  claim method is :planes | :lanes or result.label.stands_for(result.payload, plain)
+
+  // Planes and lanes don't have a proof.
   tested claim result.unpack() == plain
 
   label = Label.of(plain, layout, method)
@@ -94,6 +110,9 @@ pub fn Workspace.pack(edit self, plain: [u8], layout: Layout, method: Method) ->
 // Returns the plain form, or none if the piece is damaged.
 pub fn Piece.unpack(self) -> List<u8>? {
   claim if result is some(plain) { @label.describes(plain) }
+  claim every original: [u8] {
+    if @label.stands_for(@payload, original) { result == original }
+  }
 
   var workspace = Workspace.new()
   if workspace.unpack(self) { workspace.plain_form(self) } else { none }
@@ -105,6 +124,11 @@ pub fn Workspace.unpack(edit self, piece: Piece) -> Bool {
   claim if result {
     @plain_form(piece).size == piece.label.size
       and crc.crc32(0, @plain_form(piece)) == piece.label.checksum
+  }
+
+  // A piece needs no other, and is restored whatever the workspace was used for before.
+  claim every original: [u8] {
+    if piece.label.stands_for(piece.payload, original) { result and @plain_form(piece) == original }
   }
 
   if piece.label.method is not :plain {
@@ -132,12 +156,13 @@ pub fn encode(plain: [u8], layout: Layout, method: Method) -> List<u8> {
 
 fn Workspace.encode(edit self, plain: [u8], layout: Layout, method: Method) -> List<u8> {
   require fits(plain, layout)
+  claim method is :planes | :lanes or is_packing(result, method, plain, layout)
 
   match method {
     :plain => return plain
     :runs => return runs.pack(plain, layout.frame_size())
-    :differences => return encode_tracks(plain, layout, bit_codes.write_fixed)
-    :prediction => return encode_tracks(plain, layout, prediction.write)
+    :differences => return channels.pack(plain, layout, :fixed)
+    :prediction => return channels.pack(plain, layout, :rice)
     :planes => planes.pack(plain, layout, edit @grid, edit @spare)
     :lanes => lanes.pack(plain, layout, edit @grid, edit @writer, edit @spare)
   }
@@ -146,11 +171,15 @@ fn Workspace.encode(edit self, plain: [u8], layout: Layout, method: Method) -> L
 }
 
 fn Workspace.decode(edit self, payload: [u8], label: Label) -> List<u8>? {
+  claim every original: [u8] {
+    if label.stands_for(payload, original) { result == original }
+  }
+
   match label.method {
     :plain => payload
     :runs => runs.unpack(payload, label.layout.frame_size(), label.size)
-    :differences => decode_tracks(payload, label, bit_codes.read_fixed) catch _ { none }
-    :prediction => decode_tracks(payload, label, prediction.read) catch _ { none }
+    :differences => channels.unpack(payload, label.layout, label.size, :fixed) catch _ { none }
+    :prediction => channels.unpack(payload, label.layout, label.size, :rice) catch _ { none }
     :planes | :lanes => {
       var plain = @spare.take()
       plain.truncate(label.size)
@@ -165,36 +194,4 @@ fn Workspace.decode(edit self, payload: [u8], label: Label) -> List<u8>? {
       plain
     }
   }
-}
-
-// Writes each channel in turn: its first sample, and then the steps from there.
-fn encode_tracks(plain: [u8], layout: Layout, write_steps: fn(edit Writer, [i32])) -> List<u8> {
-  require fits(plain, layout)
-
-  var writer = Writer.new()
-  for channel in 0..layout.channels {
-    track = tracks.read(plain, layout, channel)
-    writer.put(track[0], first_sample_bits)
-    write_steps(edit writer, differences.steps_of(track))
-  }
-
-  writer.finish()
-}
-
-fn decode_tracks(
-  payload: [u8],
-  label: Label,
-  read_steps: fn(edit Reader, PieceSize) -> List<i32> fails Damaged | cursor.Error,
-) -> List<u8> {
-  var plain = List.filled(label.size, u8(0)), reader = low_bits.reader(payload)
-  if not fits(plain, label.layout) { fail Damaged {} }
-  frame_count = label.size / label.layout.frame_size()
-  for channel in 0..label.layout.channels {
-    first = i32(reader.signed(first_sample_bits))
-    track = differences.track_of(first, read_steps(edit reader, frame_count - 1))
-    tracks.write(edit plain, label.layout, channel, track)
-  }
-
-  if reader.remaining() >= 8 { fail Damaged {} }
-  plain
 }

@@ -8,7 +8,9 @@ import cursor
 import math
 import cursor/low_bits { Reader, Writer }
 import ./bit_codes { Damaged }
+import ./fields { field }
 import ./layout { PieceSize }
+import ./serial { leads_to, payload_of }
 
 const order = 8
 const weight_bits = 16
@@ -17,20 +19,101 @@ const fraction_bits = 11
 // The first is for the latest step.
 type Weights = [i16; order]
 
-pub fn write(edit writer: Writer, steps: [i32]) {
-  weights = fit(steps)
-  for weight in weights { writer.put(weight, weight_bits) }
+spec fn weights_at(data: [u8], at: Int) -> Weights {
+  claim every i in 0..order {
+    result[i] == i16.wrap(field(data, at + i * weight_bits, weight_bits))
+  }
 
-  bit_codes.write_rice(edit writer, errors_of(steps, weights))
+  var weights = [i16(0); order]
+  for i in 0..order {
+    weights[i] = i16.wrap(field(data, at + i * weight_bits, weight_bits))
+  }
+
+  weights
+}
+
+spec fn errors_at(data: [u8], at: Int, steps: [i32]) -> [i32] {
+  claim result.size == steps.size
+  claim every i in 0..steps.size {
+    result[i] == steps[i] -% guess(steps, i, weights_at(data, at))
+  }
+
+  range_list(0, steps.size).map(i => steps[i] -% guess(steps, i, weights_at(data, at)))
+}
+
+// Whether the bits from `at` on are some weights, and the errors that those make on these steps.
+pub spec fn has_steps(data: [u8], at: Int, steps: [i32]) -> Bool {
+  low_bits.has_bits_at(data, at, order * weight_bits)
+    and bit_codes.has_numbers(data, at + order * weight_bits, :rice, errors_at(data, at, steps))
+}
+
+pub spec fn steps_end(data: [u8], at: Int, steps: [i32]) -> Int {
+  bit_codes.numbers_end(data, at + order * weight_bits, :rice, errors_at(data, at, steps))
+}
+
+pub fn write(edit writer: Writer, steps: [i32]) {
+  spec at = (old writer).position()
+  claim every data: [u8] {
+    if leads_to(writer, data) {
+      leads_to(old writer, data)
+        and has_steps(data, at, steps)
+        and writer.position() == steps_end(data, at, steps)
+    }
+  }
+
+  weights = fit(steps)
+  for i, weight in weights {
+    invariant writer.position() == at + i * weight_bits
+    invariant every data: [u8] {
+      if leads_to(writer, data) {
+        leads_to(old writer, data)
+          and (i == 0 or writer.position() <= 8 * data.size)
+          and every done in 0..i { weights_at(data, at)[done] == weights[done] }
+      }
+    }
+
+    serial.put(edit writer, weight, weight_bits)
+  }
+
+  errors = errors_of(steps, weights)
+  prove every data: [u8] {
+    if leads_to(writer, data) {
+      weights_at(data, at) == weights and errors_at(data, at, steps) == errors
+    }
+  }
+
+  bit_codes.write(edit writer, :rice, errors)
 }
 
 pub fn read(edit reader: Reader, count: PieceSize) -> List<i32> fails Damaged | cursor.Error {
+  spec data = payload_of(old reader)
+  spec at = old reader.position
+  claim payload_of(reader) == data
   claim if succeeds { result.size == count }
+  claim every original: [i32] {
+    if original.size == count and has_steps(data, at, original) {
+      succeeds and result == original and reader.position == steps_end(data, at, original)
+    }
+  }
 
   var weights = [i16(0); order]
-  for edit weight in weights { weight = i16(reader.signed(weight_bits)) }
+  for i in 0..order {
+    invariant payload_of(reader) == data and reader.position == at + i * weight_bits
+    invariant every done in 0..i { weights[done] == weights_at(data, at)[done] }
 
-  steps_of(bit_codes.read_rice(edit reader, count), weights)
+    weights[i] = i16.wrap(serial.next(edit reader, weight_bits))
+  }
+
+  prove weights == weights_at(data, at)
+  errors = bit_codes.read(edit reader, :rice, count)
+  steps = steps_of(errors, weights)
+  prove every original: [i32] {
+    if original.size == count and has_steps(data, at, original) { steps == original }
+  } by {
+    same_errors_give_same_steps(steps, original, errors, weights)
+  }
+
+  steps
 }
 
 // The first few steps have too little before them, and are guessed to be 0.
@@ -67,7 +150,20 @@ pub proof fn all_steps_are_restored(steps: [i32], weights: Weights) {
   claim steps_of(errors_of(steps, weights), weights) == steps
 
   spec errors = errors_of(steps, weights)
-  spec restored = steps_of(errors, weights)
+  same_errors_give_same_steps(steps_of(errors, weights), steps, errors, weights)
+}
+
+proof fn same_errors_give_same_steps(
+  restored: [i32],
+  steps: [i32],
+  errors: [i32],
+  weights: Weights,
+) {
+  require restored.size == steps.size == errors.size
+  require every at in 0..steps.size { errors[at] == steps[at] -% guess(steps, at, weights) }
+  require every at in 0..steps.size { restored[at] == errors[at] +% guess(restored, at, weights) }
+  claim restored == steps
+
   prove every at in 0..steps.size + 1 { restored[..at] == steps[..at] } by {
     if at > 0 {
       same_past_gives_same_step(restored, steps, errors[at - 1], at - 1, weights)

@@ -21,7 +21,7 @@ spec fn repeats(plain: [u8], frame_size: Int, start: Int, end: Int) -> Bool {
 }
 
 // Whether `steps` are a way to write `plain` from `at` to `to`.
-spec fn describes(steps: [u8], plain: [u8], frame_size: Int, at: Int, to: Int) -> Bool {
+pub spec fn describes(steps: [u8], plain: [u8], frame_size: Int, at: Int, to: Int) -> Bool {
   decreases steps.size
 
   if steps.size < counts_size { return steps.size == 0 and at == to }
