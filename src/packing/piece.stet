@@ -7,6 +7,7 @@ import ./lanes/blocks
 import ./lanes/grid { Grid }
 import ./lanes/lanes
 import ./lanes/planes
+import ./lanes/stretches { Source }
 import ./layout { Layout, PieceSize, max_piece_size }
 import ./runs
 
@@ -40,7 +41,7 @@ spec fn is_packing(payload: [u8], method: Method, plain: [u8], layout: Layout) -
     :runs => runs.describes(payload, plain, layout.frame_size(), 0, plain.size)
     :differences => channels.describes(payload, :fixed, plain, layout)
     :prediction => channels.describes(payload, :rice, plain, layout)
-    :planes => false
+    :planes => planes.describes(payload, Source { plain, layout })
     :lanes => false
   }
 }
@@ -96,9 +97,9 @@ pub fn Workspace.pack(edit self, plain: [u8], layout: Layout, method: Method) ->
     result.label.method == method and result.payload.size < plain.size
   }
 
-  claim method is :planes | :lanes or result.label.stands_for(result.payload, plain)
+  claim method is :lanes or result.label.stands_for(result.payload, plain)
 
-  // Planes and lanes don't have a proof.
+  // Lanes don't have a proof.
   tested claim result.unpack() == plain
 
   label = Label.of(plain, layout, method)
@@ -156,7 +157,7 @@ pub fn encode(plain: [u8], layout: Layout, method: Method) -> List<u8> {
 
 fn Workspace.encode(edit self, plain: [u8], layout: Layout, method: Method) -> List<u8> {
   require fits(plain, layout)
-  claim method is :planes | :lanes or is_packing(result, method, plain, layout)
+  claim method is :lanes or is_packing(result, method, plain, layout)
 
   match method {
     :plain => return plain

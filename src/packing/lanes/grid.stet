@@ -273,7 +273,7 @@ pub inline fn Grid.set_samples(edit self, channel: Int, frame: Int, samples: Row
 pub simd fn Grid.read_steps(self, channel: Int, first: Int, edit steps: [Row]) {
   require 0 <= channel < @layout.channels, 0 <= first < @frames - steps.size
   claim every source: Source {
-    if @has(source) { are_steps(steps, steps.size, source, channel, first) }
+    if @has(source) { steps == source.steps(channel, first, steps.size) }
   }
 
   spare_bits = 32 - 8 * @layout.width
@@ -492,6 +492,11 @@ pub spec fn Grid.is_all_of(self, source: Source, size: Int) -> Bool {
   source.plain.size == size
     and size % source.layout.frame_size() == 0
     and @has_up_to(source, @layout.channels, 0)
+}
+
+// Whether the grid has the source's shape, and its channels before this one.
+pub spec fn Grid.is_ready_for(self, source: Source, channel: Int) -> Bool {
+  @layout == source.layout and @frames == source.frames() and @has_up_to(source, channel, 0)
 }
 
 pub proof fn channel_is_done(grid: Grid, source: Source, channel: Int) {

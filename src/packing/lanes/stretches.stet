@@ -1,12 +1,17 @@
 // What each lane of a piece has, as PROTOCOL.md defines it. This is only for proofs.
 import ../layout { Layout, Width, place_of }
-import ./rows { lanes }
+import ./rows { Row, lanes, zeros }
 
 // A piece's plain form.
 pub spec data Source { plain: List<u8>, layout: Layout }
 
 // The frames in each lane.
 pub spec fn Source.frames(self) -> Int { (@plain.size / @layout.frame_size()).ceil_div(lanes) }
+
+// Whether it's `size` bytes of whole frames of this layout.
+pub spec fn Source.is_shaped(self, size: Int, layout: Layout) -> Bool {
+  @plain.size == size and @layout == layout and size % layout.frame_size() == 0
+}
 
 // The bytes in each lane.
 pub spec fn Source.lane_size(self) -> Int { @frames() * @layout.frame_size() }
@@ -35,6 +40,26 @@ pub spec fn Source.sample(self, channel: Int, lane: Int, frame: Int) -> u32 {
 pub spec fn Source.step(self, channel: Int, lane: Int, frame: Int) -> u32 {
   opaque
   step_between(@sample(channel, lane, frame), @sample(channel, lane, frame + 1), @layout.width)
+}
+
+// The steps of every lane, from frame `first` on.
+pub spec fn Source.steps(self, channel: Int, first: Int, count: Int) -> [Row] {
+  opaque
+
+  claim result.size == max(count, 0)
+  claim every i in 0..count {
+    every lane in 0..lanes { result[i][lane] == @step(channel, lane, first + i) }
+  }
+
+  range_list(0, max(count, 0)).map(i => @step_row(channel, first + i))
+}
+
+spec fn Source.step_row(self, channel: Int, frame: Int) -> Row {
+  claim every lane in 0..lanes { result[lane] == @step(channel, lane, frame) }
+
+  var row = zeros
+  for lane in 0..lanes { row[lane] = @step(channel, lane, frame) }
+  row
 }
 
 pub spec fn word_of(a: u8, b: u8, c: u8, d: u8) -> u32 {
