@@ -66,3 +66,49 @@ pub proof fn unary_is_ahead(bits: u64, data: [u8], at: Int, zeros: Int) {
 
   field_is_ahead(bits, data, at, 0, zeros + 1)
 }
+
+// A field is the same as its bits, one by one.
+pub proof fn field_is_bits(data: [u8], at: Int, count: Int, value: u64) {
+  require 0 <= count < 64, low_bits.has_bits_at(data, at, count)
+  claim has_field(data, at, count, value) == low_bits.word_matches(value, data, at, 0, count)
+
+  field_is_number(data, at, count)
+  if has_field(data, at, count, value) {
+    low_bits.word_at_matches(data, at)
+    prove every i in 0..count { has_bit(value, i) == has_bit(word_at(data, at), i) } by {
+      mask_keeps_bit(value, count, i)
+      mask_keeps_bit(word_at(data, at), count, i)
+    }
+  } else if low_bits.word_matches(value, data, at, 0, count) {
+    low_bits.field_is_number(value, data, at, 0, count)
+  }
+}
+
+proof fn mask_keeps_bit(word: u64, count: Int, i: Int) {
+  require 0 <= i < count < 64
+  claim has_bit(word & low_mask(count), i) == has_bit(word, i)
+}
+
+pub proof fn value_splits(data: [u8], at: Int, low: Int, high: Int, value: u64) {
+  require 0 <= low, 0 <= high, low + high < 64, has_field(data, at, low + high, value)
+  claim has_field(data, at, low, value) and has_field(data, at + low, high, value >> low)
+
+  field_splits(data, at, low, high)
+  masks_nest(value, low, high)
+}
+
+pub proof fn peek_is_ahead(data: [u8], at: Int) {
+  require 0 <= at < 1 << 60
+  claim is_ahead(low_bits.peek_at(data, at), data, at)
+
+  peek_has_field(data, at, 57)
+}
+
+pub proof fn bit_is_ahead(bits: u64, data: [u8], at: Int, i: Int) {
+  require is_ahead(bits, data, at), 0 <= i < 57
+  claim low_bits.bit_at(data, at + i) == Int(has_bit(bits, i))
+
+  low_bits.word_at_matches(data, at)
+  mask_keeps_bit(bits, 57, i)
+  mask_keeps_bit(word_at(data, at), 57, i)
+}

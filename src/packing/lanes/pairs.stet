@@ -1,9 +1,11 @@
 // Fixed prefix codes for pairs of small numbers. Coding two at once halves the work, and lets a
 // number take less than a bit.
 
+import cursor/low_bits { low_mask }
 import ./stream
 
 pub const max_length = 11
+pub const book_count = 7
 
 // How often each number comes up, in a thousand, from the quietest book to the loudest. Each is
 // half a bell curve. A book's last number is its cap, which stands for all from there on.
@@ -29,6 +31,64 @@ pub data Books {
 }
 
 pub const books: Books = make_books() else panic("a book doesn't fit its tables")
+
+// The build works this out, so a proof can rely on it.
+const are_books_sound: Bool = books.are_sound()
+
+fn Books.are_sound(self) -> Bool {
+  every book in 0..book_count { @is_sound(book) }
+}
+
+// Whether the book has a code for every pair up to its cap, which any bits that begin with it find.
+fn Books.is_sound(self, book: Int) -> Bool {
+  cap = Int(@caps.get(book) else 0)
+  1 <= cap <= 15
+    and every pair in 0..256 { pair % 16 > cap or pair / 16 > cap or @is_found(book, pair) }
+}
+
+fn Books.is_found(self, book: Int, pair: Int) -> Bool {
+  if not (0 <= book < 8 and 0 <= pair < 256) { return false }
+  code = @codes[256 * book + pair]
+  length = Int(code & 63)
+  if not stream.is_short(code) or length > max_length { return false }
+  every rest in 0..1 << (max_length - length) {
+    @pairs[book].get((rest << length) + Int(code >> (64 - length))) == u16(256 * pair + length)
+  }
+}
+
+pub proof fn caps_are_small(book: Int) {
+  require 0 <= book < book_count
+  claim 1 <= books.caps[book] <= 15
+
+  prove are_books_sound and books.are_sound()
+  prove books.is_sound(book)
+}
+
+// A pair's code leads back to that pair, whatever bits follow it.
+pub proof fn pair_is_found(book: Int, pair: Int, bits: u64) {
+  spec code = books.codes[256 * book + pair]
+  spec length = stream.length_of(code)
+
+  require 0 <= book < book_count,
+    0 <= pair < 256,
+    pair % 16 <= books.caps[book],
+    pair / 16 <= books.caps[book]
+
+  claim stream.is_short(code) and length <= max_length
+  claim if bits & low_mask(length) == stream.top(code, length) & low_mask(length) {
+    books.pairs[book][Int(bits & ((1 << max_length) - 1))] == 256 * pair + length
+  } by {
+    rest = Int(bits & 2047) >> length
+    prove 0 <= rest < 1 << (max_length - length)
+        and (rest << length) + Int(code >> (64 - length)) == bits & 2047 by {
+      cases length
+    }
+  }
+
+  prove are_books_sound and books.are_sound()
+  prove books.is_sound(book)
+  prove books.is_found(book, pair)
+}
 
 type Length = Int where 1 <= it <= max_length
 

@@ -54,18 +54,6 @@ pub inline fn take_lane(edit chosen: u64) -> Lane {
   take_bit(edit chosen) % lanes
 }
 
-pub inline fn each_lane<E>(chosen: u64, visit: fn(Lane) fails E) {
-  each_bit(chosen, bit => visit(bit % lanes))
-}
-
-pub inline fn each_bit<E>(mask: u64, visit: fn(masks.Lane64) fails E) {
-  var left = mask
-  while left != 0 {
-    visit(left.trailing_zeros())
-    left &= left - 1
-  }
-}
-
 // ## Planes
 
 pub spec fn is_set(plane: Plane, lane: Lane, row: Int) -> Bool {
