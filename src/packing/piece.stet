@@ -5,6 +5,7 @@ import crc
 import ./channels
 import ./lanes/blocks
 import ./lanes/grid { Grid }
+import ./lanes/lane_format
 import ./lanes/lanes
 import ./lanes/planes
 import ./lanes/stretches { Source }
@@ -42,7 +43,7 @@ spec fn is_packing(payload: [u8], method: Method, plain: [u8], layout: Layout) -
     :differences => channels.describes(payload, :fixed, plain, layout)
     :prediction => channels.describes(payload, :rice, plain, layout)
     :planes => planes.describes(payload, Source { plain, layout })
-    :lanes => false
+    :lanes => lane_format.describes(payload, Source { plain, layout })
   }
 }
 
@@ -97,10 +98,9 @@ pub fn Workspace.pack(edit self, plain: [u8], layout: Layout, method: Method) ->
     result.label.method == method and result.payload.size < plain.size
   }
 
-  claim method is :lanes or result.label.stands_for(result.payload, plain)
-
-  // Lanes don't have a proof.
-  tested claim result.unpack() == plain
+  // By any method, and whatever the workspace was used for before, every byte can be restored.
+  claim result.label.stands_for(result.payload, plain)
+  claim result.unpack() == plain
 
   label = Label.of(plain, layout, method)
   payload = @encode(plain, layout, method)
@@ -157,7 +157,7 @@ pub fn encode(plain: [u8], layout: Layout, method: Method) -> List<u8> {
 
 fn Workspace.encode(edit self, plain: [u8], layout: Layout, method: Method) -> List<u8> {
   require fits(plain, layout)
-  claim method is :lanes or is_packing(result, method, plain, layout)
+  claim result.size > max_piece_size or is_packing(result, method, plain, layout)
 
   match method {
     :plain => return plain

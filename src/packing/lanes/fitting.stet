@@ -12,15 +12,36 @@ const blank: Sums = [0.0; lanes]
 // square of the misses that it should leave.
 pub data Fit { dials: Dials, stages: Row, noise: Sums }
 
+// Whether sending a lane's first few dials, each in its own number of bits, says all of them.
+pub spec fn Fit.can_be_sent(self) -> Bool {
+  every lane in 0..lanes {
+    @stages[lane] <= order and every stage in 0..order {
+      is_notch(@dials[stage][lane], stage) and (stage < @stages[lane] or @dials[stage][lane] == 0)
+    }
+  }
+}
+
+pub spec fn is_notch(notch: i32, stage: Int) -> Bool {
+  full = if stage < 4 { 64 } else if stage < 8 { 32 } else { 16 }
+  -full < notch < full
+}
+
 // Fits up to `most` stages to `count` steps, by Levinson and Durbin's method.
 pub simd fn fit(grid: Grid, channel: Int, first: Int, count: Int, most: Int) -> Fit {
   require 0 <= channel < grid.layout.channels, 0 <= first, 1 <= count < grid.frames - first
   require 0 <= most <= order, most % 4 == 0
+  claim result.can_be_sent()
 
   correlation = correlate(grid, channel, first, count, most)
   var weights = [blank; order], error = copy correlation[0], dials: Dials = [[0; lanes]; order]
   var noise = error, lowest = copy error, best = blank, price = 1.0
   for stage in 0..most {
+    invariant every any_stage in 0..order {
+      every k in 0..lanes {
+        is_notch(dials[any_stage][k], any_stage) and (any_stage < stage or dials[any_stage][k] == 0)
+      }
+    }
+
     var reflection = correlation[stage + 1]
     for i in 0..stage {
       (weight, lagged) = (weights[i], correlation[stage - i])
@@ -60,6 +81,13 @@ pub simd fn fit(grid: Grid, channel: Int, first: Int, count: Int, most: Int) -> 
   for k in 0..lanes { stages[k] = u32(F32(best[k]).to_int_clamped(0, order)) }
 
   for stage in 0..most {
+    invariant every any_stage in 0..order {
+      every k in 0..lanes {
+        is_notch(dials[any_stage][k], any_stage)
+          and (stage <= any_stage < most or any_stage < stages[k] or dials[any_stage][k] == 0)
+      }
+    }
+
     var notches = dials[stage]
     for k in 0..lanes {
       notches[k] = if u32(stage) < stages[k] { notches[k] } else { 0 }
@@ -73,6 +101,8 @@ pub simd fn fit(grid: Grid, channel: Int, first: Int, count: Int, most: Int) -> 
 
 // Undoes `resonance.reflection_of`, to the nearest notch.
 inline fn notches_of(reflection: Sums, stage: Int) -> [i32; lanes] {
+  claim every k in 0..lanes { is_notch(result[k], stage) }
+
   full = i32(1 << (dial_bits(stage) - 1))
   var notches = [i32(0); lanes], narrow = [F32(0); lanes]
   for k in 0..lanes { narrow[k] = F32(reflection[k]) }
