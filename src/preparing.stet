@@ -22,6 +22,7 @@ pub fn Prepared.payload(self, plain: [u8]) -> [u8] {
 pub fn Parcel.of(prepared: Prepared, plain: [u8]) -> Parcel {
   proved require plain.size > 0 and prepared.piece.label.size == plain.size
   proved require prepared.piece.label.admits(prepared.payload(plain))
+  claim result.prepared.piece.label == prepared.piece.label
   claim result.prepared.piece.payload == prepared.payload(plain)
 
   whole = Piece { label: prepared.piece.label, payload: prepared.payload(plain) }
@@ -52,6 +53,9 @@ pub fn prepare(
       and result.piece.label.admits(result.payload(plain))
       and (result.piece.label.method is not :plain or result.payload(plain) == plain)
   }
+
+  // However it goes, it unpacks to those bytes.
+  claim if succeeds { result.piece.label.stands_for(result.payload(plain), plain) }
 
   // The time includes any wait for the core, so a busy server packs more lightly.
   began = Clock.monotonic()

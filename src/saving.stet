@@ -42,6 +42,13 @@ fn save(partial: io.File, arrival: Arrival, savers: Int, edit workspace: Workspa
       and last Inbox.saved_size returned at
   }
 
+  // What's written is exactly what was packed.
+  claim before io.File.write_at(_, _, bytes) {
+    every original: [u8] {
+      if arrival.piece.label.stands_for(arrival.piece.payload, original) { bytes == original }
+    }
+  }
+
   // It only counts as saved once that write has succeeded.
   claim before Inbox.mark_saved(end, _) {
     end == arrival.start + arrival.piece.label.size and io.File.write_at returned _
