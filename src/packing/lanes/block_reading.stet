@@ -89,6 +89,7 @@ pub simd fn Reader.read(edit self, payload: [u8], edit block: Block, count: Coun
     }
   }
 
+  simd512.enable()
   settings = @read_modes(payload, proof_only(count))
   var entries: Entries = [[0; lanes]; block_size / 2]
   prove every rows: [Row] {

@@ -5,6 +5,7 @@ must not panic
 part block_writing, block_reading
 
 import masks
+import cpu/simd512
 import cursor/low_bits { low_mask }
 import ../bit_codes { Damaged }
 import ../fields { has_field }
