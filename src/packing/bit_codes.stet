@@ -122,7 +122,6 @@ pub inline fn write(edit writer: Writer, coding: Coding, numbers: [i32]) {
     }
 
     block = numbers[index * block_size..min((index + 1) * block_size, numbers.size)]
-    prove block == block_of(numbers, index)
     write_block(edit writer, coding, block)
   }
 }
@@ -195,18 +194,11 @@ pub inline fn read(edit reader: Reader, coding: Coding, count: PieceSize) -> Lis
 
   var numbers = List.filled(count, i32(0))
   for index in 0..count.ceil_div(block_size) {
-    invariant payload_of(reader) == data and numbers.size == count
     invariant every i in index * block_size..count { numbers[i] == 0 }
     invariant every original: [i32] {
       if original.size == count and has_numbers(data, at, coding, original) {
         reader.position == block_start(data, at, coding, original, index)
           and every i in 0..min(index * block_size, count) { numbers[i] == original[i] }
-      }
-    }
-
-    prove every original: [i32] {
-      if original.size == count and has_numbers(data, at, coding, original) {
-        has_block(data, reader.position, coding, block_of(original, index))
       }
     }
 
@@ -238,7 +230,6 @@ inline fn read_block(edit reader: Reader, coding: Coding, edit block: [i32])
   if mode > 32 { fail Damaged {} }
   if mode == 0 { return }
   for i in 0..block.size {
-    invariant payload_of(reader) == data
     invariant every original: [i32] {
       if original.size == block.size and has_block(data, at, coding, original) {
         block[..i] == original[..i] and reader.position == code_start(data, at, coding, original, i)
@@ -271,11 +262,7 @@ inline fn fixed_mode(block: [i32]) -> Int {
   claim 0 <= result <= 32 and every number in block { u64(to_code(number)) >> result == 0 }
 
   var all_bits = u32(0)
-  for i, number in block {
-    invariant every done in 0..i { to_code(block[done]) <= all_bits }
-
-    all_bits |= to_code(number)
-  }
+  for number in block { all_bits |= to_code(number) }
 
   all_bits.bit_width()
 }

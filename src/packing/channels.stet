@@ -115,7 +115,6 @@ pub fn unpack(payload: [u8], layout: Layout, size: PieceSize, coding: Coding) ->
   if size == 0 or size % layout.frame_size() != 0 { fail Damaged {} }
   frames = size / layout.frame_size()
   for channel in 0..layout.channels {
-    invariant payload_of(reader) == payload and plain.size == size
     invariant every original: [u8] {
       if original.size == size and describes(payload, coding, original, layout) {
         agree(plain, original, layout, channel)

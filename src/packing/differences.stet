@@ -42,7 +42,4 @@ pub fn track_of(first: i32, steps: [i32]) -> List<i32> {
 pub proof fn every_track_is_restored(track: [i32]) {
   require 1 <= track.size < 1 << 32
   claim track_of(track[0], steps_of(track)) == track
-
-  spec restored = track_of(track[0], steps_of(track))
-  prove every i in 0..track.size { restored[i] == track[i] }
 }

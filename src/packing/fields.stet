@@ -32,7 +32,7 @@ pub proof fn field_splits(data: [u8], at: Int, low: Int, high: Int) {
 
 proof fn masks_nest(word: u64, low: Int, high: Int) {
   require 0 <= low, 0 <= high, low + high < 64
-  claim (word >> low) & low_mask(high) == (word & low_mask(low + high)) >> low by { cases low }
+  claim (word >> low) & low_mask(high) == (word & low_mask(low + high)) >> low
   claim word & low_mask(low) == (word & low_mask(low + high)) & low_mask(low)
 }
 
@@ -76,7 +76,6 @@ pub proof fn field_is_bits(data: [u8], at: Int, count: Int, value: u64) {
   if has_field(data, at, count, value) {
     low_bits.word_at_matches(data, at)
     prove every i in 0..count { has_bit(value, i) == has_bit(word_at(data, at), i) } by {
-      mask_keeps_bit(value, count, i)
       mask_keeps_bit(word_at(data, at), count, i)
     }
   } else if low_bits.word_matches(value, data, at, 0, count) {

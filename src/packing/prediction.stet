@@ -104,7 +104,6 @@ pub fn read(edit reader: Reader, count: PieceSize) -> List<i32> fails Damaged | 
     weights[i] = i16.wrap(serial.next(edit reader, weight_bits))
   }
 
-  prove weights == weights_at(data, at)
   errors = bit_codes.read(edit reader, :rice, count)
   steps = steps_of(errors, weights)
   prove every original: [i32] {

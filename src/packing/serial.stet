@@ -39,7 +39,7 @@ pub inline fn put(edit writer: Writer, value: Int, count: Int) {
 
 proof fn mask_is_remainder(value: u64, count: Int) {
   require 0 <= count <= 32
-  claim value & low_mask(count) == value % pow2(count) by { cases count }
+  claim value & low_mask(count) == value % pow2(count)
 }
 
 pub fn finish(take writer: Writer) -> List<u8> {

@@ -124,20 +124,8 @@ pub simd fn Reader.read(edit self, payload: [u8], edit block: Block, count: Coun
   }
 
   read_extras(payload, edit @positions, edit block, count, settings, capped)
-  prove every rows: [Row] {
-    if (old self).is_at(payload, rows, count) {
-      are_next(payload, @positions, settings, rows, count, :few)
-    }
-  }
 
   read_few(payload, edit @positions, edit block, count, settings)
-  prove every rows: [Row] {
-    if (old self).is_at(payload, rows, count) {
-      every lane in 0..lanes {
-        block_format.mark_after(payload, (old self).marks()[lane], rows, lane) == @marks()[lane]
-      }
-    }
-  }
 }
 
 // Whether the rest of a lane's block is at `at`, once its mode is known.
@@ -395,12 +383,6 @@ inline fn take_turn(
   ahead = peek(payload, position)
   var bits = ahead | (1 << 63)
   for i in 0..count {
-    invariant every pair in 0..block_size / 2 {
-      every k in 0..lanes {
-        (k == lane and first <= pair < first + i) or entries[pair][k] == (old entries)[pair][k]
-      }
-    }
-
     invariant every column: Column {
       if is_turn(payload, position, column, book, first, count) {
         used = code_start(column.pair_codes(), first + i) - code_start(column.pair_codes(), first)
@@ -480,8 +462,8 @@ proof fn top_bit_is_apart(ahead: u64, used: Int, length: Int) {
 
   require 0 <= used <= 33, 0 <= length <= 11
 
-  claim bits & low_mask(length) == (ahead >> used) & low_mask(length) by { cases used }
-  claim bits >> length == (ahead | (1 << 63)) >> (used + length) by { cases used }
+  claim bits & low_mask(length) == (ahead >> used) & low_mask(length)
+  claim bits >> length == (ahead | (1 << 63)) >> (used + length)
 }
 
 spec fn high_in(entries: Entries, row: Int, lane: Lane) -> u32 {
@@ -548,8 +530,6 @@ inline fn join_half(
   for pair in first..max(first, min(first + half_size / 2, (count + 1) / 2)) {
     invariant are_joined(block, entries, settings, 2 * first, 2 * pair)
       and capped.has_seen(2 * (pair - first))
-    invariant every row in 0..2 * first { block[row] == (old block)[row] }
-    invariant are_marked(capped.marks, entries, settings, 2 * first, 2 * pair)
 
     var even = zeros, odd = zeros
     for k in 0..lanes { odd[k] = entries[pair][k] }
@@ -602,23 +582,7 @@ proof fn entries_give_highs(
           0
         }
     }
-  } by {
-    column = settings.column(rows, lane)
-    if column.is_paired() {
-      pair_splits(
-        entries[row / 2][lane],
-        column.high(2 * (row / 2)),
-        column.high(2 * (row / 2) + 1),
-      )
-    } else {
-      pair_splits(entries[row / 2][lane], 0, 0)
-    }
   }
-}
-
-proof fn pair_splits(entry: u16, even: u32, odd: u32) {
-  require even < 16, odd < 16, entry >> 8 == 16 * odd + even
-  claim u32(entry >> 8) & 15 == even and entry >> 12 == odd
 }
 
 // ## Low bits
@@ -765,14 +729,9 @@ inline fn peek_half(payload: [u8], position: u32) -> u32 {
     low_bits.bit_at(payload, bit) == Int(has_bit32(u32.wrap(ahead), bit - position))
   } by {
     fields.bit_is_ahead(ahead, payload, position, bit - position)
-    wrapping_keeps_bit(ahead, bit - position)
   }
 
   u32.wrap(ahead)
-}
-
-proof fn wrapping_keeps_bit(word: u64, i: masks.Lane32) {
-  claim has_bit32(u32.wrap(word), i) == has_bit(word, i)
 }
 
 proof fn halves_make_a_plane(payload: [u8], at: u32, plane: Plane, column: Column, place: Int) {
@@ -784,8 +743,6 @@ proof fn halves_make_a_plane(payload: [u8], at: u32, plane: Plane, column: Colum
   claim at + column.rows.size <= 8 * max_piece_size
   claim every row in 0..column.rows.size {
     is_set(plane, column.lane, row) == has_bit32(column.rows[row][column.lane], place)
-  } by {
-    prove low_bits.bit_at(payload, at + row) == Int(is_set(plane, column.lane, row))
   }
 }
 
@@ -956,7 +913,6 @@ inline fn add_extras(
   var left = capped
   spec var next = 0
   while left != 0 {
-    invariant every k in 0..lanes { k == lane or is_same_lane(block, old block, k) }
     invariant 0 <= next <= block_size and every row in 0..block_size {
       has_bit(left, row) == (row >= next and has_bit(capped, row))
     }
@@ -1053,10 +1009,6 @@ inline fn read_few(
       succeeds
         and have_passed(payload, old positions, positions, settings, rows, :few)
         and block[..count] == rows
-    }
-  } by {
-    prove every row in 0..count {
-      every lane in 0..lanes { block[row][lane] == rows[row][lane] }
     }
   }
 
@@ -1214,6 +1166,6 @@ proof fn gap_is_next(payload: [u8], at: Int, bits: u64, column: Column, next: In
     prove (bits >> (gap / 8 + 1)) & 7 == gap % 8
   } else if next < count {
     fields.field_is_ahead(bits, payload, at, 0, (count - next + 7) / 8)
-    prove bits.trailing_zeros() >= (count - next + 7) / 8 by { cases (count - next + 7) / 8 }
+    prove bits.trailing_zeros() >= (count - next + 7) / 8
   }
 }

@@ -78,7 +78,6 @@ pub simd fn Writer.write(edit self, block: Block, count: Count) {
     split_half(block, count, settings, 0, edit entries),
     split_half(block, count, settings, 1, edit entries),
   ]
-  prove are_capped(capped, settings, rows)
   write_changes(edit @streams, settings, @modes, proof_only(rows))
   @modes = settings.modes
   spec with_changes = @streams
@@ -185,10 +184,6 @@ inline fn split_half(
     }
 
     (even, odd) = (highs_of(block[2 * pair], settings), highs_of(block[2 * pair + 1], settings))
-    prove every lane in 0..lanes {
-      even[lane] == settings.column(rows, lane).high(2 * pair)
-        and odd[lane] == settings.column(rows, lane).high(2 * pair + 1)
-    }
 
     entries[pair] = indexes_of(settings.book, even, odd)
     capped.add(even, settings.cap, proof_only(2 * (pair - first)))
@@ -242,14 +237,7 @@ inline fn write_changes(
     changes[k] = bit_codes.to_code(i32.wrap(settings.modes[k] -% before[k]))
   }
 
-  for lane in 0..lanes {
-    invariant every k in lane..lanes { streams[k] == (old streams)[k] }
-    invariant every k in 0..lane {
-      has_added(streams[k], (old streams)[k], settings.column(rows, k), :change(before[k]))
-    }
-
-    streams[lane].put_gamma(changes[lane])
-  }
+  for lane in 0..lanes { streams[lane].put_gamma(changes[lane]) }
 }
 
 inline fn write_pairs(
@@ -383,10 +371,6 @@ proof fn half_is_bits(data: [u8], at: Int, count: Int, half: u32) {
   claim every bit in at..at + count { low_bits.bit_at(data, bit) == Int(has_bit32(half, bit - at)) }
 
   fields.field_is_bits(data, at, count, half)
-  prove every i in 0..count { has_bit(half, i) == has_bit32(half, i) }
-  prove every bit in at..at + count {
-    low_bits.bit_at(data, at + (bit - at)) == Int(has_bit(half, bit - at))
-  }
 }
 
 // Says how far beyond its cap each high part is that reached it.
@@ -436,8 +420,6 @@ proof fn no_extras_are_added(out: Stream, column: Column) {
 
   prove every site: Site {
     column.extras_end(site.data, out.end(site), 0) == out.end(site)
-  } by {
-    block_format.uncapped_rows_have_no_extras(column, site.data, out.end(site), 0, block_size)
   }
 }
 
@@ -478,7 +460,6 @@ inline fn put_extras(
     }
 
     extra = (block[row][lane] >> Int(settings.shift[lane] & 31)) -% settings.cap[lane]
-    prove row < count and extra == column.extra(row)
     out.put_gamma(extra)
     spec next = row + 1
   }
@@ -556,7 +537,6 @@ inline fn put_few(
       block_format.zeros_make_a_gap(column, site.data, out.end(site), next, next, row)
     }
 
-    prove next <= row < count and block[row][lane] == column.number(row)
     put_gap(edit out, (row - next) & (block_size - 1))
     if mode == few_spikes { out.put_gamma(block[row][lane] -% 1) }
     next = row + 1
@@ -581,11 +561,9 @@ inline fn put_gap(edit out: Stream, gap: masks.Lane64) {
     }
   } by {
     fields.value_splits(site.data, (old out).end(site), gap / 8 + 1, gap_bits, bits)
-    prove bits & low_mask(gap / 8 + 1) == (u64(1) << (gap / 8)) & low_mask(gap / 8 + 1) by {
-      cases gap
-    }
+    prove bits & low_mask(gap / 8 + 1) == (u64(1) << (gap / 8)) & low_mask(gap / 8 + 1)
 
-    prove (bits >> (gap / 8 + 1)) & 7 == gap % 8 by { cases gap }
+    prove (bits >> (gap / 8 + 1)) & 7 == gap % 8
   }
 
   out.put(u64(2 * gap + 1) <<% (gap >> gap_bits), (gap >> gap_bits) + 1 + gap_bits)
@@ -614,12 +592,6 @@ inline fn choose_modes(block: Block, count: Count) -> Row {
   scale = F32(block_size) / F32(count)
   few = u32.wrap(max_few * count / block_size)
   for k in 0..lanes {
-    invariant every lane in 0..k {
-      modes[lane] <= max_mode
-        and (modes[lane] != all_zeros or largest[lane] == 0)
-        and (modes[lane] != few_ones or largest[lane] <= 1)
-    }
-
     // One click shouldn't set the mode, and a sum of very large numbers has wrapped.
     usual =
       min(sum[k], (sum[k] -% largest[k]) +% ((sum[k] -% largest[k]) >> 2) +% (largest[k] >> 4))

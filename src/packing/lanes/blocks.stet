@@ -45,10 +45,6 @@ inline fn settings_of(modes: Row) -> Settings {
     shift[k] = beyond >> 1
   }
 
-  prove every k in 0..lanes {
-    book[k] == book_of(modes[k]) and shift[k] == shift_of(modes[k])
-  }
-
   for k in 0..lanes { cap[k] = caps[Int(book[k] & 7)] }
   for k in 0..lanes {
     cap[k] = if modes[k] < first_paired { 1 } else { cap[k] }
@@ -81,25 +77,9 @@ inline fn Capped.add(edit self, highs: Row, cap: Row, seen: ProofOnly<Int>) {
     }
   }
 
-  prove every k in 0..lanes {
-    @bit[k] +% @bit[k] == u32.wrap(u64(1) << (seen + 1)) and every j in 0..half_size {
-      has_bit32(@marks[k] | @bit[k], j) == (j == seen or has_bit32(@marks[k], j))
-    }
-  } by {
-    bit_moves_up(@marks[k], seen)
-  }
-
   for k in 0..lanes {
     @marks[k] = if highs[k] == cap[k] { @marks[k] | @bit[k] } else { @marks[k] }
     @bit[k] +%= @bit[k]
-  }
-}
-
-proof fn bit_moves_up(marks: u32, seen: masks.Lane32) {
-  spec bit = u32.wrap(u64(1) << seen)
-  claim bit +% bit == u32.wrap(u64(1) << (seen + 1))
-  claim every j in 0..32 {
-    has_bit32(marks | bit, j) == (j == seen or has_bit32(marks, j))
   }
 }
 

@@ -109,11 +109,8 @@ pub simd fn Grid.load(edit self, plain: [u8], layout: Layout, frames: PieceSize)
   words.reserve_exact(rows_for(lane_size))
   for line in 0..lane_size / line_size {
     invariant words.size == line * lanes
-    invariant has_bytes(words, source, 0, line * line_size)
 
     for lane in 0..lanes {
-      invariant every done in 0..lane { is_line(tile[done], source, done, line, line_size) }
-
       tile[lane] = load_line(plain, starts[lane] + line * line_size)
     }
 
@@ -181,20 +178,10 @@ pub simd fn Grid.restore(self, edit plain: [u8]) {
 
     var padded = [u8(0); line_size]
     store_line(edit padded, 0, last[lane])
-    spec before = plain
     plain[start + lane_size - rest..start + lane_size].copy_from(padded[..rest])
-    prove every source: Source {
-      if @is_all_of(source, plain.size) {
-        has_gained(plain, before, source, lane, lane_size - rest, rest)
-      }
-    }
   }
 
   for line in reverse 0..lane_size / line_size {
-    invariant every source: Source {
-      if @is_all_of(source, plain.size) { is_restored(plain, source, lanes, line * line_size) }
-    }
-
     tile = @lines(line)
     for lane in 0..lanes {
       invariant every source: Source {
@@ -239,7 +226,6 @@ pub inline fn Grid.samples(self, channel: Int, frame: Int) -> Row {
       are_samples(result, source, channel, frame)
     }
   } by {
-    prove @has_sample(source, channel, frame)
     bytes_are_samples(self, source, channel, frame, result)
   }
 
@@ -256,12 +242,6 @@ pub inline fn Grid.set_samples(edit self, channel: Int, frame: Int, samples: Row
     }
   } by {
     bytes_are_samples(self, source, channel, frame, samples)
-    prove every lane in 0..lanes {
-      every i in 0..4 * @words.size {
-        byte_in(@words, lane, i) == byte_in(old @words, lane, i)
-          or byte_in(@words, lane, i) == source.byte(lane, i)
-      }
-    }
   }
 
   at = @place_of(channel, frame)
@@ -299,6 +279,7 @@ pub simd fn Grid.read_steps(self, channel: Int, first: Int, edit steps: [Row]) {
         @layout.width,
       )
     } by {
+      // The bytes above a sample belong to its neighbors, and the shifts drop them.
       stretches.step_ignores_high_bytes(before[lane], after[lane], @layout.width)
     }
 
@@ -320,7 +301,6 @@ pub simd fn Grid.write_steps(edit self, channel: Int, first: Int, steps: [Row]) 
 
   var samples = @samples(channel, first)
   for i, step in steps {
-    invariant @layout == old @layout and @frames == old @frames
     invariant every source: Source {
       if (old self).has_up_to(source, channel, first + 1)
           and are_steps(steps, steps.size, source, channel, first) {
@@ -445,13 +425,7 @@ inline fn store_line(edit bytes: [u8], at: Int, line: Row) {
     bytes[i] == if at <= i < at + line_size { line_byte(line, i - at) } else { (old bytes)[i] }
   }
 
-  for k in 0..lanes {
-    invariant every i in 0..bytes.size {
-      bytes[i] == if at <= i < at + 4 * k { line_byte(line, i - at) } else { (old bytes)[i] }
-    }
-
-    bytes.store_le32(at + 4 * k, line[k])
-  }
+  for k in 0..lanes { bytes.store_le32(at + 4 * k, line[k]) }
 }
 
 inline fn transposed(tile: Tile) -> Tile {
@@ -497,11 +471,6 @@ pub spec fn Grid.is_all_of(self, source: Source, size: Int) -> Bool {
 // Whether the grid has the source's shape, and its channels before this one.
 pub spec fn Grid.is_ready_for(self, source: Source, channel: Int) -> Bool {
   @layout == source.layout and @frames == source.frames() and @has_up_to(source, channel, 0)
-}
-
-pub proof fn channel_is_done(grid: Grid, source: Source, channel: Int) {
-  require grid.has_up_to(source, channel, grid.frames)
-  claim grid.has_up_to(source, channel + 1, 0)
 }
 
 spec fn line_byte(line: Row, i: Int) -> u8 {
@@ -563,12 +532,6 @@ proof fn tile_adds_bytes(
 
   require every lane in 0..lanes { is_line(tile[lane], source, lane, line, size) }
   claim has_bytes(words, source, 0, line * line_size + size)
-
-  prove every lane in 0..lanes {
-    every at in line * line_size..line * line_size + size {
-      byte_in(words, lane, at) == line_byte(tile[lane], at - line * line_size)
-    }
-  }
 }
 
 proof fn bytes_are_samples(grid: Grid, source: Source, channel: Int, frame: Int, samples: Row) {
@@ -615,7 +578,6 @@ proof fn all_samples_are_all_bytes(grid: Grid, source: Source) {
 
   prove every at in 0..grid.frames * frame_size { has_bytes(grid.words, source, at, at + 1) } by {
     samples_cover_frames(grid.layout, grid.frames, at)
-    prove grid.has_sample(source, at % frame_size / grid.layout.width, at / frame_size)
   }
 }
 
@@ -636,8 +598,6 @@ proof fn shifts_move_bytes(word: u32, next: u32, offset: Int, i: Int) {
 
   claim if offset + i < 4 {
     byte_of_word(word >> shift, i) == byte_of_word(word, offset + i)
-  } by {
-    cases offset, i
   }
 
   claim if offset > 0 {
@@ -647,8 +607,6 @@ proof fn shifts_move_bytes(word: u32, next: u32, offset: Int, i: Int) {
       } else {
         byte_of_word(next, offset + i - 4)
       }
-  } by {
-    cases offset, i
   }
 }
 
@@ -668,14 +626,10 @@ proof fn blends_replace_bytes(word: u32, sample: u32, offset: Int, width: Width,
   require 0 <= offset < 4, 0 <= i < 4
 
   claim byte_of_word(blend(word, sample <<% shift, mask <<% shift), i)
-      == blended_byte(word, sample, offset, width, i) by {
-    cases offset, width, i
-  }
+    == blended_byte(word, sample, offset, width, i)
 
   claim if offset > 0 {
     byte_of_word(blend(word, sample >> (32 - shift), mask >> (32 - shift)), i)
       == blended_byte(word, sample, offset - 4, width, i)
-  } by {
-    cases offset, width, i
   }
 }

@@ -241,18 +241,3 @@ pub proof fn streams_are_in_order(header: [u8], lane: Lane) {
 
   if lane + 1 < lanes { streams_are_in_order(header, lane + 1) }
 }
-
-pub proof fn track_is_opening_and_steps(
-  data: [u8],
-  marks: [Mark],
-  source: Source,
-  channel: Int,
-  places: Int,
-  guesser: Guesser,
-) {
-  require has_opening(data, marks, source, channel),
-    places == places_at(data, marks, source),
-    identical(guesser, new_guesser(places))
-  claim track_end(data, marks, source, channel)
-    == steps_end(data, marks_after_opening(marks, source.layout.width), guesser, source, channel, 0)
-}

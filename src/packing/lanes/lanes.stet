@@ -8,7 +8,7 @@ import ../fields { field, has_field }
 import ../layout { Layout, Width, max_piece_size }
 import ./blocks { Placing, Reader, Writer }
 import ./fitting { Fit }
-import ./grid { Grid, are_samples, channel_is_done, frames_in_lane }
+import ./grid { Grid, are_samples, frames_in_lane }
 import ./guesser { Guesser }
 import ./lane_format {
   describes, dial_at, dial_offset, dials_at, first_marks, has_dials, has_dials_before,
@@ -131,23 +131,6 @@ fn write_track(edit writer: Writer, grid: Grid, channel: Int, source: ProofOnly<
 
   write_opening(edit writer, grid, channel, places, source)
   var guesser = new_guesser(places), block = [zeros; block_size]
-  prove every placing: Placing {
-    if writer.is_in(placing) {
-      (old writer).is_in(placing)
-        and track_end(placing.data, (old writer).marks(placing), source, channel)
-          == steps_end(placing.data, writer.marks(placing), guesser, source, channel, 0)
-    }
-  } by {
-    lane_format.track_is_opening_and_steps(
-      placing.data,
-      (old writer).marks(placing),
-      source,
-      channel,
-      places,
-      guesser,
-    )
-  }
-
   for index in 0..count.ceil_div(block_size) {
     invariant every placing: Placing {
       if writer.is_in(placing) {
@@ -164,19 +147,10 @@ fn write_track(edit writer: Writer, grid: Grid, channel: Int, source: ProofOnly<
     }
 
     first = index * block_size
-    spec (before, untuned) = (writer, guesser)
     if has_dials_before(guesser, first) {
       fit = fitting.fit(grid, channel, first, min(section_size, count - first), order)
       write_dials(edit writer, fit)
       guesser.tune(fit.dials)
-    }
-
-    prove every placing: Placing {
-      if writer.is_in(placing) {
-        before.is_in(placing)
-          and steps_end(placing.data, before.marks(placing), untuned, source, channel, first)
-            == tuned_steps_end(placing.data, writer.marks(placing), guesser, source, channel, first)
-      }
     }
 
     write_steps(edit writer, edit guesser, grid, channel, first, edit block, source)
@@ -205,8 +179,6 @@ inline fn write_opening(
   bits = 8 * grid.layout.width
   samples = grid.samples(channel, 0)
   for lane, sample in samples {
-    invariant writer.modes == old writer.modes
-      and every k in lane..lanes { writer.streams[k] == (old writer.streams)[k] }
     invariant every k in 0..lane {
       has_put(writer.streams[k], (old writer.streams)[k], source.sample(channel, k, 0), bits)
     }
@@ -227,10 +199,8 @@ spec fn has_put(out: Stream, before: Stream, value: u64, count: Int) -> Bool {
 }
 
 proof fn low_bytes_are_low_bits(word: u32, width: Width) {
-  claim u64(low_bytes(word, width)) == u64(word) & low_bits.low_mask(8 * width) by { cases width }
-  claim u64(low_bytes(word, width)) & low_bits.low_mask(8 * width) == low_bytes(word, width) by {
-    cases width
-  }
+  claim u64(low_bytes(word, width)) == u64(word) & low_bits.low_mask(8 * width)
+  claim u64(low_bytes(word, width)) & low_bits.low_mask(8 * width) == low_bytes(word, width)
 }
 
 // Writes one block, from frame `first` on.
@@ -271,7 +241,6 @@ inline fn write_steps(
   grid.read_steps(channel, first, edit block[..size])
   guesser.encode(edit block[..size])
   if size < block_size { block[size] = zeros }
-  prove block[..size] == (old guesser).codes(source.steps(channel, first, size))
   writer.write(block, size)
 }
 
@@ -292,8 +261,6 @@ fn write_dials(edit writer: Writer, fit: Fit) {
   }
 
   for lane in 0..lanes {
-    invariant writer.modes == old writer.modes
-      and every k in lane..lanes { writer.streams[k] == (old writer.streams)[k] }
     invariant every k in 0..lane {
       has_put_dials(writer.streams[k], (old writer.streams)[k], fit, k)
     }
@@ -339,9 +306,7 @@ inline fn put_dials(edit out: Stream, fit: Fit, lane: rows.Lane) {
 
 proof fn notch_fits(notch: i32, stage: Int) {
   require 0 <= stage < order, fitting.is_notch(notch, stage)
-  claim from_code(u32.wrap(u64(to_code(notch)) & low_bits.low_mask(dial_bits(stage)))) == notch by {
-    cases stage
-  }
+  claim from_code(u32.wrap(u64(to_code(notch)) & low_bits.low_mask(dial_bits(stage)))) == notch
 }
 
 // ## Unpacking
@@ -371,10 +336,8 @@ pub fn unpack(payload: [u8], layout: Layout, edit grid: Grid, edit plain: [u8]) 
   }
 
   if end != payload.size { fail Damaged {} }
-  prove reader.marks() == first_marks(header)
   grid.reshape(layout, frames_in_lane(plain.size, layout))
   for channel in 0..layout.channels {
-    invariant grid.layout == layout and grid.frames == frames_in_lane(size, layout)
     invariant every source: Source {
       if source.is_shaped(size, layout) and describes(payload, source) {
         grid.has_up_to(source, channel, 0)
@@ -384,13 +347,6 @@ pub fn unpack(payload: [u8], layout: Layout, edit grid: Grid, edit plain: [u8]) 
     }
 
     read_track(edit reader, payload, edit grid, channel)
-  }
-
-  prove every source: Source {
-    if source.is_shaped(size, layout) and describes(payload, source) {
-      grid.is_all_of(source, size)
-        and every k in 0..lanes { (reader.marks()[k].at + 7) / 8 == ends[k] }
-    }
   }
 
   for lane, position in reader.positions {
@@ -421,30 +377,11 @@ fn read_track(edit reader: Reader, payload: [u8], edit grid: Grid, channel: Int)
         and grid.has_up_to(source, channel + 1, 0)
         and track_end(payload, (old reader).marks(), source, channel) == reader.marks()
     }
-  } by {
-    channel_is_done(grid, source, channel)
   }
 
   places = read_opening(edit reader, payload, edit grid, channel)
   var guesser = new_guesser(places), block = [zeros; block_size]
-  prove every source: Source {
-    if is_track_next(old reader, payload, old grid, source, channel) {
-      steps_end(payload, reader.marks(), guesser, source, channel, 0)
-        == track_end(payload, (old reader).marks(), source, channel)
-    }
-  } by {
-    lane_format.track_is_opening_and_steps(
-      payload,
-      (old reader).marks(),
-      source,
-      channel,
-      places,
-      guesser,
-    )
-  }
-
   for index in 0..(grid.frames - 1).ceil_div(block_size) {
-    invariant grid.layout == old grid.layout and grid.frames == old grid.frames
     invariant every source: Source {
       if is_track_next(old reader, payload, old grid, source, channel) {
         grid.has_up_to(source, channel, min(index * block_size + 1, grid.frames))
@@ -486,8 +423,6 @@ inline fn read_opening(edit reader: Reader, payload: [u8], edit grid: Grid, chan
   bits = 8 * grid.layout.width
   var samples = zeros
   for lane in 0..lanes {
-    invariant reader.modes == old reader.modes
-      and every k in lane..lanes { reader.positions[k] == (old reader.positions)[k] }
     invariant every k in 0..lane {
       samples[k] == field(payload, marks[k].at, bits)
         and reader.positions[k] == (old reader.positions)[k] +% u32(bits)
@@ -534,14 +469,10 @@ inline fn read_steps(
   }
 
   size = min(block_size, grid.frames - 1 - first)
-  prove every source: Source {
-    if are_steps_next(reader, payload, guesser, grid, source, channel, first) {
-      reader.is_at(payload, guesser.codes(source.steps(channel, first, size)), size)
-    }
-  }
-
   reader.read(payload, edit block, size)
   guesser.decode(edit block[..size])
+
+  // Having decoded the steps that were encoded, this guesser is in step with the writer's.
   prove every source: Source {
     if are_steps_next(old reader, payload, old guesser, grid, source, channel, first) {
       block[..size] == source.steps(channel, first, size)
@@ -578,8 +509,6 @@ fn read_dials(edit reader: Reader, payload: [u8]) -> Dials fails Damaged {
 
   var dials: Dials = [[0; lanes]; order]
   for lane in 0..lanes {
-    invariant reader.modes == old reader.modes
-      and every k in lane..lanes { reader.positions[k] == (old reader.positions)[k] }
     invariant every stage in 0..order {
       every k in lane..lanes { dials[stage][k] == 0 }
     }
@@ -615,12 +544,6 @@ inline fn read_lane_dials(payload: [u8], edit position: u32, edit dials: Dials, 
   stages = Int(read_bits(payload, edit position, stage_count_bits))
   if stages > order { fail Damaged {} }
   for stage in 0..stages {
-    invariant every other in 0..order {
-      every k in 0..lanes {
-        (k == lane and other < stage) or dials[other][k] == (old dials)[other][k]
-      }
-    }
-
     invariant if are_there {
       position == at + dial_offset(stage)
         and every done in 0..stage { dials[done][lane] == dial_at(payload, at, done) }

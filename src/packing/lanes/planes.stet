@@ -5,7 +5,7 @@ must not panic
 import masks
 import ../bit_codes { Damaged, from_code, to_code }
 import ../layout { Layout, Width, max_piece_size }
-import ./grid { Grid, are_samples, channel_is_done, frames_in_lane }
+import ./grid { Grid, are_samples, frames_in_lane }
 import ./rows {
   Block, Count, Lane, Plane, Row, below, block_size, is_set, lanes, lanes_where, largest_of, zeros,
 }
@@ -170,7 +170,6 @@ inline fn write_track(
 
   spec with_samples = payload
   for index in 0..(grid.frames - 1).ceil_div(block_size) {
-    invariant with_samples.is_prefix_of(payload)
     invariant every data: [u8] {
       if payload.is_prefix_of(data) {
         steps_end(data, with_samples.size, source, channel, 0)
@@ -212,13 +211,9 @@ simd fn write_block(edit block: Block, count: Count, edit out: Scratch) -> Int {
     invariant lanes <= at <= lanes * (1 + 8 * place)
     invariant at == slot_start(widths, count, lanes * place)
       and every k in 0..lanes { out[k] == widths[k] }
-    invariant every bytes: [u8] {
-      if out[..at].is_prefix_of(bytes) { has_slots(bytes, widths, steps, lanes * place) }
-    }
 
     plane = rows.plane_of(block, count, place)
     for lane in 0..lanes {
-      invariant lanes <= at <= lanes * (1 + 8 * place) + 8 * lane
       invariant at == slot_start(widths, count, lanes * place + lane)
         and every k in 0..lanes { out[k] == widths[k] }
       invariant every bytes: [u8] {
@@ -260,7 +255,6 @@ inline fn encode_steps(edit block: Block, count: Count) -> Row {
 
   var all_bits = zeros, widths = zeros
   for i in 0..count {
-    invariant every row in i..count { block[row] == steps[row] }
     invariant every row in 0..i {
       every lane in 0..lanes {
         block[row][lane] == code_in(steps, row, lane) <= all_bits[lane]
@@ -298,9 +292,6 @@ pub fn unpack(payload: [u8], layout: Layout, edit grid: Grid, edit plain: [u8]) 
   grid.reshape(layout, frames_in_lane(plain.size, layout))
   var at: Size = 0, block = [zeros; block_size]
   for channel in 0..layout.channels {
-    invariant at <= payload.size
-      and grid.layout == layout
-      and grid.frames == frames_in_lane(size, layout)
     invariant every source: Source {
       if source.is_shaped(size, layout) and describes(payload, source) {
         grid.has_up_to(source, channel, 0)
@@ -312,11 +303,6 @@ pub fn unpack(payload: [u8], layout: Layout, edit grid: Grid, edit plain: [u8]) 
   }
 
   if at != payload.size { fail Damaged {} }
-  prove every source: Source {
-    if source.is_shaped(size, layout) and describes(payload, source) {
-      grid.is_all_of(source, size)
-    }
-  }
 
   grid.restore(edit plain)
 }
@@ -337,8 +323,6 @@ inline fn read_track(
         and track_end(payload, start, source, channel) is some(end) {
       succeeds and result == end and grid.has_up_to(source, channel + 1, 0)
     }
-  } by {
-    channel_is_done(grid, source, channel)
   }
 
   width = grid.layout.width
@@ -371,9 +355,6 @@ inline fn read_track(
 
   grid.set_samples(channel, 0, samples)
   for index in 0..(grid.frames - 1).ceil_div(block_size) {
-    invariant at <= payload.size
-      and grid.layout == old grid.layout
-      and grid.frames == old grid.frames
     invariant every source: Source {
       if (old grid).is_ready_for(source, channel)
           and track_end(payload, start, source, channel) is some(end) {
@@ -422,7 +403,6 @@ simd fn read_block(bytes: [u8], edit block: Block, count: Count) -> Int fails Da
   if widest > 32 { fail Damaged {} }
   block = [zeros; block_size]
   for place in 0..Int(widest) {
-    invariant at <= bytes.size and at == slot_start(widths, count, lanes * place)
     invariant every steps: [Row] {
       if steps.size == count and has_block(bytes, steps) { has_low_bits(block, steps, place) }
     }
@@ -535,7 +515,6 @@ inline fn word_at(bytes: [u8], at: Size) -> u64 {
     has_bit(result, row) == has_bit(bytes[at + row / 8], row % 8)
   } by {
     prove u8.wrap(result >> (8 * (row / 8))) == bytes[at + row / 8] by { cases row / 8 }
-    bit_is_in_byte(result, row)
   }
 
   bytes.le64(at) else bytes[at..].load_le64_padded()
@@ -601,24 +580,12 @@ proof fn plane_is_added(
 
 proof fn wider_loses_nothing(code: u32, width: u32, wider: u32) {
   require width <= wider <= 32, below(code, width) == code
-  claim below(code, wider) == code and not has_bit32(code, wider) by { cases width }
+  claim below(code, wider) == code and not has_bit32(code, wider)
 }
 
 proof fn smaller_is_no_wider(code: u32, larger: u32) {
   require code <= larger
-  claim below(code, larger.bit_width()) == code by { cases larger.bit_width() }
-}
-
-proof fn bit_is_in_byte(word: u64, row: masks.Lane64) {
-  claim has_bit(word, row) == has_bit(u8.wrap(word >> (8 * (row / 8))), row % 8) by { cases row }
-}
-
-proof fn word_has_bits(bytes: [u8], at: Int, word: u64) {
-  require has_le64(bytes, at, word)
-  claim every row in 0..64 { has_bit(bytes[at + row / 8], row % 8) == has_bit(word, row) } by {
-    prove u8.wrap(word >> (8 * (row / 8))) == bytes[at + row / 8] by { cases row / 8 }
-    bit_is_in_byte(word, row)
-  }
+  claim below(code, larger.bit_width()) == code
 }
 
 proof fn stored_plane_stays(
@@ -638,7 +605,4 @@ proof fn stored_plane_stays(
   }
 
   claim has_plane(bytes, at, steps, lane, place)
-
-  word_has_bits(out, at, bits)
-  prove every row in 0..steps.size { bytes[at + row / 8] == out[at + row / 8] }
 }

@@ -190,9 +190,7 @@ pub spec fn below(number: u32, place: Int) -> u32 {
 // Adding planes from the lowest builds a number up, whatever is above them.
 pub proof fn next_bit_is_added(high: u32, number: u32, place: masks.Lane32) {
   claim with_bit(high | below(number, place), place, has_bit32(number, place))
-      == high | below(number, place + 1) by {
-    cases place
-  }
+    == high | below(number, place + 1)
 }
 
 spec fn rotated(half: u32, place: masks.Lane32, turns: Int) -> u32 {
@@ -200,24 +198,18 @@ spec fn rotated(half: u32, place: masks.Lane32, turns: Int) -> u32 {
 }
 
 proof fn rotation_gives_bit(half: u32, place: masks.Lane32, turns: masks.Lane32) {
-  claim rotated(half, place, turns).rotate_right(1) == rotated(half, place, turns + 1) by {
-    cases place
-  }
+  claim rotated(half, place, turns).rotate_right(1) == rotated(half, place, turns + 1)
 
   claim rotated(half, place, turns) & (u32(1) << place)
-      == if has_bit32(half, turns) { u32(1) << place } else { 0 } by {
-    cases place
-  }
+    == if has_bit32(half, turns) { u32(1) << place } else { 0 }
 }
 
 proof fn rotation_takes_bit(bits: u32, number: u32, place: masks.Lane32, j: masks.Lane32) {
   spec before = bits.rotate_right(place)
   claim has_bit32((bits.rotate_left(1) | (number & (u32(1) << place))).rotate_right(place), j)
-      == if j == 0 {
-        has_bit32(number, place) or has_bit32(before, 31)
-      } else {
-        has_bit32(before, j - 1)
-      } by {
-    cases place
-  }
+    == if j == 0 {
+      has_bit32(number, place) or has_bit32(before, 31)
+    } else {
+      has_bit32(before, j - 1)
+    }
 }

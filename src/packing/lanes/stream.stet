@@ -31,7 +31,6 @@ pub fn Stream.written(self) -> [u8] {
     if appears_at(site.data, result, site.start) { @is_in(site) }
   } by {
     if @pending > 0 { byte_has_field(site.data, site.start + @size, @pending) }
-    fields.field_is_number(site.data, 8 * (site.start + @size), @pending)
   }
 
   @bytes[..@size + Int(@pending > 0)]
@@ -99,9 +98,6 @@ pub inline fn Stream.put_short_codes(
   edit out = @bytes[@size..@size + 80]
   spec first = Tail { bytes: out, size: 0, word, total }
   for group in 0..count / 4 {
-    invariant 0 <= at <= 7 * group
-      and Tail { bytes: out, size: at, word, total }.follows(first, codes, 0, 4 * group)
-
     spec tail = Tail { bytes: out, size: at, word, total }
     put_group(edit out, edit at, edit word, edit total, 4 * group, 4, codes, code_at)
     proof tails_join(
@@ -137,7 +133,6 @@ pub inline fn Stream.put_short_codes(
   }
 
   spec last = Tail { bytes: out, size: at, word, total }
-  prove last.follows(first, codes, 0, count)
   @size += at
   @word = word
   @pending = Int(total & 7)
@@ -196,12 +191,10 @@ inline fn put_group(
   }
 
   spec held = Int(total & 63)
-  prove word >> Int((0 -% total) & 63) == top(word, held)
   out.store_le64(at, word >> Int((0 -% total) & 63))
   proof last_byte_is_pending(out, at, word, held)
   at += Int(total & 63) >> 3
   total &= 7
-  prove total == held & 7
   prove every site: Site {
     if Tail { bytes: out, size: at, word, total }.is_in(site) {
       is_at(site, old out, old at, word, held)
@@ -339,7 +332,7 @@ pub proof fn gamma_is_unique(data: [u8], at: Int, number: u32) {
 
   width = gamma_width(number)
   fields.field_splits(data, at, width + 1, 32 - width)
-  prove field(data, at, 33).trailing_zeros() == width by { cases width }
+  prove field(data, at, 33).trailing_zeros() == width
   gamma_adds_up(number)
 }
 
@@ -410,8 +403,8 @@ proof fn bits_are_merged(word: u64, merged: u64, pending: Int, bits: u64, count:
     pending + count < 64,
     merged == (word >> count) | (bits <<% (64 - count))
 
-  claim both & low_mask(pending) == top(word, pending) & low_mask(pending) by { cases count }
-  claim (both >> pending) & low_mask(count) == bits & low_mask(count) by { cases count }
+  claim both & low_mask(pending) == top(word, pending) & low_mask(pending)
+  claim (both >> pending) & low_mask(count) == bits & low_mask(count)
 }
 
 proof fn code_is_merged(word: u64, held: Int, code: u64) {
@@ -476,24 +469,9 @@ proof fn flush_is_undone(site: Site, before: [u8], bytes: [u8], size: Int, word:
   fields.field_is_bits(site.data, at + whole, total & 7, top(word, total & 7))
   prove every i in 0..whole {
     low_bits.bit_at(site.data, at + i) == low_bits.bit_at(bytes, 8 * size + i)
-  } by {
-    prove site.data[site.start + size + i / 8] == bytes[size + i / 8]
-  }
-
-  prove every i in whole..total {
-    has_bit(top(word, total), i) == has_bit(top(word, total & 7), i - whole)
-  } by {
-    tops_agree(word, total, i)
   }
 
   fields.field_is_bits(site.data, at, total, top(word, total))
-}
-
-proof fn tops_agree(word: u64, total: Int, i: Int) {
-  require 0 <= 8 * (total >> 3) <= i < total < 64
-  claim has_bit(top(word, total), i) == has_bit(top(word, total & 7), i - 8 * (total >> 3)) by {
-    cases total
-  }
 }
 
 proof fn byte_has_field(data: [u8], at: Int, count: Pending) {
@@ -501,7 +479,6 @@ proof fn byte_has_field(data: [u8], at: Int, count: Pending) {
   claim has_field(data, 8 * at, count, data[at])
 
   low_bits.byte_is_number(data, at)
-  fields.field_is_number(data, 8 * at, 8)
   fields.field_splits(data, 8 * at, count, 8 - count)
 }
 
@@ -514,13 +491,11 @@ proof fn gamma_splits(data: [u8], at: Int, number: u32) {
   claim gamma_end(data, at, number) == at + 2 * width + 1
 
   fields.value_splits(data, at, width + 1, width, bits)
-  prove bits & low_mask(width + 1) == (u64(1) << width) & low_mask(width + 1) by { cases width }
-  prove (bits >> (width + 1)) & low_mask(width) == (u64(number) + 1) & low_mask(width) by {
-    cases width
-  }
+  prove bits & low_mask(width + 1) == (u64(1) << width) & low_mask(width + 1)
+  prove (bits >> (width + 1)) & low_mask(width) == (u64(number) + 1) & low_mask(width)
 }
 
 proof fn gamma_adds_up(number: u32) {
   spec width = gamma_width(number)
-  claim (1 << width) - 1 + ((u64(number) + 1) & low_mask(width)) == number by { cases width }
+  claim (1 << width) - 1 + ((u64(number) + 1) & low_mask(width)) == number
 }

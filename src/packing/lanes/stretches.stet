@@ -104,31 +104,20 @@ pub proof fn sample_is_its_bytes(source: Source, channel: Int, lane: Int, frame:
 
 proof fn word_is_its_bytes(word: u32, width: Width, a: u8, b: u8, c: u8, d: u8) {
   claim (low_bytes(word, width) == low_bytes(word_of(a, b, c, d), width))
-      == (byte_of_word(word, 0) == a
-        and (width < 2 or byte_of_word(word, 1) == b)
-        and (width < 3 or byte_of_word(word, 2) == c)
-        and (width < 4 or byte_of_word(word, 3) == d)) by {
-    cases width
-  }
+    == (byte_of_word(word, 0) == a
+      and (width < 2 or byte_of_word(word, 1) == b)
+      and (width < 3 or byte_of_word(word, 2) == c)
+      and (width < 4 or byte_of_word(word, 3) == d))
 }
 
 pub proof fn step_ignores_high_bytes(before: u32, after: u32, width: Width) {
   claim step_between(before, after, width)
-      == step_between(low_bytes(before, width), low_bytes(after, width), width) by {
-    cases width
-  }
+    == step_between(low_bytes(before, width), low_bytes(after, width), width)
 }
 
 pub proof fn step_leads_on(before: u32, after: u32, width: Width) {
   claim low_bytes(before +% step_between(low_bytes(before, width), after, width), width)
-      == low_bytes(after, width) by {
-    cases width
-  }
-}
-
-pub proof fn lanes_are_inside(source: Source, lane: Int) {
-  require 0 <= lane
-  claim 0 <= source.start(lane) <= source.plain.size - source.lane_size()
+    == low_bytes(after, width)
 }
 
 pub proof fn lanes_cover_the_piece(source: Source, at: Int) {
@@ -137,6 +126,4 @@ pub proof fn lanes_cover_the_piece(source: Source, at: Int) {
   require 0 <= at < source.plain.size, source.plain.size % source.layout.frame_size() == 0
 
   claim 0 <= lane < lanes and source.start(lane) <= at < source.start(lane) + source.lane_size()
-
-  prove source.plain.size <= lanes * source.lane_size()
 }

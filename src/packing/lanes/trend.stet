@@ -73,7 +73,6 @@ inline fn Trend.follow(edit self, edit rows: [Row], direction: Direction) {
     start = index * period
     var current = Period { trend }
     for i in start..min(start + period, rows.size) {
-      invariant every later in i..rows.size { rows[later] == (old rows)[later] }
       invariant every steps: [Row] {
         codes = (old self).codes(steps)
         if old rows == input(direction, steps, codes) {
@@ -89,8 +88,6 @@ inline fn Trend.follow(edit self, edit rows: [Row], direction: Direction) {
         if old rows == input(direction, steps, codes) {
           codes[i] == guesses.codes_of(steps[i], halves)
         }
-      } by {
-        code_is_by_guess(old self, steps, index, i)
       }
 
       followed = guesses.convert(edit row, halves, direction)
@@ -185,14 +182,4 @@ spec fn Trend.partway(self, steps: [Row], start: Int, end: Int) -> Period {
 
   if end <= start { return Period { trend: self } }
   @partway(steps, start, end - 1).advanced(steps.get(end - 1) else zeros)
-}
-
-proof fn code_is_by_guess(trend: Trend, steps: [Row], index: Int, i: Int) {
-  require 0 <= index * period <= i < min((index + 1) * period, steps.size)
-  claim trend.codes(steps)[i] == guesses.codes_of(
-    steps[i],
-    trend.after_periods(steps, index).partway(steps, index * period, i).halves(),
-  )
-
-  prove i / period == index and i - i % period == index * period
 }
