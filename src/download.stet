@@ -185,7 +185,7 @@ fn Download.send_piece(
       and size == parts[1].size
   }
 
-  claim Net.write_pieces.calls.size <= 1
+  claim Net.write_pieces.calls.size <= 1 and not Net.write called
 
   label = prepared.piece.label
   payload = prepared.payload(@plain)
