@@ -363,6 +363,52 @@ test "a resumed download that has all of its pieces still waits for the verdict 
   })
 }
 
+// Moves the unfinished file away, as someone might to listen to it, and puts another in its place.
+fn replace_partial(contents: [u8]) {
+  main_host().edit_disk(disk => with Fs, Disk, FileInfo, FileControl = edit disk {
+    expect Fs.rename(:path("home/.a.part"), :path("home/preview")) is :done
+  })
+
+  scenarios.write_file("home/.a.part", contents)
+}
+
+test "a fetch fails if its unfinished file is replaced or resized on the way" {
+  messages = [
+    copy "start 0 4\n".bytes,
+    piece_message(0, "ab", :plain),
+    piece_message(2, "cd", :plain),
+    copy "done sending 0 0 0\n".bytes,
+  ]
+  (is_replaced, contents) = each((true, ""), (true, "wxyz"), (false, ""), (false, "abcde"))
+  turn = each(2, 3)
+  scenarios.run(main, autostart: false, () => {
+    listen_at("server", 9000)
+    client = start_command("fetch a --from 127.0.0.1:9000 --into home")
+    _ = send("server", "")
+    _ = write_bytes("server", messages[..turn].join([]), 1s)
+    wait(1s)
+    if is_replaced {
+      replace_partial(contents)
+    } else {
+      main_host().edit_disk(disk => disk.files["home/.a.part"] = copy contents.bytes)
+    }
+
+    _ = write_bytes("server", messages[turn..].join([]), 1s)
+    expect client.wait_for_exit(5s) == 1 and read_file_bytes("home/a") is none
+  })
+}
+
+test "a fetch that's refused doesn't remove an unfinished file that isn't its own" {
+  scenarios.run(main, autostart: false, () => {
+    listen_at("server", 9000)
+    client = start_command("fetch a --from 127.0.0.1:9000 --into home")
+    _ = send("server", "")
+    replace_partial("ab")
+    _ = send("server", "error full\n")
+    expect client.wait_for_exit(5s) == 1 and read_file_bytes("home/.a.part") == "ab".bytes
+  })
+}
+
 test "a server that doesn't know the newer requests is asked in the older way" {
   (held, untimed, older) = each(
     ("", "fetch a\n", "get a\n"),
