@@ -47,10 +47,19 @@ pub fn list(server: settings.Peer) {
 // Downloads to a hidden file, which gets the recording's name only once all of it is on the disk.
 // If an earlier run left that file, this one goes on from there.
 pub fn fetch(server: settings.Peer, name: Name, into: Path) -> Report {
-  // The file gets its name only after its latest download has succeeded, and it has been synced
-  // since.
-  claim before io.Folder.rename_new(_, _, _, _, _) {
-    last complete returned _ and after complete returned _ { io.File.sync returned _ }
+  // What gets the name is the file that the latest download succeeded in. Since then it has been
+  // synced, and found to have the recording's size.
+  claim before io.Folder.rename_new(_, from, to, _, _) {
+    to == name and last complete(partial: file) returned report and after complete returned _ {
+      io.File.sync(file) returned _
+        and still_leads_to(from, file)
+        and any io.File.size(sized) returned size { sized == file and size == report.size }
+    }
+  }
+
+  // The only file that's removed is this run's own.
+  claim before io.Folder.remove(_, path, _) {
+    complete failed _ and after complete(_, _, file) failed _ { still_leads_to(path, file) }
   }
 
   claim never uses io.Folder.rename
@@ -70,6 +79,13 @@ pub fn fetch(server: settings.Peer, name: Name, into: Path) -> Report {
   partial.sync()
   folder.rename_new(partial_name, name)
   report
+}
+
+// Whether `file` was at `path`, when that was last looked up.
+spec fn still_leads_to(path: Str, file: io.File) -> Bool {
+  last io.Folder.stat(path: path) returned some(named)
+    and last io.File.stat(file) returned own
+    and named.is_same_file(own)
 }
 
 fn open_locked(folder: io.Folder, name: Str) -> io.File {

@@ -42,6 +42,9 @@ fn save(partial: io.File, arrival: Arrival, savers: Int, edit workspace: Workspa
       and last Inbox.saved_size returned at
   }
 
+  // It's written at the file's end, so it leaves no hole.
+  claim before io.File.write_at(file, at, _) { last io.File.size(file) returned at }
+
   // What's written is exactly what was packed.
   claim before io.File.write_at(_, _, bytes) {
     every original: [u8] {
