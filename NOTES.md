@@ -26,5 +26,5 @@ None.
 - What a resumed download has kept is checked while the rest arrives. If it's wrong, the client connects again and fetches the whole file, and the server logs the first try as interrupted.
 - If stages tie, the limit is sending, and then packing. A download that's interrupted is reported only in the server's log.
 - Either end gives up on a download after five minutes of silence. A shutdown interrupts downloads, which can then be resumed.
-- `fetch` keeps an unfinished download as `.NAME.part`. It refuses to replace a file, or to run while another fetch has the same file in the same folder.
+- `fetch` keeps an unfinished download as `.NAME.part`. It refuses to replace a file, or to run while another fetch has the same file in the same folder. It fails if that file is moved, removed or resized while it runs.
 - The exit code is 2 for a bad option or a shared folder that can't be opened, and 1 for any other failure.

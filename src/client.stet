@@ -72,11 +72,16 @@ pub fn fetch(server: settings.Peer, name: Name, into: Path) -> Report {
   partial_name = ".{name.first_bytes(249)}.part"
   partial = open_locked(folder, partial_name)
   report = complete(server, name, partial) catch e {
-    if partial.size() == 0 { folder.remove(partial_name) }
+    if partial.size() == 0 and is_at(folder, partial_name, partial) { folder.remove(partial_name) }
     fail e
   }
 
+  // The lock only keeps other fetches out. Anyone can still move the file, or cut it short.
   partial.sync()
+  if partial.size() != report.size or not is_at(folder, partial_name, partial) {
+    fail partial.error(:changed)
+  }
+
   folder.rename_new(partial_name, name)
   report
 }
@@ -93,9 +98,12 @@ fn open_locked(folder: io.Folder, name: Str) -> io.File {
   file.lock(wait: 0s)
 
   // The run that held the lock before may have renamed or removed the file since it was opened.
-  named = folder.stat(name) else fail folder.error(name, :busy)
-  if not named.is_same_file(file.stat()) { fail folder.error(name, :busy) }
+  if not is_at(folder, name, file) { fail folder.error(name, :busy) }
   file
+}
+
+fn is_at(folder: io.Folder, name: Str, file: io.File) -> Bool {
+  folder.stat(name) is some(named) and named.is_same_file(file.stat())
 }
 
 // An older server doesn't know timed requests, and the oldest doesn't know `fetch` or `rest` at

@@ -66,12 +66,18 @@ fn save(partial: io.File, arrival: Arrival, savers: Int, edit workspace: Workspa
   // A file with a hole in it couldn't be resumed.
   if not inbox.progressed.wait_until(forever, () => Inbox.saved_size() == start) { fail canceled() }
   turn_began = Clock.monotonic()
-  partial.write_at(start, plain) catch e { fail error.other("{e}") }
+  append(partial, start, plain) catch e { fail error.other("{e}") }
   writing = Clock.monotonic() - turn_began
 
   // The savers decode side by side, but write one at a time.
   unpacking = max((decoding + writing) / savers, writing)
   Inbox.mark_saved(start + plain.size, Receipt { receiving, unpacking })
+}
+
+// If someone else has cut the file short, writing at `end` would fill the gap with silence.
+fn append(partial: io.File, end: Size, bytes: [u8]) {
+  if partial.size() != end { fail partial.error(:changed) }
+  partial.write_at(end, bytes)
 }
 
 // Runs on a thread of its own.
