@@ -1,6 +1,7 @@
 // These tests run the real main on a simulated network, disk and clock.
 import codec
 import file_details
+import io
 import sha256
 import sim
 import system
@@ -156,6 +157,31 @@ test "the server keeps only so far ahead, and stops if the file is written to" {
 
     main_host().edit_disk(disk => disk.files["lab/a"].push(0))
     expect send("a", "got 1 1\n") == "error changed\n"
+  })
+}
+
+// Writes over a byte of lab/a, and puts its modification time back, as some editors of tags do.
+fn overwrite_quietly(at: Size) {
+  main_host().edit_disk(disk => with Fs, Disk, FileInfo, FileControl = edit disk {
+    {
+      file = io.Folder.open_to_edit("lab").open_to_write("a")
+      modified = file.stat().modified
+      file.write_at(at, "?")
+      file_details.set_metadata(file, modified: modified)
+    } catch e {
+      panic("{e}")
+    }
+  })
+}
+
+test "a download isn't finished if the file is written to and its time is put back" {
+  set_time_limit(120s)
+  file = wav(silence(66 << 17))
+  with_server([("lab/a", file)], () => {
+    expect send("a", "get a\n").count("piece ") == 64
+    overwrite_quietly(100)
+    overwrite_quietly(file.size - 1)
+    expect send("a", "got 1 1\n".repeat(67)).ends_with("error changed\n")
   })
 }
 
