@@ -14,9 +14,9 @@ import /test/timing { Change, Link, Report, bursty, even, tones }
 with scenarios
 
 // The milliseconds that the server takes to read a piece, and the client to write one.
-data Ends { read_ms: Int = 0, write_ms: Int = 0 }
+pub data Ends { read_ms: Int = 0, write_ms: Int = 0 }
 
-Ends is Disk {
+pub Ends is Disk {
   fn read_at_yielding(
     self,
     file: system.OpenFile,

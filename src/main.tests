@@ -11,8 +11,10 @@ import server/scenarios {
   send_sigterm, start, start_command, wait, write_bytes,
 }
 import ./fingerprint
+import ./links { Ends }
 import ./packing/layout { Layout }
 import ./packing/piece { Method, Piece }
+import ./prefix
 import ./protocol { Receipt, Reply, Request }
 import ./packing/signals { noise, silence, speech, tongue, wav }
 
@@ -160,13 +162,13 @@ test "the server keeps only so far ahead, and stops if the file is written to" {
   })
 }
 
-// Writes over a byte of lab/a, and puts its modification time back, as some editors of tags do.
-fn overwrite_quietly(at: Size) {
+// Writes over some bytes of lab/a, and puts its modification time back, as some editors of tags do.
+fn overwrite_quietly(places: [Int]) {
   main_host().edit_disk(disk => with Fs, Disk, FileInfo, FileControl = edit disk {
     {
       file = io.Folder.open_to_edit("lab").open_to_write("a")
       modified = file.stat().modified
-      file.write_at(at, "?")
+      for at in places { file.write_at(at, "?") }
       file_details.set_metadata(file, modified: modified)
     } catch e {
       panic("{e}")
@@ -179,8 +181,7 @@ test "a download isn't finished if the file is written to and its time is put ba
   file = wav(silence(66 << 17))
   with_server([("lab/a", file)], () => {
     expect send("a", "get a\n").count("piece ") == 64
-    overwrite_quietly(100)
-    overwrite_quietly(file.size - 1)
+    overwrite_quietly([100, file.size - 1])
     expect send("a", "got 1 1\n".repeat(67)).ends_with("error changed\n")
   })
 }
@@ -306,6 +307,102 @@ test "whatever fails, the start of an older version never ends up in a finished 
 
     expect read_file_bytes("home/a") == file
   })
+}
+
+// ## Files that change on the way
+
+const changing_size = 600_000
+
+type Place = Int where 0 <= it < changing_size
+type Pause = Int where 1 <= it <= 40  // milliseconds
+type Verb = fetch | rest | resume
+type Meddling = overwrite(Place, Place) | change_mode | move_away | replace
+type Meddlings = List<(Pause, Meddling)> where it.size <= 4
+
+fn Meddling.apply(self) {
+  if self is :overwrite(first, second) { return overwrite_quietly([first, second]) }
+  main_host().edit_disk(disk => with Fs, Disk, FileInfo, FileControl = edit disk {
+    if self is :change_mode {
+      file_details.chmod("lab/a", 0o640) catch e { panic("{e}") }
+    } else {
+      if self is :move_away { expect Fs.rename(:path("lab/a"), :path("lab/old")) is :done }
+      expect Fs.rename(:path("lab/new"), :path("lab/a")) is :done
+    }
+  })
+}
+
+// Returns the file that a client with `held` would finish, if the server's answer lets it.
+fn finished_copy(held: [u8], seed: fingerprint.Seed, answer: [u8]) -> List<u8>? {
+  var file = copy held, rest = answer
+  loop {
+    (line, after) = rest.cut('\n')
+    rest = after else panic("the server stopped early")
+    match Reply.parse(line) else panic("that's no reply") {
+      :start(from, _) => file.truncate(from)
+      :piece(_, label, size, _) => {
+        file.extend(Piece { label, payload: rest[..size] }.unpack() else panic("it's damaged"))
+        rest = rest[size..]
+      }
+      :kept(digest) => if Reply.kept(digest).line() != kept_line(held, seed) { return none }
+      :done(_, _) => return file
+      :error(:changed) => return none
+      else => panic("that's out of turn")
+    }
+  }
+}
+
+// Each read takes the server 10 ms, so the file can be changed between any two.
+fn check_meddling(verb: Verb, kept: Place, meddlings: Meddlings) {
+  sim.set_max_delay(0ms)
+  var versions: List<List<u8>> = [List.filled(changing_size, u8(0))]
+  (held, seed) = (copy versions[0][..kept], [u8(7); 32])
+  request: Request = match verb {
+    :fetch => :fetch("a", false)
+    :rest => :rest("a", kept, seed, false)
+    :resume => :resume("a", prefix.Prefix { size: kept, digest: sha256.sha256(held) })
+  }
+
+  var answer = List<u8>()
+  scenarios.run(
+    () => with Disk = Ends { read_ms: 10 } { main() },
+    settings: ["serve", "--listen", "127.0.0.1:8090", "--recordings", "lab"],
+    files: [("lab/a", copy versions[0]), ("lab/new", "another recording")],
+    () => {
+      answer = write_bytes("a", request.line() + "got 1 1\n".repeat(3), 1ms).bytes()
+      for (pause, meddling) in meddlings {
+        wait(1ms * pause)
+        meddling.apply()
+        if meddling is :move_away | :replace { break }
+        versions.push_unique(read_file_bytes("lab/a") else panic("it's still there"))
+      }
+
+      wait(1s)
+      answer += write_bytes("a", "", 1s).bytes()
+    },
+  )
+
+  if finished_copy(held, seed, answer) is some(file) {
+    expect versions.has(file)
+  } else {
+    expect versions.size > 1
+  }
+}
+
+test "a download ends with one version of the file, and only a change to its bytes can stop it" (
+  verb: Verb,
+  kept: Place,
+  meddlings: Meddlings,
+) {
+  set_time_limit(120s)
+  check_meddling(verb, kept, meddlings)
+}
+
+test "that holds for a change to both ends of the file, at any moment" {
+  set_time_limit(120s)
+  check_meddling(each(Verb.all), 200_000, [
+    (1 + 10 * each(0..4), :overwrite(0, changing_size - 1)),
+    (1, each(Meddling.change_mode, Meddling.replace)),
+  ])
 }
 
 // ## The client, against a server that the test plays
