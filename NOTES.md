@@ -19,7 +19,7 @@ None.
 - When the link holds a download back, the sending time is within a fifth of the bytes received in that run divided by the link's speed, within the limits that README.md gives. Time that the link spends idle, waiting for either end, isn't sending. A link that has sped up is no longer charged at its old speed.
 - Only regular files directly in the folder are shared. A name that begins with a dot, has a backslash or a control character below the space, or isn't UTF-8 is left out.
 - A WAV file whose samples don't begin in its first 256 KiB, or are wider than 32 bits, is sent as a track of bytes.
-- A file that's replaced by a rename during a download arrives as it was when that download began.
+- A file that's replaced by a rename during a download arrives as it was when that download began. The server then reads it a second time before it says `done`, as it does after a move or a new mode, and that counts toward no stage.
 - A download begins by assuming a link of 1 MiB/s, so its first few pieces are squeezed on any link. A link that shows no delay is believed by degrees, over about the first 2 MB received. Only payloads of 8 KiB or more measure the link, so a file that packs smaller than that throughout stays squeezed.
 - A method that has looked too slow is reconsidered after 256 pieces. One that hasn't been timed is taken to be held up as much as any lighter one is. None is expected to unpack quicker than plain.
 - Packing time includes reading, sampling and waiting for a core. Unpacking time includes writing to the file. Where two cores share a stage, its time is halved. The link's round-trip delay and syncing the disk count toward no stage. Nor does checking what a resumed download has kept, apart from keeping a core busy.

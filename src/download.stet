@@ -1,13 +1,15 @@
 // Sends one recording. While a piece is on the link, the next is being packed, and the client is
 // unpacking an earlier one. Its receipts say how long that took, which steers the pieces to come.
+import crc
 import net
 import queue { Queue }
 import tasks
 import server/listener { Connection, EndReason }
-import ./fingerprint { Seed }
+import ./fingerprint { Fingerprint, Seed }
 import ./helping { Job, Jobs, Ticket }
 import ./outline { Span }
-import ./packing/piece { Workspace }
+import ./packing/piece { Label, Workspace }
+import ./prefix { Prefix }
 import ./preparing { Prepared }
 import ./protocol { Name, Receipt, Refusal, Reply }
 import ./recording { Recording }
@@ -24,10 +26,11 @@ const lookahead = 4
 type Upcoming { span: Span, ticket: Ticket? }
 
 // Where a download begins. With a seed, the client is also sent the fingerprint of what's before
-// that.
+// that. An older client has said that it's `held`.
 pub data Terms {
   from: Size = 0,
   seed: Seed? = none,
+  held: Prefix? = none,
   knows_lanes: Bool = false,
   is_timed: Bool = false,
 }
@@ -49,6 +52,7 @@ type Download {
   workspace: Workspace = Workspace.new(),
   speeds: Speeds,
   in_flight: Deque<Delivery> = Deque(),
+  checksum: u32 = 0,  // of the checksums of the pieces that have been sent
 
   // These count the pieces that the client has confirmed.
   totals: Times = Times {},
@@ -81,11 +85,14 @@ pub fn send(
     speeds: if terms.is_timed { Speeds.for_timed_client() } else { Speeds.new() },
   }
 
-  _ = Queue.new<Reply>(1).with_handle(verdicts => {
-    tasks.all(
+  Queue.new<Reply>(1).with_handle(verdicts => {
+    (_, kept) = tasks.all(
       () => download.send_pieces(edit connection, verdicts),
       () => take_fingerprint(recording, terms, verdicts),
     )
+    if recording.was_touched() and not download.reads_the_same(terms, kept) { fail Refusal.changed }
+
+    while download.in_flight.size > 0 { download.read_receipt(edit connection) }
   }) catch e {
     download.log(name, "interrupted")
     fail e
@@ -95,17 +102,38 @@ pub fn send(
   connection.send(Reply.done(download.totals.limit(), download.totals).line())
 }
 
-fn take_fingerprint(recording: Recording, terms: Terms, verdicts: Verdicts) {
+fn take_fingerprint(recording: Recording, terms: Terms, verdicts: Verdicts) -> Fingerprint? {
   claim before Recording.fingerprint(_, size, seed) { size == terms.from and terms.seed == seed }
 
+  var kept: Fingerprint? = none
   if terms.seed is some(seed) {
-    _ = queue.put(verdicts, Reply.kept(recording.fingerprint(terms.from, seed)) catch e {
-      Reply.error(e)
-    })
+    verdict = Reply.kept(recording.fingerprint(terms.from, seed)) catch e { Reply.error(e) }
+    if verdict is :kept(digest) { kept = digest }
+    _ = queue.put(verdicts, verdict)
   }
 
   queue.close(verdicts)
+  kept
 }
+
+// Reads all of the file again. If nothing differs from the first time, the client has the file as
+// it was between the two.
+fn Download.reads_the_same(edit self, terms: Terms, kept: Fingerprint?) -> Bool {
+  if terms.held is some(held) and not @recording.starts_with(held) { return false }
+  if terms.seed is some(seed) and kept != @recording.fingerprint(terms.from, seed) { return false }
+  var checksum = u32(0), at = terms.from
+  while at < @recording.size() {
+    if not tasks.yield_now() { fail Refusal.stopping }
+    span = @recording.span_at(at)
+    @recording.read(span, edit @plain)
+    checksum = chain(checksum, Label.of(@plain, span.layout, :plain))
+    at += span.size
+  }
+
+  checksum == @checksum
+}
+
+fn chain(checksum: u32, next: Label) -> u32 { crc.crc32(checksum, next.checksum.le_bytes()) }
 
 fn send_verdict(edit connection: Connection, next: tasks.Next<Reply>) {
   :ok(verdict) = next else return
@@ -130,7 +158,6 @@ fn Download.send_pieces(edit self, edit connection: Connection, verdicts: Verdic
   }
 
   send_verdict(edit connection, queue.pop(verdicts))
-  while @in_flight.size > 0 { @read_receipt(edit connection) }
 }
 
 fn Download.look_ahead(edit self) {
@@ -212,6 +239,7 @@ fn Download.send_piece(
   }
 
   @in_flight.push_back(delivery)
+  @checksum = chain(@checksum, label)
   if label.method is not :runs {
     sending = @speeds.forecast(label.method, label.size, delivery.sent_size).times.sending
     @wants_help =

@@ -3,6 +3,7 @@
 // squeeze fetch NAME --from HOST:PORT --into FOLDER
 import cli
 import cores
+import file_details
 import io
 import net
 import settings
@@ -52,6 +53,7 @@ fn serve(address: net.Address, folder: Path) -> u8 {
     io.File.stat,
     io.File.read_at,
     io.File.read_exact,
+    file_details.metadata_of,
   ]
 
   _ = io.Folder.open_to_read(folder) catch e { return io.report(2, "squeeze: {e}") }

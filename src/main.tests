@@ -182,7 +182,8 @@ test "a download isn't finished if the file is written to and its time is put ba
   with_server([("lab/a", file)], () => {
     expect send("a", "get a\n").count("piece ") == 64
     overwrite_quietly([100, file.size - 1])
-    expect send("a", "got 1 1\n".repeat(67)).ends_with("error changed\n")
+    expect send("a", "got 1 1\n".repeat(67)).count("piece ") == 3
+    expect send("a", "") == "error changed\n"
   })
 }
 

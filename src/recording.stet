@@ -1,5 +1,7 @@
 // A shared file that's open for one download.
+import file_details
 import io
+import system { FileTime }
 import ./fingerprint { Fingerprint, Seed }
 import ./outline { Outline, Span }
 import ./packing/layout { max_piece_size }
@@ -9,7 +11,7 @@ import ./protocol { Name, Refusal }
 pub type Recording { file: io.File, pub readonly version: Version }
 
 // A file as it was when a download opened it.
-pub type Version { name: Name, stat: io.Stat, outline: Outline }
+pub type Version { name: Name, stat: io.Stat, touched_at: FileTime, outline: Outline }
 
 // An io.Folder follows no link, so nothing outside the folder can be opened.
 pub fn Recording.open(folder: Path, name: Name) -> Recording fails Refusal {
@@ -26,11 +28,17 @@ pub fn Recording.open(folder: Path, name: Name) -> Recording fails Refusal {
   }
 
   opened_as = file.stat() catch e { fail unreadable(e) }
+  touched_at = last_touched(file)
   var head = List.filled(min(opened_as.size, max_piece_size), u8(0))
   read_unchanged(file, opened_as, 0, edit head)
   Recording {
     file,
-    version: Version { name, stat: opened_as, outline: Outline.of(head, opened_as.size) },
+    version: Version {
+      name,
+      stat: opened_as,
+      touched_at,
+      outline: Outline.of(head, opened_as.size),
+    },
   }
 }
 
@@ -55,6 +63,12 @@ pub fn Recording.read(self, span: Span, edit bytes: List<u8>) fails Refusal {
   read_unchanged(@file, @version.stat, span.start, edit bytes)
 }
 
+// Whether anything has been done to the file since it was opened. That includes a write that put
+// its modification time back, but also a rename or a new mode.
+pub fn Recording.was_touched(self) -> Bool fails Refusal {
+  last_touched(@file) != @version.touched_at
+}
+
 // Of the first `size` bytes.
 pub fn Recording.fingerprint(self, size: Size, seed: Seed) -> Fingerprint fails Refusal {
   fingerprint.of(
@@ -77,7 +91,12 @@ pub fn Recording.starts_with(self, held: Prefix) -> Bool fails Refusal {
   own == held
 }
 
-// Fails if the file has been written to since it was opened, or a download would mix two versions.
+fn last_touched(file: io.File) -> FileTime fails Refusal {
+  file_details.metadata_of(file).changed catch e { fail unreadable(e) }
+}
+
+// Fails if the file's size or modification time has changed since it was opened, or a download
+// would mix two versions.
 fn read_unchanged(file: io.File, opened_as: io.Stat, at: Size, edit bytes: [u8]) fails Refusal {
   size = file.read_at(at, edit bytes) catch e { fail unreadable(e) }
   now = file.stat() catch e { fail unreadable(e) }

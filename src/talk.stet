@@ -45,7 +45,7 @@ fn terms_of(request: Request, recording: Recording) -> Terms {
   }
 
   match request {
-    :resume(_, held) => Terms { from: if recording.starts_with(held) { held.size } else { 0 } }
+    :resume(_, held) if recording.starts_with(held) => Terms { from: held.size, held }
     :rest(_, from, seed, is_timed) if from <= recording.size() => Terms {
       from,
       seed,
@@ -53,7 +53,7 @@ fn terms_of(request: Request, recording: Recording) -> Terms {
       is_timed,
     }
     :rest(_, _, _, is_timed) | :fetch(_, is_timed) => Terms { knows_lanes: true, is_timed }
-    :list | :get(_) => Terms {}
+    :list | :get(_) | :resume(_, _) => Terms {}
   }
 }
 
