@@ -1,0 +1,51 @@
+import sim
+import system { FakeDisk }
+import ./packing/layout
+import ./packing/piece
+
+with Fs, Disk, FileInfo, FileControl = FakeDisk.new()
+
+// Some pieces arrive together. Other work then keeps the savers off their cores for `held_ms`.
+data Batch { pieces: Int, held_ms: Int }
+
+// Returns the total unpacking time in the receipts. There's a second's rest after each batch, and
+// the work itself takes no time.
+fn unpacking_time(savers: Int, batches: [Batch]) -> Duration {
+  sim.set_max_delay(0ms)
+  partial = io.open_to_write("partial")
+  with Inbox = inbox.Contents.new() {
+    Inbox.open(0, :good)
+    _ = tasks.all(
+      () => tasks.map_index(savers, _ => save_pieces(partial, savers)),
+      () => {
+        var start = 0
+        for Batch { pieces, held_ms } in batches {
+          for _ in 0..pieces {
+            Inbox.add(Arrival {
+              start,
+              piece: piece.pack("a", layout.single_bytes, :plain),
+              receiving: 0s,
+            })
+
+            start += 1
+          }
+
+          Sim.block_core(held_ms)
+          _ = tasks.sleep(1s)
+          expect Inbox.saved_size() == start
+        }
+
+        Inbox.close()
+      },
+    )
+
+    var total = 0s
+    for receipt in Inbox.take_news().receipts { total += receipt.unpacking }
+
+    total
+  }
+}
+
+test "a wait for a core between pieces counts as unpacking" {
+  expect unpacking_time(each(1, 2), [Batch { pieces: 10, held_ms: 500 }]) == 500ms
+}
