@@ -1,4 +1,4 @@
-// Times the built program on 20 minutes of tones, over quick links. It needs an idle computer, so
+// Times the built program on 20 minutes of tones, over quick links. It needs four idle cores, so
 // the gate doesn't run it. After `stet build`, run it in an empty folder, with the full path of
 // tmp/main in PROGRAM.
 import exec
@@ -60,6 +60,40 @@ fn while_busy<E>(work: fn() fails E) {
   _ = exec.stop(other, :term, 10s)
 }
 
+// Gives the client two cores, and makes it share each with four other programs.
+fn check_starved_client(program: Str) {
+  others = ["2", "3"].flat_map(core => List.filled(4, core)).map(core => {
+    hog = exec.any_program("taskset", ["-c", core, "timeout", "60", "cksum", "/dev/zero"])
+    :started(other) = exec.start(hog, exec.Start {}) else panic("the other work didn't start")
+    other
+  })
+
+  from = "127.0.0.1:{server_port.number()}"
+  arguments: List<Text> = [
+    "-c",
+    "2,3",
+    program,
+    "fetch",
+    "tones.wav",
+    "--from",
+    from,
+    "--into",
+    "home",
+  ]
+  began = Clock.monotonic()
+  result = exec.run(exec.any_program("taskset", arguments), timeout: 50s)
+  elapsed = Clock.monotonic() - began
+  for other in others { _ = exec.stop(other, :term, 10s) }
+
+  output = (result.output_if_ok() else panic("the fetch failed")).utf8_lossy()
+  Console.print("{output}it took {elapsed}")
+  io.remove("home/tones.wav")
+  report = Report.parse(output) else panic("that's no report")
+  if report.limit != "unpacking" or report.unpacking < elapsed * 2 / 3 {
+    panic("a starved client's time went missing")
+  }
+}
+
 fn main() {
   program = Env.get("PROGRAM") else panic("PROGRAM isn't set")
   file = timing.tones(1200)
@@ -102,6 +136,8 @@ fn main() {
   while_busy(
     () => for link in [even(60_000_000), bursty(60_000_000)] { _ = fetch(program, file, link) }
   )
+
+  check_starved_client(program)
 
   // The link also has to wait while the server checks what was kept, which isn't sending.
   for link in [bursty(12_500_000), bursty(50_000_000)] {

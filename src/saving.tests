@@ -49,3 +49,16 @@ fn unpacking_time(savers: Int, batches: [Batch]) -> Duration {
 test "a wait for a core between pieces counts as unpacking" {
   expect unpacking_time(each(1, 2), [Batch { pieces: 10, held_ms: 500 }]) == 500ms
 }
+
+type Savers = Int where 1 <= it <= 2
+type Pieces = Int where 1 <= it <= 8
+type Milliseconds = Int where 0 <= it <= 200
+
+test "a saver is busy for just as long as there's a piece for it" (
+  savers: Savers,
+  drawn: List<(Pieces, Milliseconds)>,
+) {
+  batches = drawn.map(((pieces, held_ms)) => Batch { pieces, held_ms })
+  busy_ms = batches.sum(batch => batch.held_ms * min(batch.pieces, savers))
+  expect unpacking_time(savers, batches) == 1ms * busy_ms / savers
+}
