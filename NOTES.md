@@ -22,7 +22,7 @@ None.
 - A file that's replaced by a rename during a download arrives as it was when that download began. The server then reads it a second time before it says `done`, as it does after a move or a new mode, and that counts toward no stage.
 - A download begins by assuming a link of 1 MiB/s, so its first few pieces are squeezed on any link. A link that shows no delay is believed by degrees, over about the first 2 MB received. Only payloads of 8 KiB or more measure the link, so a file that packs smaller than that throughout stays squeezed.
 - A method that has looked too slow is reconsidered after 256 pieces. One that hasn't been timed is taken to be held up as much as any lighter one is. None is expected to unpack quicker than plain.
-- Packing time includes reading, sampling and waiting for a core. Unpacking time includes writing to the file. Where two cores share a stage, its time is halved. The link's round-trip delay and syncing the disk count toward no stage. Nor does checking what a resumed download has kept, apart from keeping a core busy.
+- Packing time includes reading, sampling and waiting for a core. Unpacking time runs while any piece that has arrived is unsaved, so it includes writing to the file and waiting for a core. Where two cores share a stage, its time is halved. The link's round-trip delay and syncing the disk count toward no stage. Nor does checking what a resumed download has kept, apart from keeping a core busy.
 - What a resumed download has kept is checked while the rest arrives. If it's wrong, the client connects again and fetches the whole file, and the server logs the first try as interrupted.
 - If stages tie, the limit is sending, and then packing. A download that's interrupted is reported only in the server's log.
 - Either end gives up on a download after five minutes of silence. A shutdown interrupts downloads, which can then be resumed.

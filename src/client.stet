@@ -27,7 +27,7 @@ data Tally { received: Int = 0, pieces: [Int; 4] = [0; 4] }
 // More threads than this would only wait for their turn at the file.
 const max_savers = 2
 
-type Job = save(savers: Int) | check(kept: Size, seed: Seed)
+type Job = save | check(kept: Size, seed: Seed)
 
 locked port Threads = cores.Crew<Job>
 
@@ -147,7 +147,7 @@ fn download(server: settings.Peer, request: Request, partial: io.File) -> Report
       () => converse(server, request, partial),
       job => {
         match job {
-          :save(savers) => saving.save_pieces(partial, savers)
+          :save => saving.save_pieces(partial)
           :check(kept, seed) => saving.check_kept(partial, kept, seed)
         }
       },
@@ -162,7 +162,7 @@ fn start_thread(job: Job) {
 fn converse(server: settings.Peer, request: Request, partial: io.File) -> Report {
   // Whatever is kept begins as unchecked, unless the server was sent its hash and chose to go on
   // from there.
-  claim before Inbox.open(from, kept) {
+  claim before Inbox.open(from, kept, _) {
     (kept is :unchecked
         or (kept is :good and (from == 0 or (request is :resume(_, held) and from == held.size))))
       and any io.File.resize(_, size) returned _ { size == from }
@@ -192,15 +192,15 @@ fn converse(server: settings.Peer, request: Request, partial: io.File) -> Report
   var link = Meter.new(Clock.monotonic())
   if from > size or (from != 0 and from != request.held_size()) { fail out_of_turn() }
   partial.resize(from)
+  savers = if size - from > layout.max_piece_size { min(cores.count(), max_savers) } else { 1 }
 
   // What's kept is checked while the rest arrives.
   needs_check = from > 0 and request is :rest(_, _, _, _)
-  Inbox.open(from, if needs_check { :unchecked } else { :good })
+  Inbox.open(from, if needs_check { :unchecked } else { :good }, savers)
   if needs_check and request is :rest(_, _, seed, _) { start_thread(:check(from, seed)) }
 
   // This thread only receives the pieces, so that unpacking doesn't look like a slow link.
-  savers = min(min(cores.count(), max_savers), (size - from).ceil_div(layout.max_piece_size))
-  for _ in 0..savers { start_thread(:save(savers)) }
+  for _ in 0..savers { start_thread(:save) }
 
   (tally, _, _) = tasks.all(
     () => receive_pieces(edit connection, edit link, from, size, needs_check),

@@ -2,6 +2,7 @@
 // order.
 import error
 import tasks
+import ./backlog { Backlog, Savers }
 import ./fingerprint { Fingerprint }
 import ./packing/layout { PieceSize, max_piece_size }
 import ./packing/piece { Piece }
@@ -50,6 +51,7 @@ pub type Contents {
   kept: Kept = :unchecked,
   waiting: Deque<Arrival> = Deque(),
   waiting_size: Int = 0,
+  backlog: Backlog,
   small_buffers: List<List<u8>> = [],
   large_buffers: List<List<u8>> = [],
   closed: Bool = false,
@@ -63,14 +65,14 @@ pub type Contents {
 // What the other threads have done since the receiver last asked.
 pub data News { saved: Size, kept: Kept, receipts: List<Receipt>, failure: error.Error? }
 
-pub fn Contents.new() -> Contents { Contents {} }
+pub fn Contents.new() -> Contents { Contents { backlog: Backlog.new(1, Clock.monotonic()) } }
 
 // ## For the receiver
 
-fn Contents.open(edit self, from: Size, kept: Kept) {
+fn Contents.open(edit self, from: Size, kept: Kept, savers: Savers) {
   claim @saved == from and @kept == kept
 
-  self = Contents { saved: from, kept }
+  self = Contents { saved: from, kept, backlog: Backlog.new(savers, Clock.monotonic()) }
 }
 
 fn Contents.has_room(self) -> Bool { has_room_after(@waiting.size, @waiting_size) }
@@ -91,6 +93,7 @@ fn Contents.take_buffer(edit self, size: PieceSize) -> List<u8> {
 
 fn Contents.add(edit self, take arrival: Arrival) {
   @waiting_size += arrival.piece.payload.size
+  @backlog.add(Clock.monotonic())
   @waiting.push_back(arrival)
   arrived.wake_all()
 }
@@ -132,9 +135,12 @@ fn Contents.give_back(edit self, take buffer: List<u8>) {
 
 fn Contents.saved_size(self) -> Size { @saved }
 
-fn Contents.mark_saved(edit self, end: Size, receipt: Receipt) {
+fn Contents.mark_saved(edit self, end: Size, receiving: Duration, writing: Duration) {
   @saved = end
-  @receipts.push(receipt)
+
+  // The savers decode side by side, but write one at a time.
+  unpacking = max(@backlog.remove(Clock.monotonic()), writing)
+  @receipts.push(Receipt { receiving, unpacking })
   @announce()
 }
 

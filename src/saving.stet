@@ -17,8 +17,8 @@ const min_size_to_sync = 4 << 20
 
 pub fn canceled() -> error.Error { error.other("the download was canceled") }
 
-// Runs on each of `savers` threads, until the inbox is closed and empty.
-pub fn save_pieces(partial: io.File, savers: Int) {
+// Runs on each saver's thread, until the inbox is closed and empty.
+pub fn save_pieces(partial: io.File) {
   var workspace = Workspace.new()
   loop {
     var next: tasks.Next<Arrival> = :not_yet
@@ -28,13 +28,12 @@ pub fn save_pieces(partial: io.File, savers: Int) {
     })
 
     :ok(arrival) = take next else return
-    save(partial, arrival, savers, edit workspace) catch e { return Inbox.give_up(e) }
+    save(partial, arrival, edit workspace) catch e { return Inbox.give_up(e) }
     Inbox.give_back(take arrival.piece.payload)
   }
 }
 
-fn save(partial: io.File, arrival: Arrival, savers: Int, edit workspace: Workspace)
-    fails error.Error {
+fn save(partial: io.File, arrival: Arrival, edit workspace: Workspace) fails error.Error {
   // A piece is written at its own place, and only if it has passed its check.
   claim before io.File.write_at(_, at, bytes) {
     at == arrival.start
@@ -53,25 +52,19 @@ fn save(partial: io.File, arrival: Arrival, savers: Int, edit workspace: Workspa
   }
 
   // It only counts as saved once that write has succeeded.
-  claim before Inbox.mark_saved(end, _) {
+  claim before Inbox.mark_saved(end, _, _) {
     end == arrival.start + arrival.piece.label.size and io.File.write_at returned _
   }
 
   Arrival { start, piece: packed, receiving } = arrival
-  began = Clock.monotonic()
   if not workspace.unpack(packed) { fail error.other("the piece at byte {start} is damaged") }
   plain = workspace.plain_form(packed)
-  decoding = Clock.monotonic() - began
 
   // A file with a hole in it couldn't be resumed.
   if not inbox.progressed.wait_until(forever, () => Inbox.saved_size() == start) { fail canceled() }
-  turn_began = Clock.monotonic()
+  began = Clock.monotonic()
   append(partial, start, plain) catch e { fail error.other("{e}") }
-  writing = Clock.monotonic() - turn_began
-
-  // The savers decode side by side, but write one at a time.
-  unpacking = max((decoding + writing) / savers, writing)
-  Inbox.mark_saved(start + plain.size, Receipt { receiving, unpacking })
+  Inbox.mark_saved(start + plain.size, receiving, Clock.monotonic() - began)
 }
 
 // If someone else has cut the file short, writing at `end` would fill the gap with silence.

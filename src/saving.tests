@@ -14,9 +14,9 @@ fn unpacking_time(savers: Int, batches: [Batch]) -> Duration {
   sim.set_max_delay(0ms)
   partial = io.open_to_write("partial")
   with Inbox = inbox.Contents.new() {
-    Inbox.open(0, :good)
+    Inbox.open(0, :good, savers)
     _ = tasks.all(
-      () => tasks.map_index(savers, _ => save_pieces(partial, savers)),
+      () => tasks.map_index(savers, _ => save_pieces(partial)),
       () => {
         var start = 0
         for Batch { pieces, held_ms } in batches {
@@ -50,12 +50,12 @@ test "a wait for a core between pieces counts as unpacking" {
   expect unpacking_time(each(1, 2), [Batch { pieces: 10, held_ms: 500 }]) == 500ms
 }
 
-type Savers = Int where 1 <= it <= 2
+type SaverCount = Int where 1 <= it <= 2
 type Pieces = Int where 1 <= it <= 8
 type Milliseconds = Int where 0 <= it <= 200
 
 test "a saver is busy for just as long as there's a piece for it" (
-  savers: Savers,
+  savers: SaverCount,
   drawn: List<(Pieces, Milliseconds)>,
 ) {
   batches = drawn.map(((pieces, held_ms)) => Batch { pieces, held_ms })
