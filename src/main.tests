@@ -104,6 +104,16 @@ test "nothing but the folder's own visible files can be fetched" {
   })
 }
 
+test "a name that isn't UTF-8 isn't listed or served" {
+  bytes: List<u8> = each([0xe9], [0xc3], [0xc0, 0xaf], [0xed, 0xa0, 0x80])
+  name = system.decode_file_name(concat(["caf", bytes]))
+  with_server([("lab/café", "1"), ("lab/{name}", "x")], () => {
+    expect send("list", "list\n") == "file 1 café\nend\n"
+    expect send("get", "get {name}\n") == "error not_found\n"
+    expect fetch("café").exit_code == 0
+  })
+}
+
 test "a symbolic link isn't listed or followed, by any request" {
   target = each("../secret", "/secret", "a", ".key", "..")
   zeros = "00".repeat(32)
