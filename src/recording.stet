@@ -13,11 +13,16 @@ pub type Recording { file: io.File, pub readonly version: Version }
 // A file as it was when a download opened it.
 pub type Version { name: Name, stat: io.Stat, touched_at: FileTime, outline: Outline }
 
+// A folder gives any name as text, with an escape for each byte that isn't UTF-8. Name allows
+// those, since an older server may list them.
+pub fn is_utf8(name: Name) -> Bool { system.raw_name_bytes(name).utf8() is not none }
+
 // An io.Folder follows no link, so nothing outside the folder can be opened.
 pub fn Recording.open(folder: Path, name: Name) -> Recording fails Refusal {
   claim before io.Folder.open_to_read(path) { path == folder }
   claim before io.Folder.open(_, path) { path == name }
 
+  if not is_utf8(name) { fail Refusal.not_found }
   shared = io.Folder.open_to_read(folder) catch e { fail unreadable(e) }
   file = shared.open(name) catch e {
     fail if e.reason is :missing | :is_folder | :not_file | :link {

@@ -64,7 +64,7 @@ fn send_list(edit connection: listener.Connection, folder: Path) {
   }
 
   for entry in entries {
-    if entry.stat.kind is :file and Name.of(entry.name) is some(name) {
+    if entry.stat.kind is :file and Name.of(entry.name) is some(name) and recording.is_utf8(name) {
       connection.send(Reply.file(entry.stat.size, name).line())
     }
   }
