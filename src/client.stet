@@ -62,7 +62,19 @@ pub fn fetch(server: settings.Peer, name: Name, into: Path) -> Report {
     complete failed _ and after complete(_, _, file) failed _ { still_leads_to(path, file) }
   }
 
-  claim never uses io.Folder.rename
+  // Only `save` puts bytes in a file, or counts them as saved, and there's no other way to a name.
+  claim never uses Inbox.mark_saved except [saving.save]
+  claim never uses files except [
+    files.read,
+    saving.save,
+    io.File.resize,
+    io.Folder.open_or_create,
+    io.Folder.open_to_write,
+    io.Folder.remove,
+    io.Folder.rename_new,
+    io.File.lock,
+    io.File.sync,
+  ]
 
   folder = io.Folder.open_or_create(into)
   if folder.exists(name) { fail folder.error(name, :exists) }

@@ -62,6 +62,9 @@ pub type Contents {
   // Nothing but a fingerprint changes the verdict on what was kept, once a download has begun.
   claim every method except [open, add_fingerprint] { @kept == old @kept }
 
+  // Nothing counts as saved until it's marked so.
+  claim every method except [open, mark_saved] { @saved == old @saved }
+
 // What the other threads have done since the receiver last asked.
 pub data News { saved: Size, kept: Kept, receipts: List<Receipt>, failure: error.Error? }
 
@@ -133,9 +136,15 @@ fn Contents.give_back(edit self, take buffer: List<u8>) {
   }
 }
 
-fn Contents.saved_size(self) -> Size { @saved }
+fn Contents.saved_size(self) -> Size {
+  claim result == @saved
+
+  @saved
+}
 
 fn Contents.mark_saved(edit self, end: Size, receiving: Duration, writing: Duration) {
+  claim @saved == end
+
   @saved = end
 
   // The savers decode side by side, but write one at a time.
