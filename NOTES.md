@@ -1,7 +1,10 @@
 # Notes
 
 ## Open questions about the spec
-None.
+1. **Should the report name the disk and the round trip as limits?** Neither is a stage today. With a round trip of 0.3 s, 806 MB took 15 s and was "limited by sending" at 0.4 s, since only 64 pieces go ahead of the receipts. A disk that takes seconds to sync is left out too. The alternative is to count syncing as unpacking, and to let more pieces go ahead, which changes the protocol.
+2. **Should strangers be able to keep the server busy?** There's no sign-in, and a request to resume has the server read all that the client says it kept, even if it then hangs up. Forty such lines for a file of 2.4 GB cost two minutes of CPU. The alternative is a sign-in, or a limit on those checks that would also delay real clients.
+3. **Must a resume work if the server needs over five minutes to read what was kept?** That's 30 GB at 100 MB/s. Today the client takes the wait for silence and gives up, each time, until `.NAME.part` is removed. The alternative is a new line in the protocol that says the server is still reading.
+4. **How exact must rule 6 be on a starved server, or between clocks that drift?** README.md gives today's limits. Doing better needs the server to tell a full link from a wait for its core, and the two ends to compare clocks as they go.
 
 ## Rules that must always hold
 1. Every sample that I download is exactly the whole number that was recorded. If it can't be, I get an error and no finished file.
@@ -18,6 +21,7 @@ None.
 - Older clients and servers keep working. Either end falls back on the requests and methods that both know.
 - When the link holds a download back, the sending time is within a fifth of the bytes received in that run divided by the link's speed, within the limits that README.md gives. Time that the link spends idle, waiting for either end, isn't sending. A link that has sped up is no longer charged at its old speed.
 - Only regular files directly in the folder are shared. A name that begins with a dot, has a backslash or a control character below the space, or isn't UTF-8 is left out.
+- `list` shows any other control character or direction mark as �, so that name has to be typed from elsewhere. It manages a folder of 300,000 files, but not one of 600,000.
 - A WAV file whose samples don't begin in its first 256 KiB, or are wider than 32 bits, is sent as a track of bytes.
 - A file that's replaced by a rename during a download arrives as it was when that download began. The server then reads it a second time before it says `done`, as it does after a move or a new mode, and that counts toward no stage.
 - A download begins by assuming a link of 1 MiB/s, so its first few pieces are squeezed on any link. A link that shows no delay is believed by degrees, over about the first 2 MB received. Only payloads of 8 KiB or more measure the link, so a file that packs smaller than that throughout stays squeezed.
@@ -26,5 +30,5 @@ None.
 - What a resumed download has kept is checked while the rest arrives. If it's wrong, the client connects again and fetches the whole file, and the server logs the first try as interrupted.
 - If stages tie, the limit is sending, and then packing. A download that's interrupted is reported only in the server's log.
 - Either end gives up on a download after five minutes of silence. A shutdown interrupts downloads, which can then be resumed.
-- `fetch` keeps an unfinished download as `.NAME.part`. It refuses to replace a file, or to run while another fetch has the same file in the same folder. It fails if that file is moved, removed or resized while it runs.
+- `fetch` keeps an unfinished download as `.NAME.part`. It refuses to replace a file, or to run while another fetch has the same file in the same folder. It fails if that file is moved, removed or resized while it runs. Only a name's first 249 bytes are used there, so longer names that begin alike share that file. It's written in place, so a hard link to it changes too.
 - The exit code is 2 for a bad option or a shared folder that can't be opened, and 1 for any other failure.
