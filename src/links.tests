@@ -9,7 +9,7 @@ import ./main
 import ./packing/layout
 import ./packing/signals
 import ./stages { Stage, Times }
-import /test/timing { Change, Link, Report, bursty, even, tones }
+import /test/timing { Change, Link, Report, bursty, distant, even, time_allowed, tones }
 
 with scenarios
 
@@ -65,7 +65,7 @@ pub Ends is Disk {
 // exact, and that the server's log agrees with the report.
 fn fetch(file: [u8], link: Link, ends: Ends = Ends {}, kept: Size = 0) -> Report {
   sim.set_max_delay(0ms)  // The only delays are those of `link` and `ends`.
-  var output = "", logged = ""
+  var output = "", logged = "", elapsed = 0s
   scenarios.run(
     () => with Disk = ends { main.main() },
     settings: ["serve", "--listen", "127.0.0.1:8090", "--recordings", "lab"],
@@ -74,12 +74,13 @@ fn fetch(file: [u8], link: Link, ends: Ends = Ends {}, kept: Size = 0) -> Report
     () => {
       since = checkpoint()
       output = run_command("fetch a --from 127.0.0.1:9000 --into home").stdout
+      elapsed = 1ms * (checkpoint().at - since.at)
       logged = since.log_lines().join(" ")
       expect read_file_bytes("home/a") == file
     },
   )
 
-  report = Report.parse(output) else panic("that's no report")
+  report = Report.parse(output, elapsed) else panic("that's no report")
   expect logged.contains(" sent={report.received} limit={report.limit} ")
   expect ((sending_in(logged) else panic("there's no time")) - report.sending).abs() < 1ms
   report
@@ -128,6 +129,14 @@ test "a link that speeds up isn't charged for the time that a slow client then t
   link = Link { ..bursty(2_000_000), change: Change { after: 1s, speed: 50_000_000 } }
   report = fetch(signals.wav(signals.noise(70 << 17)), link, Ends { write_ms: 40 })
   expect report.limit == "unpacking" and report.is_true_to(link)
+}
+
+test "a long round trip costs a few round trips, and the link is still timed truly" {
+  set_time_limit(120s)
+  (file, link) = (tones(180), distant(12_500_000, 300ms))
+  report = fetch(file, link)
+  expect report.elapsed <= time_allowed(link.time_for(report.received), 300ms)
+  expect report.is_true_to(link) and report.limit == "sending"
 }
 
 type Speed = Int where 20_000 <= it <= 25_000_000

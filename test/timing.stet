@@ -37,23 +37,40 @@ pub fn tones(seconds: Size) -> List<u8> {
 // ## Links
 
 // It carries `speed` bytes a second, in lots of up to `lot` bytes. Each lot is handed over whole,
-// `latency` after a line of that speed would have finished carrying it.
-pub data Link { speed: Int, lot: Int, latency: Duration = 0s, change: Change? = none }
+// `latency` after a line of that speed would have finished carrying it. It has `room` for this many
+// bytes under way.
+pub data Link {
+  speed: Int,
+  lot: Int,
+  latency: Duration = 0s,
+  room: Int = 4_000_000,
+  change: Change? = none,
+} where latency * speed < 1s * room
 
 // The link has this speed once it has been open for a while.
 pub data Change { after: Duration, speed: Int }
 
 // What a link did. `busy` is how long its speed needed for the bytes. `held` is how long it had any
-// on their way, which is more if the relay itself was kept waiting.
+// on their way, apart from its latency, which is more if the relay itself was kept waiting.
 pub data Usage { busy: Duration = 0s, held: Duration = 0s }
 
 pub fn even(speed: Int) -> Link { Link { speed, lot: 4344 } }
 
 pub fn bursty(speed: Int) -> Link { Link { speed, lot: 64 << 10 } }
 
-data Lot { bytes: List<u8>, taken_at: MonotonicTime, time: Duration, due: MonotonicTime }
+pub fn distant(speed: Int, round_trip: Duration) -> Link {
+  Link { ..bursty(speed), latency: round_trip / 2, room: 32_000_000 }
+}
 
-const max_queued_size = 4_000_000
+// The longest that a download may take, if it takes `near` with no delay.
+pub fn time_allowed(near: Duration, round_trip: Duration) -> Duration {
+  near * 6 / 5 + round_trip * 5
+}
+
+// A link has room for its bytes even in lots as small as this.
+const min_lot = 1000
+
+data Lot { bytes: List<u8>, taken_at: MonotonicTime, time: Duration, due: MonotonicTime }
 
 fn Link.speed_after(self, time: Duration) -> Int {
   if @change is some(change) and time >= change.after { change.speed } else { @speed }
@@ -61,7 +78,7 @@ fn Link.speed_after(self, time: Duration) -> Int {
 
 fn Link.carry(self, from: net.ConnId, to: net.ConnId, edit usage: Usage) {
   opened_at = Clock.monotonic()
-  Queue.new<Lot>(max_queued_size / @lot).with_handle(lots => {
+  Queue.new<Lot>(@room / min_lot).with_handle(lots => {
     _ = tasks.all(
       () => {
         var handed_at = opened_at
@@ -70,7 +87,7 @@ fn Link.carry(self, from: net.ConnId, to: net.ConnId, edit usage: Usage) {
           usage.busy += lot.time
           _ = Net.write(to, lot.bytes)
           now = Clock.monotonic()
-          usage.held += now - max(lot.taken_at, handed_at)
+          usage.held += now - max(lot.taken_at + @latency, handed_at)
           handed_at = now
         }
       },
@@ -82,6 +99,11 @@ fn Link.carry(self, from: net.ConnId, to: net.ConnId, edit usage: Usage) {
           time = 1s * size / @speed_after(began - opened_at)
           free_at = began + time
           _ = queue.put(lots, Lot { bytes: bytes.take(), taken_at, time, due: free_at + @latency })
+
+          // Whatever is more than `room` behind these bytes has to be through before more are
+          // taken.
+          room_at = free_at + @latency - 1s * @room / @speed_after(began - opened_at)
+          if room_at > Clock.monotonic() { _ = Timer.sleep(room_at - Clock.monotonic()) }
         }
 
         queue.close(lots)
@@ -115,16 +137,17 @@ pub fn Link.time_for(self, size: Int) -> Duration {
 
 // ## Reports
 
-// What `fetch` printed.
+// What `fetch` printed, and how long it ran.
 pub data Report {
   received: Int,
   limit: Text,
   packing: Duration,
   sending: Duration,
   unpacking: Duration,
+  elapsed: Duration,
 }
 
-pub fn Report.parse(output: Str) -> Report? {
+pub fn Report.parse(output: Str, elapsed: Duration = 0s) -> Report? {
   [sizes, _, times] = output.lines() else return none
   ["limited", "by", limit, _, packing, _, _, sending, _, _, unpacking, _] =
     times.words().list() else return none
@@ -134,6 +157,7 @@ pub fn Report.parse(output: Str) -> Report? {
     packing: try Duration.from_float_seconds(try packing.to_float()),
     sending: try Duration.from_float_seconds(try sending.to_float()),
     unpacking: try Duration.from_float_seconds(try unpacking.to_float()),
+    elapsed,
   }
 }
 
