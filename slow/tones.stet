@@ -5,7 +5,7 @@ import exec
 import io
 import net
 import tasks
-import /test/timing { Change, Link, Report, Usage, bursty, even }
+import /test/timing { Change, Link, Report, Usage, bursty, distant, even, time_allowed }
 
 const server_port: net.Port = 7410
 const relay_port: net.Port = 7411
@@ -23,15 +23,16 @@ fn fetch(program: Str, file: [u8], link: Link?, kept: Size = 0) -> Report {
     "home",
   ]
   listener = net.listen("127.0.0.1", relay_port)
-  (usage, result) = tasks.all(
+  began = Clock.monotonic()
+  (usage, (result, elapsed)) = tasks.all(
     () => if link is some(shaped) { shaped.relay(listener, server_port) } else { Usage {} },
-    () => exec.run(exec.any_program(program, arguments), timeout: 50s),
+    () => (exec.run(exec.any_program(program, arguments), timeout: 50s), Clock.monotonic() - began),
   )
   output = (result.output_if_ok() else panic("the fetch failed")).utf8_lossy()
-  Console.print(output)
+  Console.print("{output}it took {elapsed}")
   if io.read("home/tones.wav") != file { panic("the copy differs") }
   io.remove("home/tones.wav")
-  report = Report.parse(output) else panic("that's no report")
+  report = Report.parse(output, elapsed) else panic("that's no report")
   if link is not none { check_times(report, usage) }
   report
 }
@@ -144,6 +145,15 @@ fn main() {
     resumed = fetch(program, file, link, kept: file.size / 2)
     if resumed.sending > link.time_for(resumed.received) + 30ms {
       panic("an idle link was counted")
+    }
+  }
+
+  for kept in [0, file.size / 2] {
+    near = fetch(program, file, distant(12_500_000, 0s), kept)
+    for round_trip in [100ms, 300ms, 600ms] {
+      far = fetch(program, file, distant(12_500_000, round_trip), kept)
+      if far.elapsed > time_allowed(near.elapsed, round_trip) { panic("a distant link sat idle") }
+      if far.limit != "sending" { panic("a distant link wasn't the limit") }
     }
   }
 

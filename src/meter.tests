@@ -4,13 +4,14 @@ import ./packing/piece { Method }
 import ./protocol
 import ./speeds { Delivery, Speeds }
 import ./stages { Times }
-import /test/timing { Link, bursty, even }
+import /test/timing { Link, bursty, distant, even, time_allowed }
 
 // A meter, with the client's clock.
 type Client { meter: Meter, now: MonotonicTime }
 
-fn Client.new() -> Client {
-  Client { meter: Meter.new(Clock.monotonic()), now: Clock.monotonic() }
+fn Client.new(latency: Duration = 0s) -> Client {
+  now = Clock.monotonic() + latency
+  Client { meter: Meter.new(now), now }
 }
 
 // Keeps looking until bytes come at `due`, and wakes `lateness` after that.
@@ -108,17 +109,29 @@ table Packing | method: Method | size: PieceSize | time: Duration {
   lanes       | :lanes         | 18_500          | 127us
 }
 
-data Outcome { received: Int = 0, totals: Times = Times {} }
+data Outcome { received: Int = 0, totals: Times = Times {}, elapsed: Duration = 0s }
 
 // Sends 20 minutes of tones, choosing each piece's method from the receipts that have come by then.
 // Now and then the client wakes `lateness` late. Other work on its computer holds up the unpacking
-// of each piece by `holdup`.
-fn download(link: Link, lateness: Duration = 0s, holdup: Duration = 0s) -> Outcome {
-  var client = Client.new(), speeds = Speeds.for_timed_client(), outcome = Outcome {}
-  var receipts = Deque<(MonotonicTime, Delivery)>(), now = client.now, link_free_at = client.now
+// of each piece by `holdup`, and it takes `slowness` times as long as the server over a packing.
+fn download(
+  link: Link,
+  lateness: Duration = 0s,
+  holdup: Duration = 0s,
+  slowness: Int = 1,
+  pieces: Int = 3077,
+) -> Outcome {
+  started_at = Clock.monotonic()
+  var client = Client.new(link.latency), speeds = Speeds.for_timed_client(), outcome = Outcome {}
+  var receipts = Deque<(MonotonicTime, Delivery)>(), now = started_at, link_free_at = started_at
   var waiting = Deque<(MonotonicTime, Int)>(), saver_free_at = client.now
-  started_at = client.now
-  for number in 0..3077 {
+  var under_way = Deque<(MonotonicTime, Int)>(), room = link.room
+  for number in 0..pieces {
+    while room < 0 and under_way.pop_front() is some((received_at, size)) {
+      now = max(now, received_at)
+      room += size
+    }
+
     while receipts.first() is some((due, delivery))
         and (due <= now or receipts.size == protocol.max_in_flight) {
       now = max(now, due)
@@ -132,11 +145,14 @@ fn download(link: Link, lateness: Duration = 0s, holdup: Duration = 0s) -> Outco
     now += packing.time
     for at in 0..packing.size by link.lot {
       link_free_at = max(link_free_at, now) + link.time_for(min(link.lot, packing.size - at))
-      client.wait_until(link_free_at, if number % 7 == 0 { lateness } else { 0s })
+      client.wait_until(link_free_at + link.latency, if number % 7 == 0 { lateness } else { 0s })
     }
 
+    under_way.push_back((client.now, packing.size))
+    room -= packing.size
     sending = client.meter.arrive(client.now, now - started_at, packing.size)
-    times = Times { packing: packing.time, sending, unpacking: packing.time + holdup }
+    unpacking = packing.time + (packing.time - Packing.plain.time) * (slowness - 1) + holdup
+    times = Times { packing: packing.time, sending, unpacking }
 
     // The piece waits for its turn to be unpacked, and the client for room to put another.
     turn = max(saver_free_at, client.now)
@@ -154,7 +170,7 @@ fn download(link: Link, lateness: Duration = 0s, holdup: Duration = 0s) -> Outco
 
     receipts.push_back(
       (
-        saver_free_at + 1ms,
+        saver_free_at + 1ms + link.latency,
         Delivery {
           tried: method,
           sent: method,
@@ -168,7 +184,8 @@ fn download(link: Link, lateness: Duration = 0s, holdup: Duration = 0s) -> Outco
     outcome.totals.add(times)
   }
 
-  outcome
+  // Before all that, the client connects and asks. After it come the last receipt and `done`.
+  Outcome { ..outcome, elapsed: saver_free_at - started_at + link.latency * 5 }
 }
 
 type Speed = Int where 100_000 <= it <= 125_000_000
@@ -213,4 +230,46 @@ test "on loopback nearly everything goes plain, even if the client is often late
   outcome = download(bursty(5_000_000_000), each(0s, 300us, 3ms))
   expect outcome.received > 3077 * max_piece_size * 95 / 100
   expect outcome.totals.limit() is not :sending
+}
+
+type RoundTrip = Int where 0 <= it <= 600  // milliseconds
+type Holdup = Int where 0 <= it <= 2000    // microseconds
+type Pieces = Int where 1 <= it <= 10_000
+
+fn check_distant_link(
+  speed: Int,
+  round_trip: Duration,
+  holdup: Duration = 0s,
+  slowness: Int = 1,
+  pieces: Int,
+) {
+  link = Link { ..distant(speed, 0s), room: max(32_000_000, speed * round_trip.ms() / 1000) }
+  near = download(link, 0s, holdup, slowness, pieces)
+  far = download(Link { ..link, latency: round_trip / 2 }, 0s, holdup, slowness, pieces)
+  expect far.elapsed <= time_allowed(near.elapsed, round_trip)
+
+  // A shorter download is one that README.md says can't be timed.
+  busy = link.time_for(far.received)
+  real = Times { ..far.totals, sending: busy }
+  if real.slowest() >= 250ms and far.received >= 400_000 {
+    expect real.of(far.totals.limit()) >= real.slowest() * 4 / 5
+    if far.totals.limit() is :sending { expect (far.totals.sending - busy).abs() <= busy / 5 }
+  }
+}
+
+test "a round trip costs a few round trips, on any link, to any client, for any length" (
+  speed: Speed,
+  ms: RoundTrip,
+  micros: Holdup,
+  pieces: Pieces,
+) {
+  set_time_limit(120s)
+  check_distant_link(speed, 1ms * ms, 1us * micros, pieces: pieces)
+}
+
+// What the server chooses on a wrong guess goes on for a round trip before a receipt can say so.
+test "that holds for hours of sound, even if the link or the client keeps looking quicker than it is" {
+  set_time_limit(120s)
+  (speed, slowness) = each((50_000_000, 1), (200_000_000, 1), (1_250_000_000, 40))
+  check_distant_link(speed, each(100ms, 600ms), slowness: slowness, pieces: 60_000)
 }
