@@ -1,7 +1,7 @@
 # Notes
 
 ## Open questions about the spec
-1. **Should the report name the disk and the round trip as limits?** Neither is a stage today. With a round trip of 0.3 s, 806 MB took 15 s and was "limited by sending" at 0.4 s, since only 64 pieces go ahead of the receipts. A disk that takes seconds to sync is left out too. The alternative is to count syncing as unpacking, and to let more pieces go ahead, which changes the protocol.
+1. **Should the report name the disk as a limit?** A disk that takes seconds to sync is left out today. The alternative is to count syncing as unpacking.
 2. **Should strangers be able to keep the server busy?** There's no sign-in, and a request to resume has the server read all that the client says it kept, even if it then hangs up. Forty such lines for a file of 2.4 GB cost two minutes of CPU. The alternative is a sign-in, or a limit on those checks that would also delay real clients.
 3. **Must a resume work if the server needs over five minutes to read what was kept?** That's 30 GB at 100 MB/s. Today the client takes the wait for silence and gives up, each time, until `.NAME.part` is removed. The alternative is a new line in the protocol that says the server is still reading.
 4. **How exact must rule 6 be on a starved server, or between clocks that drift?** README.md gives today's limits. Doing better needs the server to tell a full link from a wait for its core, and the two ends to compare clocks as they go.
@@ -15,17 +15,19 @@
 6. The stage that I'm told limited my download is the one that really took longest.
 7. Nobody can read anything outside the shared folder.
 8. A link that delivers in bursts isn't taken for a faster one.
+9. A long round trip costs me a few round trips, however long the recording is.
 
 ## Other rules
 - There's no upload. Recordings are copied into the folder, which the server only reads.
 - Older clients and servers keep working. Either end falls back on the requests and methods that both know.
+- Where the network can hold enough under way, a round trip of up to 0.6 s makes a download at most a fifth longer, plus five round trips. Neither end needs much more memory for that, even if the other stops answering. A client too old to ask for times is still sent only 64 pieces in each round trip.
 - When the link holds a download back, the sending time is within a fifth of the bytes received in that run divided by the link's speed, within the limits that README.md gives. Time that the link spends idle, waiting for either end, isn't sending. A link that has sped up is no longer charged at its old speed.
 - Only regular files directly in the folder are shared. A name that begins with a dot, has a backslash or a control character below the space, or isn't UTF-8 is left out.
 - `list` shows any other control character or direction mark as �, so that name has to be typed from elsewhere. It manages a folder of 300,000 files, but not one of 600,000.
 - A WAV file whose samples don't begin in its first 256 KiB, or are wider than 32 bits, is sent as a track of bytes.
 - A file that's replaced by a rename during a download arrives as it was when that download began. The server then reads it a second time before it says `done`, as it does after a move or a new mode, and that counts toward no stage.
-- A download begins by assuming a link of 1 MiB/s, so its first few pieces are squeezed on any link. A link that shows no delay is believed by degrees, over about the first 2 MB received. Only payloads of 8 KiB or more measure the link, so a file that packs smaller than that throughout stays squeezed.
-- A method that has looked too slow is reconsidered after 256 pieces. One that hasn't been timed is taken to be held up as much as any lighter one is. None is expected to unpack quicker than plain.
+- A download begins by assuming a link of 1 MiB/s, so its first few pieces are squeezed on any link. A link that shows no delay is believed by degrees, over about the first 2 MB received, and on a distant link over a few round trips. Only payloads of 8 KiB or more measure the link, so a file that packs smaller than that throughout stays squeezed.
+- A method that has looked too slow is reconsidered after 256 pieces, and on a distant link about 16 round trips more. One that hasn't been timed is taken to be held up as much as any lighter one is. None is expected to unpack quicker than plain.
 - Packing time includes reading, sampling and waiting for a core. Unpacking time runs while any piece that has arrived is unsaved, so it includes writing to the file and waiting for a core. Where two cores share a stage, its time is halved. The link's round-trip delay and syncing the disk count toward no stage. Nor does checking what a resumed download has kept, apart from keeping a core busy.
 - What a resumed download has kept is checked while the rest arrives. If it's wrong, the client connects again and fetches the whole file, and the server logs the first try as interrupted.
 - If stages tie, the limit is sending, and then packing. A download that's interrupted is reported only in the server's log.

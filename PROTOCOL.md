@@ -26,7 +26,9 @@ In place of any line, the server may send `error WORD` and close. The word is `b
 
 Pieces come in order. Each stands for SIZE bytes of the file from START, at most 262,144, and CRC32 is their checksum. Those bytes are whole *frames*, each with one little-endian sample of WIDTH bytes (1 to 4) for each channel. SENT is the time from when the server sent `start` to when it began to send this piece.
 
-The client answers every piece, and the server sends at most 64 ahead of the answers. RECEIVING is how long the link was busy with the piece. The server adds those up as the sending time, and chooses methods by them. With SENT, it runs from when the piece was sent, or the one before it was through, and src/meter.stet shows how to estimate that. Without SENT, it's the time from the end of the piece's line to the end of its payload, which is too little on a link that delivers in bursts. Either way, a client should keep reading while it unpacks. UNPACKING includes saving, and any wait for a core.
+The client answers every piece, and the server sends 64 ahead of the answers. After a timed request it may send up to 16,384 ahead, if the answers show that the round trip holds that many. A client that has no room for them just stops reading.
+
+RECEIVING is how long the link was busy with the piece. The server adds those up as the sending time, and chooses methods by them. With SENT, it runs from when the piece was sent, or the one before it was through, and src/meter.stet shows how to estimate that. Without SENT, it's the time from the end of the piece's line to the end of its payload, which is too little on a link that delivers in bursts. Either way, a client should keep reading while it unpacks. UNPACKING includes saving, and any wait for a core.
 
 `done` has the total time of each stage. LIMIT names the longest: `packing`, `sending` or `unpacking`.
 

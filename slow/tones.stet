@@ -10,9 +10,14 @@ import /test/timing { Change, Link, Report, Usage, bursty, distant, even, time_a
 const server_port: net.Port = 7410
 const relay_port: net.Port = 7411
 
-// Fetches the file over the link, or else straight from the server, and checks the copy.
-fn fetch(program: Str, file: [u8], link: Link?, kept: Size = 0) -> Report {
+// Fetches the file over the link, or else straight from the server, and checks the copy. If what's
+// kept `is_stale`, one of its bytes is wrong.
+fn fetch(program: Str, file: [u8], link: Link?, kept: Size = 0, is_stale: Bool = false) -> Report {
   io.save("home/.tones.wav.part", file[..kept])
+  if is_stale {
+    io.open_to_write("home/.tones.wav.part").write_at(kept / 2, [~file[kept / 2]])
+  }
+
   port = if link is none { server_port } else { relay_port }
   arguments: List<Text> = [
     "fetch",
@@ -25,7 +30,11 @@ fn fetch(program: Str, file: [u8], link: Link?, kept: Size = 0) -> Report {
   listener = net.listen("127.0.0.1", relay_port)
   began = Clock.monotonic()
   (usage, (result, elapsed)) = tasks.all(
-    () => if link is some(shaped) { shaped.relay(listener, server_port) } else { Usage {} },
+    () => {
+      shaped = link else return Usage {}
+      if is_stale { _ = shaped.relay(listener, server_port) }
+      shaped.relay(listener, server_port)
+    },
     () => (exec.run(exec.any_program(program, arguments), timeout: 50s), Clock.monotonic() - began),
   )
   output = (result.output_if_ok() else panic("the fetch failed")).utf8_lossy()
@@ -148,10 +157,10 @@ fn main() {
     }
   }
 
-  for kept in [0, file.size / 2] {
-    near = fetch(program, file, distant(12_500_000, 0s), kept)
+  for (kept, is_stale) in [(0, false), (file.size / 2, false), (file.size / 2, true)] {
+    near = fetch(program, file, distant(12_500_000, 0s), kept, is_stale)
     for round_trip in [100ms, 300ms, 600ms] {
-      far = fetch(program, file, distant(12_500_000, round_trip), kept)
+      far = fetch(program, file, distant(12_500_000, round_trip), kept, is_stale)
       if far.elapsed > time_allowed(near.elapsed, round_trip) { panic("a distant link sat idle") }
       if far.limit != "sending" { panic("a distant link wasn't the limit") }
     }

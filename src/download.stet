@@ -15,6 +15,7 @@ import ./protocol { Name, Receipt, Refusal, Reply }
 import ./recording { Recording }
 import ./speeds { Delivery, Speeds }
 import ./stages { Times }
+import ./window { Window }
 
 // If the link takes longer than this over a piece, one core can keep up with it.
 const max_time_for_help = 600us
@@ -51,7 +52,7 @@ type Download {
   plain: List<u8> = [],
   workspace: Workspace = Workspace.new(),
   speeds: Speeds,
-  in_flight: Deque<Delivery> = Deque(),
+  in_flight: Window,
   checksum: u32 = 0,  // of the checksums of the pieces that have been sent
 
   // These count the pieces that the client has confirmed.
@@ -83,6 +84,7 @@ pub fn send(
     helper,
     presence: Jobs.enter(),
     speeds: if terms.is_timed { Speeds.for_timed_client() } else { Speeds.new() },
+    in_flight: Window.new(may_widen: terms.is_timed),
   }
 
   Queue.new<Reply>(1).with_handle(verdicts => {
@@ -92,7 +94,7 @@ pub fn send(
     )
     if recording.was_touched() and not download.reads_the_same(terms, kept) { fail Refusal.changed }
 
-    while download.in_flight.size > 0 { download.read_receipt(edit connection) }
+    while download.in_flight.count() > 0 { download.read_receipt(edit connection) }
   }) catch e {
     download.log(name, "interrupted")
     fail e
@@ -146,8 +148,7 @@ fn send_verdict(edit connection: Connection, next: tasks.Next<Reply>) {
 // before it is still being sent.
 fn Download.send_pieces(edit self, edit connection: Connection, verdicts: Verdicts) {
   loop {
-    while @in_flight.size >= protocol.max_in_flight
-        or (@in_flight.size > 0 and has_input(connection)) {
+    while @in_flight.is_full() or (@in_flight.count() > 0 and has_input(connection)) {
       @read_receipt(edit connection)
     }
 
@@ -238,7 +239,7 @@ fn Download.send_piece(
     times: Times { packing: packing + (now - ready_at) },
   }
 
-  @in_flight.push_back(delivery)
+  @in_flight.add(delivery, now)
   @checksum = chain(@checksum, label)
   if label.method is not :runs {
     sending = @speeds.forecast(label.method, label.size, delivery.sent_size).times.sending
@@ -256,10 +257,8 @@ fn Download.read_receipt(edit self, edit connection: Connection) {
   connection.mark_idle()
   receipt =
     Receipt.parse(connection.read_line(protocol.max_line_size)) else fail Refusal.bad_request
-  var delivery = @in_flight.pop_front() else panic("a receipt is only read for a piece in flight")
-  delivery.times.sending = receipt.receiving
-  delivery.times.unpacking = receipt.unpacking
-  @speeds.learn(delivery)
+  delivery = @in_flight.confirm(receipt, Clock.monotonic())
+  @speeds.learn(delivery, @in_flight.lag())
   @totals.add(delivery.times)
   @plain_size += delivery.plain_size
   @sent_size += delivery.sent_size

@@ -12,10 +12,10 @@ import ./protocol { Receipt }
 pub data Arrival { start: Size, piece: Piece, receiving: Duration }
 
 // Receiving pauses while the payloads that wait have this many bytes, or are this many. The link
-// can't be timed during a pause, so there's room for all that the server may send ahead, if it's
-// packed to a sixth or so.
+// can't be timed during a pause, so there's room for the server's fixed lead, if it's packed to a
+// sixth or so.
 const max_waiting_size = 3 << 20
-const max_waiting_count = protocol.max_in_flight
+const max_waiting_count = protocol.min_in_flight
 
 // Payloads' buffers are used again, and come in two sizes.
 const small_buffer_size = 96 << 10

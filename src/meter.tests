@@ -1,9 +1,10 @@
 import ./choice
 import ./inbox
 import ./packing/piece { Method }
-import ./protocol
+import ./protocol { Receipt }
 import ./speeds { Delivery, Speeds }
 import ./stages { Times }
+import ./window { Window }
 import /test/timing { Link, bursty, distant, even, time_allowed }
 
 // A meter, with the client's clock.
@@ -114,28 +115,33 @@ data Outcome { received: Int = 0, totals: Times = Times {}, elapsed: Duration = 
 // Sends 20 minutes of tones, choosing each piece's method from the receipts that have come by then.
 // Now and then the client wakes `lateness` late. Other work on its computer holds up the unpacking
 // of each piece by `holdup`, and it takes `slowness` times as long as the server over a packing.
+// It's `late_start` before it first looks for a piece.
 fn download(
   link: Link,
   lateness: Duration = 0s,
   holdup: Duration = 0s,
   slowness: Int = 1,
   pieces: Int = 3077,
+  late_start: Duration = 0s,
 ) -> Outcome {
   started_at = Clock.monotonic()
   var client = Client.new(link.latency), speeds = Speeds.for_timed_client(), outcome = Outcome {}
-  var receipts = Deque<(MonotonicTime, Delivery)>(), now = started_at, link_free_at = started_at
+  var receipts = Deque<(MonotonicTime, Receipt)>(), now = started_at, link_free_at = started_at
   var waiting = Deque<(MonotonicTime, Int)>(), saver_free_at = client.now
-  var under_way = Deque<(MonotonicTime, Int)>(), room = link.room
+  var under_way = Deque<(MonotonicTime, Int)>()
+  var room = link.room
+  var in_flight = Window.new(may_widen: true)
+  client.now += late_start
   for number in 0..pieces {
     while room < 0 and under_way.pop_front() is some((received_at, size)) {
       now = max(now, received_at)
       room += size
     }
 
-    while receipts.first() is some((due, delivery))
-        and (due <= now or receipts.size == protocol.max_in_flight) {
+    while receipts.first() is some((due, receipt)) and (due <= now or in_flight.is_full()) {
       now = max(now, due)
-      speeds.learn(delivery)
+      delivery = in_flight.confirm(receipt, now)
+      speeds.learn(delivery, in_flight.lag())
       _ = receipts.pop_front()
     }
 
@@ -169,16 +175,17 @@ fn download(
     }
 
     receipts.push_back(
-      (
-        saver_free_at + 1ms + link.latency,
-        Delivery {
-          tried: method,
-          sent: method,
-          plain_size: max_piece_size,
-          sent_size: packing.size,
-          times,
-        },
-      )
+      (saver_free_at + 1ms + link.latency, Receipt { receiving: sending, unpacking })
+    )
+    in_flight.add(
+      Delivery {
+        tried: method,
+        sent: method,
+        plain_size: max_piece_size,
+        sent_size: packing.size,
+        times,
+      },
+      now,
     )
     outcome.received += packing.size
     outcome.totals.add(times)
@@ -242,11 +249,12 @@ fn check_distant_link(
   holdup: Duration = 0s,
   slowness: Int = 1,
   pieces: Int,
+  late_start: Duration = 0s,
 ) {
   link = Link { ..distant(speed, 0s), room: max(32_000_000, speed * round_trip.ms() / 1000) }
   near = download(link, 0s, holdup, slowness, pieces)
-  far = download(Link { ..link, latency: round_trip / 2 }, 0s, holdup, slowness, pieces)
-  expect far.elapsed <= time_allowed(near.elapsed, round_trip)
+  far = download(Link { ..link, latency: round_trip / 2 }, 0s, holdup, slowness, pieces, late_start)
+  expect far.elapsed <= time_allowed(near.elapsed + late_start, round_trip)
 
   // A shorter download is one that README.md says can't be timed.
   busy = link.time_for(far.received)
@@ -265,6 +273,17 @@ test "a round trip costs a few round trips, on any link, to any client, for any 
 ) {
   set_time_limit(120s)
   check_distant_link(speed, 1ms * ms, 1us * micros, pieces: pieces)
+}
+
+// Emptying a long file that was kept in vain takes a while.
+test "a distant link isn't flooded because the client missed how its first pieces came" {
+  check_distant_link(
+    each(2_000_000, 12_500_000),
+    each(100ms, 300ms, 600ms),
+    slowness: 6,
+    pieces: 3077,
+    late_start: 200ms,
+  )
 }
 
 // What the server chooses on a wrong guess goes on for a round trip before a receipt can say so.

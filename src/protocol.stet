@@ -10,8 +10,10 @@ import ./stages { Stage, Times }
 
 pub const max_line_size = 1024
 
-// The most pieces that the server sends ahead of the client's receipts.
-pub const max_in_flight = 64
+// How many pieces the server sends ahead of the client's receipts, on a near link and at most. The
+// most is 4 GiB of a recording, which is more than a computer packs in a round trip.
+pub const min_in_flight = 64
+pub const max_in_flight = 16_384
 
 // How long either end of a download waits for a silent peer. A piece can take minutes on a bad
 // link.

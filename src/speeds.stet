@@ -2,8 +2,9 @@
 must not panic
 
 import ./choice { Forecast }
-import ./packing/layout { PieceSize }
+import ./packing/layout { PieceSize, max_piece_size }
 import ./packing/piece { Method }
+import ./protocol { max_in_flight }
 import ./stages { Times }
 
 // A pace is the time for this many bytes.
@@ -27,6 +28,15 @@ const method_memory = 256
 // long waits.
 const pace_memory = 64
 
+// On a distant link, a wrong guess goes on for a round trip before a receipt can show it, so it has
+// to be rarer. The link's and the methods' memories then count in strides, of which a round trip
+// has this many.
+const strides_per_round_trip = 16
+
+// For the same reason, this part of a round trip is added to the link's time. So one that shows no
+// delay is only believed to be a few times as fast as it has had to be.
+const doubt = 8
+
 // The pace of packing or unpacking, as measured on an ordinary computer with 16-bit samples.
 table typical_pace(method: Method) -> Duration {
   :plain       => 400us
@@ -46,20 +56,26 @@ pub data Delivery {
   times: Times,
 } where times.sending >= 0s
 
-// One end's latest paces at one method, and how many pieces ago the last of them was.
+// How old the news in a receipt is: the round trip, and the pieces that it holds.
+pub data Lag { time: Duration = 0s, pieces: Size = 0 } where time >= 0s
+
+// One end's latest paces at one method, and how many strides ago the last of them was.
 type Gauge { paces: List<Duration> = [], age: Int = 0 } where 0 <= age < method_memory
 
 // There's one for each method, in their order.
 type Gauges = [Gauge; 6]
 
-data Transfer { size: PieceSize, time: Duration } where size >= min_size_to_time and time >= 0s
+// The payloads of one stride.
+data Transfer { count: Int = 1, size: Int, time: Duration }
+  where min_size_to_time <= size <= count * max_piece_size and count <= max_in_flight and time >= 0s
 
 pub type Speeds {
   packing: Gauges = new_gauges(),
   unpacking: Gauges = new_gauges(),
   transfers: List<Transfer> = [],
   link_pace: Duration = first_link_pace,
-} where transfers.size <= link_memory and link_pace >= 0s
+  since_stride: Int = 0,  // pieces
+} where transfers.size <= link_memory and link_pace >= 0s and 0 <= since_stride < max_in_flight
 
 pub fn Speeds.new() -> Speeds { Speeds {} }
 
@@ -85,17 +101,31 @@ pub fn Speeds.forecast(self, method: Method, plain_size: PieceSize, size: PieceS
   Forecast { method, size, times }
 }
 
-pub fn Speeds.learn(edit self, delivery: Delivery) {
+pub fn Speeds.learn(edit self, delivery: Delivery, lag: Lag = Lag {}) {
   Delivery { tried, sent, plain_size, sent_size, times } = delivery
+  stride = 1 + min(lag.pieces, max_in_flight) / strides_per_round_trip
   if plain_size >= min_size_to_time {
-    record(edit @packing, tried, times.packing * mebibyte / plain_size)
-    record(edit @unpacking, sent, times.unpacking * mebibyte / plain_size)
+    ends_stride = @since_stride + 1 >= stride
+    @since_stride = if ends_stride { 0 } else { @since_stride + 1 }
+    record(edit @packing, tried, times.packing * mebibyte / plain_size, ends_stride)
+    record(edit @unpacking, sent, times.unpacking * mebibyte / plain_size, ends_stride)
   }
 
   if sent_size >= min_size_to_time {
+    var latest = Transfer { size: sent_size, time: times.sending }
+    if @transfers.last() is some(open) and open.count < stride {
+      latest = Transfer {
+        count: open.count + 1,
+        size: open.size + sent_size,
+        time: open.time + times.sending,
+      }
+
+      _ = @transfers.pop()
+    }
+
     if @transfers.size == link_memory { _ = @transfers.remove(0) }
-    @transfers.push(Transfer { size: sent_size, time: times.sending })
-    var time = 0s
+    @transfers.push(latest)
+    var time = lag.time / doubt
     for transfer in @transfers { time += transfer.time }
 
     @link_pace = time * mebibyte / @transfers.sum(transfer => transfer.size)
@@ -104,13 +134,15 @@ pub fn Speeds.learn(edit self, delivery: Delivery) {
 
 fn new_gauges() -> Gauges { [Gauge {}, Gauge {}, Gauge {}, Gauge {}, Gauge {}, Gauge {}] }
 
-fn record(edit gauges: Gauges, used: Method, pace: Duration) {
+fn record(edit gauges: Gauges, used: Method, pace: Duration, ends_stride: Bool) {
   for method in Method.all {
     edit gauge = gauges[Int(method)]
     if method == used {
       if gauge.paces.size == pace_memory { _ = gauge.paces.remove(0) }
       gauge.paces.push(pace)
       gauge.age = 0
+    } else if not ends_stride {
+      continue
     } else if gauge.age + 1 < method_memory {
       gauge.age += 1
     } else {

@@ -47,6 +47,22 @@ test "the link's speed is an average of its latest pieces" {
   expect speeds.times(:plain).sending == 0ms
 }
 
+test "on a distant link, its speed and a slow method are remembered for several round trips" {
+  var speeds = Speeds.new()
+  for _ in 0..2 {
+    speeds.learn(delivery(:runs, Times { sending: 1s, unpacking: 1s }), Lag { pieces: 1600 })
+  }
+
+  for round_trips in 1..=17 {
+    for _ in 0..1600 {
+      speeds.learn(delivery(:plain, Times {}), Lag { pieces: 1600 })
+    }
+
+    expect (speeds.times(:plain).sending > 0s) == (round_trips <= 8)
+    expect (speeds.times(:runs).unpacking == 1s) == (round_trips <= 16)
+  }
+}
+
 test "a timed client's link is believed to be fast only as it keeps showing that it is" {
   var speeds = Speeds.for_timed_client()
   speeds.learn(delivery(:plain, Times {}))
