@@ -13,8 +13,13 @@ import /test/timing { Change, Link, Report, bursty, distant, even, time_allowed,
 
 with scenarios
 
-// The milliseconds that the server takes to read a piece, and the client to write one.
-pub data Ends { read_ms: Int = 0, write_ms: Int = 0 }
+// The milliseconds that the server takes to read a piece, and the client to write one and to sync
+// its file.
+pub data Ends { read_ms: Int = 0, write_ms: Int = 0, sync_ms: Int = 0 }
+
+fn Ends.sync_time(self, file: system.OpenFile) -> Duration {
+  if Disk.stat_file(file) is :ok(stat) and stat.kind is :file { 1ms * @sync_ms } else { 0s }
+}
 
 pub Ends is Disk {
   fn read_at_yielding(
@@ -32,6 +37,16 @@ pub Ends is Disk {
     Disk.write_at(file, at, data)
   }
 
+  fn sync(self, file: system.OpenFile, whole: Bool) -> Disk.sync {
+    if @sync_ms > 0 { sim.block_core(@sync_time(file)) }
+    Disk.sync(file, whole)
+  }
+
+  fn sync_yielding(self, file: system.OpenFile, whole: Bool) -> Disk.sync_yielding {
+    if @sync_ms > 0 { _ = Timer.sleep(@sync_time(file)) }
+    Disk.sync_yielding(file, whole)
+  }
+
   forward open,
     open_like,
     open_to_change,
@@ -44,8 +59,6 @@ pub Ends is Disk {
     publish,
     copy_range,
     read_at,
-    sync,
-    sync_yielding,
     resize,
     reserve,
     truncate_and_reopen,
@@ -81,7 +94,10 @@ fn fetch(file: [u8], link: Link, ends: Ends = Ends {}, kept: Size = 0) -> Report
   )
 
   report = Report.parse(output, elapsed) else panic("that's no report")
-  expect logged.contains(" sent={report.received} limit={report.limit} ")
+  expect logged.contains(" sent={report.received} ")
+
+  // The server isn't told how long the client waits for its disk at the end.
+  if ends.sync_ms == 0 { expect logged.contains(" limit={report.limit} ") }
   expect ((sending_in(logged) else panic("there's no time")) - report.sending).abs() < 1ms
   report
 }
@@ -137,6 +153,13 @@ test "a long round trip costs a few round trips, and the link is still timed tru
   report = fetch(file, link)
   expect report.elapsed <= time_allowed(link.time_for(report.received), 300ms)
   expect report.is_true_to(link) and report.limit == "sending"
+}
+
+test "a disk that's slow to sync is the limit, unless the link is slower still" {
+  set_time_limit(120s)
+  (speed, limit) = each((5_000_000, "unpacking"), (200_000, "sending"))
+  report = fetch(tones(60), bursty(speed), Ends { sync_ms: 3000 })
+  expect report.limit == limit and report.unpacking >= 3s and report.is_true_to(bursty(speed))
 }
 
 type Speed = Int where 20_000 <= it <= 25_000_000
