@@ -199,3 +199,23 @@ test "on any link, between any ends, the stage that's named really took longest"
   // milliseconds, so this link can really hold a piece for one more than it should.
   expect report.sending <= real.sending * 6 / 5 + 1ms * pieces
 }
+
+type SyncTime = Int where 1 <= it <= 5000  // milliseconds
+type Latency = Int where 0 <= it <= 300
+
+test "slow syncing counts as unpacking for just as long as it holds a download up" (
+  speed: Speed,
+  latency: Latency,
+  read_ms: Milliseconds,
+  sync_ms: SyncTime,
+  is_resumed: Bool,
+) {
+  set_time_limit(120s)
+  (file, link) = (tones(10), distant(speed, 2ms * latency))
+  kept = if is_resumed { file.size / 4 } else { 0 }
+  quick = fetch(file, link, Ends { read_ms }, kept)
+  slow = fetch(file, link, Ends { read_ms, sync_ms }, kept)
+  expect ((slow.unpacking - quick.unpacking) - (slow.elapsed - quick.elapsed)).abs() <= 10ms
+  times = Times { packing: slow.packing, sending: slow.sending, unpacking: slow.unpacking }
+  expect times.of(Stage.from_name(slow.limit) else panic("that's no stage")) == times.slowest()
+}
