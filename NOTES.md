@@ -1,7 +1,7 @@
 # Notes
 
 ## Open questions about the spec
-1. **Should the report name the disk as a limit?** A disk that takes seconds to sync is left out today. The alternative is to count syncing as unpacking.
+1. **Does a client's check of what it kept count as waiting for its disk?** It's taken to, for as long as it goes on after the last piece is saved and the server has finished. So a resume that waits six minutes to read its own part is limited by unpacking. The alternative is to count only syncing, and that resume would then be blamed on the link.
 2. **Should strangers be able to keep the server busy?** There's no sign-in, and a request to resume has the server read all that the client says it kept, even if it then hangs up. Forty such lines for a file of 2.4 GB cost two minutes of CPU. The alternative is a sign-in, or a limit on those checks that would also delay real clients.
 3. **Must a resume work if the server needs over five minutes to read what was kept?** That's 30 GB at 100 MB/s. Today the client takes the wait for silence and gives up, each time, until `.NAME.part` is removed. The alternative is a new line in the protocol that says the server is still reading.
 4. **How exact must rule 6 be on a starved server, or between clocks that drift?** README.md gives today's limits. Doing better needs the server to tell a full link from a wait for its core, and the two ends to compare clocks as they go.
@@ -28,7 +28,8 @@
 - A file that's replaced by a rename during a download arrives as it was when that download began. The server then reads it a second time before it says `done`, as it does after a move or a new mode, and that counts toward no stage.
 - A download begins by assuming a link of 1 MiB/s, so its first few pieces are squeezed on any link. A link that shows no delay is believed by degrees, over about the first 2 MB received, and on a distant link over a few round trips. Only payloads of 8 KiB or more measure the link, so a file that packs smaller than that throughout stays squeezed.
 - A method that has looked too slow is reconsidered after 256 pieces, and on a distant link about 16 round trips more. One that hasn't been timed is taken to be held up as much as any lighter one is. None is expected to unpack quicker than plain.
-- Packing time includes reading, sampling and waiting for a core. Unpacking time runs while any piece that has arrived is unsaved, so it includes writing to the file and waiting for a core. Where two cores share a stage, its time is halved. The link's round-trip delay and syncing the disk count toward no stage. Nor does checking what a resumed download has kept, apart from keeping a core busy.
+- Packing time includes reading, sampling and waiting for a core. Unpacking time runs while any piece that has arrived is unsaved, so it includes writing to the file and waiting for a core. Where two cores share a stage, its time is halved. The link's round-trip delay counts toward no stage. Nor does checking what a resumed download has kept, apart from keeping a core busy and the wait in the next line.
+- Once the last piece is saved and the server has said `done`, the time that a fetch still waits for its disk counts as unpacking, and the limit is named with it. That's its syncs, the rename, and what's left of its own check. Syncing that holds nothing up doesn't count. The server's log leaves that wait out, so it may name another limit.
 - What a resumed download has kept is checked while the rest arrives. If it's wrong, the client connects again and fetches the whole file, and the server logs the first try as interrupted.
 - If stages tie, the limit is sending, and then packing. A download that's interrupted is reported only in the server's log.
 - Either end gives up on a download after five minutes of silence. A shutdown interrupts downloads, which can then be resumed.

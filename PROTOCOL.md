@@ -30,7 +30,7 @@ The client answers every piece, and the server sends 64 ahead of the answers. Af
 
 RECEIVING is how long the link was busy with the piece. The server adds those up as the sending time, and chooses methods by them. With SENT, it runs from when the piece was sent, or the one before it was through, and src/meter.stet shows how to estimate that. Without SENT, it's the time from the end of the piece's line to the end of its payload, which is too little on a link that delivers in bursts. Either way, a client should keep reading while it unpacks. UNPACKING includes saving, and any wait for a core.
 
-`done` has the total time of each stage. LIMIT names the longest: `packing`, `sending` or `unpacking`.
+`done` has the total time of each stage. LIMIT names the longest: `packing`, `sending` or `unpacking`. The client then adds its last wait for the disk to UNPACKING, and names the limit for itself.
 
 ## Checking what was kept
 After `rest`, the server starts sending pieces at once, while both ends take the fingerprint of their first SIZE bytes. Somewhere between `start` and `done`, it sends `kept FINGERPRINT`, in hex. If that isn't the client's own, the client has to hang up and fetch the whole file.

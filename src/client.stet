@@ -18,8 +18,9 @@ import ./protocol { Name, Refusal, Reply, Request }
 import ./saving { Stale }
 import ./stages { Stage, Times }
 
-// What one run of `fetch` did. `kept` is how much it had from an earlier run.
-pub data Report { size: Size, kept: Size, tally: Tally, limit: Stage, totals: Times }
+// What one run of `fetch` did. `kept` is how much it had from an earlier run. The totals run up to
+// `counted_to`.
+pub data Report { size: Size, kept: Size, tally: Tally, totals: Times, counted_to: MonotonicTime }
 
 // The bytes that came over the link, and the number of pieces that came by each method.
 data Tally { received: Int = 0, pieces: [Int; 4] = [0; 4] }
@@ -95,7 +96,12 @@ pub fn fetch(server: settings.Peer, name: Name, into: Path) -> Report {
   }
 
   folder.rename_new(partial_name, name)
-  report
+
+  // Since the server said `done`, there has been nothing to wait for but the disk.
+  now = Clock.monotonic()
+  var totals = report.totals
+  totals.unpacking += now - report.counted_to
+  Report { ..report, totals, counted_to: now }
 }
 
 // Whether `file` was at `path`, when that was last looked up.
@@ -214,14 +220,27 @@ fn converse(server: settings.Peer, request: Request, partial: io.File) -> Report
   // This thread only receives the pieces, so that unpacking doesn't look like a slow link.
   for _ in 0..savers { start_thread(:save) }
 
-  (tally, _, _) = tasks.all(
-    () => receive_pieces(edit connection, edit link, from, size, needs_check),
+  ((tally, totals, counted_to), _, _) = tasks.all(
+    () => (
+      receive_pieces(edit connection, edit link, from, size, needs_check),
+      receive_totals(edit connection, size),
+      Clock.monotonic(),
+    ),
     () => saving.send_receipts(socket.id(), size),
     () => saving.keep_syncing(partial),
   )
 
-  :done(limit, totals) = read_reply(edit connection) else fail out_of_turn()
-  Report { size, kept: from, tally, limit, totals }
+  Report { size, kept: from, tally, totals, counted_to }
+}
+
+fn receive_totals(edit connection: Connection, size: Size) -> Times {
+  // The server says no more until it has the last receipt.
+  if not inbox.progressed.wait_until(forever, () => Inbox.saved_size() == size) {
+    fail saving.canceled()
+  }
+
+  :done(_, totals) = read_reply(edit connection) else fail out_of_turn()
+  totals
 }
 
 fn receive_pieces(
@@ -349,6 +368,6 @@ pub fn Report.lines(self) -> List<Text> {
   [
     "saved {@size} bytes: kept {@kept}, and received the rest as {@tally.received}",
     "pieces: {counts.join(", ")}",
-    "limited by {@limit.name}: {times.join(", ")}",
+    "limited by {@totals.limit().name}: {times.join(", ")}",
   ]
 }

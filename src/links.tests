@@ -4,14 +4,24 @@
 import net
 import sim
 import system
-import server/scenarios { checkpoint, read_file_bytes, run_command }
+import server/scenarios { checkpoint, read_file_bytes, run_command, wait }
 import ./main
 import ./packing/layout
 import ./packing/signals
 import ./stages { Stage, Times }
-import /test/timing { Change, Link, Report, bursty, distant, even, time_allowed, tones }
+import /test/timing { Change, Link, Report, Usage, bursty, distant, even, time_allowed, tones }
 
 with scenarios
+
+// Keeps what the latest relay did.
+shared port Relay = Record { keep, ended_at }
+type Record { usage: Usage = Usage {} }
+
+fn Record.keep(edit self, usage: Usage) { @usage = usage }
+
+fn Record.ended_at(self) -> MonotonicTime { @usage.handed_at }
+
+with Relay = Record {}
 
 // The milliseconds that the server takes to read a piece, and the client to write one and to sync
 // its file.
@@ -78,16 +88,20 @@ pub Ends is Disk {
 // exact, and that the server's log agrees with the report.
 fn fetch(file: [u8], link: Link, ends: Ends = Ends {}, kept: Size = 0) -> Report {
   sim.set_max_delay(0ms)  // The only delays are those of `link` and `ends`.
-  var output = "", logged = "", elapsed = 0s
+  var output = "", logged = "", elapsed = 0s, exited_at = Clock.monotonic()
   scenarios.run(
     () => with Disk = ends { main.main() },
     settings: ["serve", "--listen", "127.0.0.1:8090", "--recordings", "lab"],
     files: [("lab/a", file), ("home/.a.part", file[..kept])],
-    beside: () => _ = link.relay(net.listen("127.0.0.1", 9000) catch e { panic("{e}") }, 8090),
+    beside: () => Relay.keep(
+      link.relay(net.listen("127.0.0.1", 9000) catch e { panic("{e}") }, 8090)
+    ),
     () => {
-      since = checkpoint()
+      (since, began) = (checkpoint(), Clock.monotonic())
       output = run_command("fetch a --from 127.0.0.1:9000 --into home").stdout
-      elapsed = 1ms * (checkpoint().at - since.at)
+      exited_at = Clock.monotonic()
+      elapsed = exited_at - began
+      wait(1s)  // The relay ends once it hears that the client has.
       logged = since.log_lines().join(" ")
       expect read_file_bytes("home/a") == file
     },
@@ -96,14 +110,21 @@ fn fetch(file: [u8], link: Link, ends: Ends = Ends {}, kept: Size = 0) -> Report
   report = Report.parse(output, elapsed) else panic("that's no report")
   expect logged.contains(" sent={report.received} ")
 
-  // The server isn't told how long the client waits for its disk at the end.
-  if ends.sync_ms == 0 { expect logged.contains(" limit={report.limit} ") }
-  expect ((sending_in(logged) else panic("there's no time")) - report.sending).abs() < 1ms
+  [packing, sending, unpacking] = Stage.all.map(
+    stage => time_in(logged, stage) else panic("there's no time")
+  ) else panic("there are three stages")
+  expect (packing - report.packing).abs() < 1ms and (sending - report.sending).abs() < 1ms
+
+  // The server isn't told how long the client waits for its disk at the end. That's from the link's
+  // last byte to the client's exit.
+  expect logged.contains(" limit={Times { packing, sending, unpacking }.limit().name} ")
+  expect report.limit == "unpacking" or logged.contains(" limit={report.limit} ")
+  expect (report.unpacking - unpacking - (exited_at - Relay.ended_at())).abs() <= 2ms
   report
 }
 
-fn sending_in(log: Str) -> Duration? {
-  word = try (try log.cut_text("sending=").1).words().first()
+fn time_in(log: Str, stage: Stage) -> Duration? {
+  word = try (try log.cut_text(" {stage.name}=").1).words().first()
   seconds = if word.strip_suffix("ms") is some(ms) {
     (try ms.to_float()) / 1000.0
   } else {
@@ -213,9 +234,8 @@ test "slow syncing counts as unpacking for just as long as it holds a download u
   set_time_limit(120s)
   (file, link) = (tones(10), distant(speed, 2ms * latency))
   kept = if is_resumed { file.size / 4 } else { 0 }
-  quick = fetch(file, link, Ends { read_ms }, kept)
-  slow = fetch(file, link, Ends { read_ms, sync_ms }, kept)
-  expect ((slow.unpacking - quick.unpacking) - (slow.elapsed - quick.elapsed)).abs() <= 10ms
-  times = Times { packing: slow.packing, sending: slow.sending, unpacking: slow.unpacking }
-  expect times.of(Stage.from_name(slow.limit) else panic("that's no stage")) == times.slowest()
+  report = fetch(file, link, Ends { read_ms, sync_ms }, kept)
+  expect report.unpacking >= 1ms * sync_ms
+  times = Times { packing: report.packing, sending: report.sending, unpacking: report.unpacking }
+  expect times.of(Stage.from_name(report.limit) else panic("that's no stage")) == times.slowest()
 }

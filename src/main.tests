@@ -448,6 +448,7 @@ fn fetch_from_test(bytes: [u8], kept: [u8]? = none) -> HostProcess {
 }
 
 test "a download that's cut off goes on by another method" {
+  sim.set_max_delay(0ms)  // Syncing and naming the file then add just 6 ms to unpacking.
   file = tongue(600)
   scenarios.run(main, autostart: false, () => {
     first = fetch_from_test(concat(["start 0 1200\n", piece_message(0, file[..500], :prediction)]))
@@ -456,12 +457,12 @@ test "a download that's cut off goes on by another method" {
 
     rest = piece_message(500, file[500..], :differences)
     second = fetch_from_test(
-      concat(["start 500 1200\n", rest, "done sending 1000 3000 2000\n"]),
+      concat(["start 500 1200\n", rest, "done sending 10000 30000 20000\n"]),
       file[..500],
     )
     expect second.stdout().lines()[1..] == [
       "pieces: 0 plain, 0 runs, 1 differences, 0 prediction",
-      "limited by sending: packing 0.001 s, sending 0.003 s, unpacking 0.002 s",
+      "limited by sending: packing 0.010 s, sending 0.030 s, unpacking 0.026 s",
     ]
     expect read_file_bytes("home/a") == file
   })

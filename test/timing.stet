@@ -52,7 +52,12 @@ pub data Change { after: Duration, speed: Int }
 
 // What a link did. `busy` is how long its speed needed for the bytes. `held` is how long it had any
 // on their way, apart from its latency, which is more if the relay itself was kept waiting.
-pub data Usage { busy: Duration = 0s, held: Duration = 0s }
+// `handed_at` is when it last handed any over.
+pub data Usage {
+  busy: Duration = 0s,
+  held: Duration = 0s,
+  handed_at: MonotonicTime = MonotonicTime.distant_past(),
+}
 
 pub fn even(speed: Int) -> Link { Link { speed, lot: 4344 } }
 
@@ -81,14 +86,13 @@ fn Link.carry(self, from: net.ConnId, to: net.ConnId, edit usage: Usage) {
   Queue.new<Lot>(@room / min_lot).with_handle(lots => {
     _ = tasks.all(
       () => {
-        var handed_at = opened_at
         while queue.pop(lots) is :ok(lot) {
           if lot.due > Clock.monotonic() { _ = Timer.sleep(lot.due - Clock.monotonic()) }
           usage.busy += lot.time
           _ = Net.write(to, lot.bytes)
           now = Clock.monotonic()
-          usage.held += now - max(lot.taken_at + @latency, handed_at)
-          handed_at = now
+          usage.held += now - max(lot.taken_at + @latency, usage.handed_at)
+          usage.handed_at = now
         }
       },
       () => {
