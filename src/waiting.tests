@@ -1,8 +1,13 @@
 // These tests run the real main where one end takes minutes to read a file, or the other has gone.
-import server/scenarios { HostProcess, host, main_host }
+import file_details
+import net
+import server/scenarios {
+  HostProcess, checkpoint, main_host, read_file_bytes, start_command, wait, write_file,
+}
 import ./links { Ends }
 import ./main
 import ./packing/signals { silence, wav }
+import /test/timing { Link, bursty }
 
 with scenarios
 
@@ -11,25 +16,38 @@ const kept_size = 2 << 20
 
 fn recording() -> List<u8> { wav(silence(kept_size / 2 + 300_000)) }
 
-// Runs `scenario` against a server that shares lab/a. Each end's disk is as slow as it's given.
-fn with_disks(server: Ends, client: Ends, scenario: fn()) {
+// Runs `scenario` against a server that shares lab/a, and that `link` leads to from port 9000. Each
+// end's disk is as slow as it's given.
+fn with_disks(server: Ends, client: Ends, link: Link = bursty(1_000_000), scenario: fn()) {
   scenarios.run(
     () => with Disk = if Env.args()[0] == "serve" { server } else { client } { main.main() },
-    settings: ["serve", "--listen", "0.0.0.0:8090", "--recordings", "lab"],
+    settings: ["serve", "--listen", "127.0.0.1:8090", "--recordings", "lab"],
     files: [("lab/a", recording())],
+    beside: () => {
+      listener = net.listen("127.0.0.1", 9000) catch e { panic("{e}") }
+
+      // A fetch connects again if what it kept is wrong.
+      for _ in 0..2 { _ = link.relay(listener, 8090) }
+    },
     scenario,
   )
 }
 
-// Starts a fetch on a computer of its own, which has `kept` from an earlier one.
+// Starts a fetch that has `kept` from an earlier one.
 fn start_fetch(kept: [u8]) -> HostProcess {
-  host("student").write_file("home/.a.part", kept)
-  host("student").start_command("fetch a --from {main_host().address()}:8090 --into home")
+  write_file("home/.a.part", kept)
+  start_command("fetch a --from 127.0.0.1:9000 --into home")
 }
 
 fn expect_finished(client: HostProcess, kept: Size) {
   expect client.wait_for_exit(2h) == 0 and client.stdout().contains("kept {kept},")
-  expect host("student").read_file_bytes("home/a") == recording()
+  expect read_file_bytes("home/a") == recording()
+}
+
+fn change_mode() {
+  main_host().edit_disk(disk => with Fs, Disk, FileInfo, FileControl = edit disk {
+    file_details.chmod("lab/a", 0o640) catch e { panic("{e}") }
+  })
 }
 
 // What was kept then takes six minutes and 40 seconds.
@@ -43,4 +61,61 @@ test "a resume finishes if either end needs over six minutes to read what was ke
     expect_finished(start_fetch(recording()[..kept_size]), kept_size)
     expect Clock.monotonic() - began > 6m
   })
+}
+
+test "a download finishes if the server needs over six minutes to read a touched file again" {
+  with_disks(slow_reader, Ends {}, () => {
+    client = start_fetch(each([], recording()[..kept_size]))
+    wait(1m)
+    change_mode()
+    expect client.wait_for_exit(8m) is none
+    expect client.wait_for_exit(1h) == 0
+    expect read_file_bytes("home/a") == recording()
+  })
+}
+
+type Seconds = Int where 0 <= it < 30      // A read that takes any longer has failed.
+type WriteTime = Int where 0 <= it <= 280  // seconds
+type Kept = Int where 0 <= it <= kept_size
+
+test "a download finishes however long either end works, if the link is alive" (
+  server_read: Seconds,
+  client_read: Seconds,
+  client_write: WriteTime,
+  kept: Kept,
+  is_stale: Bool,
+  is_touched: Bool,
+) {
+  set_time_limit(120s)
+  var held = copy recording()[..kept]
+  if is_stale and kept > 0 { held[kept / 2] ^= 1 }
+  client_disk = Ends { read_ms: 1000 * client_read, write_ms: 1000 * client_write }
+  with_disks(Ends { read_ms: 1000 * server_read }, client_disk, () => {
+    client = start_fetch(held)
+    wait(1s * server_read + 1s)
+    if is_touched { change_mode() }
+    expect_finished(client, if is_stale { 0 } else { kept })
+  })
+}
+
+test "both ends give up five minutes after the link goes dead, whatever the server is reading" {
+  // It sends pieces, then only checks what was kept, and then reads the file again.
+  alive_for = each(60s, 150s, 10m)
+  with_disks(
+    Ends { read_ms: 29_000 },
+    Ends {},
+    Link { ..bursty(1_000_000), lifetime: alive_for },
+    () => {
+      (since, client) = (checkpoint(), start_fetch(recording()[..kept_size]))
+      wait(35s)
+      change_mode()
+      wait(alive_for - 35s)
+      expect client.wait_for_exit(285s) is none and not since.was_logged("download interrupted")
+      expect client.wait_for_exit(20s) == 1 and client.stderr().contains("the connection was lost")
+      part = read_file_bytes("home/.a.part") else panic("what was kept has gone")
+      expect part.size >= kept_size and recording().starts_with(part)
+      wait(2m)  // The server may have had more pieces to send first.
+      expect since.was_logged("download interrupted")
+    },
+  )
 }

@@ -38,13 +38,15 @@ pub fn tones(seconds: Size) -> List<u8> {
 
 // It carries `speed` bytes a second, in lots of up to `lot` bytes. Each lot is handed over whole,
 // `latency` after a line of that speed would have finished carrying it. It has `room` for this many
-// bytes under way.
+// bytes under way. Once its `lifetime` is over it passes nothing on, not even that an end has
+// closed.
 pub data Link {
   speed: Int,
   lot: Int,
   latency: Duration = 0s,
   room: Int = 4_000_000,
   change: Change? = none,
+  lifetime: Duration = forever,
 } where latency * speed < 1s * room
 
 // The link has this speed once it has been open for a while.
@@ -81,6 +83,10 @@ fn Link.speed_after(self, time: Duration) -> Int {
   if @change is some(change) and time >= change.after { change.speed } else { @speed }
 }
 
+fn Link.stall_if_dead(self, opened_at: MonotonicTime) {
+  if Clock.monotonic() - opened_at >= @lifetime { _ = Timer.sleep(forever) }
+}
+
 fn Link.carry(self, from: net.ConnId, to: net.ConnId, edit usage: Usage) {
   opened_at = Clock.monotonic()
   Queue.new<Lot>(@room / min_lot).with_handle(lots => {
@@ -88,12 +94,15 @@ fn Link.carry(self, from: net.ConnId, to: net.ConnId, edit usage: Usage) {
       () => {
         while queue.pop(lots) is :ok(lot) {
           if lot.due > Clock.monotonic() { _ = Timer.sleep(lot.due - Clock.monotonic()) }
+          @stall_if_dead(opened_at)
           usage.busy += lot.time
           _ = Net.write(to, lot.bytes)
           now = Clock.monotonic()
           usage.held += now - max(lot.taken_at + @latency, usage.handed_at)
           usage.handed_at = now
         }
+
+        @stall_if_dead(opened_at)
       },
       () => {
         var free_at = opened_at, bytes = List<u8>()
