@@ -3,8 +3,7 @@
 ## Open questions about the spec
 1. **Does a client's check of what it kept count as waiting for its disk?** It's taken to, for as long as it goes on after the last piece is saved and the server has finished. So a resume that waits six minutes to read its own part is limited by unpacking. The alternative is to count only syncing, and that resume would then be blamed on the link.
 2. **Should strangers be able to keep the server busy?** There's no sign-in, and a request to resume has the server read all that the client says it kept, even if it then hangs up. Forty such lines for a file of 2.4 GB cost two minutes of CPU. The alternative is a sign-in, or a limit on those checks that would also delay real clients.
-3. **Must a resume work if the server needs over five minutes to read what was kept?** That's 30 GB at 100 MB/s. Today the client takes the wait for silence and gives up, each time, until `.NAME.part` is removed. The alternative is a new line in the protocol that says the server is still reading.
-4. **How exact must rule 6 be on a starved server, or between clocks that drift?** README.md gives today's limits. Doing better needs the server to tell a full link from a wait for its core, and the two ends to compare clocks as they go.
+3. **How exact must rule 6 be on a starved server, or between clocks that drift?** README.md gives today's limits. Doing better needs the server to tell a full link from a wait for its core, and the two ends to compare clocks as they go.
 
 ## Rules that must always hold
 1. Every sample that I download is exactly the whole number that was recorded. If it can't be, I get an error and no finished file.
@@ -32,6 +31,6 @@
 - Once the last piece is saved and the server has said `done`, the time that a fetch still waits for its disk counts as unpacking, and the limit is named with it. That's its syncs, the rename, and what's left of its own check. Syncing that holds nothing up doesn't count. The server's log leaves that wait out, so it may name another limit.
 - What a resumed download has kept is checked while the rest arrives. If it's wrong, the client connects again and fetches the whole file, and the server logs the first try as interrupted.
 - If stages tie, the limit is sending, and then packing. A download that's interrupted is reported only in the server's log.
-- Either end gives up on a download after five minutes of silence. A shutdown interrupts downloads, which can then be resumed.
+- Either end gives up on a download after five minutes of silence, or sooner if the system finds the connection dead. Neither gives up while the other is still checking what was kept, or while the server reads a touched file again. With an older client or server, the client still gives up on that after five minutes. A single read of the disk that takes over 30 s fails the download. A shutdown interrupts downloads, which can then be resumed.
 - `fetch` keeps an unfinished download as `.NAME.part`. It refuses to replace a file, or to run while another fetch has the same file in the same folder. It fails if that file is moved, removed or resized while it runs. Only a name's first 249 bytes are used there, so longer names that begin alike share that file. It's written in place, so a hard link to it changes too.
 - The exit code is 2 for a bad option or a shared folder that can't be opened, and 1 for any other failure.

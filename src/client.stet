@@ -223,7 +223,7 @@ fn converse(server: settings.Peer, request: Request, partial: io.File) -> Report
   ((tally, totals, counted_to), _, _) = tasks.all(
     () => (
       receive_pieces(edit connection, edit link, from, size, needs_check),
-      receive_totals(edit connection, size),
+      receive_totals(edit connection, edit link, size),
       Clock.monotonic(),
     ),
     () => saving.send_receipts(socket.id(), size),
@@ -233,13 +233,14 @@ fn converse(server: settings.Peer, request: Request, partial: io.File) -> Report
   Report { size, kept: from, tally, totals, counted_to }
 }
 
-fn receive_totals(edit connection: Connection, size: Size) -> Times {
+fn receive_totals(edit connection: Connection, edit link: Meter, size: Size) -> Times {
   // The server says no more until it has the last receipt.
   if not inbox.progressed.wait_until(forever, () => Inbox.saved_size() == size) {
     fail saving.canceled()
   }
 
-  :done(_, totals) = read_reply(edit connection) else fail out_of_turn()
+  :done(_, totals) = wait_for_reply(edit connection, edit link) else fail out_of_turn()
+  Inbox.mark_done()
   totals
 }
 
@@ -257,8 +258,18 @@ fn receive_pieces(
   while position < size or awaits_fingerprint {
     invariant Inbox.add_fingerprint.calls.size <= if awaits_fingerprint { 0 } else { 1 }
 
-    wait_for_input(edit connection, edit link) catch e { fail disconnected(e) }
-    reply = read_reply(edit connection)
+    // A server that's still checking can't be asked about that until it has every receipt.
+    if position == size {
+      _ = connection.wait_for_input_or(
+        inbox.progressed,
+        forever,
+        () => Inbox.saved_size() == size,
+      ) catch e {
+        fail disconnected(e)
+      }
+    }
+
+    reply = wait_for_reply(edit connection, edit link)
     if awaits_fingerprint and reply is :kept(digest) {
       Inbox.add_fingerprint(digest)
       awaits_fingerprint = false
@@ -322,6 +333,15 @@ fn read_payload(edit connection: Connection, edit link: Meter, size: layout.Piec
   payload
 }
 
+// Each `checking` line begins the wait again.
+fn wait_for_reply(edit connection: Connection, edit link: Meter) -> Reply {
+  loop {
+    wait_for_input(edit connection, edit link) catch e { fail disconnected(e) }
+    reply = read_reply(edit connection)
+    if reply is not :checking { return reply }
+  }
+}
+
 const never_woken = tasks.Notify.new()
 
 // This keeps looking while it waits, since only that tells a slow link from a client that woke
@@ -331,7 +351,8 @@ fn wait_for_input(edit connection: Connection, edit link: Meter) fails EndReason
   var now = began
   while connection.buffered_size() == 0 and net.read_would_block(connection.socket) {
     if now - began >= protocol.patience { fail EndReason.idle }
-    _ = connection.wait_for_input_or(never_woken, link.miss(now, now - began), () => false)
+    interval = min(link.miss(now, now - began), began + protocol.patience - now)
+    _ = connection.wait_for_input_or(never_woken, interval, () => false)
     now = Clock.monotonic()
   }
 }

@@ -2,7 +2,6 @@
 // unpacking an earlier one. Its receipts say how long that took, which steers the pieces to come.
 import crc
 import net
-import queue { Queue }
 import tasks
 import server/listener { Connection, EndReason }
 import ./fingerprint { Fingerprint, Seed }
@@ -36,8 +35,21 @@ pub data Terms {
   is_timed: Bool = false,
 }
 
-// Holds the `kept` or `error` line that comes of taking a fingerprint, until it's sent.
-type Verdicts = concurrent fn(take queue.Request<Reply>) -> queue.Response<Reply>
+// What comes of a check of the file, which runs in a task of its own. It may be a `kept` or an
+// `error` line, which is held here until it's sent.
+shared port Verdict = Finding { give, is_given, take_line }
+type Finding { is_final: Bool = false, line: Reply? = none }
+
+const verdict_given = tasks.Notify.new()
+
+fn Finding.give(edit self, take line: Reply?) {
+  self = Finding { is_final: true, line }
+  verdict_given.wake_all()
+}
+
+fn Finding.is_given(self) -> Bool { @is_final }
+
+fn Finding.take_line(edit self) -> Reply? { @line.take() }
 
 type Download {
   recording: read Recording,
@@ -53,7 +65,8 @@ type Download {
   workspace: Workspace = Workspace.new(),
   speeds: Speeds,
   in_flight: Window,
-  checksum: u32 = 0,  // of the checksums of the pieces that have been sent
+  has_asked: Bool = false,  // whether the client has said that it's waiting
+  checksum: u32 = 0,        // of the checksums of the pieces that have been sent
 
   // These count the pieces that the client has confirmed.
   totals: Times = Times {},
@@ -87,15 +100,7 @@ pub fn send(
     in_flight: Window.new(may_widen: terms.is_timed),
   }
 
-  Queue.new<Reply>(1).with_handle(verdicts => {
-    (_, kept) = tasks.all(
-      () => download.send_pieces(edit connection, verdicts),
-      () => take_fingerprint(recording, terms, verdicts),
-    )
-    if recording.was_touched() and not download.reads_the_same(terms, kept) { fail Refusal.changed }
-
-    while download.in_flight.count() > 0 { download.read_receipt(edit connection) }
-  }) catch e {
+  download.run(edit connection, terms) catch e {
     download.log(name, "interrupted")
     fail e
   }
@@ -104,41 +109,88 @@ pub fn send(
   connection.send(Reply.done(download.totals.limit(), download.totals).line())
 }
 
-fn take_fingerprint(recording: Recording, terms: Terms, verdicts: Verdicts) -> Fingerprint? {
-  claim before Recording.fingerprint(_, size, seed) { size == terms.from and terms.seed == seed }
-
-  var kept: Fingerprint? = none
-  if terms.seed is some(seed) {
-    verdict = Reply.kept(recording.fingerprint(terms.from, seed)) catch e { Reply.error(e) }
-    if verdict is :kept(digest) { kept = digest }
-    _ = queue.put(verdicts, verdict)
+fn Download.run(edit self, edit connection: Connection, terms: Terms) {
+  recording = @recording
+  (_, kept) = with Verdict = Finding {} {
+    tasks.all(() => @send_pieces(edit connection), () => take_fingerprint(recording, terms))
   }
 
-  queue.close(verdicts)
-  kept
+  if recording.was_touched() {
+    checksum = @checksum
+    with Verdict = Finding {} {
+      _ = tasks.all(
+        () => @wait_for_verdict(edit connection),
+        () => Verdict.give(read_again(recording, terms, kept, checksum).map(Reply.error)),
+      )
+    }
+  }
+
+  while @in_flight.count() > 0 { @read_receipt(edit connection) }
+}
+
+fn take_fingerprint(recording: Recording, terms: Terms) -> Fingerprint? {
+  claim before Recording.fingerprint(_, size, seed) { size == terms.from and terms.seed == seed }
+
+  verdict = terms.seed.map(seed => Reply.kept(recording.fingerprint(terms.from, seed)) catch e {
+    Reply.error(e)
+  })
+
+  Verdict.give(verdict)
+  if verdict is some(:kept(digest)) { digest } else { none }
+}
+
+// Returns why the download can't be finished, if it can't.
+fn read_again(recording: Recording, terms: Terms, kept: Fingerprint?, checksum: u32) -> Refusal? {
+  is_same = reads_the_same(recording, terms, kept, checksum) catch e { return e }
+  if is_same { none } else { :changed }
 }
 
 // Reads all of the file again. If nothing differs from the first time, the client has the file as
 // it was between the two.
-fn Download.reads_the_same(edit self, terms: Terms, kept: Fingerprint?) -> Bool {
-  if terms.held is some(held) and not @recording.starts_with(held) { return false }
-  if terms.seed is some(seed) and kept != @recording.fingerprint(terms.from, seed) { return false }
-  var checksum = u32(0), at = terms.from
-  while at < @recording.size() {
+fn reads_the_same(recording: Recording, terms: Terms, kept: Fingerprint?, sent: u32) -> Bool {
+  if terms.held is some(held) and not recording.starts_with(held) { return false }
+  if terms.seed is some(seed) and kept != recording.fingerprint(terms.from, seed) { return false }
+  var checksum = u32(0), at = terms.from, plain = List<u8>()
+  while at < recording.size() {
     if not tasks.yield_now() { fail Refusal.stopping }
-    span = @recording.span_at(at)
-    @recording.read(span, edit @plain)
-    checksum = chain(checksum, Label.of(@plain, span.layout, :plain))
+    span = recording.span_at(at)
+    recording.read(span, edit plain)
+    checksum = chain(checksum, Label.of(plain, span.layout, :plain))
     at += span.size
   }
 
-  checksum == @checksum
+  checksum == sent
 }
 
 fn chain(checksum: u32, next: Label) -> u32 { crc.crc32(checksum, next.checksum.le_bytes()) }
 
-fn send_verdict(edit connection: Connection, next: tasks.Next<Reply>) {
-  :ok(verdict) = next else return
+// Goes on listening meanwhile, since a check can take longer than the client's patience.
+fn Download.wait_for_verdict(edit self, edit connection: Connection) {
+  while not Verdict.is_given() {
+    // An older client has nothing to say after its last receipt.
+    connection.idle_timeout = if @in_flight.count() > 0 or @has_asked {
+      protocol.patience
+    } else {
+      forever
+    }
+
+    connection.mark_idle()
+    line = connection.read_line_or(protocol.max_line_size, verdict_given, () => Verdict.is_given())
+      else break
+    if @in_flight.count() > 0 {
+      @take_receipt(line)
+    } else if line == protocol.waiting.bytes {
+      @has_asked = true
+      connection.send(Reply.checking.line())
+    }
+  }
+
+  connection.idle_timeout = protocol.patience
+  send_verdict(edit connection)
+}
+
+fn send_verdict(edit connection: Connection) {
+  verdict = Verdict.take_line() else return
   if verdict is :error(refusal) { fail refusal }
   connection.send(verdict.line())
   connection.flush()
@@ -146,7 +198,7 @@ fn send_verdict(edit connection: Connection, next: tasks.Next<Reply>) {
 
 // The system holds what's written until the link takes it, so a piece is packed while the one
 // before it is still being sent.
-fn Download.send_pieces(edit self, edit connection: Connection, verdicts: Verdicts) {
+fn Download.send_pieces(edit self, edit connection: Connection) {
   loop {
     while @in_flight.is_full() or (@in_flight.count() > 0 and has_input(connection)) {
       @read_receipt(edit connection)
@@ -155,10 +207,10 @@ fn Download.send_pieces(edit self, edit connection: Connection, verdicts: Verdic
     @look_ahead()
     Upcoming { span, ticket } = @upcoming.pop_front() else break
     @send_next(connection, span, ticket)
-    send_verdict(edit connection, queue.try_pop(verdicts))
+    send_verdict(edit connection)
   }
 
-  send_verdict(edit connection, queue.pop(verdicts))
+  @wait_for_verdict(edit connection)
 }
 
 fn Download.look_ahead(edit self) {
@@ -255,8 +307,11 @@ fn has_input(connection: Connection) -> Bool {
 fn Download.read_receipt(edit self, edit connection: Connection) {
   // A shutdown needn't wait for the rest of a download, since it can be resumed.
   connection.mark_idle()
-  receipt =
-    Receipt.parse(connection.read_line(protocol.max_line_size)) else fail Refusal.bad_request
+  @take_receipt(connection.read_line(protocol.max_line_size))
+}
+
+fn Download.take_receipt(edit self, line: [u8]) {
+  receipt = Receipt.parse(line) else fail Refusal.bad_request
   delivery = @in_flight.confirm(receipt, Clock.monotonic())
   @speeds.learn(delivery, @in_flight.lag())
   @totals.add(delivery.times)

@@ -34,6 +34,7 @@ pub locked port Inbox = Contents {
   take_next,
   close,
   is_closed,
+  mark_done,
   has_news,
   saved_size,
   mark_saved,
@@ -55,6 +56,7 @@ pub type Contents {
   small_buffers: List<List<u8>> = [],
   large_buffers: List<List<u8>> = [],
   closed: Bool = false,
+  is_done: Bool = false,
   changed: Bool = false,
   receipts: List<Receipt> = [],
   failure: error.Error? = none,
@@ -66,7 +68,13 @@ pub type Contents {
   claim every method except [open, mark_saved] { @saved == old @saved }
 
 // What the other threads have done since the receiver last asked.
-pub data News { saved: Size, kept: Kept, receipts: List<Receipt>, failure: error.Error? }
+pub data News {
+  saved: Size,
+  kept: Kept,
+  is_done: Bool,
+  receipts: List<Receipt>,
+  failure: error.Error?,
+}
 
 pub fn Contents.new() -> Contents { Contents { backlog: Backlog.new(1, Clock.monotonic()) } }
 
@@ -110,13 +118,25 @@ fn Contents.close(edit self) {
 
 fn Contents.is_closed(self) -> Bool { @closed }
 
+// The server has said `done`.
+fn Contents.mark_done(edit self) {
+  @is_done = true
+  @announce()
+}
+
 fn Contents.has_news(self) -> Bool { @changed }
 
 fn Contents.take_news(edit self) -> News {
   claim result.kept == @kept and result.saved == @saved
 
   @changed = false
-  News { saved: @saved, kept: @kept, receipts: @receipts.take(), failure: @failure.take() }
+  News {
+    saved: @saved,
+    kept: @kept,
+    is_done: @is_done,
+    receipts: @receipts.take(),
+    failure: @failure.take(),
+  }
 }
 
 // ## For the savers

@@ -19,6 +19,11 @@ pub const max_in_flight = 16_384
 // link.
 pub const patience = 5m
 
+// A client that has answered every piece says this now and then, until the download is done. A
+// server that's still reading answers `checking`, and an older one never looks at it.
+pub const waiting = "waiting"
+pub const waiting_interval = 5s
+
 // The name of a file that may be shared. It can't leave the folder, or name a hidden file.
 pub type Name = Text where is_name(it), "isn't the name of a shared file"
 
@@ -64,6 +69,7 @@ pub type Reply =
   | end
   | start(from: Size, size: Size)
   | piece(start: Size, label: Label, payload_size: PieceSize, sent_after: Duration?)
+  | checking
   | kept(Fingerprint)
   | done(limit: Stage, totals: Times)
   | error(Refusal)
@@ -123,6 +129,7 @@ pub fn Reply.line(self) -> Text {
       time = if sent_after is some(after) { " {after.micros()}" } else { "" }
       "piece {start} {size} {layout.width} {layout.channels} {checksum} {method.name} {payload_size}{time}\n"
     }
+    :checking => "checking\n"
     :kept(digest) => "kept {codec.hex(digest)}\n"
     :done(limit, Times { packing, sending, unpacking }) =>
       "done {limit.name} {packing.micros()} {sending.micros()} {unpacking.micros()}\n"
@@ -166,6 +173,7 @@ pub fn Reply.parse(line: [u8]) -> Reply? {
         sent_after,
       )
     }
+    ["checking"] => :checking
     ["kept", digest] => :kept(try parse_digest(digest))
     ["done", limit, packing, sending, unpacking] => {
       totals = Times {

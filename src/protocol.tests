@@ -31,6 +31,7 @@ test "every other reply reads back" {
   reply = each(
     Reply.file(7, " a b "),
     Reply.end,
+    Reply.checking,
     Reply.start(1, 2),
     Reply.done(:unpacking, totals),
     Reply.error(:changed),

@@ -90,7 +90,8 @@ pub fn check_kept(partial: io.File, size: Size, seed: Seed) {
 // What was kept isn't the start of the server's file.
 pub data Stale {}
 
-// Returns once `size` bytes are saved and what was kept has proved good, or fails as a thread did.
+// Returns once `size` bytes are saved, what was kept has proved good and the server is done, or
+// fails as a thread did.
 pub fn send_receipts(socket: net.ConnId, size: Size) fails error.Error | Stale {
   claim if succeeds {
     last Inbox.take_news returned news and news.saved == size and news.kept is :good
@@ -106,9 +107,12 @@ pub fn send_receipts(socket: net.ConnId, size: Size) fails error.Error | Stale {
       _ = Net.write(socket, news.receipts.map(Receipt.line).join(""))
     }
 
-    if news.saved == size and news.kept is :good { return }
+    if news.saved == size and news.kept is :good and news.is_done { return }
     _ = inbox.arrived_all.wait_until(receipt_interval, () => Inbox.is_closed())
-    if not inbox.progressed.wait_until(forever, () => Inbox.has_news()) { fail canceled() }
+    while not inbox.progressed.wait_until(protocol.waiting_interval, () => Inbox.has_news()) {
+      if tasks.is_canceled() { fail canceled() }
+      if news.saved == size and not news.is_done { _ = Net.write(socket, "{protocol.waiting}\n") }
+    }
   }
 }
 

@@ -2,11 +2,12 @@
 import file_details
 import net
 import server/scenarios {
-  HostProcess, checkpoint, main_host, read_file_bytes, start_command, wait, write_file,
+  HostProcess, checkpoint, main_host, read_file_bytes, start_command, wait, write_bytes, write_file,
 }
 import ./links { Ends }
 import ./main
 import ./packing/signals { silence, wav }
+import ./protocol { Request }
 import /test/timing { Link, bursty }
 
 with scenarios
@@ -118,4 +119,23 @@ test "both ends give up five minutes after the link goes dead, whatever the serv
       expect since.was_logged("download interrupted")
     },
   )
+}
+
+test "a server that's still checking says so when it's asked, and an older client needn't ask" {
+  asks = each(true, false)
+  with_disks(slow_reader, Ends {}, () => {
+    size = recording().size
+    request = Request.rest("a", size, [0; 32], false)
+    expect write_bytes("a", request.line(), 1m).bytes() == "start {size} {size}\n"
+    for _ in 0..2 {
+      wait(4m)
+      if asks {
+        expect write_bytes("a", "waiting\n", 1s).bytes() == "checking\n"
+      }
+    }
+
+    wait(2m)
+    ending = write_bytes("a", "", 1s).bytes().utf8_lossy().lines()
+    expect ending[0].starts_with("kept ") and ending[1..] == ["done sending 0 0 0"]
+  })
 }
