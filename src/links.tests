@@ -21,11 +21,19 @@ fn Record.keep(edit self, usage: Usage) { @usage = usage }
 
 fn Record.ended_at(self) -> MonotonicTime { @usage.handed_at }
 
-with Relay = Record {}
+with Relay = Record {}, Reads = Counter {}
 
 // The milliseconds that the server takes to read a piece, and the client to write one and to sync
 // its file.
 pub data Ends { read_ms: Int = 0, write_ms: Int = 0, sync_ms: Int = 0 }
+
+// Counts the reads that have begun.
+pub shared port Reads = Counter { add, count }
+pub data Counter { total: Int = 0 }
+
+fn Counter.add(edit self) { @total += 1 }
+
+fn Counter.count(self) -> Int { @total }
 
 fn Ends.sync_time(self, file: system.OpenFile) -> Duration {
   if Disk.stat_file(file) is :ok(stat) and stat.kind is :file { 1ms * @sync_ms } else { 0s }
@@ -38,8 +46,15 @@ pub Ends is Disk {
     at: Int,
     edit into: [u8],
   ) -> Disk.read_at_yielding {
+    Reads.add()
     _ = Timer.sleep(1ms * @read_ms)
     Disk.read_at_yielding(file, at, edit into)
+  }
+
+  fn read_at(self, file: system.OpenFile, at: Int, edit into: [u8]) -> Disk.read_at {
+    Reads.add()
+    Sim.block_core(@read_ms)
+    Disk.read_at(file, at, edit into)
   }
 
   fn write_at(self, file: system.OpenFile, at: Int, data: [u8]) -> Disk.write_at {
@@ -68,7 +83,6 @@ pub Ends is Disk {
     create_to_replace,
     publish,
     copy_range,
-    read_at,
     resize,
     reserve,
     truncate_and_reopen,

@@ -11,7 +11,7 @@ import server/scenarios {
   send_sigterm, start, start_command, wait, write_bytes,
 }
 import ./fingerprint
-import ./links { Ends }
+import ./links { Counter, Ends, Reads }
 import ./packing/layout { Layout }
 import ./packing/piece { Method, Piece }
 import ./prefix
@@ -19,6 +19,7 @@ import ./protocol { Receipt, Reply, Request }
 import ./packing/signals { noise, silence, speech, tongue, wav }
 
 with scenarios
+with Reads = Counter {}
 
 // Starts a server that shares the folder lab, and runs `scenario` against it.
 fn with_server(files: [(Str, [u8])], scenario: fn()) {

@@ -2,15 +2,18 @@
 import file_details
 import net
 import server/scenarios {
-  HostProcess, checkpoint, main_host, read_file_bytes, start_command, wait, write_bytes, write_file,
+  Checkpoint, HostProcess, checkpoint, close, main_host, read_file_bytes, start_command, wait,
+  write_bytes, write_file,
 }
-import ./links { Ends }
+import ./links { Counter, Ends, Reads }
 import ./main
 import ./packing/signals { silence, wav }
+import ./prefix { Prefix }
 import ./protocol { Request }
 import /test/timing { Link, bursty }
 
 with scenarios
+with Reads = Counter {}
 
 // Each end reads what was kept in 16 parts.
 const kept_size = 2 << 20
@@ -137,5 +140,33 @@ test "a server that's still checking says so when it's asked, and an older clien
     wait(2m)
     ending = write_bytes("a", "", 1s).bytes().utf8_lossy().lines()
     expect ending[0].starts_with("kept ") and ending[1..] == ["done sending 0 0 0"]
+  })
+}
+
+// ## Clients that have gone
+
+fn expect_idle_in_a_second(since: Checkpoint) {
+  wait(1s)
+  reads = Reads.count()
+  wait(1m)
+  expect Reads.count() == reads and not since.was_logged("couldn't")
+}
+
+test "a second after forty clients hang up on a resume, the server is idle, and serves a fetch" {
+  size = recording().size
+  request = each(
+    Request.resume("a", Prefix { size, digest: [0; 32] }),
+    Request.rest("a", size, [0; 32], false),
+    Request.rest("a", size, [0; 32], true),
+  )
+  with_disks(Ends { read_ms: 200 }, Ends {}, () => {
+    since = checkpoint()
+    for i in 0..40 {
+      _ = write_bytes("{i}", request.line(), 0s)
+      close("{i}")
+    }
+
+    expect_idle_in_a_second(since)
+    expect_finished(start_fetch([]), 0)
   })
 }
