@@ -1,6 +1,7 @@
 // These tests run the real main where one end takes minutes to read a file, or the other has gone.
 import file_details
 import net
+import sha256
 import server/scenarios {
   Checkpoint, HostProcess, checkpoint, close, main_host, read_file_bytes, start_command, wait,
   write_bytes, write_file,
@@ -168,5 +169,36 @@ test "a second after forty clients hang up on a resume, the server is idle, and 
 
     expect_idle_in_a_second(since)
     expect_finished(start_fetch([]), 0)
+  })
+}
+
+type Verb = get | resume | fetch | rest
+type Stay = Int where 0 <= it <= 10_000
+type ReceiptCount = Int where 0 <= it <= 12
+
+// A download has up to 12 pieces, and up to 10 s of reading if the file is touched.
+test "the server stops reading for a client that hangs up at any point, whichever request it made" (
+  verb: Verb,
+  is_timed: Bool,
+  kept: Kept,
+  receipts: ReceiptCount,
+  is_touched: Bool,
+  stay_ms: Stay,
+) {
+  set_time_limit(120s)
+  request: Request = match verb {
+    :get => :get("a")
+    :resume => :resume("a", Prefix { size: kept, digest: sha256.sha256(recording()[..kept]) })
+    :fetch => :fetch("a", is_timed)
+    :rest => :rest("a", kept, [0; 32], is_timed)
+  }
+
+  with_disks(Ends { read_ms: 250 }, Ends {}, () => {
+    since = checkpoint()
+    _ = write_bytes("a", request.line() + "got 1 1\n".repeat(receipts), 300ms)
+    if is_touched { change_mode() }
+    wait(1ms * stay_ms)
+    close("a")
+    expect_idle_in_a_second(since)
   })
 }
