@@ -2,8 +2,6 @@
 
 ## Open questions about the spec
 1. **Does a client's check of what it kept count as waiting for its disk?** It's taken to, for as long as it goes on after the last piece is saved and the server has finished. So a resume that waits six minutes to read its own part is limited by unpacking. The alternative is to count only syncing, and that resume would then be blamed on the link.
-2. **Should strangers be able to keep the server busy?** There's no sign-in, and a request to resume has the server read all that the client says it kept, even if it then hangs up. Forty such lines for a file of 2.4 GB cost two minutes of CPU. The alternative is a sign-in, or a limit on those checks that would also delay real clients.
-3. **How exact must rule 6 be on a starved server, or between clocks that drift?** README.md gives today's limits. Doing better needs the server to tell a full link from a wait for its core, and the two ends to compare clocks as they go.
 
 ## Rules that must always hold
 1. Every sample that I download is exactly the whole number that was recorded. If it can't be, I get an error and no finished file.
@@ -17,6 +15,7 @@
 9. A long round trip costs me a few round trips, however long the recording is.
 
 ## Other rules
+- There's no sign-in, and no limit on requests. The server stops reading for a client within a second of that client's closing its connection, or just its sending side. An answer that takes under 0.2 s to begin is still given.
 - There's no upload. Recordings are copied into the folder, which the server only reads.
 - Older clients and servers keep working. Either end falls back on the requests and methods that both know.
 - Where the network can hold enough under way, a round trip of up to 0.6 s makes a download at most a fifth longer, plus five round trips. Neither end needs much more memory for that, even if the other stops answering. A client too old to ask for times is still sent only 64 pieces in each round trip.

@@ -1,5 +1,5 @@
 # The protocol
-A client opens a TCP connection, sends one request, and reads the answer. Then the server closes the connection.
+A client opens a TCP connection, sends one request, and reads the answer. Then the server closes the connection. It takes a client that closes its sending side to have gone, and stops any reading that isn't over in a moment.
 
 A line is UTF-8, has at most 1,024 bytes, and ends with a line feed. Its words have one space between them. Numbers are decimal, sizes and positions are in bytes, and times are in microseconds. A NAME is the rest of its line.
 

@@ -104,6 +104,25 @@ fn check_starved_client(program: Str) {
   }
 }
 
+// The processor time that a process has used, in hundredths of a second.
+fn ticks_of(pid: Int) -> Int {
+  fields = io.read_text("/proc/{pid}/stat").words().list()
+  fields[13..15].sum(field => field.to_int() else panic("that's no time"))
+}
+
+fn check_hang_ups(server_pid: Int, size: Size) {
+  for verb in ["resume", "rest", "timed rest"] {
+    for _ in 0..40 {
+      net.connect("127.0.0.1", server_port).add("{verb} {size} {"00".repeat(32)} tones.wav\n")
+    }
+
+    _ = tasks.sleep(1s)
+    before = ticks_of(server_pid)
+    _ = tasks.sleep(1s)
+    if ticks_of(server_pid) > before + 2 { panic("the server worked on for clients that had gone") }
+  }
+}
+
 fn main() {
   program = Env.get("PROGRAM") else panic("PROGRAM isn't set")
   file = timing.tones(1200)
@@ -166,6 +185,7 @@ fn main() {
     }
   }
 
+  check_hang_ups(Exec.pid(server), file.size)
   if fetch(program, file, none).received < file.size * 9 / 10 {
     panic("a fast link was kept waiting")
   }

@@ -52,7 +52,6 @@ fn serve(address: net.Address, folder: Path) -> u8 {
     io.Folder.list,
     io.File.stat,
     io.File.read_at,
-    io.File.read_exact,
     file_details.metadata_of,
   ]
 

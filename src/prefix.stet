@@ -9,9 +9,11 @@ const chunk_size = 256 << 10
 pub data Prefix { size: Size, digest: [u8; 32] }
 
 pub fn Prefix.of(file: io.File, size: Size) -> Prefix fails io.Error {
-  var hash = Sha256.new()
+  var hash = Sha256.new(), chunk = List.filled(min(chunk_size, size), u8(0))
   for at in 0..size by chunk_size {
-    hash.add(file.read_exact(at, min(chunk_size, size - at)) else fail file.error(:changed))
+    filled = min(chunk_size, size - at)
+    if file.read_at(at, edit chunk[..filled]) < filled { fail file.error(:changed) }
+    hash.add(chunk[..filled])
     if not tasks.yield_now() { fail file.error(:canceled) }
   }
 

@@ -86,11 +86,7 @@ pub fn Recording.fingerprint(self, size: Size, seed: Seed) -> Fingerprint fails 
 pub fn Recording.starts_with(self, held: Prefix) -> Bool fails Refusal {
   if held.size > @size() { return false }
   own = Prefix.of(@file, held.size) catch e {
-    fail match e.reason {
-      :changed => Refusal.changed
-      :canceled => Refusal.stopping
-      else => unreadable(e)
-    }
+    fail if e.reason is :changed { Refusal.changed } else { unreadable(e) }
   }
 
   own == held
@@ -110,6 +106,7 @@ fn read_unchanged(file: io.File, opened_as: io.Stat, at: Size, edit bytes: [u8])
 }
 
 fn unreadable(failure: io.Error) -> Refusal {
+  if failure.reason is :canceled { return :stopping }
   Log.line("couldn't read a recording: {failure}")
   :unreadable
 }

@@ -14,6 +14,10 @@ pub const options: listener.Options = listener.Options {
   limits: tasks.Limits { cpu: :per_slice(10s), memory: 64 << 20 },
 }
 
+// A client that has only closed its sending side looks like one that has gone, and may still want
+// its answer. So work goes on for this long.
+const grace = 200ms
+
 // `helper` is the core that may pack some of this connection's pieces.
 pub fn handle_connection(edit connection: listener.Connection, folder: Path, helper: Int) {
   connection.mark_idle()
@@ -29,8 +33,21 @@ fn answer(edit connection: listener.Connection, folder: Path, line: [u8], helper
     :list => send_list(edit connection, folder)
     :get(name) | :resume(name, _) | :fetch(name, _) | :rest(name, _, _, _) => {
       recording = Recording.open(folder, name)
-      download.send(edit connection, name, recording, terms_of(request, recording), helper)
+      terms = unless_hung_up(connection.socket, () => terms_of(request, recording))
+      download.send(edit connection, name, recording, terms, helper)
     }
+  }
+}
+
+// For reading that comes before the first line of an answer, when no write can show that the client
+// has gone.
+fn unless_hung_up<R>(socket: net.ConnId, work: fn() -> R fails Refusal) -> R {
+  tasks.cancel_when(work, () => {
+    _ = Net.wait_for_close(socket)
+    _ = tasks.sleep(grace)
+  }) catch refusal {
+    if refusal is :stopping and not tasks.is_canceled() { fail listener.EndReason.closed }
+    fail refusal
   }
 }
 
@@ -58,18 +75,21 @@ fn terms_of(request: Request, recording: Recording) -> Terms {
 }
 
 fn send_list(edit connection: listener.Connection, folder: Path) {
-  entries = io.Folder.open_to_read(folder).list() catch e {
-    Log.line("couldn't list the recordings: {e}")
-    fail Refusal.unreadable
-  }
-
-  for entry in entries {
+  for entry in unless_hung_up(connection.socket, () => entries_of(folder)) {
     if entry.stat.kind is :file and Name.of(entry.name) is some(name) and recording.is_utf8(name) {
       connection.send(Reply.file(entry.stat.size, name).line())
     }
   }
 
   connection.send(Reply.end.line())
+}
+
+fn entries_of(folder: Path) -> List<io.Entry> fails Refusal {
+  io.Folder.open_to_read(folder).list() catch e {
+    if e.reason is :canceled { fail Refusal.stopping }
+    Log.line("couldn't list the recordings: {e}")
+    fail Refusal.unreadable
+  }
 }
 
 // The listener calls this whenever a connection ends, unless handle_connection returned normally.

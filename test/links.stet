@@ -183,6 +183,15 @@ fn main() {
     _ = checked(result, "short.wav", "crowd-{i}")
   }
 
+  // That's how `nc -N` asks, and it looks like hanging up.
+  asker = net.connect("127.0.0.1", port)
+  asker.add("list\n")
+  Net.shutdown(asker)
+  var listing = List<u8>()
+  while asker.next() is some(bytes) { listing.extend(bytes) }
+
+  if not listing.ends_with(" tones.wav\nend\n") { panic("a half-closed client wasn't answered") }
+
   longest_name = "n".repeat(255)
   io.save("lab/{longest_name}", "a TextGrid")
   _ = checked(fetch(program, longest_name, port, "odd"), longest_name, "odd")
