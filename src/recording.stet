@@ -8,6 +8,12 @@ import ./packing/layout { max_piece_size }
 import ./prefix { Prefix }
 import ./protocol { Name, Refusal }
 
+// A task whose reads block the core uses so little processor time that it can keep its turn for a
+// hundred of them. So a fingerprint pauses now and then, or the pieces beside it would seem to have
+// stopped.
+const pause_interval = 50ms
+const pause = 100us
+
 pub type Recording { file: io.File, pub readonly version: Version }
 
 // A file as it was when a download opened it.
@@ -76,11 +82,14 @@ pub fn Recording.was_touched(self) -> Bool fails Refusal {
 
 // Of the first `size` bytes.
 pub fn Recording.fingerprint(self, size: Size, seed: Seed) -> Fingerprint fails Refusal {
-  fingerprint.of(
-    size,
-    seed,
-    (at, edit bytes) => read_unchanged(@file, @version.stat, at, edit bytes),
-  ) else fail Refusal.stopping
+  var paused_at = Clock.monotonic()
+  fingerprint.of(size, seed, (at, edit bytes) => {
+    read_unchanged(@file, @version.stat, at, edit bytes)
+    if Clock.monotonic() - paused_at >= pause_interval {
+      _ = Timer.sleep(pause)
+      paused_at = Clock.monotonic()
+    }
+  }) else fail Refusal.stopping
 }
 
 pub fn Recording.starts_with(self, held: Prefix) -> Bool fails Refusal {
