@@ -15,7 +15,7 @@
 9. A long round trip costs me a few round trips, however long the recording is.
 
 ## Other rules
-- There's no sign-in, and no limit on requests. The server stops reading for a client within a second of that client's closing its connection, or just its sending side. An answer that takes under 0.2 s to begin is still given.
+- There's no sign-in, and no limit on requests. The server stops reading for a client within a second of that client's closing its connection, or just its sending side. Such a client is still sent a list that takes under 40 ms to read.
 - There's no upload. Recordings are copied into the folder, which the server only reads.
 - Older clients and servers keep working. Either end falls back on the requests and methods that both know.
 - Where the network can hold enough under way, a round trip of up to 0.6 s makes a download at most a fifth longer, plus five round trips. Neither end needs much more memory for that, even if the other stops answering. A client too old to ask for times is still sent only 64 pieces in each round trip.

@@ -15,8 +15,8 @@ pub const options: listener.Options = listener.Options {
 }
 
 // A client that has only closed its sending side looks like one that has gone, and may still want
-// its answer. So work goes on for this long.
-const grace = 200ms
+// the list. So that goes on for this long, which adds up if a busy core takes many in turn.
+const list_grace = 40ms
 
 // `helper` is the core that may pack some of this connection's pieces.
 pub fn handle_connection(edit connection: listener.Connection, folder: Path, helper: Int) {
@@ -33,15 +33,15 @@ fn answer(edit connection: listener.Connection, folder: Path, line: [u8], helper
     :list => send_list(edit connection, folder)
     :get(name) | :resume(name, _) | :fetch(name, _) | :rest(name, _, _, _) => {
       recording = Recording.open(folder, name)
-      terms = unless_hung_up(connection.socket, () => terms_of(request, recording))
+      terms = unless_hung_up(connection.socket, 0s, () => terms_of(request, recording))
       download.send(edit connection, name, recording, terms, helper)
     }
   }
 }
 
 // For reading that comes before the first line of an answer, when no write can show that the client
-// has gone.
-fn unless_hung_up<R>(socket: net.ConnId, work: fn() -> R fails Refusal) -> R {
+// has gone. It's stopped `grace` after the client closes.
+fn unless_hung_up<R>(socket: net.ConnId, grace: Duration, work: fn() -> R fails Refusal) -> R {
   tasks.cancel_when(work, () => {
     _ = Net.wait_for_close(socket)
     _ = tasks.sleep(grace)
@@ -75,7 +75,7 @@ fn terms_of(request: Request, recording: Recording) -> Terms {
 }
 
 fn send_list(edit connection: listener.Connection, folder: Path) {
-  for entry in unless_hung_up(connection.socket, () => entries_of(folder)) {
+  for entry in unless_hung_up(connection.socket, list_grace, () => entries_of(folder)) {
     if entry.stat.kind is :file and Name.of(entry.name) is some(name) and recording.is_utf8(name) {
       connection.send(Reply.file(entry.stat.size, name).line())
     }
