@@ -10,9 +10,32 @@ import /test/timing { Change, Link, Report, Usage, bursty, distant, even, time_a
 const server_port: net.Port = 7410
 const relay_port: net.Port = 7411
 
-// Fetches the file over the link, or else straight from the server, and checks the copy. If what's
-// kept `is_stale`, one of its bytes is wrong.
+const max_tries = 10
+
+// Fetches the file over the link, or else straight from the server, and checks the copy and the
+// times. If what's kept `is_stale`, one of its bytes is wrong.
 fn fetch(program: Str, file: [u8], link: Link?, kept: Size = 0, is_stale: Bool = false) -> Report {
+  for _ in 0..max_tries {
+    (report, usage) = fetch_once(program, file, link, kept, is_stale)
+    shaped = link else return report
+    Console.print("the link needed {usage.busy}, and its relay was behind for {usage.behind}")
+
+    // The relay shares this computer. If it couldn't keep to its speed, the run shows nothing.
+    if usage.behind > usage.busy / 10 { continue }
+    check_times(report, shaped, usage)
+    return report
+  }
+
+  panic("the relay fell behind every time")
+}
+
+fn fetch_once(
+  program: Str,
+  file: [u8],
+  link: Link?,
+  kept: Size,
+  is_stale: Bool,
+) -> (Report, Usage) {
   io.save("home/.tones.wav.part", file[..kept])
   if is_stale {
     io.open_to_write("home/.tones.wav.part").write_at(kept / 2, [~file[kept / 2]])
@@ -41,21 +64,15 @@ fn fetch(program: Str, file: [u8], link: Link?, kept: Size = 0, is_stale: Bool =
   Console.print("{output}it took {elapsed}")
   if io.read("home/tones.wav") != file { panic("the copy differs") }
   io.remove("home/tones.wav")
-  report = Report.parse(output, elapsed) else panic("that's no report")
-  if link is not none { check_times(report, usage) }
-  report
+  (Report.parse(output, elapsed) else panic("that's no report"), usage)
 }
 
-// The relay shares this computer, and at the highest speeds it can't always keep to its own. The
-// link then really is slower, so a time is only too long if it's more than the relay held the bytes
-// for.
-fn check_times(report: Report, usage: Usage) {
-  Console.print("the link needed {usage.busy}, and held bytes for {usage.held}")
-  if report.sending > max(usage.busy * 6 / 5, usage.held) { panic("a link was charged too much") }
+fn check_times(report: Report, link: Link, usage: Usage) {
+  if report.limit == "sending" and not report.is_true_to(link) { panic("the limit was mistimed") }
 
-  slowest_end = max(report.packing, report.unpacking)
-  if (usage.busy >= slowest_end or report.limit == "sending")
-      and report.sending < usage.busy * 4 / 5 {
+  // A link with time to spare is also charged for brief hold-ups, of which the relay has its own.
+  if report.sending > max(usage.busy * 6 / 5, usage.held) { panic("a link was charged too much") }
+  if usage.busy >= max(report.packing, report.unpacking) and report.sending < usage.busy * 4 / 5 {
     panic("a link was charged too little")
   }
 }

@@ -53,11 +53,12 @@ pub data Link {
 pub data Change { after: Duration, speed: Int }
 
 // What a link did. `busy` is how long its speed needed for the bytes. `held` is how long it had any
-// on their way, apart from its latency, which is more if the relay itself was kept waiting.
-// `handed_at` is when it last handed any over.
+// on their way, apart from its latency, which is more if the relay itself was kept waiting. It was
+// `behind` for as long as any were over a millisecond late, and last handed some over `handed_at`.
 pub data Usage {
   busy: Duration = 0s,
   held: Duration = 0s,
+  behind: Duration = 0s,
   handed_at: MonotonicTime = MonotonicTime.distant_past(),
 }
 
@@ -74,10 +75,12 @@ pub fn time_allowed(near: Duration, round_trip: Duration) -> Duration {
   near * 6 / 5 + round_trip * 5
 }
 
-// A link has room for its bytes even in lots as small as this.
-const min_lot = 1000
+// The relay reads up to a batch at a time, and has room for its bytes even in small ones.
+const max_batch_size = 64 << 10
+const small_batch_size = 1000
 
-data Lot { bytes: List<u8>, taken_at: MonotonicTime, time: Duration, due: MonotonicTime }
+// The line carries the bytes for `time`, from when it `began`.
+data Batch { bytes: List<u8>, taken_at: MonotonicTime, began: MonotonicTime, time: Duration }
 
 fn Link.speed_after(self, time: Duration) -> Int {
   if @change is some(change) and time >= change.after { change.speed } else { @speed }
@@ -87,39 +90,57 @@ fn Link.stall_if_dead(self, opened_at: MonotonicTime) {
   if Clock.monotonic() - opened_at >= @lifetime { _ = Timer.sleep(forever) }
 }
 
+// When the lot that ends at `end` should be handed over.
+fn Link.due(self, batch: Batch, end: Int) -> MonotonicTime {
+  batch.began + batch.time * min(end, batch.bytes.size) / batch.bytes.size + @latency
+}
+
+// Lots that are due already go together, or the relay couldn't keep up with small ones.
+fn Link.hand_over(self, batch: Batch, to: net.ConnId, opened_at: MonotonicTime, edit usage: Usage) {
+  usage.busy += batch.time
+  var at = 0
+  while at < batch.bytes.size {
+    var end = at + @lot
+    due = @due(batch, end)
+    if due > Clock.monotonic() { _ = Timer.sleep(due - Clock.monotonic()) }
+    @stall_if_dead(opened_at)
+    while end < batch.bytes.size and @due(batch, end + @lot) <= Clock.monotonic() { end += @lot }
+
+    _ = Net.write(to, batch.bytes[at..min(end, batch.bytes.size)])
+    now = Clock.monotonic()
+    usage.held += now - max(batch.taken_at + @latency, usage.handed_at)
+    usage.behind += max(now - max(due + 1ms, usage.handed_at), 0s)
+    usage.handed_at = now
+    at = end
+  }
+}
+
 fn Link.carry(self, from: net.ConnId, to: net.ConnId, edit usage: Usage) {
   opened_at = Clock.monotonic()
-  Queue.new<Lot>(@room / min_lot).with_handle(lots => {
+  Queue.new<Batch>(@room / small_batch_size).with_handle(batches => {
     _ = tasks.all(
       () => {
-        while queue.pop(lots) is :ok(lot) {
-          if lot.due > Clock.monotonic() { _ = Timer.sleep(lot.due - Clock.monotonic()) }
-          @stall_if_dead(opened_at)
-          usage.busy += lot.time
-          _ = Net.write(to, lot.bytes)
-          now = Clock.monotonic()
-          usage.held += now - max(lot.taken_at + @latency, usage.handed_at)
-          usage.handed_at = now
-        }
+        while queue.pop(batches) is :ok(batch) { @hand_over(batch, to, opened_at, edit usage) }
 
         @stall_if_dead(opened_at)
       },
       () => {
         var free_at = opened_at, bytes = List<u8>()
-        while Net.read(from, edit bytes, @lot) is :ok(size) {
+        while Net.read(from, edit bytes, max_batch_size) is :ok(size) {
           taken_at = Clock.monotonic()
           began = max(free_at, taken_at)
-          time = 1s * size / @speed_after(began - opened_at)
+          speed = @speed_after(began - opened_at)
+          time = 1s * size / speed
           free_at = began + time
-          _ = queue.put(lots, Lot { bytes: bytes.take(), taken_at, time, due: free_at + @latency })
+          _ = queue.put(batches, Batch { bytes: bytes.take(), taken_at, began, time })
 
           // Whatever is more than `room` behind these bytes has to be through before more are
           // taken.
-          room_at = free_at + @latency - 1s * @room / @speed_after(began - opened_at)
+          room_at = free_at + @latency - 1s * @room / speed
           if room_at > Clock.monotonic() { _ = Timer.sleep(room_at - Clock.monotonic()) }
         }
 
-        queue.close(lots)
+        queue.close(batches)
       },
     )
   })
