@@ -294,7 +294,7 @@ fn Download.send_piece(
   @in_flight.add(delivery, now)
   @checksum = chain(@checksum, label)
   if label.method is not :runs {
-    sending = @speeds.forecast(label.method, label.size, delivery.sent_size).times.sending
+    sending = @speeds.shown_time(delivery.sent_size)
     @wants_help =
       label.method is not :plain and sending < max_time_for_help and helping.has_idle_cores()
   }

@@ -286,6 +286,12 @@ test "a distant link isn't flooded because the client missed how its first piece
   )
 }
 
+// Its pieces don't queue up, so it shows no delay.
+test "a distant link that only just keeps up with the server isn't flooded, and then misreported" {
+  (speed, round_trip) = (each(150_000_000, 170_000_000, 200_000_000), each(300ms, 600ms))
+  check_distant_link(speed, round_trip, pieces: each(3077, 6000, 10_000))
+}
+
 // What the server chooses on a wrong guess goes on for a round trip before a receipt can say so.
 test "that holds for hours of sound, even if the link or the client keeps looking quicker than it is" {
   set_time_limit(120s)

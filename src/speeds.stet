@@ -35,7 +35,10 @@ const strides_per_round_trip = 16
 
 // For the same reason, this part of a round trip is added to the link's time. So one that shows no
 // delay is only believed to be a few times as fast as it has had to be.
-const doubt = 8
+const doubt = 2
+
+// A near link's round trip is mostly the time that the two ends take to wake, and adds nothing.
+const near_round_trip = 5ms
 
 // The pace of packing or unpacking, as measured on an ordinary computer with 16-bit samples.
 table typical_pace(method: Method) -> Duration {
@@ -74,7 +77,8 @@ pub type Speeds {
   unpacking: Gauges = new_gauges(),
   transfers: List<Transfer> = [],
   link_pace: Duration = first_link_pace,
-  since_stride: Int = 0,  // pieces
+  shown_pace: Duration = first_link_pace,  // without the doubt
+  since_stride: Int = 0,                   // pieces
 } where transfers.size <= link_memory and link_pace >= 0s and 0 <= since_stride < max_in_flight
 
 pub fn Speeds.new() -> Speeds { Speeds {} }
@@ -101,6 +105,9 @@ pub fn Speeds.forecast(self, method: Method, plain_size: PieceSize, size: PieceS
   Forecast { method, size, times }
 }
 
+// How long the link would take over `size` bytes, if it's as quick as the receipts say.
+pub fn Speeds.shown_time(self, size: PieceSize) -> Duration { @shown_pace * size / mebibyte }
+
 pub fn Speeds.learn(edit self, delivery: Delivery, lag: Lag = Lag {}) {
   Delivery { tried, sent, plain_size, sent_size, times } = delivery
   stride = 1 + min(lag.pieces, max_in_flight) / strides_per_round_trip
@@ -125,10 +132,12 @@ pub fn Speeds.learn(edit self, delivery: Delivery, lag: Lag = Lag {}) {
 
     if @transfers.size == link_memory { _ = @transfers.remove(0) }
     @transfers.push(latest)
-    var time = lag.time / doubt
+    var time = 0s
     for transfer in @transfers { time += transfer.time }
 
-    @link_pace = time * mebibyte / @transfers.sum(transfer => transfer.size)
+    size = @transfers.sum(transfer => transfer.size)
+    @shown_pace = time * mebibyte / size
+    @link_pace = (time + max(lag.time - near_round_trip, 0s) / doubt) * mebibyte / size
   }
 }
 
