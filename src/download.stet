@@ -176,7 +176,7 @@ fn Download.wait_for_verdict(edit self, edit connection: Connection) {
 
     connection.mark_idle()
     line = connection.read_line_or(protocol.max_line_size, verdict_given, () => Verdict.is_given())
-      else break
+      else continue
     if @in_flight.count() > 0 {
       @take_receipt(line)
     } else if line == protocol.waiting.bytes {
