@@ -10,7 +10,7 @@ import /test/timing { Change, Link, Report, Usage, bursty, distant, even, time_a
 const server_port: net.Port = 7410
 const relay_port: net.Port = 7411
 
-const max_tries = 10
+const max_tries = 30
 
 // Fetches the file over the link, or else straight from the server, and checks the copy and the
 // times. If what's kept `is_stale`, one of its bytes is wrong.
@@ -18,10 +18,14 @@ fn fetch(program: Str, file: [u8], link: Link?, kept: Size = 0, is_stale: Bool =
   for _ in 0..max_tries {
     (report, usage) = fetch_once(program, file, link, kept, is_stale)
     shaped = link else return report
-    Console.print("the link needed {usage.busy}, and its relay was behind for {usage.behind}")
+    Console.print(
+      "the link needed {usage.busy}, held bytes for {usage.held}, and was behind for {usage.behind}"
+    )
 
     // The relay shares this computer. If it couldn't keep to its speed, the run shows nothing.
+    // Being a little late for every lot only matters where the time has to be within a fifth.
     if usage.behind > usage.busy / 10 { continue }
+    if report.limit == "sending" and usage.held > usage.busy * 6 / 5 { continue }
     check_times(report, shaped, usage)
     return report
   }
