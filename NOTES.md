@@ -1,18 +1,19 @@
 # Notes
 
 ## Open questions about the spec
-1. **Does a client's check of what it kept count as waiting for its disk?** It's taken to, for as long as it goes on after the last piece is saved and the server has finished. So a resume that waits six minutes to read its own part is limited by unpacking. The alternative is to count only syncing, and that resume would then be blamed on the link.
+1. **Is `1.` a time?** The ticket allows "a point and up to 20 more" digits, and that's taken to include none. The alternative is to refuse it with code 2, like `.5`.
 
 ## Rules that must always hold
 1. Every sample that I download is exactly the whole number that was recorded. If it can't be, I get an error and no finished file.
 2. Any piece can be decoded without the others.
-3. When I resume a download, I end up with the file that the server has now, and never a mix of two.
+3. When I resume a download, I end up with the file or excerpt that the server has now, and never a mix of two versions, or of two excerpts.
 4. No piece is sent larger than its plain form.
 5. Each piece goes by the method whose slowest stage (packing, sending or unpacking) is expected to be quickest.
 6. The stage that I'm told limited my download is the one that really took longest.
 7. Nobody can read anything outside the shared folder.
 8. A link that delivers in bursts isn't taken for a faster one.
 9. A long round trip costs me a few round trips, however long the recording is.
+10. An excerpt has exactly the samples that I asked for, in order, and nothing else.
 
 ## Other rules
 - There's no sign-in, and no limit on requests. The server stops reading for a client within a second of that client's closing its connection, or just its sending side. Such a client is still sent a list that takes under 40 ms to read.
@@ -22,7 +23,7 @@
 - When the link holds a download back, the sending time is within a fifth of the bytes received in that run divided by the link's speed, within the limits that README.md gives. Time that the link spends idle, waiting for either end, isn't sending. A link that has sped up is no longer charged at its old speed.
 - Only regular files directly in the folder are shared. A name that begins with a dot, has a backslash or a control character below the space, or isn't UTF-8 is left out.
 - `list` shows any other control character or direction mark as �, so that name has to be typed from elsewhere. It manages a folder of 300,000 files, but not one of 600,000.
-- A WAV file whose samples don't begin in its first 256 KiB, or are wider than 32 bits, is sent as a track of bytes.
+- A WAV file whose samples don't begin in its first 256 KiB, or are wider than 32 bits, is sent as a track of bytes when it's fetched whole.
 - A file that's replaced by a rename during a download arrives as it was when that download began. The server then reads it a second time before it says `done`, as it does after a move or a new mode, and that counts toward no stage.
 - A download begins by assuming a link of 1 MiB/s, so its first few pieces are squeezed on any link. A link that shows no delay is believed by degrees, over about the first 2 MB received, and on a distant link over a few round trips. Only payloads of 8 KiB or more measure the link, so a file that packs smaller than that throughout stays squeezed.
 - A method that has looked too slow is reconsidered after 256 pieces, and on a distant link about 16 round trips more. One that hasn't been timed is taken to be held up as much as any lighter one is. None is expected to unpack quicker than plain.
@@ -31,5 +32,13 @@
 - What a resumed download has kept is checked while the rest arrives. If it's wrong, the client connects again and fetches the whole file, and the server logs the first try as interrupted.
 - If stages tie, the limit is sending, and then packing. A download that's interrupted is reported only in the server's log.
 - Either end gives up on a download after five minutes of silence, or sooner if the system finds the connection dead. Neither gives up while the other is still checking what was kept, or while the server reads a touched file again. With an older client or server, the client still gives up on that after five minutes. A single read of the disk that takes over 30 s fails the download. A shutdown interrupts downloads, which can then be resumed.
-- `fetch` keeps an unfinished download as `.NAME.part`. It refuses to replace a file, or to run while another fetch has the same file in the same folder. It fails if that file is moved, removed or resized while it runs. Only a name's first 249 bytes are used there, so longer names that begin alike share that file. It's written in place, so a hard link to it changes too.
+- `fetch` keeps an unfinished download as `.NAME.part`, by the name that it's to be saved under. It refuses to replace a file, or to run while another fetch has the same file in the same folder. It fails if that file is moved, removed or resized while it runs. Only a name's first 249 bytes are used there, so longer names that begin alike share that file. It's written in place, so a hard link to it changes too.
 - The exit code is 2 for a bad option or a shared folder that can't be opened, and 1 for any other failure.
+
+## Other rules for excerpts
+- An excerpt is a download like any other, and all the rules above hold for it. The server reads only the recording's header and that stretch, also when it checks what was kept or reads a touched file again.
+- A refusal saves nothing, and leaves any unfinished file as it was. If both the stretch and a channel are wrong, the message is about the channel.
+- A time or a channel may have leading zeros, and any number of digits before its point or comma. `1,01` repeats a channel.
+- An excerpt's header is the usual one of 44 bytes, even if the recording's is extensible. Floats have 46. It's extensible only if the recording's is and says that its samples don't fill their bytes, and it never gives speakers' positions.
+- A recording's samples run to the end of its file if their size is 0, all ones, or more than the file has. But a size of 0 is true if the file's own size is, and another chunk follows. An RF64 file's sizes are those in its ds64 chunk.
+- A file isn't a recording if its rate is 0, its format doesn't come before its samples, or a chunk before them has a name that isn't printable ASCII.
