@@ -45,13 +45,13 @@ pub fn list(server: settings.Peer) {
   }
 }
 
-// Downloads to a hidden file, which gets the recording's name only once all of it is on the disk.
+// Downloads to a hidden file, which gets the name `saved_as` only once all of it is on the disk.
 // If an earlier run left that file, this one goes on from there.
-pub fn fetch(server: settings.Peer, name: Name, into: Path) -> Report {
+pub fn fetch(server: settings.Peer, name: Name, into: Path, saved_as: Name) -> Report {
   // What gets the name is the file that the latest download succeeded in. Since then it has been
   // synced, and found to have the recording's size.
   claim before io.Folder.rename_new(_, from, to, _, _) {
-    to == name and last complete(partial: file) returned report and after complete returned _ {
+    to == saved_as and last complete(partial: file) returned report and after complete returned _ {
       io.File.sync(file) returned _
         and still_leads_to(from, file)
         and any io.File.size(sized) returned size { sized == file and size == report.size }
@@ -78,11 +78,11 @@ pub fn fetch(server: settings.Peer, name: Name, into: Path) -> Report {
   ]
 
   folder = io.Folder.open_or_create(into)
-  if folder.exists(name) { fail folder.error(name, :exists) }
+  if folder.exists(saved_as) { fail folder.error(saved_as, :exists) }
 
   // A name can have 255 bytes. Two that are cut to the same one do no harm, as what's kept is
   // checked.
-  partial_name = ".{name.first_bytes(249)}.part"
+  partial_name = ".{saved_as.first_bytes(249)}.part"
   partial = open_locked(folder, partial_name)
   report = complete(server, name, partial) catch e {
     if partial.size() == 0 and is_at(folder, partial_name, partial) { folder.remove(partial_name) }
@@ -95,7 +95,7 @@ pub fn fetch(server: settings.Peer, name: Name, into: Path) -> Report {
     fail partial.error(:changed)
   }
 
-  folder.rename_new(partial_name, name)
+  folder.rename_new(partial_name, saved_as)
 
   // Since the server said `done`, there has been nothing to wait for but the disk.
   now = Clock.monotonic()

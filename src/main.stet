@@ -1,6 +1,6 @@
 // squeeze serve --listen HOST:PORT --recordings FOLDER
 // squeeze list --from HOST:PORT
-// squeeze fetch NAME --from HOST:PORT --into FOLDER
+// squeeze fetch NAME --from HOST:PORT --into FOLDER [--as NAME]
 import cli
 import cores
 import file_details
@@ -12,6 +12,7 @@ import server/listener
 import ./client
 import ./helping { Jobs }
 import ./protocol { Name }
+import ./recording
 import ./talk
 
 // Shares recordings, packing each piece only as tightly as pays off on the link.
@@ -34,7 +35,12 @@ data ListOptions {
 data FetchOptions {
   from: settings.Peer,  // the server
   into: cli.File,       // the folder to save it in
+  saved_as: NewName?,   // the name to save it under
 }
+
+FetchOptions is cli.Cli { saved_as as "--as NAME" }
+
+type NewName = Name where recording.is_utf8(it), "isn't a name that a shared file could have"
 
 data NotListening {}
 
@@ -93,7 +99,8 @@ fn main() -> u8 {
       0
     }
     :fetch(name, options) => {
-      report = client.fetch(options.from, name, options.into.path()) catch e {
+      saved_as: Name = options.saved_as else name
+      report = client.fetch(options.from, name, options.into.path(), saved_as) catch e {
         return io.report(1, "squeeze: {e}")
       }
 

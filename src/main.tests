@@ -249,6 +249,19 @@ test "a fetch never replaces a file, and leaves nothing if there's nothing to fe
   })
 }
 
+test "a whole file is saved and resumed under another name, which is never replaced" {
+  with_server([("lab/a", "new"), ("home/a", "old"), ("home/.b.part", "ne")], () => {
+    expect fetch("a --as b").stdout.starts_with("saved 3 bytes: kept 2,")
+    expect read_file_bytes("home/b") == "new".bytes and read_file_bytes("home/a") == "old".bytes
+    expect fetch("a --as b").exit_code == 1
+  })
+}
+
+test "the other name has to be one that a shared file could have" {
+  name = each("", "../b", "b/c", ".b", "n".repeat(256), system.decode_file_name([0xe9]))
+  with_server([("lab/a", "new")], () => { expect fetch("a --as={name}").exit_code == 2 })
+}
+
 test "clients that fetch at once all get the file, and only one of them to a folder" {
   file = wav(tongue(300))
   with_server([("lab/a", file)], () => {
