@@ -7,6 +7,7 @@ A line is UTF-8, has at most 1,024 bytes, and ends with a line feed. Its words h
 | The client sends | The server answers |
 |-|-|
 | `list` | `file SIZE NAME` for each file, and then `end` |
+| `list long` | the same, but `recording SIZE FRAMES RATE CHANNELS NAME` for each file that can be read as a recording |
 | `get NAME` | a download from byte 0 |
 | `resume SIZE SHA256 NAME` | a download from byte SIZE if the file's first SIZE bytes have that hash (in hex), and otherwise from byte 0 |
 | `fetch NAME` | a download from byte 0 |

@@ -32,16 +32,28 @@ type Job = save | check(kept: Size, seed: Seed)
 
 locked port Threads = cores.Crew<Job>
 
-pub fn list(server: settings.Peer) {
+pub fn list(server: settings.Peer, is_long: Bool) {
+  print_list(server, is_long) catch NotUnderstood(e) {
+    if is_long { fail too_old("list --long") }
+    fail e
+  }
+}
+
+fn print_list(server: settings.Peer, is_long: Bool) {
   socket = net.connect(server.host, server.port)
   var connection = listener.wrap_outgoing(socket.id(), protocol.patience)
-  socket.add(Request.list.line())
+  request: Request = if is_long { :long_list } else { :list }
+  socket.add(request.line())
   loop {
-    match read_reply(edit connection) {
-      :file(size, name) => Console.print("{size} {printf.replace_control_chars(name)}")
+    (columns, name) = match read_reply(edit connection) {
+      :file(size, name) => (if is_long { "{size} - - -" } else { "{size}" }, name)
+      :recording(size, length, channels, name) if is_long =>
+        ("{size} {length.seconds()} {length.rate} {channels}", name)
       :end => return
       else => fail out_of_turn()
     }
+
+    Console.print("{columns} {printf.replace_control_chars(name)}")
   }
 }
 
@@ -370,6 +382,8 @@ pub data NotUnderstood {}
 pub NotUnderstood is Shown {
   fn text(self) -> LogLine { system.unquoted_line(Refusal.bad_request.meaning) }
 }
+
+fn too_old(wish: Literal) -> error.Error { error.other("the server is too old for {wish}") }
 
 fn out_of_turn() -> error.Error { error.other("the server doesn't follow the protocol") }
 

@@ -1,5 +1,5 @@
 // squeeze serve --listen HOST:PORT --recordings FOLDER
-// squeeze list --from HOST:PORT
+// squeeze list --from HOST:PORT [--long]
 // squeeze fetch NAME --from HOST:PORT --into FOLDER [--as NAME]
 import cli
 import cores
@@ -30,6 +30,7 @@ data ServeOptions {
 
 data ListOptions {
   from: settings.Peer,  // the server
+  long: Bool,           // also show each recording's seconds, rate and channels
 }
 
 data FetchOptions {
@@ -95,7 +96,7 @@ fn main() -> u8 {
   match command {
     :serve(options) => serve(options.listen, options.recordings.path())
     :list(options) => {
-      client.list(options.from) catch e { return io.report(1, "squeeze: {e}") }
+      client.list(options.from, options.long) catch e { return io.report(1, "squeeze: {e}") }
       0
     }
     :fetch(name, options) => {

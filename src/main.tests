@@ -11,6 +11,7 @@ import server/scenarios {
   send_sigterm, start, start_command, wait, write_bytes,
 }
 import ./fingerprint
+import ./forms { Fmt, steps, steps_fmt }
 import ./links { Counter, Ends, Reads }
 import ./packing/layout { Layout }
 import ./packing/piece { Method, Piece }
@@ -123,7 +124,8 @@ test "a symbolic link isn't listed or followed, by any request" {
       file_details.make_symlink(system.any_path(target), "lab/link") catch e { panic("{e}") }
     })
 
-    expect send("list", "list\n") == "file 1 a\nend\n"
+    for verb in ["list", "list long"] { expect send(verb, "{verb}\n") == "file 1 a\nend\n" }
+
     for verb in [
       "get",
       "fetch",
@@ -224,6 +226,45 @@ fn fetch(name: Str, into: Str = "home") -> CommandResult {
 test "the client lists the files" {
   with_server([("lab/b c.wav", "12345"), ("lab/a", "")], () => {
     expect run_command("list --from 127.0.0.1:8090") == CommandResult { stdout: "0 a\n5 b c.wav\n" }
+  })
+}
+
+test "a long list also has each recording's length, rate and channels" {
+  files: [(Str, [u8]); 5] = [
+    ("lab/steps.wav", steps_fmt.file(steps())),
+    ("lab/notes.txt", "notes\n"),
+    ("lab/adpcm.wav", Fmt { tag: 2 }.file("abcd")),
+    ("lab/.hidden.wav", Fmt {}.file("abcd")),
+    ("lab/old/a.wav", Fmt {}.file("abcd")),
+  ]
+  with_server(files, () => {
+    expect run_command("list --long --from 127.0.0.1:8090").stdout.lines()
+      == ["48 - - - adpcm.wav", "6 - - - notes.txt", "529244 2.000 44100 3 steps.wav"]
+    expect run_command("list --from 127.0.0.1:8090").stdout.lines()
+      == ["48 adpcm.wav", "6 notes.txt", "529244 steps.wav"]
+  })
+}
+
+test "a file that can't be read is still in the long list" {
+  file = Fmt {}.file("abcd")
+  scenarios.run(
+    () => with Disk = Ends { read_ms: 31_000 } { main() },
+    settings: ["serve", "--listen", "127.0.0.1:8090", "--recordings", "lab"],
+    files: [("lab/a", file), ("lab/b", file)],
+    () => {
+      expect run_command("list --long --from 127.0.0.1:8090").stdout == "48 - - - a\n48 - - - b\n"
+    },
+  )
+}
+
+test "a long list says if the server is too old for it" {
+  scenarios.run(main, autostart: false, () => {
+    listen_at("server", 9000)
+    client = start_command("list --long --from 127.0.0.1:9000")
+    expect send("server", "") == "list long\n"
+    _ = send("server", "error bad_request\n")
+    expect client.wait_for_exit(5s) == 1
+    expect client.stderr() == "squeeze: the server is too old for list --long\n"
   })
 }
 

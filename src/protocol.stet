@@ -7,6 +7,7 @@ import ./packing/layout { Channels, Layout, PieceSize, Width }
 import ./packing/piece { Label, Method }
 import ./prefix { Prefix }
 import ./stages { Stage, Times }
+import ./wav { Length, Rate }
 
 pub const max_line_size = 1024
 
@@ -55,6 +56,7 @@ pub table Refusal | meaning: Str {
 // take the places of `get` and `resume`. If they're timed, each piece says when it was sent.
 pub type Request =
   | list
+  | long_list
   | get(Name)
   | resume(Name, Prefix)
   | fetch(name: Name, is_timed: Bool)
@@ -66,6 +68,7 @@ pub data Receipt { receiving: Duration, unpacking: Duration }
 // A line from the server. `sent_after` is the time from sending `start` to sending the piece.
 pub type Reply =
   | file(size: Size, name: Name)
+  | recording(size: Size, length: Length, channels: Channels, name: Name)
   | end
   | start(from: Size, size: Size)
   | piece(start: Size, label: Label, payload_size: PieceSize, sent_after: Duration?)
@@ -79,13 +82,14 @@ pub fn Request.held_size(self) -> Size {
   match self {
     :resume(_, held) => held.size
     :rest(_, from, _, _) => from
-    :list | :get(_) | :fetch(_, _) => 0
+    :list | :long_list | :get(_) | :fetch(_, _) => 0
   }
 }
 
 pub fn Request.line(self) -> Text {
   match self {
     :list => "list\n"
+    :long_list => "list long\n"
     :get(name) => "get {name}\n"
     :fetch(name, is_timed) => "{timed_word(is_timed)}fetch {name}\n"
     :rest(name, from, seed, is_timed) =>
@@ -101,6 +105,7 @@ fn timed_word(is_timed: Bool) -> Str {
 pub fn Request.parse(line: [u8]) -> Request? {
   text = try line.utf8()
   if text == "list" { return :list }
+  if text == "list long" { return :long_list }
   if text.strip_prefix("get ") is some(name) { return :get(try Name.of(name)) }
   (is_timed, asked) = (text.starts_with("timed "), text.trim_prefix("timed "))
   if asked.strip_prefix("fetch ") is some(name) { return :fetch(try Name.of(name), is_timed) }
@@ -123,6 +128,8 @@ pub fn Receipt.parse(line: [u8]) -> Receipt? {
 pub fn Reply.line(self) -> Text {
   match self {
     :file(size, name) => "file {size} {name}\n"
+    :recording(size, Length { frames, rate }, channels, name) =>
+      "recording {size} {frames} {rate} {channels} {name}\n"
     :end => "end\n"
     :start(from, size) => "start {from} {size}\n"
     :piece(start, Label { method, layout, size, checksum }, payload_size, sent_after) => {
@@ -144,6 +151,16 @@ pub fn Reply.parse(line: [u8]) -> Reply? {
     return :file(try parse_size(size), try Name.of(try name))
   }
 
+  if text.strip_prefix("recording ") is some(rest) {
+    [size, frames, rate, channels, name] = rest.split_n(' ', 5)[..] else return none
+    return :recording(
+      try parse_size(size),
+      try parse_length(frames, rate),
+      try parse_channels(channels),
+      try Name.of(name),
+    )
+  }
+
   words = text.split(' ').list()
   match words {
     ["end"] => :end
@@ -154,7 +171,7 @@ pub fn Reply.parse(line: [u8]) -> Reply? {
         method: try Method.from_name(method),
         layout: Layout {
           width: try Width.of(try parse_size(width)),
-          channels: try Channels.of(try parse_size(channels)),
+          channels: try parse_channels(channels),
         },
         size: try PieceSize.of(try parse_size(size)),
         checksum: try u32.of(try parse_size(checksum)),
@@ -190,6 +207,12 @@ pub fn Reply.parse(line: [u8]) -> Reply? {
 }
 
 fn parse_size(word: Str) -> Size? { Size.of(try word.parse_digits(10)) }
+
+fn parse_channels(word: Str) -> Channels? { Channels.of(try parse_size(word)) }
+
+fn parse_length(frames: Str, rate: Str) -> Length? {
+  Length { frames: try parse_size(frames), rate: try Rate.of(try parse_size(rate)) }
+}
 
 fn parse_digest(word: Str) -> [u8; 32]? {
   bytes = try codec.from_hex(word)

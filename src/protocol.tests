@@ -30,6 +30,7 @@ test "every other reply reads back" {
   totals = Times { packing: 1us, sending: 2s, unpacking: 3h }
   reply = each(
     Reply.file(7, " a b "),
+    Reply.recording(50, Length { frames: 3, rate: 10 }, 1, " a b "),
     Reply.end,
     Reply.checking,
     Reply.start(1, 2),

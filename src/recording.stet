@@ -2,11 +2,13 @@
 import file_details
 import io
 import system { FileTime }
+import tasks
 import ./fingerprint { Fingerprint, Seed }
 import ./outline { Outline, Span }
 import ./packing/layout { max_piece_size }
 import ./prefix { Prefix }
 import ./protocol { Name, Refusal }
+import ./wav { Samples }
 
 // A task whose reads block the core uses so little processor time that it can keep its turn for a
 // hundred of them. So a fingerprint pauses now and then, or the pieces beside it would seem to have
@@ -24,20 +26,23 @@ pub type Version { name: Name, stat: io.Stat, touched_at: FileTime, outline: Out
 pub fn is_utf8(name: Name) -> Bool { system.raw_name_bytes(name).utf8() is not none }
 
 // An io.Folder follows no link, so nothing outside the folder can be opened.
-pub fn Recording.open(folder: Path, name: Name) -> Recording fails Refusal {
+fn open_shared(folder: Path, name: Name) -> io.File fails Refusal {
   claim before io.Folder.open_to_read(path) { path == folder }
   claim before io.Folder.open(_, path) { path == name }
 
   if not is_utf8(name) { fail Refusal.not_found }
   shared = io.Folder.open_to_read(folder) catch e { fail unreadable(e) }
-  file = shared.open(name) catch e {
+  shared.open(name) catch e {
     fail if e.reason is :missing | :is_folder | :not_file | :link {
       Refusal.not_found
     } else {
       unreadable(e)
     }
   }
+}
 
+pub fn Recording.open(folder: Path, name: Name) -> Recording fails Refusal {
+  file = open_shared(folder, name)
   opened_as = file.stat() catch e { fail unreadable(e) }
   touched_at = last_touched(file)
   var head = List.filled(min(opened_as.size, max_piece_size), u8(0))
@@ -51,6 +56,19 @@ pub fn Recording.open(folder: Path, name: Name) -> Recording fails Refusal {
       outline: Outline.of(head, opened_as.size),
     },
   }
+}
+
+// Reads only the header. Returns none if the file isn't a recording.
+pub fn samples_in(folder: Path, name: Name) -> Samples? fails Refusal {
+  file = open_shared(folder, name)
+  find_samples(file, file.stat() catch e { fail unreadable(e) })
+}
+
+fn find_samples(file: io.File, opened_as: io.Stat) -> Samples? fails Refusal {
+  wav.find_samples(opened_as.size, (at, edit bytes) => {
+    if not tasks.yield_now() { fail Refusal.stopping }
+    read_unchanged(file, opened_as, at, edit bytes)
+  })
 }
 
 // Returns none unless the name still leads to the same file.

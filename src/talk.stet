@@ -31,6 +31,7 @@ fn answer(edit connection: listener.Connection, folder: Path, line: [u8], helper
   request = Request.parse(line) else fail Refusal.bad_request
   match request {
     :list => send_list(edit connection, folder)
+    :long_list => send_long_list(edit connection, folder)
     :get(name) | :resume(name, _) | :fetch(name, _) | :rest(name, _, _, _) => {
       recording = Recording.open(folder, name)
       terms = unless_hung_up(connection.socket, 0s, () => terms_of(request, recording))
@@ -39,13 +40,17 @@ fn answer(edit connection: listener.Connection, folder: Path, line: [u8], helper
   }
 }
 
-// For reading that comes before the first line of an answer, when no write can show that the client
-// has gone. It's stopped `grace` after the client closes.
-fn unless_hung_up<R>(socket: net.ConnId, grace: Duration, work: fn() -> R fails Refusal) -> R {
+// For reading that can go on for long with no write to show that the client has gone. It's stopped
+// `grace` after the client closes.
+fn unless_hung_up<R>(
+  socket: net.ConnId,
+  grace: Duration,
+  work: fn() -> R fails Refusal | listener.EndReason,
+) -> R {
   tasks.cancel_when(work, () => {
     _ = Net.wait_for_close(socket)
     _ = tasks.sleep(grace)
-  }) catch refusal {
+  }) catch Refusal(refusal) {
     if refusal is :stopping and not tasks.is_canceled() { fail listener.EndReason.closed }
     fail refusal
   }
@@ -70,18 +75,46 @@ fn terms_of(request: Request, recording: Recording) -> Terms {
       is_timed,
     }
     :rest(_, _, _, is_timed) | :fetch(_, is_timed) => Terms { knows_lanes: true, is_timed }
-    :list | :get(_) | :resume(_, _) => Terms {}
+    :list | :long_list | :get(_) | :resume(_, _) => Terms {}
   }
 }
 
 fn send_list(edit connection: listener.Connection, folder: Path) {
   for entry in unless_hung_up(connection.socket, list_grace, () => entries_of(folder)) {
-    if entry.stat.kind is :file and Name.of(entry.name) is some(name) and recording.is_utf8(name) {
-      connection.send(Reply.file(entry.stat.size, name).line())
-    }
+    name = shared_name(entry) else continue
+    connection.send(Reply.file(entry.stat.size, name).line())
   }
 
   connection.send(Reply.end.line())
+}
+
+// Each line goes as soon as its file has been read, so a large folder doesn't pass for silence.
+fn send_long_list(edit connection: listener.Connection, folder: Path) {
+  socket = connection.socket
+  unless_hung_up(socket, list_grace, () => {
+    for entry in entries_of(folder) {
+      name = shared_name(entry) else continue
+      connection.send(describe(folder, name, entry.stat.size).line())
+      connection.flush()
+    }
+  })
+
+  connection.send(Reply.end.line())
+}
+
+fn shared_name(entry: io.Entry) -> Name? {
+  name = try Name.of(entry.name)
+  if entry.stat.kind is :file and recording.is_utf8(name) { name } else { none }
+}
+
+fn describe(folder: Path, name: Name, size: Size) -> Reply fails Refusal {
+  found = recording.samples_in(folder, name) catch refusal {
+    if refusal is :stopping { fail refusal }
+    none
+  }
+
+  samples = found else return :file(size, name)
+  :recording(size, samples.length(), samples.format.layout.channels, name)
 }
 
 fn entries_of(folder: Path) -> List<io.Entry> fails Refusal {

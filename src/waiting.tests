@@ -6,6 +6,7 @@ import server/scenarios {
   Checkpoint, HostProcess, checkpoint, close, main_host, read_file_bytes, start_command, wait,
   write_bytes, write_file,
 }
+import ./forms
 import ./links { Counter, Ends, Reads }
 import ./main
 import ./packing/signals { silence, wav }
@@ -169,6 +170,19 @@ test "a second after forty clients hang up on a resume, the server is idle, and 
 
     expect_idle_in_a_second(since)
     expect_finished(start_fetch([]), 0)
+  })
+}
+
+test "the server stops reading headers for a client that hangs up on a long list" {
+  with_disks(Ends { read_ms: 200 }, Ends {}, () => {
+    // Each of these takes 20 reads.
+    padding = List.filled(20, forms.chunk("JUNK", silence(3000))).join([])
+    for i in 0..10 { write_file("lab/{i}", forms.riff(padding)) }
+
+    since = checkpoint()
+    _ = write_bytes("a", Request.long_list.line(), 5s)
+    close("a")
+    expect_idle_in_a_second(since)
   })
 }
 
