@@ -11,7 +11,7 @@ pub type Rate = Int where 1 <= it <= 0xffff_ffff  // frames a second
 // `padded` is integers that an extensible header says don't fill their bytes.
 pub type Coding = integers(bits: u16) | padded(bits: u16) | floats
 
-pub data Format { rate: Rate, layout: Layout, coding: Coding }
+pub data Format { rate: Rate, layout: Layout, coding: Coding } where layout.frame_size() <= 0xffff
 
 // A recording's whole frames, which begin at byte `start` of its file.
 pub data Samples { format: Format, start: Size, frames: Size }
@@ -117,6 +117,56 @@ fn format_of(body: [u8]) -> Format? {
   }
 
   Format { rate: try Rate.of(try body.le32(4)), layout, coding }
+}
+
+// All that comes before `data_size` bytes of samples. If that's odd, a zero has to follow them.
+pub fn Format.header(self, data_size: Size) -> List<u8> {
+  format = @chunk()
+  riff_size = 12 + format.size + data_size + data_size % 2
+  if u32.of(riff_size) is some(size) {
+    return concat(["RIFF", size.le_bytes(), "WAVE", format, "data", u32(data_size).le_bytes()])
+  }
+
+  var sizes = copy "ds64".bytes
+  sizes.put_le32(28)
+  for size in [riff_size + 36, data_size, data_size / @layout.frame_size()] {
+    sizes.put_le64(u64(size))
+  }
+
+  sizes.put_le32(0)  // No other chunk is too large.
+  unknown = u32(unknown_size).le_bytes()
+  concat(["RF64", unknown, "WAVE", sizes, format, "data", unknown])
+}
+
+// Not every program reads an extensible header, so it's only used where no other would do.
+fn Format.chunk(self) -> List<u8> {
+  claim result.size <= 48
+
+  (tag, size, bits): (u16, u32, u16) = match @coding {
+    :integers(bits) => (integer_tag, 16, bits)
+    :floats => (float_tag, 18, 32)
+    :padded(_) => (extensible_tag, 40, u16(8 * @layout.width))
+  }
+
+  var chunk = copy "fmt ".bytes
+  chunk.put_le32(size)
+  chunk.put_le16(tag)
+  chunk.put_le16(u16(@layout.channels))
+  chunk.put_le32(u32(@rate))
+
+  // Bytes a second are only a hint, and the recording's own header had no room for more.
+  chunk.put_le32(u32.of(@rate * @layout.frame_size()) else unknown_size)
+  chunk.put_le16(u16(@layout.frame_size()))
+  chunk.put_le16(bits)
+  if size >= 18 { chunk.put_le16(u16(size - 18)) }
+  if @coding is :padded(valid_bits) {
+    chunk.put_le16(valid_bits)
+    chunk.put_le32(0)  // The speakers' positions wouldn't suit other channels.
+    chunk.put_le16(integer_tag)
+    chunk.extend(guid_tail)
+  }
+
+  chunk
 }
 
 pub fn Samples.length(self) -> Length { Length { frames: @frames, rate: @format.rate } }

@@ -97,6 +97,53 @@ test "nor is any other file a recording" {
   ) is none
 }
 
+fn format_in(format: [u8]) -> Format {
+  samples_of(riff(concat([format, chunk("data", [])])))?.format else panic("that's no format")
+}
+
+test "a header is the usual one, unless the samples are floats or padded" {
+  plain = each(Fmt { width: 1 }, Fmt { channels: 7, width: 3 }, Fmt { rate: 96_000, width: 4 })
+  expect format_in(each(plain.chunk(), plain.extensible_chunk())).header(21)
+    == plain.file([0; 21])[..44]
+  expect format_in(Fmt { bits: 12 }.chunk()).header(0) == Fmt { bits: 12 }.file([])
+}
+
+test "floats are marked as floats, and padded integers keep their bits" {
+  (floats, padded) = (Fmt { tag: 3, width: 4 }, Fmt { width: 4, bits: 24 })
+  expect format_in(floats.extensible_chunk()).header(0)
+    == riff(floats.chunk([0, 0]) + chunk("data", []))
+  expect format_in(padded.extensible_chunk()).header(0)
+    == riff(padded.extensible_chunk(speakers: 0) + chunk("data", []))
+}
+
+test "a header is RF64 just when the file's size wouldn't fit in a WAV's" {
+  bytes = Fmt { width: 1 }.chunk()
+  largest = 0xffff_fffe - 36
+  expect format_in(bytes).header(largest).le32(4) == 0xffff_fffe
+
+  var expected = rf64(u64(largest + 1), bytes + chunk("data", [], size: 0xffff_ffff))
+  expected.store_le64(20, u64(80 + largest + 2 - 8))
+  expected.store_le64(36, u64(largest + 1))
+  expect format_in(bytes).header(largest + 1) == expected
+}
+
+test "a header reads back, at any size" (
+  width: layout.Width,
+  channels: u8,
+  rate: Rate,
+  frames: u32,
+) {
+  format =
+    format_in(Fmt { width: u16(width), channels: u16(channels) + 1, rate: u32(rate) }.chunk())
+  data_size = frames * format.layout.frame_size()
+  header = format.header(data_size)
+  found = find_samples(
+    header.size + data_size + data_size % 2,
+    (_, edit bytes) => bytes[..header.size].copy_from(header),
+  )
+  expect found == Samples { format, start: header.size, frames }
+}
+
 test "seconds have three places, and halves go up" {
   for (frames, rate, seconds) in [
     (88_200, 44_100, "2.000"),
