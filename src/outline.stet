@@ -6,8 +6,14 @@ must not panic
 import ./packing/layout { Channels, Layout, Width, max_piece_size, single_bytes }
 
 // The samples lie from `start` to `end`. What's around them, such as a header, is sent as bytes.
-pub type Outline { pub readonly size: Size, start: Size, end: Size, layout: Layout }
-  where start <= end <= size
+// No piece has more than `max_frames` of them.
+pub type Outline {
+  pub readonly size: Size,
+  start: Size,
+  end: Size,
+  layout: Layout,
+  max_frames: Size = max_piece_size,
+} where start <= end <= size and max_frames > 0
 
 // The part of a file that makes one piece.
 pub data Span { start: Size, size: Size, layout: Layout }
@@ -17,6 +23,19 @@ pub fn Outline.of(head: [u8], size: Size) -> Outline {
   claim result.size == size
 
   wav_outline(head, size) else Outline { size, start: 0, end: size, layout: single_bytes }
+}
+
+// For a file whose samples are known to lie from `start` to `end`.
+pub fn Outline.around(
+  start: Size,
+  end: Size,
+  size: Size,
+  layout: Layout,
+  max_frames: Size,
+) -> Outline {
+  require start <= end <= size, max_frames > 0
+
+  Outline { size, start, end, layout, max_frames }
 }
 
 fn wav_outline(head: [u8], size: Size) -> Outline? {
@@ -61,7 +80,7 @@ pub fn Outline.span_at(self, at: Size) -> Span {
   if @end - at < frame_size { return bytes_between(at, @size) }
   into_frame = (at - @start) % frame_size
   if into_frame > 0 { return bytes_between(at, at + frame_size - into_frame) }
-  frames = min(@end - at, max_piece_size) / frame_size
+  frames = min(min(@end - at, max_piece_size) / frame_size, @max_frames)
   Span { start: at, size: frames * frame_size, layout: @layout }
 }
 

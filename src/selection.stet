@@ -1,6 +1,7 @@
 // What an excerpt is asked for by: two times, and perhaps some channels.
 must not panic
 
+import ./packing/layout { Channels }
 import ./wav { Length }
 
 const max_places = 20
@@ -33,6 +34,9 @@ pub table Mistake  | meaning: Str {
   repeated_channel | "a channel is repeated"
   long_list        | "a list of channels can have at most 512 characters"
 }
+
+// Why a file has no such excerpt.
+pub type Misfit = not_recording | no_channel(count: Channels) | no_frames(Length)
 
 // From the options, as they were typed.
 pub fn Selection.of(start: Str?, end: Str?, channels: Str?) -> Selection fails Mistake {
