@@ -13,8 +13,9 @@ A line is UTF-8, has at most 1,024 bytes, and ends with a line feed. Its words h
 | `fetch NAME` | a download from byte 0 |
 | `rest SIZE SEED NAME` | a download from byte SIZE, with a `kept` line, or from byte 0 if the file is shorter than that |
 | `timed fetch …`, `timed rest …` | the same as without `timed`, but each piece's line ends with SENT |
+| `excerpt START END CHANNELS …`, and then any `fetch` or `rest` request | an `excerpt` line, and then the same download, of that excerpt in place of the file |
 
-Only `fetch` and `rest` may be answered by the methods `planes` and `lanes`. An older server refuses a request that it doesn't know. The client then asks again without `timed`, and after that by `get` or `resume`.
+Only `fetch` and `rest` may be answered by the methods `planes` and `lanes`. An older server refuses a request that it doesn't know. The client then asks again without `timed`, and after that by `get` or `resume`. There's no older way to ask for an excerpt or a long list.
 
 In place of any line, the server may send `error WORD` and close. The word is `bad_request`, `not_found`, `changed`, `unreadable`, `full` or `stopping`.
 
@@ -32,6 +33,23 @@ The client answers every piece, and the server sends 64 ahead of the answers. Af
 RECEIVING is how long the link was busy with the piece. The server adds those up as the sending time, and chooses methods by them. With SENT, it runs from when the piece was sent, or the one before it was through, and src/meter.stet shows how to estimate that. Without SENT, it's the time from the end of the piece's line to the end of its payload, which is too little on a link that delivers in bursts. Either way, a client should keep reading while it unpacks. UNPACKING includes saving, and any wait for a core.
 
 `done` has the total time of each stage. LIMIT names the longest: `packing`, `sending` or `unpacking`. The client then adds its last wait for the disk to UNPACKING, and names the limit for itself.
+
+## An excerpt
+    client: excerpt 0.5 0.75 3,1 timed fetch steps.wav
+    server: excerpt 22050 33075 44100 2
+    server: start 0 44144
+
+START and END are in seconds: digits, with perhaps a point and up to 20 more. A time's frame is the time multiplied by the rate, exactly, and rounded to the nearest, halves up. An END past the recording means its end. CHANNELS is `all`, or at most 512 characters of different numbers from 1, with commas between them.
+
+The answer begins with `excerpt FIRST END RATE CHANNELS`. The frames are those from FIRST up to but not including END, counted from 0, and CHANNELS is how many the excerpt has. What follows is a download of a WAV or RF64 file that the server makes of them. Every size, position and fingerprint in it is that file's, and so is the SIZE of `rest`.
+
+In place of that line, there may be one of three more errors:
+
+| The server sends | If |
+|-|-|
+| `error not_recording` | the file isn't a WAV or RF64 recording of integers of 8 to 32 bits, or of 32-bit floats |
+| `error no_channel CHANNELS` | a channel is higher than the recording's number of CHANNELS |
+| `error no_frames FRAMES RATE` | the stretch has none of the recording's FRAMES |
 
 ## Waiting for the server
 Either end gives up after five minutes of silence. But after its last piece the server may need longer, to check what was kept or to read a touched file again. So once a client has answered every piece, it sends `waiting` about every five seconds until `done`. A server that's still reading answers each with `checking`. An older one never looks at those lines, and a client that has never sent one isn't expected to.

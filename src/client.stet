@@ -158,13 +158,13 @@ fn fetch_rest(server: settings.Peer, name: Name, partial: io.File, is_timed: Boo
   var seed: Seed = [0; 32]
   seed.copy_from(Random.bytes(32))
   request: Request = if held == 0 {
-    :fetch(name, is_timed)
+    :fetch(name, is_timed, none)
   } else {
-    :rest(name, held, seed, is_timed)
+    :rest(name, held, seed, is_timed, none)
   }
 
   download(server, request, partial) catch Stale(_) {
-    download(server, :fetch(name, is_timed), partial)
+    download(server, :fetch(name, is_timed, none), partial)
   }
 }
 
@@ -203,7 +203,7 @@ fn converse(server: settings.Peer, request: Request, partial: io.File) -> Report
   // All that's kept is checked, with the seed that the server was sent.
   claim before start_thread(job) {
     if job is :check(size, seed) {
-      request is :rest(_, held, sent, _)
+      request is :rest(_, held, sent, _, _)
         and size == held
         and seed == sent
         and not start_thread called
@@ -225,9 +225,9 @@ fn converse(server: settings.Peer, request: Request, partial: io.File) -> Report
   savers = if size - from > layout.max_piece_size { min(cores.count(), max_savers) } else { 1 }
 
   // What's kept is checked while the rest arrives.
-  needs_check = from > 0 and request is :rest(_, _, _, _)
+  needs_check = from > 0 and request is :rest(_, _, _, _, _)
   Inbox.open(from, if needs_check { :unchecked } else { :good }, savers)
-  if needs_check and request is :rest(_, _, seed, _) { start_thread(:check(from, seed)) }
+  if needs_check and request is :rest(_, _, seed, _, _) { start_thread(:check(from, seed)) }
 
   // This thread only receives the pieces, so that unpacking doesn't look like a slow link.
   for _ in 0..savers { start_thread(:save) }

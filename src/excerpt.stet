@@ -2,8 +2,9 @@
 // That file is never stored. Any part of it is worked out from the recording when it's needed.
 import ./outline { Outline }
 import ./packing/layout { Layout, Width, max_piece_size }
+import ./protocol { Stretch }
 import ./selection { Channel, ChannelList, Misfit, Selection }
-import ./wav { Format, Rate, Samples }
+import ./wav { Format, Samples }
 
 // No more is read from the recording at once, however few of its channels are kept.
 const max_read_size = max_piece_size
@@ -14,8 +15,8 @@ const max_reads_per_piece = 8
 // The frames from `first` up to `end`, in `channels` or else in all of them.
 pub type Excerpt {
   pub readonly source: Samples,
-  pub readonly first: Size,
-  pub readonly end: Size,
+  first: Size,
+  end: Size,
   channels: ChannelList?,
   layout: Layout,
   header: List<u8>,
@@ -47,6 +48,10 @@ pub fn Excerpt.of(source: Samples, asked: Selection) -> Excerpt fails Misfit {
   layout = Layout { width, channels: asked.channels?.size else count }
   header = Format { ..source.format, layout }.header((end - first) * layout.frame_size())
   Excerpt { source, first, end, channels: asked.channels, layout, header }
+}
+
+pub fn Excerpt.stretch(self) -> Stretch {
+  Stretch { first: @first, end: @end, rate: @source.format.rate, channels: @layout.channels }
 }
 
 fn Excerpt.data_size(self) -> Size { (@end - @first) * @layout.frame_size() }

@@ -82,6 +82,23 @@ test "a download, worked by hand" {
   })
 }
 
+test "an excerpt's download, worked by hand" {
+  with_server(
+    [("lab/a", Fmt { channels: 2, width: 1 }.file("aAbBcCdD")), ("lab/b", "notes")],
+    () => {
+      answer = write_bytes("a", "excerpt 0.1 9 2 fetch a\ngot 1 1\ngot 1 1\ngot 1 1\n", 1s).bytes()
+      wait(1s)
+      (line, rest) = (answer + write_bytes("a", "", 1s).bytes()).cut('\n')
+      expect line == "excerpt 1 4 10 1"
+      expect finished_copy([], [0; 32], rest else []) == Fmt { width: 1 }.file("BCD")
+
+      expect send("b", "excerpt 0.4 9 2 fetch a\n") == "error no_frames 4 10\n"
+      expect send("c", "excerpt 0 9 3 fetch a\n") == "error no_channel 2\n"
+      expect send("d", "excerpt 0 9 all fetch b\n") == "error not_recording\n"
+    },
+  )
+}
+
 test "a timed download says when each piece is sent" {
   sim.set_max_delay(0ms)
   with_server([("lab/a", wav(silence(64 << 17)))], () => {
@@ -100,6 +117,7 @@ test "nothing but the folder's own visible files can be fetched" {
   with_server([("lab/.key", "x"), ("lab/old/d", "x"), ("secret", "x")], () => {
     for i, name in ["../secret", "/secret", ".key", "old/d", "..", "old\\d", "a\0", ""] {
       expect send("bad-{i}", "get {name}\n") == "error bad_request\n"
+      expect send("part-{i}", "excerpt 0 1 all fetch {name}\n") == "error bad_request\n"
     }
 
     for name in ["old", "secret"] { expect send(name, "get {name}\n") == "error not_found\n" }
@@ -133,6 +151,8 @@ test "a symbolic link isn't listed or followed, by any request" {
       "resume 1 {zeros}",
       "rest 1 {zeros}",
       "timed rest 1 {zeros}",
+      "excerpt 0 1 all timed fetch",
+      "excerpt 0 1 1 rest 1 {zeros}",
     ] {
       expect send(verb, "{verb} link\n") == "error not_found\n"
       expect send("{verb} below", "{verb} link/secret\n") == "error bad_request\n"
@@ -423,8 +443,8 @@ fn check_meddling(verb: Verb, kept: Place, meddlings: Meddlings) {
   var versions: List<List<u8>> = [List.filled(changing_size, u8(0))]
   (held, seed) = (copy versions[0][..kept], [u8(7); 32])
   request: Request = match verb {
-    :fetch => :fetch("a", false)
-    :rest => :rest("a", kept, seed, false)
+    :fetch => :fetch("a", false, none)
+    :rest => :rest("a", kept, seed, false, none)
     :resume => :resume("a", prefix.Prefix { size: kept, digest: sha256.sha256(held) })
   }
 
@@ -491,7 +511,7 @@ fn fetch_from_test(bytes: [u8], kept: [u8]? = none) -> HostProcess {
   client = start_command("fetch a --from 127.0.0.1:9000 --into home")
   request = Request.parse(send("server", "").trim())
   var answer = copy bytes
-  if request is some(:rest(_, _, seed, _)) and kept is some(held) {
+  if request is some(:rest(_, _, seed, _, _)) and kept is some(held) {
     second_line = bytes.find_or_end('\n') + 1
     answer.replace_range(second_line, second_line, kept_line(held, seed).into_bytes())
   }
@@ -536,7 +556,7 @@ test "a resumed download that has all of its pieces still waits for the verdict 
   scenarios.run(main, autostart: false, files: [("home/.a.part", "ab")], () => {
     listen_at("server", 9000)
     _ = start_command("fetch a --from 127.0.0.1:9000 --into home")
-    some(:rest(_, 2, seed, _)) =
+    some(:rest(_, 2, seed, _, _)) =
       Request.parse(send("server", "").trim()) else panic("that's no resume")
     _ = write_bytes("server", concat(["start 2 4\n", piece_message(2, "cd", :plain)]), 1s)
     wait(10s)

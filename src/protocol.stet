@@ -6,6 +6,7 @@ import ./fingerprint { Fingerprint, Seed }
 import ./packing/layout { Channels, Layout, PieceSize, Width }
 import ./packing/piece { Label, Method }
 import ./prefix { Prefix }
+import ./selection { Misfit, Selection }
 import ./stages { Stage, Times }
 import ./wav { Length, Rate }
 
@@ -53,36 +54,49 @@ pub table Refusal | meaning: Str {
 }
 
 // The client's first line. `fetch` and `rest` are from a client that knows planes and lanes, and
-// take the places of `get` and `resume`. If they're timed, each piece says when it was sent.
+// take the places of `get` and `resume`. If they're timed, each piece says when it was sent. With
+// a selection, the file that they download is that excerpt.
 pub type Request =
   | list
   | long_list
   | get(Name)
   | resume(Name, Prefix)
-  | fetch(name: Name, is_timed: Bool)
-  | rest(name: Name, from: Size, seed: Seed, is_timed: Bool)
+  | fetch(name: Name, is_timed: Bool, selection: Selection?)
+  | rest(name: Name, from: Size, seed: Seed, is_timed: Bool, selection: Selection?)
 
 // The client's answer to a piece, with how long it took to arrive, and to unpack and save.
 pub data Receipt { receiving: Duration, unpacking: Duration }
+
+// An excerpt has the frames from `first` up to `end`, and this many channels.
+pub data Stretch { first: Size, end: Size, rate: Rate, channels: Channels }
 
 // A line from the server. `sent_after` is the time from sending `start` to sending the piece.
 pub type Reply =
   | file(size: Size, name: Name)
   | recording(size: Size, length: Length, channels: Channels, name: Name)
   | end
+  | excerpt(Stretch)
   | start(from: Size, size: Size)
   | piece(start: Size, label: Label, payload_size: PieceSize, sent_after: Duration?)
   | checking
   | kept(Fingerprint)
   | done(limit: Stage, totals: Times)
   | error(Refusal)
+  | misfit(Misfit)
 
 // How much of the file the client says that it has.
 pub fn Request.held_size(self) -> Size {
   match self {
     :resume(_, held) => held.size
-    :rest(_, from, _, _) => from
-    :list | :long_list | :get(_) | :fetch(_, _) => 0
+    :rest(_, from, _, _, _) => from
+    :list | :long_list | :get(_) | :fetch(_, _, _) => 0
+  }
+}
+
+pub fn Request.selection(self) -> Selection? {
+  match self {
+    :fetch(_, _, asked) | :rest(_, _, _, _, asked) => asked
+    :list | :long_list | :get(_) | :resume(_, _) => none
   }
 }
 
@@ -91,15 +105,16 @@ pub fn Request.line(self) -> Text {
     :list => "list\n"
     :long_list => "list long\n"
     :get(name) => "get {name}\n"
-    :fetch(name, is_timed) => "{timed_word(is_timed)}fetch {name}\n"
-    :rest(name, from, seed, is_timed) =>
-      "{timed_word(is_timed)}rest {from} {codec.hex(seed)} {name}\n"
+    :fetch(name, is_timed, asked) => "{preamble(is_timed, asked)}fetch {name}\n"
+    :rest(name, from, seed, is_timed, asked) =>
+      "{preamble(is_timed, asked)}rest {from} {codec.hex(seed)} {name}\n"
     :resume(name, held) => "resume {held.size} {codec.hex(held.digest)} {name}\n"
   }
 }
 
-fn timed_word(is_timed: Bool) -> Str {
-  if is_timed { "timed " } else { "" }
+fn preamble(is_timed: Bool, asked: Selection?) -> Text {
+  excerpt = asked.map(chosen => "excerpt {chosen.words()} ") else ""
+  if is_timed { "{excerpt}timed " } else { excerpt }
 }
 
 pub fn Request.parse(line: [u8]) -> Request? {
@@ -107,13 +122,22 @@ pub fn Request.parse(line: [u8]) -> Request? {
   if text == "list" { return :list }
   if text == "list long" { return :long_list }
   if text.strip_prefix("get ") is some(name) { return :get(try Name.of(name)) }
+  ["excerpt", start, end, channels, rest] =
+    text.split_n(' ', 5)[..] else return parse_download(text, none)
+  parse_download(rest, try Selection.parse(start, end, channels))
+}
+
+fn parse_download(text: Str, chosen: Selection?) -> Request? {
   (is_timed, asked) = (text.starts_with("timed "), text.trim_prefix("timed "))
-  if asked.strip_prefix("fetch ") is some(name) { return :fetch(try Name.of(name), is_timed) }
+  if asked.strip_prefix("fetch ") is some(name) {
+    return :fetch(try Name.of(name), is_timed, chosen)
+  }
+
   [verb, size_word, hex, name_word] = asked.split_n(' ', 4)[..] else return none
   (size, digest, name) = (try parse_size(size_word), try parse_digest(hex), try Name.of(name_word))
   match verb {
-    "resume" if not is_timed => :resume(name, Prefix { size, digest })
-    "rest" => :rest(name, size, digest, is_timed)
+    "resume" if not is_timed and chosen is none => :resume(name, Prefix { size, digest })
+    "rest" => :rest(name, size, digest, is_timed, chosen)
     else => none
   }
 }
@@ -131,6 +155,7 @@ pub fn Reply.line(self) -> Text {
     :recording(size, Length { frames, rate }, channels, name) =>
       "recording {size} {frames} {rate} {channels} {name}\n"
     :end => "end\n"
+    :excerpt(Stretch { first, end, rate, channels }) => "excerpt {first} {end} {rate} {channels}\n"
     :start(from, size) => "start {from} {size}\n"
     :piece(start, Label { method, layout, size, checksum }, payload_size, sent_after) => {
       time = if sent_after is some(after) { " {after.micros()}" } else { "" }
@@ -141,6 +166,9 @@ pub fn Reply.line(self) -> Text {
     :done(limit, Times { packing, sending, unpacking }) =>
       "done {limit.name} {packing.micros()} {sending.micros()} {unpacking.micros()}\n"
     :error(refusal) => "error {refusal.name}\n"
+    :misfit(:not_recording) => "error not_recording\n"
+    :misfit(:no_channel(count)) => "error no_channel {count}\n"
+    :misfit(:no_frames(Length { frames, rate })) => "error no_frames {frames} {rate}\n"
   }
 }
 
@@ -164,6 +192,12 @@ pub fn Reply.parse(line: [u8]) -> Reply? {
   words = text.split(' ').list()
   match words {
     ["end"] => :end
+    ["excerpt", first, end, rate, channels] => :excerpt(Stretch {
+      first: try parse_size(first),
+      end: try parse_size(end),
+      rate: try parse_rate(rate),
+      channels: try parse_channels(channels),
+    })
     ["start", from, size] => :start(try parse_size(from), try parse_size(size))
     ["piece", start, size, width, channels, checksum, method, payload_size, ..]
         if words.size <= 9 => {
@@ -201,6 +235,9 @@ pub fn Reply.parse(line: [u8]) -> Reply? {
 
       :done(try Stage.from_name(limit), totals)
     }
+    ["error", "not_recording"] => :misfit(:not_recording)
+    ["error", "no_channel", count] => :misfit(:no_channel(try parse_channels(count)))
+    ["error", "no_frames", frames, rate] => :misfit(:no_frames(try parse_length(frames, rate)))
     ["error", refusal] => :error(try Refusal.from_name(refusal))
     else => none
   }
@@ -211,8 +248,10 @@ fn parse_size(word: Str) -> Size? { Size.of(try word.parse_digits(10)) }
 fn parse_channels(word: Str) -> Channels? { Channels.of(try parse_size(word)) }
 
 fn parse_length(frames: Str, rate: Str) -> Length? {
-  Length { frames: try parse_size(frames), rate: try Rate.of(try parse_size(rate)) }
+  Length { frames: try parse_size(frames), rate: try parse_rate(rate) }
 }
+
+fn parse_rate(word: Str) -> Rate? { Rate.of(try parse_size(word)) }
 
 fn parse_digest(word: Str) -> [u8; 32]? {
   bytes = try codec.from_hex(word)

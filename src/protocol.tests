@@ -5,10 +5,28 @@ test "a request reads back" (request: Request) {
 }
 
 test "only fetch and rest can be timed" {
-  expect Request.parse("timed fetch timed a") == Request.fetch("timed a", true)
+  expect Request.parse("timed fetch timed a") == Request.fetch("timed a", true, none)
   expect Request.parse(
     "timed {each("list", "get a", "timed fetch a", "resume 1 {"00".repeat(32)} a")}"
   ) is none
+}
+
+test "only fetch and rest can be of an excerpt" {
+  expect Request.parse("excerpt 0 1 all fetch a") is not none
+  expect Request.parse(
+    "excerpt 0 1 all {each("list", "get a", "resume 1 {"00".repeat(32)} a", "excerpt 0 1 all fetch a")}"
+  ) is none
+  expect Request.parse("excerpt {each("0 1", "0 .1 all", "0 1 0", "0 1 1,1")} fetch a") is none
+}
+
+test "the longest request fits in a line" {
+  (time, list) =
+    ("{"9".repeat(99)}.{"9".repeat(20)}", List.filled_by(85, i => "{10_000 + i}").join(",") + ",99")
+  expect list.size == selection.max_list_size
+  request =
+    Request.rest("n".repeat(255), 1 << 56, [0; 32], true, Selection.of(time, "9{time}", list))
+  expect request.line().size <= max_line_size
+    and Request.parse(unterminated(request.line())) == request
 }
 
 test "a receipt reads back" (receiving: u32, unpacking: u32) {
@@ -33,9 +51,13 @@ test "every other reply reads back" {
     Reply.recording(50, Length { frames: 3, rate: 10 }, 1, " a b "),
     Reply.end,
     Reply.checking,
+    Reply.excerpt(Stretch { first: 1, end: 2, rate: 3, channels: 4 }),
     Reply.start(1, 2),
     Reply.done(:unpacking, totals),
     Reply.error(:changed),
+    Reply.misfit(:not_recording),
+    Reply.misfit(:no_channel(3)),
+    Reply.misfit(:no_frames(Length { frames: 0, rate: 10 })),
   )
   expect Reply.parse(unterminated(reply.line())) == reply
 }

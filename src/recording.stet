@@ -1,13 +1,16 @@
-// A shared file that's open for one download.
+// A shared file that's open for one download. If that's of an excerpt, then all sizes, positions
+// and bytes here are the excerpt's.
 import file_details
 import io
 import system { FileTime }
 import tasks
+import ./excerpt { Excerpt }
 import ./fingerprint { Fingerprint, Seed }
 import ./outline { Outline, Span }
 import ./packing/layout { max_piece_size }
 import ./prefix { Prefix }
 import ./protocol { Name, Refusal }
+import ./selection { Misfit, Selection }
 import ./wav { Samples }
 
 // A task whose reads block the core uses so little processor time that it can keep its turn for a
@@ -19,7 +22,13 @@ const pause = 100us
 pub type Recording { file: io.File, pub readonly version: Version }
 
 // A file as it was when a download opened it.
-pub type Version { name: Name, stat: io.Stat, touched_at: FileTime, outline: Outline }
+pub type Version {
+  name: Name,
+  stat: io.Stat,
+  touched_at: FileTime,
+  outline: Outline,
+  pub readonly excerpt: Excerpt?,
+}
 
 // A folder gives any name as text, with an escape for each byte that isn't UTF-8. Name allows
 // those, since an older server may list them.
@@ -41,21 +50,22 @@ fn open_shared(folder: Path, name: Name) -> io.File fails Refusal {
   }
 }
 
-pub fn Recording.open(folder: Path, name: Name) -> Recording fails Refusal {
+pub fn Recording.open(folder: Path, name: Name, asked: Selection?) -> Recording
+    fails Refusal | Misfit {
   file = open_shared(folder, name)
-  opened_as = file.stat() catch e { fail unreadable(e) }
+  stat = file.stat() catch e { fail unreadable(e) }
   touched_at = last_touched(file)
+  cut = asked.map(
+    chosen => Excerpt.of(find_samples(file, stat) else fail Misfit.not_recording, chosen)
+  )
+  outline = cut?.outline() else outline_of(file, stat)
+  Recording { file, version: Version { name, stat, touched_at, outline, excerpt: cut } }
+}
+
+fn outline_of(file: io.File, opened_as: io.Stat) -> Outline fails Refusal {
   var head = List.filled(min(opened_as.size, max_piece_size), u8(0))
   read_unchanged(file, opened_as, 0, edit head)
-  Recording {
-    file,
-    version: Version {
-      name,
-      stat: opened_as,
-      touched_at,
-      outline: Outline.of(head, opened_as.size),
-    },
-  }
+  Outline.of(head, opened_as.size)
 }
 
 // Reads only the header. Returns none if the file isn't a recording.
@@ -89,7 +99,16 @@ pub fn Recording.read(self, span: Span, edit bytes: List<u8>) fails Refusal {
 
   bytes.truncate(span.size)
   bytes.grow_to(span.size, 0)
-  read_unchanged(@file, @version.stat, span.start, edit bytes)
+  @read_at(span.start, edit bytes)
+}
+
+fn Recording.read_at(self, at: Size, edit bytes: [u8]) fails Refusal {
+  cut = @version.excerpt else return read_unchanged(@file, @version.stat, at, edit bytes)
+  cut.read(
+    at,
+    edit bytes,
+    (from, edit frames) => read_unchanged(@file, @version.stat, from, edit frames),
+  )
 }
 
 // Whether anything has been done to the file since it was opened. That includes a write that put
@@ -98,11 +117,18 @@ pub fn Recording.was_touched(self) -> Bool fails Refusal {
   last_touched(@file) != @version.touched_at
 }
 
+// An excerpt's header isn't among the bytes that are read for it, but was made from the
+// recording's.
+pub fn Recording.has_same_header(self) -> Bool fails Refusal {
+  cut = @version.excerpt else return true
+  find_samples(@file, @version.stat) == cut.source
+}
+
 // Of the first `size` bytes.
 pub fn Recording.fingerprint(self, size: Size, seed: Seed) -> Fingerprint fails Refusal {
   var paused_at = Clock.monotonic()
   fingerprint.of(size, seed, (at, edit bytes) => {
-    read_unchanged(@file, @version.stat, at, edit bytes)
+    @read_at(at, edit bytes)
     if Clock.monotonic() - paused_at >= pause_interval {
       _ = Timer.sleep(pause)
       paused_at = Clock.monotonic()

@@ -21,7 +21,12 @@ type Parts = i128 where 0 <= it < parts_per_second
 pub data Time { seconds: Size, parts: Parts = 0 }
 
 pub type Channel = Int where 1 <= it <= beyond_channels
-pub type ChannelList = List<Channel> where it.size > 0 and Set.of(it).size == it.size
+
+pub type ChannelList = List<Channel>
+  where it.size > 0
+    and Set.of(it).size == it.size
+    and (it.size == 1 or not it.has(beyond_channels))
+    and list_of(it).size <= max_list_size
 
 // Without `channels`, it has them all.
 pub data Selection { start: Time, end: Time, channels: ChannelList? }
@@ -74,8 +79,7 @@ fn parse_channels(list: Str) -> ChannelList fails Mistake {
   }
 
   if channels.has(beyond_channels) { channels = [beyond_channels] }
-  if list_of(channels).size > max_list_size { fail Mistake.long_list }
-  ChannelList.of(channels) else fail Mistake.repeated_channel
+  ChannelList.of(channels) else fail Mistake.long_list
 }
 
 pub fn list_of(channels: [Channel]) -> Text { channels.map(channel => "{channel}").join(",") }

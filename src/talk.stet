@@ -6,6 +6,7 @@ import server/listener
 import ./download { Terms }
 import ./protocol { Name, Refusal, Reply, Request }
 import ./recording { Recording }
+import ./selection { Misfit }
 
 pub const options: listener.Options = listener.Options {
   shutdown_timeout: 4s,
@@ -22,8 +23,12 @@ const list_grace = 40ms
 pub fn handle_connection(edit connection: listener.Connection, folder: Path, helper: Int) {
   connection.mark_idle()
   line = connection.read_line(protocol.max_line_size)
-  answer(edit connection, folder, line, helper) catch Refusal(refusal) {
-    connection.send(Reply.error(refusal).line())
+  answer(edit connection, folder, line, helper) catch e {
+    match e {
+      Refusal(refusal) => connection.send(Reply.error(refusal).line())
+      Misfit(misfit) => connection.send(Reply.misfit(misfit).line())
+      listener.EndReason(reason) => fail reason
+    }
   }
 }
 
@@ -32,9 +37,13 @@ fn answer(edit connection: listener.Connection, folder: Path, line: [u8], helper
   match request {
     :list => send_list(edit connection, folder)
     :long_list => send_long_list(edit connection, folder)
-    :get(name) | :resume(name, _) | :fetch(name, _) | :rest(name, _, _, _) => {
-      recording = Recording.open(folder, name)
+    :get(name) | :resume(name, _) | :fetch(name, _, _) | :rest(name, _, _, _, _) => {
+      recording = Recording.open(folder, name, request.selection())
       terms = unless_hung_up(connection.socket, 0s, () => terms_of(request, recording))
+      if recording.version.excerpt is some(excerpt) {
+        connection.send(Reply.excerpt(excerpt.stretch()).line())
+      }
+
       download.send(edit connection, name, recording, terms, helper)
     }
   }
@@ -60,7 +69,7 @@ fn terms_of(request: Request, recording: Recording) -> Terms {
   // A download only skips what the client says that it has. Then either that matched the file's
   // start, or the client will be sent the fingerprint to check it by.
   claim if succeeds and result.from > 0 {
-    (request is :rest(_, from, seed, _) and result.from == from and result.seed == seed)
+    (request is :rest(_, from, seed, _, _) and result.from == from and result.seed == seed)
       or (request is :resume(_, held)
         and result.from == held.size
         and Recording.starts_with(_, held) returned true)
@@ -68,13 +77,13 @@ fn terms_of(request: Request, recording: Recording) -> Terms {
 
   match request {
     :resume(_, held) if recording.starts_with(held) => Terms { from: held.size, held }
-    :rest(_, from, seed, is_timed) if from <= recording.size() => Terms {
+    :rest(_, from, seed, is_timed, _) if from <= recording.size() => Terms {
       from,
       seed,
       knows_lanes: true,
       is_timed,
     }
-    :rest(_, _, _, is_timed) | :fetch(_, is_timed) => Terms { knows_lanes: true, is_timed }
+    :rest(_, _, _, is_timed, _) | :fetch(_, is_timed, _) => Terms { knows_lanes: true, is_timed }
     :list | :long_list | :get(_) | :resume(_, _) => Terms {}
   }
 }

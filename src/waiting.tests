@@ -130,7 +130,7 @@ test "a server that's still checking says so when it's asked, and an older clien
   asks = each(true, false)
   with_disks(slow_reader, Ends {}, () => {
     size = recording().size
-    request = Request.rest("a", size, [0; 32], false)
+    request = Request.rest("a", size, [0; 32], false, none)
     expect write_bytes("a", request.line(), 1m).bytes() == "start {size} {size}\n"
     for _ in 0..2 {
       wait(4m)
@@ -158,8 +158,8 @@ test "a second after forty clients hang up on a resume, the server is idle, and 
   size = recording().size
   request = each(
     Request.resume("a", Prefix { size, digest: [0; 32] }),
-    Request.rest("a", size, [0; 32], false),
-    Request.rest("a", size, [0; 32], true),
+    Request.rest("a", size, [0; 32], false, none),
+    Request.rest("a", size, [0; 32], true, none),
   )
   with_disks(Ends { read_ms: 200 }, Ends {}, () => {
     since = checkpoint()
@@ -203,8 +203,8 @@ test "the server stops reading for a client that hangs up at any point, whicheve
   request: Request = match verb {
     :get => :get("a")
     :resume => :resume("a", Prefix { size: kept, digest: sha256.sha256(recording()[..kept]) })
-    :fetch => :fetch("a", is_timed)
-    :rest => :rest("a", kept, [0; 32], is_timed)
+    :fetch => :fetch("a", is_timed, none)
+    :rest => :rest("a", kept, [0; 32], is_timed, none)
   }
 
   with_disks(Ends { read_ms: 250 }, Ends {}, () => {
