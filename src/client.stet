@@ -14,13 +14,21 @@ import ./meter { Meter }
 import ./packing/layout
 import ./packing/piece { Method, Piece }
 import ./prefix { Prefix }
-import ./protocol { Name, Refusal, Reply, Request }
+import ./protocol { Name, Refusal, Reply, Request, Stretch }
 import ./saving { Stale }
+import ./selection { Selection }
 import ./stages { Stage, Times }
 
 // What one run of `fetch` did. `kept` is how much it had from an earlier run. The totals run up to
 // `counted_to`.
-pub data Report { size: Size, kept: Size, tally: Tally, totals: Times, counted_to: MonotonicTime }
+pub data Report {
+  stretch: Stretch?,
+  size: Size,
+  kept: Size,
+  tally: Tally,
+  totals: Times,
+  counted_to: MonotonicTime,
+}
 
 // The bytes that came over the link, and the number of pieces that came by each method.
 data Tally { received: Int = 0, pieces: [Int; 4] = [0; 4] }
@@ -59,7 +67,13 @@ fn print_list(server: settings.Peer, is_long: Bool) {
 
 // Downloads to a hidden file, which gets the name `saved_as` only once all of it is on the disk.
 // If an earlier run left that file, this one goes on from there.
-pub fn fetch(server: settings.Peer, name: Name, into: Path, saved_as: Name) -> Report {
+pub fn fetch(
+  server: settings.Peer,
+  name: Name,
+  asked: Selection?,
+  into: Path,
+  saved_as: Name,
+) -> Report {
   // What gets the name is the file that the latest download succeeded in. Since then it has been
   // synced, and found to have the recording's size.
   claim before io.Folder.rename_new(_, from, to, _, _) {
@@ -72,7 +86,7 @@ pub fn fetch(server: settings.Peer, name: Name, into: Path, saved_as: Name) -> R
 
   // The only file that's removed is this run's own.
   claim before io.Folder.remove(_, path, _) {
-    complete failed _ and after complete(_, _, file) failed _ { still_leads_to(path, file) }
+    complete failed _ and after complete(partial: file) failed _ { still_leads_to(path, file) }
   }
 
   // Only `save` puts bytes in a file, or counts them as saved, and there's no other way to a name.
@@ -95,9 +109,15 @@ pub fn fetch(server: settings.Peer, name: Name, into: Path, saved_as: Name) -> R
   // A name can have 255 bytes. Two that are cut to the same one do no harm, as what's kept is
   // checked.
   partial_name = ".{saved_as.first_bytes(249)}.part"
+
+  // An excerpt that's refused leaves even an empty file as it found it.
+  must_stay = asked is not none and folder.exists(partial_name)
   partial = open_locked(folder, partial_name)
-  report = complete(server, name, partial) catch e {
-    if partial.size() == 0 and is_at(folder, partial_name, partial) { folder.remove(partial_name) }
+  report = complete(server, name, asked, partial) catch e {
+    if not must_stay and partial.size() == 0 and is_at(folder, partial_name, partial) {
+      folder.remove(partial_name)
+    }
+
     fail e
   }
 
@@ -137,12 +157,13 @@ fn is_at(folder: io.Folder, name: Str, file: io.File) -> Bool {
 }
 
 // An older server doesn't know timed requests, and the oldest doesn't know `fetch` or `rest` at
-// all.
-fn complete(server: settings.Peer, name: Name, partial: io.File) -> Report {
+// all. Neither knows excerpts.
+fn complete(server: settings.Peer, name: Name, asked: Selection?, partial: io.File) -> Report {
   claim if succeeds { last download returned _ }
 
-  fetch_rest(server, name, partial, is_timed: true) catch NotUnderstood(_) {
-    fetch_rest(server, name, partial, is_timed: false) catch NotUnderstood(_) {
+  fetch_rest(server, name, asked, partial, is_timed: true) catch NotUnderstood(_) {
+    if asked is not none { fail too_old("excerpts") }
+    fetch_rest(server, name, none, partial, is_timed: false) catch NotUnderstood(_) {
       held = partial.size()
       download(
         server,
@@ -153,18 +174,24 @@ fn complete(server: settings.Peer, name: Name, partial: io.File) -> Report {
   }
 }
 
-fn fetch_rest(server: settings.Peer, name: Name, partial: io.File, is_timed: Bool) -> Report {
+fn fetch_rest(
+  server: settings.Peer,
+  name: Name,
+  asked: Selection?,
+  partial: io.File,
+  is_timed: Bool,
+) -> Report {
   held = partial.size()
   var seed: Seed = [0; 32]
   seed.copy_from(Random.bytes(32))
   request: Request = if held == 0 {
-    :fetch(name, is_timed, none)
+    :fetch(name, is_timed, asked)
   } else {
-    :rest(name, held, seed, is_timed, none)
+    :rest(name, held, seed, is_timed, asked)
   }
 
   download(server, request, partial) catch Stale(_) {
-    download(server, :fetch(name, is_timed, none), partial)
+    download(server, :fetch(name, is_timed, asked), partial)
   }
 }
 
@@ -218,6 +245,7 @@ fn converse(server: settings.Peer, request: Request, partial: io.File) -> Report
   socket = net.connect(server.host, server.port)
   var connection = listener.wrap_outgoing(socket.id(), protocol.patience)
   socket.add(request.line())
+  stretch = request.selection().map(_ => read_stretch(edit connection))
   :start(from, size) = read_reply(edit connection) else fail out_of_turn()
   var link = Meter.new(Clock.monotonic())
   if from > size or (from != 0 and from != request.held_size()) { fail out_of_turn() }
@@ -242,7 +270,22 @@ fn converse(server: settings.Peer, request: Request, partial: io.File) -> Report
     () => saving.keep_syncing(partial),
   )
 
-  Report { size, kept: from, tally, totals, counted_to }
+  Report { stretch, size, kept: from, tally, totals, counted_to }
+}
+
+fn read_stretch(edit connection: Connection) -> Stretch {
+  match read_reply(edit connection) {
+    :excerpt(stretch) => stretch
+    :misfit(:not_recording) => fail error.other(
+      "the file isn't a WAV or RF64 recording of 8- to 32-bit integers or 32-bit floats"
+    )
+    :misfit(:no_channel(count)) =>
+      fail error.other("there's no such channel: the recording has {count}")
+    :misfit(:no_frames(length)) => fail error.other(
+      "the stretch has no frames: the recording lasts {system.unquoted_line(length.seconds())} s"
+    )
+    else => fail out_of_turn()
+  }
 }
 
 fn receive_totals(edit connection: Connection, edit link: Meter, size: Size) -> Times {
@@ -395,12 +438,19 @@ fn disconnected(reason: EndReason) -> error.Error {
   }
 }
 
-pub fn Report.lines(self) -> List<Text> {
+pub fn Report.lines(self, asked: Selection?) -> List<Text> {
+  var lines = List<Text>()
+  if @stretch is some(Stretch { first, end, rate, channels }) {
+    numbers = asked?.channels.map(chosen => selection.list_of(chosen))
+      else selection.list_of(List.filled_by(channels, i => i + 1))
+    lines.push("excerpt: frames {first} to {end} at {rate} Hz, channels {numbers}")
+  }
+
   counts = Method.all
     .filter(method => piece.kind_of(method) == method)
     .map(method => "{@tally.pieces[Int(method)]} {method.name}")
   times = Stage.all.map(stage => "{stage.name} {@totals.of(stage).float_seconds().to_fixed(3)} s")
-  [
+  lines + [
     "saved {@size} bytes: kept {@kept}, and received the rest as {@tally.received}",
     "pieces: {counts.join(", ")}",
     "limited by {@totals.limit().name}: {times.join(", ")}",

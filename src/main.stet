@@ -1,25 +1,28 @@
 // squeeze serve --listen HOST:PORT --recordings FOLDER
 // squeeze list --from HOST:PORT [--long]
 // squeeze fetch NAME --from HOST:PORT --into FOLDER [--as NAME]
+//   [--start SECONDS] [--end SECONDS] [--channels LIST]
 import cli
 import cores
 import file_details
 import io
 import net
 import settings
+import system
 import tasks
 import server/listener
 import ./client
 import ./helping { Jobs }
 import ./protocol { Name }
 import ./recording
+import ./selection { Selection }
 import ./talk
 
 // Shares recordings, packing each piece only as tightly as pays off on the link.
 type Command =
   | serve(ServeOptions)              // share the files in a folder
   | list(ListOptions)                // show the size and name of each file that a server shares
-  | fetch(name: Name, FetchOptions)  // download a file, or resume its download
+  | fetch(name: Name, FetchOptions)  // download a file or an excerpt, or resume that
 
 Command is cli.Cli
 
@@ -36,10 +39,18 @@ data ListOptions {
 data FetchOptions {
   from: settings.Peer,  // the server
   into: cli.File,       // the folder to save it in
-  saved_as: NewName?,   // the name to save it under
+  saved_as: NewName?,   // the name to save it under, which an excerpt needs
+  start: Text?,         // where an excerpt begins (default: the recording's start)
+  end: Text?,           // where it ends (default: the recording's end)
+  channels: Text?,      // its channels in order, counted from 1, such as 3,1 (default: all)
 }
 
-FetchOptions is cli.Cli { saved_as as "--as NAME" }
+FetchOptions is cli.Cli {
+  saved_as as "--as NAME",
+  start as "--start SECONDS",
+  end as "--end SECONDS",
+  channels as "--channels LIST"
+}
 
 type NewName = Name where recording.is_utf8(it), "isn't a name that a shared file could have"
 
@@ -90,6 +101,15 @@ fn listen(address: net.Address, folder: Path, helper: Int) {
   if not has_listened { fail NotListening {} }
 }
 
+// Returns none if the whole file is wanted.
+fn FetchOptions.selection(self) -> Selection? fails cli.Error {
+  if @start is none and @end is none and @channels is none { return none }
+  if @saved_as is none { fail cli.invalid("squeeze", "an excerpt needs --as NAME") }
+  Selection.of(@start, @end, @channels) catch mistake {
+    fail cli.invalid("squeeze", system.unquoted_line(mistake.meaning))
+  }
+}
+
 // The exit code is 2 for a bad option, and 1 for any other failure.
 fn main() -> u8 {
   command = cli.read<Command>("squeeze") catch e { return cli.report(e) }
@@ -100,12 +120,13 @@ fn main() -> u8 {
       0
     }
     :fetch(name, options) => {
+      asked = options.selection() catch e { return cli.report(e) }
       saved_as: Name = options.saved_as else name
-      report = client.fetch(options.from, name, options.into.path(), saved_as) catch e {
+      report = client.fetch(options.from, name, asked, options.into.path(), saved_as) catch e {
         return io.report(1, "squeeze: {e}")
       }
 
-      for line in report.lines() { Console.print(line) }
+      for line in report.lines(asked) { Console.print(line) }
       0
     }
   }

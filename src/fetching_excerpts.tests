@@ -1,0 +1,160 @@
+// These tests run the real main at both ends, and fetch excerpts.
+import server/scenarios {
+  CommandResult, listen_at, main_host, read_file_bytes, run_command, start_command, write_bytes,
+}
+import ./forms { Fmt, chunk, cues, rf64, riff, steps, steps_fmt }
+import ./main
+
+with scenarios
+
+fn with_server(files: [(Str, [u8])], scenario: fn()) {
+  scenarios.run(
+    main.main,
+    settings: ["serve", "--listen", "127.0.0.1:8090", "--recordings", "lab"],
+    files: files,
+    scenario,
+  )
+}
+
+fn fetch(arguments: Str) -> CommandResult {
+  run_command("fetch {arguments} --from 127.0.0.1:8090 --into home")
+}
+
+fn saved(name: Str) -> List<u8> { read_file_bytes("home/{name}") else panic("it wasn't saved") }
+
+fn has_saved_nothing() -> Bool {
+  main_host().edit_disk(disk => not disk.files.any((path, _) => path.starts_with("home/")))
+}
+
+// The report and the file of an excerpt of `recording`.
+fn excerpt_of(recording: [u8], options: Str) -> (Text, List<u8>) {
+  var report = "", file = List<u8>()
+  with_server([("lab/a", recording)], () => {
+    report = fetch("a {options} --as b").stdout
+    file = saved("b")
+  })
+
+  (report, file)
+}
+
+test "an excerpt is saved under its own name, and replaces nothing" {
+  with_server([("lab/steps.wav", steps_fmt.file(steps())), ("home/steps.wav", "old")], () => {
+    command = "steps.wav --start 0.5 --end 0.75 --channels 3,1 --as a.wav"
+    lines = fetch(command).stdout.lines().map(line => "{line}")
+    expect lines[0] == "excerpt: frames 22050 to 33075 at 44100 Hz, channels 3,1"
+    expect lines[1].starts_with("saved 44144 bytes: kept 0,") and lines.size == 4
+
+    file = saved("a.wav")
+    expect file == Fmt { ..steps_fmt, channels: 2 }.file(steps(22_050, 33_075, [3, 1]))
+    expect [44, 46, 44_140, 44_142].map(at => file.load_le16(at)) == [22_050, 2050, 23_074, 3074]
+    expect fetch(command).exit_code == 1 and saved("a.wav") == file
+    expect saved("steps.wav") == "old".bytes
+  })
+}
+
+test "excerpts that meet at a time have every frame once" {
+  with_server([("lab/steps.wav", steps_fmt.file(steps()))], () => {
+    expect fetch("steps.wav --end 0.175 --as a").stdout
+      .starts_with("excerpt: frames 0 to 7718 at 44100 Hz, channels 1,2,3\nsaved 46352 bytes")
+    expect fetch("steps.wav --start 0.175 --end 9 --as b").stdout
+      .starts_with("excerpt: frames 7718 to 88200 at 44100 Hz, channels 1,2,3\nsaved 482936 bytes")
+    expect saved("a")[44..] + saved("b")[44..] == steps()
+    expect fetch("steps.wav --start 0.17499999999999999 --as c").stdout
+      .starts_with("excerpt: frames 7717 ")
+  })
+}
+
+test "an excerpt of three 8-bit samples is padded" {
+  bytes = Fmt { width: 1 }
+  expect excerpt_of(bytes.file([10, 20, 30, 40, 50]), "--start 0.1 --end 0.4").1
+    == bytes.file([20, 30, 40])
+}
+
+test "an excerpt of floats is marked so and has the same bits, even for a NaN" {
+  (floats, nan) = (Fmt { tag: 3, width: 4 }, u32(0x7fa0_0001).le_bytes())
+  expect excerpt_of(Fmt { ..floats, channels: 2 }.file(concat(["abcd", nan])), "--channels 2").1
+    == riff(floats.chunk([0, 0]) + chunk("data", nan))
+}
+
+test "an excerpt of 24-bit samples with an extensible header is still 24-bit" {
+  recording = riff(Fmt { width: 3, channels: 2 }.extensible_chunk() + chunk("data", "abcABCdefDEF"))
+  expect excerpt_of(recording, "--channels 2").1 == Fmt { width: 3 }.file("ABCDEF")
+}
+
+test "an excerpt has all of a recording's whole frames, and none of its other bytes" {
+  (format, samples) = (steps_fmt.chunk(), steps())
+  recording = each(
+    riff(concat([format, chunk("data", samples), cues()])),
+    rf64(u64(samples.size), concat([format, chunk("data", samples, size: 0xffff_ffff), cues()])),
+    concat([riff(format + chunk("data", samples, size: 0)), "abc"]),
+  )
+  expect excerpt_of(recording, "--start 0").1 == steps_fmt.file(samples)
+}
+
+// ## Refusals
+
+test "the server's refusals each say why, and leave any unfinished file as it was" {
+  no_frames = "the stretch has no frames: the recording lasts 2.000 s"
+  no_channel = "there's no such channel: the recording has 3"
+  other_kind = "the file isn't a WAV or RF64 recording of 8- to 32-bit integers or 32-bit floats"
+  files: [(Str, [u8]); 3] = [
+    ("lab/steps.wav", steps_fmt.file(steps())),
+    ("lab/notes.txt", "notes\n"),
+    ("lab/adpcm.wav", Fmt { tag: 2 }.file("abcd")),
+  ]
+  kept: Str? = each(none, "", "RIFF")
+  with_server(files, () => {
+    if kept is some(bytes) { scenarios.write_file("home/.a.part", bytes) }
+    for (arguments, message) in [
+      ("steps.wav --start 2", no_frames),
+      ("steps.wav --start 1 --end 1.00001", no_frames),
+      ("steps.wav --start 10000000000000000000000 --end 10000000000000000000001", no_frames),
+      ("steps.wav --channels 4", no_channel),
+      ("steps.wav --channels 1,70000,70001", no_channel),
+      ("notes.txt --start 0", other_kind),
+      ("adpcm.wav --start 0", other_kind),
+      ("other.wav --start 0", "the server has no such file"),
+    ] {
+      expect fetch("{arguments} --as a")
+        == CommandResult { exit_code: 1, stderr: "squeeze: {message}\n" }
+      expect read_file_bytes("home/.a.part") == kept.map(text => copy text.bytes)
+      expect read_file_bytes("home/a") is none
+    }
+  })
+}
+
+test "a mistake in the options is refused before connecting" {
+  scenarios.run(main.main, autostart: false, () => {
+    for options in [
+      "--start 1 --end 1.0",
+      "--end 0",
+      "--start 1e3",
+      "--start .5",
+      "--start=",
+      "--channels 0",
+      "--channels 1,1",
+      "--channels 1,",
+      "--channels {List.filled_by(200, i => "{i + 1}").join(",")}",
+    ] {
+      expect fetch("steps.wav {options} --as a.wav").exit_code == 2
+    }
+
+    for options in ["--start 1 --as ../a.wav", "--start 1", "--end 1", "--channels 1"] {
+      expect fetch("steps.wav {options}").exit_code == 2
+    }
+
+    expect fetch(".steps.wav --start 1 --as a.wav").exit_code == 2 and has_saved_nothing()
+  })
+}
+
+test "a server that's too old for excerpts isn't asked for the whole file" {
+  scenarios.run(main.main, autostart: false, files: [("home/.b.part", "ab")], () => {
+    listen_at("server", 9000)
+    client = start_command("fetch a --start 1 --as b --from 127.0.0.1:9000 --into home")
+    expect write_bytes("server", "", 1s).bytes().starts_with("excerpt ")
+    _ = write_bytes("server", "error bad_request\n", 1s)
+    expect client.wait_for_exit(5s) == 1
+    expect client.stderr() == "squeeze: the server is too old for excerpts\n"
+    expect saved(".b.part") == "ab".bytes
+  })
+}
