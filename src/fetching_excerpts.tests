@@ -1,11 +1,18 @@
 // These tests run the real main at both ends, and fetch excerpts.
+import file_details
+import io
+import sim
+import tasks
 import server/scenarios {
-  CommandResult, listen_at, main_host, read_file_bytes, run_command, start_command, write_bytes,
+  CommandResult, start, wait, listen_at, main_host, read_file_bytes, run_command, start_command,
+  write_bytes,
 }
 import ./forms { Fmt, chunk, cues, rf64, riff, steps, steps_fmt }
+import ./links { Counter, Ends, Reads }
 import ./main
 
 with scenarios
+with Reads = Counter {}
 
 fn with_server(files: [(Str, [u8])], scenario: fn()) {
   scenarios.run(
@@ -157,4 +164,107 @@ test "a server that's too old for excerpts isn't asked for the whole file" {
     expect client.stderr() == "squeeze: the server is too old for excerpts\n"
     expect saved(".b.part") == "ab".bytes
   })
+}
+
+// ## Resuming
+
+test "an excerpt resumes only if what's kept is its start as it is now" {
+  (options, first, changed_frame, kept) = each(
+    ("--start 0.5 --end 1.5", 22_050, none, 100_001),
+    ("--start 1 --end 2", 44_100, none, 0),
+    ("--start 0.5 --end 1.5", 22_050, some(22_051), 0),
+    ("--start 0.5 --end 1.5", 22_050, some(0), 100_001),
+  )
+  var samples = steps()
+  if changed_frame is some(frame) { samples[6 * frame] ^= 1 }
+  unfinished = steps_fmt.file(steps(22_050, 66_150))
+  with_server([("lab/a", steps_fmt.file(samples)), ("home/.b.part", unfinished[..100_001])], () => {
+    expect fetch("a {options} --as b").stdout.contains("saved 264644 bytes: kept {kept},")
+    expect saved("b") == steps_fmt.file(samples[6 * first..6 * (first + 44_100)])
+  })
+}
+
+test "an excerpt of some channels resumes from any byte, but not from another order of them" {
+  format = Fmt { channels: 3, width: 3 }
+  excerpt = format.file("ghiabcdefGHIABCDEFxyzrstuvw")
+  kept = each(1, 44, 45, 47, 52, 53, 70, 71, 72)
+  with_server([("lab/a", format.file("abcdefghiABCDEFGHIrstuvwxyz"))], () => {
+    for name in ["b", "c"] { scenarios.write_file("home/.{name}.part", excerpt[..kept]) }
+
+    expect fetch("a --channels 3,1,2 --as b").stdout.contains("kept {kept},")
+      and saved("b") == excerpt
+    expect fetch("a --channels 3,2,1 --as c").exit_code == 0
+    expect saved("c") == format.file("ghidefabcGHIDEFABCxyzuvwrst")
+  })
+}
+
+test "whatever fails, the start of another excerpt never ends up in a finished one" {
+  set_time_limit(120s)
+  (format, command) = (Fmt { channels: 3 }, "a --start 5 --end 15 --channels 2 --as b")
+  files: [(Str, [u8]); 2] = [
+    ("lab/a", format.file(steps(0, 200))),
+    ("home/.b.part", Fmt {}.file(steps(50, 150, [1]))[..99]),
+  ]
+  with_server(files, () => {
+    result = simulate(() => fetch(command))
+    start([])  // A power cut after the command leaves the server down.
+    if result.exit_code != 0 and read_file_bytes("home/b") is none {
+      expect fetch(command).exit_code == 0
+    }
+
+    expect saved("b") == Fmt {}.file(steps(50, 150, [2]))
+  })
+}
+
+test "of two excerpts that are fetched at once under one name, one is saved whole" {
+  with_server([("lab/a", Fmt { channels: 3 }.file(steps(0, 200)))], () => {
+    commands = ["a --channels 1 --as b", "a --channels 2 --as b", "a --channels 3 --as c"]
+    codes = simulate(only: [], () => tasks.map(commands, command => fetch(command).exit_code))
+    expect codes[..2].sorted() == [0, 1] and codes[2] == 0
+    expect saved("b") == Fmt {}.file(steps(0, 200, [if codes[0] == 0 { 1 } else { 2 }]))
+    expect saved("c") == Fmt {}.file(steps(0, 200, [3]))
+  })
+}
+
+// Writes over lab/a, and puts its modification time back.
+fn overwrite_quietly(contents: [u8]) {
+  main_host().edit_disk(disk => with Fs, Disk, FileInfo, FileControl = edit disk {
+    {
+      file = io.Folder.open_to_edit("lab").open_to_write("a")
+      modified = file.stat().modified
+      file.write_at(0, contents)
+      file_details.set_metadata(file, modified: modified)
+    } catch e {
+      panic("{e}")
+    }
+  })
+}
+
+// Each read takes the server 10 ms, so the recording can be changed between any two.
+test "a finished excerpt is of one version of the recording, header and all" {
+  set_time_limit(120s)
+  sim.set_max_delay(0ms)
+  versions = [10, 20].map(
+    rate => Fmt { channels: 2, width: 1, rate: u32(rate) }.file(List.filled(600_000, u8(rate)))
+  )
+  excerpts =
+    [10, 20].map(rate => Fmt { width: 1, rate: u32(rate) }.file(List.filled(300_000, u8(rate))))
+  (kept, is_changed, pause) = (each(0, 100_000), each(true, false), 5ms + 10ms * each(0..7))
+  scenarios.run(
+    () => with Disk = Ends { read_ms: 10 } { main.main() },
+    settings: ["serve", "--listen", "127.0.0.1:8090", "--recordings", "lab"],
+    files: [("lab/a", versions[0]), ("home/.b.part", excerpts[0][..kept])],
+    () => {
+      client = start_command("fetch a --channels 2 --as b --from 127.0.0.1:8090 --into home")
+      while Reads.count() == 0 { wait(1ms) }
+
+      wait(pause)
+      overwrite_quietly(versions[if is_changed { 1 } else { 0 }])
+      if client.wait_for_exit(5s) == 0 {
+        expect excerpts.has(saved("b"))
+      } else {
+        expect is_changed and client.stderr().contains("the file changed")
+      }
+    },
+  )
 }
