@@ -17,12 +17,16 @@ type Progress = offered(core: Int, job: Job) | begun | done(Frozen<Parcel>?)
 const offered = tasks.Notify.new()
 const finished = tasks.Notify.new()
 
+// How often a helper looks whether an excerpt's download still wants its piece.
+const check_interval = 100ms
+
 pub locked port Jobs = Board {
   enter,
   leave,
   download_count,
   offer,
   begin,
+  is_wanted,
   finish,
   take_back,
   withdraw,
@@ -44,7 +48,17 @@ pub fn has_idle_cores() -> Bool { 2 * Jobs.download_count() <= cores.count() }
 pub fn help(core: Int, folder: Path) {
   var plain = List<u8>(), workspace = Workspace.new()
   while offered.derive(core).wait_for_item(() => Jobs.begin(core)) is :ok((number, job)) {
-    Jobs.finish(number, job.run(folder, edit plain, edit workspace))
+    // Only an excerpt's piece takes more than one read, and so can be stopped partway.
+    parcel = if job.version.excerpt is none {
+      job.run(folder, edit plain, edit workspace)
+    } else {
+      tasks.cancel_when(
+        () => job.run(folder, edit plain, edit workspace),
+        () => while tasks.sleep(check_interval) is :woke and Jobs.is_wanted(number) {},
+      )
+    }
+
+    Jobs.finish(number, parcel)
   }
 }
 
@@ -101,6 +115,8 @@ fn Board.begin(edit self, core: Int) -> (u64, Job)? {
 
   none
 }
+
+fn Board.is_wanted(self, number: u64) -> Bool { @jobs.has(number) }
 
 fn Board.finish(edit self, number: u64, take parcel: Frozen<Parcel>?) {
   edit progress = @jobs.get(number) else return

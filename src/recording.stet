@@ -14,8 +14,8 @@ import ./selection { Misfit, Selection }
 import ./wav { Samples }
 
 // A task whose reads block the core uses so little processor time that it can keep its turn for a
-// hundred of them. So a fingerprint pauses now and then, or the pieces beside it would seem to have
-// stopped.
+// hundred of them. So a fingerprint or an excerpt pauses now and then, or the pieces beside it
+// would seem to have stopped.
 const pause_interval = 50ms
 const pause = 100us
 
@@ -104,11 +104,12 @@ pub fn Recording.read(self, span: Span, edit bytes: List<u8>) fails Refusal {
 
 fn Recording.read_at(self, at: Size, edit bytes: [u8]) fails Refusal {
   cut = @version.excerpt else return read_unchanged(@file, @version.stat, at, edit bytes)
-  cut.read(
-    at,
-    edit bytes,
-    (from, edit frames) => read_unchanged(@file, @version.stat, from, edit frames),
-  )
+  var paused_at = Clock.monotonic()
+  cut.read(at, edit bytes, (from, edit frames) => {
+    pause_if_due(edit paused_at)
+    if not tasks.yield_now() { fail Refusal.stopping }
+    read_unchanged(@file, @version.stat, from, edit frames)
+  })
 }
 
 // Whether anything has been done to the file since it was opened. That includes a write that put
@@ -129,11 +130,15 @@ pub fn Recording.fingerprint(self, size: Size, seed: Seed) -> Fingerprint fails 
   var paused_at = Clock.monotonic()
   fingerprint.of(size, seed, (at, edit bytes) => {
     @read_at(at, edit bytes)
-    if Clock.monotonic() - paused_at >= pause_interval {
-      _ = Timer.sleep(pause)
-      paused_at = Clock.monotonic()
-    }
+    pause_if_due(edit paused_at)
   }) else fail Refusal.stopping
+}
+
+fn pause_if_due(edit paused_at: MonotonicTime) {
+  if Clock.monotonic() - paused_at >= pause_interval {
+    _ = Timer.sleep(pause)
+    paused_at = Clock.monotonic()
+  }
 }
 
 pub fn Recording.starts_with(self, held: Prefix) -> Bool fails Refusal {

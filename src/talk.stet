@@ -37,13 +37,19 @@ fn answer(edit connection: listener.Connection, folder: Path, line: [u8], helper
   match request {
     :list => send_list(edit connection, folder)
     :long_list => send_long_list(edit connection, folder)
-    :get(name) | :resume(name, _) | :fetch(name, _, _) | :rest(name, _, _, _, _) => {
-      recording = Recording.open(folder, name, request.selection())
-      terms = unless_hung_up(connection.socket, 0s, () => terms_of(request, recording))
-      if recording.version.excerpt is some(excerpt) {
+    :fetch(name, _, some(asked)) | :rest(name, _, _, _, some(asked)) => {
+      // Even one piece of an excerpt can take several reads.
+      socket = connection.socket
+      unless_hung_up(socket, 0s, () => {
+        recording = Recording.open(folder, name, asked)
+        excerpt = recording.version.excerpt else panic("an excerpt was opened")
         connection.send(Reply.excerpt(excerpt.stretch()).line())
-      }
-
+        download.send(edit connection, name, recording, terms_of(request, recording), helper)
+      })
+    }
+    :get(name) | :resume(name, _) | :fetch(name, _, none) | :rest(name, _, _, _, none) => {
+      recording = Recording.open(folder, name, none)
+      terms = unless_hung_up(connection.socket, 0s, () => terms_of(request, recording))
       download.send(edit connection, name, recording, terms, helper)
     }
   }
@@ -54,7 +60,7 @@ fn answer(edit connection: listener.Connection, folder: Path, line: [u8], helper
 fn unless_hung_up<R>(
   socket: net.ConnId,
   grace: Duration,
-  work: fn() -> R fails Refusal | listener.EndReason,
+  work: fn() -> R fails Refusal | Misfit | listener.EndReason,
 ) -> R {
   tasks.cancel_when(work, () => {
     _ = Net.wait_for_close(socket)

@@ -12,6 +12,7 @@ import ./main
 import ./packing/signals { silence, wav }
 import ./prefix { Prefix }
 import ./protocol { Request }
+import ./selection { Selection }
 import /test/timing { Link, bursty }
 
 with scenarios
@@ -212,6 +213,60 @@ test "the server stops reading for a client that hangs up at any point, whicheve
     _ = write_bytes("a", request.line() + "got 1 1\n".repeat(receipts), 300ms)
     if is_touched { change_mode() }
     wait(1ms * stay_ms)
+    close("a")
+    expect_idle_in_a_second(since)
+  })
+}
+
+// ## Excerpts, whose pieces take many reads each
+
+// Each piece of one channel takes eight reads, and has 32 KiB.
+fn add_wide_recording(pieces: Int) {
+  write_file(
+    "lab/wide",
+    forms.Fmt { channels: 64 }.file(List.filled(pieces, signals.tongue(1 << 20)).join([])),
+  )
+}
+
+test "an excerpt finishes however slowly the server reads, and however few channels it has" {
+  set_time_limit(120s)
+  with_disks(Ends { read_ms: 29_000 }, Ends {}, () => {
+    add_wide_recording(3)
+    file = read_file_bytes("lab/wide") else panic("it was just written")
+    excerpt = forms.Fmt {}.file(file[44..].chunks(128).map(frame => copy frame[..2]).join([]))
+    kept = each(0, 90_000)
+    write_file("home/.b.part", excerpt[..kept])
+    client = start_command("fetch wide --channels 1 --as b --from 127.0.0.1:9000 --into home")
+    expect client.wait_for_exit(2h) == 0 and client.stdout().contains("kept {kept},")
+    expect read_file_bytes("home/b") == excerpt
+  })
+}
+
+test "the server stops reading an excerpt for a client that hangs up, even inside a piece" {
+  set_time_limit(120s)
+  asked = Selection.of(none, none, "1")
+  request =
+    each(Request.fetch("wide", true, asked), Request.rest("wide", 90_000, [0; 32], true, asked))
+  with_disks(Ends { read_ms: 400 }, Ends {}, () => {
+    add_wide_recording(3)
+    since = checkpoint()
+    _ = write_bytes("a", request.line(), 0s)
+    wait(each(0s, 500ms, 4s))
+    close("a")
+    expect_idle_in_a_second(since)
+  })
+}
+
+test "a second core that's helping with an excerpt's piece stops for a hang-up too" {
+  set_time_limit(120s)
+  with_disks(Ends { read_ms: 400 }, Ends {}, () => {
+    add_wide_recording(12)
+    since = checkpoint()
+
+    // These receipts are those of a link that one core can't keep up with.
+    request = Request.fetch("wide", false, Selection.of(none, none, "1"))
+    _ = write_bytes("a", request.line() + "got 100 1\n".repeat(12), 0s)
+    wait(1s * each(14..20))
     close("a")
     expect_idle_in_a_second(since)
   })
