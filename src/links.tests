@@ -5,6 +5,7 @@ import net
 import sim
 import system
 import server/scenarios { checkpoint, read_file_bytes, run_command, wait }
+import ./forms
 import ./main
 import ./packing/layout
 import ./packing/signals
@@ -158,6 +159,28 @@ test "a resumed download's sending time is that of the rest" {
   (file, link) = (tones(30), bursty(12_500_000))
   report = fetch(file, link, kept: file.size / 2)
   expect report.is_true_to(link) and report.received < file.size / 2 / 10
+}
+
+test "an excerpt's link carries only its own samples, packed, and is timed truly" {
+  set_time_limit(120s)
+  (link, kept) =
+    (each(even(1_000_000), bursty(5_000_000), distant(1_000_000, 300ms)), each(0, 999_999))
+  sim.set_max_delay(0ms)
+  file = tones(60)
+  excerpt = forms.Fmt { rate: 48_000 }.file(timing.first_channel(file[44..]))
+  scenarios.run(
+    main.main,
+    settings: ["serve", "--listen", "127.0.0.1:8090", "--recordings", "lab"],
+    files: [("lab/a", file), ("home/.b.part", excerpt[..kept])],
+    beside: () => _ = link.relay(net.listen("127.0.0.1", 9000) catch e { panic("{e}") }, 8090),
+    () => {
+      output = run_command("fetch a --channels 1 --as b --from 127.0.0.1:9000 --into home").stdout
+      expect read_file_bytes("home/b") == excerpt
+      report = Report.parse(output.cut('\n').1 else "") else panic("that's no report")
+      expect report.is_true_to(link) and report.limit == "sending"
+      expect 1152 * report.received < 420 * (excerpt.size - kept)
+    },
+  )
 }
 
 test "a link that waits for a slow end isn't sending" {

@@ -1,6 +1,6 @@
 // Runs the built server and client over real sockets: a long recording on a fast link, a short one
 // through a relay that slows the link down, an even link and a bursty one, a download that's cut
-// off, and many clients at once.
+// off, an excerpt, and many clients at once.
 import exec
 import file_details
 import io
@@ -67,9 +67,15 @@ fn relay(listener: net.Conn, server_port: net.Port, speed: Int, quota: Int) {
   )
 }
 
-fn fetch(program: Str, name: Str, port: net.Port, into: Str) -> exec.RunResult {
+fn fetch(
+  program: Str,
+  name: Str,
+  port: net.Port,
+  into: Str,
+  options: [Text] = [],
+) -> exec.RunResult {
   arguments: List<Text> = ["fetch", name, "--from", "127.0.0.1:{port.number()}", "--into", into]
-  exec.run(exec.any_program(program, arguments), timeout: 50s)
+  exec.run(exec.any_program(program, arguments + options), timeout: 50s)
 }
 
 // Checks that a fetch made an exact copy, and returns what it printed.
@@ -81,6 +87,48 @@ fn checked(result: exec.RunResult, name: Str, into: Str) -> Text {
 
 fn number_before(report: Str, word: Str) -> Int {
   report.cut_text(word).0.words().last()?.to_int() else panic("there's no count of {word}")
+}
+
+// All that a process has read, from files or sockets.
+fn bytes_read_by(pid: Int) -> Int {
+  io.read_text("/proc/{pid}/io").words().get(1)?.to_int() else panic("that's no count")
+}
+
+// Fetches one channel of the last ten seconds of 20 minutes. The rest of the file is a hole.
+fn check_excerpt(
+  program: Str,
+  server_pid: Int,
+  listener: net.Conn,
+  port: net.Port,
+  relay_port: net.Port,
+) {
+  var ending = timing.tones(10)
+  data_size = 120 * (ending.size - 44)
+  ending.store_le32(4, u32(36 + data_size))
+  ending.store_le32(40, u32(data_size))
+  io.save("lab/session.wav", ending[..44])
+  io.open_to_write("lab/session.wav").write_at(44 + data_size - (ending.size - 44), ending[44..])
+
+  read_before = bytes_read_by(server_pid)
+  (_, result) = tasks.all(
+    () => _ = timing.even(1_000_000).relay(listener, port),
+    () => fetch(program, "session.wav", relay_port, "excerpt", [
+      "--start=1190", "--channels=1", "--as=c.wav",
+    ]),
+  )
+  output = (result.output_if_ok() else panic("the excerpt failed")).utf8_lossy()
+  Console.print(output)
+  rest = output.strip_prefix("excerpt: frames 57120000 to 57600000 at 48000 Hz, channels 1\n")
+    else panic("those are other frames")
+  if io.read("excerpt/c.wav")[44..] != timing.first_channel(ending[44..]) {
+    panic("the excerpt differs")
+  }
+
+  if (Report.parse(rest) else panic("that's no report")).received >= 400_000 {
+    panic("the excerpt wasn't squeezed")
+  }
+
+  if bytes_read_by(server_pid) - read_before >= 10_000_000 { panic("the server read too much") }
 }
 
 fn main() {
@@ -178,6 +226,8 @@ fn main() {
   io.save("stale/.long.wav.part", stale)
   restarted = checked(fetch(program, "long.wav", port, "stale"), "long.wav", "stale")
   if not restarted.contains("kept 0,") { panic("a flipped bit was kept") }
+
+  check_excerpt(program, Exec.pid(server), listener, port, relay_port)
 
   for i, result in tasks.map_index(20, i => fetch(program, "short.wav", port, "crowd-{i}")) {
     _ = checked(result, "short.wav", "crowd-{i}")

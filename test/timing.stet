@@ -34,6 +34,14 @@ pub fn tones(seconds: Size) -> List<u8> {
   file
 }
 
+// Of some frames of the tones.
+pub fn first_channel(frames: [u8]) -> List<u8> {
+  var samples = List<u8>()
+  for frame in frames.chunks(14) { samples.extend(frame[..2]) }
+
+  samples
+}
+
 // ## Links
 
 // It carries `speed` bytes a second, in lots of up to `lot` bytes. Each lot is handed over whole,
