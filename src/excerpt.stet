@@ -1,7 +1,7 @@
 // An excerpt, as the file that a client is to save: a header, the chosen samples and any padding.
 // That file is never stored. Any part of it is worked out from the recording when it's needed.
 import ./outline { Outline }
-import ./packing/layout { Layout, Width, max_piece_size }
+import ./packing/layout { Layout, max_piece_size }
 import ./protocol { Stretch }
 import ./selection { Channel, ChannelList, Misfit, Selection }
 import ./wav { Format, Samples }
@@ -20,13 +20,25 @@ pub type Excerpt {
   channels: ChannelList?,
   layout: Layout,
   header: List<u8>,
-} where first < end <= source.frames
+  data_size: Size,
+}
+  claim @first < @end <= @source.frames and @data_size == (@end - @first) * @layout.frame_size()
+  claim @layout.width == @source.format.layout.width
+  claim if @channels is some(list) {
+    @layout.channels == list.size and are_in(list, @source.format.layout.channels)
+  } else {
+    @layout == @source.format.layout
+  }
+
+spec fn are_in(channels: [Channel], count: Int) -> Bool {
+  every channel in channels { channel <= count }
+}
 
 pub fn Excerpt.of(source: Samples, asked: Selection) -> Excerpt fails Misfit {
   spec from = asked.start.frame_in(source.length())
   spec until = asked.end.frame_in(source.length())
   spec has_channels = if asked.channels is some(list) {
-    every channel in list { channel <= source.format.layout.channels }
+    are_in(list, source.format.layout.channels)
   }
 
   // It's what was asked for, and is only refused if the recording doesn't have that.
@@ -46,24 +58,23 @@ pub fn Excerpt.of(source: Samples, asked: Selection) -> Excerpt fails Misfit {
   (first, end) = (asked.start.frame_in(source.length()), asked.end.frame_in(source.length()))
   if end <= first { fail Misfit.no_frames(source.length()) }
   layout = Layout { width, channels: asked.channels?.size else count }
-  header = Format { ..source.format, layout }.header((end - first) * layout.frame_size())
-  Excerpt { source, first, end, channels: asked.channels, layout, header }
+  data_size: Size = (end - first) * layout.frame_size()
+  header = Format { ..source.format, layout }.header(data_size)
+  Excerpt { source, first, end, channels: asked.channels, layout, header, data_size }
 }
 
 pub fn Excerpt.stretch(self) -> Stretch {
   Stretch { first: @first, end: @end, rate: @source.format.rate, channels: @layout.channels }
 }
 
-fn Excerpt.data_size(self) -> Size { (@end - @first) * @layout.frame_size() }
-
 fn Excerpt.frames_per_read(self) -> Size { max_read_size / @source.format.layout.frame_size() }
 
 pub fn Excerpt.outline(self) -> Outline {
-  end = @header.size + @data_size()
+  end = @header.size + @data_size
   Outline.around(
     @header.size,
     end,
-    end + @data_size() % 2,
+    end + @data_size % 2,
     @layout,
     max_reads_per_piece * @frames_per_read(),
   )
@@ -77,54 +88,106 @@ pub fn Excerpt.read<E>(self, at: Size, edit bytes: [u8], read_source: fn(Size, e
     bytes[..done].copy_from(@header[at..at + done])
   }
 
-  (frame_size, source_frame_size) = (@layout.frame_size(), @source.format.layout.frame_size())
-  padding_at = min(@header.size + @data_size() - at, bytes.size)
-  while done < padding_at {
-    into_data = at + done - @header.size
-    (frame, skipped) = (@first + into_data / frame_size, into_data % frame_size)
-    from = @source.start + frame * source_frame_size
+  while done < bytes.size and at + done < @header.size + @data_size {
+    invariant 0 <= done and (done == bytes.size or at + done >= @header.size)
+
+    offset = at + done - @header.size
+    wanted = min(bytes.size - done, @data_size - offset)
+    (frame, skipped) = (offset / @layout.frame_size(), offset % @layout.frame_size())
     channels = @channels else {
-      read_source(from + skipped, edit bytes[done..padding_at])
-      break
+      read_source(@place_of(0) + offset, edit bytes[done..done + wanted])
+      done += wanted
+      continue
     }
 
-    count = min((skipped + padding_at - done).ceil_div(frame_size), @frames_per_read())
-    frames.truncate(count * source_frame_size)
-    frames.grow_to(count * source_frame_size, 0)
-    read_source(from, edit frames)
-    pick(frames, @source.format.layout, channels, edit picked)
-    size = min(picked.size - skipped, padding_at - done)
+    count = min((skipped + wanted).ceil_div(@layout.frame_size()), @frames_per_read())
+    set_size(edit frames, count * @source.format.layout.frame_size())
+    read_source(@place_of(frame), edit frames)
+    set_size(edit picked, count * @layout.frame_size())
+    pick(frames, count, @source.format.layout, channels, edit picked)
+    size = min(picked.size - skipped, wanted)
     bytes[done..done + size].copy_from(picked[skipped..skipped + size])
     done += size
   }
 
-  bytes[padding_at..].fill(0)
+  bytes[done..].fill(0)
 }
 
-fn pick(frames: [u8], layout: Layout, channels: [Channel], edit picked: List<u8>) {
+// Where one of the excerpt's frames begins in the recording's file.
+fn Excerpt.place_of(self, frame: Size) -> Size {
+  require frame < @end - @first
+
+  @source.start + (@first + frame) * @source.format.layout.frame_size()
+}
+
+fn set_size(edit bytes: List<u8>, size: Size) {
+  claim bytes.size == size
+
+  bytes.truncate(size)
+  bytes.grow_to(size, 0)
+}
+
+// Whether a sample of `picked` is that of the same frame in `frames`, and of the channel that was
+// listed in its place.
+spec fn is_picked(
+  picked: [u8],
+  frames: [u8],
+  from: Layout,
+  channels: [Channel],
+  frame: Int,
+  slot: Int,
+) -> Bool {
+  to = (frame * channels.size + slot) * from.width
+  at = (frame * from.channels + channels[slot] - 1) * from.width
+  picked[to..to + from.width] == frames[at..at + from.width]
+}
+
+fn pick(frames: [u8], count: Size, from: Layout, channels: [Channel], edit picked: [u8]) {
+  proved require frames.size == count * from.frame_size() and are_in(channels, from.channels)
+  proved require picked.size == count * channels.size * from.width
+  claim every frame in 0..count {
+    every slot in 0..channels.size { is_picked(picked, frames, from, channels, frame, slot) }
+  }
+
   // A copy is only quick if its size is a constant.
-  match layout.width {
-    1 => pick_samples(frames, 1, layout.channels, channels, edit picked)
-    2 => pick_samples(frames, 2, layout.channels, channels, edit picked)
-    3 => pick_samples(frames, 3, layout.channels, channels, edit picked)
-    4 => pick_samples(frames, 4, layout.channels, channels, edit picked)
+  match from.width {
+    1 => pick_samples(frames, count, Layout { ..from, width: 1 }, channels, edit picked)
+    2 => pick_samples(frames, count, Layout { ..from, width: 2 }, channels, edit picked)
+    3 => pick_samples(frames, count, Layout { ..from, width: 3 }, channels, edit picked)
+    4 => pick_samples(frames, count, Layout { ..from, width: 4 }, channels, edit picked)
   }
 }
 
 inline fn pick_samples(
   frames: [u8],
-  width: Width,
-  out_of: layout.Channels,
+  count: Size,
+  from: Layout,
   channels: [Channel],
-  edit picked: List<u8>,
+  edit picked: [u8],
 ) {
-  count = frames.size / (width * out_of)
-  picked.truncate(count * channels.size * width)
-  picked.grow_to(count * channels.size * width, 0)
-  for slot, channel in channels {
-    for frame in 0..count {
-      (to, from) = ((frame * channels.size + slot) * width, (frame * out_of + channel - 1) * width)
-      picked[to..to + width].copy_from(frames[from..from + width])
+  proved require frames.size == count * from.frame_size() and are_in(channels, from.channels)
+  proved require picked.size == count * channels.size * from.width
+  claim every frame in 0..count {
+    every slot in 0..channels.size { is_picked(picked, frames, from, channels, frame, slot) }
+  }
+
+  for frame in 0..count {
+    invariant every earlier in 0..frame {
+      every slot in 0..channels.size { is_picked(picked, frames, from, channels, earlier, slot) }
+    }
+
+    for slot, channel in channels {
+      invariant every earlier in 0..frame {
+        every other in 0..channels.size {
+          is_picked(picked, frames, from, channels, earlier, other)
+        }
+      }
+
+      invariant every other in 0..slot { is_picked(picked, frames, from, channels, frame, other) }
+
+      to = (frame * channels.size + slot) * from.width
+      at = (frame * from.channels + channel - 1) * from.width
+      picked[to..to + from.width].copy_from(frames[at..at + from.width])
     }
   }
 }

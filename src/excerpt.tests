@@ -68,7 +68,7 @@ type Few = Int where 1 <= it <= 5
 type Tenths = Int where 0 <= it <= 30
 
 test "any part of an excerpt is that of a plain version, which cuts the samples one by one" (
-  width: Width,
+  width: layout.Width,
   count: Few,
   choices: List<Few>,
   times: (Tenths, Tenths),

@@ -15,6 +15,7 @@ pub data Format { rate: Rate, layout: Layout, coding: Coding } where layout.fram
 
 // A recording's whole frames, which begin at byte `start` of its file.
 pub data Samples { format: Format, start: Size, frames: Size }
+  where start + frames * format.layout.frame_size() <= 1 << 56
 
 pub data Length { frames: Size, rate: Rate }
 
