@@ -171,19 +171,18 @@ inline fn pick_samples(
     every slot in 0..channels.size { is_picked(picked, frames, from, channels, frame, slot) }
   }
 
-  for frame in 0..count {
-    invariant every earlier in 0..frame {
-      every slot in 0..channels.size { is_picked(picked, frames, from, channels, earlier, slot) }
+  // A channel at a time is half again as quick as a frame at a time.
+  for slot, channel in channels {
+    invariant every other in 0..count {
+      every earlier in 0..slot { is_picked(picked, frames, from, channels, other, earlier) }
     }
 
-    for slot, channel in channels {
-      invariant every earlier in 0..frame {
-        every other in 0..channels.size {
-          is_picked(picked, frames, from, channels, earlier, other)
-        }
+    for frame in 0..count {
+      invariant every other in 0..count {
+        every earlier in 0..slot { is_picked(picked, frames, from, channels, other, earlier) }
       }
 
-      invariant every other in 0..slot { is_picked(picked, frames, from, channels, frame, other) }
+      invariant every other in 0..frame { is_picked(picked, frames, from, channels, other, slot) }
 
       to = (frame * channels.size + slot) * from.width
       at = (frame * from.channels + channel - 1) * from.width
