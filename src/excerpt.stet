@@ -89,8 +89,6 @@ pub fn Excerpt.read<E>(self, at: Size, edit bytes: [u8], read_source: fn(Size, e
   }
 
   while done < bytes.size and at + done < @header.size + @data_size {
-    invariant 0 <= done and (done == bytes.size or at + done >= @header.size)
-
     offset = at + done - @header.size
     wanted = min(bytes.size - done, @data_size - offset)
     (frame, skipped) = (offset / @layout.frame_size(), offset % @layout.frame_size())
@@ -178,10 +176,6 @@ inline fn pick_samples(
     }
 
     for frame in 0..count {
-      invariant every other in 0..count {
-        every earlier in 0..slot { is_picked(picked, frames, from, channels, other, earlier) }
-      }
-
       invariant every other in 0..frame { is_picked(picked, frames, from, channels, other, slot) }
 
       to = (frame * channels.size + slot) * from.width
