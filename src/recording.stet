@@ -52,6 +52,9 @@ fn open_shared(folder: Path, name: Name) -> io.File fails Refusal {
 
 pub fn Recording.open(folder: Path, name: Name, asked: Selection?) -> Recording
     fails Refusal | Misfit {
+  claim before io.Folder.open_to_read(path) { path == folder }
+  claim before io.Folder.open(_, path) { path == name }
+
   file = open_shared(folder, name)
   stat = file.stat() catch e { fail unreadable(e) }
   touched_at = last_touched(file)
