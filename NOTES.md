@@ -1,7 +1,7 @@
 # Notes
 
 ## Open questions about the spec
-1. **Is `1.` a time?** The ticket allows "a point and up to 20 more" digits, and that's taken to include none. The alternative is to refuse it with code 2, like `.5`.
+1. **Shorter than when?** An excerpt fails if its recording gets shorter, which is taken to mean shorter than when the download began. One that grows and is then cut back, but no further than that, still gives the excerpt. The alternative is to fail whenever the server happens to see it shrink.
 
 ## Rules that must always hold
 1. Every sample that I download is exactly the whole number that was recorded. If it can't be, I get an error and no finished file.
@@ -14,6 +14,8 @@
 8. A link that delivers in bursts isn't taken for a faster one.
 9. A long round trip costs me a few round trips, however long the recording is.
 10. An excerpt has exactly the samples that I asked for, in order, and nothing else.
+11. A recorder that's still running doesn't stop my excerpt.
+12. The report's first line gives just the frames that were saved.
 
 ## Other rules
 - There's no sign-in, and no limit on requests. The server stops reading for a client within a second of that client's closing its connection, or just its sending side. Such a client is still sent a list that takes under 40 ms to read.
@@ -22,7 +24,7 @@
 - Where the network can hold enough under way, a round trip of up to 0.6 s makes a download at most a fifth longer, plus five round trips. Neither end needs much more memory for that, even if the other stops answering. A client too old to ask for times is still sent only 64 pieces in each round trip.
 - When the link holds a download back, the sending time is within a fifth of the bytes received in that run divided by the link's speed, within the limits that README.md gives. Time that the link spends idle, waiting for either end, isn't sending. A link that has sped up is no longer charged at its old speed.
 - Only regular files directly in the folder are shared. A name that begins with a dot, has a backslash or a control character below the space, or isn't UTF-8 is left out.
-- `list` shows any other control character or direction mark as �, so that name has to be typed from elsewhere. It manages a folder of 300,000 files, but not one of 600,000. `list --long` is the same, and may show `-` for a file that's written to just as its header is read.
+- `list` shows any other control character or direction mark as �, so that name has to be typed from elsewhere. It manages a folder of 300,000 files, but not one of 600,000. `list --long` is the same. It gives a growing recording's length so far, which may be a moment newer than its size, and may show `-` for a file that gets shorter just as its header is read.
 - A WAV file whose samples don't begin in its first 256 KiB, or are wider than 32 bits, is sent as a track of bytes when it's fetched whole.
 - A file that's replaced by a rename during a download arrives as it was when that download began. The server then reads it a second time before it says `done`, as it does after a move or a new mode, and that counts toward no stage.
 - A download begins by assuming a link of 1 MiB/s, so its first few pieces are squeezed on any link. A link that shows no delay is believed by degrees, over about the first 2 MB received, and on a distant link over a few round trips. Only payloads of 8 KiB or more measure the link, so a file that packs smaller than that throughout stays squeezed.
@@ -37,9 +39,12 @@
 
 ## Other rules for excerpts
 - An excerpt is a download like any other, and all the rules above hold for it. The server reads only the recording's header and that stretch, also when it checks what was kept or reads a touched file again.
+- An excerpt's frames are settled when its download begins, from the whole frames that the recording has then. It never waits for more. If its end has moved by the time that it's resumed, it starts again.
+- Unlike a whole file, an excerpt goes on when its recording is written to. The server then reads the header and the stretch a second time before it says `done`, which counts toward no stage. It fails if the excerpt's samples, their format or their place in the file differ. So an edit elsewhere, or to samples that hadn't been read yet, doesn't stop it.
+- An excerpt fails if its file gets shorter, or its header's size does. If the header had no true size at first, the one that it's given only has to cover the excerpt. That matters if a recorder adds its last chunks before it writes its sizes, since until then they pass for samples.
 - A piece of an excerpt comes from at most 2 MiB of the recording. So an excerpt of under an eighth of the channels has shorter pieces.
 - A refusal saves nothing, and leaves any unfinished file as it was. If both the stretch and a channel are wrong, the message is about the channel.
-- A time or a channel may have leading zeros, and any number of digits before its point or comma. `1,01` repeats a channel.
+- A time or a channel may have leading zeros, and any number of digits before its point or comma. `1.` is a time, and `1,01` repeats a channel.
 - An excerpt's header is the usual one of 44 bytes, even if the recording's is extensible. Floats have 46. It's extensible only if the recording's is and says that its samples don't fill their bytes, and it never gives speakers' positions.
 - A recording's samples run to the end of its file if their size is 0, all ones, or more than the file has. But a size of 0 is true if the file's own size is, and another chunk follows. An RF64 file's sizes are those in its ds64 chunk, unless that says 0.
 - A file isn't a recording if its rate is 0, its format doesn't come before its samples, or a chunk before them has a name that isn't printable ASCII.
