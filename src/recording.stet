@@ -77,10 +77,11 @@ pub fn samples_in(folder: Path, name: Name) -> Samples? fails Refusal {
   find_samples(file, file.stat() catch e { fail unreadable(e) })
 }
 
+// Finds those that the file had room for when it was `opened_as`, whatever has been added since.
 fn find_samples(file: io.File, opened_as: io.Stat) -> Samples? fails Refusal {
   wav.find_samples(opened_as.size, (at, edit bytes) => {
     if not tasks.yield_now() { fail Refusal.stopping }
-    read_unchanged(file, opened_as, at, edit bytes)
+    _ = read_unshortened(file, opened_as, at, edit bytes)
   })
 }
 
@@ -160,10 +161,17 @@ fn last_touched(file: io.File) -> FileTime fails Refusal {
 // Fails if the file's size or modification time has changed since it was opened, or a download
 // would mix two versions.
 fn read_unchanged(file: io.File, opened_as: io.Stat, at: Size, edit bytes: [u8]) fails Refusal {
+  now = read_unshortened(file, opened_as, at, edit bytes)
+  if now.size != opened_as.size or now.modified != opened_as.modified { fail Refusal.changed }
+}
+
+// Fails if the file is shorter than when it was opened. Returns how it is after the read.
+fn read_unshortened(file: io.File, opened_as: io.Stat, at: Size, edit bytes: [u8]) -> io.Stat
+    fails Refusal {
   size = file.read_at(at, edit bytes) catch e { fail unreadable(e) }
   now = file.stat() catch e { fail unreadable(e) }
-  if now.size != opened_as.size or now.modified != opened_as.modified { fail Refusal.changed }
-  if size < bytes.size { fail Refusal.changed }
+  if size < bytes.size or now.size < opened_as.size { fail Refusal.changed }
+  now
 }
 
 fn unreadable(failure: io.Error) -> Refusal {

@@ -1,0 +1,80 @@
+// A recorder that writes straight into the shared folder, for tests of growing recordings.
+import io
+import random
+
+// Three 16-bit channels.
+pub const rate = 44_100
+pub const frame_size = 6
+
+// What a recorder does about its header's sizes while it runs.
+pub type Style = leaves_sizes | updates_wav | updates_rf64
+
+// Any part of one endless run of noise, whose period isn't a whole number of frames.
+pub fn noise(start: Size, end: Size) -> List<u8> {
+  var bytes = List<u8>()
+  while start + bytes.size < end {
+    at = (start + bytes.size) % period.size
+    bytes.extend(period[at..].first_items(end - start - bytes.size))
+  }
+
+  bytes
+}
+
+const period: List<u8> = random_bytes(65_537)
+
+fn random_bytes(count: Size) -> List<u8> {
+  var rng = random.new(1)
+  List.filled_by(count, _ => u8(rng.below(256)))
+}
+
+// `tail_size` is that of any chunks after the samples.
+fn header(is_rf64: Bool, channels: Int, data_size: Size, tail_size: Size = 0) -> List<u8> {
+  var format = copy "fmt ".bytes
+  for word in [16, 1 | (channels << 16), rate, 2 * channels * rate, (2 * channels) | (16 << 16)] {
+    format.put_le32(u32(word))
+  }
+
+  if not is_rf64 {
+    riff_size = u32(36 + data_size + tail_size)
+    return concat(["RIFF", riff_size.le_bytes(), "WAVE", format, "data", u32(data_size).le_bytes()])
+  }
+
+  var sizes = copy "ds64".bytes
+  sizes.put_le32(28)
+  for size in [72 + data_size + tail_size, data_size, data_size / (2 * channels)] {
+    sizes.put_le64(u64(size))
+  }
+
+  concat(["RF64", [u8(0xff); 4], "WAVE", sizes, [u8(0); 4], format, "data", [u8(0xff); 4]])
+}
+
+// It has written `data_size` bytes of noise to lab/`name`, and `tail_size` after those.
+pub data Recorder { name: Text, style: Style, data_size: Size, tail_size: Size = 0 }
+
+pub fn Recorder.contents(self) -> List<u8> {
+  var head = @true_header()
+  if @style is :leaves_sizes {
+    for at in [4, 40] { head.store_le32(at, 0) }
+  }
+
+  head + noise(0, @data_size)
+}
+
+fn Recorder.true_header(self) -> List<u8> {
+  header(@style is :updates_rf64, 3, @data_size, @tail_size)
+}
+
+pub fn Recorder.file_size(self) -> Size { @true_header().size + @data_size + @tail_size }
+
+pub fn Recorder.write_at(self, at: Size, bytes: [u8]) {
+  io.Folder.open_to_edit("lab").open_to_write(@name).write_at(at, bytes)
+}
+
+pub fn Recorder.add(edit self, frames: Size) {
+  end = @data_size + frames * frame_size
+  @write_at(@file_size(), noise(@data_size, end))
+  @data_size = end
+  if @style is not :leaves_sizes { @write_sizes() }
+}
+
+pub fn Recorder.write_sizes(self) { @write_at(0, @true_header()) }
