@@ -145,10 +145,10 @@ fn read_again(recording: Recording, terms: Terms, kept: Fingerprint?, checksum: 
   if is_same { none } else { :changed }
 }
 
-// Reads all of the file again. If nothing differs from the first time, the client has the file as
-// it was between the two.
+// Reads all of the file or excerpt again. If nothing differs from the first time, the client has it
+// as it was between the two.
 fn reads_the_same(recording: Recording, terms: Terms, kept: Fingerprint?, sent: u32) -> Bool {
-  if not recording.has_same_header() { return false }
+  if not recording.header_holds() { return false }
   if terms.held is some(held) and not recording.starts_with(held) { return false }
   if terms.seed is some(seed) and kept != recording.fingerprint(terms.from, seed) { return false }
   var checksum = u32(0), at = terms.from, plain = List<u8>()

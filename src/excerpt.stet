@@ -67,6 +67,11 @@ pub fn Excerpt.stretch(self) -> Stretch {
   Stretch { first: @first, end: @end, rate: @source.format.rate, channels: @layout.channels }
 }
 
+// Whether the excerpt can be finished, if its recording's header `now` gives these samples.
+pub fn Excerpt.is_still_in(self, now: Samples) -> Bool {
+  now.format == @source.format and now.start == @source.start and now.frames >= @source.frames
+}
+
 fn Excerpt.frames_per_read(self) -> Size { max_read_size / @source.format.layout.frame_size() }
 
 pub fn Excerpt.outline(self) -> Outline {

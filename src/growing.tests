@@ -1,9 +1,11 @@
 // These tests run the real main at both ends, while a recorder writes into the shared folder.
 import sim
-import server/scenarios { CommandResult, HostProcess, main_host, start_command, wait }
+import server/scenarios {
+  CommandResult, HostProcess, main_host, read_file_bytes, start_command, wait, write_file,
+}
 import ./links { Counter, Ends, Reads }
 import ./main
-import /test/recorder { Recorder, Style, frame_size, rate }
+import /test/recorder { Recorder, Style, excerpt, frame_size, rate }
 
 with scenarios
 with Reads = Counter {}
@@ -27,20 +29,28 @@ fn with_server(take live: Recorder, scenario: fn(edit Recorder)) {
   )
 }
 
-fn Recorder.run_for(edit self, time: Duration) {
-  for _ in 0..time.ms() / 10 {
-    main_host().edit_disk(disk => with Fs, Disk, FileInfo, FileControl = edit disk {
-      @add(441) catch e { panic("{e}") }
-    })
+type Action = add(frames: Size) | write_sizes | add_cues | cut_to(size: Size)
 
-    wait(10ms)
-  }
+fn Recorder.act(edit self, action: Action) {
+  main_host().edit_disk(disk => with Fs, Disk, FileInfo, FileControl = edit disk {
+    {
+      match action {
+        :add(frames) => @add(frames)
+        :write_sizes => @write_sizes()
+        :add_cues => @add_cues()
+        :cut_to(size) => @cut_to(size)
+      }
+    } catch e {
+      panic("{e}")
+    }
+  })
 }
 
 // The command has to end within a second, while the recorder is still running.
 fn Recorder.run_until_exit(edit self, client: HostProcess) -> CommandResult {
   for _ in 0..100 {
-    @run_for(10ms)
+    @act(:add(441))
+    wait(10ms)
     if client.exit_code() is some(exit_code) {
       return CommandResult { exit_code, stdout: client.stdout(), stderr: client.stderr() }
     }
@@ -51,6 +61,26 @@ fn Recorder.run_until_exit(edit self, client: HostProcess) -> CommandResult {
 
 fn start_fetch(options: Str) -> HostProcess {
   start_command("fetch live.wav {options} --from 127.0.0.1:8090 --into home")
+}
+
+// Returns once the first piece has arrived.
+fn start_on_the_way(options: Str) -> HostProcess {
+  client = start_fetch("{options} --as b.wav")
+  while (read_file_bytes("home/.b.wav.part")?.size else 0) == 0 { wait(1ms) }
+
+  client
+}
+
+// b.wav has these frames and channels, and the report's first line says so.
+fn expect_saved(report: Str, first: Size, end: Size, channels: [Int] = [1, 2, 3]) {
+  listed = channels.map(channel => "{channel}").join(",")
+  expect report.starts_with("excerpt: frames {first} to {end} at 44100 Hz, channels {listed}\n")
+  expect read_file_bytes("home/b.wav") == excerpt(first, end, channels)
+}
+
+fn expect_changed(errors: Str) {
+  expect errors == "squeeze: the file changed on the server during the download\n"
+  expect read_file_bytes("home/b.wav") is none and read_file_bytes("home/live.wav") is none
 }
 
 // Whether the recording has had this length, from `frames` on.
@@ -76,5 +106,78 @@ test "a start beyond a growing recording is refused at once, with the length so 
     length = result.stderr.strip_prefix("squeeze: the stretch has no frames: the recording lasts ")
       else panic("{result.stderr}")
     expect result.exit_code == 1 and live.has_lasted(length.trim_suffix(" s\n"), first_frames)
+  })
+}
+
+test "an excerpt finishes though the recorder runs throughout" {
+  with_server(recorder_of(each(Style.all)), (edit live) => {
+    result = live.run_until_exit(start_fetch("--start 0.5 --end 2.5 --channels 3,1 --as b.wav"))
+    expect_saved(result.stdout, 22_050, 110_250, [3, 1])
+  })
+}
+
+test "an excerpt ends with the last whole frame that there was when it began" {
+  options = each("--start 0", "--end 999")
+  with_server(recorder_of(each(Style.all), spare_bytes: each(0, 3)), (edit live) => {
+    expect_saved(live.run_until_exit(start_on_the_way(options)).stdout, 0, first_frames)
+  })
+}
+
+test "an excerpt finishes if the recorder stops on the way, and the next one has the rest" {
+  added = each(0, rate)
+  ending: List<Action> = each([:write_sizes], [:write_sizes, :add_cues], [:add_cues, :write_sizes])
+  with_server(recorder_of(each(Style.all)), (edit live) => {
+    client = start_on_the_way("--start 0")
+    live.act(:add(added))
+    for action in ending { live.act(action) }
+
+    expect client.wait_for_exit(1s) == 0
+    expect_saved(client.stdout(), 0, first_frames)
+    expect start_fetch("--start 0 --as c.wav").wait_for_exit(1s) == 0
+    expect read_file_bytes("home/c.wav") == excerpt(0, first_frames + added)
+  })
+}
+
+test "an excerpt resumes while the recorder runs" {
+  with_server(recorder_of(each(Style.all)), (edit live) => {
+    write_file("home/.b.wav.part", excerpt(22_050, 110_250, [3, 1])[..100_001])
+    result = live.run_until_exit(start_fetch("--start 0.5 --end 2.5 --channels 3,1 --as b.wav"))
+    expect_saved(result.stdout, 22_050, 110_250, [3, 1])
+    expect result.stdout.contains("kept 100001,")
+  })
+}
+
+// The recording grows between the two tries too, and the report has to be of the second.
+test "an excerpt whose end has moved starts again" {
+  is_running = each(false, true)
+  with_server(recorder_of(each(Style.all)), (edit live) => {
+    write_file("home/.b.wav.part", excerpt(0, first_frames)[..100_001])
+    live.act(:add(rate))
+    client = start_fetch("--start 0 --as b.wav")
+    if is_running { _ = live.run_until_exit(client) }
+    expect client.wait_for_exit(1s) == 0 and client.stdout().contains("kept 0,")
+
+    end = ((read_file_bytes("home/b.wav") else panic("it wasn't saved")).size - 44) / frame_size
+    expect_saved(client.stdout(), 0, end)
+    expect if is_running { end > first_frames + rate + 441 } else { end == first_frames + rate }
+  })
+}
+
+test "a whole fetch of a growing file fails" {
+  options = each("", "--as b.wav")
+  with_server(recorder_of(each(Style.all)), (edit live) => {
+    result = live.run_until_exit(start_fetch(options))
+    expect result.exit_code == 1
+    expect_changed(result.stderr)
+  })
+}
+
+test "an excerpt fails if its file gets shorter, even if the stretch is still there" {
+  (options, lost) = (each("--start 0", "--end 2"), each(1, 2 * rate * frame_size))
+  with_server(recorder_of(each(Style.all)), (edit live) => {
+    client = start_on_the_way(options)
+    live.act(:cut_to(live.file_size() - lost))
+    expect client.wait_for_exit(1s) == 1
+    expect_changed(client.stderr())
   })
 }

@@ -4,6 +4,7 @@ import file_details
 import io
 import system { FileTime }
 import tasks
+import unix { Metadata }
 import ./excerpt { Excerpt }
 import ./fingerprint { Fingerprint, Seed }
 import ./outline { Outline, Span }
@@ -57,7 +58,7 @@ pub fn Recording.open(folder: Path, name: Name, asked: Selection?) -> Recording
 
   file = open_shared(folder, name)
   stat = file.stat() catch e { fail unreadable(e) }
-  touched_at = last_touched(file)
+  touched_at = metadata_of(file).changed
   cut = asked.map(
     chosen => Excerpt.of(find_samples(file, stat) else fail Misfit.not_recording, chosen)
   )
@@ -106,27 +107,34 @@ pub fn Recording.read(self, span: Span, edit bytes: List<u8>) fails Refusal {
   @read_at(span.start, edit bytes)
 }
 
+// An excerpt goes on whatever is written, since a recorder's writes can't be told from an edit by
+// the file's size and times. So its download has to ask `was_touched` before it finishes.
 fn Recording.read_at(self, at: Size, edit bytes: [u8]) fails Refusal {
   cut = @version.excerpt else return read_unchanged(@file, @version.stat, at, edit bytes)
   var paused_at = Clock.monotonic()
   cut.read(at, edit bytes, (from, edit frames) => {
     pause_if_due(edit paused_at)
     if not tasks.yield_now() { fail Refusal.stopping }
-    read_unchanged(@file, @version.stat, from, edit frames)
+    _ = read_unshortened(@file, @version.stat, from, edit frames)
   })
 }
 
 // Whether anything has been done to the file since it was opened. That includes a write that put
-// its modification time back, but also a rename or a new mode.
+// its modification time back, but also a rename or a new mode. Within one tick of the disk's clock,
+// only the size shows a write.
 pub fn Recording.was_touched(self) -> Bool fails Refusal {
-  last_touched(@file) != @version.touched_at
+  now = metadata_of(@file)
+  now.changed != @version.touched_at
+    or now.modified != @version.stat.modified
+    or now.size != @version.stat.size
 }
 
 // An excerpt's header isn't among the bytes that are read for it, but was made from the
 // recording's.
-pub fn Recording.has_same_header(self) -> Bool fails Refusal {
+pub fn Recording.header_holds(self) -> Bool fails Refusal {
   cut = @version.excerpt else return true
-  find_samples(@file, @version.stat) == cut.source
+  find_samples(@file, @file.stat() catch e { fail unreadable(e) }) is some(now)
+    and cut.is_still_in(now)
 }
 
 // Of the first `size` bytes.
@@ -154,8 +162,8 @@ pub fn Recording.starts_with(self, held: Prefix) -> Bool fails Refusal {
   own == held
 }
 
-fn last_touched(file: io.File) -> FileTime fails Refusal {
-  file_details.metadata_of(file).changed catch e { fail unreadable(e) }
+fn metadata_of(file: io.File) -> Metadata fails Refusal {
+  file_details.metadata_of(file) catch e { fail unreadable(e) }
 }
 
 // Fails if the file's size or modification time has changed since it was opened, or a download

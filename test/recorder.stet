@@ -48,6 +48,16 @@ fn header(is_rf64: Bool, channels: Int, data_size: Size, tail_size: Size = 0) ->
   concat(["RF64", [u8(0xff); 4], "WAVE", sizes, [u8(0); 4], format, "data", [u8(0xff); 4]])
 }
 
+// What an excerpt of a recorder's file should save.
+pub fn excerpt(first: Size, end: Size, channels: [Int] = [1, 2, 3]) -> List<u8> {
+  var file = header(false, channels.size, 2 * channels.size * (end - first))
+  for frame in noise(first * frame_size, end * frame_size).chunks(frame_size) {
+    for channel in channels { file.extend(frame[2 * channel - 2..2 * channel]) }
+  }
+
+  file
+}
+
 // It has written `data_size` bytes of noise to lab/`name`, and `tail_size` after those.
 pub data Recorder { name: Text, style: Style, data_size: Size, tail_size: Size = 0 }
 
@@ -75,6 +85,16 @@ pub fn Recorder.add(edit self, frames: Size) {
   @write_at(@file_size(), noise(@data_size, end))
   @data_size = end
   if @style is not :leaves_sizes { @write_sizes() }
+}
+
+pub fn Recorder.add_cues(edit self) {
+  cues = concat(["cue ", u32(28).le_bytes(), [u8(1); 28]])
+  @write_at(@file_size(), cues)
+  @tail_size += cues.size
+}
+
+pub fn Recorder.cut_to(self, size: Size) {
+  io.Folder.open_to_edit("lab").open_to_write(@name).resize(size)
 }
 
 pub fn Recorder.write_sizes(self) { @write_at(0, @true_header()) }
