@@ -69,7 +69,10 @@ pub fn Excerpt.stretch(self) -> Stretch {
 
 // Whether the excerpt can be finished, if its recording's header `now` gives these samples.
 pub fn Excerpt.is_still_in(self, now: Samples) -> Bool {
-  now.format == @source.format and now.start == @source.start and now.frames >= @source.frames
+  // A guess may have counted chunks that a recorder added before it wrote its sizes. The recording
+  // is no shorter for losing those.
+  needed = if @source.is_guessed { @end } else { @source.frames }
+  now.format == @source.format and now.start == @source.start and now.frames >= needed
 }
 
 fn Excerpt.frames_per_read(self) -> Size { max_read_size / @source.format.layout.frame_size() }

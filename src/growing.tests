@@ -181,3 +181,29 @@ test "an excerpt fails if its file gets shorter, even if the stretch is still th
     expect_changed(client.stderr())
   })
 }
+
+test "an excerpt fails if its header's size gets smaller, even if the stretch is still there" {
+  options = each("--start 0", "--end 2")
+  with_server(recorder_of(each(Style.updates_wav, Style.updates_rf64)), (edit live) => {
+    client = start_on_the_way(options)
+    live.data_size -= frame_size
+    live.act(:write_sizes)
+    expect client.wait_for_exit(1s) == 1
+    expect_changed(client.stderr())
+  })
+}
+
+test "chunks that passed for samples until the sizes were written stop only an excerpt with them" {
+  has_cues = each(false, true)
+  with_server(recorder_of(:leaves_sizes), (edit live) => {
+    live.act(:add_cues)
+    client = start_on_the_way(if has_cues { "--start 0" } else { "--end 3" })
+    live.act(:write_sizes)
+    expect client.wait_for_exit(1s) == if has_cues { 1 } else { 0 }
+    if has_cues {
+      expect_changed(client.stderr())
+    } else {
+      expect_saved(client.stdout(), 0, first_frames)
+    }
+  })
+}

@@ -43,6 +43,16 @@ test "a recording that was cut off has the whole frames up to its end" {
   expect extent_of(rf64(each(0, 400, 0xffff_ffff_ffff_ffff), chunks)) == (80, 10)
 }
 
+test "a size is guessed unless the header has one that fits in the file" {
+  (size, is_guessed) = each((40, false), (8, false), (0, true), (41, true), (0xffff_ffff, true))
+  for file in [
+    riff(stereo.chunk() + chunk("data", ten_frames, size: u32(size))),
+    rf64(u64(size), stereo.chunk() + chunk("data", ten_frames, size: 0xffff_ffff)),
+  ] {
+    expect samples_of(file)?.is_guessed == is_guessed
+  }
+}
+
 test "a finished recording of nothing has no frames, though a chunk follows" {
   chunks = concat([stereo.chunk(), chunk("data", []), each([], cues())])
   expect extent_of(riff(chunks)) == (44, 0) and extent_of(rf64(0, chunks)) == (80, 0)
