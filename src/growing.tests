@@ -29,7 +29,7 @@ fn with_server(take live: Recorder, scenario: fn(edit Recorder)) {
   )
 }
 
-type Action = add(frames: Size) | write_sizes | add_cues | cut_to(size: Size)
+type Action = add(frames: Size) | write_sizes | add_cues | cut_to(size: Size) | overwrite(at: Size)
 
 fn Recorder.act(edit self, action: Action) {
   main_host().edit_disk(disk => with Fs, Disk, FileInfo, FileControl = edit disk {
@@ -39,6 +39,7 @@ fn Recorder.act(edit self, action: Action) {
         :write_sizes => @write_sizes()
         :add_cues => @add_cues()
         :cut_to(size) => @cut_to(size)
+        :overwrite(at) => @write_at(at, "?")
       }
     } catch e {
       panic("{e}")
@@ -206,4 +207,89 @@ test "chunks that passed for samples until the sizes were written stop only an e
       expect_saved(client.stdout(), 0, first_frames)
     }
   })
+}
+
+test "several excerpts and a list go on at once while the recorder runs" {
+  with_server(recorder_of(each(Style.all)), (edit live) => {
+    clients = [1, 2, 3].map(channel => start_fetch("--end 3 --channels {channel} --as {channel}"))
+    listed = live.run_until_exit(start_command("list --long --from 127.0.0.1:8090")).stdout
+    expect listed.ends_with(" 44100 3 live.wav\n")
+    for i, client in clients {
+      expect live.run_until_exit(client).exit_code == 0
+      expect read_file_bytes("home/{i + 1}") == excerpt(0, first_frames, [i + 1])
+    }
+  })
+}
+
+// ## Writes at any moment
+
+type Pause = Int where 0 <= it <= 40  // milliseconds
+type Added = Int where 0 <= it <= 1000
+type Place = Int where 80 <= it < first_frames * frame_size  // among any style's samples
+type Step = record(Added) | write_sizes | change_samples(Place, Place) | change_rate
+type Steps = List<(Pause, Step)> where it.size <= 6
+
+fn Step.actions(self, style: Style) -> List<Action> {
+  match self {
+    :record(frames) => [:add(frames)]
+    :write_sizes => [:write_sizes]
+    :change_samples(first, second) => [:overwrite(first), :overwrite(second)]
+    :change_rate => [:overwrite(if style is :updates_rf64 { 60 } else { 24 })]
+  }
+}
+
+// What an excerpt keeps of a recorder's file, or of another excerpt.
+data Sound { rate: u32, samples: List<u8> }
+
+fn sound_in(path: Str) -> Sound {
+  file = read_file_bytes(path) else panic("there's no such file")
+  start = if file.starts_with("RF64") { 80 } else { 44 }
+  Sound { rate: file.load_le32(start - 20), samples: file[start..] }
+}
+
+fn check_steps(style: Style, kept: Size, steps: Steps) {
+  with_server(recorder_of(style), (edit live) => {
+    write_file("home/.b.wav.part", excerpt(0, first_frames)[..kept])
+    var versions: List<Sound> = [sound_in("lab/live.wav")]
+    client = start_fetch("--start 0 --as b.wav")
+    for (pause, step) in steps {
+      wait(1ms * pause)
+      for action in step.actions(style) { live.act(action) }
+
+      // Once its sizes are written, a recorder that goes on has to keep them up to date.
+      if step is :write_sizes and live.style is :leaves_sizes { live.style = :updates_wav }
+      versions.push(sound_in("lab/live.wav"))
+    }
+
+    if client.wait_for_exit(1s) != 0 {
+      expect steps.any(((_, step)) => step is :change_samples(_, _) | :change_rate)
+      return expect_changed(client.stderr())
+    }
+
+    saved = sound_in("home/b.wav")
+    expect versions.any(one => one.samples.size == saved.samples.size)
+    expect versions.any(one => one.rate == saved.rate and one.samples.starts_with(saved.samples))
+    expect client.stdout()
+      .starts_with("excerpt: frames 0 to {saved.samples.size / frame_size} at {saved.rate} Hz")
+  })
+}
+
+test "an excerpt is of one version of a growing recording, and only an edit can stop it" (
+  style: Style,
+  kept: Place?,
+  steps: Steps,
+) {
+  set_time_limit(120s)
+  check_steps(style, kept else 0, steps)
+}
+
+test "that holds for an edit while the recorder runs, at any moment" {
+  set_time_limit(120s)
+  change = each(Step.change_samples(100, first_frames * frame_size - 1), Step.change_rate)
+  pause = 5 * each(0..=8)
+  check_steps(:leaves_sizes, each(0, 100_001), [
+    (pause, :record(0)),
+    (pause, change),
+    (1, :record(441)),
+  ])
 }
