@@ -69,6 +69,23 @@ pub fn Excerpt.stretch(self) -> Stretch {
 
 // Whether the excerpt can be finished, if its recording's header `now` gives these samples.
 pub fn Excerpt.is_still_in(self, now: Samples) -> Bool {
+  spec frame_size = now.format.layout.frame_size()
+
+  // A recording that has only got longer never stops it, whatever its header's sizes were.
+  claim if now.format == @source.format and now.start == @source.start {
+    result or now.frames < @source.frames
+  }
+
+  // Every frame that's sent is still that frame of the recording, and so isn't from another chunk.
+  claim if result {
+    now.format == @source.format and every frame in @first..@end {
+      frame < now.frames and @place_of(frame - @first) == now.start + frame * frame_size
+    }
+  }
+
+  // It's stopped by a true size that has got smaller.
+  claim if result and not @source.is_guessed { now.frames >= @source.frames }
+
   // A guess may have counted chunks that a recorder added before it wrote its sizes. The recording
   // is no shorter for losing those.
   needed = if @source.is_guessed { @end } else { @source.frames }
