@@ -194,6 +194,18 @@ test "an excerpt fails if its header's size gets smaller, even if the stretch is
   })
 }
 
+// Editing `files` changes none of a file's times, like a write within one tick of the disk's clock.
+test "an excerpt fails if a longer recording is written over its own, though only the size shows it" {
+  with_server(recorder_of(:leaves_sizes), (edit live) => {
+    client = start_on_the_way("--start 0")
+    longer = live.contents()[..44] + recorder.noise(1, live.data_size + 601)
+    wait(10ms)
+    main_host().edit_disk(disk => disk.files["lab/live.wav"] = longer)
+    expect client.wait_for_exit(1s) == 1
+    expect_changed(client.stderr())
+  })
+}
+
 test "chunks that passed for samples until the sizes were written stop only an excerpt with them" {
   has_cues = each(false, true)
   with_server(recorder_of(:leaves_sizes), (edit live) => {
