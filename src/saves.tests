@@ -1,0 +1,63 @@
+// These tests run the real main at both ends, while another program saves a recording in place.
+import io
+import sim
+import server/scenarios { main_host, read_file_bytes, start_command, wait, write_file }
+import ./forms { steps_fmt }
+import ./links { Counter, Ends, Reads }
+import ./main
+import /test/recorder { noise }
+
+with scenarios
+with Reads = Counter {}
+
+// Four pieces, after the header.
+const data_size = 900_000
+
+fn take_of(number: Int) -> List<u8> { steps_fmt.file(noise(number, number + data_size)) }
+
+// Each read takes the server 10 ms, so a save can go on between any two. The recording is an old
+// one.
+fn with_server(scenario: fn()) {
+  sim.set_max_delay(0ms)
+  scenarios.run(
+    () => with Disk = Ends { read_ms: 10 } { main.main() },
+    settings: ["serve", "--listen", "127.0.0.1:8090", "--recordings", "lab"],
+    files: [("lab/a", take_of(0))],
+    () => {
+      wait(1h)
+      scenario()
+    },
+  )
+}
+
+// A write sets the file's times as it begins, and not again.
+fn begin_write() {
+  main_host().edit_disk(disk => with Fs, Disk, FileInfo, FileControl = edit disk {
+    io.Folder.open_to_edit("lab").open_to_write("a").write_at(0, "RIFF") catch e { panic("{e}") }
+  })
+}
+
+// The write has got as far as `contents` shows. Editing `files` changes none of a file's times.
+fn continue_write(contents: [u8]) {
+  main_host().edit_disk(disk => disk.files["lab/a"] = copy contents)
+}
+
+test "a download that begins during a save isn't a mix of the two takes" {
+  (options, kept) = (each("", "--start 0"), each(0, 300_000))
+  (before, after) = (take_of(0), take_of(0)[..max(kept, 44)] + take_of(1)[max(kept, 44)..])
+  with_server(() => {
+    write_file("home/.b.part", before[..kept])
+    begin_write()
+    wait(10ms)
+    client = start_command("fetch a {options} --as b --from 127.0.0.1:8090 --into home")
+    while (read_file_bytes("home/.b.part")?.size else 0) <= max(kept, 44) { wait(1ms) }
+
+    continue_write(after)
+    expect client.wait_for_exit(1s) == 1 and read_file_bytes("home/b") is none
+    expect client.stderr() == "squeeze: the file changed on the server during the download\n"
+
+    // Once the write has ended, there's nothing to refuse.
+    again = start_command("fetch a {options} --as b --from 127.0.0.1:8090 --into home")
+    expect again.wait_for_exit(1s) == 0 and read_file_bytes("home/b") == after
+  })
+}
