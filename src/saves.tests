@@ -61,3 +61,56 @@ test "a download that begins during a save isn't a mix of the two takes" {
     expect again.wait_for_exit(1s) == 0 and read_file_bytes("home/b") == after
   })
 }
+
+// ## Writes that last
+
+type Place = Int where 44 <= it <= 44 + data_size
+type Age = Int where 0 <= it < 59_000  // milliseconds
+type Pause = Int where 0 <= it <= 40   // milliseconds
+type Strides = List<(Pause, Place)> where it.size <= 4
+
+// The save begins `age` before the fetch. Once the server is reading, it gets to each place after
+// its pause.
+fn check_save(is_excerpt: Bool, kept: Size, age: Age, strides: [(Pause, Place)]) {
+  (before, after) = (take_of(0), take_of(1))
+  options = if is_excerpt { "--start 0" } else { "" }
+  with_server(() => {
+    write_file("home/.b.part", before[..kept])
+    begin_write()
+    wait(1ms * age)
+    client = start_command("fetch a {options} --as b --from 127.0.0.1:8090 --into home")
+    while Reads.count() < 2 { wait(1ms) }
+
+    var versions: List<List<u8>> = [copy before], reached = 0
+    for (pause, place) in strides {
+      wait(1ms * pause)
+      reached = max(reached, place)
+      version = after[..reached] + before[reached..]
+      continue_write(version)
+      versions.push_unique(version)
+    }
+
+    if client.wait_for_exit(1s) == 0 {
+      expect versions.has(read_file_bytes("home/b") else panic("it wasn't saved"))
+    } else {
+      expect versions.size > 1 and client.stderr().contains("the file changed")
+      expect read_file_bytes("home/b") is none
+    }
+  })
+}
+
+test "a download is what the file held at one moment, however a save that's under way goes on" (
+  is_excerpt: Bool,
+  kept: Place?,
+  age: Age,
+  strides: Strides,
+  last: Pause,
+) {
+  set_time_limit(120s)
+  check_save(is_excerpt, kept else 0, age, strides + [(last, 44 + data_size)])
+}
+
+test "that holds for a save that overtakes the download at any moment, up to a minute on" {
+  set_time_limit(120s)
+  check_save(each(false, true), 0, each(0, 58_999), [(5 * each(0..=8), 44 + data_size)])
+}
