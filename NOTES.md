@@ -6,7 +6,7 @@
 ## Rules that must always hold
 1. Every sample that I download is exactly the whole number that was recorded. If it can't be, I get an error and no finished file.
 2. Any piece can be decoded without the others.
-3. When I resume a download, I end up with the file or excerpt that the server has now, and never a mix of two versions, or of two excerpts.
+3. I end up with the file or excerpt as the server had it at one moment, and never a mix of two versions, or of two excerpts. That holds if I resume a download, or begin one during a save.
 4. No piece is sent larger than its plain form.
 5. Each piece goes by the method whose slowest stage (packing, sending or unpacking) is expected to be quickest.
 6. The stage that I'm told limited my download is the one that really took longest.
@@ -27,6 +27,7 @@
 - `list` shows any other control character or direction mark as �, so that name has to be typed from elsewhere. It manages a folder of 300,000 files, but not one of 600,000. `list --long` is the same. It gives a growing recording's length so far, which may be a moment newer than its size, and may show `-` for a file that gets shorter just as its header is read.
 - A WAV file whose samples don't begin in its first 256 KiB, or are wider than 32 bits, is sent as a track of bytes when it's fetched whole.
 - A file that's replaced by a rename during a download arrives as it was when that download began. The server then reads it a second time before it says `done`, as it does after a move or a new mode, and that counts toward no stage.
+- A file that was written in the minute before a download is read twice too, and is only refused if the two readings differ. That goes by the server's clock, and needs both the modification time and the change time to be that recent, or in the future.
 - A download begins by assuming a link of 1 MiB/s, so its first few pieces are squeezed on any link. A link that shows no delay is believed by degrees, over about the first 2 MB received, and on a distant link over a few round trips. Only payloads of 8 KiB or more measure the link, so a file that packs smaller than that throughout stays squeezed.
 - A method that has looked too slow is reconsidered after 256 pieces, and on a distant link about 16 round trips more. One that hasn't been timed is taken to be held up as much as any lighter one is. None is expected to unpack quicker than plain.
 - Packing time includes reading, sampling and waiting for a core. Unpacking time runs while any piece that has arrived is unsaved, so it includes writing to the file and waiting for a core. Where two cores share a stage, its time is halved. The link's round-trip delay counts toward no stage. Nor does checking what a resumed download has kept, apart from keeping a core busy and the wait in the next line.

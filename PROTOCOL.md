@@ -54,7 +54,7 @@ In place of that line, there may be one of three more errors:
 | `error no_frames FRAMES RATE` | the stretch has none of the recording's FRAMES |
 
 ## Waiting for the server
-Either end gives up after five minutes of silence. But after its last piece the server may need longer, to check what was kept or to read a touched file again. So once a client has answered every piece, it sends `waiting` about every five seconds until `done`. A server that's still reading answers each with `checking`. An older one never looks at those lines, and a client that has never sent one isn't expected to.
+Either end gives up after five minutes of silence. But after its last piece the server may need longer, to check what was kept or to read a touched or newly written file again. So once a client has answered every piece, it sends `waiting` about every five seconds until `done`. A server that's still reading answers each with `checking`. An older one never looks at those lines, and a client that has never sent one isn't expected to.
 
 ## Checking what was kept
 After `rest`, the server starts sending pieces at once, while both ends take the fingerprint of their first SIZE bytes. Somewhere between `start` and `done`, it sends `kept FINGERPRINT`, in hex. If that isn't the client's own, the client has to hang up and fetch the whole file.

@@ -115,7 +115,7 @@ fn Download.run(edit self, edit connection: Connection, terms: Terms) {
     tasks.all(() => @send_pieces(edit connection), () => take_fingerprint(recording, terms))
   }
 
-  if recording.was_touched() {
+  if recording.may_have_changed() {
     checksum = @checksum
     with Verdict = Finding {} {
       _ = tasks.all(

@@ -255,6 +255,7 @@ test "a finished excerpt is of one version of the recording, header and all" {
     settings: ["serve", "--listen", "127.0.0.1:8090", "--recordings", "lab"],
     files: [("lab/a", versions[0]), ("home/.b.part", excerpts[0][..kept])],
     () => {
+      links.let_files_age()
       client = start_command("fetch a --channels 2 --as b --from 127.0.0.1:8090 --into home")
       while Reads.count() == 0 { wait(1ms) }
 

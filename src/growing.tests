@@ -25,7 +25,10 @@ fn with_server(take live: Recorder, scenario: fn(edit Recorder)) {
     () => with Disk = Ends { read_ms: 10 } { main.main() },
     settings: ["serve", "--listen", "127.0.0.1:8090", "--recordings", "lab"],
     files: [("lab/live.wav", contents)],
-    () => scenario(edit live),
+    () => {
+      links.let_files_age()
+      scenario(edit live)
+    },
   )
 }
 

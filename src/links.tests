@@ -28,6 +28,9 @@ with Relay = Record {}, Reads = Counter {}
 // its file.
 pub data Ends { read_ms: Int = 0, write_ms: Int = 0, sync_ms: Int = 0 }
 
+// A file that was just written is read twice, whatever then happens to it.
+pub fn let_files_age() { wait(2m) }
+
 // Counts the reads that have begun.
 pub shared port Reads = Counter { add, count }
 pub data Counter { total: Int = 0 }

@@ -213,6 +213,7 @@ test "a download isn't finished if the file is written to and its time is put ba
   set_time_limit(120s)
   file = wav(silence(66 << 17))
   with_server([("lab/a", file)], () => {
+    links.let_files_age()
     expect send("a", "get a\n").count("piece ") == 64
     overwrite_quietly([100, file.size - 1])
     expect send("a", "got 1 1\n".repeat(67)).count("piece ") == 3
@@ -454,6 +455,7 @@ fn check_meddling(verb: Verb, kept: Place, meddlings: Meddlings) {
     settings: ["serve", "--listen", "127.0.0.1:8090", "--recordings", "lab"],
     files: [("lab/a", copy versions[0]), ("lab/new", "another recording")],
     () => {
+      links.let_files_age()
       answer = write_bytes("a", request.line() + "got 1 1\n".repeat(3), 1ms).bytes()
       for (pause, meddling) in meddlings {
         wait(1ms * pause)

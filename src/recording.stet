@@ -20,6 +20,9 @@ import ./wav { Samples }
 const pause_interval = 50ms
 const pause = 100us
 
+// A write sets a file's times as it begins, and may then go on for this long without showing.
+const max_write_time = 1m
+
 pub type Recording { file: io.File, pub readonly version: Version }
 
 // A file as it was when a download opened it.
@@ -27,6 +30,7 @@ pub type Version {
   name: Name,
   stat: io.Stat,
   touched_at: FileTime,
+  was_fresh: Bool,  // whether a write may have been under way
   outline: Outline,
   pub readonly excerpt: Excerpt?,
 }
@@ -57,13 +61,17 @@ pub fn Recording.open(folder: Path, name: Name, asked: Selection?) -> Recording
   claim before io.Folder.open(_, path) { path == name }
 
   file = open_shared(folder, name)
+  settled_by = FileTime.of(Clock.now() - max_write_time)
   stat = file.stat() catch e { fail unreadable(e) }
   touched_at = metadata_of(file).changed
+
+  // A write sets both times. If only one is recent, the file was just moved, or given that time.
+  was_fresh = stat.modified >= settled_by and touched_at >= settled_by
   cut = asked.map(
     chosen => Excerpt.of(find_samples(file, stat) else fail Misfit.not_recording, chosen)
   )
   outline = cut?.outline() else outline_of(file, stat)
-  Recording { file, version: Version { name, stat, touched_at, outline, excerpt: cut } }
+  Recording { file, version: Version { name, stat, touched_at, was_fresh, outline, excerpt: cut } }
 }
 
 fn outline_of(file: io.File, opened_as: io.Stat) -> Outline fails Refusal {
@@ -108,7 +116,7 @@ pub fn Recording.read(self, span: Span, edit bytes: List<u8>) fails Refusal {
 }
 
 // An excerpt goes on whatever is written, since a recorder's writes can't be told from an edit by
-// the file's size and times. So its download has to ask `was_touched` before it finishes.
+// the file's size and times. So its download has to ask `may_have_changed` before it finishes.
 fn Recording.read_at(self, at: Size, edit bytes: [u8]) fails Refusal {
   cut = @version.excerpt else return read_unchanged(@file, @version.stat, at, edit bytes)
   var paused_at = Clock.monotonic()
@@ -119,12 +127,13 @@ fn Recording.read_at(self, at: Size, edit bytes: [u8]) fails Refusal {
   })
 }
 
-// Whether anything has been done to the file since it was opened. That includes a write that put
-// its modification time back, but also a rename or a new mode. Within one tick of the disk's clock,
-// only the size shows a write.
-pub fn Recording.was_touched(self) -> Bool fails Refusal {
+// Whether a write may have been under way when the file was opened, or anything has been done to it
+// since. That includes a write that put its modification time back, but also a rename or a new
+// mode.
+pub fn Recording.may_have_changed(self) -> Bool fails Refusal {
   now = metadata_of(@file)
-  now.changed != @version.touched_at
+  @version.was_fresh
+    or now.changed != @version.touched_at
     or now.modified != @version.stat.modified
     or now.size != @version.stat.size
 }

@@ -1,6 +1,8 @@
 // These tests run the real main at both ends, while another program saves a recording in place.
+import file_details
 import io
 import sim
+import system { FileTime }
 import server/scenarios { main_host, read_file_bytes, start_command, wait, write_file }
 import ./forms { steps_fmt }
 import ./links { Counter, Ends, Reads }
@@ -24,7 +26,7 @@ fn with_server(scenario: fn()) {
     settings: ["serve", "--listen", "127.0.0.1:8090", "--recordings", "lab"],
     files: [("lab/a", take_of(0))],
     () => {
-      wait(1h)
+      links.let_files_age()
       scenario()
     },
   )
@@ -59,6 +61,31 @@ test "a download that begins during a save isn't a mix of the two takes" {
     // Once the write has ended, there's nothing to refuse.
     again = start_command("fetch a {options} --as b --from 127.0.0.1:8090 --into home")
     expect again.wait_for_exit(1s) == 0 and read_file_bytes("home/b") == after
+  })
+}
+
+type Deed = nothing | write_long_ago | write | write_with_old_time | change_mode
+
+test "only a file that was written in the last minute is read twice" {
+  deed = each(Deed.all)
+  with_server(() => {
+    if deed is :write_long_ago | :write | :write_with_old_time { begin_write() }
+    if deed is :write_long_ago { wait(61s) }
+    main_host().edit_disk(disk => with Fs, Disk, FileInfo, FileControl = edit disk {
+      {
+        if deed is :change_mode { file_details.chmod("lab/a", 0o640) }
+        if deed is :write_with_old_time {
+          file_details.set_times("lab/a", FileTime.from_seconds(0), FileTime.from_seconds(0))
+        }
+      } catch e {
+        panic("{e}")
+      }
+    })
+
+    expect start_command("fetch a --from 127.0.0.1:8090 --into home").wait_for_exit(1s) == 0
+
+    // The outline takes a read, and so does each of the five pieces.
+    expect Reads.count() == if deed is :write { 11 } else { 6 }
   })
 }
 

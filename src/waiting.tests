@@ -36,7 +36,10 @@ fn with_disks(server: Ends, client: Ends, link: Link = bursty(1_000_000), scenar
       // A fetch connects again if what it kept is wrong.
       for _ in 0..2 { _ = link.relay(listener, 8090) }
     },
-    scenario,
+    () => {
+      links.let_files_age()
+      scenario()
+    },
   )
 }
 

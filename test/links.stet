@@ -7,6 +7,7 @@ import io
 import net
 import random
 import settings
+import system { FileTime }
 import tasks
 import ./timing { Report }
 
@@ -109,6 +110,8 @@ fn check_excerpt(
   io.save("lab/session.wav", ending[..44])
   io.open_to_write("lab/session.wav").write_at(44 + data_size - (ending.size - 44), ending[44..])
 
+  // A file that was just written would be read twice.
+  file_details.set_times("lab/session.wav", FileTime.from_seconds(0), FileTime.from_seconds(0))
   read_before = bytes_read_by(server_pid)
   (_, result) = tasks.all(
     () => _ = timing.even(1_000_000).relay(listener, port),
