@@ -176,24 +176,46 @@ test "a whole fetch of a growing file fails" {
   })
 }
 
-test "an excerpt fails if its file gets shorter, even if the stretch is still there" {
-  (options, lost) = (each("--start 0", "--end 2"), each(1, 2 * rate * frame_size))
+// `end` is the excerpt's.
+fn expect_saved_only_if(is_saved: Bool, client: HostProcess, end: Size) {
+  expect client.wait_for_exit(1s) == if is_saved { 0 } else { 1 }
+  if is_saved { expect_saved(client.stdout(), 0, end) } else { expect_changed(client.stderr()) }
+}
+
+test "an excerpt finishes if the recorder gives back reserved space, or half a frame" {
+  spare = each(3, 600_000)
   with_server(recorder_of(each(Style.all)), (edit live) => {
-    client = start_on_the_way(options)
-    live.act(:cut_to(live.file_size() - lost))
-    expect client.wait_for_exit(1s) == 1
-    expect_changed(client.stderr())
+    live.act(:cut_to(live.file_size() + spare))
+    client = start_on_the_way("--end 3")
+    live.act(:cut_to(live.file_size()))
+    expect_saved_only_if(true, client, first_frames)
   })
 }
 
-test "an excerpt fails if its header's size gets smaller, even if the stretch is still there" {
-  options = each("--start 0", "--end 2")
+test "a file that gets shorter stops only an excerpt that has lost some of its frames" {
+  (seconds, lost) = (each(2, 3), each(1, rate * frame_size, rate * frame_size + 1))
+  with_server(recorder_of(each(Style.all)), (edit live) => {
+    client = start_on_the_way("--end {seconds}")
+    live.act(:cut_to(live.file_size() - lost))
+    expect_saved_only_if(seconds == 2 and lost <= rate * frame_size, client, seconds * rate)
+  })
+}
+
+test "a header's size that gets smaller stops only an excerpt that it no longer covers" {
+  (seconds, lost) = (each(2, 3), each(1, rate, rate + 1))
   with_server(recorder_of(each(Style.updates_wav, Style.updates_rf64)), (edit live) => {
-    client = start_on_the_way(options)
-    live.data_size -= frame_size
+    client = start_on_the_way("--end {seconds}")
+    live.data_size -= lost * frame_size
     live.act(:write_sizes)
-    expect client.wait_for_exit(1s) == 1
-    expect_changed(client.stderr())
+    expect_saved_only_if(seconds == 2 and lost <= rate, client, seconds * rate)
+  })
+}
+
+test "a whole fetch fails if its file is trimmed at all" {
+  with_server(recorder_of(:updates_wav, spare_bytes: 3), (edit live) => {
+    client = start_on_the_way("")
+    live.act(:cut_to(live.file_size() - 3))
+    expect_saved_only_if(false, client, first_frames)
   })
 }
 
@@ -215,12 +237,7 @@ test "chunks that passed for samples until the sizes were written stop only an e
     live.act(:add_cues)
     client = start_on_the_way(if has_cues { "--start 0" } else { "--end 3" })
     live.act(:write_sizes)
-    expect client.wait_for_exit(1s) == if has_cues { 1 } else { 0 }
-    if has_cues {
-      expect_changed(client.stderr())
-    } else {
-      expect_saved(client.stdout(), 0, first_frames)
-    }
+    expect_saved_only_if(not has_cues, client, first_frames)
   })
 }
 
