@@ -71,9 +71,9 @@ pub fn Excerpt.stretch(self) -> Stretch {
 pub fn Excerpt.is_still_in(self, now: Samples) -> Bool {
   spec frame_size = now.format.layout.frame_size()
 
-  // A recording that has only got longer never stops it, whatever its header's sizes were.
+  // Nothing that happens after its last frame stops it, whether the recording grows or is trimmed.
   claim if now.format == @source.format and now.start == @source.start {
-    result or now.frames < @source.frames
+    result or now.frames < @end
   }
 
   // Every frame that's sent is still that frame of the recording, and so isn't from another chunk.
@@ -82,9 +82,6 @@ pub fn Excerpt.is_still_in(self, now: Samples) -> Bool {
       frame < now.frames and @place_of(frame - @first) == now.start + frame * frame_size
     }
   }
-
-  // It's stopped by a true size that has got smaller.
-  claim if result and not @source.is_guessed { now.frames >= @source.frames }
 
   // A guess may have counted chunks that a recorder added before it wrote its sizes. The recording
   // is no shorter for losing those.

@@ -325,3 +325,42 @@ test "that holds for an edit while the recorder runs, at any moment" {
     (1, :record(441)),
   ])
 }
+
+// ## Trims at any moment
+
+type Spare = Int where 0 <= it <= 300_000  // bytes after the excerpt
+type Delay = Int where 0 <= it <= 100      // milliseconds
+
+// The excerpt is all that the recorder has made. Each trim leaves at most that much after it.
+fn check_trims(style: Style, seconds: Str, frames: Size, kept: Size, trims: [(Delay, Spare)]) {
+  with_server(Recorder { name: "live.wav", style, data_size: frames * frame_size }, (edit live) => {
+    var spare = 300_000
+    live.act(:cut_to(live.file_size() + spare))
+    write_file("home/.b.wav.part", excerpt(0, frames).first_items(kept))
+    client = start_fetch("--end {seconds} --as b.wav")
+    for (pause, left) in trims {
+      wait(1ms * pause)
+      spare = min(spare, left)
+      live.act(:cut_to(live.file_size() + spare))
+    }
+
+    expect_saved_only_if(true, client, frames)
+  })
+}
+
+type Trims = List<(Delay, Spare)> where it.size <= 3
+
+test "no trim that leaves an excerpt's frames stops it" (
+  style: Style,
+  is_short: Bool,
+  kept: Place?,
+  trims: Trims,
+) {
+  set_time_limit(120s)
+  (seconds, frames) = if is_short { ("0.01", 441) } else { ("3", first_frames) }
+  check_trims(style, seconds, frames, kept else 0, trims)
+}
+
+test "that holds for a recording so short that a trim cuts into the read of its header" {
+  check_trims(each(Style.all), "0.01", 441, 0, [(5 * each(0..=10), 0)])
+}
