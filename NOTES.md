@@ -1,7 +1,7 @@
 # Notes
 
 ## Open questions about the spec
-1. **Shorter than when?** An excerpt fails if its recording gets shorter, which is taken to mean shorter than when the download began. One that grows and is then cut back, but no further than that, still gives the excerpt. The alternative is to fail whenever the server happens to see it shrink.
+None.
 
 ## Rules that must always hold
 1. Every sample that I download is exactly the whole number that was recorded. If it can't be, I get an error and no finished file.
@@ -14,7 +14,7 @@
 8. A link that delivers in bursts isn't taken for a faster one.
 9. A long round trip costs me a few round trips, however long the recording is.
 10. An excerpt has exactly the samples that I asked for, in order, and nothing else.
-11. A recorder that's still running doesn't stop my excerpt.
+11. A recorder that's still running doesn't stop my excerpt, and nor does one that trims what comes after it.
 12. The report's first line gives just the frames that were saved.
 
 ## Other rules
@@ -24,7 +24,7 @@
 - Where the network can hold enough under way, a round trip of up to 0.6 s makes a download at most a fifth longer, plus five round trips. Neither end needs much more memory for that, even if the other stops answering. A client too old to ask for times is still sent only 64 pieces in each round trip.
 - When the link holds a download back, the sending time is within a fifth of the bytes received in that run divided by the link's speed, within the limits that README.md gives. Time that the link spends idle, waiting for either end, isn't sending. A link that has sped up is no longer charged at its old speed.
 - Only regular files directly in the folder are shared. A name that begins with a dot, has a backslash or a control character below the space, or isn't UTF-8 is left out.
-- `list` shows any other control character or direction mark as �, so that name has to be typed from elsewhere. It manages a folder of 300,000 files, but not one of 600,000. `list --long` is the same. It gives a growing recording's length so far, which may be a moment newer than its size, and may show `-` for a file that gets shorter just as its header is read.
+- `list` shows any other control character or direction mark as �, so that name has to be typed from elsewhere. It manages a folder of 300,000 files, but not one of 600,000. `list --long` is the same. It gives a growing recording's length so far, which may be a moment newer than its size.
 - A WAV file whose samples don't begin in its first 256 KiB, or are wider than 32 bits, is sent as a track of bytes when it's fetched whole.
 - A file that's replaced by a rename during a download arrives as it was when that download began. The server then reads it a second time before it says `done`, as it does after a move or a new mode, and that counts toward no stage.
 - A file that was written in the minute before a download is read twice too, and is only refused if the two readings differ. That goes by the server's clock, and needs both the modification time and the change time to be that recent, or in the future.
@@ -42,7 +42,7 @@
 - An excerpt is a download like any other, and all the rules above hold for it. The server reads only the recording's header and that stretch, also when it checks what was kept or reads a touched file again.
 - An excerpt's frames are settled when its download begins, from the whole frames that the recording has then. It never waits for more. If its end has moved by the time that it's resumed, it starts again.
 - Unlike a whole file, an excerpt goes on when its recording is written to. The server then reads the header and the stretch a second time before it says `done`, which counts toward no stage. It fails if the excerpt's samples, their format or their place in the file differ. So an edit elsewhere, or to samples that hadn't been read yet, doesn't stop it.
-- An excerpt fails if its file gets shorter, or its header's size does. If the header had no true size at first, the one that it's given only has to cover the excerpt. That matters if a recorder adds its last chunks before it writes its sizes, since until then they pass for samples.
+- An excerpt goes on if its file gets shorter, or its header's size does, so long as both still cover all of its frames. While the sizes are unwritten, reserved space and a recorder's last chunks pass for samples, so an excerpt that has those fails once they're trimmed or the sizes are written.
 - A piece of an excerpt comes from at most 2 MiB of the recording. So an excerpt of under an eighth of the channels has shorter pieces.
 - A refusal saves nothing, and leaves any unfinished file as it was. If both the stretch and a channel are wrong, the message is about the channel.
 - A time or a channel may have leading zeros, and any number of digits before its point or comma. `1.` is a time, and `1,01` repeats a channel.

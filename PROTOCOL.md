@@ -43,7 +43,7 @@ START and END are in seconds: digits, with perhaps a point and up to 20 more. A 
 
 The answer begins with `excerpt FIRST END RATE CHANNELS`. The frames are those from FIRST up to but not including END, counted from 0, and CHANNELS is how many the excerpt has. What follows is a download of a WAV or RF64 file that the server makes of them. Every size, position and fingerprint in it is that file's, and so is the SIZE of `rest`.
 
-The frames are settled by that line, from those that the recording has then. The download goes on if the recording gets longer, where a whole file's would end with `error changed`.
+The frames are settled by that line, from those that the recording has then. The download goes on if the recording gets longer, or is trimmed after those frames, where a whole file's would end with `error changed`.
 
 In place of that line, there may be one of three more errors:
 

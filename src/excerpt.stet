@@ -83,10 +83,12 @@ pub fn Excerpt.is_still_in(self, now: Samples) -> Bool {
     }
   }
 
-  // A guess may have counted chunks that a recorder added before it wrote its sizes. The recording
-  // is no shorter for losing those.
-  needed = if @source.is_guessed { @end } else { @source.frames }
-  now.format == @source.format and now.start == @source.start and now.frames >= needed
+  now.format == @source.format and now.start == @source.start and now.frames >= @end
+}
+
+// Where its last frame ends in the recording's file.
+pub fn Excerpt.source_end(self) -> Size {
+  @source.start + @end * @source.format.layout.frame_size()
 }
 
 fn Excerpt.frames_per_read(self) -> Size { max_read_size / @source.format.layout.frame_size() }

@@ -62,13 +62,13 @@ pub fn Recording.open(folder: Path, name: Name, asked: Selection?) -> Recording
 
   file = open_shared(folder, name)
   settled_by = FileTime.of(Clock.now() - max_write_time)
-  stat = file.stat() catch e { fail unreadable(e) }
+  stat = stat_of(file)
   touched_at = metadata_of(file).changed
 
   // A write sets both times. If only one is recent, the file was just moved, or given that time.
   was_fresh = stat.modified >= settled_by and touched_at >= settled_by
   cut = asked.map(
-    chosen => Excerpt.of(find_samples(file, stat) else fail Misfit.not_recording, chosen)
+    chosen => Excerpt.of(find_samples(file, stat.size) else fail Misfit.not_recording, chosen)
   )
   outline = cut?.outline() else outline_of(file, stat)
   Recording { file, version: Version { name, stat, touched_at, was_fresh, outline, excerpt: cut } }
@@ -83,15 +83,24 @@ fn outline_of(file: io.File, opened_as: io.Stat) -> Outline fails Refusal {
 // Reads only the header. Returns none if the file isn't a recording.
 pub fn samples_in(folder: Path, name: Name) -> Samples? fails Refusal {
   file = open_shared(folder, name)
-  find_samples(file, file.stat() catch e { fail unreadable(e) })
+  find_samples(file, stat_of(file).size)
 }
 
-// Finds those that the file had room for when it was `opened_as`, whatever has been added since.
-fn find_samples(file: io.File, opened_as: io.Stat) -> Samples? fails Refusal {
-  wav.find_samples(opened_as.size, (at, edit bytes) => {
-    if not tasks.yield_now() { fail Refusal.stopping }
-    _ = read_unshortened(file, opened_as, at, edit bytes)
-  })
+// Finds those in the file's first `size` bytes, whatever has been added since.
+fn find_samples(file: io.File, size: Size) -> Samples? fails Refusal {
+  var left = size
+  loop {
+    return wav.find_samples(left, (at, edit bytes) => {
+      if not tasks.yield_now() { fail Refusal.stopping }
+      read_exactly(file, at, edit bytes)
+    }) catch :changed {
+      // A header is read with what follows it, which may just have been trimmed.
+      now = stat_of(file).size
+      if now >= left { fail Refusal.changed }
+      left = now
+      continue
+    }
+  }
 }
 
 // Returns none unless the name still leads to the same file.
@@ -115,15 +124,17 @@ pub fn Recording.read(self, span: Span, edit bytes: List<u8>) fails Refusal {
   @read_at(span.start, edit bytes)
 }
 
-// An excerpt goes on whatever is written, since a recorder's writes can't be told from an edit by
-// the file's size and times. So its download has to ask `may_have_changed` before it finishes.
+// An excerpt goes on while the file has room for it, since a recorder's writes can't be told from
+// an edit by the file's size and times. So its download has to ask `may_have_changed` before it
+// finishes.
 fn Recording.read_at(self, at: Size, edit bytes: [u8]) fails Refusal {
   cut = @version.excerpt else return read_unchanged(@file, @version.stat, at, edit bytes)
   var paused_at = Clock.monotonic()
   cut.read(at, edit bytes, (from, edit frames) => {
     pause_if_due(edit paused_at)
     if not tasks.yield_now() { fail Refusal.stopping }
-    _ = read_unshortened(@file, @version.stat, from, edit frames)
+    read_exactly(@file, from, edit frames)
+    if stat_of(@file).size < cut.source_end() { fail Refusal.changed }
   })
 }
 
@@ -142,8 +153,7 @@ pub fn Recording.may_have_changed(self) -> Bool fails Refusal {
 // recording's.
 pub fn Recording.header_holds(self) -> Bool fails Refusal {
   cut = @version.excerpt else return true
-  find_samples(@file, @file.stat() catch e { fail unreadable(e) }) is some(now)
-    and cut.is_still_in(now)
+  find_samples(@file, stat_of(@file).size) is some(now) and cut.is_still_in(now)
 }
 
 // Of the first `size` bytes.
@@ -171,6 +181,10 @@ pub fn Recording.starts_with(self, held: Prefix) -> Bool fails Refusal {
   own == held
 }
 
+fn stat_of(file: io.File) -> io.Stat fails Refusal {
+  file.stat() catch e { fail unreadable(e) }
+}
+
 fn metadata_of(file: io.File) -> Metadata fails Refusal {
   file_details.metadata_of(file) catch e { fail unreadable(e) }
 }
@@ -178,17 +192,14 @@ fn metadata_of(file: io.File) -> Metadata fails Refusal {
 // Fails if the file's size or modification time has changed since it was opened, or a download
 // would mix two versions.
 fn read_unchanged(file: io.File, opened_as: io.Stat, at: Size, edit bytes: [u8]) fails Refusal {
-  now = read_unshortened(file, opened_as, at, edit bytes)
+  read_exactly(file, at, edit bytes)
+  now = stat_of(file)
   if now.size != opened_as.size or now.modified != opened_as.modified { fail Refusal.changed }
 }
 
-// Fails if the file is shorter than when it was opened. Returns how it is after the read.
-fn read_unshortened(file: io.File, opened_as: io.Stat, at: Size, edit bytes: [u8]) -> io.Stat
-    fails Refusal {
+fn read_exactly(file: io.File, at: Size, edit bytes: [u8]) fails Refusal {
   size = file.read_at(at, edit bytes) catch e { fail unreadable(e) }
-  now = file.stat() catch e { fail unreadable(e) }
-  if size < bytes.size or now.size < opened_as.size { fail Refusal.changed }
-  now
+  if size < bytes.size { fail Refusal.changed }
 }
 
 fn unreadable(failure: io.Error) -> Refusal {

@@ -13,9 +13,8 @@ pub type Coding = integers(bits: u16) | padded(bits: u16) | floats
 
 pub data Format { rate: Rate, layout: Layout, coding: Coding } where layout.frame_size() <= 0xffff
 
-// A recording's whole frames, which begin at byte `start` of its file. If their size `is_guessed`,
-// the header has no true one, and they're taken to run to the file's end.
-pub data Samples { format: Format, start: Size, frames: Size, is_guessed: Bool = false }
+// A recording's whole frames, which begin at byte `start` of its file.
+pub data Samples { format: Format, start: Size, frames: Size }
   where start + frames * format.layout.frame_size() <= 1 << 56
 
 pub data Length { frames: Size, rate: Rate }
@@ -79,10 +78,7 @@ pub fn find_samples<E>(size: Size, read: fn(Size, edit [u8]) fails E) -> Samples
         min(chunk_size, room)
       }
 
-      frames = data_size / known.layout.frame_size()
-      is_guessed = u64(data_size)
-        != if long_data_size > 0 { long_data_size } else { u64(chunk_size) }
-      return Samples { format: known, start, frames, is_guessed }
+      return Samples { format: known, start, frames: data_size / known.layout.frame_size() }
     }
 
     at = try Size.of(start + chunk_size + chunk_size % 2)

@@ -43,13 +43,13 @@ test "a recording that was cut off has the whole frames up to its end" {
   expect extent_of(rf64(each(0, 400, 0xffff_ffff_ffff_ffff), chunks)) == (80, 10)
 }
 
-test "a size is guessed unless the header has one that fits in the file" {
-  (size, is_guessed) = each((40, false), (8, false), (0, true), (41, true), (0xffff_ffff, true))
+test "a header's size is believed if it fits in the file" {
+  (size, frames) = each((40, 10), (8, 2), (0, 10), (41, 10), (0xffff_ffff, 10))
   for file in [
     riff(stereo.chunk() + chunk("data", ten_frames, size: u32(size))),
     rf64(u64(size), stereo.chunk() + chunk("data", ten_frames, size: 0xffff_ffff)),
   ] {
-    expect samples_of(file)?.is_guessed == is_guessed
+    expect samples_of(file)?.frames == frames
   }
 }
 
