@@ -166,6 +166,56 @@ test "a server that's too old for excerpts isn't asked for the whole file" {
   })
 }
 
+// ## Headers that say too little
+
+// The header gives `frames` of steps.wav, and `surplus` more bytes follow them.
+fn understated(frames: Size, surplus: Size) -> List<u8> {
+  steps_fmt.file(steps(0, frames)) + List.filled(surplus, u8(1))
+}
+
+fn warning_of(surplus: Size) -> Text {
+  "warning: {surplus} bytes of the file lie past the samples that its header gives\n"
+}
+
+test "an excerpt that ends where a short header does comes with a warning, and is as it was" {
+  options = each("--start 0", "--end 1", "--end 9000")
+  with_server([("lab/a", understated(44_100, 2_000_000))], () => {
+    result = fetch("a {options} --as b")
+    expect result.exit_code == 0 and result.stderr == warning_of(2_000_000)
+    expect result.stdout.starts_with("excerpt: frames 0 to 44100 at 44100 Hz, channels 1,2,3\n")
+    expect result.stdout.lines().size == 4 and saved("b") == steps_fmt.file(steps(0, 44_100))
+  })
+}
+
+test "a stretch that has no frames by a short header is refused with a warning" {
+  with_server([("lab/a", understated(44_100, 2_000_000))], () => {
+    refusal = "squeeze: the stretch has no frames: the recording lasts 1.000 s\n"
+    expect fetch("a --start 100 --as b")
+      == CommandResult { exit_code: 1, stderr: warning_of(2_000_000) + refusal }
+    expect has_saved_nothing()
+  })
+}
+
+test "nothing else about a short header brings a warning" {
+  with_server([("lab/a", understated(44_100, 2_000_000))], () => {
+    for arguments in ["a --end 0.5 --as b", "a"] {
+      expect fetch(arguments) is CommandResult { exit_code: 0, stderr: "", .. }
+    }
+
+    expect fetch("a --channels 4 --as c").stderr
+      == "squeeze: there's no such channel: the recording has 3\n"
+    expect run_command("list --long --from 127.0.0.1:8090")
+      == CommandResult { stdout: "2264644 1.000 44100 3 a\n" }
+  })
+}
+
+test "a warning takes more than 1 MiB past the last whole frame" {
+  (surplus, errors) = each((1_048_576, ""), (1_048_577, warning_of(1_048_577)))
+  var file = understated(100, surplus)
+  file.store_le32(40, u32(each(600, 602)))
+  with_server([("lab/a", file)], () => { expect fetch("a --start 0 --as b").stderr == errors })
+}
+
 // ## Resuming
 
 test "an excerpt resumes only if what's kept is its start as it is now" {
