@@ -216,6 +216,38 @@ test "a warning takes more than 1 MiB past the last whole frame" {
   with_server([("lab/a", file)], () => { expect fetch("a --start 0 --as b").stderr == errors })
 }
 
+type Seconds = Int where 0 <= it <= 40
+
+// Each second is 100,000 bytes. What's kept is wrong, so that the fetch starts again.
+test "an excerpt has all that was recorded of its stretch, or I'm told, unless it's only 1 MiB" (
+  given: Seconds,
+  hidden: Seconds,
+  start: Seconds,
+  length: Seconds,
+  is_rf64: Bool,
+  is_resumed: Bool,
+) {
+  set_time_limit(120s)
+  (format, second) = (Fmt { rate: 50_000 }, 100_000)
+  (size, end) = ((1 + given) * second, start + 1 + length)
+  samples = List.filled(size + hidden * second, u8(0))
+  file = if is_rf64 {
+    rf64(u64(size), format.chunk() + chunk("data", samples, size: 0xffff_ffff))
+  } else {
+    riff(format.chunk() + chunk("data", samples, size: u32(size)))
+  }
+
+  with_server([("lab/a", file)], () => {
+    if is_resumed { scenarios.write_file("home/.b.part", "wrong") }
+    errors = fetch("a --start {start} --end {end} --as b").stderr
+    warnings = errors.lines().filter(line => line.starts_with("warning")).map(line => "{line}\n")
+    recorded = max(min(end * second, samples.size) - start * second, 0)
+    is_short = (read_file_bytes("home/b")?.size else 44) - 44 < recorded
+    if is_short and hidden * second > 1 << 20 { expect warnings == [warning_of(hidden * second)] }
+    if hidden * second <= 1 << 20 or end * second < size { expect warnings.is_empty() }
+  })
+}
+
 // ## Resuming
 
 test "an excerpt resumes only if what's kept is its start as it is now" {
