@@ -16,6 +16,7 @@ None.
 10. An excerpt has exactly the samples that I asked for, in order, and nothing else.
 11. A recorder that's still running doesn't stop my excerpt, and nor does one that trims what comes after it.
 12. The report's first line gives just the frames that were saved.
+13. An excerpt isn't cut short by its header without my being told, unless at most 1 MiB of the file lies past its samples, or either end is too old to warn.
 
 ## Other rules
 - There's no sign-in, and no limit on requests. The server stops reading for a client within a second of that client's closing its connection, or just its sending side. Such a client is still sent a list that takes under 40 ms to read.
@@ -44,6 +45,7 @@ None.
 - Unlike a whole file, an excerpt goes on when its recording is written to. The server then reads the header and the stretch a second time before it says `done`, which counts toward no stage. It fails if the excerpt's samples, their format or their place in the file differ. So an edit elsewhere, or to samples that hadn't been read yet, doesn't stop it.
 - An excerpt goes on if its file gets shorter, or its header's size does, so long as both still cover all of its frames. While the sizes are unwritten, reserved space and a recorder's last chunks pass for samples, so an excerpt that has those fails once they're trimmed or the sizes are written.
 - A piece of an excerpt comes from at most 2 MiB of the recording. So an excerpt of under an eighth of the channels has shorter pieces.
+- The warning of bytes past a recording's samples comes once, just before the report or the refusal, and is of the try that gave those. A fetch that fails in any other way has none. Other chunks count among those bytes.
 - A refusal saves nothing, and leaves any unfinished file as it was. If both the stretch and a channel are wrong, the message is about the channel.
 - A time or a channel may have leading zeros, and any number of digits before its point or comma. `1.` is a time, and `1,01` repeats a channel.
 - An excerpt's header is the usual one of 44 bytes, even if the recording's is extensible. Floats have 46. It's extensible only if the recording's is and says that its samples don't fill their bytes, and it never gives speakers' positions.

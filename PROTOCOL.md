@@ -13,9 +13,10 @@ A line is UTF-8, has at most 1,024 bytes, and ends with a line feed. Its words h
 | `fetch NAME` | a download from byte 0 |
 | `rest SIZE SEED NAME` | a download from byte SIZE, with a `kept` line, or from byte 0 if the file is shorter than that |
 | `timed fetch …`, `timed rest …` | the same as without `timed`, but each piece's line ends with SENT |
+| `detailed fetch …`, `detailed rest …` | the same as with `timed`, but an excerpt may have a `surplus` line |
 | `excerpt START END CHANNELS …`, and then any `fetch` or `rest` request | an `excerpt` line, and then the same download, of that excerpt in place of the file |
 
-Only `fetch` and `rest` may be answered by the methods `planes` and `lanes`. An older server refuses a request that it doesn't know. The client then asks again without `timed`, and after that by `get` or `resume`. There's no older way to ask for an excerpt or a long list.
+Only `fetch` and `rest` may be answered by the methods `planes` and `lanes`. An older server refuses a request that it doesn't know. The client then asks again with `timed` in place of `detailed`, then with neither, and after that by `get` or `resume`. There's no older way to ask for an excerpt or a long list.
 
 In place of any line, the server may send `error WORD` and close. The word is `bad_request`, `not_found`, `changed`, `unreadable`, `full` or `stopping`.
 
@@ -52,6 +53,8 @@ In place of that line, there may be one of three more errors:
 | `error not_recording` | the file isn't a WAV or RF64 recording of integers of 8 to 32 bits, or of 32-bit floats |
 | `error no_channel CHANNELS` | a channel is higher than the recording's number of CHANNELS |
 | `error no_frames FRAMES RATE` | the stretch has none of the recording's FRAMES |
+
+If the request is `detailed`, then `surplus SIZE` may come before the `excerpt` line or the error. SIZE counts the file's bytes after its last whole frame. It's sent if that's over 1,048,576, and the stretch either ends with that frame or has no frames. The client warns of it, unless a channel was refused.
 
 ## Waiting for the server
 Either end gives up after five minutes of silence. But after its last piece the server may need longer, to check what was kept or to read a touched or newly written file again. So once a client has answered every piece, it sends `waiting` about every five seconds until `done`. A server that's still reading answers each with `checking`. An older one never looks at those lines, and a client that has never sent one isn't expected to.

@@ -14,15 +14,16 @@ import ./meter { Meter }
 import ./packing/layout
 import ./packing/piece { Method, Piece }
 import ./prefix { Prefix }
-import ./protocol { Name, Refusal, Reply, Request, Stretch }
+import ./protocol { Detail, Name, Refusal, Reply, Request, Stretch }
 import ./saving { Stale }
 import ./selection { Selection }
 import ./stages { Stage, Times }
 
 // What one run of `fetch` did. `kept` is how much it had from an earlier run. The totals run up to
-// `counted_to`.
+// `counted_to`. `surplus` is what the server warned of.
 pub data Report {
   stretch: Stretch?,
+  surplus: Size?,
   size: Size,
   kept: Size,
   tally: Tally,
@@ -156,22 +157,23 @@ fn is_at(folder: io.Folder, name: Str, file: io.File) -> Bool {
   folder.stat(name) is some(named) and named.is_same_file(file.stat())
 }
 
-// An older server doesn't know timed requests, and the oldest doesn't know `fetch` or `rest` at
-// all. Neither knows excerpts.
+// An older server doesn't know detailed requests. One that's older still doesn't know timed ones or
+// excerpts, and the oldest doesn't know `fetch` or `rest` at all.
 fn complete(server: settings.Peer, name: Name, asked: Selection?, partial: io.File) -> Report {
   claim if succeeds { last download returned _ }
 
-  fetch_rest(server, name, asked, partial, is_timed: true) catch NotUnderstood(_) {
-    if asked is not none { fail too_old("excerpts") }
-    fetch_rest(server, name, none, partial, is_timed: false) catch NotUnderstood(_) {
-      held = partial.size()
-      download(
-        server,
-        if held == 0 { :get(name) } else { :resume(name, Prefix.of(partial, held)) },
-        partial,
-      )
-    }
+  details: [Detail; 2] = if asked is none { [:timed, :untimed] } else { [:detailed, :timed] }
+  for detail in details {
+    return fetch_rest(server, name, asked, partial, detail) catch NotUnderstood(_) { continue }
   }
+
+  if asked is not none { fail too_old("excerpts") }
+  held = partial.size()
+  download(
+    server,
+    if held == 0 { :get(name) } else { :resume(name, Prefix.of(partial, held)) },
+    partial,
+  )
 }
 
 fn fetch_rest(
@@ -179,19 +181,19 @@ fn fetch_rest(
   name: Name,
   asked: Selection?,
   partial: io.File,
-  is_timed: Bool,
+  detail: Detail,
 ) -> Report {
   held = partial.size()
   var seed: Seed = [0; 32]
   seed.copy_from(Random.bytes(32))
   request: Request = if held == 0 {
-    :fetch(name, is_timed, asked)
+    :fetch(name, detail, asked)
   } else {
-    :rest(name, held, seed, is_timed, asked)
+    :rest(name, held, seed, detail, asked)
   }
 
   download(server, request, partial) catch Stale(_) {
-    download(server, :fetch(name, is_timed, asked), partial)
+    download(server, :fetch(name, detail, asked), partial)
   }
 }
 
@@ -245,7 +247,7 @@ fn converse(server: settings.Peer, request: Request, partial: io.File) -> Report
   socket = net.connect(server.host, server.port)
   var connection = listener.wrap_outgoing(socket.id(), protocol.patience)
   socket.add(request.line())
-  stretch = request.selection().map(_ => read_stretch(edit connection))
+  opening = request.selection().map(_ => read_opening(edit connection))
   :start(from, size) = read_reply(edit connection) else fail out_of_turn()
   var link = Meter.new(Clock.monotonic())
   if from > size or (from != 0 and from != request.held_size()) { fail out_of_turn() }
@@ -270,22 +272,47 @@ fn converse(server: settings.Peer, request: Request, partial: io.File) -> Report
     () => saving.keep_syncing(partial),
   )
 
-  Report { stretch, size, kept: from, tally, totals, counted_to }
+  Report {
+    stretch: opening?.stretch,
+    surplus: opening?.surplus,
+    size,
+    kept: from,
+    tally,
+    totals,
+    counted_to,
+  }
 }
 
-fn read_stretch(edit connection: Connection) -> Stretch {
-  match read_reply(edit connection) {
-    :excerpt(stretch) => stretch
+// What the server says of an excerpt before it begins.
+data Opening { stretch: Stretch, surplus: Size? }
+
+// A download may yet start again, so its warning has to wait for the report. A refusal's doesn't.
+fn read_opening(edit connection: Connection) -> Opening {
+  var reply = read_reply(edit connection), surplus: Size? = none
+  if reply is :surplus(size) {
+    surplus = size
+    reply = read_reply(edit connection)
+  }
+
+  match reply {
+    :excerpt(stretch) => Opening { stretch, surplus }
     :misfit(:not_recording) => fail error.other(
       "the file isn't a WAV or RF64 recording of 8- to 32-bit integers or 32-bit floats"
     )
     :misfit(:no_channel(count)) =>
       fail error.other("there's no such channel: the recording has {count}")
-    :misfit(:no_frames(length)) => fail error.other(
-      "the stretch has no frames: the recording lasts {system.unquoted_line(length.seconds())} s"
-    )
+    :misfit(:no_frames(length)) => {
+      if surplus is some(size) { warn_of_surplus(size) }
+      fail error.other(
+        "the stretch has no frames: the recording lasts {system.unquoted_line(length.seconds())} s"
+      )
+    }
     else => fail out_of_turn()
   }
+}
+
+pub fn warn_of_surplus(size: Size) {
+  io.print_error("warning: {size} bytes of the file lie past the samples that its header gives")
 }
 
 fn receive_totals(edit connection: Connection, edit link: Meter, size: Size) -> Times {

@@ -10,7 +10,7 @@ import ./outline { Span }
 import ./packing/piece { Label, Workspace }
 import ./prefix { Prefix }
 import ./preparing { Prepared }
-import ./protocol { Name, Receipt, Refusal, Reply }
+import ./protocol { Detail, Name, Receipt, Refusal, Reply }
 import ./recording { Recording }
 import ./speeds { Delivery, Speeds }
 import ./stages { Times }
@@ -32,7 +32,7 @@ pub data Terms {
   seed: Seed? = none,
   held: Prefix? = none,
   knows_lanes: Bool = false,
-  is_timed: Bool = false,
+  detail: Detail = :untimed,
 }
 
 // What comes of a check of the file, which runs in a task of its own. It may be a `kept` or an
@@ -89,15 +89,16 @@ pub fn send(
   started_at = Clock.monotonic()
   connection.send(Reply.start(terms.from, recording.size()).line())
   connection.flush()
+  is_timed = terms.detail is not :untimed
   var download = Download {
     recording,
     position: terms.from,
     knows_lanes: terms.knows_lanes,
-    started_at: if terms.is_timed { started_at } else { none },
+    started_at: if is_timed { started_at } else { none },
     helper,
     presence: Jobs.enter(),
-    speeds: if terms.is_timed { Speeds.for_timed_client() } else { Speeds.new() },
-    in_flight: Window.new(may_widen: terms.is_timed),
+    speeds: if is_timed { Speeds.for_timed_client() } else { Speeds.new() },
+    in_flight: Window.new(may_widen: is_timed),
   }
 
   download.run(edit connection, terms) catch e {

@@ -4,13 +4,16 @@ import ./outline { Outline }
 import ./packing/layout { Layout, max_piece_size }
 import ./protocol { Stretch }
 import ./selection { Channel, ChannelList, Misfit, Selection }
-import ./wav { Format, Samples }
+import ./wav { Format, Length, Samples }
 
 // No more is read from the recording at once, however few of its channels are kept.
 const max_read_size = max_piece_size
 
 // A read can take 30 s, and a client waits five minutes for a piece.
 const max_reads_per_piece = 8
+
+// This much after a recording's samples is taken for its other chunks.
+const max_quiet_surplus = 1 << 20
 
 // The frames from `first` up to `end`, in `channels` or else in all of them.
 pub type Excerpt {
@@ -61,6 +64,26 @@ pub fn Excerpt.of(source: Samples, asked: Selection) -> Excerpt fails Misfit {
   data_size: Size = (end - first) * layout.frame_size()
   header = Format { ..source.format, layout }.header(data_size)
   Excerpt { source, first, end, channels: asked.channels, layout, header, data_size }
+}
+
+// Whether a header that says too little could have cost this stretch much. What follows the samples
+// may only be reserved space, so the header is believed all the same.
+pub fn needs_warning(source: Samples, asked: Selection) -> Bool {
+  spec from = asked.start.frame_in(source.length())
+  spec until = asked.end.frame_in(source.length())
+  claim result == (source.surplus > 1_048_576 and (until == source.frames or until <= from))
+
+  // However many of those bytes are really frames, a stretch with no warning loses at most 1 MiB.
+  claim every frames: Size {
+    frame_size = source.format.layout.frame_size()
+    real_end = asked.end.frame_in(Length { frames, rate: source.format.rate })
+    if not result and (frames - source.frames) * frame_size <= source.surplus {
+      (real_end - until) * frame_size <= 1_048_576
+    }
+  }
+
+  (first, end) = (asked.start.frame_in(source.length()), asked.end.frame_in(source.length()))
+  source.surplus > max_quiet_surplus and (end == source.frames or end <= first)
 }
 
 pub fn Excerpt.stretch(self) -> Stretch {

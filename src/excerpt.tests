@@ -1,6 +1,5 @@
 import ./forms { Fmt, chunk, cues, riff, steps, steps_fmt }
 import ./packing/signals { noise }
-import ./wav { Length }
 
 fn excerpt_of(file: [u8], start: Str?, end: Str?, channels: Str? = none) -> Excerpt {
   source =

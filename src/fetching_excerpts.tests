@@ -159,7 +159,10 @@ test "a server that's too old for excerpts isn't asked for the whole file" {
     listen_at("server", 9000)
     client = start_command("fetch a --start 1 --as b --from 127.0.0.1:9000 --into home")
     expect write_bytes("server", "", 1s).bytes().starts_with("excerpt ")
+    listen_at("again", 9000)
     _ = write_bytes("server", "error bad_request\n", 1s)
+    expect write_bytes("again", "", 1s).bytes().starts_with("excerpt ")
+    _ = write_bytes("again", "error bad_request\n", 1s)
     expect client.wait_for_exit(5s) == 1
     expect client.stderr() == "squeeze: the server is too old for excerpts\n"
     expect saved(".b.part") == "ab".bytes
@@ -214,6 +217,36 @@ test "a warning takes more than 1 MiB past the last whole frame" {
   var file = understated(100, surplus)
   file.store_le32(40, u32(each(600, 602)))
   with_server([("lab/a", file)], () => { expect fetch("a --start 0 --as b").stderr == errors })
+}
+
+test "an older client isn't sent a warning" {
+  with_server([("lab/a", understated(1, 2_000_000))], () => {
+    for detail, warning in Map.of_pairs([
+      ("", ""),
+      ("timed ", ""),
+      ("detailed ", "surplus 2000000\n"),
+    ]) {
+      expect write_bytes("a {detail}", "excerpt 0 9 all {detail}fetch a\n", 1s)
+        .bytes()
+        .starts_with("{warning}excerpt 0 1 44100 3\n")
+      expect write_bytes("b {detail}", "excerpt 8 9 all {detail}fetch a\n", 1s).bytes()
+        == "{warning}error no_frames 1 44100\n"
+    }
+  })
+}
+
+test "a server that's too old for warnings is asked for the excerpt without them" {
+  scenarios.run(main.main, autostart: false, () => {
+    listen_at("server", 9000)
+    client = start_command("fetch a --start 1 --as b --from 127.0.0.1:9000 --into home")
+    expect write_bytes("server", "", 1s).bytes().ends_with(" all detailed fetch a\n")
+    listen_at("again", 9000)
+    _ = write_bytes("server", "error bad_request\n", 1s)
+    expect write_bytes("again", "", 1s).bytes().ends_with(" all timed fetch a\n")
+    _ = write_bytes("again", "error no_frames 10 10\n", 1s)
+    expect client.wait_for_exit(5s) == 1
+    expect client.stderr() == "squeeze: the stretch has no frames: the recording lasts 1.000 s\n"
+  })
 }
 
 type Seconds = Int where 0 <= it <= 40

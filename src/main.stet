@@ -126,6 +126,7 @@ fn main() -> u8 {
         return io.report(1, "squeeze: {e}")
       }
 
+      if report.surplus is some(size) { client.warn_of_surplus(size) }
       for line in report.lines(asked) { Console.print(line) }
       0
     }

@@ -444,8 +444,8 @@ fn check_meddling(verb: Verb, kept: Place, meddlings: Meddlings) {
   var versions: List<List<u8>> = [List.filled(changing_size, u8(0))]
   (held, seed) = (copy versions[0][..kept], [u8(7); 32])
   request: Request = match verb {
-    :fetch => :fetch("a", false, none)
-    :rest => :rest("a", kept, seed, false, none)
+    :fetch => :fetch("a", :untimed, none)
+    :rest => :rest("a", kept, seed, :untimed, none)
     :resume => :resume("a", prefix.Prefix { size: kept, digest: sha256.sha256(held) })
   }
 

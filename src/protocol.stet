@@ -53,16 +53,24 @@ pub table Refusal | meaning: Str {
   stopping        | "the server is shutting down"
 }
 
+// How much a client asks to be told. A timed download says when each piece is sent, and a detailed
+// one also has any warning about an excerpt.
+pub table Detail | prefix: Str {
+  untimed        | ""
+  timed          | "timed "
+  detailed       | "detailed "
+}
+
 // The client's first line. `fetch` and `rest` are from a client that knows planes and lanes, and
-// take the places of `get` and `resume`. If they're timed, each piece says when it was sent. With
-// a selection, the file that they download is that excerpt.
+// take the places of `get` and `resume`. With a selection, the file that they download is that
+// excerpt.
 pub type Request =
   | list
   | long_list
   | get(Name)
   | resume(Name, Prefix)
-  | fetch(name: Name, is_timed: Bool, selection: Selection?)
-  | rest(name: Name, from: Size, seed: Seed, is_timed: Bool, selection: Selection?)
+  | fetch(name: Name, detail: Detail, selection: Selection?)
+  | rest(name: Name, from: Size, seed: Seed, detail: Detail, selection: Selection?)
 
 // The client's answer to a piece, with how long it took to arrive, and to unpack and save.
 pub data Receipt { receiving: Duration, unpacking: Duration }
@@ -75,6 +83,7 @@ pub type Reply =
   | file(size: Size, name: Name)
   | recording(size: Size, length: Length, channels: Channels, name: Name)
   | end
+  | surplus(Size)
   | excerpt(Stretch)
   | start(from: Size, size: Size)
   | piece(start: Size, label: Label, payload_size: PieceSize, sent_after: Duration?)
@@ -105,16 +114,16 @@ pub fn Request.line(self) -> Text {
     :list => "list\n"
     :long_list => "list long\n"
     :get(name) => "get {name}\n"
-    :fetch(name, is_timed, asked) => "{preamble(is_timed, asked)}fetch {name}\n"
-    :rest(name, from, seed, is_timed, asked) =>
-      "{preamble(is_timed, asked)}rest {from} {codec.hex(seed)} {name}\n"
+    :fetch(name, detail, asked) => "{preamble(detail, asked)}fetch {name}\n"
+    :rest(name, from, seed, detail, asked) =>
+      "{preamble(detail, asked)}rest {from} {codec.hex(seed)} {name}\n"
     :resume(name, held) => "resume {held.size} {codec.hex(held.digest)} {name}\n"
   }
 }
 
-fn preamble(is_timed: Bool, asked: Selection?) -> Text {
+fn preamble(detail: Detail, asked: Selection?) -> Text {
   excerpt = asked.map(chosen => "excerpt {chosen.words()} ") else ""
-  if is_timed { "{excerpt}timed " } else { excerpt }
+  "{excerpt}{detail.prefix}"
 }
 
 pub fn Request.parse(line: [u8]) -> Request? {
@@ -128,16 +137,15 @@ pub fn Request.parse(line: [u8]) -> Request? {
 }
 
 fn parse_download(text: Str, chosen: Selection?) -> Request? {
-  (is_timed, asked) = (text.starts_with("timed "), text.trim_prefix("timed "))
-  if asked.strip_prefix("fetch ") is some(name) {
-    return :fetch(try Name.of(name), is_timed, chosen)
-  }
+  detail = try Detail.all.last_where(one => text.starts_with(one.prefix))
+  asked = text.trim_prefix(detail.prefix)
+  if asked.strip_prefix("fetch ") is some(name) { return :fetch(try Name.of(name), detail, chosen) }
 
   [verb, size_word, hex, name_word] = asked.split_n(' ', 4)[..] else return none
   (size, digest, name) = (try parse_size(size_word), try parse_digest(hex), try Name.of(name_word))
   match verb {
-    "resume" if not is_timed and chosen is none => :resume(name, Prefix { size, digest })
-    "rest" => :rest(name, size, digest, is_timed, chosen)
+    "resume" if detail is :untimed and chosen is none => :resume(name, Prefix { size, digest })
+    "rest" => :rest(name, size, digest, detail, chosen)
     else => none
   }
 }
@@ -155,6 +163,7 @@ pub fn Reply.line(self) -> Text {
     :recording(size, Length { frames, rate }, channels, name) =>
       "recording {size} {frames} {rate} {channels} {name}\n"
     :end => "end\n"
+    :surplus(size) => "surplus {size}\n"
     :excerpt(Stretch { first, end, rate, channels }) => "excerpt {first} {end} {rate} {channels}\n"
     :start(from, size) => "start {from} {size}\n"
     :piece(start, Label { method, layout, size, checksum }, payload_size, sent_after) => {
@@ -192,6 +201,7 @@ pub fn Reply.parse(line: [u8]) -> Reply? {
   words = text.split(' ').list()
   match words {
     ["end"] => :end
+    ["surplus", size] => :surplus(try parse_size(size))
     ["excerpt", first, end, rate, channels] => :excerpt(Stretch {
       first: try parse_size(first),
       end: try parse_size(end),

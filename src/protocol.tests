@@ -4,10 +4,10 @@ test "a request reads back" (request: Request) {
   expect Request.parse(unterminated(request.line())) == request
 }
 
-test "only fetch and rest can be timed" {
-  expect Request.parse("timed fetch timed a") == Request.fetch("timed a", true, none)
+test "only fetch and rest can be timed or detailed" {
+  expect Request.parse("timed fetch timed a") == Request.fetch("timed a", :timed, none)
   expect Request.parse(
-    "timed {each("list", "get a", "timed fetch a", "resume 1 {"00".repeat(32)} a")}"
+    "{each("timed", "detailed")} {each("list", "get a", "timed fetch a", "resume 1 {"00".repeat(32)} a")}"
   ) is none
 }
 
@@ -24,7 +24,7 @@ test "the longest request fits in a line" {
     ("{"9".repeat(99)}.{"9".repeat(20)}", List.filled_by(85, i => "{10_000 + i}").join(",") + ",99")
   expect list.size == selection.max_list_size
   request =
-    Request.rest("n".repeat(255), 1 << 56, [0; 32], true, Selection.of(time, "9{time}", list))
+    Request.rest("n".repeat(255), 1 << 56, [0; 32], :detailed, Selection.of(time, "9{time}", list))
   expect request.line().size <= max_line_size
     and Request.parse(unterminated(request.line())) == request
 }
@@ -50,6 +50,7 @@ test "every other reply reads back" {
     Reply.file(7, " a b "),
     Reply.recording(50, Length { frames: 3, rate: 10 }, 1, " a b "),
     Reply.end,
+    Reply.surplus(5),
     Reply.checking,
     Reply.excerpt(Stretch { first: 1, end: 2, rate: 3, channels: 4 }),
     Reply.start(1, 2),

@@ -55,8 +55,13 @@ fn open_shared(folder: Path, name: Name) -> io.File fails Refusal {
   }
 }
 
-pub fn Recording.open(folder: Path, name: Name, asked: Selection?) -> Recording
-    fails Refusal | Misfit {
+// `warn` is given the size of what follows the samples, if an excerpt may be missing some of that.
+pub fn Recording.open<E>(
+  folder: Path,
+  name: Name,
+  asked: Selection?,
+  warn: fn(Size) fails E,
+) -> Recording fails Refusal | Misfit | E {
   claim before io.Folder.open_to_read(path) { path == folder }
   claim before io.Folder.open(_, path) { path == name }
 
@@ -67,9 +72,12 @@ pub fn Recording.open(folder: Path, name: Name, asked: Selection?) -> Recording
 
   // A write sets both times. If only one is recent, the file was just moved, or given that time.
   was_fresh = stat.modified >= settled_by and touched_at >= settled_by
-  cut = asked.map(
-    chosen => Excerpt.of(find_samples(file, stat.size) else fail Misfit.not_recording, chosen)
-  )
+  cut = asked.map(chosen => {
+    source = find_samples(file, stat.size) else fail Misfit.not_recording
+    if excerpt.needs_warning(source, chosen) { warn(source.surplus) }
+    Excerpt.of(source, chosen)
+  })
+
   outline = cut?.outline() else outline_of(file, stat)
   Recording { file, version: Version { name, stat, touched_at, was_fresh, outline, excerpt: cut } }
 }

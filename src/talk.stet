@@ -37,18 +37,21 @@ fn answer(edit connection: listener.Connection, folder: Path, line: [u8], helper
   match request {
     :list => send_list(edit connection, folder)
     :long_list => send_long_list(edit connection, folder)
-    :fetch(name, _, some(asked)) | :rest(name, _, _, _, some(asked)) => {
+    :fetch(name, detail, some(asked)) | :rest(name, _, _, detail, some(asked)) => {
       // Even one piece of an excerpt can take several reads.
       socket = connection.socket
       unless_hung_up(socket, 0s, () => {
-        recording = Recording.open(folder, name, asked)
+        recording = Recording.open(folder, name, asked, surplus => {
+          if detail is :detailed { connection.send(Reply.surplus(surplus).line()) }
+        })
+
         excerpt = recording.version.excerpt else panic("an excerpt was opened")
         connection.send(Reply.excerpt(excerpt.stretch()).line())
         download.send(edit connection, name, recording, terms_of(request, recording), helper)
       })
     }
     :get(name) | :resume(name, _) | :fetch(name, _, none) | :rest(name, _, _, _, none) => {
-      recording = Recording.open(folder, name, none)
+      recording = Recording.open(folder, name, none, _ => {})
       terms = unless_hung_up(connection.socket, 0s, () => terms_of(request, recording))
       download.send(edit connection, name, recording, terms, helper)
     }
@@ -83,13 +86,13 @@ fn terms_of(request: Request, recording: Recording) -> Terms {
 
   match request {
     :resume(_, held) if recording.starts_with(held) => Terms { from: held.size, held }
-    :rest(_, from, seed, is_timed, _) if from <= recording.size() => Terms {
+    :rest(_, from, seed, detail, _) if from <= recording.size() => Terms {
       from,
       seed,
       knows_lanes: true,
-      is_timed,
+      detail,
     }
-    :rest(_, _, _, is_timed, _) | :fetch(_, is_timed, _) => Terms { knows_lanes: true, is_timed }
+    :rest(_, _, _, detail, _) | :fetch(_, detail, _) => Terms { knows_lanes: true, detail }
     :list | :long_list | :get(_) | :resume(_, _) => Terms {}
   }
 }

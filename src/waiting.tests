@@ -134,7 +134,7 @@ test "a server that's still checking says so when it's asked, and an older clien
   asks = each(true, false)
   with_disks(slow_reader, Ends {}, () => {
     size = recording().size
-    request = Request.rest("a", size, [0; 32], false, none)
+    request = Request.rest("a", size, [0; 32], :untimed, none)
     expect write_bytes("a", request.line(), 1m).bytes() == "start {size} {size}\n"
     for _ in 0..2 {
       wait(4m)
@@ -162,8 +162,8 @@ test "a second after forty clients hang up on a resume, the server is idle, and 
   size = recording().size
   request = each(
     Request.resume("a", Prefix { size, digest: [0; 32] }),
-    Request.rest("a", size, [0; 32], false, none),
-    Request.rest("a", size, [0; 32], true, none),
+    Request.rest("a", size, [0; 32], :untimed, none),
+    Request.rest("a", size, [0; 32], :timed, none),
   )
   with_disks(Ends { read_ms: 200 }, Ends {}, () => {
     since = checkpoint()
@@ -197,7 +197,7 @@ type ReceiptCount = Int where 0 <= it <= 12
 // A download has up to 12 pieces, and up to 10 s of reading if the file is touched.
 test "the server stops reading for a client that hangs up at any point, whichever request it made" (
   verb: Verb,
-  is_timed: Bool,
+  detail: protocol.Detail,
   kept: Kept,
   receipts: ReceiptCount,
   is_touched: Bool,
@@ -207,8 +207,8 @@ test "the server stops reading for a client that hangs up at any point, whicheve
   request: Request = match verb {
     :get => :get("a")
     :resume => :resume("a", Prefix { size: kept, digest: sha256.sha256(recording()[..kept]) })
-    :fetch => :fetch("a", is_timed, none)
-    :rest => :rest("a", kept, [0; 32], is_timed, none)
+    :fetch => :fetch("a", detail, none)
+    :rest => :rest("a", kept, [0; 32], detail, none)
   }
 
   with_disks(Ends { read_ms: 250 }, Ends {}, () => {
@@ -249,7 +249,7 @@ test "the server stops reading an excerpt for a client that hangs up, even insid
   set_time_limit(120s)
   asked = Selection.of(none, none, "1")
   request =
-    each(Request.fetch("wide", true, asked), Request.rest("wide", 90_000, [0; 32], true, asked))
+    each(Request.fetch("wide", :timed, asked), Request.rest("wide", 90_000, [0; 32], :timed, asked))
   with_disks(Ends { read_ms: 400 }, Ends {}, () => {
     add_wide_recording(3)
     since = checkpoint()
@@ -267,7 +267,7 @@ test "a second core that's helping with an excerpt's piece stops for a hang-up t
     since = checkpoint()
 
     // These receipts are those of a link that one core can't keep up with.
-    request = Request.fetch("wide", false, Selection.of(none, none, "1"))
+    request = Request.fetch("wide", :untimed, Selection.of(none, none, "1"))
     _ = write_bytes("a", request.line() + "got 100 1\n".repeat(12), 0s)
     wait(1s * each(14..20))
     close("a")

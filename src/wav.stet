@@ -13,8 +13,9 @@ pub type Coding = integers(bits: u16) | padded(bits: u16) | floats
 
 pub data Format { rate: Rate, layout: Layout, coding: Coding } where layout.frame_size() <= 0xffff
 
-// A recording's whole frames, which begin at byte `start` of its file.
-pub data Samples { format: Format, start: Size, frames: Size }
+// A recording's whole frames, which begin at byte `start` of its file. `surplus` counts the bytes
+// that follow them.
+pub data Samples { format: Format, start: Size, frames: Size, surplus: Size = 0 }
   where start + frames * format.layout.frame_size() <= 1 << 56
 
 pub data Length { frames: Size, rate: Rate }
@@ -36,9 +37,9 @@ const max_peek = 48
 // Returns none unless the file, of `size` bytes, is a recording of integers of 8 to 32 bits or of
 // 32-bit floats. `read` fills a buffer from a position in it.
 pub fn find_samples<E>(size: Size, read: fn(Size, edit [u8]) fails E) -> Samples? {
-  // Only whole frames count, and all of them are in the file.
+  // Only whole frames count, and all of them are in the file. The surplus is all the rest of it.
   claim if succeeds and result is some(found) {
-    found.start + found.frames * found.format.layout.frame_size() <= size
+    found.start + found.frames * found.format.layout.frame_size() + found.surplus == size
   }
 
   var buffer = List.filled(min(size, read_size), u8(0)), buffered_at: Size = 0
@@ -78,7 +79,9 @@ pub fn find_samples<E>(size: Size, read: fn(Size, edit [u8]) fails E) -> Samples
         min(chunk_size, room)
       }
 
-      return Samples { format: known, start, frames: data_size / known.layout.frame_size() }
+      frames = data_size / known.layout.frame_size()
+      surplus = room - frames * known.layout.frame_size()
+      return Samples { format: known, start, frames, surplus }
     }
 
     at = try Size.of(start + chunk_size + chunk_size % 2)

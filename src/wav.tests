@@ -35,6 +35,12 @@ test "an RF64 file's size is in its ds64 chunk" {
   expect found?.frames == 5 << 30
 }
 
+test "all that follows a size that has wrapped at 4 GiB is surplus" {
+  head = riff(Fmt { channels: 3 }.chunk() + chunk("data", [], size: 705_032_708))
+  found = find_samples(5_000_000_048, (_, edit bytes) => bytes[..head.size].copy_from(head))
+  expect found?.frames == 117_505_451 and found?.surplus == 4_294_967_298
+}
+
 test "a recording that was cut off has the whole frames up to its end" {
   chunks =
     concat([stereo.chunk(), chunk("data", ten_frames, size: each(0, 400, 0xffff_ffff)), "abc"])
@@ -151,7 +157,7 @@ test "a header reads back, at any size" (
     header.size + data_size + data_size % 2,
     (_, edit bytes) => bytes[..header.size].copy_from(header),
   )
-  expect found == Samples { format, start: header.size, frames }
+  expect found == Samples { format, start: header.size, frames, surplus: data_size % 2 }
 }
 
 test "seconds have three places, and halves go up" {
