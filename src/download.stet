@@ -291,6 +291,7 @@ fn Download.send_piece(
     plain_size: label.size,
     sent_size: payload.size,
     times: Times { packing: packing + (now - ready_at) },
+    comparing: prepared.comparing,
   }
 
   @in_flight.add(delivery, now)
@@ -317,6 +318,7 @@ fn Download.take_receipt(edit self, line: [u8]) {
   delivery = @in_flight.confirm(receipt, Clock.monotonic())
   @speeds.learn(delivery, @in_flight.lag())
   @totals.add(delivery.times)
+  @totals.packing += delivery.comparing
   @plain_size += delivery.plain_size
   @sent_size += delivery.sent_size
 }

@@ -7,6 +7,9 @@ import ./packing/piece { Method }
 import ./packing/sampling
 import ./speeds { Speeds }
 
+// With fewer, the starts of the lanes alone are over an eighth of the piece, and are slow to make.
+const min_frames_to_try_lanes = 128
+
 // Differences and prediction are each offered in one form: the quick one, if the client knows it
 // and the piece is long enough.
 spec fn is_offered(method: Method, is_quick: Bool) -> Bool {
@@ -80,6 +83,19 @@ pub fn best_method(plain: [u8], layout: Layout, speeds: Speeds, knows_lanes: Boo
   }
 
   best.method
+}
+
+// The methods to compare with the first choice, if there's time. Those that most often beat it
+// come first.
+pub fn rivals(plain: [u8], layout: Layout, knows_lanes: Bool) -> List<Method> {
+  // An older client is only sent what it can unpack.
+  claim knows_lanes or not (result.has(:planes) or result.has(:lanes))
+
+  if knows_lanes and plain.size / layout.frame_size() >= min_frames_to_try_lanes {
+    [:runs, :lanes, :planes, :prediction, :differences]
+  } else {
+    [:runs, :prediction, :differences]
+  }
 }
 
 proof fn smaller_is_no_slower(

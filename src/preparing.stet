@@ -1,14 +1,19 @@
 // The server's packing stage, which takes a piece from the disk to the link.
 import tasks
 import ./outline { Span }
+import ./packing/layout { PieceSize }
 import ./packing/piece { Label, Method, Piece, Workspace }
 import ./planning
 import ./protocol { Refusal }
 import ./recording { Recording }
 import ./speeds { Speeds }
 
-// A piece that's ready for the link, the method that was tried on it, and how long that all took.
-pub data Prepared { piece: Piece, tried: Method, time: Duration }
+// Another method has to save this part of a payload, or the first choice stays.
+const min_gain = 16
+
+// A piece that's ready for the link, the method that was tried on it first, and how long that all
+// took. `comparing` is the time that then went on other methods.
+pub data Prepared { piece: Piece, tried: Method, time: Duration, comparing: Duration }
 
 // A piece that has all of its payload with it, and so can be handed to another core.
 pub type Parcel { pub readonly prepared: Prepared }
@@ -26,7 +31,14 @@ pub fn Parcel.of(prepared: Prepared, plain: [u8]) -> Parcel {
   claim result.prepared.piece.payload == prepared.payload(plain)
 
   whole = Piece { label: prepared.piece.label, payload: prepared.payload(plain) }
-  Parcel { prepared: Prepared { piece: whole, tried: prepared.tried, time: prepared.time } }
+  Parcel {
+    prepared: Prepared {
+      piece: whole,
+      tried: prepared.tried,
+      time: prepared.time,
+      comparing: prepared.comparing,
+    },
+  }
 }
 
 // Reads the piece into `plain`. If it goes plain, it's sent from there, and its payload is left
@@ -39,11 +51,14 @@ pub fn prepare(
   edit plain: List<u8>,
   edit workspace: Workspace,
 ) -> Prepared fails Refusal {
-  // The piece goes by the best method for the bytes that were read, or plain if that didn't shrink
-  // it.
+  // The best method for the bytes that were read is tried first. The piece goes by that, or plain,
+  // or else by a rival that the client knows.
   claim if succeeds {
+    method = result.piece.label.method
     result.tried == planning.best_method(plain, span.layout, speeds, knows_lanes)
-      and (result.piece.label.method == result.tried or result.piece.label.method is :plain)
+      and (method == result.tried
+        or method is :plain
+        or planning.rivals(plain, span.layout, knows_lanes).has(method))
   }
 
   // What's sent is the span's own bytes, or a packing that's smaller.
@@ -62,11 +77,31 @@ pub fn prepare(
   if not tasks.yield_now() { fail Refusal.stopping }
   recording.read(span, edit plain)
   tried = planning.best_method(plain, span.layout, speeds, knows_lanes)
-  packed = if tried is :plain {
+  var packed = if tried is :plain {
     Piece { label: Label.of(plain, span.layout, :plain), payload: [] }
   } else {
     workspace.pack(plain, span.layout, tried)
   }
 
-  Prepared { piece: packed, tried, time: Clock.monotonic() - began }
+  // A sample can be far off for a track that only jumps now and then, as a held sensor or a pulse
+  // does. So while the link leaves time for it, other methods are judged by what they really make.
+  time = Clock.monotonic() - began
+  var size: PieceSize = if tried is :plain { plain.size } else { packed.payload.size }
+  var comparing = 0s
+  for method in planning.rivals(plain, span.layout, knows_lanes) {
+    if method == tried or not speeds.has_time_for(method, plain.size, size, time + comparing) {
+      continue
+    }
+
+    var rival = workspace.pack(plain, span.layout, method)
+    if rival.payload.size < size - size / min_gain {
+      size = rival.payload.size
+      swap(edit packed, edit rival)
+    }
+
+    workspace.reuse(rival)
+    comparing = Clock.monotonic() - began - time
+  }
+
+  Prepared { piece: packed, tried, time, comparing }
 }

@@ -40,6 +40,14 @@ const doubt = 2
 // A near link's round trip is mostly the time that the two ends take to wake, and adds nothing.
 const near_round_trip = 5ms
 
+// The link's latest pace is that of about this many pieces, however small. This much is added to
+// their time, since a link that lets a few small pieces straight through may still be slow.
+const latest_memory = 32
+const latest_doubt = 8ms
+
+// Methods are only compared while the link would take this many times as long as either end.
+const spare_factor = 2
+
 // The pace of packing or unpacking, as measured on an ordinary computer with 16-bit samples.
 table typical_pace(method: Method) -> Duration {
   :plain       => 400us
@@ -50,13 +58,16 @@ table typical_pace(method: Method) -> Duration {
   :lanes       => 1300us
 }
 
-// How one piece went. `sent` is `tried`, unless the piece grew and was sent plain.
+// How one piece went. `sent` is `tried`, unless the piece grew and was sent plain, or another
+// method did better. The time spent `comparing` others isn't in `times`, as it says nothing of
+// `tried`.
 pub data Delivery {
   tried: Method,
   sent: Method,
   plain_size: PieceSize,
   sent_size: PieceSize,
   times: Times,
+  comparing: Duration = 0s,
 } where times.sending >= 0s
 
 // How old the news in a receipt is: the round trip, and the pieces that it holds.
@@ -79,7 +90,13 @@ pub type Speeds {
   link_pace: Duration = first_link_pace,
   shown_pace: Duration = first_link_pace,  // without the doubt
   since_stride: Int = 0,                   // pieces
-} where transfers.size <= link_memory and link_pace >= 0s and 0 <= since_stride < max_in_flight
+  latest_time: Duration = 0s,
+  latest_size: Size = 0,
+}
+  where transfers.size <= link_memory
+    and link_pace >= 0s
+    and 0 <= since_stride < max_in_flight
+    and latest_size <= latest_memory * (max_piece_size + 1)
 
 pub fn Speeds.new() -> Speeds { Speeds {} }
 
@@ -108,8 +125,27 @@ pub fn Speeds.forecast(self, method: Method, plain_size: PieceSize, size: PieceS
 // How long the link would take over `size` bytes, if it's as quick as the receipts say.
 pub fn Speeds.shown_time(self, size: PieceSize) -> Duration { @shown_pace * size / mebibyte }
 
+// Whether the link leaves both ends time for one more method, on a piece that has taken `spent` so
+// far and has come to `size`.
+pub fn Speeds.has_time_for(
+  self,
+  method: Method,
+  plain_size: PieceSize,
+  size: PieceSize,
+  spent: Duration,
+) -> Bool {
+  times = @forecast(method, plain_size, size).times
+
+  // Small payloads never correct a forecast's first, slow link, so the latest pieces have to agree.
+  sending = (@latest_time + latest_doubt) * size / max(@latest_size, 1)
+  times.limit() is :sending
+    and max(spent + times.packing, times.unpacking) * spare_factor <= sending
+}
+
 pub fn Speeds.learn(edit self, delivery: Delivery, lag: Lag = Lag {}) {
-  Delivery { tried, sent, plain_size, sent_size, times } = delivery
+  Delivery { tried, sent, plain_size, sent_size, times, .. } = delivery
+  @latest_time += times.sending - @latest_time / latest_memory
+  @latest_size += sent_size - @latest_size / latest_memory
   stride = 1 + min(lag.pieces, max_in_flight) / strides_per_round_trip
   if plain_size >= min_size_to_time {
     ends_stride = @since_stride + 1 >= stride

@@ -113,3 +113,28 @@ test "a disk that was slow while plain pieces were written doesn't make packing 
     speeds.forecast(:planes, whole, 1000),
   ]).method is :plain
 }
+
+test "there's time for another method on a slow link, and not on a quick one, even for small pieces" {
+  (size, speed) = (each(2000, 20_000), each(250_000, 1_000_000_000))
+  var speeds = Speeds.for_timed_client()
+  expect speeds.has_time_for(:lanes, whole, size, 100us)
+  for _ in 0..200 {
+    speeds.learn(Delivery {
+      ..delivery(:runs, Times { sending: 1s * size / speed }),
+      sent_size: size,
+    })
+  }
+
+  expect speeds.has_time_for(:lanes, whole, size, 100us) == (speed == 250_000)
+  expect not speeds.has_time_for(:lanes, whole, size, 1s * size / 250_000)
+}
+
+test "a client that's slow at a method leaves no time for it" {
+  var speeds = Speeds.new()
+  for _ in 0..200 {
+    speeds.learn(delivery(:lanes, Times { sending: 1s, unpacking: 600ms }))
+  }
+
+  expect not speeds.has_time_for(:lanes, whole, whole / 2, 0s)
+  expect speeds.has_time_for(:runs, whole, whole / 2, 0s)
+}

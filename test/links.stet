@@ -1,6 +1,6 @@
 // Runs the built server and client over real sockets: a long recording on a fast link, a short one
 // through a relay that slows the link down, an even link and a bursty one, a download that's cut
-// off, an excerpt, and many clients at once.
+// off, an excerpt, held sensors, and many clients at once.
 import exec
 import file_details
 import io
@@ -9,6 +9,7 @@ import random
 import settings
 import system { FileTime }
 import tasks
+import ./sensors
 import ./timing { Report }
 
 const rate = 16_000  // samples a second
@@ -134,6 +135,27 @@ fn check_excerpt(
   if bytes_read_by(server_pid) - read_before >= 10_000_000 { panic("the server read too much") }
 }
 
+// How many methods are compared depends on real times, which a scene doesn't have.
+fn check_sensors(program: Str, listener: net.Conn, port: net.Port, relay_port: net.Port) {
+  for (file, speed, limit) in [
+    (sensors.tone_and_six(60), 1_000_000, 6_480_000),
+    (sensors.one_sensor(600), 250_000, 531_000),
+    (sensors.pulses(600), 250_000, 720_000),
+  ] {
+    io.save("lab/held.wav", file)
+    into = "held-{limit}"
+    (_, result) = tasks.all(
+      () => _ = timing.even(speed).relay(listener, port),
+      () => fetch(program, "held.wav", relay_port, into),
+    )
+    output = checked(result, "held.wav", into)
+    Console.print(output)
+    if (Report.parse(output) else panic("that's no report")).received > limit {
+      panic("held sensors went by the wrong method")
+    }
+  }
+}
+
 fn main() {
   program = Env.get("PROGRAM") else panic("PROGRAM isn't set")
   port = settings.port("PORT") else panic("PORT isn't set")
@@ -231,6 +253,7 @@ fn main() {
   if not restarted.contains("kept 0,") { panic("a flipped bit was kept") }
 
   check_excerpt(program, Exec.pid(server), listener, port, relay_port)
+  check_sensors(program, listener, port, relay_port)
 
   for i, result in tasks.map_index(20, i => fetch(program, "short.wav", port, "crowd-{i}")) {
     _ = checked(result, "short.wav", "crowd-{i}")
