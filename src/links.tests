@@ -10,7 +10,10 @@ import ./main
 import ./packing/layout
 import ./packing/signals
 import ./stages { Stage, Times }
-import /test/timing { Change, Link, Report, Usage, bursty, distant, even, time_allowed, tones }
+import /test/sensors
+import /test/timing {
+  Change, Link, Report, Usage, bursty, distant, even, jittery, ticking, time_allowed, tones,
+}
 
 with scenarios
 
@@ -191,6 +194,21 @@ test "a link that waits for a slow end isn't sending" {
   (ends, limit) = each((Ends { write_ms: 20 }, "unpacking"), (Ends { read_ms: 20 }, "packing"))
   report = fetch(tones(60), bursty(125_000_000), ends)
   expect report.limit == limit and report.sending < 1s
+}
+
+test "a link with time to spare isn't named, though it has 10 ms of bursts or jitter" {
+  set_time_limit(120s)
+  report = fetch(sensors.one_sensor(900), each(ticking(125_000_000), jittery(125_000_000)), Ends {
+    read_ms: 2,
+  })
+
+  expect report.limit == "packing" and report.sending < report.packing / 2
+}
+
+test "a full link with 10 ms of bursts or jitter is still named, and timed truly" {
+  link = each(ticking(5_000_000), jittery(5_000_000))
+  report = fetch(tones(40), link)
+  expect report.is_true_to(link) and report.limit == "sending"
 }
 
 test "a link that stays full is timed truly when its speed rises or falls" {

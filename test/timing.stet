@@ -47,7 +47,8 @@ pub fn first_channel(frames: [u8]) -> List<u8> {
 // It carries `speed` bytes a second, in lots of up to `lot` bytes. Each lot is handed over whole,
 // `latency` after a line of that speed would have finished carrying it. It has `room` for this many
 // bytes under way. Once its `lifetime` is over it passes nothing on, not even that an end has
-// closed.
+// closed. With a `tick`, it only hands over that often. Each lot is also delayed by up to `jitter`,
+// at random but in order.
 pub data Link {
   speed: Int,
   lot: Int,
@@ -55,6 +56,8 @@ pub data Link {
   room: Int = 4_000_000,
   change: Change? = none,
   lifetime: Duration = forever,
+  tick: Duration = 0s,
+  jitter: Duration = 0s,
 } where latency * speed < 1s * room
 
 // The link has this speed once it has been open for a while.
@@ -78,6 +81,10 @@ pub fn distant(speed: Int, round_trip: Duration) -> Link {
   Link { ..bursty(speed), latency: round_trip / 2, room: 32_000_000 }
 }
 
+pub fn ticking(speed: Int) -> Link { Link { ..distant(speed, 0s), tick: 10ms } }
+
+pub fn jittery(speed: Int) -> Link { Link { ..distant(speed, 30ms), jitter: 10ms } }
+
 // The longest that a download may take, if it takes `near` with no delay.
 pub fn time_allowed(near: Duration, round_trip: Duration) -> Duration {
   near * 6 / 5 + round_trip * 5
@@ -98,9 +105,17 @@ fn Link.stall_if_dead(self, opened_at: MonotonicTime) {
   if Clock.monotonic() - opened_at >= @lifetime { _ = Timer.sleep(forever) }
 }
 
+// When a lot that has been `carried` is handed over, unless an earlier one is still waiting.
+pub fn Link.arrival(self, carried: MonotonicTime, opened_at: MonotonicTime) -> MonotonicTime {
+  micros = (carried - opened_at).micros()
+  var rng = random.new(u64.wrap(micros))
+  to_tick = if @tick > 0s { (-micros).floor_mod(@tick.micros()) } else { 0 }
+  carried + @latency + 1us * (to_tick + rng.below(@jitter.micros() + 1))
+}
+
 // When the lot that ends at `end` should be handed over.
-fn Link.due(self, batch: Batch, end: Int) -> MonotonicTime {
-  batch.began + batch.time * min(end, batch.bytes.size) / batch.bytes.size + @latency
+fn Link.due(self, batch: Batch, end: Int, opened_at: MonotonicTime) -> MonotonicTime {
+  @arrival(batch.began + batch.time * min(end, batch.bytes.size) / batch.bytes.size, opened_at)
 }
 
 // Lots that are due already go together, or the relay couldn't keep up with small ones.
@@ -109,10 +124,10 @@ fn Link.hand_over(self, batch: Batch, to: net.ConnId, opened_at: MonotonicTime, 
   var at = 0
   while at < batch.bytes.size {
     var end = at + @lot
-    due = @due(batch, end)
+    due = @due(batch, end, opened_at)
     if due > Clock.monotonic() { _ = Timer.sleep(due - Clock.monotonic()) }
     @stall_if_dead(opened_at)
-    while end < batch.bytes.size and @due(batch, end + @lot) <= Clock.monotonic() { end += @lot }
+    while end < batch.bytes.size and @due(batch, end + @lot, opened_at) <= Clock.monotonic() { end += @lot }
 
     _ = Net.write(to, batch.bytes[at..min(end, batch.bytes.size)])
     now = Clock.monotonic()
