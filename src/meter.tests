@@ -103,16 +103,29 @@ test "a pace that the link has since outrun is forgotten, even by a client that'
 
 // ## Whole downloads, with the times of a real computer
 
-// What becomes of a piece of the ticket's tones. Each end takes `time` over it.
+// What becomes of a piece. Each end takes `time` over it.
 table Packing | method: Method | size: PieceSize | time: Duration {
   plain       | :plain         | 262_144         | 60us
   planes      | :planes        | 44_000          | 90us
   lanes       | :lanes         | 18_500          | 127us
+  runs        | :runs          | 1700            | 140us
+  differences | :differences   | 68_000          | 300us
+  prediction  | :prediction    | 61_000          | 1600us
+}
+
+// Tones, sensors that hold their readings, faint noise in 256 channels, and loud noise.
+type Sound = tones | held | faint | noise
+
+table packings_of(sound: Sound) -> List<Packing> {
+  :tones => [:plain, :planes, :lanes]
+  :held  => [:plain, :runs]
+  :faint => [:plain, :differences, :prediction]
+  :noise => [:plain]
 }
 
 data Outcome { received: Int = 0, totals: Times = Times {}, elapsed: Duration = 0s }
 
-// Sends 20 minutes of tones, choosing each piece's method from the receipts that have come by then.
+// Sends 20 minutes of sound, choosing each piece's method from the receipts that have come by then.
 // Now and then the client wakes `lateness` late. Other work on its computer holds up the unpacking
 // of each piece by `holdup`, and it takes `slowness` times as long as the server over a packing.
 // It's `late_start` before it first looks for a piece.
@@ -123,6 +136,7 @@ fn download(
   slowness: Int = 1,
   pieces: Int = 3077,
   late_start: Duration = 0s,
+  sound: Sound = :tones,
 ) -> Outcome {
   started_at = Clock.monotonic()
   var client = Client.new(link.latency), speeds = Speeds.for_timed_client(), outcome = Outcome {}
@@ -145,13 +159,17 @@ fn download(
       _ = receipts.pop_front()
     }
 
-    forecasts = Packing.all.map(each => speeds.forecast(each.method, max_piece_size, each.size))
+    forecasts =
+      packings_of(sound).map(each => speeds.forecast(each.method, max_piece_size, each.size))
     method = choice.choose(forecasts[0], forecasts).method
     packing = Packing.from_name(method.name) else panic("only those were offered")
     now += packing.time
     for at in 0..packing.size by link.lot {
       link_free_at = max(link_free_at, now) + link.time_for(min(link.lot, packing.size - at))
-      client.wait_until(link_free_at + link.latency, if number % 7 == 0 { lateness } else { 0s })
+      client.wait_until(
+        link.arrival(link_free_at, started_at),
+        if number % 7 == 0 { lateness } else { 0s },
+      )
     }
 
     under_way.push_back((client.now, packing.size))
@@ -175,7 +193,7 @@ fn download(
     }
 
     receipts.push_back(
-      (saver_free_at + 1ms + link.latency, Receipt { receiving: sending, unpacking })
+      (link.arrival(saver_free_at + 1ms, started_at), Receipt { receiving: sending, unpacking })
     )
     in_flight.add(
       Delivery {
@@ -297,4 +315,58 @@ test "that holds for hours of sound, even if the link or the client keeps lookin
   set_time_limit(120s)
   (speed, slowness) = each((50_000_000, 1), (200_000_000, 1), (1_250_000_000, 40))
   check_distant_link(speed, each(100ms, 600ms), slowness: slowness, pieces: 60_000)
+}
+
+// ## Bursts and jitter
+
+type AnySpeed = Int where 1_000_000 <= it <= 2_000_000_000
+type Roughness = Int where 1 <= it <= 10_000  // microseconds
+type Halvings = Int where 0 <= it <= 5
+type ShortTrip = Int where 0 <= it <= 100  // milliseconds
+type LotSize = Int where 1500 <= it <= 64 << 10
+
+fn check_rough_link(link: Link, sound: Sound, holdup: Duration = 0s) {
+  smooth = download(Link { ..link, tick: 0s, jitter: 0s }, 0s, holdup, sound: sound)
+  rough = download(link, 0s, holdup, sound: sound)
+  expect rough.elapsed <= smooth.elapsed * 4 / 3
+
+  busy = link.time_for(rough.received)
+  real = Times { ..rough.totals, sending: busy }
+
+  // A shorter download is one that README.md says can't be timed.
+  if real.slowest() >= 250ms {
+    expect real.of(rough.totals.limit()) >= real.slowest() * 4 / 5
+    if rough.totals.limit() is :sending { expect (rough.totals.sending - busy).abs() <= busy / 5 }
+
+    // A real end has overheads that count toward no stage, so a near miss here would be named.
+    if busy <= real.slowest() / 4 { expect rough.totals.sending <= real.slowest() * 2 / 3 }
+  }
+}
+
+test "10 ms of bursts or jitter cost little, and the stage that's named really took longest" {
+  speed = each(12_500_000, 125_000_000, 1_250_000_000)
+  check_rough_link(each(timing.ticking(speed), timing.jittery(speed)), each(Sound.all))
+}
+
+test "that holds for any link with up to 10 ms of either, for any sound and any client" (
+  speed: AnySpeed,
+  slowdown: Halvings,
+  lot: LotSize,
+  ms: ShortTrip,
+  micros: Roughness,
+  is_jitter: Bool,
+  sound: Sound,
+  holdup: Holdup?,
+) {
+  set_time_limit(120s)
+  link = Link { ..distant(speed >> slowdown, 1ms * ms), lot, room: 200_000_000 }
+  check_rough_link(
+    if is_jitter {
+      Link { ..link, jitter: 1us * micros }
+    } else {
+      Link { ..link, tick: 1us * micros }
+    },
+    sound,
+    1us * (holdup else 0),
+  )
 }
