@@ -11,7 +11,7 @@ None.
 5. Each piece goes by the method whose slowest stage (packing, sending or unpacking) is expected to be quickest, or by one that then proves to make it smaller while the link is still the slowest.
 6. The stage that I'm told limited my download is the one that really took longest.
 7. Nobody can read anything outside the shared folder.
-8. A link that delivers in bursts isn't taken for a faster one.
+8. A link that delivers in bursts isn't taken for a faster one. With up to 10 ms of bursts or jitter, one with plenty of time to spare isn't named as the limit, and a download takes at most a third longer.
 9. A long round trip costs me a few round trips, however long the recording is.
 10. An excerpt has exactly the samples that I asked for, in order, and nothing else.
 11. A recorder that's still running doesn't stop my excerpt, and nor does one that trims what comes after it.
@@ -21,9 +21,10 @@ None.
 ## Other rules
 - There's no sign-in, and no limit on requests. The server stops reading for a client within a second of that client's closing its connection, or just its sending side. Such a client is still sent a list that takes under 40 ms to read.
 - There's no upload. Recordings are copied into the folder, which the server only reads.
-- Older clients and servers keep working. Either end falls back on the requests and methods that both know.
+- Older clients and servers keep working. Either end falls back on the requests and methods that both know. Each older request that a client has to try costs another connection.
 - Where the network can hold enough under way, a round trip of up to 0.6 s makes a download at most a fifth longer, plus five round trips. Neither end needs much more memory for that, even if the other stops answering. A client too old to ask for times is still sent only 64 pieces in each round trip.
 - When the link holds a download back, the sending time is within a fifth of the bytes received in that run divided by the link's speed, within the limits that README.md gives. Time that the link spends idle, waiting for either end, isn't sending. A link that has sped up is no longer charged at its old speed.
+- On a link with bursts or jitter, a piece can be 15 ms late without that counting as sending, unless the link has held the server up or a queue has lasted. Such a link is taken to be busy for at least about a tenth of the time. The server sends up to 40 ms further ahead where round trips vary.
 - Only regular files directly in the folder are shared. A name that begins with a dot, has a backslash or a control character below the space, or isn't UTF-8 is left out.
 - `list` shows any other control character or direction mark as �, so that name has to be typed from elsewhere. It manages a folder of 300,000 files, but not one of 600,000. `list --long` is the same. It gives a growing recording's length so far, which may be a moment newer than its size.
 - A WAV file whose samples don't begin in its first 256 KiB, or are wider than 32 bits, is sent as a track of bytes when it's fetched whole.

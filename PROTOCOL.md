@@ -13,7 +13,7 @@ A line is UTF-8, has at most 1,024 bytes, and ends with a line feed. Its words h
 | `fetch NAME` | a download from byte 0 |
 | `rest SIZE SEED NAME` | a download from byte SIZE, with a `kept` line, or from byte 0 if the file is shorter than that |
 | `timed fetch …`, `timed rest …` | the same as without `timed`, but each piece's line ends with SENT |
-| `detailed fetch …`, `detailed rest …` | the same as with `timed`, but an excerpt may have a `surplus` line |
+| `detailed fetch …`, `detailed rest …` | the same as with `timed`, but SENT is followed by `held` or `free`, and an excerpt may have a `surplus` line |
 | `excerpt START END CHANNELS …`, and then any `fetch` or `rest` request | an `excerpt` line, and then the same download, of that excerpt in place of the file |
 
 Only `fetch` and `rest` may be answered by the methods `planes` and `lanes`. An older server refuses a request that it doesn't know. The client then asks again with `timed` in place of `detailed`, then with neither, and after that by `get` or `resume`. There's no older way to ask for an excerpt or a long list.
@@ -22,14 +22,14 @@ In place of any line, the server may send `error WORD` and close. The word is `b
 
 ## A download
     server: start FROM FILE_SIZE
-    server: piece START SIZE WIDTH CHANNELS CRC32 METHOD PAYLOAD_SIZE [SENT], and then the payload
+    server: piece START SIZE WIDTH CHANNELS CRC32 METHOD PAYLOAD_SIZE [SENT [held|free]], and then the payload
     client: got RECEIVING UNPACKING
             … and so on for each piece …
     server: done LIMIT PACKING SENDING UNPACKING
 
-Pieces come in order. Each stands for SIZE bytes of the file from START, at most 262,144, and CRC32 is their checksum. Those bytes are whole *frames*, each with one little-endian sample of WIDTH bytes (1 to 4) for each channel. SENT is the time from when the server sent `start` to when it began to send this piece.
+Pieces come in order. Each stands for SIZE bytes of the file from START, at most 262,144, and CRC32 is their checksum. Those bytes are whole *frames*, each with one little-endian sample of WIDTH bytes (1 to 4) for each channel. SENT is the time from when the server sent `start` to when it began to send this piece. It's `held` if a write has had to wait for the link in the last 15 ms, and otherwise `free`. A quick link's queue can be mostly at the server, and the little that the client sees of it would pass for jitter.
 
-The client answers every piece, and the server sends 64 ahead of the answers. After a timed request it may send up to 16,384 ahead, if the answers show that the round trip holds that many. A client that has no room for them just stops reading.
+The client answers every piece, and the server sends 64 ahead of the answers. After a timed or detailed request it may send up to 16,384 ahead, if the answers show that the round trip holds that many. A client that has no room for them just stops reading.
 
 RECEIVING is how long the link was busy with the piece. The server adds those up as the sending time, and chooses methods by them. With SENT, it runs from when the piece was sent, or the one before it was through, and src/meter.stet shows how to estimate that. Without SENT, it's the time from the end of the piece's line to the end of its payload, which is too little on a link that delivers in bursts. Either way, a client should keep reading while it unpacks. UNPACKING includes saving, and any wait for a core.
 

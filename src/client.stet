@@ -162,12 +162,11 @@ fn is_at(folder: io.Folder, name: Str, file: io.File) -> Bool {
 fn complete(server: settings.Peer, name: Name, asked: Selection?, partial: io.File) -> Report {
   claim if succeeds { last download returned _ }
 
-  details: [Detail; 2] = if asked is none { [:timed, :untimed] } else { [:detailed, :timed] }
-  for detail in details {
+  for detail in reverse Detail.all {
+    if detail is :untimed and asked is not none { fail too_old("excerpts") }
     return fetch_rest(server, name, asked, partial, detail) catch NotUnderstood(_) { continue }
   }
 
-  if asked is not none { fail too_old("excerpts") }
   held = partial.size()
   download(
     server,
@@ -358,7 +357,7 @@ fn receive_pieces(
       continue
     }
 
-    :piece(start, label, payload_size, sent_after) = reply else fail out_of_turn()
+    :piece(start, label, payload_size, dispatch) = reply else fail out_of_turn()
     if start != position or label.size > size - position { fail out_of_turn() }
     began = Clock.monotonic()
     payload = read_payload(edit connection, edit link, payload_size) catch e {
@@ -368,8 +367,9 @@ fn receive_pieces(
     now = Clock.monotonic()
 
     // Unless the server says when it sent the piece, only the time since its line is known.
-    receiving = if sent_after is some(after) {
-      link.arrive(now, after, payload_size)
+    receiving = if dispatch is some(sent) {
+      // Any piece may have been held, if the server is too old to say.
+      link.arrive(now, sent.after, payload_size, sent.was_held else true)
     } else {
       now - began
     }

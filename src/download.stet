@@ -10,8 +10,9 @@ import ./outline { Span }
 import ./packing/piece { Label, Workspace }
 import ./prefix { Prefix }
 import ./preparing { Prepared }
-import ./protocol { Detail, Name, Receipt, Refusal, Reply }
+import ./protocol { Detail, Dispatch, Name, Receipt, Refusal, Reply }
 import ./recording { Recording }
+import ./roughness { max_roughness }
 import ./speeds { Delivery, Speeds }
 import ./stages { Times }
 import ./window { Window }
@@ -21,6 +22,11 @@ const max_time_for_help = 600us
 
 // With help, every other piece goes to the helper, which then always has its next one waiting.
 const lookahead = 4
+
+// A write has waited for the link if it takes longer than this, and the system then still has more
+// than this to deliver. Otherwise it has only waited for the core.
+const max_free_write_time = 500us
+const min_held_size = 32 << 10
 
 // A piece that's soon to be sent, with a ticket if the helper has been offered it.
 type Upcoming { span: Span, ticket: Ticket? }
@@ -55,7 +61,9 @@ type Download {
   recording: read Recording,
   position: Size,
   knows_lanes: Bool,
-  started_at: MonotonicTime?,  // if the client asked to be told when each piece is sent
+  detail: Detail,
+  started_at: MonotonicTime,
+  held_at: MonotonicTime = MonotonicTime.distant_past(),  // when a write last waited for the link
   helper: Int,
   presence: helping.Presence,
   wants_help: Bool = false,
@@ -89,16 +97,16 @@ pub fn send(
   started_at = Clock.monotonic()
   connection.send(Reply.start(terms.from, recording.size()).line())
   connection.flush()
-  is_timed = terms.detail is not :untimed
   var download = Download {
     recording,
     position: terms.from,
     knows_lanes: terms.knows_lanes,
-    started_at: if is_timed { started_at } else { none },
+    detail: terms.detail,
+    started_at,
     helper,
     presence: Jobs.enter(),
-    speeds: if is_timed { Speeds.for_timed_client() } else { Speeds.new() },
-    in_flight: Window.new(may_widen: is_timed),
+    speeds: if terms.detail is :untimed { Speeds.new() } else { Speeds.for_timed_client() },
+    in_flight: Window.new(terms.detail),
   }
 
   download.run(edit connection, terms) catch e {
@@ -278,13 +286,18 @@ fn Download.send_piece(
   ready_at = Clock.monotonic()
   if not tasks.yield_now() { fail Refusal.stopping }
   now = Clock.monotonic()
-  sent_after = @started_at.map(time => now - time)
-  line = Reply.piece(start, label, payload.size, sent_after).line()
+  line = Reply.piece(start, label, payload.size, @dispatch(now)).line()
   written = tasks.idle_write_timeout(protocol.patience, () => Net.write_pieces(connection.socket, [
     line.bytes,
     payload,
   ]))
   if written is not :sent { fail EndReason.aborted }
+  written_at = Clock.monotonic()
+  if written_at - now > max_free_write_time
+      and Net.unacked_bytes(connection.socket) > min_held_size {
+    @held_at = written_at
+  }
+
   delivery = Delivery {
     tried: prepared.tried,
     sent: label.method,
@@ -300,6 +313,15 @@ fn Download.send_piece(
     sending = @speeds.shown_time(delivery.sent_size)
     @wants_help =
       label.method is not :plain and sending < max_time_for_help and helping.has_idle_cores()
+  }
+}
+
+fn Download.dispatch(self, now: MonotonicTime) -> Dispatch? {
+  after = now - @started_at
+  match @detail {
+    :untimed => none
+    :timed => Dispatch { after }
+    :detailed => Dispatch { after, was_held: now - @held_at < max_roughness }
   }
 }
 

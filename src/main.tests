@@ -107,9 +107,18 @@ test "a timed download says when each piece is sent" {
 
     // The 65th piece has to wait for a receipt.
     wait(3s)
-    :piece(_, _, _, some(sent_after)) =
+    :piece(_, _, _, some(protocol.Dispatch { after: sent_after, was_held: none })) =
       Reply.parse(send("a", "got 1 1\n").cut('\n').0) else panic("that's no timed piece")
     expect 3s < sent_after < 3200ms
+  })
+}
+
+// test/links.stet has a link that does hold it up, which a simulated one can't show.
+test "a detailed download also says whether the link has just held the server up" {
+  sim.set_max_delay(0ms)
+  with_server([("lab/a", "abc")], () => {
+    expect send("a", "detailed fetch a\n")
+      == "start 0 3\npiece 0 3 1 1 891568578 plain 3 0 free\nabc"
   })
 }
 
@@ -570,7 +579,7 @@ test "a resumed download that has all of its pieces still waits for the verdict 
     if is_good {
       expect read_file_bytes("home/a") == "abcd".bytes
     } else {
-      expect send("again", "") == "timed fetch a\n" and read_file_bytes("home/a") is none
+      expect send("again", "") == "detailed fetch a\n" and read_file_bytes("home/a") is none
     }
   })
 }
@@ -629,9 +638,12 @@ test "a server that doesn't know the newer requests is asked in the older way" {
   scenarios.run(main, autostart: false, files: [("home/.a.part", held)], () => {
     listen_at("server", 9000)
     _ = start_command("fetch a --from 127.0.0.1:9000 --into home")
-    _ = send("server", "")
-    listen_at("again", 9000)
+    expect send("server", "").starts_with("detailed {untimed}")
+    listen_at("timed", 9000)
     _ = send("server", "error bad_request\n")
+    expect send("timed", "").starts_with("timed {untimed}")
+    listen_at("again", 9000)
+    _ = send("timed", "error bad_request\n")
     expect send("again", "").starts_with(untimed)
     listen_at("once more", 9000)
     _ = send("again", "error bad_request\n")
@@ -681,7 +693,7 @@ test "if a piece doesn't say when it was sent, its receipt says how long its pay
   scenarios.run(main, autostart: false, () => {
     listen_at("server", 9000)
     _ = start_command("fetch a --from 127.0.0.1:9000 --into home")
-    expect send("server", "") == "timed fetch a\n"
+    expect send("server", "") == "detailed fetch a\n"
 
     // Each of these waits a second for a reply, and only the second wait is inside the piece.
     expect send("server", "start 0 3\n") == ""

@@ -101,6 +101,17 @@ test "a pace that the link has since outrun is forgotten, even by a client that'
   expect total < 50ms
 }
 
+test "a delay that roughness could explain is charged only if the link held the server up" {
+  was_held = each(false, true)
+  var client = Client.new(), total = 0s
+  for i in 1..=1000 {
+    client.wait_until(Clock.monotonic() + 10ms * (1 + i / 10))
+    total += client.meter.arrive(client.now, 1ms * i, 20_000, was_held)
+  }
+
+  expect if was_held { total > 800ms } else { total < 250ms }
+}
+
 // ## Whole downloads, with the times of a real computer
 
 // What becomes of a piece. Each end takes `time` over it.
@@ -143,12 +154,12 @@ fn download(
   var receipts = Deque<(MonotonicTime, Receipt)>(), now = started_at, link_free_at = started_at
   var waiting = Deque<(MonotonicTime, Int)>(), saver_free_at = client.now
   var under_way = Deque<(MonotonicTime, Int)>()
-  var room = link.room
-  var in_flight = Window.new(may_widen: true)
+  var room = link.room, held_at = MonotonicTime.distant_past()
+  var in_flight = Window.new(:detailed)
   client.now += late_start
   for number in 0..pieces {
     while room < 0 and under_way.pop_front() is some((received_at, size)) {
-      now = max(now, received_at)
+      if received_at > now { (now, held_at) = (received_at, received_at) }
       room += size
     }
 
@@ -174,7 +185,8 @@ fn download(
 
     under_way.push_back((client.now, packing.size))
     room -= packing.size
-    sending = client.meter.arrive(client.now, now - started_at, packing.size)
+    sending =
+      client.meter.arrive(client.now, now - started_at, packing.size, now - held_at < max_roughness)
     unpacking = packing.time + (packing.time - Packing.plain.time) * (slowness - 1) + holdup
     times = Times { packing: packing.time, sending, unpacking }
 
@@ -319,28 +331,43 @@ test "that holds for hours of sound, even if the link or the client keeps lookin
 
 // ## Bursts and jitter
 
-type AnySpeed = Int where 1_000_000 <= it <= 2_000_000_000
-type Roughness = Int where 1 <= it <= 10_000  // microseconds
+type AnySpeed = Int where 1_000_000 <= it <= 1_250_000_000
+type Holdback = Int where 1 <= it <= 10_000  // microseconds
 type Halvings = Int where 0 <= it <= 5
 type ShortTrip = Int where 0 <= it <= 100  // milliseconds
 type LotSize = Int where 1500 <= it <= 64 << 10
+
+// Whether the stage that's named took longest, to within a fifth, and sending is then timed as
+// well.
+fn Outcome.is_true_to(self, link: Link) -> Bool {
+  real = Times { ..@totals, sending: link.time_for(@received) }
+
+  // A shorter download is one that README.md says can't be timed.
+  if real.slowest() < 250ms { return true }
+  real.of(@totals.limit()) >= real.slowest() * 4 / 5
+    and (@totals.limit() is not :sending
+      or (@totals.sending - real.sending).abs() <= real.sending / 5)
+}
 
 fn check_rough_link(link: Link, sound: Sound, holdup: Duration = 0s) {
   smooth = download(Link { ..link, tick: 0s, jitter: 0s }, 0s, holdup, sound: sound)
   rough = download(link, 0s, holdup, sound: sound)
   expect rough.elapsed <= smooth.elapsed * 4 / 3
 
-  busy = link.time_for(rough.received)
-  real = Times { ..rough.totals, sending: busy }
-
-  // A shorter download is one that README.md says can't be timed.
-  if real.slowest() >= 250ms {
-    expect real.of(rough.totals.limit()) >= real.slowest() * 4 / 5
-    if rough.totals.limit() is :sending { expect (rough.totals.sending - busy).abs() <= busy / 5 }
-
-    // A real end has overheads that count toward no stage, so a near miss here would be named.
-    if busy <= real.slowest() / 4 { expect rough.totals.sending <= real.slowest() * 2 / 3 }
+  // README.md has two limits here. Above a gigabit, a distant link can go unseen for much of a
+  // short download, even if it's smooth. And one that's only just full takes long to build up a
+  // queue.
+  Times { packing, unpacking, .. } = smooth.totals
+  (busy, others) = (link.time_for(smooth.received), max(packing, unpacking))
+  if others * 4 / 5 <= busy <= others * 6 / 5 {
+    expect rough.totals.sending <= link.time_for(rough.received) * 6 / 5
+  } else if link.speed <= 125_000_000 or smooth.is_true_to(link) {
+    expect rough.is_true_to(link)
   }
+
+  // A real end has overheads that count toward no stage, so a near miss here would be named.
+  ends = max(rough.totals.packing, rough.totals.unpacking)
+  if link.time_for(rough.received) <= ends / 4 { expect rough.totals.sending <= ends * 2 / 3 }
 }
 
 test "10 ms of bursts or jitter cost little, and the stage that's named really took longest" {
@@ -348,18 +375,39 @@ test "10 ms of bursts or jitter cost little, and the stage that's named really t
   check_rough_link(each(timing.ticking(speed), timing.jittery(speed)), each(Sound.all))
 }
 
+test "that holds for a jitter so even that it looks like a slower link" {
+  check_rough_link(Link { ..distant(55_555_556, 0s), lot: 1500, jitter: 1132us }, :faint)
+}
+
+test "that holds for a jitter so slight that no piece seems early" {
+  check_rough_link(Link { ..distant(896_321_816, 4ms), lot: 23_330, jitter: 931us }, :faint)
+}
+
+test "that holds for bursts that are just more than the client has room for" {
+  check_rough_link(Link { ..bursty(1_149_800_001), room: 200_000_000, tick: 2769us }, :noise)
+}
+
 test "that holds for any link with up to 10 ms of either, for any sound and any client" (
   speed: AnySpeed,
   slowdown: Halvings,
   lot: LotSize,
   ms: ShortTrip,
-  micros: Roughness,
+  micros: Holdback,
   is_jitter: Bool,
   sound: Sound,
   holdup: Holdup?,
 ) {
   set_time_limit(120s)
-  link = Link { ..distant(speed >> slowdown, 1ms * ms), lot, room: 200_000_000 }
+
+  // Times are whole microseconds, so a lot has to take a good many.
+  size = max(lot, (speed >> slowdown) / 50_000)
+  link = Link {
+    ..distant(speed >> slowdown, 0s),
+    latency: 500us * ms,
+    lot: size,
+    room: 200_000_000,
+  }
+
   check_rough_link(
     if is_jitter {
       Link { ..link, jitter: 1us * micros }

@@ -54,7 +54,7 @@ pub table Refusal | meaning: Str {
 }
 
 // How much a client asks to be told. A timed download says when each piece is sent, and a detailed
-// one also has any warning about an excerpt.
+// one also says whether the link is holding the server up, and has any warning about an excerpt.
 pub table Detail | prefix: Str {
   untimed        | ""
   timed          | "timed "
@@ -78,7 +78,11 @@ pub data Receipt { receiving: Duration, unpacking: Duration }
 // An excerpt has the frames from `first` up to `end`, and this many channels.
 pub data Stretch { first: Size, end: Size, rate: Rate, channels: Channels }
 
-// A line from the server. `sent_after` is the time from sending `start` to sending the piece.
+// `after` is the time from sending `start` to sending a piece. In a detailed download, the server
+// also says whether it `was_held` up just before, by a link that had no room.
+pub data Dispatch { after: Duration, was_held: Bool? = none }
+
+// A line from the server.
 pub type Reply =
   | file(size: Size, name: Name)
   | recording(size: Size, length: Length, channels: Channels, name: Name)
@@ -86,7 +90,7 @@ pub type Reply =
   | surplus(Size)
   | excerpt(Stretch)
   | start(from: Size, size: Size)
-  | piece(start: Size, label: Label, payload_size: PieceSize, sent_after: Duration?)
+  | piece(start: Size, label: Label, payload_size: PieceSize, dispatch: Dispatch?)
   | checking
   | kept(Fingerprint)
   | done(limit: Stage, totals: Times)
@@ -166,9 +170,10 @@ pub fn Reply.line(self) -> Text {
     :surplus(size) => "surplus {size}\n"
     :excerpt(Stretch { first, end, rate, channels }) => "excerpt {first} {end} {rate} {channels}\n"
     :start(from, size) => "start {from} {size}\n"
-    :piece(start, Label { method, layout, size, checksum }, payload_size, sent_after) => {
-      time = if sent_after is some(after) { " {after.micros()}" } else { "" }
-      "piece {start} {size} {layout.width} {layout.channels} {checksum} {method.name} {payload_size}{time}\n"
+    :piece(start, Label { method, layout, size, checksum }, payload_size, dispatch) => {
+      time = dispatch.map(sent => " {sent.after.micros()}") else ""
+      state = dispatch?.was_held.map(was_held => if was_held { " held" } else { " free" }) else ""
+      "piece {start} {size} {layout.width} {layout.channels} {checksum} {method.name} {payload_size}{time}{state}\n"
     }
     :checking => "checking\n"
     :kept(digest) => "kept {codec.hex(digest)}\n"
@@ -209,8 +214,7 @@ pub fn Reply.parse(line: [u8]) -> Reply? {
       channels: try parse_channels(channels),
     })
     ["start", from, size] => :start(try parse_size(from), try parse_size(size))
-    ["piece", start, size, width, channels, checksum, method, payload_size, ..]
-        if words.size <= 9 => {
+    ["piece", start, size, width, channels, checksum, method, payload_size, ..] => {
       label = Label {
         method: try Method.from_name(method),
         layout: Layout {
@@ -221,18 +225,15 @@ pub fn Reply.parse(line: [u8]) -> Reply? {
         checksum: try u32.of(try parse_size(checksum)),
       }
 
-      sent_after: Duration? = if words.get(8) is some(word) {
-        some(try parse_time(word))
-      } else {
-        none
+      dispatch: Dispatch? = match words[8..] {
+        [] => none
+        [after] => Dispatch { after: try parse_time(after) }
+        [after, "held"] => Dispatch { after: try parse_time(after), was_held: true }
+        [after, "free"] => Dispatch { after: try parse_time(after), was_held: false }
+        else => return none
       }
 
-      :piece(
-        try parse_size(start),
-        label,
-        try PieceSize.of(try parse_size(payload_size)),
-        sent_after,
-      )
+      :piece(try parse_size(start), label, try PieceSize.of(try parse_size(payload_size)), dispatch)
     }
     ["checking"] => :checking
     ["kept", digest] => :kept(try parse_digest(digest))

@@ -39,8 +39,13 @@ test "a piece's line reads back" (
   label: Label,
   payload_size: PieceSize,
   micros: u32?,
+  was_held: Bool?,
 ) {
-  reply = Reply.piece(start, label, payload_size, micros.map(count => Int(count) * 1us))
+  reply = Reply.piece(start, label, payload_size, micros.map(count => Dispatch {
+    after: Int(count) * 1us,
+    was_held,
+  }))
+
   expect Reply.parse(unterminated(reply.line())) == reply
 }
 
@@ -68,5 +73,5 @@ test "a piece that's out of range is refused" {
   expect Reply.parse(
     "piece 0 {each("262145 2 1 0 runs 2", "2 5 1 0 runs 2", "2 2 0 0 runs 2", "2 2 1 0 zip 2", "2 2 1 0 runs 262145")}"
   ) is none
-  expect Reply.parse("piece 0 2 2 1 0 runs 2 {each("", "-1", "1 1")}") is none
+  expect Reply.parse("piece 0 2 2 1 0 runs 2 {each("", "-1", "1 1", "held", "1 held 1")}") is none
 }

@@ -1,8 +1,14 @@
 import ./stages { Times }
 
 // Keeps the window full, over a link whose receipts are all alike and come `delay` after their
-// pieces. Returns how many pieces it holds in the end.
-fn settled_count(may_widen: Bool, size: Int, receipt: Receipt, delay: Duration) -> Int {
+// pieces, or every other one `spread` later. Returns how many pieces it holds in the end.
+fn settled_count(
+  detail: Detail,
+  size: Int,
+  receipt: Receipt,
+  delay: Duration,
+  spread: Duration = 0s,
+) -> Int {
   delivery = Delivery {
     tried: :runs,
     sent: :runs,
@@ -11,25 +17,43 @@ fn settled_count(may_widen: Bool, size: Int, receipt: Receipt, delay: Duration) 
     times: Times {},
   }
 
-  var window = Window.new(may_widen)
+  var window = Window.new(detail)
   sent_at = Clock.monotonic()
-  for _ in 0..300 {
+  for i in 0..300 {
     while not window.is_full() { window.add(delivery, sent_at) }
-    _ = window.confirm(receipt, sent_at + delay + receipt.receiving + receipt.unpacking)
+    _ = window.confirm(
+      receipt,
+      sent_at + delay + spread * (i % 2) + receipt.receiving + receipt.unpacking,
+    )
   }
 
   window.count() + 1
 }
 
 test "a near link, or an older client, is sent 64 pieces ahead" {
-  (may_widen, delay) = each((true, 0s), (true, 10ms), (false, 600ms))
-  expect settled_count(may_widen, 20_000, Receipt { receiving: 1ms, unpacking: 1ms }, delay) == 64
+  (detail, delay) = each(
+    (Detail.detailed, 0s),
+    (Detail.detailed, 10ms),
+    (Detail.timed, 10ms),
+    (Detail.untimed, 600ms),
+  )
+  expect settled_count(detail, 20_000, Receipt { receiving: 1ms, unpacking: 1ms }, delay) == 64
 }
 
 test "a distant one is also sent what its slower stage gets through in a round trip" {
   size = each(10, 20_000)
-  expect settled_count(true, size, Receipt { receiving: 2ms, unpacking: 1ms }, 400ms) == 48 + 250
-  expect settled_count(true, size, Receipt { receiving: 1ms, unpacking: 2ms }, 400ms) == 48 + 200
+  expect settled_count(
+    each(Detail.timed, Detail.detailed),
+    size,
+    Receipt { receiving: 2ms, unpacking: 1ms },
+    400ms,
+  ) == 48 + 250
+  expect settled_count(
+    each(Detail.timed, Detail.detailed),
+    size,
+    Receipt { receiving: 1ms, unpacking: 2ms },
+    400ms,
+  ) == 48 + 200
 }
 
 test "whatever its receipts say, a client is sent only so much ahead" (
@@ -38,5 +62,18 @@ test "whatever its receipts say, a client is sent only so much ahead" (
   hours: u8,
 ) {
   receipt = Receipt { receiving: 1us * Int(receiving), unpacking: 1us * Int(unpacking) }
-  expect 64 <= settled_count(true, 10, receipt, 1h * Int(hours)) <= 16_384
+  expect 64
+    <= settled_count(each(Detail.timed, Detail.detailed), 10, receipt, 1h * Int(hours))
+    <= 16_384
+}
+
+test "a round trip that varies is allowed for, by at most 20 ms at the client and 40 on the link" {
+  (receipt, count) = each(
+    (Receipt { receiving: 10us, unpacking: 100us }, 210),
+    (Receipt { receiving: 100us, unpacking: 10us }, 410),
+  )
+
+  // The paces are rounded.
+  expect settled_count(:detailed, 20_000, receipt, 1ms, spread: each(10ms, 1s)) - count is 0 | 1
+  expect settled_count(:timed, 20_000, receipt, 1ms, spread: 10ms) == 64
 }

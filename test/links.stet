@@ -9,6 +9,7 @@ import random
 import settings
 import system { FileTime }
 import tasks
+import ./recorder
 import ./sensors
 import ./timing { Report }
 
@@ -156,6 +157,20 @@ fn check_sensors(program: Str, listener: net.Conn, port: net.Port, relay_port: n
   }
 }
 
+// Reads the start of a download too slowly for the system's buffers, and answers nothing.
+fn check_held_server(port: net.Port) {
+  io.save("lab/noise", recorder.noise(0, 16_000_000))
+  socket = net.connect("127.0.0.1", port)
+  socket.add("detailed fetch noise\n")
+  var answer = List<u8>()
+  while answer.size < 16_000_000 and socket.next() is some(bytes) {
+    answer.extend(bytes)
+    _ = tasks.sleep(1s * bytes.size / 50_000_000)
+  }
+
+  if not answer.contains(" held\n") { panic("a server that was held up didn't say so") }
+}
+
 fn main() {
   program = Env.get("PROGRAM") else panic("PROGRAM isn't set")
   port = settings.port("PORT") else panic("PORT isn't set")
@@ -254,6 +269,7 @@ fn main() {
 
   check_excerpt(program, Exec.pid(server), listener, port, relay_port)
   check_sensors(program, listener, port, relay_port)
+  check_held_server(port)
 
   for i, result in tasks.map_index(20, i => fetch(program, "short.wav", port, "crowd-{i}")) {
     _ = checked(result, "short.wav", "crowd-{i}")

@@ -127,7 +127,9 @@ fn Link.hand_over(self, batch: Batch, to: net.ConnId, opened_at: MonotonicTime, 
     due = @due(batch, end, opened_at)
     if due > Clock.monotonic() { _ = Timer.sleep(due - Clock.monotonic()) }
     @stall_if_dead(opened_at)
-    while end < batch.bytes.size and @due(batch, end + @lot, opened_at) <= Clock.monotonic() { end += @lot }
+    while end < batch.bytes.size and @due(batch, end + @lot, opened_at) <= Clock.monotonic() {
+      end += @lot
+    }
 
     _ = Net.write(to, batch.bytes[at..min(end, batch.bytes.size)])
     now = Clock.monotonic()
