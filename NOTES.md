@@ -31,7 +31,7 @@ None.
 - A file that's replaced by a rename during a download arrives as it was when that download began. The server then reads it a second time before it says `done`, as it does after a move or a new mode, and that counts toward no stage.
 - A file that was written in the minute before a download is read twice too, and is only refused if the two readings differ. That goes by the server's clock, and needs both the modification time and the change time to be that recent, or in the future.
 - A download begins by assuming a link of 1 MiB/s, so its first few pieces are squeezed on any link. A link that shows no delay is believed by degrees, over about the first 2 MB received, and on a distant link over a few round trips. Only payloads of 8 KiB or more measure the link, so a file that packs smaller than that throughout stays squeezed.
-- While the link would take at least twice as long over a piece as either end, the server also packs it by each other method that the client knows, and sends one that's over a 16th smaller. That counts as packing. The quick forms aren't tried on fewer than 128 frames.
+- While the link would take at least twice as long over a piece as either end, the server also packs it, unless it chose plain, by each other method that the client knows, and sends one that's over a 16th smaller. That counts as packing. The quick forms aren't tried on fewer than 128 frames.
 - A method that has looked too slow is reconsidered after 256 pieces, and on a distant link about 16 round trips more. One that hasn't been timed is taken to be held up as much as any lighter one is. None is expected to unpack quicker than plain.
 - Packing time includes reading, sampling and waiting for a core. Unpacking time runs while any piece that has arrived is unsaved, so it includes writing to the file and waiting for a core. Where two cores share a stage, its time is halved. The link's round-trip delay counts toward no stage. Nor does checking what a resumed download has kept, apart from keeping a core busy and the wait in the next line.
 - Once the last piece is saved and the server has said `done`, the time that a fetch still waits for its disk counts as unpacking, and the limit is named with it. That's its syncs, the rename, and what's left of its own check. Syncing that holds nothing up doesn't count. The server's log leaves that wait out, so it may name another limit.

@@ -1,7 +1,6 @@
 // The server's packing stage, which takes a piece from the disk to the link.
 import tasks
 import ./outline { Span }
-import ./packing/layout { PieceSize }
 import ./packing/piece { Label, Method, Piece, Workspace }
 import ./planning
 import ./protocol { Refusal }
@@ -77,28 +76,25 @@ pub fn prepare(
   if not tasks.yield_now() { fail Refusal.stopping }
   recording.read(span, edit plain)
   tried = planning.best_method(plain, span.layout, speeds, knows_lanes)
-  var packed = if tried is :plain {
-    Piece { label: Label.of(plain, span.layout, :plain), payload: [] }
-  } else {
-    workspace.pack(plain, span.layout, tried)
+  if tried is :plain {
+    unpacked = Piece { label: Label.of(plain, span.layout, :plain), payload: [] }
+    return Prepared { piece: unpacked, tried, time: Clock.monotonic() - began, comparing: 0s }
   }
+
+  var packed = workspace.pack(plain, span.layout, tried)
+  time = Clock.monotonic() - began
 
   // A sample can be far off for a track that only jumps now and then, as a held sensor or a pulse
   // does. So while the link leaves time for it, other methods are judged by what they really make.
-  time = Clock.monotonic() - began
-  var size: PieceSize = if tried is :plain { plain.size } else { packed.payload.size }
   var comparing = 0s
   for method in planning.rivals(plain, span.layout, knows_lanes) {
+    size = packed.payload.size
     if method == tried or not speeds.has_time_for(method, plain.size, size, time + comparing) {
       continue
     }
 
     var rival = workspace.pack(plain, span.layout, method)
-    if rival.payload.size < size - size / min_gain {
-      size = rival.payload.size
-      swap(edit packed, edit rival)
-    }
-
+    if rival.payload.size < size - size / min_gain { swap(edit packed, edit rival) }
     workspace.reuse(rival)
     comparing = Clock.monotonic() - began - time
   }

@@ -1,4 +1,5 @@
 import ./signals
+import /test/sensors
 
 const mono: Layout = Layout { width: 2, channels: 1 }
 
@@ -26,6 +27,16 @@ test "an estimate is off by at most a twentieth of the piece" {
 test "the excerpts come from all through the piece" {
   expect_close_estimates(signals.silence(3 << 14) + signals.speech(1 << 14), mono)
   expect_close_estimates(signals.speech(1 << 14) + signals.silence(3 << 14), mono)
+}
+
+// A quick link leaves no time to compare methods.
+test "lanes aren't ruled out by sensors that only jump now and then" {
+  layout = Layout { width: 3, channels: 7 }
+  plain = sensors.tone_and_six(1)[44..][21 * each(0, 48, 20_000)..]
+    .first_items(21 * 12_483)
+    .map(byte => byte)
+  actual = piece.pack(plain, layout, :lanes).payload.size
+  expect (estimate_size(plain, layout, :lanes) - actual).abs() <= actual / 2
 }
 
 test "a short piece is measured exactly" {

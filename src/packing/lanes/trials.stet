@@ -10,6 +10,12 @@ import ./trend { Places, Trend, max_places }
 // A trend needs the first block to settle, so only the second is judged.
 pub const trial_steps = 2 * block_size
 
+// A lane's trial with no more misses than this would be written as just those.
+const max_spikes = 14
+
+// The mean square that comes to no bits.
+const silent_square: F32 = 0.06
+
 pub type Predictor = by_trend(Places) | by_resonance
 
 // The better predictor, and roughly the bits that the trend takes for a step.
@@ -65,8 +71,13 @@ pub simd fn step_bits(grid: Grid, channel: Int) -> F32 {
   filter.tune(fitting.fit(grid, channel, 0, trial_steps, 8).dials)
   filter.encode(edit rows[..block_size])
   filter.encode(edit rows[block_size..])
+  var spikes = zeros, largest = zeros
   for row in rows[8..] {
-    for k in 0..lanes { squares[k] += F32(row[k]) + 0.5 }
+    for k in 0..lanes {
+      squares[k] += F32(row[k]) + 0.5
+      spikes[k] +%= min(row[k], 1)
+      largest[k] = max(largest[k], row[k])
+    }
   }
 
   // A bell curve's mean code is 1.6 times its standard deviation.
@@ -75,7 +86,16 @@ pub simd fn step_bits(grid: Grid, channel: Int) -> F32 {
     squares[k] = deviation * deviation
   }
 
-  mean_bits(squares)
+  // A track that only jumps now and then is no bell curve. Each jump costs its place and a gamma.
+  var spike_bits = F32(0)
+  for k in 0..lanes {
+    if 0 < spikes[k] <= max_spikes {
+      spike_bits += F32(spikes[k]) * F32(2 * largest[k].bit_width() + 8)
+      squares[k] = silent_square
+    }
+  }
+
+  mean_bits(squares) + spike_bits / F32(lanes * (trial_steps - 8))
 }
 
 // The entropy of bell curves with these mean squares. A float's bits are close to its logarithm.
