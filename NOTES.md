@@ -1,7 +1,7 @@
 # Notes
 
 ## Open questions about the spec
-None.
+1. **Is a half-saved file a mix?** If a save stands still through both of the server's readings, the download is what the file held at that moment, and succeeds. The alternative is to wait until the file has gone a minute without a write, which a running recorder would never allow.
 
 ## Rules that must always hold
 1. Every sample that I download is exactly the whole number that was recorded. If it can't be, I get an error and no finished file.
@@ -38,7 +38,7 @@ None.
 - What a resumed download has kept is checked while the rest arrives. If it's wrong, the client connects again and fetches the whole file, and the server logs the first try as interrupted.
 - If stages tie, the limit is sending, and then packing. A download that's interrupted is reported only in the server's log.
 - Either end gives up on a download after five minutes of silence, or sooner if the system finds the connection dead. Neither gives up while the other is still checking what was kept, or while the server reads a touched file again. With an older client or server, the client still gives up on that after five minutes. A single read of the disk that takes over 30 s fails the download. A shutdown interrupts downloads, which can then be resumed.
-- `fetch` keeps an unfinished download as `.NAME.part`, by the name that it's to be saved under. It refuses to replace a file, or to run while another fetch has the same file in the same folder. It fails if that file is moved, removed or resized while it runs. Only a name's first 249 bytes are used there, so longer names that begin alike share that file. It's written in place, so a hard link to it changes too.
+- `fetch` keeps an unfinished download as `.NAME.part`, by the name that it's to be saved under. It refuses a folder that has no file locks. It also refuses to replace a file, or to run while another fetch has the same file in the same folder. It fails if that file is moved, removed or resized while it runs. Only a name's first 249 bytes are used there, so longer names that begin alike share that file. It's written in place, so a hard link to it changes too.
 - The exit code is 2 for a bad option or a shared folder that can't be opened, and 1 for any other failure.
 
 ## Other rules for excerpts

@@ -2,15 +2,25 @@
 // the gate doesn't run it. After `stet build`, run it in an empty folder, with the full path of
 // tmp/main in PROGRAM.
 import exec
+import file_details
 import io
 import net
+import random
+import system { FileTime }
 import tasks
+import /test/sensors
 import /test/timing { Change, Link, Report, Usage, bursty, distant, even, time_allowed }
 
 const server_port: net.Port = 7410
 const relay_port: net.Port = 7411
 
 const max_tries = 30
+
+// A file that was just written would be read twice.
+fn share(file: [u8]) {
+  io.save("lab/tones.wav", file)
+  file_details.set_times("lab/tones.wav", FileTime.from_seconds(0), FileTime.from_seconds(0))
+}
 
 // Fetches the file over the link, or else straight from the server, and checks the copy and the
 // times. If what's kept `is_stale`, one of its bytes is wrong.
@@ -125,6 +135,37 @@ fn check_starved_client(program: Str) {
   }
 }
 
+// The middle one of five.
+fn usual_report(program: Str, file: [u8], link: Link) -> Report {
+  reports = List.filled_by(5, _ => fetch_once(program, file, link, 0, false).0)
+  reports.sorted_by(report => report.elapsed)[2]
+}
+
+// Six held sensors leave a link of 125 MB/s nearly idle, and faint noise in 256 channels fills it.
+// Each takes long enough to be timed.
+fn check_rough_links(program: Str) {
+  var rng = random.new(1)
+  speed = 125_000_000
+  for is_full in [false, true] {
+    file = if is_full {
+      sensors.recording(1000, 2, 256, 600_000, (_, _) => F64(rng.below(7) - 3))
+    } else {
+      sensors.recording(48_000, 3, 6, 1200 * 48_000, (frame, channel) => {
+        2_000_000.0 * sensors.held(frame, 48_000, 192, 10 + channel)
+      })
+    }
+
+    share(file)
+    for link in [timing.ticking(speed), timing.jittery(speed)] {
+      smooth = usual_report(program, file, Link { ..link, tick: 0s, jitter: 0s })
+      rough = usual_report(program, file, link)
+      if rough.elapsed > smooth.elapsed * 4 / 3 { panic("a rough link slowed a download") }
+      if (rough.limit == "sending") != is_full { panic("a rough link was misjudged") }
+      if is_full and not rough.is_true_to(link) { panic("a rough link was mistimed") }
+    }
+  }
+}
+
 // The processor time that a process has used, in hundredths of a second.
 fn ticks_of(pid: Int) -> Int {
   fields = io.read_text("/proc/{pid}/stat").words().list()
@@ -149,7 +190,7 @@ fn main() {
   file = timing.tones(1200)
   io.make_folders("lab")
   io.make_folders("home")
-  io.save("lab/tones.wav", file)
+  share(file)
   command = exec.any_program(program, [
     "serve",
     "--listen",
@@ -211,5 +252,6 @@ fn main() {
     panic("a fast link was kept waiting")
   }
 
+  check_rough_links(program)
   if exec.stop(server, :term, 10s) is not :exited(0) { panic("the server didn't stop cleanly") }
 }

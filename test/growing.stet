@@ -1,4 +1,5 @@
-// Runs the built server and client on three minutes of noise, while a recorder adds to it.
+// Runs the built server and client on three minutes of noise, while a recorder adds to it or trims
+// it.
 import exec
 import io
 import net
@@ -140,6 +141,37 @@ fn Lab.check_stopping_on_the_way(self) {
   if not report.contains("saved 47892644 bytes: kept 0,") { panic("an older end was kept") }
 }
 
+// The recorder has reserved 6 MB, and cuts its file to `size` on the way.
+fn Lab.fetch_during_cut(self, style: Style, size: Size) -> exec.RunResult {
+  live = begin(style)
+  live.cut_to(live.file_size() + 6_000_000)
+  tasks.all(
+    () => @fetch("--start 10 --end 70 --as b.wav"),
+    () => {
+      wait_for_first_piece()
+      live.cut_to(size)
+    },
+  ).0
+}
+
+fn Lab.check_trims(self) {
+  for (style, size) in [(Style.leaves_sizes, 47_628_044), (Style.updates_wav, 20_000_044)] {
+    _ = checked(@fetch_during_cut(style, size), "b.wav", 441_000, 3_087_000)
+  }
+
+  check_changed(@fetch_during_cut(:updates_wav, 10_000_044))
+}
+
+fn Lab.check_short_header(self) {
+  Recorder { ..begin(:updates_wav), data_size: rate * frame_size }.write_sizes()
+  result = @fetch("--start 0 --as b.wav")
+  _ = checked(result, "b.wav", 0, rate)
+  if result.error
+      != "warning: 47363400 bytes of the file lie past the samples that its header gives\n".bytes {
+    panic("a short header wasn't warned of")
+  }
+}
+
 fn Lab.check_lists(self, live: Recorder) {
   tasks.cancel_when(
     () => for _ in 0..300 {
@@ -182,6 +214,8 @@ fn main() {
 
   lab.check_stopping_on_the_way()
   check_changed(lab.fetch_during((edit live) => live.cut_to(264_644)))
+  lab.check_trims()
+  lab.check_short_header()
   for style in Style.all { lab.check_lists(begin(style)) }
 
   if exec.stop(server, :term, 10s) is not :exited(0) { panic("the server didn't stop cleanly") }
