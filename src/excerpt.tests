@@ -1,4 +1,4 @@
-import ./forms { Fmt, chunk, cues, riff, steps, steps_fmt }
+import /test/wav_files { Fmt, chunk, cues, riff, steps, steps_fmt }
 import ./packing/signals { noise }
 
 fn excerpt_of(file: [u8], start: Str?, end: Str?, channels: Str? = none) -> Excerpt {

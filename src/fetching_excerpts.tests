@@ -7,7 +7,7 @@ import server/scenarios {
   CommandResult, start, wait, listen_at, main_host, read_file_bytes, run_command, start_command,
   write_bytes,
 }
-import ./forms { Fmt, chunk, cues, rf64, riff, steps, steps_fmt }
+import /test/wav_files { Fmt, chunk, cues, rf64, riff, steps, steps_fmt }
 import ./links { Counter, Ends, Reads }
 import ./main
 

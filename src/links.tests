@@ -5,7 +5,7 @@ import net
 import sim
 import system
 import server/scenarios { checkpoint, read_file_bytes, run_command, wait }
-import ./forms
+import /test/wav_files
 import ./main
 import ./packing/layout
 import ./packing/signals
@@ -173,7 +173,7 @@ test "an excerpt's link carries only its own samples, packed, and is timed truly
     (each(even(1_000_000), bursty(5_000_000), distant(1_000_000, 300ms)), each(0, 999_999))
   sim.set_max_delay(0ms)
   file = tones(60)
-  excerpt = forms.Fmt { rate: 48_000 }.file(timing.first_channel(file[44..]))
+  excerpt = wav_files.Fmt { rate: 48_000 }.file(timing.first_channel(file[44..]))
   scenarios.run(
     main.main,
     settings: ["serve", "--listen", "127.0.0.1:8090", "--recordings", "lab"],

@@ -11,7 +11,7 @@ import server/scenarios {
   send_sigterm, start, start_command, wait, write_bytes,
 }
 import ./fingerprint
-import ./forms { Fmt, steps, steps_fmt }
+import /test/wav_files { Fmt, steps, steps_fmt }
 import ./links { Counter, Ends, Reads }
 import ./packing/layout { Layout }
 import ./packing/piece { Method, Piece }

@@ -4,7 +4,7 @@ import io
 import sim
 import system { FileTime }
 import server/scenarios { main_host, read_file_bytes, start_command, wait, write_file }
-import ./forms { steps_fmt }
+import /test/wav_files { steps_fmt }
 import ./links { Counter, Ends, Reads }
 import ./main
 import /test/recorder { noise }

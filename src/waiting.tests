@@ -6,7 +6,7 @@ import server/scenarios {
   Checkpoint, HostProcess, checkpoint, close, main_host, read_file_bytes, start_command, wait,
   write_bytes, write_file,
 }
-import ./forms
+import /test/wav_files
 import ./links { Counter, Ends, Reads }
 import ./main
 import ./packing/signals { silence, wav }
@@ -180,8 +180,8 @@ test "a second after forty clients hang up on a resume, the server is idle, and 
 test "the server stops reading headers for a client that hangs up on a long list" {
   with_disks(Ends { read_ms: 200 }, Ends {}, () => {
     // Each of these takes 20 reads.
-    padding = List.filled(20, forms.chunk("JUNK", silence(3000))).join([])
-    for i in 0..10 { write_file("lab/{i}", forms.riff(padding)) }
+    padding = List.filled(20, wav_files.chunk("JUNK", silence(3000))).join([])
+    for i in 0..10 { write_file("lab/{i}", wav_files.riff(padding)) }
 
     since = checkpoint()
     _ = write_bytes("a", Request.long_list.line(), 5s)
@@ -227,7 +227,7 @@ test "the server stops reading for a client that hangs up at any point, whicheve
 fn add_wide_recording(pieces: Int) {
   write_file(
     "lab/wide",
-    forms.Fmt { channels: 64 }.file(List.filled(pieces, signals.tongue(1 << 20)).join([])),
+    wav_files.Fmt { channels: 64 }.file(List.filled(pieces, signals.tongue(1 << 20)).join([])),
   )
 }
 
@@ -236,7 +236,7 @@ test "an excerpt finishes however slowly the server reads, and however few chann
   with_disks(Ends { read_ms: 29_000 }, Ends {}, () => {
     add_wide_recording(3)
     file = read_file_bytes("lab/wide") else panic("it was just written")
-    excerpt = forms.Fmt {}.file(file[44..].chunks(128).map(frame => copy frame[..2]).join([]))
+    excerpt = wav_files.Fmt {}.file(file[44..].chunks(128).map(frame => copy frame[..2]).join([]))
     kept = each(0, 90_000)
     write_file("home/.b.part", excerpt[..kept])
     client = start_command("fetch wide --channels 1 --as b --from 127.0.0.1:9000 --into home")

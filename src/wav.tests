@@ -1,4 +1,4 @@
-import ./forms { Fmt, chunk, cues, rf64, riff }
+import /test/wav_files { Fmt, chunk, cues, rf64, riff }
 
 fn samples_of(file: [u8]) -> Samples? {
   find_samples(file.size, (at, edit bytes) => bytes.copy_from(file[at..at + bytes.size]))

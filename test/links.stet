@@ -12,6 +12,7 @@ import tasks
 import ./recorder
 import ./sensors
 import ./timing { Report }
+import ./wav_files { Fmt }
 
 const rate = 16_000  // samples a second
 
@@ -32,15 +33,8 @@ fn ten_seconds() -> List<u8> {
 
 fn save_recording(path: Path, seconds: Int) {
   part = ten_seconds()
-  var header = copy "RIFF".bytes
-  header.put_le32(u32(36 + seconds * rate * 6))
-  header.extend("WAVEfmt ")
-  for word in [16, 1 | (3 << 16), rate, rate * 6, 6 | (16 << 16)] { header.put_le32(u32(word)) }
-
-  header.extend("data")
-  header.put_le32(u32(seconds * rate * 6))
   io.save_with(path, durable: false, add => {
-    add(header)
+    add(Fmt { rate, channels: 3 }.header(seconds * rate * 6))
     for _ in 0..seconds / 10 { add(part) }
   })
 }
@@ -105,11 +99,9 @@ fn check_excerpt(
   port: net.Port,
   relay_port: net.Port,
 ) {
-  var ending = timing.tones(10)
+  ending = timing.tones(10)
   data_size = 120 * (ending.size - 44)
-  ending.store_le32(4, u32(36 + data_size))
-  ending.store_le32(40, u32(data_size))
-  io.save("lab/session.wav", ending[..44])
+  io.save("lab/session.wav", timing.tones_fmt.header(data_size))
   io.open_to_write("lab/session.wav").write_at(44 + data_size - (ending.size - 44), ending[44..])
 
   // A file that was just written would be read twice.

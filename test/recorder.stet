@@ -1,6 +1,7 @@
 // A recorder that writes straight into the shared folder, for tests of growing recordings.
 import io
 import random
+import ./wav_files { Fmt }
 
 // Three 16-bit channels.
 pub const rate = 44_100
@@ -27,30 +28,9 @@ fn random_bytes(count: Size) -> List<u8> {
   List.filled_by(count, _ => u8(rng.below(256)))
 }
 
-// `tail_size` is that of any chunks after the samples.
-fn header(is_rf64: Bool, channels: Int, data_size: Size, tail_size: Size = 0) -> List<u8> {
-  var format = copy "fmt ".bytes
-  for word in [16, 1 | (channels << 16), rate, 2 * channels * rate, (2 * channels) | (16 << 16)] {
-    format.put_le32(u32(word))
-  }
-
-  if not is_rf64 {
-    riff_size = u32(36 + data_size + tail_size)
-    return concat(["RIFF", riff_size.le_bytes(), "WAVE", format, "data", u32(data_size).le_bytes()])
-  }
-
-  var sizes = copy "ds64".bytes
-  sizes.put_le32(28)
-  for size in [72 + data_size + tail_size, data_size, data_size / (2 * channels)] {
-    sizes.put_le64(u64(size))
-  }
-
-  concat(["RF64", [u8(0xff); 4], "WAVE", sizes, [u8(0); 4], format, "data", [u8(0xff); 4]])
-}
-
 // What an excerpt of a recorder's file should save.
 pub fn excerpt(first: Size, end: Size, channels: [Int] = [1, 2, 3]) -> List<u8> {
-  var file = header(false, channels.size, 2 * channels.size * (end - first))
+  var file = Fmt { rate, channels: u16(channels.size) }.header(2 * channels.size * (end - first))
   for frame in noise(first * frame_size, end * frame_size).chunks(frame_size) {
     for channel in channels { file.extend(frame[2 * channel - 2..2 * channel]) }
   }
@@ -71,7 +51,9 @@ pub fn Recorder.contents(self) -> List<u8> {
 }
 
 fn Recorder.true_header(self) -> List<u8> {
-  header(@style is :updates_rf64, 3, @data_size, @tail_size)
+  format = Fmt { rate, channels: 3 }
+  if @style is :updates_rf64 { return format.rf64_header(@data_size, @tail_size) }
+  format.header(@data_size, @tail_size)
 }
 
 pub fn Recorder.file_size(self) -> Size { @true_header().size + @data_size + @tail_size }
@@ -88,7 +70,7 @@ pub fn Recorder.add(edit self, frames: Size) {
 }
 
 pub fn Recorder.add_cues(edit self) {
-  cues = concat(["cue ", u32(28).le_bytes(), [u8(1); 28]])
+  cues = wav_files.cues()
   @write_at(@file_size(), cues)
   @tail_size += cues.size
 }

@@ -1,6 +1,7 @@
 // Recordings whose tracks stand still between one reading or pulse and the next.
 import math { tau }
 import random
+import ./wav_files { Fmt }
 
 // A WAV file with the usual header. `level` is given a frame and a channel, both counted from 0.
 pub fn recording(
@@ -10,16 +11,8 @@ pub fn recording(
   frames: Int,
   level: fn(Int, Int) -> F64,
 ) -> List<u8> {
-  frame_size = width * channels
-  var file = copy "RIFF".bytes
-  file.put_le32(u32(36 + frames * frame_size))
-  file.extend("WAVEfmt ")
-  for word in [16, 1 | (channels << 16), rate, rate * frame_size, frame_size | (width << 19)] {
-    file.put_le32(u32(word))
-  }
-
-  file.extend("data")
-  file.put_le32(u32(frames * frame_size))
+  format = Fmt { rate: u32(rate), width: u16(width), channels: u16(channels) }
+  var file = format.header(frames * width * channels)
   for frame in 0..frames {
     for channel in 0..channels {
       sample = level(frame, channel).round().to_int() else panic("a level is finite")

@@ -4,6 +4,9 @@ import net
 import queue { Queue }
 import random
 import tasks
+import ./wav_files { Fmt }
+
+pub const tones_fmt = Fmt { channels: 7, rate: 48_000 }
 
 // Seven channels at 48 kHz: a tone of 200 Hz with a little noise, and sines of 1 to 6 Hz. Lanes
 // pack it to a fourteenth, and planes to a sixth.
@@ -22,13 +25,7 @@ pub fn tones(seconds: Size) -> List<u8> {
     }
   }
 
-  var file = copy "RIFF".bytes
-  file.put_le32(u32(36 + seconds * second.size))
-  file.extend("WAVEfmt ")
-  for word in [16, 1 | (7 << 16), 48_000, second.size, 14 | (16 << 16)] { file.put_le32(u32(word)) }
-
-  file.extend("data")
-  file.put_le32(u32(seconds * second.size))
+  var file = tones_fmt.header(seconds * second.size)
   for _ in 0..seconds { file.extend(second) }
 
   file

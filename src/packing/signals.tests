@@ -1,5 +1,6 @@
 // Made-up recordings for tests. Each is `count` 16-bit samples.
 import random
+import /test/wav_files { Fmt }
 
 fn to_bytes(count: Size, sample: fn(Int) -> Int) -> List<u8> {
   var bytes = List<u8>()
@@ -34,18 +35,5 @@ pub fn speech(count: Size) -> List<u8> {
 
 // A WAV file with the usual header of 44 bytes.
 pub fn wav(samples: [u8], width: u16 = 2, channels: u16 = 1) -> List<u8> {
-  var file = copy "RIFF".bytes
-  file.put_le32(u32(36 + samples.size))
-  file.extend("WAVEfmt ")
-  file.put_le32(16)
-  file.put_le16(1)
-  file.put_le16(channels)
-  file.put_le32(16_000)
-  file.put_le32(16_000 * u32(width) * channels)
-  file.put_le16(width * channels)
-  file.put_le16(8 * width)
-  file.extend("data")
-  file.put_le32(u32(samples.size))
-  file.extend(samples)
-  file
+  Fmt { rate: 16_000, width, channels }.file(samples)
 }

@@ -1,4 +1,5 @@
-// WAV and RF64 files for tests, put together chunk by chunk.
+// WAV and RF64 files for tests, put together chunk by chunk. Nothing here comes from
+// src/wav.stet, which these files are to check.
 
 // With its padding. `size` is what it says of itself, if that isn't the truth.
 pub fn chunk(name: Str, body: [u8], size: u32? = none) -> List<u8> {
@@ -37,14 +38,32 @@ pub fn Fmt.extensible_chunk(self, speakers: u32 = 3) -> List<u8> {
   ]))
 }
 
-// With the usual header of 44 bytes.
-pub fn Fmt.file(self, samples: [u8]) -> List<u8> { riff(@chunk() + chunk("data", samples)) }
+// The usual 44 bytes that come before `data_size` bytes of samples. `tail_size` more follow those.
+pub fn Fmt.header(self, data_size: Size, tail_size: Size = 0) -> List<u8> {
+  chunks = concat(["WAVE", @chunk(), chunk("data", [], size: u32(data_size))])
+  chunk("RIFF", chunks, size: u32(chunks.size + data_size + tail_size))
+}
+
+// The same for an RF64 file, in 80 bytes.
+pub fn Fmt.rf64_header(self, data_size: Size, tail_size: Size = 0) -> List<u8> {
+  var header = rf64(u64(data_size), @chunk() + chunk("data", [], size: 0xffff_ffff))
+  header.store_le64(20, u64(header.size - 8 + data_size + tail_size))
+  header.store_le64(36, u64(data_size / (@width * @channels)))
+  header
+}
+
+// With the usual header, and any padding.
+pub fn Fmt.file(self, samples: [u8]) -> List<u8> {
+  padding = List.filled(samples.size % 2, u8(0))
+  concat([@header(samples.size, padding.size), samples, padding])
+}
 
 pub fn cues() -> List<u8> { chunk("cue ", List.filled(28, u8(1))) }
 
 pub const steps_fmt = Fmt { channels: 3, rate: 44_100 }
 
-// The samples of the ticket's steps.wav, in these frames and channels.
+// Some frames and channels of two seconds in `steps_fmt`. Each channel counts the frames up to
+// 10,000 and again, in a range of its own, so a sample shows where it came from.
 pub fn steps(first: Int = 0, end: Int = 88_200, channels: [Int] = [1, 2, 3]) -> List<u8> {
   var samples = List<u8>()
   for frame in first..end {
