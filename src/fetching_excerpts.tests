@@ -1,6 +1,4 @@
 // These tests run the real main at both ends, and fetch excerpts.
-import file_details
-import io
 import sim
 import tasks
 import server/scenarios {
@@ -8,24 +6,14 @@ import server/scenarios {
   write_bytes,
 }
 import /test/wav_files { Fmt, chunk, cues, rf64, riff, steps, steps_fmt }
-import ./links { Counter, Ends, Reads }
+import ./scenes/lab {
+  Record, Relay, fetch, fetch_command, list, overwrite_quietly, stepwise, with_server,
+}
+import ./scenes/slow_disk { Counter, Reads }
 import ./main
 
 with scenarios
-with Reads = Counter {}
-
-fn with_server(files: [(Str, [u8])], scenario: fn()) {
-  scenarios.run(
-    main.main,
-    settings: ["serve", "--listen", "127.0.0.1:8090", "--recordings", "lab"],
-    files: files,
-    scenario,
-  )
-}
-
-fn fetch(arguments: Str) -> CommandResult {
-  run_command("fetch {arguments} --from 127.0.0.1:8090 --into home")
-}
+with Reads = Counter {}, Relay = Record {}
 
 fn saved(name: Str) -> List<u8> { read_file_bytes("home/{name}") else panic("it wasn't saved") }
 
@@ -207,8 +195,7 @@ test "nothing else about a short header brings a warning" {
 
     expect fetch("a --channels 4 --as c").stderr
       == "squeeze: there's no such channel: the recording has 3\n"
-    expect run_command("list --long --from 127.0.0.1:8090")
-      == CommandResult { stdout: "2264644 1.000 44100 3 a\n" }
+    expect list("--long") == CommandResult { stdout: "2264644 1.000 44100 3 a\n" }
   })
 }
 
@@ -341,46 +328,24 @@ test "of two excerpts that are fetched at once under one name, one is saved whol
   })
 }
 
-// Writes over lab/a, and puts its modification time back.
-fn overwrite_quietly(contents: [u8]) {
-  main_host().edit_disk(disk => with Fs, Disk, FileInfo, FileControl = edit disk {
-    {
-      file = io.Folder.open_to_edit("lab").open_to_write("a")
-      modified = file.stat().modified
-      file.write_at(0, contents)
-      file_details.set_metadata(file, modified: modified)
-    } catch e {
-      panic("{e}")
-    }
-  })
-}
-
-// Each read takes the server 10 ms, so the recording can be changed between any two.
 test "a finished excerpt is of one version of the recording, header and all" {
   set_time_limit(120s)
-  sim.set_max_delay(0ms)
   versions = [10, 20].map(
     rate => Fmt { channels: 2, width: 1, rate: u32(rate) }.file(List.filled(600_000, u8(rate)))
   )
   excerpts =
     [10, 20].map(rate => Fmt { width: 1, rate: u32(rate) }.file(List.filled(300_000, u8(rate))))
   (kept, is_changed, pause) = (each(0, 100_000), each(true, false), 5ms + 10ms * each(0..7))
-  scenarios.run(
-    () => with Disk = Ends { read_ms: 10 } { main.main() },
-    settings: ["serve", "--listen", "127.0.0.1:8090", "--recordings", "lab"],
-    files: [("lab/a", versions[0]), ("home/.b.part", excerpts[0][..kept])],
-    () => {
-      links.let_files_age()
-      client = start_command("fetch a --channels 2 --as b --from 127.0.0.1:8090 --into home")
-      while Reads.count() == 0 { wait(1ms) }
+  with_server([("lab/a", versions[0]), ("home/.b.part", excerpts[0][..kept])], stepwise, () => {
+    client = start_command(fetch_command("a --channels 2 --as b"))
+    while Reads.count() == 0 { wait(1ms) }
 
-      wait(pause)
-      overwrite_quietly(versions[if is_changed { 1 } else { 0 }])
-      if client.wait_for_exit(5s) == 0 {
-        expect excerpts.has(saved("b"))
-      } else {
-        expect is_changed and client.stderr().contains("the file changed")
-      }
-    },
-  )
+    wait(pause)
+    overwrite_quietly([0], versions[if is_changed { 1 } else { 0 }])
+    if client.wait_for_exit(5s) == 0 {
+      expect excerpts.has(saved("b"))
+    } else {
+      expect is_changed and client.stderr().contains("the file changed")
+    }
+  })
 }

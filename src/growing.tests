@@ -3,12 +3,12 @@ import sim
 import server/scenarios {
   CommandResult, HostProcess, main_host, read_file_bytes, start_command, wait, write_file,
 }
-import ./links { Counter, Ends, Reads }
-import ./main
+import ./scenes/slow_disk { Counter, Reads }
+import ./scenes/lab { Record, Relay, fetch_command, stepwise, with_server }
 import /test/recorder { Recorder, Style, excerpt, frame_size, rate }
 
 with scenarios
-with Reads = Counter {}
+with Reads = Counter {}, Relay = Record {}
 
 // The recording has three seconds at first, and perhaps part of another frame.
 const first_frames = 3 * rate
@@ -17,19 +17,10 @@ fn recorder_of(style: Style, spare_bytes: Size = 0) -> Recorder {
   Recorder { name: "live.wav", style, data_size: first_frames * frame_size + spare_bytes }
 }
 
-// Each read takes the server 10 ms, so the recorder can write during any of them.
-fn with_server(take live: Recorder, scenario: fn(edit Recorder)) {
-  sim.set_max_delay(0ms)
+// The recorder can write during any of the server's reads.
+fn with_recorder(take live: Recorder, scenario: fn(edit Recorder)) {
   contents = live.contents()
-  scenarios.run(
-    () => with Disk = Ends { read_ms: 10 } { main.main() },
-    settings: ["serve", "--listen", "127.0.0.1:8090", "--recordings", "lab"],
-    files: [("lab/live.wav", contents)],
-    () => {
-      links.let_files_age()
-      scenario(edit live)
-    },
-  )
+  with_server([("lab/live.wav", contents)], stepwise, () => scenario(edit live))
 }
 
 type Action = add(frames: Size) | write_sizes | add_cues | cut_to(size: Size) | overwrite(at: Size)
@@ -63,9 +54,7 @@ fn Recorder.run_until_exit(edit self, client: HostProcess) -> CommandResult {
   panic("the command is still running")
 }
 
-fn start_fetch(options: Str) -> HostProcess {
-  start_command("fetch live.wav {options} --from 127.0.0.1:8090 --into home")
-}
+fn start_fetch(options: Str) -> HostProcess { start_command(fetch_command("live.wav {options}")) }
 
 // Returns once the first piece has arrived.
 fn start_on_the_way(options: Str) -> HostProcess {
@@ -94,7 +83,7 @@ fn Recorder.has_lasted(self, seconds: Str, frames: Size) -> Bool {
 }
 
 test "a long list gives a growing recording's length so far" {
-  with_server(recorder_of(each(Style.all)), (edit live) => {
+  with_recorder(recorder_of(each(Style.all)), (edit live) => {
     for _ in 0..3 {
       frames = live.data_size / frame_size
       listed = live.run_until_exit(start_command("list --long --from 127.0.0.1:8090")).stdout
@@ -105,7 +94,7 @@ test "a long list gives a growing recording's length so far" {
 }
 
 test "a start beyond a growing recording is refused at once, with the length so far" {
-  with_server(recorder_of(each(Style.all)), (edit live) => {
+  with_recorder(recorder_of(each(Style.all)), (edit live) => {
     result = live.run_until_exit(start_fetch("--start 999 --as d.wav"))
     length = result.stderr.strip_prefix("squeeze: the stretch has no frames: the recording lasts ")
       else panic("{result.stderr}")
@@ -114,7 +103,7 @@ test "a start beyond a growing recording is refused at once, with the length so 
 }
 
 test "an excerpt finishes though the recorder runs throughout" {
-  with_server(recorder_of(each(Style.all)), (edit live) => {
+  with_recorder(recorder_of(each(Style.all)), (edit live) => {
     result = live.run_until_exit(start_fetch("--start 0.5 --end 2.5 --channels 3,1 --as b.wav"))
     expect_saved(result.stdout, 22_050, 110_250, [3, 1])
   })
@@ -122,7 +111,7 @@ test "an excerpt finishes though the recorder runs throughout" {
 
 test "an excerpt ends with the last whole frame that there was when it began" {
   options = each("--start 0", "--end 999")
-  with_server(recorder_of(each(Style.all), spare_bytes: each(0, 3)), (edit live) => {
+  with_recorder(recorder_of(each(Style.all), spare_bytes: each(0, 3)), (edit live) => {
     expect_saved(live.run_until_exit(start_on_the_way(options)).stdout, 0, first_frames)
   })
 }
@@ -130,7 +119,7 @@ test "an excerpt ends with the last whole frame that there was when it began" {
 test "an excerpt finishes if the recorder stops on the way, and the next one has the rest" {
   added = each(0, rate)
   ending: List<Action> = each([:write_sizes], [:write_sizes, :add_cues], [:add_cues, :write_sizes])
-  with_server(recorder_of(each(Style.all)), (edit live) => {
+  with_recorder(recorder_of(each(Style.all)), (edit live) => {
     client = start_on_the_way("--start 0")
     live.act(:add(added))
     for action in ending { live.act(action) }
@@ -143,7 +132,7 @@ test "an excerpt finishes if the recorder stops on the way, and the next one has
 }
 
 test "an excerpt resumes while the recorder runs" {
-  with_server(recorder_of(each(Style.all)), (edit live) => {
+  with_recorder(recorder_of(each(Style.all)), (edit live) => {
     write_file("home/.b.wav.part", excerpt(22_050, 110_250, [3, 1])[..100_001])
     result = live.run_until_exit(start_fetch("--start 0.5 --end 2.5 --channels 3,1 --as b.wav"))
     expect_saved(result.stdout, 22_050, 110_250, [3, 1])
@@ -154,7 +143,7 @@ test "an excerpt resumes while the recorder runs" {
 // The recording grows between the two tries too, and the report has to be of the second.
 test "an excerpt whose end has moved starts again" {
   is_running = each(false, true)
-  with_server(recorder_of(each(Style.all)), (edit live) => {
+  with_recorder(recorder_of(each(Style.all)), (edit live) => {
     write_file("home/.b.wav.part", excerpt(0, first_frames)[..100_001])
     live.act(:add(rate))
     client = start_fetch("--start 0 --as b.wav")
@@ -169,7 +158,7 @@ test "an excerpt whose end has moved starts again" {
 
 test "a whole fetch of a growing file fails" {
   options = each("", "--as b.wav")
-  with_server(recorder_of(each(Style.all)), (edit live) => {
+  with_recorder(recorder_of(each(Style.all)), (edit live) => {
     result = live.run_until_exit(start_fetch(options))
     expect result.exit_code == 1
     expect_changed(result.stderr)
@@ -184,7 +173,7 @@ fn expect_saved_only_if(is_saved: Bool, client: HostProcess, end: Size) {
 
 test "an excerpt finishes if the recorder gives back reserved space, or half a frame" {
   spare = each(3, 600_000)
-  with_server(recorder_of(each(Style.all)), (edit live) => {
+  with_recorder(recorder_of(each(Style.all)), (edit live) => {
     live.act(:cut_to(live.file_size() + spare))
     client = start_on_the_way("--end 3")
     live.act(:cut_to(live.file_size()))
@@ -194,7 +183,7 @@ test "an excerpt finishes if the recorder gives back reserved space, or half a f
 
 test "a file that gets shorter stops only an excerpt that has lost some of its frames" {
   (seconds, lost) = (each(2, 3), each(1, rate * frame_size, rate * frame_size + 1))
-  with_server(recorder_of(each(Style.all)), (edit live) => {
+  with_recorder(recorder_of(each(Style.all)), (edit live) => {
     client = start_on_the_way("--end {seconds}")
     live.act(:cut_to(live.file_size() - lost))
     expect_saved_only_if(seconds == 2 and lost <= rate * frame_size, client, seconds * rate)
@@ -203,7 +192,7 @@ test "a file that gets shorter stops only an excerpt that has lost some of its f
 
 test "a header's size that gets smaller stops only an excerpt that it no longer covers" {
   (seconds, lost) = (each(2, 3), each(1, rate, rate + 1))
-  with_server(recorder_of(each(Style.updates_wav, Style.updates_rf64)), (edit live) => {
+  with_recorder(recorder_of(each(Style.updates_wav, Style.updates_rf64)), (edit live) => {
     client = start_on_the_way("--end {seconds}")
     live.data_size -= lost * frame_size
     live.act(:write_sizes)
@@ -212,7 +201,7 @@ test "a header's size that gets smaller stops only an excerpt that it no longer 
 }
 
 test "a whole fetch fails if its file is trimmed at all" {
-  with_server(recorder_of(:updates_wav, spare_bytes: 3), (edit live) => {
+  with_recorder(recorder_of(:updates_wav, spare_bytes: 3), (edit live) => {
     client = start_on_the_way("")
     live.act(:cut_to(live.file_size() - 3))
     expect_saved_only_if(false, client, first_frames)
@@ -221,7 +210,7 @@ test "a whole fetch fails if its file is trimmed at all" {
 
 // Editing `files` changes none of a file's times, like a write within one tick of the disk's clock.
 test "an excerpt fails if a longer recording is written over its own, though only the size shows it" {
-  with_server(recorder_of(:leaves_sizes), (edit live) => {
+  with_recorder(recorder_of(:leaves_sizes), (edit live) => {
     client = start_on_the_way("--start 0")
     longer = live.contents()[..44] + recorder.noise(1, live.data_size + 601)
     wait(10ms)
@@ -233,7 +222,7 @@ test "an excerpt fails if a longer recording is written over its own, though onl
 
 test "chunks that passed for samples until the sizes were written stop only an excerpt with them" {
   has_cues = each(false, true)
-  with_server(recorder_of(:leaves_sizes), (edit live) => {
+  with_recorder(recorder_of(:leaves_sizes), (edit live) => {
     live.act(:add_cues)
     client = start_on_the_way(if has_cues { "--start 0" } else { "--end 3" })
     live.act(:write_sizes)
@@ -242,7 +231,7 @@ test "chunks that passed for samples until the sizes were written stop only an e
 }
 
 test "several excerpts and a list go on at once while the recorder runs" {
-  with_server(recorder_of(each(Style.all)), (edit live) => {
+  with_recorder(recorder_of(each(Style.all)), (edit live) => {
     clients = [1, 2, 3].map(channel => start_fetch("--end 3 --channels {channel} --as {channel}"))
     listed = live.run_until_exit(start_command("list --long --from 127.0.0.1:8090")).stdout
     expect listed.ends_with(" 44100 3 live.wav\n")
@@ -280,7 +269,7 @@ fn sound_in(path: Str) -> Sound {
 }
 
 fn check_steps(style: Style, kept: Size, steps: Steps) {
-  with_server(recorder_of(style), (edit live) => {
+  with_recorder(recorder_of(style), (edit live) => {
     write_file("home/.b.wav.part", excerpt(0, first_frames)[..kept])
     var versions: List<Sound> = [sound_in("lab/live.wav")]
     client = start_fetch("--start 0 --as b.wav")
@@ -333,19 +322,22 @@ type Delay = Int where 0 <= it <= 100      // milliseconds
 
 // The excerpt is all that the recorder has made. Each trim leaves at most that much after it.
 fn check_trims(style: Style, seconds: Str, frames: Size, kept: Size, trims: [(Delay, Spare)]) {
-  with_server(Recorder { name: "live.wav", style, data_size: frames * frame_size }, (edit live) => {
-    var spare = 300_000
-    live.act(:cut_to(live.file_size() + spare))
-    write_file("home/.b.wav.part", excerpt(0, frames).first_items(kept))
-    client = start_fetch("--end {seconds} --as b.wav")
-    for (pause, left) in trims {
-      wait(1ms * pause)
-      spare = min(spare, left)
+  with_recorder(
+    Recorder { name: "live.wav", style, data_size: frames * frame_size },
+    (edit live) => {
+      var spare = 300_000
       live.act(:cut_to(live.file_size() + spare))
-    }
+      write_file("home/.b.wav.part", excerpt(0, frames).first_items(kept))
+      client = start_fetch("--end {seconds} --as b.wav")
+      for (pause, left) in trims {
+        wait(1ms * pause)
+        spare = min(spare, left)
+        live.act(:cut_to(live.file_size() + spare))
+      }
 
-    expect_saved_only_if(true, client, frames)
-  })
+      expect_saved_only_if(true, client, frames)
+    },
+  )
 }
 
 type Trims = List<(Delay, Spare)> where it.size <= 3

@@ -1,12 +1,11 @@
 // These tests run the real main at both ends of a simulated link, and check what it reports. Work
 // takes no time here, and the simulated network carries only 64 MB/s, so the choice of methods and
 // quicker links are left to scripts.
-import net
 import sim
-import system
 import server/scenarios { checkpoint, read_file_bytes, run_command, wait }
 import /test/wav_files
-import ./main
+import ./scenes/lab { Record, Relay, Setup, link_port, with_server }
+import ./scenes/slow_disk { Counter, Reads, SlowDisk }
 import ./packing/layout
 import ./packing/signals
 import ./stages { Stage, Times }
@@ -16,117 +15,23 @@ import /test/timing {
 }
 
 with scenarios
+with Reads = Counter {}, Relay = Record {}
 
-// Keeps what the latest relay did.
-shared port Relay = Record { keep, ended_at }
-type Record { usage: Usage = Usage {} }
-
-fn Record.keep(edit self, usage: Usage) { @usage = usage }
-
-fn Record.ended_at(self) -> MonotonicTime { @usage.handed_at }
-
-with Relay = Record {}, Reads = Counter {}
-
-// The milliseconds that the server takes to read a piece, and the client to write one and to sync
-// its file.
-pub data Ends { read_ms: Int = 0, write_ms: Int = 0, sync_ms: Int = 0 }
-
-// A file that was just written is read twice, whatever then happens to it.
-pub fn let_files_age() { wait(2m) }
-
-// Counts the reads that have begun.
-pub shared port Reads = Counter { add, count }
-pub data Counter { total: Int = 0 }
-
-fn Counter.add(edit self) { @total += 1 }
-
-fn Counter.count(self) -> Int { @total }
-
-fn Ends.sync_time(self, file: system.OpenFile) -> Duration {
-  if Disk.stat_file(file) is :ok(stat) and stat.kind is :file { 1ms * @sync_ms } else { 0s }
-}
-
-pub Ends is Disk {
-  fn read_at_yielding(
-    self,
-    file: system.OpenFile,
-    at: Int,
-    edit into: [u8],
-  ) -> Disk.read_at_yielding {
-    Reads.add()
-    _ = Timer.sleep(1ms * @read_ms)
-    Disk.read_at_yielding(file, at, edit into)
-  }
-
-  fn read_at(self, file: system.OpenFile, at: Int, edit into: [u8]) -> Disk.read_at {
-    Reads.add()
-    Sim.block_core(@read_ms)
-    Disk.read_at(file, at, edit into)
-  }
-
-  fn write_at(self, file: system.OpenFile, at: Int, data: [u8]) -> Disk.write_at {
-    Sim.block_core(@write_ms)
-    Disk.write_at(file, at, data)
-  }
-
-  fn sync(self, file: system.OpenFile, whole: Bool) -> Disk.sync {
-    if @sync_ms > 0 { sim.block_core(@sync_time(file)) }
-    Disk.sync(file, whole)
-  }
-
-  fn sync_yielding(self, file: system.OpenFile, whole: Bool) -> Disk.sync_yielding {
-    if @sync_ms > 0 { _ = Timer.sleep(@sync_time(file)) }
-    Disk.sync_yielding(file, whole)
-  }
-
-  forward open,
-    open_like,
-    open_to_change,
-    open_above,
-    save_target,
-    draft,
-    draft_in_turn,
-    draft_like,
-    create_to_replace,
-    publish,
-    copy_range,
-    resize,
-    reserve,
-    truncate_and_reopen,
-    size,
-    stat_file,
-    lock,
-    is_locked,
-    sync_parent,
-    unlink,
-    keep_open,
-    free_space,
-    close,
-    real_path
-}
-
-// Fetches `file` over the link, with its first `kept` bytes there already. Checks that the copy is
-// exact, and that the server's log agrees with the report.
-fn fetch(file: [u8], link: Link, ends: Ends = Ends {}, kept: Size = 0) -> Report {
-  sim.set_max_delay(0ms)  // The only delays are those of `link` and `ends`.
-  var output = "", logged = "", elapsed = 0s, exited_at = Clock.monotonic()
-  scenarios.run(
-    () => with Disk = ends { main.main() },
-    settings: ["serve", "--listen", "127.0.0.1:8090", "--recordings", "lab"],
-    files: [("lab/a", file), ("home/.a.part", file[..kept])],
-    beside: () => Relay.keep(
-      link.relay(net.listen("127.0.0.1", 9000) catch e { panic("{e}") }, 8090)
-    ),
-    () => {
-      (since, began) = (checkpoint(), Clock.monotonic())
-      output = run_command("fetch a --from 127.0.0.1:9000 --into home").stdout
-      exited_at = Clock.monotonic()
-      elapsed = exited_at - began
-      wait(1s)  // The relay ends once it hears that the client has.
-      logged = since.log_lines().join(" ")
-      expect read_file_bytes("home/a") == file
-    },
-  )
+// Fetches `file` over the link, with its first `kept` bytes there already. Both ends have such a
+// `disk`. Checks that the copy is exact, and that the server's log agrees with the report.
+fn fetch(file: [u8], link: Link, disk: SlowDisk = SlowDisk {}, kept: Size = 0) -> Report {
+  setup = Setup { server_disk: disk, client_disk: disk, link, is_punctual: true }
+  var output = "", logged = "", elapsed = 0s, last_wait = 0s
+  with_server([("lab/a", file), ("home/.a.part", file[..kept])], setup, () => {
+    (since, began) = (checkpoint(), Clock.monotonic())
+    output = lab.fetch("a", link_port).stdout
+    exited_at = Clock.monotonic()
+    elapsed = exited_at - began
+    wait(1s)  // The relay ends once it hears that the client has.
+    last_wait = exited_at - Relay.usage().handed_at
+    logged = since.log_lines().join(" ")
+    expect read_file_bytes("home/a") == file
+  })
 
   report = Report.parse(output, elapsed) else panic("that's no report")
   expect logged.contains(" sent={report.received} ")
@@ -140,7 +45,7 @@ fn fetch(file: [u8], link: Link, ends: Ends = Ends {}, kept: Size = 0) -> Report
   // last byte to the client's exit.
   expect logged.contains(" limit={Times { packing, sending, unpacking }.limit().name} ")
   expect report.limit == "unpacking" or logged.contains(" limit={report.limit} ")
-  expect (report.unpacking - unpacking - (exited_at - Relay.ended_at())).abs() <= 2ms
+  expect (report.unpacking - unpacking - last_wait).abs() <= 2ms
   report
 }
 
@@ -171,16 +76,13 @@ test "an excerpt's link carries only its own samples, packed, and is timed truly
   set_time_limit(120s)
   (link, kept) =
     (each(even(1_000_000), bursty(5_000_000), distant(1_000_000, 300ms)), each(0, 999_999))
-  sim.set_max_delay(0ms)
   file = tones(60)
   excerpt = wav_files.Fmt { rate: 48_000 }.file(timing.first_channel(file[44..]))
-  scenarios.run(
-    main.main,
-    settings: ["serve", "--listen", "127.0.0.1:8090", "--recordings", "lab"],
-    files: [("lab/a", file), ("home/.b.part", excerpt[..kept])],
-    beside: () => _ = link.relay(net.listen("127.0.0.1", 9000) catch e { panic("{e}") }, 8090),
+  with_server(
+    [("lab/a", file), ("home/.b.part", excerpt[..kept])],
+    Setup { link, is_punctual: true },
     () => {
-      output = run_command("fetch a --channels 1 --as b --from 127.0.0.1:9000 --into home").stdout
+      output = lab.fetch("a --channels 1 --as b", link_port).stdout
       expect read_file_bytes("home/b") == excerpt
       report = Report.parse(output.cut('\n').1 else "") else panic("that's no report")
       expect report.is_true_to(link) and report.limit == "sending"
@@ -191,16 +93,19 @@ test "an excerpt's link carries only its own samples, packed, and is timed truly
 
 test "a link that waits for a slow end isn't sending" {
   set_time_limit(120s)
-  (ends, limit) = each((Ends { write_ms: 20 }, "unpacking"), (Ends { read_ms: 20 }, "packing"))
-  report = fetch(tones(60), bursty(125_000_000), ends)
+  (disk, limit) =
+    each((SlowDisk { write_ms: 20 }, "unpacking"), (SlowDisk { read_ms: 20 }, "packing"))
+  report = fetch(tones(60), bursty(125_000_000), disk)
   expect report.limit == limit and report.sending < 1s
 }
 
 test "a link with time to spare isn't named, though it has 10 ms of bursts or jitter" {
   set_time_limit(120s)
-  report = fetch(sensors.one_sensor(900), each(ticking(125_000_000), jittery(125_000_000)), Ends {
-    read_ms: 2,
-  })
+  report = fetch(
+    sensors.one_sensor(900),
+    each(ticking(125_000_000), jittery(125_000_000)),
+    SlowDisk { read_ms: 2 },
+  )
 
   expect report.limit == "packing" and report.sending < report.packing / 2
 }
@@ -222,7 +127,7 @@ test "a link that stays full is timed truly when its speed rises or falls" {
 test "a link that speeds up isn't charged for the time that a slow client then takes" {
   set_time_limit(120s)
   link = Link { ..bursty(2_000_000), change: Change { after: 1s, speed: 50_000_000 } }
-  report = fetch(signals.wav(signals.noise(70 << 17)), link, Ends { write_ms: 40 })
+  report = fetch(signals.wav(signals.noise(70 << 17)), link, SlowDisk { write_ms: 40 })
   expect report.limit == "unpacking" and report.is_true_to(link)
 }
 
@@ -237,7 +142,7 @@ test "a long round trip costs a few round trips, and the link is still timed tru
 test "a disk that's slow to sync is the limit, unless the link is slower still" {
   set_time_limit(120s)
   (speed, limit) = each((5_000_000, "unpacking"), (200_000, "sending"))
-  report = fetch(tones(60), bursty(speed), Ends { sync_ms: 3000 })
+  report = fetch(tones(60), bursty(speed), SlowDisk { sync_ms: 3000 })
   expect report.limit == limit and report.unpacking >= 3s and report.is_true_to(bursty(speed))
 }
 
@@ -256,7 +161,7 @@ test "on any link, between any ends, the stage that's named really took longest"
   set_time_limit(120s)
   (file, link) = (tones(15), Link { speed, lot, latency: 1ms * latency })
   kept = if is_resumed { file.size / 4 } else { 0 }
-  report = fetch(file, link, Ends { read_ms, write_ms }, kept)
+  report = fetch(file, link, SlowDisk { read_ms, write_ms }, kept)
   pieces = (file.size - kept).ceil_div(layout.max_piece_size)
 
   // Reading takes as little as half the time, depending on how much a second core helps.
@@ -292,7 +197,7 @@ test "slow syncing counts as unpacking for just as long as it holds a download u
   set_time_limit(120s)
   (file, link) = (tones(10), distant(speed, 2ms * latency))
   kept = if is_resumed { file.size / 4 } else { 0 }
-  report = fetch(file, link, Ends { read_ms, sync_ms }, kept)
+  report = fetch(file, link, SlowDisk { read_ms, sync_ms }, kept)
   expect report.unpacking >= 1ms * sync_ms
   times = Times { packing: report.packing, sending: report.sending, unpacking: report.unpacking }
   expect times.of(Stage.from_name(report.limit) else panic("that's no stage")) == times.slowest()

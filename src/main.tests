@@ -1,7 +1,6 @@
 // These tests run the real main on a simulated network, disk and clock.
 import codec
 import file_details
-import io
 import sha256
 import sim
 import system
@@ -12,7 +11,10 @@ import server/scenarios {
 }
 import ./fingerprint
 import /test/wav_files { Fmt, steps, steps_fmt }
-import ./links { Counter, Ends, Reads }
+import ./scenes/lab {
+  Record, Relay, Setup, change_mode, fetch, list, overwrite_quietly, send, stepwise, with_server,
+}
+import ./scenes/slow_disk { Counter, Reads, SlowDisk }
 import ./packing/layout { Layout }
 import ./packing/piece { Method, Piece }
 import ./prefix
@@ -20,22 +22,7 @@ import ./protocol { Receipt, Reply, Request }
 import ./packing/signals { noise, silence, speech, tongue, wav }
 
 with scenarios
-with Reads = Counter {}
-
-// Starts a server that shares the folder lab, and runs `scenario` against it.
-fn with_server(files: [(Str, [u8])], scenario: fn()) {
-  scenarios.run(
-    main,
-    settings: ["serve", "--listen", "127.0.0.1:8090", "--recordings", "lab"],
-    files: files,
-    scenario,
-  )
-}
-
-// Sends text on the named connection, and returns what arrives within a second.
-fn send(connection: Str, text: Str) -> Text {
-  write_bytes(connection, text, 1s).bytes().utf8_lossy()
-}
+with Reads = Counter {}, Relay = Record {}
 
 test "the list has the folder's own visible files" {
   with_server(
@@ -55,9 +42,7 @@ test "a line that isn't a request is refused, and closes the connection" {
 }
 
 test "a server doesn't start without its folder" {
-  scenarios.run(main, autostart: false, () => {
-    expect run_command("serve --listen 127.0.0.1:8090 --recordings lab").exit_code == 2
-  })
+  scenarios.run(main, autostart: false, () => { expect run_command(lab.serve).exit_code == 2 })
 }
 
 test "a shutdown doesn't wait for an idle client" {
@@ -204,27 +189,12 @@ test "the server keeps only so far ahead, and stops if the file is written to" {
   })
 }
 
-// Writes over some bytes of lab/a, and puts its modification time back, as some editors of tags do.
-fn overwrite_quietly(places: [Int]) {
-  main_host().edit_disk(disk => with Fs, Disk, FileInfo, FileControl = edit disk {
-    {
-      file = io.Folder.open_to_edit("lab").open_to_write("a")
-      modified = file.stat().modified
-      for at in places { file.write_at(at, "?") }
-      file_details.set_metadata(file, modified: modified)
-    } catch e {
-      panic("{e}")
-    }
-  })
-}
-
 test "a download isn't finished if the file is written to and its time is put back" {
   set_time_limit(120s)
   file = wav(silence(66 << 17))
-  with_server([("lab/a", file)], () => {
-    links.let_files_age()
+  with_server([("lab/a", file)], Setup { has_old_files: true }, () => {
     expect send("a", "get a\n").count("piece ") == 64
-    overwrite_quietly([100, file.size - 1])
+    overwrite_quietly([100, file.size - 1], "?")
     expect send("a", "got 1 1\n".repeat(67)).count("piece ") == 3
     expect send("a", "") == "error changed\n"
   })
@@ -249,13 +219,9 @@ fn session() -> List<u8> {
   wav(concat([speech(piece_samples), silence(piece_samples), noise(piece_samples), tongue(9000)]))
 }
 
-fn fetch(name: Str, into: Str = "home") -> CommandResult {
-  run_command("fetch {name} --from 127.0.0.1:8090 --into {into}")
-}
-
 test "the client lists the files" {
   with_server([("lab/b c.wav", "12345"), ("lab/a", "")], () => {
-    expect run_command("list --from 127.0.0.1:8090") == CommandResult { stdout: "0 a\n5 b c.wav\n" }
+    expect list() == CommandResult { stdout: "0 a\n5 b c.wav\n" }
   })
 }
 
@@ -268,22 +234,18 @@ test "a long list also has each recording's length, rate and channels" {
     ("lab/old/a.wav", Fmt {}.file("abcd")),
   ]
   with_server(files, () => {
-    expect run_command("list --long --from 127.0.0.1:8090").stdout.lines()
+    expect list("--long").stdout.lines()
       == ["48 - - - adpcm.wav", "6 - - - notes.txt", "529244 2.000 44100 3 steps.wav"]
-    expect run_command("list --from 127.0.0.1:8090").stdout.lines()
-      == ["48 adpcm.wav", "6 notes.txt", "529244 steps.wav"]
+    expect list().stdout.lines() == ["48 adpcm.wav", "6 notes.txt", "529244 steps.wav"]
   })
 }
 
 test "a file that can't be read is still in the long list" {
   file = Fmt {}.file("abcd")
-  scenarios.run(
-    () => with Disk = Ends { read_ms: 31_000 } { main() },
-    settings: ["serve", "--listen", "127.0.0.1:8090", "--recordings", "lab"],
-    files: [("lab/a", file), ("lab/b", file)],
-    () => {
-      expect run_command("list --long --from 127.0.0.1:8090").stdout == "48 - - - a\n48 - - - b\n"
-    },
+  with_server(
+    [("lab/a", file), ("lab/b", file)],
+    Setup { server_disk: SlowDisk { read_ms: 31_000 } },
+    () => { expect list("--long").stdout == "48 - - - a\n48 - - - b\n" },
   )
 }
 
@@ -336,7 +298,8 @@ test "the other name has to be one that a shared file could have" {
 test "clients that fetch at once all get the file, and only one of them to a folder" {
   file = wav(tongue(300))
   with_server([("lab/a", file)], () => {
-    codes = simulate(only: [], () => tasks.map(["x", "x", "y"], into => fetch("a", into).exit_code))
+    codes =
+      simulate(only: [], () => tasks.map(["x", "x", "y"], into => fetch("a", into: into).exit_code))
     expect codes[..2].sorted() == [0, 1] and codes[2] == 0
     expect read_file_bytes("x/a") == file and read_file_bytes("y/a") == file
   })
@@ -416,14 +379,11 @@ type Meddling = overwrite(Place, Place) | change_mode | move_away | replace
 type Meddlings = List<(Pause, Meddling)> where it.size <= 4
 
 fn Meddling.apply(self) {
-  if self is :overwrite(first, second) { return overwrite_quietly([first, second]) }
+  if self is :overwrite(first, second) { return overwrite_quietly([first, second], "?") }
+  if self is :change_mode { return change_mode() }
   main_host().edit_disk(disk => with Fs, Disk, FileInfo, FileControl = edit disk {
-    if self is :change_mode {
-      file_details.chmod("lab/a", 0o640) catch e { panic("{e}") }
-    } else {
-      if self is :move_away { expect Fs.rename(:path("lab/a"), :path("lab/old")) is :done }
-      expect Fs.rename(:path("lab/new"), :path("lab/a")) is :done
-    }
+    if self is :move_away { expect Fs.rename(:path("lab/a"), :path("lab/old")) is :done }
+    expect Fs.rename(:path("lab/new"), :path("lab/a")) is :done
   })
 }
 
@@ -447,9 +407,7 @@ fn finished_copy(held: [u8], seed: fingerprint.Seed, answer: [u8]) -> List<u8>? 
   }
 }
 
-// Each read takes the server 10 ms, so the file can be changed between any two.
 fn check_meddling(verb: Verb, kept: Place, meddlings: Meddlings) {
-  sim.set_max_delay(0ms)
   var versions: List<List<u8>> = [List.filled(changing_size, u8(0))]
   (held, seed) = (copy versions[0][..kept], [u8(7); 32])
   request: Request = match verb {
@@ -459,24 +417,18 @@ fn check_meddling(verb: Verb, kept: Place, meddlings: Meddlings) {
   }
 
   var answer = List<u8>()
-  scenarios.run(
-    () => with Disk = Ends { read_ms: 10 } { main() },
-    settings: ["serve", "--listen", "127.0.0.1:8090", "--recordings", "lab"],
-    files: [("lab/a", copy versions[0]), ("lab/new", "another recording")],
-    () => {
-      links.let_files_age()
-      answer = write_bytes("a", request.line() + "got 1 1\n".repeat(3), 1ms).bytes()
-      for (pause, meddling) in meddlings {
-        wait(1ms * pause)
-        meddling.apply()
-        if meddling is :move_away | :replace { break }
-        versions.push_unique(read_file_bytes("lab/a") else panic("it's still there"))
-      }
+  with_server([("lab/a", copy versions[0]), ("lab/new", "another recording")], stepwise, () => {
+    answer = write_bytes("a", request.line() + "got 1 1\n".repeat(3), 1ms).bytes()
+    for (pause, meddling) in meddlings {
+      wait(1ms * pause)
+      meddling.apply()
+      if meddling is :move_away | :replace { break }
+      versions.push_unique(read_file_bytes("lab/a") else panic("it's still there"))
+    }
 
-      wait(1s)
-      answer += write_bytes("a", "", 1s).bytes()
-    },
-  )
+    wait(1s)
+    answer += write_bytes("a", "", 1s).bytes()
+  })
 
   if finished_copy(held, seed, answer) is some(file) {
     expect versions.has(file)

@@ -5,32 +5,17 @@ import sim
 import system { FileTime }
 import server/scenarios { main_host, read_file_bytes, start_command, wait, write_file }
 import /test/wav_files { steps_fmt }
-import ./links { Counter, Ends, Reads }
-import ./main
+import ./scenes/lab { Record, Relay, fetch_command, stepwise, with_server }
+import ./scenes/slow_disk { Counter, Reads }
 import /test/recorder { noise }
 
 with scenarios
-with Reads = Counter {}
+with Reads = Counter {}, Relay = Record {}
 
 // Four pieces, after the header.
 const data_size = 900_000
 
 fn take_of(number: Int) -> List<u8> { steps_fmt.file(noise(number, number + data_size)) }
-
-// Each read takes the server 10 ms, so a save can go on between any two. The recording is an old
-// one.
-fn with_server(scenario: fn()) {
-  sim.set_max_delay(0ms)
-  scenarios.run(
-    () => with Disk = Ends { read_ms: 10 } { main.main() },
-    settings: ["serve", "--listen", "127.0.0.1:8090", "--recordings", "lab"],
-    files: [("lab/a", take_of(0))],
-    () => {
-      links.let_files_age()
-      scenario()
-    },
-  )
-}
 
 // A write sets the file's times as it begins, and not again.
 fn begin_write() {
@@ -47,11 +32,11 @@ fn continue_write(contents: [u8]) {
 test "a download that begins during a save isn't a mix of the two takes" {
   (options, kept) = (each("", "--start 0"), each(0, 300_000))
   (before, after) = (take_of(0), take_of(0)[..max(kept, 44)] + take_of(1)[max(kept, 44)..])
-  with_server(() => {
+  with_server([("lab/a", take_of(0))], stepwise, () => {
     write_file("home/.b.part", before[..kept])
     begin_write()
     wait(10ms)
-    client = start_command("fetch a {options} --as b --from 127.0.0.1:8090 --into home")
+    client = start_command(fetch_command("a {options} --as b"))
     while (read_file_bytes("home/.b.part")?.size else 0) <= max(kept, 44) { wait(1ms) }
 
     continue_write(after)
@@ -59,7 +44,7 @@ test "a download that begins during a save isn't a mix of the two takes" {
     expect client.stderr() == "squeeze: the file changed on the server during the download\n"
 
     // Once the write has ended, there's nothing to refuse.
-    again = start_command("fetch a {options} --as b --from 127.0.0.1:8090 --into home")
+    again = start_command(fetch_command("a {options} --as b"))
     expect again.wait_for_exit(1s) == 0 and read_file_bytes("home/b") == after
   })
 }
@@ -68,7 +53,7 @@ type Deed = nothing | write_long_ago | write | write_with_old_time | change_mode
 
 test "only a file that was written in the last minute is read twice" {
   deed = each(Deed.all)
-  with_server(() => {
+  with_server([("lab/a", take_of(0))], stepwise, () => {
     if deed is :write_long_ago | :write | :write_with_old_time { begin_write() }
     if deed is :write_long_ago { wait(61s) }
     main_host().edit_disk(disk => with Fs, Disk, FileInfo, FileControl = edit disk {
@@ -82,7 +67,7 @@ test "only a file that was written in the last minute is read twice" {
       }
     })
 
-    expect start_command("fetch a --from 127.0.0.1:8090 --into home").wait_for_exit(1s) == 0
+    expect start_command(fetch_command("a")).wait_for_exit(1s) == 0
 
     // The outline takes a read, and so does each of the five pieces.
     expect Reads.count() == if deed is :write { 11 } else { 6 }
@@ -101,11 +86,11 @@ type Strides = List<(Pause, Place)> where it.size <= 4
 fn check_save(is_excerpt: Bool, kept: Size, age: Age, strides: [(Pause, Place)]) {
   (before, after) = (take_of(0), take_of(1))
   options = if is_excerpt { "--start 0" } else { "" }
-  with_server(() => {
+  with_server([("lab/a", take_of(0))], stepwise, () => {
     write_file("home/.b.part", before[..kept])
     begin_write()
     wait(1ms * age)
-    client = start_command("fetch a {options} --as b --from 127.0.0.1:8090 --into home")
+    client = start_command(fetch_command("a {options} --as b"))
     while Reads.count() < 2 { wait(1ms) }
 
     var versions: List<List<u8>> = [copy before], reached = 0

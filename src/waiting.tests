@@ -1,14 +1,12 @@
 // These tests run the real main where one end takes minutes to read a file, or the other has gone.
-import file_details
-import net
 import sha256
 import server/scenarios {
   Checkpoint, HostProcess, checkpoint, close, main_host, read_file_bytes, start_command, wait,
   write_bytes, write_file,
 }
 import /test/wav_files
-import ./links { Counter, Ends, Reads }
-import ./main
+import ./scenes/lab { Record, Relay, Setup, change_mode, fetch_command, link_port, with_server }
+import ./scenes/slow_disk { Counter, Reads, SlowDisk }
 import ./packing/signals { silence, wav }
 import ./prefix { Prefix }
 import ./protocol { Request }
@@ -16,37 +14,21 @@ import ./selection { Selection }
 import /test/timing { Link, bursty }
 
 with scenarios
-with Reads = Counter {}
+with Reads = Counter {}, Relay = Record {}
 
 // Each end reads what was kept in 16 parts.
 const kept_size = 2 << 20
 
 fn recording() -> List<u8> { wav(silence(kept_size / 2 + 300_000)) }
 
-// Runs `scenario` against a server that shares lab/a, and that `link` leads to from port 9000. Each
-// end's disk is as slow as it's given.
-fn with_disks(server: Ends, client: Ends, link: Link = bursty(1_000_000), scenario: fn()) {
-  scenarios.run(
-    () => with Disk = if Env.args()[0] == "serve" { server } else { client } { main.main() },
-    settings: ["serve", "--listen", "127.0.0.1:8090", "--recordings", "lab"],
-    files: [("lab/a", recording())],
-    beside: () => {
-      listener = net.listen("127.0.0.1", 9000) catch e { panic("{e}") }
-
-      // A fetch connects again if what it kept is wrong.
-      for _ in 0..2 { _ = link.relay(listener, 8090) }
-    },
-    () => {
-      links.let_files_age()
-      scenario()
-    },
-  )
+fn disks(server: SlowDisk, client: SlowDisk = SlowDisk {}) -> Setup {
+  Setup { server_disk: server, client_disk: client, link: bursty(1_000_000), has_old_files: true }
 }
 
 // Starts a fetch that has `kept` from an earlier one.
 fn start_fetch(kept: [u8]) -> HostProcess {
   write_file("home/.a.part", kept)
-  start_command("fetch a --from 127.0.0.1:9000 --into home")
+  start_command(fetch_command("a", link_port))
 }
 
 fn expect_finished(client: HostProcess, kept: Size) {
@@ -54,19 +36,13 @@ fn expect_finished(client: HostProcess, kept: Size) {
   expect read_file_bytes("home/a") == recording()
 }
 
-fn change_mode() {
-  main_host().edit_disk(disk => with Fs, Disk, FileInfo, FileControl = edit disk {
-    file_details.chmod("lab/a", 0o640) catch e { panic("{e}") }
-  })
-}
-
 // What was kept then takes six minutes and 40 seconds.
-const slow_reader = Ends { read_ms: 25_000 }
+const slow_reader = SlowDisk { read_ms: 25_000 }
 
 test "a resume finishes if either end needs over six minutes to read what was kept" {
   (server, client) =
-    each((Ends {}, slow_reader), (slow_reader, Ends {}), (slow_reader, slow_reader))
-  with_disks(server, client, () => {
+    each((SlowDisk {}, slow_reader), (slow_reader, SlowDisk {}), (slow_reader, slow_reader))
+  with_server([("lab/a", recording())], disks(server, client), () => {
     began = Clock.monotonic()
     expect_finished(start_fetch(recording()[..kept_size]), kept_size)
     expect Clock.monotonic() - began > 6m
@@ -74,7 +50,7 @@ test "a resume finishes if either end needs over six minutes to read what was ke
 }
 
 test "a download finishes if the server needs over six minutes to read a touched file again" {
-  with_disks(slow_reader, Ends {}, () => {
+  with_server([("lab/a", recording())], disks(slow_reader), () => {
     client = start_fetch(each([], recording()[..kept_size]))
     wait(1m)
     change_mode()
@@ -99,22 +75,26 @@ test "a download finishes however long either end works, if the link is alive" (
   set_time_limit(120s)
   var held = copy recording()[..kept]
   if is_stale and kept > 0 { held[kept / 2] ^= 1 }
-  client_disk = Ends { read_ms: 1000 * client_read, write_ms: 1000 * client_write }
-  with_disks(Ends { read_ms: 1000 * server_read }, client_disk, () => {
-    client = start_fetch(held)
-    wait(1s * server_read + 1s)
-    if is_touched { change_mode() }
-    expect_finished(client, if is_stale { 0 } else { kept })
-  })
+  client_disk = SlowDisk { read_ms: 1000 * client_read, write_ms: 1000 * client_write }
+  with_server(
+    [("lab/a", recording())],
+    disks(SlowDisk { read_ms: 1000 * server_read }, client_disk),
+    () => {
+      client = start_fetch(held)
+      wait(1s * server_read + 1s)
+      if is_touched { change_mode() }
+      expect_finished(client, if is_stale { 0 } else { kept })
+    },
+  )
 }
 
 test "both ends give up five minutes after the link goes dead, whatever the server is reading" {
   // It sends pieces, then only checks what was kept, and then reads the file again.
   alive_for = each(60s, 150s, 10m)
-  with_disks(
-    Ends { read_ms: 29_000 },
-    Ends {},
-    Link { ..bursty(1_000_000), lifetime: alive_for },
+  dying = Link { ..bursty(1_000_000), lifetime: alive_for }
+  with_server(
+    [("lab/a", recording())],
+    Setup { ..disks(SlowDisk { read_ms: 29_000 }), link: dying },
     () => {
       (since, client) = (checkpoint(), start_fetch(recording()[..kept_size]))
       wait(35s)
@@ -132,7 +112,7 @@ test "both ends give up five minutes after the link goes dead, whatever the serv
 
 test "a server that's still checking says so when it's asked, and an older client needn't ask" {
   asks = each(true, false)
-  with_disks(slow_reader, Ends {}, () => {
+  with_server([("lab/a", recording())], disks(slow_reader), () => {
     size = recording().size
     request = Request.rest("a", size, [0; 32], :untimed, none)
     expect write_bytes("a", request.line(), 1m).bytes() == "start {size} {size}\n"
@@ -165,7 +145,7 @@ test "a second after forty clients hang up on a resume, the server is idle, and 
     Request.rest("a", size, [0; 32], :untimed, none),
     Request.rest("a", size, [0; 32], :timed, none),
   )
-  with_disks(Ends { read_ms: 200 }, Ends {}, () => {
+  with_server([("lab/a", recording())], disks(SlowDisk { read_ms: 200 }), () => {
     since = checkpoint()
     for i in 0..40 {
       _ = write_bytes("{i}", request.line(), 0s)
@@ -178,7 +158,7 @@ test "a second after forty clients hang up on a resume, the server is idle, and 
 }
 
 test "the server stops reading headers for a client that hangs up on a long list" {
-  with_disks(Ends { read_ms: 200 }, Ends {}, () => {
+  with_server([("lab/a", recording())], disks(SlowDisk { read_ms: 200 }), () => {
     // Each of these takes 20 reads.
     padding = List.filled(20, wav_files.chunk("JUNK", silence(3000))).join([])
     for i in 0..10 { write_file("lab/{i}", wav_files.riff(padding)) }
@@ -211,7 +191,7 @@ test "the server stops reading for a client that hangs up at any point, whicheve
     :rest => :rest("a", kept, [0; 32], detail, none)
   }
 
-  with_disks(Ends { read_ms: 250 }, Ends {}, () => {
+  with_server([("lab/a", recording())], disks(SlowDisk { read_ms: 250 }), () => {
     since = checkpoint()
     _ = write_bytes("a", request.line() + "got 1 1\n".repeat(receipts), 300ms)
     if is_touched { change_mode() }
@@ -233,13 +213,13 @@ fn add_wide_recording(pieces: Int) {
 
 test "an excerpt finishes however slowly the server reads, and however few channels it has" {
   set_time_limit(120s)
-  with_disks(Ends { read_ms: 29_000 }, Ends {}, () => {
+  with_server([("lab/a", recording())], disks(SlowDisk { read_ms: 29_000 }), () => {
     add_wide_recording(3)
     file = read_file_bytes("lab/wide") else panic("it was just written")
     excerpt = wav_files.Fmt {}.file(file[44..].chunks(128).map(frame => copy frame[..2]).join([]))
     kept = each(0, 90_000)
     write_file("home/.b.part", excerpt[..kept])
-    client = start_command("fetch wide --channels 1 --as b --from 127.0.0.1:9000 --into home")
+    client = start_command(fetch_command("wide --channels 1 --as b", link_port))
     expect client.wait_for_exit(2h) == 0 and client.stdout().contains("kept {kept},")
     expect read_file_bytes("home/b") == excerpt
   })
@@ -250,7 +230,7 @@ test "the server stops reading an excerpt for a client that hangs up, even insid
   asked = Selection.of(none, none, "1")
   request =
     each(Request.fetch("wide", :timed, asked), Request.rest("wide", 90_000, [0; 32], :timed, asked))
-  with_disks(Ends { read_ms: 400 }, Ends {}, () => {
+  with_server([("lab/a", recording())], disks(SlowDisk { read_ms: 400 }), () => {
     add_wide_recording(3)
     since = checkpoint()
     _ = write_bytes("a", request.line(), 0s)
@@ -262,7 +242,7 @@ test "the server stops reading an excerpt for a client that hangs up, even insid
 
 test "a second core that's helping with an excerpt's piece stops for a hang-up too" {
   set_time_limit(120s)
-  with_disks(Ends { read_ms: 400 }, Ends {}, () => {
+  with_server([("lab/a", recording())], disks(SlowDisk { read_ms: 400 }), () => {
     add_wide_recording(12)
     since = checkpoint()
 
