@@ -1,4 +1,4 @@
-// Made-up recordings for tests. Each is `count` 16-bit samples.
+// Made-up recordings for tests. Their samples have 16 bits.
 import random
 import /test/wav_files { Fmt }
 
@@ -36,4 +36,11 @@ pub fn speech(count: Size) -> List<u8> {
 // A WAV file with the usual header of 44 bytes.
 pub fn wav(samples: [u8], width: u16 = 2, channels: u16 = 1) -> List<u8> {
   Fmt { rate: 16_000, width, channels }.file(samples)
+}
+
+pub const piece_samples = 1 << 17
+
+// Three whole pieces and a short one, each of which suits a different method.
+pub fn session() -> List<u8> {
+  wav(concat([speech(piece_samples), silence(piece_samples), noise(piece_samples), tongue(9000)]))
 }

@@ -5,9 +5,9 @@ import net
 import sim
 import tasks
 import server/scenarios { CommandResult, main_host, run_command, wait, write_bytes }
+import ./slow_disk { SlowDisk }
 import /src/main
 import /test/timing { Link, Usage }
-import ./slow_disk { SlowDisk }
 
 pub const server_port: net.Port = 8090
 pub const link_port: net.Port = 9000

@@ -1,11 +1,10 @@
 // These tests run the real main at both ends of a slow link, on sensors that hold their readings.
 import random
-import sim
-import server/scenarios { read_file_bytes, run_command }
-import ./scenes/slow_disk { Counter, Reads }
-import ./scenes/lab { Record, Relay, Setup, link_port, with_server }
-import ./packing/layout { Layout, max_piece_size }
-import ./packing/piece { Method }
+import server/scenarios { read_file_bytes }
+import ./lab { Record, Relay, Setup, link_port, with_server }
+import ./slow_disk { Counter, Reads }
+import /src/packing/layout { Layout, max_piece_size }
+import /src/packing/piece { Method }
 import /test/sensors
 import /test/timing { Report, even }
 

@@ -1,17 +1,17 @@
 // These tests run the real main where one end takes minutes to read a file, or the other has gone.
 import sha256
 import server/scenarios {
-  Checkpoint, HostProcess, checkpoint, close, main_host, read_file_bytes, start_command, wait,
-  write_bytes, write_file,
+  Checkpoint, HostProcess, checkpoint, close, read_file_bytes, start_command, wait, write_bytes,
+  write_file,
 }
-import /test/wav_files
-import ./scenes/lab { Record, Relay, Setup, change_mode, fetch_command, link_port, with_server }
-import ./scenes/slow_disk { Counter, Reads, SlowDisk }
-import ./packing/signals { silence, wav }
-import ./prefix { Prefix }
-import ./protocol { Request }
-import ./selection { Selection }
+import ./lab { Record, Relay, Setup, change_mode, fetch_command, link_port, with_server }
+import ./slow_disk { Counter, Reads, SlowDisk }
+import /src/packing/signals { silence, wav }
+import /src/prefix { Prefix }
+import /src/protocol { Request }
+import /src/selection { Selection }
 import /test/timing { Link, bursty }
+import /test/wav_files
 
 with scenarios
 with Reads = Counter {}, Relay = Record {}

@@ -1,16 +1,12 @@
 // These tests run the real main at both ends, and fetch excerpts.
-import sim
 import tasks
 import server/scenarios {
-  CommandResult, start, wait, listen_at, main_host, read_file_bytes, run_command, start_command,
-  write_bytes,
+  CommandResult, listen_at, main_host, read_file_bytes, start, start_command, wait, write_bytes,
 }
+import ./lab { Record, Relay, fetch, fetch_command, list, overwrite_quietly, stepwise, with_server }
+import ./slow_disk { Counter, Reads }
+import /src/main
 import /test/wav_files { Fmt, chunk, cues, rf64, riff, steps, steps_fmt }
-import ./scenes/lab {
-  Record, Relay, fetch, fetch_command, list, overwrite_quietly, stepwise, with_server,
-}
-import ./scenes/slow_disk { Counter, Reads }
-import ./main
 
 with scenarios
 with Reads = Counter {}, Relay = Record {}

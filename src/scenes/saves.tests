@@ -1,13 +1,12 @@
 // These tests run the real main at both ends, while another program saves a recording in place.
 import file_details
 import io
-import sim
 import system { FileTime }
 import server/scenarios { main_host, read_file_bytes, start_command, wait, write_file }
-import /test/wav_files { steps_fmt }
-import ./scenes/lab { Record, Relay, fetch_command, stepwise, with_server }
-import ./scenes/slow_disk { Counter, Reads }
+import ./lab { Record, Relay, fetch_command, stepwise, with_server }
+import ./slow_disk { Counter, Reads }
 import /test/recorder { noise }
+import /test/wav_files { steps_fmt }
 
 with scenarios
 with Reads = Counter {}, Relay = Record {}

@@ -1,10 +1,9 @@
 // These tests run the real main at both ends, while a recorder writes into the shared folder.
-import sim
 import server/scenarios {
   CommandResult, HostProcess, main_host, read_file_bytes, start_command, wait, write_file,
 }
-import ./scenes/slow_disk { Counter, Reads }
-import ./scenes/lab { Record, Relay, fetch_command, stepwise, with_server }
+import ./lab { Record, Relay, fetch_command, stepwise, with_server }
+import ./slow_disk { Counter, Reads }
 import /test/recorder { Recorder, Style, excerpt, frame_size, rate }
 
 with scenarios

@@ -1,18 +1,17 @@
 // These tests run the real main at both ends of a simulated link, and check what it reports. Work
 // takes no time here, and the simulated network carries only 64 MB/s, so the choice of methods and
 // quicker links are left to scripts.
-import sim
-import server/scenarios { checkpoint, read_file_bytes, run_command, wait }
-import /test/wav_files
-import ./scenes/lab { Record, Relay, Setup, link_port, with_server }
-import ./scenes/slow_disk { Counter, Reads, SlowDisk }
-import ./packing/layout
-import ./packing/signals
-import ./stages { Stage, Times }
+import server/scenarios { checkpoint, read_file_bytes, wait }
+import ./lab { Record, Relay, Setup, link_port, with_server }
+import ./slow_disk { Counter, Reads, SlowDisk }
+import /src/packing/layout
+import /src/packing/signals
+import /src/stages { Stage, Times }
 import /test/sensors
 import /test/timing {
-  Change, Link, Report, Usage, bursty, distant, even, jittery, ticking, time_allowed, tones,
+  Change, Link, Report, bursty, distant, even, jittery, ticking, time_allowed, tones,
 }
+import /test/wav_files
 
 with scenarios
 with Reads = Counter {}, Relay = Record {}
