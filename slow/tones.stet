@@ -2,31 +2,26 @@
 // the gate doesn't run it. After `stet build`, run it in an empty folder, with the full path of
 // tmp/main in PROGRAM.
 import exec
-import file_details
 import io
 import net
 import random
-import system { FileTime }
 import tasks
+import /test/built { Lab }
 import /test/sensors
 import /test/timing { Change, Link, Report, Usage, bursty, distant, even, time_allowed }
 
-const server_port: net.Port = 7410
-const relay_port: net.Port = 7411
-
 const max_tries = 30
 
-// A file that was just written would be read twice.
 fn share(file: [u8]) {
   io.save("lab/tones.wav", file)
-  file_details.set_times("lab/tones.wav", FileTime.from_seconds(0), FileTime.from_seconds(0))
+  built.make_old("lab/tones.wav")
 }
 
 // Fetches the file over the link, or else straight from the server, and checks the copy and the
 // times. If what's kept `is_stale`, one of its bytes is wrong.
-fn fetch(program: Str, file: [u8], link: Link?, kept: Size = 0, is_stale: Bool = false) -> Report {
+fn fetch(lab: Lab, file: [u8], link: Link?, kept: Size = 0, is_stale: Bool = false) -> Report {
   for _ in 0..max_tries {
-    (report, usage) = fetch_once(program, file, link, kept, is_stale)
+    (report, usage) = fetch_once(lab, file, link, kept, is_stale)
     shaped = link else return report
     Console.print(
       "the link needed {usage.busy}, held bytes for {usage.held}, and was behind for {usage.behind}"
@@ -43,42 +38,17 @@ fn fetch(program: Str, file: [u8], link: Link?, kept: Size = 0, is_stale: Bool =
   panic("the relay fell behind every time")
 }
 
-fn fetch_once(
-  program: Str,
-  file: [u8],
-  link: Link?,
-  kept: Size,
-  is_stale: Bool,
-) -> (Report, Usage) {
+fn fetch_once(lab: Lab, file: [u8], link: Link?, kept: Size, is_stale: Bool) -> (Report, Usage) {
   io.save("home/.tones.wav.part", file[..kept])
   if is_stale {
     io.open_to_write("home/.tones.wav.part").write_at(kept / 2, [~file[kept / 2]])
   }
 
-  port = if link is none { server_port } else { relay_port }
-  arguments: List<Text> = [
-    "fetch",
-    "tones.wav",
-    "--from",
-    "127.0.0.1:{port.number()}",
-    "--into",
-    "home",
-  ]
-  listener = net.listen("127.0.0.1", relay_port)
-  began = Clock.monotonic()
-  (usage, (result, elapsed)) = tasks.all(
-    () => {
-      shaped = link else return Usage {}
-      if is_stale { _ = shaped.relay(listener, server_port) }
-      shaped.relay(listener, server_port)
-    },
-    () => (exec.run(exec.any_program(program, arguments), timeout: 50s), Clock.monotonic() - began),
-  )
-  output = (result.output_if_ok() else panic("the fetch failed")).utf8_lossy()
-  Console.print("{output}it took {elapsed}")
+  run = lab.fetch("tones.wav", link)
+  report = run.report()
   if io.read("home/tones.wav") != file { panic("the copy differs") }
   io.remove("home/tones.wav")
-  (Report.parse(output, elapsed) else panic("that's no report"), usage)
+  (report, run.usage)
 }
 
 fn check_times(report: Report, link: Link, usage: Usage) {
@@ -102,48 +72,32 @@ fn while_busy<E>(work: fn() fails E) {
 }
 
 // Gives the client two cores, and makes it share each with four other programs.
-fn check_starved_client(program: Str) {
+fn check_starved_client(lab: Lab) {
   others = ["2", "3"].flat_map(core => List.filled(4, core)).map(core => {
     hog = exec.any_program("taskset", ["-c", core, "timeout", "60", "cksum", "/dev/zero"])
     :started(other) = exec.start(hog, exec.Start {}) else panic("the other work didn't start")
     other
   })
 
-  from = "127.0.0.1:{server_port.number()}"
-  arguments: List<Text> = [
-    "-c",
-    "2,3",
-    program,
-    "fetch",
-    "tones.wav",
-    "--from",
-    from,
-    "--into",
-    "home",
-  ]
-  began = Clock.monotonic()
-  result = exec.run(exec.any_program("taskset", arguments), timeout: 50s)
-  elapsed = Clock.monotonic() - began
+  run = lab.run("fetch tones.wav --into home", cores: "2,3")
   for other in others { _ = exec.stop(other, :term, 10s) }
 
-  output = (result.output_if_ok() else panic("the fetch failed")).utf8_lossy()
-  Console.print("{output}it took {elapsed}")
+  report = run.report()
   io.remove("home/tones.wav")
-  report = Report.parse(output) else panic("that's no report")
-  if report.limit != "unpacking" or report.unpacking < elapsed * 2 / 3 {
+  if report.limit != "unpacking" or report.unpacking < run.elapsed * 2 / 3 {
     panic("a starved client's time went missing")
   }
 }
 
 // The middle one of five.
-fn usual_report(program: Str, file: [u8], link: Link) -> Report {
-  reports = List.filled_by(5, _ => fetch_once(program, file, link, 0, false).0)
+fn usual_report(lab: Lab, file: [u8], link: Link) -> Report {
+  reports = List.filled_by(5, _ => fetch_once(lab, file, link, 0, false).0)
   reports.sorted_by(report => report.elapsed)[2]
 }
 
 // Six held sensors leave a link of 125 MB/s nearly idle, and faint noise in 256 channels fills it.
 // Each takes long enough to be timed.
-fn check_rough_links(program: Str) {
+fn check_rough_links(lab: Lab) {
   var rng = random.new(1)
   speed = 125_000_000
   for is_full in [false, true] {
@@ -157,8 +111,8 @@ fn check_rough_links(program: Str) {
 
     share(file)
     for link in [timing.ticking(speed), timing.jittery(speed)] {
-      smooth = usual_report(program, file, Link { ..link, tick: 0s, jitter: 0s })
-      rough = usual_report(program, file, link)
+      smooth = usual_report(lab, file, Link { ..link, tick: 0s, jitter: 0s })
+      rough = usual_report(lab, file, link)
       if rough.elapsed > smooth.elapsed * 4 / 3 { panic("a rough link slowed a download") }
       if (rough.limit == "sending") != is_full { panic("a rough link was misjudged") }
       if is_full and not rough.is_true_to(link) { panic("a rough link was mistimed") }
@@ -172,41 +126,31 @@ fn ticks_of(pid: Int) -> Int {
   fields[13..15].sum(field => field.to_int() else panic("that's no time"))
 }
 
-fn check_hang_ups(server_pid: Int, size: Size) {
+fn check_hang_ups(lab: Lab, size: Size) {
   for verb in ["resume", "rest", "timed rest"] {
     for _ in 0..40 {
-      net.connect("127.0.0.1", server_port).add("{verb} {size} {"00".repeat(32)} tones.wav\n")
+      net.connect("127.0.0.1", lab.port).add("{verb} {size} {"00".repeat(32)} tones.wav\n")
     }
 
     _ = tasks.sleep(1s)
-    before = ticks_of(server_pid)
+    before = ticks_of(lab.server_pid())
     _ = tasks.sleep(1s)
-    if ticks_of(server_pid) > before + 2 { panic("the server worked on for clients that had gone") }
+    if ticks_of(lab.server_pid()) > before + 2 {
+      panic("the server worked on for clients that had gone")
+    }
   }
 }
 
 fn main() {
-  program = Env.get("PROGRAM") else panic("PROGRAM isn't set")
+  lab = Lab.start(7410)
   file = timing.tones(1200)
-  io.make_folders("lab")
-  io.make_folders("home")
   share(file)
-  command = exec.any_program(program, [
-    "serve",
-    "--listen",
-    "127.0.0.1:{server_port.number()}",
-    "--recordings",
-    "lab",
-  ])
-  :started(server) =
-    exec.start(command, exec.Start { output: :pipe }) else panic("the server didn't start")
-  if Exec.stream(server, :output)?.next() is none { panic("the server didn't start") }
 
   // Which stage is the limit at this speed depends on the computer.
-  for link in [even(125_000_000), bursty(125_000_000)] { _ = fetch(program, file, link) }
+  for link in [even(125_000_000), bursty(125_000_000)] { _ = fetch(lab, file, link) }
 
   for speed in [12_500_000, 50_000_000] {
-    (smooth, in_bursts) = (fetch(program, file, even(speed)), fetch(program, file, bursty(speed)))
+    (smooth, in_bursts) = (fetch(lab, file, even(speed)), fetch(lab, file, bursty(speed)))
     if in_bursts.limit != "sending" { panic("a full link wasn't the limit") }
     if 5 * in_bursts.received > 6 * smooth.received {
       panic("a bursty link was taken for a faster one")
@@ -219,39 +163,35 @@ fn main() {
       change: Change { after: 1s * 5_000_000 / before, speed: after },
     }
 
-    if fetch(program, file, changing).limit != "sending" {
-      panic("a changing link wasn't the limit")
-    }
+    if fetch(lab, file, changing).limit != "sending" { panic("a changing link wasn't the limit") }
   }
 
   while_busy(
-    () => for link in [even(60_000_000), bursty(60_000_000)] { _ = fetch(program, file, link) }
+    () => for link in [even(60_000_000), bursty(60_000_000)] { _ = fetch(lab, file, link) }
   )
 
-  check_starved_client(program)
+  check_starved_client(lab)
 
   // The link also has to wait while the server checks what was kept, which isn't sending.
   for link in [bursty(12_500_000), bursty(50_000_000)] {
-    resumed = fetch(program, file, link, kept: file.size / 2)
+    resumed = fetch(lab, file, link, kept: file.size / 2)
     if resumed.sending > link.time_for(resumed.received) + 30ms {
       panic("an idle link was counted")
     }
   }
 
   for (kept, is_stale) in [(0, false), (file.size / 2, false), (file.size / 2, true)] {
-    near = fetch(program, file, distant(12_500_000, 0s), kept, is_stale)
+    near = fetch(lab, file, distant(12_500_000, 0s), kept, is_stale)
     for round_trip in [100ms, 300ms, 600ms] {
-      far = fetch(program, file, distant(12_500_000, round_trip), kept, is_stale)
+      far = fetch(lab, file, distant(12_500_000, round_trip), kept, is_stale)
       if far.elapsed > time_allowed(near.elapsed, round_trip) { panic("a distant link sat idle") }
       if far.limit != "sending" { panic("a distant link wasn't the limit") }
     }
   }
 
-  check_hang_ups(Exec.pid(server), file.size)
-  if fetch(program, file, none).received < file.size * 9 / 10 {
-    panic("a fast link was kept waiting")
-  }
+  check_hang_ups(lab, file.size)
+  if fetch(lab, file, none).received < file.size * 9 / 10 { panic("a fast link was kept waiting") }
 
-  check_rough_links(program)
-  if exec.stop(server, :term, 10s) is not :exited(0) { panic("the server didn't stop cleanly") }
+  check_rough_links(lab)
+  lab.stop()
 }

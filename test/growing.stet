@@ -1,30 +1,16 @@
 // Runs the built server and client on three minutes of noise, while a recorder adds to it or trims
 // it.
-import exec
 import io
-import net
-import settings
 import tasks
+import ./built { Lab, Run }
 import ./recorder { Recorder, Style, excerpt, frame_size, rate }
-import ./timing
+import ./timing { Report }
 
 const first_frames = 180 * rate
 const tracks = "--start 10 --end 170 --channels 3,1"
 
-// The program, and the ports of its server and of a link to that.
-data Lab { program: Text, port: net.Port, link_port: net.Port, listener: net.Conn }
-
-fn Lab.run(self, command: Str, port: net.Port) -> exec.RunResult {
-  arguments = "{command} --from 127.0.0.1:{port.number()}".words().map(word => "{word}")
-  exec.run(exec.any_program(@program, arguments), timeout: 50s)
-}
-
-// A fetch connects again if what it kept is wrong.
-fn Lab.fetch(self, options: Str) -> exec.RunResult {
-  tasks.cancel_when(
-    () => @run("fetch live.wav {options} --into home", @link_port),
-    () => _ = tasks.map_index(3, _ => timing.bursty(10_000_000).relay(@listener, @port)),
-  )
+fn fetch_live(lab: Lab, options: Str) -> Run {
+  lab.fetch("live.wav {options}", timing.bursty(10_000_000))
 }
 
 // Makes a new live.wav, and empties the client's folder.
@@ -44,25 +30,13 @@ fn record(take live: Recorder, frames: Size = 441, interval: Duration = 10ms) {
 }
 
 fn wait_for_first_piece() {
-  while tasks.sleep(1ms) is :woke {
-    size = io.open("home/.b.wav.part").size() catch io.Error { reason: :missing, .. } { 0 }
-    if size > 0 { return }
-  }
+  while tasks.sleep(1ms) is :woke and built.size_so_far("home/.b.wav.part") == 0 {}
 }
 
-// Returns the report.
-fn checked(
-  result: exec.RunResult,
-  name: Str,
-  first: Size,
-  end: Size,
-  channels: [Int] = [1, 2, 3],
-) -> Text {
-  report = (result.output_if_ok()
-    else panic("the excerpt failed: {result.error.utf8_lossy()}")).utf8_lossy()
-  Console.print(report)
+fn checked(run: Run, name: Str, first: Size, end: Size, channels: [Int] = [1, 2, 3]) -> Report {
+  report = run.report()
   listed = channels.map(channel => "{channel}").join(",")
-  if not report.starts_with("excerpt: frames {first} to {end} at 44100 Hz, channels {listed}\n") {
+  if report.stretch != "excerpt: frames {first} to {end} at 44100 Hz, channels {listed}" {
     panic("those are other frames")
   }
 
@@ -70,30 +44,31 @@ fn checked(
   report
 }
 
-fn check_changed(result: exec.RunResult) {
-  if result.code() != 1 or not result.error.utf8_lossy().contains("the file changed") {
-    panic("a change wasn't reported: {result.error.utf8_lossy()}")
+fn check_changed(run: Run) {
+  if run.result.code() != 1 or not run.errors().contains("the file changed") {
+    panic("a change wasn't reported: {run.errors()}")
   }
 
   if io.list_names("home").any(name => not name.ends_with(".part")) { panic("a file was finished") }
 }
 
-fn Lab.check_running_throughout(self) {
+fn check_running_throughout(lab: Lab) {
   live = begin(:leaves_sizes)
   tasks.cancel_when(
     () => {
-      for options in ["", "--as b.wav"] { check_changed(@fetch(options)) }
+      for options in ["", "--as b.wav"] { check_changed(fetch_live(lab, options)) }
 
-      _ = checked(@fetch("{tracks} --as a.wav"), "a.wav", 441_000, 7_497_000, [3, 1])
-      on_loopback = @run("fetch live.wav {tracks} --as near.wav --into home", @port)
+      _ = checked(fetch_live(lab, "{tracks} --as a.wav"), "a.wav", 441_000, 7_497_000, [3, 1])
+      on_loopback = lab.fetch("live.wav {tracks} --as near.wav")
       _ = checked(on_loopback, "near.wav", 441_000, 7_497_000, [3, 1])
 
       io.save("home/.rest.wav.part", io.read("home/a.wav")[..1_000_001])
-      report = checked(@fetch("{tracks} --as rest.wav"), "rest.wav", 441_000, 7_497_000, [3, 1])
-      if not report.contains("kept 1000001,") { panic("the excerpt started again") }
+      report =
+        checked(fetch_live(lab, "{tracks} --as rest.wav"), "rest.wav", 441_000, 7_497_000, [3, 1])
+      if report.kept != 1_000_001 { panic("the excerpt started again") }
 
-      refused = @fetch("--start 999 --as d.wav")
-      if refused.code() != 1 or not refused.error.utf8_lossy().contains("the recording lasts ") {
+      refused = fetch_live(lab, "--start 999 --as d.wav")
+      if refused.result.code() != 1 or not refused.errors().contains("the recording lasts ") {
         panic("the length so far wasn't given")
       }
     },
@@ -101,9 +76,9 @@ fn Lab.check_running_throughout(self) {
   )
 }
 
-fn Lab.check_beginning_on_the_way(self, live: Recorder, options: Str) {
-  result = tasks.cancel_when(
-    () => @fetch("{options} --as b.wav"),
+fn check_beginning_on_the_way(lab: Lab, live: Recorder, options: Str) {
+  run = tasks.cancel_when(
+    () => fetch_live(lab, "{options} --as b.wav"),
     () => {
       wait_for_first_piece() catch e { panic("{e}") }
       record(live)
@@ -111,14 +86,14 @@ fn Lab.check_beginning_on_the_way(self, live: Recorder, options: Str) {
   )
 
   if io.open("lab/live.wav").size() == live.file_size() { panic("the recorder didn't begin") }
-  _ = checked(result, "b.wav", 0, first_frames)
+  _ = checked(run, "b.wav", 0, first_frames)
 }
 
 // Fetches all of a new recording as an excerpt, and lets the recorder `act` on the way.
-fn Lab.fetch_during(self, act: concurrent fn(edit Recorder) fails io.Error) -> exec.RunResult {
+fn fetch_during(lab: Lab, act: concurrent fn(edit Recorder) fails io.Error) -> Run {
   live = begin(:leaves_sizes)
   tasks.all(
-    () => @fetch("--start 0 --as b.wav"),
+    () => fetch_live(lab, "--start 0 --as b.wav"),
     () => {
       var own = copy live
       wait_for_first_piece()
@@ -127,26 +102,26 @@ fn Lab.fetch_during(self, act: concurrent fn(edit Recorder) fails io.Error) -> e
   ).0
 }
 
-fn Lab.check_stopping_on_the_way(self) {
-  result = @fetch_during((edit live) => {
+fn check_stopping_on_the_way(lab: Lab) {
+  run = fetch_during(lab, (edit live) => {
     live.add(rate)
     live.write_sizes()
     live.add_cues()
   })
 
-  _ = checked(result, "b.wav", 0, first_frames)
+  _ = checked(run, "b.wav", 0, first_frames)
 
   io.save("home/.c.wav.part", io.read("home/b.wav")[..1_000_001])
-  report = checked(@fetch("--start 0 --as c.wav"), "c.wav", 0, first_frames + rate)
-  if not report.contains("saved 47892644 bytes: kept 0,") { panic("an older end was kept") }
+  report = checked(fetch_live(lab, "--start 0 --as c.wav"), "c.wav", 0, first_frames + rate)
+  if report.size != 47_892_644 or report.kept != 0 { panic("an older end was kept") }
 }
 
 // The recorder has reserved 6 MB, and cuts its file to `size` on the way.
-fn Lab.fetch_during_cut(self, style: Style, size: Size) -> exec.RunResult {
+fn fetch_during_cut(lab: Lab, style: Style, size: Size) -> Run {
   live = begin(style)
   live.cut_to(live.file_size() + 6_000_000)
   tasks.all(
-    () => @fetch("--start 10 --end 70 --as b.wav"),
+    () => fetch_live(lab, "--start 10 --end 70 --as b.wav"),
     () => {
       wait_for_first_piece()
       live.cut_to(size)
@@ -154,29 +129,28 @@ fn Lab.fetch_during_cut(self, style: Style, size: Size) -> exec.RunResult {
   ).0
 }
 
-fn Lab.check_trims(self) {
+fn check_trims(lab: Lab) {
   for (style, size) in [(Style.leaves_sizes, 47_628_044), (Style.updates_wav, 20_000_044)] {
-    _ = checked(@fetch_during_cut(style, size), "b.wav", 441_000, 3_087_000)
+    _ = checked(fetch_during_cut(lab, style, size), "b.wav", 441_000, 3_087_000)
   }
 
-  check_changed(@fetch_during_cut(:updates_wav, 10_000_044))
+  check_changed(fetch_during_cut(lab, :updates_wav, 10_000_044))
 }
 
-fn Lab.check_short_header(self) {
+fn check_short_header(lab: Lab) {
   Recorder { ..begin(:updates_wav), data_size: rate * frame_size }.write_sizes()
-  result = @fetch("--start 0 --as b.wav")
-  _ = checked(result, "b.wav", 0, rate)
-  if result.error
-      != "warning: 47363400 bytes of the file lie past the samples that its header gives\n".bytes {
+  run = fetch_live(lab, "--start 0 --as b.wav")
+  _ = checked(run, "b.wav", 0, rate)
+  if run.errors()
+      != "warning: 47363400 bytes of the file lie past the samples that its header gives\n" {
     panic("a short header wasn't warned of")
   }
 }
 
-fn Lab.check_lists(self, live: Recorder) {
+fn check_lists(lab: Lab, live: Recorder) {
   tasks.cancel_when(
     () => for _ in 0..300 {
-      listed =
-        (@run("list --long", @port).output_if_ok() else panic("the list failed")).utf8_lossy()
+      listed = lab.run("list --long").output()
       [_, seconds, "44100", "3", "live.wav"] = listed.words().list() else panic("it gave {listed}")
       if (seconds.to_float() else panic("that's no length")) < 180.0 { panic("it gave {listed}") }
     },
@@ -185,38 +159,16 @@ fn Lab.check_lists(self, live: Recorder) {
 }
 
 fn main() {
-  program = Env.get("PROGRAM") else panic("PROGRAM isn't set")
-  port = settings.port("PORT") else panic("PORT isn't set")
-  link_port = net.Port.of(port.number() + 1) else panic("PORT is too high")
-  io.make_folders("lab")
-  io.make_folders("home")
+  lab = Lab.start(built.given_port())
+  check_running_throughout(lab)
+  check_beginning_on_the_way(lab, begin(:leaves_sizes, spare_bytes: 3), "--end 999")
+  for style in Style.all { check_beginning_on_the_way(lab, begin(style), "--start 0") }
 
-  command = exec.any_program(program, [
-    "serve",
-    "--listen",
-    "127.0.0.1:{port.number()}",
-    "--recordings",
-    "lab",
-  ])
-  :started(server) =
-    exec.start(command, exec.Start { output: :pipe }) else panic("the server didn't start")
-  if Exec.stream(server, :output)?.next() is none { panic("the server didn't start") }
-  lab = Lab {
-    program: copy Str(program),
-    port,
-    link_port,
-    listener: net.listen("127.0.0.1", link_port),
-  }
+  check_stopping_on_the_way(lab)
+  check_changed(fetch_during(lab, (edit live) => live.cut_to(264_644)))
+  check_trims(lab)
+  check_short_header(lab)
+  for style in Style.all { check_lists(lab, begin(style)) }
 
-  lab.check_running_throughout()
-  lab.check_beginning_on_the_way(begin(:leaves_sizes, spare_bytes: 3), "--end 999")
-  for style in Style.all { lab.check_beginning_on_the_way(begin(style), "--start 0") }
-
-  lab.check_stopping_on_the_way()
-  check_changed(lab.fetch_during((edit live) => live.cut_to(264_644)))
-  lab.check_trims()
-  lab.check_short_header()
-  for style in Style.all { lab.check_lists(begin(style)) }
-
-  if exec.stop(server, :term, 10s) is not :exited(0) { panic("the server didn't stop cleanly") }
+  lab.stop()
 }

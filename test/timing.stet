@@ -45,7 +45,7 @@ pub fn first_channel(frames: [u8]) -> List<u8> {
 // `latency` after a line of that speed would have finished carrying it. It has `room` for this many
 // bytes under way. Once its `lifetime` is over it passes nothing on, not even that an end has
 // closed. With a `tick`, it only hands over that often. Each lot is also delayed by up to `jitter`,
-// at random but in order.
+// at random but in order. It breaks once it has carried its `quota` of bytes.
 pub data Link {
   speed: Int,
   lot: Int,
@@ -55,6 +55,7 @@ pub data Link {
   lifetime: Duration = forever,
   tick: Duration = 0s,
   jitter: Duration = 0s,
+  quota: Int = Int.max_value(),
 } where latency * speed < 1s * room
 
 // The link has this speed once it has been open for a while.
@@ -69,6 +70,8 @@ pub data Usage {
   behind: Duration = 0s,
   handed_at: MonotonicTime = MonotonicTime.distant_past(),
 }
+
+pub fn Usage.has_carried(self) -> Bool { @handed_at > MonotonicTime.distant_past() }
 
 pub fn even(speed: Int) -> Link { Link { speed, lot: 4344 } }
 
@@ -147,8 +150,9 @@ fn Link.carry(self, from: net.ConnId, to: net.ConnId, edit usage: Usage) {
         @stall_if_dead(opened_at)
       },
       () => {
-        var free_at = opened_at, bytes = List<u8>()
-        while Net.read(from, edit bytes, max_batch_size) is :ok(size) {
+        var free_at = opened_at, bytes = List<u8>(), left = @quota
+        while left > 0 and Net.read(from, edit bytes, min(left, max_batch_size)) is :ok(size) {
+          left -= size
           taken_at = Clock.monotonic()
           began = max(free_at, taken_at)
           speed = @speed_after(began - opened_at)
@@ -193,8 +197,12 @@ pub fn Link.time_for(self, size: Int) -> Duration {
 
 // ## Reports
 
-// What `fetch` printed, and how long it ran.
+// What `fetch` printed, and how long it ran. `stretch` is an excerpt's first line.
 pub data Report {
+  stretch: Text?,
+  size: Int,
+  kept: Int,
+  predicted: Int,  // pieces
   received: Int,
   limit: Text,
   packing: Duration,
@@ -204,10 +212,16 @@ pub data Report {
 }
 
 pub fn Report.parse(output: Str, elapsed: Duration = 0s) -> Report? {
-  [sizes, _, times] = output.lines() else return none
+  lines = output.lines()
+  is_excerpt = output.starts_with("excerpt: ")
+  [sizes, pieces, times] = lines[if is_excerpt { 1 } else { 0 }..] else return none
   ["limited", "by", limit, _, packing, _, _, sending, _, _, unpacking, _] =
     times.words().list() else return none
   Report {
+    stretch: if is_excerpt { lines[0] } else { none },
+    size: try sizes.words().get(1)?.to_int(),
+    kept: try sizes.words().get(4)?.trim_suffix(",").to_int(),
+    predicted: try pieces.words().get(7)?.to_int(),
     received: try sizes.words().last()?.to_int(),
     limit: limit.trim_suffix(":"),
     packing: try Duration.from_float_seconds(try packing.to_float()),

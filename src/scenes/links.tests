@@ -83,7 +83,8 @@ test "an excerpt's link carries only its own samples, packed, and is timed truly
     () => {
       output = lab.fetch("a --channels 1 --as b", link_port).stdout
       expect read_file_bytes("home/b") == excerpt
-      report = Report.parse(output.cut('\n').1 else "") else panic("that's no report")
+      report = Report.parse(output) else panic("that's no report")
+      expect report.stretch is not none
       expect report.is_true_to(link) and report.limit == "sending"
       expect 1152 * report.received < 420 * (excerpt.size - kept)
     },

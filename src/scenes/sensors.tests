@@ -22,7 +22,7 @@ fn received_for(file: [u8], speed: Int, first_frame: Int? = none) -> Int {
     expect saved[44..].starts_with(file[44 + (first_frame else 0) * frame_size..])
   })
 
-  (Report.parse(output.lines().last_items(3).join("\n")) else panic("that's no report")).received
+  (Report.parse(output) else panic("that's no report")).received
 }
 
 test "a tone with six held sensors comes nearly as small as prediction makes it" {
