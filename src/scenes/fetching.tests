@@ -2,8 +2,9 @@
 import system
 import tasks
 import server/scenarios { CommandResult, read_file_bytes }
-import ./lab { Record, Relay, fetch, with_server }
+import ./lab { Record, Relay, fetch, list, with_server }
 import ./slow_disk { Counter, Reads }
+import /src/main
 import /src/packing/signals { session, tongue, wav }
 
 with scenarios
@@ -28,6 +29,19 @@ test "a fetch never replaces a file, and leaves nothing if there's nothing to fe
       == CommandResult { exit_code: 1, stderr: "squeeze: the server has no such file\n" }
     expect read_file_bytes("home/.b.part") is none
     expect fetch("../a").exit_code == 2
+  })
+}
+
+test "with no server, a command says so, and leaves any unfinished file as it was" {
+  kept: Str? = each(none, "abc")
+  scenarios.run(main.main, autostart: false, () => {
+    if kept is some(bytes) { scenarios.write_file("home/.a.wav.part", bytes) }
+    for result in [list(), fetch("a.wav")] {
+      expect result
+        == CommandResult { exit_code: 1, stderr: "squeeze: \"127.0.0.1:8090\": refused\n" }
+    }
+
+    expect read_file_bytes("home/.a.wav.part") == kept.map(text => copy text.bytes)
   })
 }
 

@@ -3,9 +3,14 @@ import tasks
 import server/scenarios {
   CommandResult, listen_at, main_host, read_file_bytes, start, start_command, wait, write_bytes,
 }
-import ./lab { Record, Relay, fetch, fetch_command, list, overwrite_quietly, stepwise, with_server }
+import ./lab {
+  Record, Relay, Setup, fetch, fetch_command, link_port, list, overwrite_quietly, stepwise,
+  with_server,
+}
 import ./slow_disk { Counter, Reads }
 import /src/main
+import /src/packing/signals { noise, silence }
+import /test/timing { Link, even }
 import /test/wav_files { Fmt, chunk, cues, rf64, riff, steps, steps_fmt }
 
 with scenarios
@@ -72,6 +77,25 @@ test "an excerpt of 24-bit samples with an extensible header is still 24-bit" {
   expect excerpt_of(recording, "--channels 2").1 == Fmt { width: 3 }.file("ABCDEF")
 }
 
+test "an excerpt of 20 bits in 24 keeps an extensible header, without the speakers" {
+  format = Fmt { width: 3, channels: 2, bits: 20 }
+  recording = riff(format.extensible_chunk(speakers: 3) + chunk("data", "abcABCdefDEF"))
+  (_, file) = excerpt_of(recording, "--channels 2")
+  expect file.size == 74 and file[68..] == "ABCDEF".bytes
+  expect file
+    == riff(Fmt { ..format, channels: 1 }.extensible_chunk(speakers: 0) + chunk("data", "ABCDEF"))
+}
+
+test "numbers may have leading zeros, and the folders to save in are made" {
+  with_server([("lab/steps.wav", steps_fmt.file(steps()))], () => {
+    result = fetch("steps.wav --start 01. --channels 03,1 --as x.wav", into: "home/new/deep")
+    expect result.stdout.starts_with("excerpt: frames 44100 to 88200 at 44100 Hz, channels 3,1\n")
+    file = saved("new/deep/x.wav")
+    expect result.exit_code == 0 and file.size == 176_444
+    expect file == Fmt { ..steps_fmt, channels: 2 }.file(steps(44_100, 88_200, [3, 1]))
+  })
+}
+
 test "an excerpt has all of a recording's whole frames, and none of its other bytes" {
   (format, samples) = (steps_fmt.chunk(), steps())
   recording = each(
@@ -101,6 +125,7 @@ test "the server's refusals each say why, and leave any unfinished file as it wa
       ("steps.wav --start 1 --end 1.00001", no_frames),
       ("steps.wav --start 10000000000000000000000 --end 10000000000000000000001", no_frames),
       ("steps.wav --channels 4", no_channel),
+      ("steps.wav --start 9 --channels 4", no_channel),
       ("steps.wav --channels 1,70000,70001", no_channel),
       ("notes.txt --start 0", other_kind),
       ("adpcm.wav --start 0", other_kind),
@@ -111,6 +136,19 @@ test "the server's refusals each say why, and leave any unfinished file as it wa
       expect read_file_bytes("home/.a.part") == kept.map(text => copy text.bytes)
       expect read_file_bytes("home/a") is none
     }
+  })
+}
+
+test "a finished recording of nothing is listed, and has no excerpt" {
+  file = riff(concat([Fmt { rate: 8000 }.chunk(), chunk("data", []), cues()]))
+  with_server([("lab/none.wav", file)], () => {
+    expect list("--long") == CommandResult { stdout: "80 0.000 8000 1 none.wav\n" }
+    expect fetch("none.wav --start 0 --as x.wav") == CommandResult {
+      exit_code: 1,
+      stderr: "squeeze: the stretch has no frames: the recording lasts 0.000 s\n",
+    }
+
+    expect has_saved_nothing()
   })
 }
 
@@ -180,6 +218,21 @@ test "a stretch that has no frames by a short header is refused with a warning" 
     expect fetch("a --start 100 --as b")
       == CommandResult { exit_code: 1, stderr: warning_of(2_000_000) + refusal }
     expect has_saved_nothing()
+  })
+}
+
+test "a fetch that's cut off has no warning, and the one that resumes it has one" {
+  excerpt = Fmt { rate: 8000 }.file(noise(1_000_000))
+  breaking = Link { ..even(1_000_000), quota: 1_000_000 }
+  with_server([("lab/short.wav", excerpt + noise(1_000_000))], Setup { link: breaking }, () => {
+    cut_off = fetch("short.wav --start 0 --as x.wav", link_port)
+    expect cut_off.exit_code == 1 and cut_off.stderr.lines().size == 1
+    expect cut_off.stderr.starts_with("squeeze: the connection was lost")
+
+    scenarios.write_file("home/.x.wav.part", excerpt[..500_000])
+    resumed = fetch("short.wav --start 0 --as x.wav")
+    expect resumed.exit_code == 0 and resumed.stdout.contains("saved 2000044 bytes: kept 500000,")
+    expect resumed.stderr == warning_of(2_000_000) and saved("x.wav") == excerpt
   })
 }
 
@@ -343,5 +396,26 @@ test "a finished excerpt is of one version of the recording, header and all" {
     } else {
       expect is_changed and client.stderr().contains("the file changed")
     }
+  })
+}
+
+test "an excerpt is of the recording that it began with, though another is renamed over that" {
+  (format, samples) = (Fmt { rate: 8000 }, noise(1_500_000))
+  files: [(Str, [u8]); 2] = [
+    ("lab/take.wav", format.file(samples)),
+    ("lab/new", format.file(silence(1_500_000))),
+  ]
+  with_server(files, stepwise, () => {
+    client = start_command(fetch_command("take.wav --start 1 --as x.wav"))
+    while (read_file_bytes("home/.x.wav.part")?.size else 0) <= 44 { wait(1ms) }
+
+    expect saved(".x.wav.part").size < 1_000_000
+    main_host().edit_disk(disk => with Fs, Disk, FileInfo, FileControl = edit disk {
+      expect Fs.rename(:path("lab/new"), :path("lab/take.wav")) is :done
+    })
+
+    expect client.wait_for_exit(5s) == 0
+    expect client.stdout().starts_with("excerpt: frames 8000 to 1500000 ")
+    expect saved("x.wav").size == 2_984_044 and saved("x.wav") == format.file(samples[16_000..])
   })
 }

@@ -1,6 +1,6 @@
 // These tests run the real main, and list the shared folder.
-import server/scenarios { CommandResult, listen_at, start_command }
-import ./lab { Record, Relay, Setup, list, send, with_server }
+import server/scenarios { CommandResult, listen_at, read_file_bytes, start_command }
+import ./lab { Record, Relay, Setup, fetch, list, send, with_server }
 import ./slow_disk { Counter, Reads, SlowDisk }
 import /src/main
 import /test/wav_files { Fmt, steps, steps_fmt }
@@ -55,5 +55,16 @@ test "a long list says if the server is too old for it" {
     _ = send("server", "error bad_request\n")
     expect client.wait_for_exit(5s) == 1
     expect client.stderr() == "squeeze: the server is too old for list --long\n"
+  })
+}
+
+test "a direction mark in a name is shown as �, and only the true name fetches the file" {
+  name = "a\u{202e}b.txt"
+  with_server([("lab/{name}", "12345")], () => {
+    expect list() == CommandResult { stdout: "5 a�b.txt\n" }
+    expect list("--long") == CommandResult { stdout: "5 - - - a�b.txt\n" }
+    expect fetch(name).exit_code == 0 and read_file_bytes("home/{name}") == "12345".bytes
+    expect fetch("a�b.txt")
+      == CommandResult { exit_code: 1, stderr: "squeeze: the server has no such file\n" }
   })
 }

@@ -27,6 +27,20 @@ test "a download starts again if what's kept isn't the start of the server's fil
   })
 }
 
+test "two long names that begin alike share an unfinished file, and each ends up right" {
+  stem = "n".repeat(249)
+  with_server([("lab/{stem}1", "abcdef"), ("lab/{stem}2", "uvwxyz")], () => {
+    for (name, contents, sizes) in [
+      ("{stem}1", "abcdef", "kept 3, and received the rest as 3"),
+      ("{stem}2", "uvwxyz", "kept 0, and received the rest as 6"),
+    ] {
+      scenarios.write_file("home/.{stem}.part", "abc")
+      expect fetch(name).stdout.starts_with("saved 6 bytes: {sizes}\n")
+      expect read_file_bytes("home/{name}") == contents.bytes
+    }
+  })
+}
+
 test "an older client resumes by the hash of what it has" {
   (held, from) = each(("ab", 2), ("ax", 0))
   with_server([("lab/a", "abc")], () => {
