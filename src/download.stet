@@ -310,7 +310,7 @@ fn Download.send_piece(
   @in_flight.add(delivery, now)
   @checksum = chain(@checksum, label)
   if label.method is not :runs {
-    sending = @speeds.shown_time(delivery.sent_size)
+    sending = @speeds.choice_pace.measured_time(delivery.sent_size)
     @wants_help =
       label.method is not :plain and sending < max_time_for_help and helping.has_idle_cores()
   }

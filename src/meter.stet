@@ -9,16 +9,13 @@
 // range begins earlier, unless pieces are queuing up.
 must not panic
 
-import ./packing/layout { PieceSize, max_piece_size }
+import ./paces { MeterPace }
+import ./packing/layout { PieceSize }
 import ./roughness { Roughness, Sighting, jitter, max_roughness }
 
 // A piece that roughness leaves in doubt is taken to have kept the link busy for this part of the
 // time since the one before. With none, the server would flood the link with plain pieces.
 const assumed_share = 10
-
-// A pace that's too slow thus wears off. Once a queue has shown the pace, such a piece has only
-// this part of the usual weight.
-const doubt = 4
 
 // A client that's waiting looks again after this long, or after a 16th of its wait so far.
 const min_look_interval = 1ms
@@ -26,19 +23,6 @@ const min_look_interval = 1ms
 // A client that's later than this for a look may have held the link up, by leaving the system's
 // buffers full. Waiting for a turn on a busy computer takes less.
 const max_lateness = 10ms
-
-// The recent pace is that of about this many pieces.
-const memory = 256
-
-// A client that's behind can't see the link speed up, so the pace loses this part at each pause.
-const fading = 2048
-
-// The pace is forgotten once pieces have beaten it by this part of the time that it's based on. A
-// piece's first such part doesn't count, so that chance doesn't add up.
-const margin = 8
-
-// The pace counts this many bytes more than were measured, so that a few bytes can't set it.
-const ballast = 16 << 10
 
 pub type Meter {
   // When a piece would arrive that was sent along with `start`, if it took no longer than the
@@ -55,14 +39,10 @@ pub type Meter {
   // The time between looks that were too far apart, of those since the last piece came. The link
   // may have spent it waiting for the client.
   unwatched: Duration = 0s,
-  recent_time: Duration = 0s,
-  recent_size: Size = 0,
-
-  // How far the latest pieces are ahead of that pace.
-  lead: Duration = 0s,
+  pace: MeterPace = MeterPace.new(),
   roughness: Roughness,
   last_sent_after: Duration = 0s,
-} where recent_size <= memory * (max_piece_size + 1) and recent_time >= 0s and unwatched >= 0s
+} where unwatched >= 0s
 
 // `now` is when the `start` line came.
 pub fn Meter.new(now: MonotonicTime) -> Meter {
@@ -86,7 +66,7 @@ pub fn Meter.miss(edit self, now: MonotonicTime, waited: Duration) -> Duration {
 // The client is about to stop reading, until it has room for another piece.
 pub fn Meter.look_away(edit self) {
   @next_look = MonotonicTime.distant_past()
-  @recent_time -= @recent_time / fading
+  @pace.fade()
 }
 
 // The client has all of a payload that was sent `sent_after` the `start` line. Returns its time on
@@ -116,12 +96,12 @@ pub fn Meter.arrive(
   claim if (old @roughness).is_rough()
       and not was_held
       and @missed_at <= min(now, @origin + sent_after + max_roughness) {
-    result <= old @time_at_pace(size)
+    result <= (old @pace).time_for(size)
   }
 
   @origin = min(@origin, now - sent_after)
   began = min(max(@free_at, @origin + sent_after), now)
-  at_pace = @time_at_pace(size)
+  at_pace = @pace.time_for(size)
   expected = min(at_pace, now - began)
   (delay, lateness) = (@missed_at - (@origin + sent_after), @missed_at - (began + expected))
   has_queue = was_held or delay > max_roughness
@@ -132,7 +112,7 @@ pub fn Meter.arrive(
   seen = Sighting {
     delay,
     seemed_full: began - @free_at <= at_pace * 2 / 3,
-    earliness: if expected < at_pace - at_pace / margin { at_pace - expected } else { 0s },
+    earliness: paces.earliness(expected, at_pace),
     lateness,
   }
 
@@ -140,35 +120,18 @@ pub fn Meter.arrive(
   if has_queue { @roughness.note_queue(@missed_at) }
   if not has_queue and @roughness.note(now, seen) {
     assumed = min(max(sent_after - @last_sent_after, 0s), max_roughness) / assumed_share
-    @add_to_pace(assumed, size, if @roughness.has_had_queue { doubt } else { 1 })
+    @pace.add(assumed, size, if @roughness.has_had_queue { :slight } else { :full })
   } else if has_queue or not was_rough {
     // A piece that wasn't watched, and wasn't seen in a queue, would only repeat what's believed.
     is_watched = @unwatched == 0s and not @is_late(now)
-    if is_watched or delay > max_roughness { @add_to_pace(time, size, 1) }
+    if is_watched or delay > max_roughness { @pace.add(time, size, :full) }
   }
 
-  // If the link has sped up, its old pace would charge it for all the time that either end takes.
-  @lead = max(@lead + at_pace - at_pace / margin - time, 0s)
-  if @lead > @recent_time / margin + if @roughness.is_rough() { max_roughness } else { 0s } {
-    (@recent_time, @recent_size, @lead) = (0s, 0, 0s)
-  }
-
+  @pace.forget_if_outrun(time, at_pace, if @roughness.is_rough() { max_roughness } else { 0s })
   @free_at = began + expected + overdue
   @last_sent_after = sent_after
   @unwatched = 0s
   time
-}
-
-fn Meter.time_at_pace(self, size: PieceSize) -> Duration {
-  @recent_time * size / (@recent_size + ballast)
-}
-
-// The piece has this `part` of the usual weight.
-inline fn Meter.add_to_pace(edit self, time: Duration, size: PieceSize, part: Int) {
-  require time >= 0s, part is 1 | meter.doubt
-
-  @recent_time += time / part - @recent_time / (memory * part)
-  @recent_size += size / part - @recent_size / (memory * part)
 }
 
 fn Meter.is_late(self, now: MonotonicTime) -> Bool { now > @next_look + max_lateness }

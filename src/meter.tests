@@ -1,5 +1,6 @@
 import ./choice
 import ./inbox
+import ./packing/layout { max_piece_size }
 import ./packing/piece { Method }
 import ./protocol { Receipt }
 import ./speeds { Delivery, Speeds }

@@ -2,23 +2,11 @@
 must not panic
 
 import ./choice { Forecast }
-import ./packing/layout { PieceSize, max_piece_size }
+import ./paces { ChoicePace, ComparingPace, mebibyte, min_size_to_time }
+import ./packing/layout { PieceSize }
 import ./packing/piece { Method }
 import ./protocol { max_in_flight }
 import ./stages { Times }
-
-// A pace is the time for this many bytes.
-const mebibyte = 1 << 20
-
-// Until it's measured, the link is taken to be slow. Packing too tightly wastes milliseconds, where
-// packing too loosely can waste seconds.
-const first_link_pace = 1s
-
-// A smaller piece comes in a packet or two, and its times are mostly overhead.
-const min_size_to_time = 8 << 10
-
-// The link is averaged over this many pieces, since data arrives in bursts.
-const link_memory = 128
 
 // A method that looked slow is never chosen, and so never timed again. After this many pieces it
 // gets a new chance.
@@ -32,18 +20,6 @@ const pace_memory = 64
 // to be rarer. The link's and the methods' memories then count in strides, of which a round trip
 // has this many.
 const strides_per_round_trip = 16
-
-// For the same reason, this part of a round trip is added to the link's time. So one that shows no
-// delay is only believed to be a few times as fast as it has had to be.
-const doubt = 2
-
-// A near link's round trip is mostly the time that the two ends take to wake, and adds nothing.
-const near_round_trip = 5ms
-
-// The link's latest pace is that of about this many pieces, however small. This much is added to
-// their time, since a link that lets a few small pieces straight through may still be slow.
-const latest_memory = 32
-const latest_doubt = 8ms
 
 // Methods are only compared while the link would take this many times as long as either end.
 const spare_factor = 2
@@ -79,33 +55,17 @@ type Gauge { paces: List<Duration> = [], age: Int = 0 } where 0 <= age < method_
 // There's one for each method, in their order.
 type Gauges = [Gauge; 6]
 
-// The payloads of one stride.
-data Transfer { count: Int = 1, size: Int, time: Duration }
-  where min_size_to_time <= size <= count * max_piece_size and count <= max_in_flight and time >= 0s
-
 pub type Speeds {
   packing: Gauges = new_gauges(),
   unpacking: Gauges = new_gauges(),
-  transfers: List<Transfer> = [],
-  link_pace: Duration = first_link_pace,
-  shown_pace: Duration = first_link_pace,  // without the doubt
-  since_stride: Int = 0,                   // pieces
-  latest_time: Duration = 0s,
-  latest_size: Size = 0,
-}
-  where transfers.size <= link_memory
-    and link_pace >= 0s
-    and 0 <= since_stride < max_in_flight
-    and latest_size <= latest_memory * (max_piece_size + 1)
+  pub readonly choice_pace: ChoicePace,
+  comparing_pace: ComparingPace = ComparingPace.new(),
+  since_stride: Int = 0,  // pieces
+} where 0 <= since_stride < max_in_flight
 
-pub fn Speeds.new() -> Speeds { Speeds {} }
+pub fn Speeds.new() -> Speeds { Speeds { choice_pace: ChoicePace.new() } }
 
-// A client's meter can't see a link's time until that adds up to a millisecond or so. This begins
-// with that much on the books, so that quick receipts for a few small pieces don't let loose a
-// flood of plain ones.
-pub fn Speeds.for_timed_client() -> Speeds {
-  Speeds { transfers: [Transfer { size: min_size_to_time, time: 1ms }] }
-}
+pub fn Speeds.for_timed_client() -> Speeds { Speeds { choice_pace: ChoicePace.for_timed_client() } }
 
 pub fn Speeds.forecast(self, method: Method, plain_size: PieceSize, size: PieceSize) -> Forecast {
   claim result.method == method and result.size == size
@@ -115,15 +75,12 @@ pub fn Speeds.forecast(self, method: Method, plain_size: PieceSize, size: PieceS
   unpacking_pace = max(expected_pace(@unpacking, method), expected_pace(@unpacking, :plain))
   times = Times {
     packing: expected_pace(@packing, method) * plain_size / mebibyte,
-    sending: @link_pace * size / mebibyte,
+    sending: @choice_pace.cautious_time(size),
     unpacking: unpacking_pace * plain_size / mebibyte,
   }
 
   Forecast { method, size, times }
 }
-
-// How long the link would take over `size` bytes, if it's as quick as the receipts say.
-pub fn Speeds.shown_time(self, size: PieceSize) -> Duration { @shown_pace * size / mebibyte }
 
 // Whether the link leaves both ends time for one more method, on a piece that has taken `spent` so
 // far and has come to `size`.
@@ -137,15 +94,13 @@ pub fn Speeds.has_time_for(
   times = @forecast(method, plain_size, size).times
 
   // Small payloads never correct a forecast's first, slow link, so the latest pieces have to agree.
-  sending = (@latest_time + latest_doubt) * size / max(@latest_size, 1)
+  sending = @comparing_pace.time_for(size)
   times.limit() is :sending
     and max(spent + times.packing, times.unpacking) * spare_factor <= sending
 }
 
 pub fn Speeds.learn(edit self, delivery: Delivery, lag: Lag = Lag {}) {
   Delivery { tried, sent, plain_size, sent_size, times, .. } = delivery
-  @latest_time += times.sending - @latest_time / latest_memory
-  @latest_size += sent_size - @latest_size / latest_memory
   stride = 1 + min(lag.pieces, max_in_flight) / strides_per_round_trip
   if plain_size >= min_size_to_time {
     ends_stride = @since_stride + 1 >= stride
@@ -154,27 +109,8 @@ pub fn Speeds.learn(edit self, delivery: Delivery, lag: Lag = Lag {}) {
     record(edit @unpacking, sent, times.unpacking * mebibyte / plain_size, ends_stride)
   }
 
-  if sent_size >= min_size_to_time {
-    var latest = Transfer { size: sent_size, time: times.sending }
-    if @transfers.last() is some(open) and open.count < stride {
-      latest = Transfer {
-        count: open.count + 1,
-        size: open.size + sent_size,
-        time: open.time + times.sending,
-      }
-
-      _ = @transfers.pop()
-    }
-
-    if @transfers.size == link_memory { _ = @transfers.remove(0) }
-    @transfers.push(latest)
-    var time = 0s
-    for transfer in @transfers { time += transfer.time }
-
-    size = @transfers.sum(transfer => transfer.size)
-    @shown_pace = time * mebibyte / size
-    @link_pace = (time + max(lag.time - near_round_trip, 0s) / doubt) * mebibyte / size
-  }
+  @choice_pace.add(times.sending, sent_size, stride, lag.time)
+  @comparing_pace.add(times.sending, sent_size)
 }
 
 fn new_gauges() -> Gauges { [Gauge {}, Gauge {}, Gauge {}, Gauge {}, Gauge {}, Gauge {}] }

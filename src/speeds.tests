@@ -39,8 +39,8 @@ test "a method that looked slow gets another chance" {
 
 test "the link's speed is an average of its latest pieces" {
   var speeds = Speeds.new()
-  speeds.learn(delivery(:plain, Times { sending: 10ms * link_memory }))
-  for _ in 1..link_memory { speeds.learn(delivery(:plain, Times {})) }
+  speeds.learn(delivery(:plain, Times { sending: 10ms * paces.choice_memory }))
+  for _ in 1..paces.choice_memory { speeds.learn(delivery(:plain, Times {})) }
 
   expect speeds.times(:plain).sending == 10ms
   speeds.learn(delivery(:plain, Times {}))
@@ -67,7 +67,7 @@ test "a timed client's link is believed to be fast only as it keeps showing that
   var speeds = Speeds.for_timed_client()
   speeds.learn(delivery(:plain, Times {}))
   expect 900us < speeds.times(:plain).sending < 1ms
-  for _ in 1..link_memory { speeds.learn(delivery(:plain, Times {})) }
+  for _ in 1..paces.choice_memory { speeds.learn(delivery(:plain, Times {})) }
 
   expect speeds.times(:plain).sending == 0ms
 }

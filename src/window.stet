@@ -4,6 +4,7 @@
 // chosen on old news, and a client that's behind can't watch the link. So there's a fixed lead,
 // which is widened by whatever the link and the client can get through in a round trip, and in
 // the time that bursts or jitter add to that.
+import ./paces { WindowPace }
 import ./protocol { Detail, Receipt, max_in_flight, min_in_flight }
 import ./speeds { Delivery, Lag }
 
@@ -15,12 +16,9 @@ const near_count = 16
 const max_allowance = 20ms
 
 // The paces are those of about this many bytes on the link, and at least this many pieces at the
-// client. Speeds wouldn't do, as it learns nothing from small payloads.
-const link_memory = 1 << 20
-const client_memory = 128
-
-// A stage's time for an amount of work, in which older work counts for less.
-data Pace { time: Duration = 0s, amount: Int = 0 }
+// client.
+const bytes_remembered = 1 << 20
+const pieces_remembered = 128
 
 data Sent { delivery: Delivery, at: MonotonicTime }
 
@@ -33,8 +31,8 @@ pub type Window {
   // stage.
   round_trip: Duration? = none,
   slowest_trip: Duration = 0s,
-  link: Pace = Pace {},    // by the byte
-  client: Pace = Pace {},  // by the piece
+  link: WindowPace = WindowPace.new(),    // by the byte
+  client: WindowPace = WindowPace.new(),  // by the piece
 }
 
 // Only a client that times the link truly should be sent more than the fixed lead.
@@ -89,15 +87,7 @@ pub fn Window.confirm(edit self, receipt: Receipt, now: MonotonicTime) -> Delive
   delay = max(now - sent.at - receipt.receiving - receipt.unpacking, 0s)
   @round_trip = min(@round_trip else delay, delay)
   @slowest_trip = max(@slowest_trip, delay)
-  @link.add(receipt.receiving, delivery.sent_size, link_memory)
-  @client.add(receipt.unpacking, 1, max(client_memory, @count()))
+  @link.add(receipt.receiving, delivery.sent_size, bytes_remembered)
+  @client.add(receipt.unpacking, 1, max(pieces_remembered, @count()))
   delivery
 }
-
-fn Pace.add(edit self, time: Duration, amount: Int, memory: Int) {
-  if @amount >= memory { self = Pace { time: @time / 2, amount: @amount / 2 } }
-  @time += time
-  @amount += amount
-}
-
-fn Pace.time_for(self, amount: Int) -> Duration { @time * amount / max(@amount, 1) }
