@@ -368,8 +368,7 @@ fn receive_pieces(
 
     // Unless the server says when it sent the piece, only the time since its line is known.
     receiving = if dispatch is some(sent) {
-      // Any piece may have been held, if the server is too old to say.
-      link.arrive(now, sent.after, payload_size, sent.was_held else true)
+      link.arrive(now, sent, payload_size)
     } else {
       now - began
     }

@@ -26,7 +26,7 @@ const lookahead = 4
 // A write has waited for the link if it takes longer than this, and the system then still has more
 // than this to deliver. Otherwise it has only waited for the core.
 const max_free_write_time = 500us
-const min_held_size = 32 << 10
+const min_queued_size = 32 << 10
 
 // A piece that's soon to be sent, with a ticket if the helper has been offered it.
 type Upcoming { span: Span, ticket: Ticket? }
@@ -63,7 +63,7 @@ type Download {
   knows_lanes: Bool,
   detail: Detail,
   started_at: MonotonicTime,
-  held_at: MonotonicTime = MonotonicTime.distant_past(),  // when a write last waited for the link
+  held_up_at: MonotonicTime = MonotonicTime.distant_past(),  // when a write last waited
   helper: Int,
   presence: helping.Presence,
   wants_help: Bool = false,
@@ -294,8 +294,8 @@ fn Download.send_piece(
   if written is not :sent { fail EndReason.aborted }
   written_at = Clock.monotonic()
   if written_at - now > max_free_write_time
-      and Net.unacked_bytes(connection.socket) > min_held_size {
-    @held_at = written_at
+      and Net.unacked_bytes(connection.socket) > min_queued_size {
+    @held_up_at = written_at
   }
 
   delivery = Delivery {
@@ -320,8 +320,11 @@ fn Download.dispatch(self, now: MonotonicTime) -> Dispatch? {
   after = now - @started_at
   match @detail {
     :untimed => none
-    :timed => Dispatch { after }
-    :detailed => Dispatch { after, was_held: now - @held_at < max_roughness }
+    :timed => Dispatch { after, flow: :untold }
+    :detailed => Dispatch {
+      after,
+      flow: if now - @held_up_at < max_roughness { :held_up } else { :free },
+    }
   }
 }
 

@@ -11,7 +11,8 @@ must not panic
 
 import ./paces { MeterPace }
 import ./packing/layout { PieceSize }
-import ./roughness { Roughness, Sighting, jitter, max_roughness }
+import ./protocol { Dispatch }
+import ./roughness { Finding, Roughness, Sighting, max_roughness, smooth_allowance }
 
 // A piece that roughness leaves in doubt is taken to have kept the link busy for this part of the
 // time since the one before. With none, the server would flood the link with plain pieces.
@@ -69,69 +70,97 @@ pub fn Meter.look_away(edit self) {
   @pace.fade()
 }
 
-// The client has all of a payload that was sent `sent_after` the `start` line. Returns its time on
-// the link. If the server `was_held` up by the link, its queue is longer than the client can see.
-pub fn Meter.arrive(
-  edit self,
-  now: MonotonicTime,
-  sent_after: Duration,
-  size: PieceSize,
-  was_held: Bool = false,
-) -> Duration {
+// The client has all of a payload. Returns its time on the link.
+pub fn Meter.arrive(edit self, now: MonotonicTime, sent: Dispatch, size: PieceSize) -> Duration {
+  spec may_be_rough = sent.flow is :free and (old @roughness).is_rough()
+
   // No time is counted twice, and nor is the wait for the server to send the piece.
   claim result >= 0s
   claim if old @free_at <= now and @missed_at <= now {
-    old @free_at + result <= @free_at <= now and result <= max(now - (@origin + sent_after), 0s)
+    old @free_at + result <= @free_at <= now and result <= max(now - (@origin + sent.after), 0s)
   }
 
   // However the piece came, it's charged for the time that the client saw it hadn't, less what a
   // smooth or a rough link may add.
   claim result
     >= @missed_at
-      - max(old @free_at, @origin + sent_after)
+      - max(old @free_at, @origin + sent.after)
       - old @unwatched
-      - if was_held or not (old @roughness).is_rough() { jitter } else { max_roughness }
+      - if may_be_rough { max_roughness } else { smooth_allowance }
 
   // A rough link's own delay is never charged: only its pace is.
-  claim if (old @roughness).is_rough()
-      and not was_held
-      and @missed_at <= min(now, @origin + sent_after + max_roughness) {
+  claim if may_be_rough and @missed_at <= min(now, @origin + sent.after + max_roughness) {
     result <= (old @pace).time_for(size)
   }
 
-  @origin = min(@origin, now - sent_after)
-  began = min(max(@free_at, @origin + sent_after), now)
-  at_pace = @pace.time_for(size)
-  expected = min(at_pace, now - began)
-  (delay, lateness) = (@missed_at - (@origin + sent_after), @missed_at - (began + expected))
-  has_queue = was_held or delay > max_roughness
-  allowance = if was_held { jitter } else { @roughness.allowance(has_queue, @missed_at) }
-  overdue = max(lateness - allowance, 0s)
-  time = expected + max(overdue - @unwatched, 0s)
+  @origin = min(@origin, now - sent.after)
+  guess = @guess(now, sent, size)
+  seen = @sighting(now, sent, guess)
 
-  seen = Sighting {
-    delay,
-    seemed_full: began - @free_at <= at_pace * 2 / 3,
-    earliness: paces.earliness(expected, at_pace),
-    lateness,
-  }
+  // An older server keeps too little on its way for a full link to be told from a rough one.
+  judgment = if sent.flow is :untold { roughness.taken_for_smooth } else { @roughness.judge(seen) }
+  time = @charge(guess, overdue: max(seen.lateness - judgment.allowance, 0s))
 
-  was_rough = @roughness.is_rough()
-  if has_queue { @roughness.note_queue(@missed_at) }
-  if not has_queue and @roughness.note(now, seen) {
-    assumed = min(max(sent_after - @last_sent_after, 0s), max_roughness) / assumed_share
-    @pace.add(assumed, size, if @roughness.has_had_queue { :slight } else { :full })
-  } else if has_queue or not was_rough {
-    // A piece that wasn't watched, and wasn't seen in a queue, would only repeat what's believed.
-    is_watched = @unwatched == 0s and not @is_late(now)
-    if is_watched or delay > max_roughness { @pace.add(time, size, :full) }
-  }
-
-  @pace.forget_if_outrun(time, at_pace, if @roughness.is_rough() { max_roughness } else { 0s })
-  @free_at = began + expected + overdue
-  @last_sent_after = sent_after
-  @unwatched = 0s
+  @roughness.note(seen, judgment.finding)
+  @learn_pace(seen, judgment.finding, sent, size, time)
+  slack = if @roughness.is_rough() { max_roughness } else { 0s }
+  @pace.forget_if_outrun(time, guess.at_pace, slack)
+  (@last_sent_after, @unwatched) = (sent.after, 0s)
   time
+}
+
+// When the link took up a piece, and how long it needed by its pace. `time` is no more than that,
+// and ends by when the piece came.
+data Guess { began: MonotonicTime, at_pace: Duration, time: Duration }
+
+fn Meter.guess(self, now: MonotonicTime, sent: Dispatch, size: PieceSize) -> Guess {
+  began = min(max(@free_at, @origin + sent.after), now)
+  at_pace = @pace.time_for(size)
+  Guess { began, at_pace, time: min(at_pace, now - began) }
+}
+
+fn Meter.sighting(self, now: MonotonicTime, sent: Dispatch, guess: Guess) -> Sighting {
+  Sighting {
+    came_at: now,
+    missed_at: @missed_at,
+    delay: @missed_at - (@origin + sent.after),
+    earliness: paces.earliness(guess.time, guess.at_pace),
+    lateness: @missed_at - (guess.began + guess.time),
+    seemed_full: guess.began - @free_at <= guess.at_pace * 2 / 3,
+    was_held_up: sent.flow is :held_up,
+  }
+}
+
+// The piece was through no sooner than `overdue` after the guess. Returns its time, without any
+// that the link may have spent waiting for the client.
+fn Meter.charge(edit self, guess: Guess, overdue: Duration) -> Duration {
+  @free_at = guess.began + guess.time + overdue
+  guess.time + max(overdue - @unwatched, 0s)
+}
+
+fn Meter.learn_pace(
+  edit self,
+  seen: Sighting,
+  finding: Finding,
+  sent: Dispatch,
+  size: PieceSize,
+  time: Duration,
+) {
+  require time >= 0s
+
+  match finding {
+    :smooth | :queued => {
+      // A piece that wasn't watched, and wasn't seen in a queue, would only repeat what's believed.
+      is_watched = @unwatched == 0s and not @is_late(seen.came_at)
+      if is_watched or seen.delay > max_roughness { @pace.add(time, size, :full) }
+    }
+    :in_doubt => {
+      // A pace that's too slow thus wears off, though only slowly once a queue has shown it.
+      assumed = min(max(sent.after - @last_sent_after, 0s), max_roughness) / assumed_share
+      @pace.add(assumed, size, if @roughness.has_had_queue { :slight } else { :full })
+    }
+    :calm => {}
+  }
 }
 
 fn Meter.is_late(self, now: MonotonicTime) -> Bool { now > @next_look + max_lateness }

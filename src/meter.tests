@@ -2,7 +2,7 @@ import ./choice
 import ./inbox
 import ./packing/layout { max_piece_size }
 import ./packing/piece { Method }
-import ./protocol { Receipt }
+import ./protocol { Flow, Receipt }
 import ./speeds { Delivery, Speeds }
 import ./stages { Times }
 import ./window { Window }
@@ -33,7 +33,7 @@ fn Client.receive(
   lateness: Duration = 0s,
 ) -> Duration {
   @wait_until(Clock.monotonic() + arrival, lateness)
-  @meter.arrive(@now, sent, 20_000)
+  @meter.arrive(@now, Dispatch { after: sent, flow: :free }, 20_000)
 }
 
 test "a piece that comes all at once is charged for the wait since it was sent" {
@@ -83,7 +83,7 @@ test "a slow link isn't remembered forever by a client that's always behind" {
   for _ in 0..5000 {
     client.meter.look_away()
     client.now += 10ms
-    time = client.meter.arrive(client.now, 0s, 20_000)
+    time = client.meter.arrive(client.now, Dispatch { after: 0s, flow: :free }, 20_000)
   }
 
   expect time < 1ms
@@ -96,21 +96,21 @@ test "a pace that the link has since outrun is forgotten, even by a client that'
   for _ in 0..1000 {
     client.meter.look_away()
     client.now += 1ms
-    total += client.meter.arrive(client.now, 0s, 20_000)
+    total += client.meter.arrive(client.now, Dispatch { after: 0s, flow: :free }, 20_000)
   }
 
   expect total < 50ms
 }
 
-test "a delay that roughness could explain is charged only if the link held the server up" {
-  was_held = each(false, true)
+test "a delay that roughness could explain is charged only if the server was held up, or can't say" {
+  flow = each(Flow.all)
   var client = Client.new(), total = 0s
   for i in 1..=1000 {
     client.wait_until(Clock.monotonic() + 10ms * (1 + i / 10))
-    total += client.meter.arrive(client.now, 1ms * i, 20_000, was_held)
+    total += client.meter.arrive(client.now, Dispatch { after: 1ms * i, flow }, 20_000)
   }
 
-  expect if was_held { total > 800ms } else { total < 250ms }
+  expect if flow is :free { total < 250ms } else { total > 800ms }
 }
 
 // ## Whole downloads, with the times of a real computer
@@ -155,12 +155,12 @@ fn download(
   var receipts = Deque<(MonotonicTime, Receipt)>(), now = started_at, link_free_at = started_at
   var waiting = Deque<(MonotonicTime, Int)>(), saver_free_at = client.now
   var under_way = Deque<(MonotonicTime, Int)>()
-  var room = link.room, held_at = MonotonicTime.distant_past()
+  var room = link.room, held_up_at = MonotonicTime.distant_past()
   var in_flight = Window.new(:detailed)
   client.now += late_start
   for number in 0..pieces {
     while room < 0 and under_way.pop_front() is some((received_at, size)) {
-      if received_at > now { (now, held_at) = (received_at, received_at) }
+      if received_at > now { (now, held_up_at) = (received_at, received_at) }
       room += size
     }
 
@@ -186,8 +186,9 @@ fn download(
 
     under_way.push_back((client.now, packing.size))
     room -= packing.size
+    flow: Flow = if now - held_up_at < max_roughness { :held_up } else { :free }
     sending =
-      client.meter.arrive(client.now, now - started_at, packing.size, now - held_at < max_roughness)
+      client.meter.arrive(client.now, Dispatch { after: now - started_at, flow }, packing.size)
     unpacking = packing.time + (packing.time - Packing.plain.time) * (slowness - 1) + holdup
     times = Times { packing: packing.time, sending, unpacking }
 

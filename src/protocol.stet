@@ -78,9 +78,15 @@ pub data Receipt { receiving: Duration, unpacking: Duration }
 // An excerpt has the frames from `first` up to `end`, and this many channels.
 pub data Stretch { first: Size, end: Size, rate: Rate, channels: Channels }
 
-// `after` is the time from sending `start` to sending a piece. In a detailed download, the server
-// also says whether it `was_held` up just before, by a link that had no room.
-pub data Dispatch { after: Duration, was_held: Bool? = none }
+// Whether the link has just held the server up, by having no room. Only a detailed download tells.
+pub table Flow | suffix: Str {
+  untold       | ""
+  free         | " free"
+  held_up      | " held"
+}
+
+// `after` is the time from sending `start` to sending a piece.
+pub data Dispatch { after: Duration, flow: Flow }
 
 // A line from the server.
 pub type Reply =
@@ -171,9 +177,8 @@ pub fn Reply.line(self) -> Text {
     :excerpt(Stretch { first, end, rate, channels }) => "excerpt {first} {end} {rate} {channels}\n"
     :start(from, size) => "start {from} {size}\n"
     :piece(start, Label { method, layout, size, checksum }, payload_size, dispatch) => {
-      time = dispatch.map(sent => " {sent.after.micros()}") else ""
-      state = dispatch?.was_held.map(was_held => if was_held { " held" } else { " free" }) else ""
-      "piece {start} {size} {layout.width} {layout.channels} {checksum} {method.name} {payload_size}{time}{state}\n"
+      timing = dispatch.map(sent => " {sent.after.micros()}{sent.flow.suffix}") else ""
+      "piece {start} {size} {layout.width} {layout.channels} {checksum} {method.name} {payload_size}{timing}\n"
     }
     :checking => "checking\n"
     :kept(digest) => "kept {codec.hex(digest)}\n"
@@ -227,9 +232,9 @@ pub fn Reply.parse(line: [u8]) -> Reply? {
 
       dispatch: Dispatch? = match words[8..] {
         [] => none
-        [after] => Dispatch { after: try parse_time(after) }
-        [after, "held"] => Dispatch { after: try parse_time(after), was_held: true }
-        [after, "free"] => Dispatch { after: try parse_time(after), was_held: false }
+        [after] => Dispatch { after: try parse_time(after), flow: :untold }
+        [after, "held"] => Dispatch { after: try parse_time(after), flow: :held_up }
+        [after, "free"] => Dispatch { after: try parse_time(after), flow: :free }
         else => return none
       }
 

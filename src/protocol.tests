@@ -39,11 +39,11 @@ test "a piece's line reads back" (
   label: Label,
   payload_size: PieceSize,
   micros: u32?,
-  was_held: Bool?,
+  flow: Flow,
 ) {
   reply = Reply.piece(start, label, payload_size, micros.map(count => Dispatch {
     after: Int(count) * 1us,
-    was_held,
+    flow,
   }))
 
   expect Reply.parse(unterminated(reply.line())) == reply

@@ -69,7 +69,7 @@ test "a timed download says when each piece is sent" {
 
     // The 65th piece has to wait for a receipt.
     wait(3s)
-    :piece(_, _, _, some(protocol.Dispatch { after: sent_after, was_held: none })) =
+    :piece(_, _, _, some(protocol.Dispatch { after: sent_after, flow: :untold })) =
       Reply.parse(send("a", "got 1 1\n").cut('\n').0) else panic("that's no timed piece")
     expect 3s < sent_after < 3200ms
   })
