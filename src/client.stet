@@ -8,13 +8,14 @@ import settings
 import system
 import tasks
 import server/listener { Connection, EndReason }
+import ./dialect { Dialect }
 import ./fingerprint { Seed }
 import ./inbox { Arrival, Inbox }
 import ./meter { Meter }
 import ./packing/layout
 import ./packing/piece { Method, Piece }
 import ./prefix { Prefix }
-import ./protocol { Detail, Name, Refusal, Reply, Request, Stretch }
+import ./protocol { Name, Order, Refusal, Reply, Request, Resumption, Stretch }
 import ./saving { Stale }
 import ./selection { Selection }
 import ./stages { Stage, Times }
@@ -157,52 +158,47 @@ fn is_at(folder: io.Folder, name: Str, file: io.File) -> Bool {
   folder.stat(name) is some(named) and named.is_same_file(file.stat())
 }
 
-// An older server doesn't know detailed requests. One that's older still doesn't know timed ones or
-// excerpts, and the oldest doesn't know `fetch` or `rest` at all.
+// Asks in each dialect in turn, until the server understands one.
 fn complete(server: settings.Peer, name: Name, asked: Selection?, partial: io.File) -> Report {
   claim if succeeds { last download returned _ }
 
-  for detail in reverse Detail.all {
-    if detail is :untimed and asked is not none { fail too_old("excerpts") }
-    return fetch_rest(server, name, asked, partial, detail) catch NotUnderstood(_) { continue }
+  for dialect in Dialect.to_try(is_excerpt: asked is not none) {
+    order = Order {
+      name,
+      dialect,
+      resumption: resumption_of(partial, dialect),
+      selection: copy asked,
+    }
+
+    return download_or_restart(server, order, partial) catch NotUnderstood(_) { continue }
   }
 
-  held = partial.size()
-  download(
-    server,
-    if held == 0 { :get(name) } else { :resume(name, Prefix.of(partial, held)) },
-    partial,
-  )
+  if asked is not none { fail too_old("excerpts") }
+  fail NotUnderstood {}
 }
 
-fn fetch_rest(
-  server: settings.Peer,
-  name: Name,
-  asked: Selection?,
-  partial: io.File,
-  detail: Detail,
-) -> Report {
-  held = partial.size()
+fn resumption_of(partial: io.File, dialect: Dialect) -> Resumption {
+  size = partial.size()
+  if size == 0 { return :afresh }
+  if not dialect.has(:fingerprints) { return :by_hash(Prefix.of(partial, size)) }
   var seed: Seed = [0; 32]
   seed.copy_from(Random.bytes(32))
-  request: Request = if held == 0 {
-    :fetch(name, detail, asked)
-  } else {
-    :rest(name, held, seed, detail, asked)
-  }
+  :by_fingerprint(size, seed)
+}
 
-  download(server, request, partial) catch Stale(_) {
-    download(server, :fetch(name, detail, asked), partial)
+fn download_or_restart(server: settings.Peer, order: Order, partial: io.File) -> Report {
+  download(server, order, partial) catch Stale(_) {
+    download(server, Order { ..order, resumption: :afresh }, partial)
   }
 }
 
-fn download(server: settings.Peer, request: Request, partial: io.File) -> Report {
+fn download(server: settings.Peer, order: Order, partial: io.File) -> Report {
   claim if succeeds { converse returned _ }
 
   with Inbox = inbox.Contents.new(), Threads = cores.Crew<Job>.new() {
     cores.with_threads(
       Threads,
-      () => converse(server, request, partial),
+      () => converse(server, order, partial),
       job => {
         match job {
           :save => saving.save_pieces(partial)
@@ -217,12 +213,13 @@ fn start_thread(job: Job) {
   if not Threads.start(job) { fail error.other("a thread couldn't be started") }
 }
 
-fn converse(server: settings.Peer, request: Request, partial: io.File) -> Report {
+fn converse(server: settings.Peer, order: Order, partial: io.File) -> Report {
   // Whatever is kept begins as unchecked, unless the server was sent its hash and chose to go on
   // from there.
   claim before Inbox.open(from, kept, _) {
     (kept is :unchecked
-        or (kept is :good and (from == 0 or (request is :resume(_, held) and from == held.size))))
+        or (kept is :good
+          and (from == 0 or (order.resumption is :by_hash(sent) and from == sent.size))))
       and any io.File.resize(_, size) returned _ { size == from }
   }
 
@@ -231,10 +228,7 @@ fn converse(server: settings.Peer, request: Request, partial: io.File) -> Report
   // All that's kept is checked, with the seed that the server was sent.
   claim before start_thread(job) {
     if job is :check(size, seed) {
-      request is :rest(_, held, sent, _, _)
-        and size == held
-        and seed == sent
-        and not start_thread called
+      order.resumption == Resumption.by_fingerprint(size, seed) and not start_thread called
     }
   }
 
@@ -245,18 +239,20 @@ fn converse(server: settings.Peer, request: Request, partial: io.File) -> Report
 
   socket = net.connect(server.host, server.port)
   var connection = listener.wrap_outgoing(socket.id(), protocol.patience)
-  socket.add(request.line())
-  opening = request.selection().map(_ => read_opening(edit connection))
+  socket.add(order.line())
+  opening = order.selection.map(_ => read_opening(edit connection))
   :start(from, size) = read_reply(edit connection) else fail out_of_turn()
   var link = Meter.new(Clock.monotonic())
-  if from > size or (from != 0 and from != request.held_size()) { fail out_of_turn() }
+  if from > size or (from != 0 and from != order.resumption.kept_size()) { fail out_of_turn() }
   partial.resize(from)
   savers = if size - from > layout.max_piece_size { min(cores.count(), max_savers) } else { 1 }
 
   // What's kept is checked while the rest arrives.
-  needs_check = from > 0 and request is :rest(_, _, _, _, _)
+  needs_check = from > 0 and order.resumption is :by_fingerprint(_, _)
   Inbox.open(from, if needs_check { :unchecked } else { :good }, savers)
-  if needs_check and request is :rest(_, _, seed, _, _) { start_thread(:check(from, seed)) }
+  if needs_check and order.resumption is :by_fingerprint(_, seed) {
+    start_thread(:check(from, seed))
+  }
 
   // This thread only receives the pieces, so that unpacking doesn't look like a slow link.
   for _ in 0..savers { start_thread(:save) }

@@ -4,13 +4,13 @@ import crc
 import net
 import tasks
 import server/listener { Connection, EndReason }
-import ./fingerprint { Fingerprint, Seed }
+import ./dialect { Dialect }
+import ./fingerprint { Fingerprint }
 import ./helping { Job, Jobs, Ticket }
 import ./outline { Span }
 import ./packing/piece { Label, Workspace }
-import ./prefix { Prefix }
 import ./preparing { Prepared }
-import ./protocol { Detail, Dispatch, Name, Receipt, Refusal, Reply }
+import ./protocol { Dispatch, Flow, Name, Receipt, Refusal, Reply, Resumption }
 import ./recording { Recording }
 import ./roughness { max_roughness }
 import ./speeds { Delivery, Speeds }
@@ -31,16 +31,6 @@ const min_queued_size = 32 << 10
 // A piece that's soon to be sent, with a ticket if the helper has been offered it.
 type Upcoming { span: Span, ticket: Ticket? }
 
-// Where a download begins. With a seed, the client is also sent the fingerprint of what's before
-// that. An older client has said that it's `held`.
-pub data Terms {
-  from: Size = 0,
-  seed: Seed? = none,
-  held: Prefix? = none,
-  knows_lanes: Bool = false,
-  detail: Detail = :untimed,
-}
-
 // What comes of a check of the file, which runs in a task of its own. It may be a `kept` or an
 // `error` line, which is held here until it's sent.
 shared port Verdict = Finding { give, is_given, take_line }
@@ -60,8 +50,7 @@ fn Finding.take_line(edit self) -> Reply? { @line.take() }
 type Download {
   recording: read Recording,
   position: Size,
-  knows_lanes: Bool,
-  detail: Detail,
+  dialect: Dialect,
   started_at: MonotonicTime,
   held_up_at: MonotonicTime = MonotonicTime.distant_past(),  // when a write last waited
   helper: Int,
@@ -87,7 +76,8 @@ pub fn send(
   edit connection: Connection,
   name: Name,
   recording: Recording,
-  terms: Terms,
+  dialect: Dialect,
+  resumption: Resumption,
   helper: Int,
 ) {
   // Anything else that's written is a line, which goes through the connection.
@@ -95,21 +85,20 @@ pub fn send(
 
   connection.idle_timeout = protocol.patience
   started_at = Clock.monotonic()
-  connection.send(Reply.start(terms.from, recording.size()).line())
+  connection.send(Reply.start(resumption.kept_size(), recording.size()).line())
   connection.flush()
   var download = Download {
     recording,
-    position: terms.from,
-    knows_lanes: terms.knows_lanes,
-    detail: terms.detail,
+    position: resumption.kept_size(),
+    dialect,
     started_at,
     helper,
     presence: Jobs.enter(),
-    speeds: if terms.detail is :untimed { Speeds.new() } else { Speeds.for_timed_client() },
-    in_flight: Window.new(terms.detail),
+    speeds: if dialect.has(:times) { Speeds.for_timed_client() } else { Speeds.new() },
+    in_flight: Window.new(dialect),
   }
 
-  download.run(edit connection, terms) catch e {
+  download.run(edit connection, resumption) catch e {
     download.log(name, "interrupted")
     fail e
   }
@@ -118,10 +107,10 @@ pub fn send(
   connection.send(Reply.done(download.totals.limit(), download.totals).line())
 }
 
-fn Download.run(edit self, edit connection: Connection, terms: Terms) {
+fn Download.run(edit self, edit connection: Connection, resumption: Resumption) {
   recording = @recording
   (_, kept) = with Verdict = Finding {} {
-    tasks.all(() => @send_pieces(edit connection), () => take_fingerprint(recording, terms))
+    tasks.all(() => @send_pieces(edit connection), () => take_fingerprint(recording, resumption))
   }
 
   if recording.may_have_changed() {
@@ -129,7 +118,7 @@ fn Download.run(edit self, edit connection: Connection, terms: Terms) {
     with Verdict = Finding {} {
       _ = tasks.all(
         () => @wait_for_verdict(edit connection),
-        () => Verdict.give(read_again(recording, terms, kept, checksum).map(Reply.error)),
+        () => Verdict.give(read_again(recording, resumption, kept, checksum).map(Reply.error)),
       )
     }
   }
@@ -137,30 +126,46 @@ fn Download.run(edit self, edit connection: Connection, terms: Terms) {
   while @in_flight.count() > 0 { @read_receipt(edit connection) }
 }
 
-fn take_fingerprint(recording: Recording, terms: Terms) -> Fingerprint? {
-  claim before Recording.fingerprint(_, size, seed) { size == terms.from and terms.seed == seed }
+fn take_fingerprint(recording: Recording, resumption: Resumption) -> Fingerprint? {
+  claim before Recording.fingerprint(_, size, seed) {
+    resumption == Resumption.by_fingerprint(size, seed)
+  }
 
-  verdict = terms.seed.map(seed => Reply.kept(recording.fingerprint(terms.from, seed)) catch e {
-    Reply.error(e)
-  })
+  var verdict: Reply? = none
+  if resumption is :by_fingerprint(size, seed) {
+    verdict = Reply.kept(recording.fingerprint(size, seed)) catch e { Reply.error(e) }
+  }
 
   Verdict.give(verdict)
   if verdict is some(:kept(digest)) { digest } else { none }
 }
 
 // Returns why the download can't be finished, if it can't.
-fn read_again(recording: Recording, terms: Terms, kept: Fingerprint?, checksum: u32) -> Refusal? {
-  is_same = reads_the_same(recording, terms, kept, checksum) catch e { return e }
+fn read_again(
+  recording: Recording,
+  resumption: Resumption,
+  kept: Fingerprint?,
+  checksum: u32,
+) -> Refusal? {
+  is_same = reads_the_same(recording, resumption, kept, checksum) catch e { return e }
   if is_same { none } else { :changed }
 }
 
 // Reads all of the file or excerpt again. If nothing differs from the first time, the client has it
 // as it was between the two.
-fn reads_the_same(recording: Recording, terms: Terms, kept: Fingerprint?, sent: u32) -> Bool {
+fn reads_the_same(
+  recording: Recording,
+  resumption: Resumption,
+  kept: Fingerprint?,
+  sent: u32,
+) -> Bool {
   if not recording.header_holds() { return false }
-  if terms.held is some(held) and not recording.starts_with(held) { return false }
-  if terms.seed is some(seed) and kept != recording.fingerprint(terms.from, seed) { return false }
-  var checksum = u32(0), at = terms.from, plain = List<u8>()
+  if resumption is :by_hash(start) and not recording.starts_with(start) { return false }
+  if resumption is :by_fingerprint(size, seed) and kept != recording.fingerprint(size, seed) {
+    return false
+  }
+
+  var checksum = u32(0), at = resumption.kept_size(), plain = List<u8>()
   while at < recording.size() {
     if not tasks.yield_now() { fail Refusal.stopping }
     span = recording.span_at(at)
@@ -229,7 +234,7 @@ fn Download.look_ahead(edit self) {
     @position += span.size
     var ticket: Ticket? = none
     if @upcoming.last() is some(before) and before.ticket is none {
-      job = Job { version: @recording.version, span, speeds: @speeds, knows_lanes: @knows_lanes }
+      job = Job { version: @recording.version, span, speeds: @speeds, dialect: @dialect }
       ticket = Jobs.offer(@helper, job)
     }
 
@@ -240,13 +245,13 @@ fn Download.look_ahead(edit self) {
 // While two cores pack side by side, each piece holds up the stage for half of its time.
 fn Download.send_next(edit self, connection: Connection, span: Span, take ticket: Ticket?) {
   began = Clock.monotonic()
-  if take ticket is some(held) and held.collect() is some(parcel) {
+  if take ticket is some(offer) and offer.collect() is some(parcel) {
     @was_helped = true
     time = parcel.prepared.time + (Clock.monotonic() - began)
     return @send_piece(connection, span.start, parcel.prepared, time / 2)
   }
 
-  own = preparing.prepare(@recording, span, @speeds, @knows_lanes, edit @plain, edit @workspace)
+  own = preparing.prepare(@recording, span, @speeds, @dialect, edit @plain, edit @workspace)
   @send_piece(connection, span.start, own, if @was_helped { own.time / 2 } else { own.time })
   @workspace.reuse(own.piece)
   @was_helped = false
@@ -317,15 +322,9 @@ fn Download.send_piece(
 }
 
 fn Download.dispatch(self, now: MonotonicTime) -> Dispatch? {
-  after = now - @started_at
-  match @detail {
-    :untimed => none
-    :timed => Dispatch { after, flow: :untold }
-    :detailed => Dispatch {
-      after,
-      flow: if now - @held_up_at < max_roughness { :held_up } else { :free },
-    }
-  }
+  if not @dialect.has(:times) { return none }
+  flow: Flow = if now - @held_up_at < max_roughness { :held_up } else { :free }
+  Dispatch { after: now - @started_at, flow: if @dialect.has(:flow) { flow } else { :untold } }
 }
 
 fn has_input(connection: Connection) -> Bool {

@@ -2,6 +2,7 @@
 // `cores.compute` wouldn't do, as it leaves a job this short on the caller's core.
 import cores
 import tasks
+import ./dialect { Dialect }
 import ./outline { Span }
 import ./packing/piece { Workspace }
 import ./preparing { Parcel }
@@ -9,7 +10,7 @@ import ./recording { Recording, Version }
 import ./speeds { Speeds }
 
 // The helper reads the piece for itself, so that only the packed form has to pass between cores.
-pub data Job { version: Version, span: Span, speeds: Speeds, knows_lanes: Bool }
+pub data Job { version: Version, span: Span, speeds: Speeds, dialect: Dialect }
 
 type Progress = offered(core: Int, job: Job) | begun | done(Frozen<Parcel>?)
 
@@ -69,7 +70,7 @@ fn Job.run(self, folder: Path, edit plain: List<u8>, edit workspace: Workspace) 
     source,
     @span,
     @speeds,
-    @knows_lanes,
+    @dialect,
     edit plain,
     edit workspace,
   ) catch _ {

@@ -2,6 +2,7 @@
 must not panic
 
 import ./choice
+import ./dialect { Dialect }
 import ./packing/layout { Layout, PieceSize }
 import ./packing/piece { Method }
 import ./packing/sampling
@@ -31,8 +32,8 @@ spec fn expected_time(
   speeds.forecast(method, plain_size, size).times.slowest()
 }
 
-pub fn best_method(plain: [u8], layout: Layout, speeds: Speeds, knows_lanes: Bool) -> Method {
-  spec is_quick = knows_lanes and sampling.suits_lanes(plain, layout)
+pub fn best_method(plain: [u8], layout: Layout, speeds: Speeds, dialect: Dialect) -> Method {
+  spec is_quick = dialect.has(:lanes) and sampling.suits_lanes(plain, layout)
   require piece.fits(plain, layout)
   claim is_offered(result, is_quick)
 
@@ -49,7 +50,7 @@ pub fn best_method(plain: [u8], layout: Layout, speeds: Speeds, knows_lanes: Boo
   claim expected_time(speeds, result, plain.size, sampling.estimate_size(plain, layout, result))
     <= expected_time(speeds, :plain, plain.size, plain.size)
 
-  packings: [Method; 3] = if knows_lanes and sampling.suits_lanes(plain, layout) {
+  packings: [Method; 3] = if dialect.has(:lanes) and sampling.suits_lanes(plain, layout) {
     [:runs, :planes, :lanes]
   } else {
     [:runs, :differences, :prediction]
@@ -87,11 +88,11 @@ pub fn best_method(plain: [u8], layout: Layout, speeds: Speeds, knows_lanes: Boo
 
 // The methods to compare with the first choice, if there's time. Those that most often beat it
 // come first.
-pub fn rivals(plain: [u8], layout: Layout, knows_lanes: Bool) -> List<Method> {
+pub fn rivals(plain: [u8], layout: Layout, dialect: Dialect) -> List<Method> {
   // An older client is only sent what it can unpack.
-  claim knows_lanes or not (result.has(:planes) or result.has(:lanes))
+  claim dialect.has(:lanes) or not (result.has(:planes) or result.has(:lanes))
 
-  if knows_lanes and plain.size / layout.frame_size() >= min_frames_to_try_lanes {
+  if dialect.has(:lanes) and plain.size / layout.frame_size() >= min_frames_to_try_lanes {
     [:runs, :lanes, :planes, :prediction, :differences]
   } else {
     [:runs, :prediction, :differences]

@@ -31,6 +31,6 @@ test "skipping samples never changes the choice" (
     learned.forecast(method, plain.size, sampling.estimate_size(plain, layout, method))
   })
 
-  expect best_method(plain, layout, learned, is_quick)
+  expect best_method(plain, layout, learned, if is_quick { :untimed } else { :original })
     == choice.choose(forecasts[0], forecasts).method
 }

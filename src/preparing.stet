@@ -1,5 +1,6 @@
 // The server's packing stage, which takes a piece from the disk to the link.
 import tasks
+import ./dialect { Dialect }
 import ./outline { Span }
 import ./packing/piece { Label, Method, Piece, Workspace }
 import ./planning
@@ -46,7 +47,7 @@ pub fn prepare(
   recording: Recording,
   span: Span,
   speeds: Speeds,
-  knows_lanes: Bool,
+  dialect: Dialect,
   edit plain: List<u8>,
   edit workspace: Workspace,
 ) -> Prepared fails Refusal {
@@ -54,10 +55,10 @@ pub fn prepare(
   // or else by a rival that the client knows.
   claim if succeeds {
     method = result.piece.label.method
-    result.tried == planning.best_method(plain, span.layout, speeds, knows_lanes)
+    result.tried == planning.best_method(plain, span.layout, speeds, dialect)
       and (method == result.tried
         or method is :plain
-        or planning.rivals(plain, span.layout, knows_lanes).has(method))
+        or planning.rivals(plain, span.layout, dialect).has(method))
   }
 
   // What's sent is the span's own bytes, or a packing that's smaller.
@@ -75,7 +76,7 @@ pub fn prepare(
   began = Clock.monotonic()
   if not tasks.yield_now() { fail Refusal.stopping }
   recording.read(span, edit plain)
-  tried = planning.best_method(plain, span.layout, speeds, knows_lanes)
+  tried = planning.best_method(plain, span.layout, speeds, dialect)
   if tried is :plain {
     unpacked = Piece { label: Label.of(plain, span.layout, :plain), payload: [] }
     return Prepared { piece: unpacked, tried, time: Clock.monotonic() - began, comparing: 0s }
@@ -87,7 +88,7 @@ pub fn prepare(
   // A sample can be far off for a track that only jumps now and then, as a held sensor or a pulse
   // does. So while the link leaves time for it, other methods are judged by what they really make.
   var comparing = 0s
-  for method in planning.rivals(plain, span.layout, knows_lanes) {
+  for method in planning.rivals(plain, span.layout, dialect) {
     size = packed.payload.size
     if method == tried or not speeds.has_time_for(method, plain.size, size, time + comparing) {
       continue

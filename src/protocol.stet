@@ -2,6 +2,7 @@
 must not panic
 
 import codec
+import ./dialect { Dialect }
 import ./fingerprint { Fingerprint, Seed }
 import ./packing/layout { Channels, Layout, PieceSize, Width }
 import ./packing/piece { Label, Method }
@@ -53,24 +54,25 @@ pub table Refusal | meaning: Str {
   stopping        | "the server is shutting down"
 }
 
-// How much a client asks to be told. A timed download says when each piece is sent, and a detailed
-// one also says whether the link is holding the server up, and has any warning about an excerpt.
-pub table Detail | prefix: Str {
-  untimed        | ""
-  timed          | "timed "
-  detailed       | "detailed "
-}
+// The client's first line.
+pub type Request = list | long_list | download(Order)
 
-// The client's first line. `fetch` and `rest` are from a client that knows planes and lanes, and
-// take the places of `get` and `resume`. With a selection, the file that they download is that
-// excerpt.
-pub type Request =
-  | list
-  | long_list
-  | get(Name)
-  | resume(Name, Prefix)
-  | fetch(name: Name, detail: Detail, selection: Selection?)
-  | rest(name: Name, from: Size, seed: Seed, detail: Detail, selection: Selection?)
+// With a selection, the file that's downloaded is that excerpt.
+pub data Order {
+  name: Name,
+  dialect: Dialect,
+  resumption: Resumption = :afresh,
+  selection: Selection? = none,
+}
+  where if dialect.has(:fingerprints) {
+    resumption is not :by_hash(_)
+  } else {
+    resumption is not :by_fingerprint(_, _) and selection is none
+  }
+
+// What the client has kept from an earlier download, and how that's checked. The server compares a
+// hash before it begins, but sends its fingerprint along with the rest, for the client to compare.
+pub type Resumption = afresh | by_hash(Prefix) | by_fingerprint(size: Size, seed: Seed)
 
 // The client's answer to a piece, with how long it took to arrive, and to unpack and save.
 pub data Receipt { receiving: Duration, unpacking: Duration }
@@ -103,19 +105,11 @@ pub type Reply =
   | error(Refusal)
   | misfit(Misfit)
 
-// How much of the file the client says that it has.
-pub fn Request.held_size(self) -> Size {
+pub fn Resumption.kept_size(self) -> Size {
   match self {
-    :resume(_, held) => held.size
-    :rest(_, from, _, _, _) => from
-    :list | :long_list | :get(_) | :fetch(_, _, _) => 0
-  }
-}
-
-pub fn Request.selection(self) -> Selection? {
-  match self {
-    :fetch(_, _, asked) | :rest(_, _, _, _, asked) => asked
-    :list | :long_list | :get(_) | :resume(_, _) => none
+    :afresh => 0
+    :by_hash(kept) => kept.size
+    :by_fingerprint(size, _) => size
   }
 }
 
@@ -123,41 +117,56 @@ pub fn Request.line(self) -> Text {
   match self {
     :list => "list\n"
     :long_list => "list long\n"
-    :get(name) => "get {name}\n"
-    :fetch(name, detail, asked) => "{preamble(detail, asked)}fetch {name}\n"
-    :rest(name, from, seed, detail, asked) =>
-      "{preamble(detail, asked)}rest {from} {codec.hex(seed)} {name}\n"
-    :resume(name, held) => "resume {held.size} {codec.hex(held.digest)} {name}\n"
+    :download(order) => order.line()
   }
 }
 
-fn preamble(detail: Detail, asked: Selection?) -> Text {
-  excerpt = asked.map(chosen => "excerpt {chosen.words()} ") else ""
-  "{excerpt}{detail.prefix}"
+pub fn Order.line(self) -> Text {
+  excerpt = @selection.map(chosen => "excerpt {chosen.words()} ") else ""
+  verb: Text = match @resumption {
+    :afresh => if @dialect.has(:fingerprints) { "fetch" } else { "get" }
+    :by_hash(kept) => "resume {kept.size} {codec.hex(kept.digest)}"
+    :by_fingerprint(size, seed) => "rest {size} {codec.hex(seed)}"
+  }
+
+  "{excerpt}{@dialect.prefix}{verb} {@name}\n"
 }
 
 pub fn Request.parse(line: [u8]) -> Request? {
   text = try line.utf8()
   if text == "list" { return :list }
   if text == "list long" { return :long_list }
-  if text.strip_prefix("get ") is some(name) { return :get(try Name.of(name)) }
-  ["excerpt", start, end, channels, rest] =
-    text.split_n(' ', 5)[..] else return parse_download(text, none)
-  parse_download(rest, try Selection.parse(start, end, channels))
+  if text.split_n(' ', 5)[..] is ["excerpt", start, end, channels, rest] {
+    return :download(try parse_newer(rest, try Selection.parse(start, end, channels)))
+  }
+
+  :download(try (parse_original(text) else parse_newer(text, none)))
 }
 
-fn parse_download(text: Str, chosen: Selection?) -> Request? {
-  detail = try Detail.all.last_where(one => text.starts_with(one.prefix))
-  asked = text.trim_prefix(detail.prefix)
-  if asked.strip_prefix("fetch ") is some(name) { return :fetch(try Name.of(name), detail, chosen) }
-
-  [verb, size_word, hex, name_word] = asked.split_n(' ', 4)[..] else return none
-  (size, digest, name) = (try parse_size(size_word), try parse_digest(hex), try Name.of(name_word))
-  match verb {
-    "resume" if detail is :untimed and chosen is none => :resume(name, Prefix { size, digest })
-    "rest" => :rest(name, size, digest, detail, chosen)
-    else => none
+fn parse_original(text: Str) -> Order? {
+  if text.strip_prefix("get ") is some(name) {
+    return Order { name: try Name.of(name), dialect: :original }
   }
+
+  (size, digest, name) = try parse_kept(try text.strip_prefix("resume "))
+  Order { name, dialect: :original, resumption: :by_hash(Prefix { size, digest }) }
+}
+
+fn parse_newer(text: Str, chosen: Selection?) -> Order? {
+  dialect = Dialect.of_prefix(text)
+  asked = text.trim_prefix(dialect.prefix)
+  if asked.strip_prefix("fetch ") is some(name) {
+    return Order { name: try Name.of(name), dialect, selection: chosen }
+  }
+
+  (size, seed, name) = try parse_kept(try asked.strip_prefix("rest "))
+  Order { name, dialect, resumption: :by_fingerprint(size, seed), selection: chosen }
+}
+
+// The words after `resume` or `rest`.
+fn parse_kept(text: Str) -> (Size, [u8; 32], Name)? {
+  [size, hex, name] = text.split_n(' ', 3)[..] else return none
+  (try parse_size(size), try parse_digest(hex), try Name.of(name))
 }
 
 pub fn Receipt.line(self) -> Text { "got {@receiving.micros()} {@unpacking.micros()}\n" }

@@ -5,7 +5,8 @@ test "a request reads back" (request: Request) {
 }
 
 test "only fetch and rest can be timed or detailed" {
-  expect Request.parse("timed fetch timed a") == Request.fetch("timed a", :timed, none)
+  expect Request.parse("timed fetch timed a")
+    == Request.download(Order { name: "timed a", dialect: :timed })
   expect Request.parse(
     "{each("timed", "detailed")} {each("list", "get a", "timed fetch a", "resume 1 {"00".repeat(32)} a")}"
   ) is none
@@ -23,8 +24,13 @@ test "the longest request fits in a line" {
   (time, list) =
     ("{"9".repeat(99)}.{"9".repeat(20)}", List.filled_by(85, i => "{10_000 + i}").join(",") + ",99")
   expect list.size == selection.max_list_size
-  request =
-    Request.rest("n".repeat(255), 1 << 56, [0; 32], :detailed, Selection.of(time, "9{time}", list))
+  request = Request.download(Order {
+    name: "n".repeat(255),
+    dialect: :detailed,
+    resumption: :by_fingerprint(1 << 56, [0; 32]),
+    selection: Selection.of(time, "9{time}", list),
+  })
+
   expect request.line().size <= max_line_size
     and Request.parse(unterminated(request.line())) == request
 }

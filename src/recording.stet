@@ -180,13 +180,13 @@ fn pause_if_due(edit paused_at: MonotonicTime) {
   }
 }
 
-pub fn Recording.starts_with(self, held: Prefix) -> Bool fails Refusal {
-  if held.size > @size() { return false }
-  own = Prefix.of(@file, held.size) catch e {
+pub fn Recording.starts_with(self, kept: Prefix) -> Bool fails Refusal {
+  if kept.size > @size() { return false }
+  own = Prefix.of(@file, kept.size) catch e {
     fail if e.reason is :changed { Refusal.changed } else { unreadable(e) }
   }
 
-  own == held
+  own == kept
 }
 
 fn stat_of(file: io.File) -> io.Stat fails Refusal {

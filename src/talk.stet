@@ -3,10 +3,10 @@ import io
 import net
 import tasks
 import server/listener
-import ./download { Terms }
-import ./protocol { Name, Refusal, Reply, Request }
+import ./download
+import ./protocol { Name, Order, Refusal, Reply, Request, Resumption }
 import ./recording { Recording }
-import ./selection { Misfit }
+import ./selection { Misfit, Selection }
 
 pub const options: listener.Options = listener.Options {
   shutdown_timeout: 4s,
@@ -37,25 +37,39 @@ fn answer(edit connection: listener.Connection, folder: Path, line: [u8], helper
   match request {
     :list => send_list(edit connection, folder)
     :long_list => send_long_list(edit connection, folder)
-    :fetch(name, detail, some(asked)) | :rest(name, _, _, detail, some(asked)) => {
-      // Even one piece of an excerpt can take several reads.
-      socket = connection.socket
-      unless_hung_up(socket, 0s, () => {
-        recording = Recording.open(folder, name, asked, surplus => {
-          if detail is :detailed { connection.send(Reply.surplus(surplus).line()) }
-        })
-
-        excerpt = recording.version.excerpt else panic("an excerpt was opened")
-        connection.send(Reply.excerpt(excerpt.stretch()).line())
-        download.send(edit connection, name, recording, terms_of(request, recording), helper)
-      })
-    }
-    :get(name) | :resume(name, _) | :fetch(name, _, none) | :rest(name, _, _, _, none) => {
-      recording = Recording.open(folder, name, none, _ => {})
-      terms = unless_hung_up(connection.socket, 0s, () => terms_of(request, recording))
-      download.send(edit connection, name, recording, terms, helper)
+    :download(order) => if order.selection is some(asked) {
+      send_excerpt(edit connection, folder, order, asked, helper)
+    } else {
+      send_whole(edit connection, folder, order, helper)
     }
   }
+}
+
+fn send_whole(edit connection: listener.Connection, folder: Path, order: Order, helper: Int) {
+  recording = Recording.open(folder, order.name, none, _ => {})
+  resumption = unless_hung_up(connection.socket, 0s, () => granted(order.resumption, recording))
+  download.send(edit connection, order.name, recording, order.dialect, resumption, helper)
+}
+
+fn send_excerpt(
+  edit connection: listener.Connection,
+  folder: Path,
+  order: Order,
+  asked: Selection,
+  helper: Int,
+) {
+  // Even one piece of an excerpt can take several reads.
+  socket = connection.socket
+  unless_hung_up(socket, 0s, () => {
+    recording = Recording.open(folder, order.name, asked, surplus => {
+      if order.dialect.has(:warnings) { connection.send(Reply.surplus(surplus).line()) }
+    })
+
+    excerpt = recording.version.excerpt else panic("an excerpt was opened")
+    connection.send(Reply.excerpt(excerpt.stretch()).line())
+    resumption = granted(order.resumption, recording)
+    download.send(edit connection, order.name, recording, order.dialect, resumption, helper)
+  })
 }
 
 // For reading that can go on for long with no write to show that the client has gone. It's stopped
@@ -74,26 +88,18 @@ fn unless_hung_up<R>(
   }
 }
 
-fn terms_of(request: Request, recording: Recording) -> Terms {
+// How the download begins, if the client has `asked` to resume it in this way.
+fn granted(asked: Resumption, recording: Recording) -> Resumption {
   // A download only skips what the client says that it has. Then either that matched the file's
   // start, or the client will be sent the fingerprint to check it by.
-  claim if succeeds and result.from > 0 {
-    (request is :rest(_, from, seed, _, _) and result.from == from and result.seed == seed)
-      or (request is :resume(_, held)
-        and result.from == held.size
-        and Recording.starts_with(_, held) returned true)
+  claim if succeeds and result is not :afresh {
+    result == asked and if asked is :by_hash(kept) { Recording.starts_with(_, kept) returned true }
   }
 
-  match request {
-    :resume(_, held) if recording.starts_with(held) => Terms { from: held.size, held }
-    :rest(_, from, seed, detail, _) if from <= recording.size() => Terms {
-      from,
-      seed,
-      knows_lanes: true,
-      detail,
-    }
-    :rest(_, _, _, detail, _) | :fetch(_, detail, _) => Terms { knows_lanes: true, detail }
-    :list | :long_list | :get(_) | :resume(_, _) => Terms {}
+  match asked {
+    :by_hash(kept) if recording.starts_with(kept) => asked
+    :by_fingerprint(size, _) if size <= recording.size() => asked
+    :afresh | :by_hash(_) | :by_fingerprint(_, _) => :afresh
   }
 }
 

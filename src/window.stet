@@ -4,8 +4,9 @@
 // chosen on old news, and a client that's behind can't watch the link. So there's a fixed lead,
 // which is widened by whatever the link and the client can get through in a round trip, and in
 // the time that bursts or jitter add to that.
+import ./dialect { Dialect }
 import ./paces { WindowPace }
-import ./protocol { Detail, Receipt, max_in_flight, min_in_flight }
+import ./protocol { Receipt, max_in_flight, min_in_flight }
 import ./speeds { Delivery, Lag }
 
 // The fixed lead is enough for a round trip that holds this many pieces, so a near link has no
@@ -23,7 +24,7 @@ const pieces_remembered = 128
 data Sent { delivery: Delivery, at: MonotonicTime }
 
 pub type Window {
-  detail: Detail,
+  dialect: Dialect,
   pieces: Deque<Sent> = Deque(),
   size: Int = 0,  // of their payloads
 
@@ -36,7 +37,7 @@ pub type Window {
 }
 
 // Only a client that times the link truly should be sent more than the fixed lead.
-pub fn Window.new(detail: Detail) -> Window { Window { detail } }
+pub fn Window.new(dialect: Dialect) -> Window { Window { dialect } }
 
 pub fn Window.count(self) -> Size { @pieces.size }
 
@@ -55,7 +56,7 @@ pub fn Window.is_full(self) -> Bool {
   if @count() >= max_in_flight { return true }
   round_trip = @round_trip else return true
 
-  if @detail is :detailed and not @covers_roughness(round_trip) { return false }
+  if @dialect.has(:flow) and not @covers_roughness(round_trip) { return false }
   in_round_trip = @count() - min_in_flight + near_count
 
   // The link gets a quarter more, since few round trips are as quick as the quickest.
@@ -83,7 +84,7 @@ pub fn Window.confirm(edit self, receipt: Receipt, now: MonotonicTime) -> Delive
   delivery.times.sending = receipt.receiving
   delivery.times.unpacking = receipt.unpacking
   @size -= delivery.sent_size
-  if @detail is :untimed { return delivery }
+  if not @dialect.has(:times) { return delivery }
   delay = max(now - sent.at - receipt.receiving - receipt.unpacking, 0s)
   @round_trip = min(@round_trip else delay, delay)
   @slowest_trip = max(@slowest_trip, delay)

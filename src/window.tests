@@ -3,7 +3,7 @@ import ./stages { Times }
 // Keeps the window full, over a link whose receipts are all alike and come `delay` after their
 // pieces, or every other one `spread` later. Returns how many pieces it holds in the end.
 fn settled_count(
-  detail: Detail,
+  dialect: Dialect,
   size: Int,
   receipt: Receipt,
   delay: Duration,
@@ -17,7 +17,7 @@ fn settled_count(
     times: Times {},
   }
 
-  var window = Window.new(detail)
+  var window = Window.new(dialect)
   sent_at = Clock.monotonic()
   for i in 0..300 {
     while not window.is_full() { window.add(delivery, sent_at) }
@@ -31,25 +31,26 @@ fn settled_count(
 }
 
 test "a near link, or an older client, is sent 64 pieces ahead" {
-  (detail, delay) = each(
-    (Detail.detailed, 0s),
-    (Detail.detailed, 10ms),
-    (Detail.timed, 10ms),
-    (Detail.untimed, 600ms),
+  (dialect, delay) = each(
+    (Dialect.detailed, 0s),
+    (Dialect.detailed, 10ms),
+    (Dialect.timed, 10ms),
+    (Dialect.untimed, 600ms),
+    (Dialect.original, 600ms),
   )
-  expect settled_count(detail, 20_000, Receipt { receiving: 1ms, unpacking: 1ms }, delay) == 64
+  expect settled_count(dialect, 20_000, Receipt { receiving: 1ms, unpacking: 1ms }, delay) == 64
 }
 
 test "a distant one is also sent what its slower stage gets through in a round trip" {
   size = each(10, 20_000)
   expect settled_count(
-    each(Detail.timed, Detail.detailed),
+    each(Dialect.timed, Dialect.detailed),
     size,
     Receipt { receiving: 2ms, unpacking: 1ms },
     400ms,
   ) == 48 + 250
   expect settled_count(
-    each(Detail.timed, Detail.detailed),
+    each(Dialect.timed, Dialect.detailed),
     size,
     Receipt { receiving: 1ms, unpacking: 2ms },
     400ms,
@@ -63,7 +64,7 @@ test "whatever its receipts say, a client is sent only so much ahead" (
 ) {
   receipt = Receipt { receiving: 1us * Int(receiving), unpacking: 1us * Int(unpacking) }
   expect 64
-    <= settled_count(each(Detail.timed, Detail.detailed), 10, receipt, 1h * Int(hours))
+    <= settled_count(each(Dialect.timed, Dialect.detailed), 10, receipt, 1h * Int(hours))
     <= 16_384
 }
 

@@ -1,14 +1,9 @@
 // These tests run the real server, while a whole file changes on its way.
-import sha256
 import server/scenarios { main_host, read_file_bytes, wait, write_bytes }
-import ./answers { finished_copy }
-import ./lab {
-  Record, Relay, Setup, change_mode, fetch, overwrite_quietly, send, stepwise, with_server,
-}
+import ./answers { Verb, finished_copy }
+import ./lab { Record, Relay, Setup, change_mode, overwrite_quietly, send, stepwise, with_server }
 import ./slow_disk { Counter, Reads }
 import /src/packing/signals { silence, wav }
-import /src/prefix
-import /src/protocol { Request }
 
 with scenarios
 with Reads = Counter {}, Relay = Record {}
@@ -39,7 +34,6 @@ const changing_size = 600_000
 
 type Place = Int where 0 <= it < changing_size
 type Pause = Int where 1 <= it <= 40  // milliseconds
-type Verb = fetch | rest | resume
 type Meddling = overwrite(Place, Place) | change_mode | move_away | replace
 type Meddlings = List<(Pause, Meddling)> where it.size <= 4
 
@@ -54,13 +48,8 @@ fn Meddling.apply(self) {
 
 fn check_meddling(verb: Verb, kept: Place, meddlings: Meddlings) {
   var versions: List<List<u8>> = [List.filled(changing_size, u8(0))]
-  (held, seed) = (copy versions[0][..kept], [u8(7); 32])
-  request: Request = match verb {
-    :fetch => :fetch("a", :untimed, none)
-    :rest => :rest("a", kept, seed, :untimed, none)
-    :resume => :resume("a", prefix.Prefix { size: kept, digest: sha256.sha256(held) })
-  }
-
+  (start, seed) = (copy versions[0][..kept], [u8(7); 32])
+  request = verb.order(start, seed)
   var answer = List<u8>()
   with_server([("lab/a", copy versions[0]), ("lab/new", "another recording")], stepwise, () => {
     answer = write_bytes("a", request.line() + "got 1 1\n".repeat(3), 1ms).bytes()
@@ -75,7 +64,7 @@ fn check_meddling(verb: Verb, kept: Place, meddlings: Meddlings) {
     answer += write_bytes("a", "", 1s).bytes()
   })
 
-  if finished_copy(held, seed, answer) is some(file) {
+  if finished_copy(start, seed, answer) is some(file) {
     expect versions.has(file)
   } else {
     expect versions.size > 1
@@ -93,7 +82,7 @@ test "a download ends with one version of the file, and only a change to its byt
 
 test "that holds for a change to both ends of the file, at any moment" {
   set_time_limit(120s)
-  check_meddling(each(Verb.all), 200_000, [
+  check_meddling(each(Verb.fetch, Verb.rest, Verb.resume), 200_000, [
     (1 + 10 * each(0..4), :overwrite(0, changing_size - 1)),
     (1, each(Meddling.change_mode, Meddling.replace)),
   ])

@@ -12,7 +12,7 @@ import /src/main
 import /src/packing/layout { Layout }
 import /src/packing/piece { Method }
 import /src/packing/signals { silence, tongue }
-import /src/protocol { Receipt, Reply, Request }
+import /src/protocol { Order, Receipt, Reply, Request }
 
 with scenarios
 with Reads = Counter {}, Relay = Record {}
@@ -29,9 +29,10 @@ fn fetch_from_test(bytes: [u8], kept: [u8]? = none) -> HostProcess {
   client = start_command("fetch a --from 127.0.0.1:9000 --into home")
   request = Request.parse(send("server", "").trim())
   var answer = copy bytes
-  if request is some(:rest(_, _, seed, _, _)) and kept is some(held) {
+  if request is some(:download(Order { resumption: :by_fingerprint(_, seed), .. }))
+      and kept is some(start) {
     second_line = bytes.find_or_end('\n') + 1
-    answer.replace_range(second_line, second_line, kept_line(held, seed).into_bytes())
+    answer.replace_range(second_line, second_line, kept_line(start, seed).into_bytes())
   }
 
   _ = write_bytes("server", answer, 1s)
@@ -74,7 +75,7 @@ test "a resumed download that has all of its pieces still waits for the verdict 
   scenarios.run(main.main, autostart: false, files: [("home/.a.part", "ab")], () => {
     listen_at("server", 9000)
     _ = start_command("fetch a --from 127.0.0.1:9000 --into home")
-    some(:rest(_, 2, seed, _, _)) =
+    some(:download(Order { resumption: :by_fingerprint(2, seed), .. })) =
       Request.parse(send("server", "").trim()) else panic("that's no resume")
     _ = write_bytes("server", concat(["start 2 4\n", piece_message(2, "cd", :plain)]), 1s)
     wait(10s)
@@ -138,11 +139,11 @@ test "a fetch that's refused doesn't remove an unfinished file that isn't its ow
 }
 
 test "a server that doesn't know the newer requests is asked in the older way" {
-  (held, untimed, older) = each(
+  (kept, untimed, older) = each(
     ("", "fetch a\n", "get a\n"),
     ("ab", "rest 2 ", "resume 2 {codec.hex(sha256.sha256("ab"))} a\n"),
   )
-  scenarios.run(main.main, autostart: false, files: [("home/.a.part", held)], () => {
+  scenarios.run(main.main, autostart: false, files: [("home/.a.part", kept)], () => {
     listen_at("server", 9000)
     _ = start_command("fetch a --from 127.0.0.1:9000 --into home")
     expect send("server", "").starts_with("detailed {untimed}")

@@ -42,9 +42,9 @@ test "two long names that begin alike share an unfinished file, and each ends up
 }
 
 test "an older client resumes by the hash of what it has" {
-  (held, from) = each(("ab", 2), ("ax", 0))
+  (kept, from) = each(("ab", 2), ("ax", 0))
   with_server([("lab/a", "abc")], () => {
-    expect send("a", "resume 2 {codec.hex(sha256.sha256(held))} a\n")
+    expect send("a", "resume 2 {codec.hex(sha256.sha256(kept))} a\n")
       .starts_with("start {from} 3\n")
   })
 }

@@ -1,14 +1,15 @@
 // These tests run the real main where one end takes minutes to read a file, or the other has gone.
-import sha256
 import server/scenarios {
   Checkpoint, HostProcess, checkpoint, close, read_file_bytes, start_command, wait, write_bytes,
   write_file,
 }
+import ./answers { Verb }
 import ./lab { Record, Relay, Setup, change_mode, fetch_command, link_port, with_server }
 import ./slow_disk { Counter, Reads, SlowDisk }
+import /src/dialect { Dialect }
 import /src/packing/signals { silence, wav }
 import /src/prefix { Prefix }
-import /src/protocol { Request }
+import /src/protocol { Order, Request, Resumption }
 import /src/selection { Selection }
 import /test/timing { Link, bursty }
 import /test/wav_files
@@ -73,14 +74,14 @@ test "a download finishes however long either end works, if the link is alive" (
   is_touched: Bool,
 ) {
   set_time_limit(120s)
-  var held = copy recording()[..kept]
-  if is_stale and kept > 0 { held[kept / 2] ^= 1 }
+  var start = copy recording()[..kept]
+  if is_stale and kept > 0 { start[kept / 2] ^= 1 }
   client_disk = SlowDisk { read_ms: 1000 * client_read, write_ms: 1000 * client_write }
   with_server(
     [("lab/a", recording())],
     disks(SlowDisk { read_ms: 1000 * server_read }, client_disk),
     () => {
-      client = start_fetch(held)
+      client = start_fetch(start)
       wait(1s * server_read + 1s)
       if is_touched { change_mode() }
       expect_finished(client, if is_stale { 0 } else { kept })
@@ -114,7 +115,7 @@ test "a server that's still checking says so when it's asked, and an older clien
   asks = each(true, false)
   with_server([("lab/a", recording())], disks(slow_reader), () => {
     size = recording().size
-    request = Request.rest("a", size, [0; 32], :untimed, none)
+    request = Verb.rest.order(recording(), [0; 32])
     expect write_bytes("a", request.line(), 1m).bytes() == "start {size} {size}\n"
     for _ in 0..2 {
       wait(4m)
@@ -141,9 +142,9 @@ fn expect_idle_in_a_second(since: Checkpoint) {
 test "a second after forty clients hang up on a resume, the server is idle, and serves a fetch" {
   size = recording().size
   request = each(
-    Request.resume("a", Prefix { size, digest: [0; 32] }),
-    Request.rest("a", size, [0; 32], :untimed, none),
-    Request.rest("a", size, [0; 32], :timed, none),
+    Order { name: "a", dialect: :original, resumption: :by_hash(Prefix { size, digest: [0; 32] }) },
+    Verb.rest.order(recording(), [0; 32], :untimed),
+    Verb.rest.order(recording(), [0; 32], :timed),
   )
   with_server([("lab/a", recording())], disks(SlowDisk { read_ms: 200 }), () => {
     since = checkpoint()
@@ -170,27 +171,21 @@ test "the server stops reading headers for a client that hangs up on a long list
   })
 }
 
-type Verb = get | resume | fetch | rest
+type Newer = Dialect where it is not :original
 type Stay = Int where 0 <= it <= 10_000
 type ReceiptCount = Int where 0 <= it <= 12
 
 // A download has up to 12 pieces, and up to 10 s of reading if the file is touched.
 test "the server stops reading for a client that hangs up at any point, whichever request it made" (
   verb: Verb,
-  detail: protocol.Detail,
+  newer: Newer,
   kept: Kept,
   receipts: ReceiptCount,
   is_touched: Bool,
   stay_ms: Stay,
 ) {
   set_time_limit(120s)
-  request: Request = match verb {
-    :get => :get("a")
-    :resume => :resume("a", Prefix { size: kept, digest: sha256.sha256(recording()[..kept]) })
-    :fetch => :fetch("a", detail, none)
-    :rest => :rest("a", kept, [0; 32], detail, none)
-  }
-
+  request = verb.order(recording()[..kept], [0; 32], newer)
   with_server([("lab/a", recording())], disks(SlowDisk { read_ms: 250 }), () => {
     since = checkpoint()
     _ = write_bytes("a", request.line() + "got 1 1\n".repeat(receipts), 300ms)
@@ -227,9 +222,13 @@ test "an excerpt finishes however slowly the server reads, and however few chann
 
 test "the server stops reading an excerpt for a client that hangs up, even inside a piece" {
   set_time_limit(120s)
-  asked = Selection.of(none, none, "1")
-  request =
-    each(Request.fetch("wide", :timed, asked), Request.rest("wide", 90_000, [0; 32], :timed, asked))
+  request = Order {
+    name: "wide",
+    dialect: :timed,
+    resumption: each(Resumption.afresh, Resumption.by_fingerprint(90_000, [0; 32])),
+    selection: Selection.of(none, none, "1"),
+  }
+
   with_server([("lab/a", recording())], disks(SlowDisk { read_ms: 400 }), () => {
     add_wide_recording(3)
     since = checkpoint()
@@ -247,7 +246,7 @@ test "a second core that's helping with an excerpt's piece stops for a hang-up t
     since = checkpoint()
 
     // These receipts are those of a link that one core can't keep up with.
-    request = Request.fetch("wide", :untimed, Selection.of(none, none, "1"))
+    request = Order { name: "wide", dialect: :untimed, selection: Selection.of(none, none, "1") }
     _ = write_bytes("a", request.line() + "got 100 1\n".repeat(12), 0s)
     wait(1s * each(14..20))
     close("a")
