@@ -13,8 +13,10 @@ import tasks
 import server/listener
 import ./client
 import ./helping { Jobs }
+import ./listing
 import ./protocol { Name }
 import ./recording
+import ./report { Outcome, Refused }
 import ./selection { Selection }
 import ./talk
 
@@ -110,25 +112,37 @@ fn FetchOptions.selection(self) -> Selection? fails cli.Error {
   }
 }
 
+fn fetch(name: Name, options: FetchOptions) -> u8 {
+  asked = options.selection() catch e { return cli.report(e) }
+  saved_as: Name = options.saved_as else name
+  outcome = Outcome.saved(
+    client.fetch(options.from, name, asked, options.into.path(), saved_as)
+  ) catch e {
+    match e {
+      Refused(refusal) => Outcome.refused(refusal)
+      else => return io.report(1, "squeeze: {e}")
+    }
+  }
+
+  if outcome.warning() is some(warning) { io.print_error(warning) }
+  match outcome {
+    :saved(report) => {
+      for line in report.lines(asked) { Console.print(line) }
+      0
+    }
+    :refused(refusal) => io.report(1, "squeeze: {refusal}")
+  }
+}
+
 // The exit code is 2 for a bad option, and 1 for any other failure.
 fn main() -> u8 {
   command = cli.read<Command>("squeeze") catch e { return cli.report(e) }
   match command {
     :serve(options) => serve(options.listen, options.recordings.path())
     :list(options) => {
-      client.list(options.from, options.long) catch e { return io.report(1, "squeeze: {e}") }
+      listing.list(options.from, options.long) catch e { return io.report(1, "squeeze: {e}") }
       0
     }
-    :fetch(name, options) => {
-      asked = options.selection() catch e { return cli.report(e) }
-      saved_as: Name = options.saved_as else name
-      report = client.fetch(options.from, name, asked, options.into.path(), saved_as) catch e {
-        return io.report(1, "squeeze: {e}")
-      }
-
-      if report.surplus is some(size) { client.warn_of_surplus(size) }
-      for line in report.lines(asked) { Console.print(line) }
-      0
-    }
+    :fetch(name, options) => fetch(name, options)
   }
 }
