@@ -1,6 +1,5 @@
 // Sends one recording. While a piece is on the link, the next is being packed, and the client is
 // unpacking an earlier one. Its receipts say how long that took, which steers the pieces to come.
-import crc
 import net
 import tasks
 import server/listener { Connection, EndReason }
@@ -8,10 +7,10 @@ import ./dialect { Dialect }
 import ./fingerprint { Fingerprint }
 import ./helping { Job, Jobs, Ticket }
 import ./outline { Span }
-import ./packing/piece { Label, Workspace }
+import ./packing/piece { Workspace }
 import ./preparing { Prepared }
 import ./protocol { Dispatch, Flow, Name, Receipt, Refusal, Reply, Resumption }
-import ./recording { Recording }
+import ./recording { Reading, Recording }
 import ./roughness { max_roughness }
 import ./speeds { Delivery, Speeds }
 import ./stages { Times }
@@ -63,7 +62,7 @@ type Download {
   speeds: Speeds,
   in_flight: Window,
   has_asked: Bool = false,  // whether the client has said that it's waiting
-  checksum: u32 = 0,        // of the checksums of the pieces that have been sent
+  reading: Reading,
 
   // These count the pieces that the client has confirmed.
   totals: Times = Times {},
@@ -96,6 +95,7 @@ pub fn send(
     presence: Jobs.enter(),
     speeds: if dialect.has(:times) { Speeds.for_timed_client() } else { Speeds.new() },
     in_flight: Window.new(dialect),
+    reading: Reading.new(resumption),
   }
 
   download.run(edit connection, resumption) catch e {
@@ -113,12 +113,13 @@ fn Download.run(edit self, edit connection: Connection, resumption: Resumption) 
     tasks.all(() => @send_pieces(edit connection), () => take_fingerprint(recording, resumption))
   }
 
+  if kept is some(digest) { @reading.add_fingerprint(digest) }
   if recording.may_have_changed() {
-    checksum = @checksum
+    first = @reading
     with Verdict = Finding {} {
       _ = tasks.all(
         () => @wait_for_verdict(edit connection),
-        () => Verdict.give(read_again(recording, resumption, kept, checksum).map(Reply.error)),
+        () => Verdict.give(recording.read_again(first).map(Reply.error)),
       )
     }
   }
@@ -139,45 +140,6 @@ fn take_fingerprint(recording: Recording, resumption: Resumption) -> Fingerprint
   Verdict.give(verdict)
   if verdict is some(:kept(digest)) { digest } else { none }
 }
-
-// Returns why the download can't be finished, if it can't.
-fn read_again(
-  recording: Recording,
-  resumption: Resumption,
-  kept: Fingerprint?,
-  checksum: u32,
-) -> Refusal? {
-  is_same = reads_the_same(recording, resumption, kept, checksum) catch e { return e }
-  if is_same { none } else { :changed }
-}
-
-// Reads all of the file or excerpt again. If nothing differs from the first time, the client has it
-// as it was between the two.
-fn reads_the_same(
-  recording: Recording,
-  resumption: Resumption,
-  kept: Fingerprint?,
-  sent: u32,
-) -> Bool {
-  if not recording.header_holds() { return false }
-  if resumption is :by_hash(start) and not recording.starts_with(start) { return false }
-  if resumption is :by_fingerprint(size, seed) and kept != recording.fingerprint(size, seed) {
-    return false
-  }
-
-  var checksum = u32(0), at = resumption.kept_size(), plain = List<u8>()
-  while at < recording.size() {
-    if not tasks.yield_now() { fail Refusal.stopping }
-    span = recording.span_at(at)
-    recording.read(span, edit plain)
-    checksum = chain(checksum, Label.of(plain, span.layout, :plain))
-    at += span.size
-  }
-
-  checksum == sent
-}
-
-fn chain(checksum: u32, next: Label) -> u32 { crc.crc32(checksum, next.checksum.le_bytes()) }
 
 // Goes on listening meanwhile, since a check can take longer than the client's patience.
 fn Download.wait_for_verdict(edit self, edit connection: Connection) {
@@ -313,7 +275,7 @@ fn Download.send_piece(
   }
 
   @in_flight.add(delivery, now)
-  @checksum = chain(@checksum, label)
+  @reading.add_piece(label)
   if label.method is not :runs {
     sending = @speeds.choice_pace.measured_time(delivery.sent_size)
     @wants_help =

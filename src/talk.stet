@@ -4,8 +4,9 @@ import net
 import tasks
 import server/listener
 import ./download
+import ./excerpt { Excerpt }
 import ./protocol { Name, Order, Refusal, Reply, Request, Resumption }
-import ./recording { Recording }
+import ./recording { Opened, Recording }
 import ./selection { Misfit, Selection }
 
 pub const options: listener.Options = listener.Options {
@@ -46,7 +47,7 @@ fn answer(edit connection: listener.Connection, folder: Path, line: [u8], helper
 }
 
 fn send_whole(edit connection: listener.Connection, folder: Path, order: Order, helper: Int) {
-  recording = Recording.open(folder, order.name, none, _ => {})
+  recording = Opened.new(folder, order.name).whole()
   resumption = unless_hung_up(connection.socket, 0s, () => granted(order.resumption, recording))
   download.send(edit connection, order.name, recording, order.dialect, resumption, helper)
 }
@@ -61,12 +62,15 @@ fn send_excerpt(
   // Even one piece of an excerpt can take several reads.
   socket = connection.socket
   unless_hung_up(socket, 0s, () => {
-    recording = Recording.open(folder, order.name, asked, surplus => {
-      if order.dialect.has(:warnings) { connection.send(Reply.surplus(surplus).line()) }
-    })
+    opened = Opened.new(folder, order.name)
+    source = opened.samples() else fail Misfit.not_recording
+    if order.dialect.has(:warnings) and excerpt.needs_warning(source, asked) {
+      connection.send(Reply.surplus(source.surplus).line())
+    }
 
-    excerpt = recording.version.excerpt else panic("an excerpt was opened")
-    connection.send(Reply.excerpt(excerpt.stretch()).line())
+    cut = Excerpt.of(source, asked)
+    connection.send(Reply.excerpt(cut.stretch()).line())
+    recording = opened.cut(cut)
     resumption = granted(order.resumption, recording)
     download.send(edit connection, order.name, recording, order.dialect, resumption, helper)
   })
