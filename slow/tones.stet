@@ -24,13 +24,13 @@ fn fetch(lab: Lab, file: [u8], link: Link?, kept: Size = 0, is_stale: Bool = fal
     (report, usage) = fetch_once(lab, file, link, kept, is_stale)
     shaped = link else return report
     Console.print(
-      "the link needed {usage.busy}, held bytes for {usage.held}, and was behind for {usage.behind}"
+      "the link needed {usage.busy}, was occupied for {usage.occupied}, and was behind for {usage.behind}"
     )
 
     // The relay shares this computer. If it couldn't keep to its speed, the run shows nothing.
     // Being a little late for every lot only matters where the time has to be within a fifth.
     if usage.behind > usage.busy / 10 { continue }
-    if report.limit == "sending" and usage.held > usage.busy * 6 / 5 { continue }
+    if report.limit == "sending" and usage.occupied > usage.busy * 6 / 5 { continue }
     check_times(report, shaped, usage)
     return report
   }
@@ -55,7 +55,10 @@ fn check_times(report: Report, link: Link, usage: Usage) {
   if report.limit == "sending" and not report.is_true_to(link) { panic("the limit was mistimed") }
 
   // A link with time to spare is also charged for brief hold-ups, of which the relay has its own.
-  if report.sending > max(usage.busy * 6 / 5, usage.held) { panic("a link was charged too much") }
+  if report.sending > max(usage.busy * 6 / 5, usage.occupied) {
+    panic("a link was charged too much")
+  }
+
   if usage.busy >= max(report.packing, report.unpacking) and report.sending < usage.busy * 4 / 5 {
     panic("a link was charged too little")
   }
@@ -105,7 +108,7 @@ fn check_rough_links(lab: Lab) {
       sensors.recording(1000, 2, 256, 600_000, (_, _) => F64(rng.below(7) - 3))
     } else {
       sensors.recording(48_000, 3, 6, 1200 * 48_000, (frame, channel) => {
-        2_000_000.0 * sensors.held(frame, 48_000, 192, 10 + channel)
+        2_000_000.0 * sensors.reading(frame, 48_000, 192, 10 + channel)
       })
     }
 

@@ -31,7 +31,7 @@ const min_queued_size = 32 << 10
 type Upcoming { span: Span, ticket: Ticket? }
 
 // What comes of a check of the file, which runs in a task of its own. It may be a `kept` or an
-// `error` line, which is held here until it's sent.
+// `error` line, which waits here until it's sent.
 shared port Verdict = Finding { give, is_given, take_line }
 type Finding { is_final: Bool = false, line: Reply? = none }
 

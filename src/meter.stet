@@ -12,7 +12,7 @@ must not panic
 import ./paces { MeterPace }
 import ./packing/layout { PieceSize }
 import ./protocol { Dispatch }
-import ./roughness { Finding, Roughness, Sighting, max_roughness, smooth_allowance }
+import ./roughness { LinkState, Roughness, Sighting, max_roughness, smooth_allowance }
 
 // A piece that roughness leaves in doubt is taken to have kept the link busy for this part of the
 // time since the one before. With none, the server would flood the link with plain pieces.
@@ -101,8 +101,8 @@ pub fn Meter.arrive(edit self, now: MonotonicTime, sent: Dispatch, size: PieceSi
   judgment = if sent.flow is :untold { roughness.taken_for_smooth } else { @roughness.judge(seen) }
   time = @charge(guess, overdue: max(seen.lateness - judgment.allowance, 0s))
 
-  @roughness.note(seen, judgment.finding)
-  @learn_pace(seen, judgment.finding, sent, size, time)
+  @roughness.note(seen, judgment.state)
+  @learn_pace(seen, judgment.state, sent, size, time)
   slack = if @roughness.is_rough() { max_roughness } else { 0s }
   @pace.forget_if_outrun(time, guess.at_pace, slack)
   (@last_sent_after, @unwatched) = (sent.after, 0s)
@@ -141,14 +141,14 @@ fn Meter.charge(edit self, guess: Guess, overdue: Duration) -> Duration {
 fn Meter.learn_pace(
   edit self,
   seen: Sighting,
-  finding: Finding,
+  state: LinkState,
   sent: Dispatch,
   size: PieceSize,
   time: Duration,
 ) {
   require time >= 0s
 
-  match finding {
+  match state {
     :smooth | :queued => {
       // A piece that wasn't watched, and wasn't seen in a queue, would only repeat what's believed.
       is_watched = @unwatched == 0s and not @is_late(seen.came_at)

@@ -126,13 +126,13 @@ table Packing | method: Method | size: PieceSize | time: Duration {
 }
 
 // Tones, sensors that hold their readings, faint noise in 256 channels, and loud noise.
-type Sound = tones | held | faint | noise
+type Sound = tones | sensors | faint | noise
 
 table packings_of(sound: Sound) -> List<Packing> {
-  :tones => [:plain, :planes, :lanes]
-  :held  => [:plain, :runs]
-  :faint => [:plain, :differences, :prediction]
-  :noise => [:plain]
+  :tones   => [:plain, :planes, :lanes]
+  :sensors => [:plain, :runs]
+  :faint   => [:plain, :differences, :prediction]
+  :noise   => [:plain]
 }
 
 data Outcome { received: Int = 0, totals: Times = Times {}, elapsed: Duration = 0s }

@@ -34,16 +34,16 @@ pub data Sighting {
 pub fn Sighting.shows_queue(self) -> Bool { @was_held_up or @delay > max_roughness }
 
 // What a piece shows of the link.
-pub type Finding =
+pub type LinkState =
   | smooth    // it isn't known to be rough
   | queued    // it's full, since roughness can't explain the piece's wait
   | in_doubt  // it's rough, and the piece was off its pace, so the pace may be wrong
   | calm      // it has lately been rough, but the piece kept to its pace
 
 // The `allowance` is how late the piece may be without the link's having been busy.
-pub data Judgment { finding: Finding, allowance: Duration }
+pub data Judgment { state: LinkState, allowance: Duration }
 
-pub const taken_for_smooth = Judgment { finding: :smooth, allowance: smooth_allowance }
+pub const taken_for_smooth = Judgment { state: :smooth, allowance: smooth_allowance }
 
 pub type Roughness {
   earliness: Duration = 0s,  // since the link was last found rough
@@ -71,10 +71,10 @@ pub fn Roughness.judge(self, seen: Sighting) -> Judgment {
 
   is_full = seen.was_held_up or (seen.shows_queue() and @has_queue_lasted(seen))
   allowance = if @is_rough() and not is_full { max_roughness } else { smooth_allowance }
-  Judgment { finding: @finding(seen), allowance }
+  Judgment { state: @state_shown(seen), allowance }
 }
 
-fn Roughness.finding(self, seen: Sighting) -> Finding {
+fn Roughness.state_shown(self, seen: Sighting) -> LinkState {
   if seen.shows_queue() { return :queued }
   is_in_doubt = @earliness + seen.earliness > max_earliness
     or (@stays_steady(seen) and seen.came_at - @steady_since > max_steady_time)
@@ -95,8 +95,8 @@ fn Roughness.stays_steady(self, seen: Sighting) -> Bool {
 
 // ## Recording
 
-pub fn Roughness.note(edit self, seen: Sighting, finding: Finding) {
-  if finding is :queued {
+pub fn Roughness.note(edit self, seen: Sighting, state: LinkState) {
+  if state is :queued {
     if @has_queue_lasted(seen) { @has_had_queue = true }
     @queued_at = @queued_at else seen.missed_at
     return
@@ -105,7 +105,7 @@ pub fn Roughness.note(edit self, seen: Sighting, finding: Finding) {
   @queued_at = none
   @earliness += seen.earliness
   if not @stays_steady(seen) { (@steady_since, @steady_delay) = (seen.came_at, seen.delay) }
-  if finding is :in_doubt {
+  if state is :in_doubt {
     (@rough_for, @earliness) = (calm_pieces, 0s)
   } else if @is_rough() {
     @rough_for -= 1

@@ -5,8 +5,8 @@ import ./packing/piece
 
 with Fs, Disk, FileInfo, FileControl = FakeDisk.new()
 
-// Some pieces arrive together. Other work then keeps the savers off their cores for `held_ms`.
-data Batch { pieces: Int, held_ms: Int }
+// Some pieces arrive together. Other work then keeps the savers off their cores for `blocked_ms`.
+data Batch { pieces: Int, blocked_ms: Int }
 
 // Returns the total unpacking time in the receipts. There's a second's rest after each batch, and
 // the work itself takes no time.
@@ -19,7 +19,7 @@ fn unpacking_time(savers: Int, batches: [Batch]) -> Duration {
       () => tasks.map_index(savers, _ => save_pieces(partial)),
       () => {
         var start = 0
-        for Batch { pieces, held_ms } in batches {
+        for Batch { pieces, blocked_ms } in batches {
           for _ in 0..pieces {
             Inbox.add(Arrival {
               start,
@@ -30,7 +30,7 @@ fn unpacking_time(savers: Int, batches: [Batch]) -> Duration {
             start += 1
           }
 
-          Sim.block_core(held_ms)
+          Sim.block_core(blocked_ms)
           _ = tasks.sleep(1s)
           expect Inbox.saved_size() == start
         }
@@ -47,7 +47,7 @@ fn unpacking_time(savers: Int, batches: [Batch]) -> Duration {
 }
 
 test "a wait for a core between pieces counts as unpacking" {
-  expect unpacking_time(each(1, 2), [Batch { pieces: 10, held_ms: 500 }]) == 500ms
+  expect unpacking_time(each(1, 2), [Batch { pieces: 10, blocked_ms: 500 }]) == 500ms
 }
 
 type SaverCount = Int where 1 <= it <= 2
@@ -58,7 +58,7 @@ test "a saver is busy for just as long as there's a piece for it" (
   savers: SaverCount,
   drawn: List<(Pieces, Milliseconds)>,
 ) {
-  batches = drawn.map(((pieces, held_ms)) => Batch { pieces, held_ms })
-  busy_ms = batches.sum(batch => batch.held_ms * min(batch.pieces, savers))
+  batches = drawn.map(((pieces, blocked_ms)) => Batch { pieces, blocked_ms })
+  busy_ms = batches.sum(batch => batch.blocked_ms * min(batch.pieces, savers))
   expect unpacking_time(savers, batches) == 1ms * busy_ms / savers
 }

@@ -24,7 +24,7 @@ pub fn recording(
 }
 
 // A sine of `speed` radians a second, which is read once in every `hold` frames.
-pub fn held(frame: Int, rate: Int, hold: Int, speed: Int) -> F64 {
+pub fn reading(frame: Int, rate: Int, hold: Int, speed: Int) -> F64 {
   (F64(speed) * F64(frame - frame % hold) / F64(rate)).sin()
 }
 
@@ -39,13 +39,13 @@ pub fn tone_and_six(seconds: Int) -> List<u8> {
   recording(48_000, 3, 7, 48_000 * seconds, (frame, channel) => if channel == 0 {
     200_000.0 * tone(frame, 48_000, edit rng)
   } else {
-    2_000_000.0 * held(frame, 48_000, 192, 9 + channel)
+    2_000_000.0 * reading(frame, 48_000, 192, 9 + channel)
   })
 }
 
 // One 16-bit channel at 32 kHz. Runs make 738 bytes of a second.
 pub fn one_sensor(seconds: Int) -> List<u8> {
-  recording(32_000, 2, 1, 32_000 * seconds, (frame, _) => 10_000.0 * held(frame, 32_000, 256, 9))
+  recording(32_000, 2, 1, 32_000 * seconds, (frame, _) => 10_000.0 * reading(frame, 32_000, 256, 9))
 }
 
 // The same, but with 125 pulses a second. Runs make 1,000 bytes of a second.

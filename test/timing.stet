@@ -61,12 +61,13 @@ pub data Link {
 // The link has this speed once it has been open for a while.
 pub data Change { after: Duration, speed: Int }
 
-// What a link did. `busy` is how long its speed needed for the bytes. `held` is how long it had any
-// on their way, apart from its latency, which is more if the relay itself was kept waiting. It was
-// `behind` for as long as any were over a millisecond late, and last handed some over `handed_at`.
+// What a link did. `busy` is how long its speed needed for the bytes. It was `occupied` while it
+// had any on their way, apart from its latency, which is more if the relay itself was kept waiting.
+// It was `behind` for as long as any were over a millisecond late, and last handed some over
+// `handed_at`.
 pub data Usage {
   busy: Duration = 0s,
-  held: Duration = 0s,
+  occupied: Duration = 0s,
   behind: Duration = 0s,
   handed_at: MonotonicTime = MonotonicTime.distant_past(),
 }
@@ -133,7 +134,7 @@ fn Link.hand_over(self, batch: Batch, to: net.ConnId, opened_at: MonotonicTime, 
 
     _ = Net.write(to, batch.bytes[at..min(end, batch.bytes.size)])
     now = Clock.monotonic()
-    usage.held += now - max(batch.taken_at + @latency, usage.handed_at)
+    usage.occupied += now - max(batch.taken_at + @latency, usage.handed_at)
     usage.behind += max(now - max(due + 1ms, usage.handed_at), 0s)
     usage.handed_at = now
     at = end

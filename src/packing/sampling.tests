@@ -24,7 +24,7 @@ test "an estimate is off by at most a twentieth of the piece" {
   expect_close_estimates(signals.tongue(count), Layout { width: 2, channels: 16 })
 }
 
-test "the excerpts come from all through the piece" {
+test "the snippets come from all through the piece" {
   expect_close_estimates(signals.silence(3 << 14) + signals.speech(1 << 14), mono)
   expect_close_estimates(signals.speech(1 << 14) + signals.silence(3 << 14), mono)
 }

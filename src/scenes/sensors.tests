@@ -32,14 +32,14 @@ test "a tone with six held sensors comes nearly as small as prediction makes it"
 
 test "one held sensor, or steady pulses, come nearly as small as runs make them" {
   set_time_limit(120s)
-  is_held = each(true, false)
-  file = if is_held { sensors.one_sensor(600) } else { sensors.pulses(600) }
-  expect received_for(file, 250_000, each(none, 160)) <= if is_held { 531_000 } else { 720_000 }
+  is_sensor = each(true, false)
+  file = if is_sensor { sensors.one_sensor(600) } else { sensors.pulses(600) }
+  expect received_for(file, 250_000, each(none, 160)) <= if is_sensor { 531_000 } else { 720_000 }
 }
 
 // ## Any rate, from any start
 
-type Track = held | pulses | pulses_in_noise
+type Track = sensor | pulses | pulses_in_noise
 type Channels = Int where 1 <= it <= 48
 type Hold = Int where 1 <= it <= 2000  // frames
 type Doublings = Int where 0 <= it <= 5
@@ -66,7 +66,7 @@ fn check_sensors(track: Track, has_tone: Bool, layout: Layout, hold: Int, first_
       if has_tone and channel == 0 { return height / 10.0 * sensors.tone(frame, 48_000, edit rng) }
       pulse = if frame % hold == 0 { height } else { 0.0 }
       match track {
-        :held => height * sensors.held(frame, 48_000, hold, 9 + channel)
+        :sensor => height * sensors.reading(frame, 48_000, hold, 9 + channel)
         :pulses => pulse
         :pulses_in_noise => pulse + F64(rng.below(3))
       }
@@ -92,6 +92,6 @@ test "on a slow link, held sensors and pulses come within a fifth of the best, a
 
 test "that holds where the best is the form of prediction that isn't sampled" {
   (track, has_tone, width, channels, hold) =
-    each((Track.pulses, false, 3, 2, 5), (Track.held, true, 2, 40, 480))
+    each((Track.pulses, false, 3, 2, 5), (Track.sensor, true, 2, 40, 480))
   check_sensors(track, has_tone, Layout { width, channels }, hold, 0)
 }

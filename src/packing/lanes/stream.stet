@@ -168,39 +168,40 @@ inline fn put_group(
       }
     }
 
-    spec (earlier, held) = (word, Int(total & 63))
+    spec (earlier, pending_bits) = (word, Int(total & 63))
     code = code_at(i)
     word = (word >> Int(code & 63)) | code
     total +%= code
-    prove total & 63 == held + length_of(code)
+    prove total & 63 == pending_bits + length_of(code)
     prove every site: Site {
       (data, bit) = (site.data, 8 * (site.start + at))
       if has_field(data, bit, total & 63, top(word, total & 63)) {
-        has_field(data, bit, held, top(earlier, held)) and has_code(data, bit + held, code)
+        has_field(data, bit, pending_bits, top(earlier, pending_bits))
+          and has_code(data, bit + pending_bits, code)
       }
     } by {
-      code_is_merged(earlier, held, code)
+      code_is_merged(earlier, pending_bits, code)
       fields.value_splits(
         site.data,
         8 * (site.start + at),
-        held,
+        pending_bits,
         length_of(code),
         top(word, total & 63),
       )
     }
   }
 
-  spec held = Int(total & 63)
+  spec pending_bits = Int(total & 63)
   out.store_le64(at, word >> Int((0 -% total) & 63))
-  proof last_byte_is_pending(out, at, word, held)
+  proof last_byte_is_pending(out, at, word, pending_bits)
   at += Int(total & 63) >> 3
   total &= 7
   prove every site: Site {
     if Tail { bytes: out, size: at, word, total }.is_in(site) {
-      is_at(site, old out, old at, word, held)
+      is_at(site, old out, old at, word, pending_bits)
     }
   } by {
-    flush_is_undone(site, old out, out, old at, word, held)
+    flush_is_undone(site, old out, out, old at, word, pending_bits)
   }
 }
 
@@ -407,19 +408,19 @@ proof fn bits_are_merged(word: u64, merged: u64, pending: Int, bits: u64, count:
   claim (both >> pending) & low_mask(count) == bits & low_mask(count)
 }
 
-proof fn code_is_merged(word: u64, held: Int, code: u64) {
+proof fn code_is_merged(word: u64, pending_bits: Int, code: u64) {
   spec length = length_of(code)
-  spec both = top((word >> length) | code, held + length)
+  spec both = top((word >> length) | code, pending_bits + length)
 
-  require 0 <= held <= 46, is_short(code)
+  require 0 <= pending_bits <= 46, is_short(code)
 
-  claim both & low_mask(held) == top(word, held) & low_mask(held)
-  claim (both >> held) & low_mask(length) == top(code, length) & low_mask(length)
+  claim both & low_mask(pending_bits) == top(word, pending_bits) & low_mask(pending_bits)
+  claim (both >> pending_bits) & low_mask(length) == top(code, length) & low_mask(length)
 
   clean = (word >> length) | (top(code, length) <<% (64 - length))
   prove ((word >> length) | code) >> 5 == clean >> 5 by { cases length }
-  low_bits_are_not_top((word >> length) | code, clean, held + length)
-  bits_are_merged(word, clean, held, top(code, length), length)
+  low_bits_are_not_top((word >> length) | code, clean, pending_bits + length)
+  bits_are_merged(word, clean, pending_bits, top(code, length), length)
 }
 
 proof fn low_bits_are_not_top(a: u64, b: u64, count: Int) {
