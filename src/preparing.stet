@@ -61,6 +61,20 @@ pub fn prepare(
         or planning.rivals(plain, span.layout, dialect).has(method))
   }
 
+  // Unless that's plain, the piece is packed by it. What's sent is the piece that came of that, or
+  // else a smaller one.
+  claim if succeeds and result.tried is not :plain {
+    any Workspace.pack(_, bytes, layout, method) returned first {
+      bytes == plain
+        and layout == span.layout
+        and method == result.tried
+        and (result.piece == first or result.piece.payload.size < first.payload.size)
+    }
+  }
+
+  // If it's plain, nothing else is sent.
+  claim if succeeds and result.tried is :plain { result.piece.label.method is :plain }
+
   // What's sent is the span's own bytes, or a packing that's smaller.
   claim if succeeds {
     0 < plain.size == span.size
