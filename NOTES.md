@@ -15,11 +15,13 @@
 12. An excerpt isn't cut short by its header without my being told, unless at most 1 MiB of the file lies past its samples, or either end is too old to warn.
 
 ## Other rules
+These are the ones that SPEC.md, README.md and LIMITS.md don't give.
+
 ### Connections
 - There's no limit on requests.
 - A client that closes just its sending side has hung up, but is still sent a list that takes under 40 ms to read.
 - With an older peer, either end falls back on the requests and methods that both know. Each older request that a client has to try costs another connection.
-- A client too old to ask for times is sent only 64 pieces in each round trip. Any other is sent up to 40 ms further ahead where round trips vary, if it's new enough to ask for details. Neither end needs much more memory on a distant link, even if the other stops answering.
+- A client too old to ask for times is sent only 64 pieces in each round trip. One that asks for details is sent up to 40 ms further ahead where round trips vary. Neither end needs much more memory on a distant link, even if the other stops answering.
 - A download ends before its five minutes of silence are up if the system finds the connection dead, if a single read of the disk takes over 30 s, or if the server is shut down. It can then be resumed.
 
 ### Files
@@ -29,12 +31,12 @@
 - A file that's replaced by a rename during a download arrives as it was when that download began.
 - A file counts as written in the last minute if both its modification time and its change time are that recent by the server's clock, or in the future.
 - `fetch` keeps an unfinished download as `.NAME.part`, by the name that it's to be saved under. Only a name's first 249 bytes are used there, so longer names that begin alike share that file. It's written in place, so a hard link to it changes too. The fetch fails if that file is moved, removed or resized while it runs.
-- `fetch` refuses to replace a file, to use a folder that has no file locks, or to run while another fetch has the same file in the same folder.
+- `fetch` refuses to use a folder that has no file locks, or to run while another fetch has the same file in the same folder.
 - What a resumed download has kept is checked while the rest arrives. If it's wrong, the client connects again, and the server logs the first try as interrupted.
 
 ### The choice of method
 - A download begins by assuming a link of 1 MiB/s, so its first few pieces are squeezed on any link. A link that shows no delay is believed by degrees, over about the first 2 MB received, and on a distant link over a few round trips. Only payloads of 8 KiB or more measure the link, so a file that packs smaller than that throughout stays squeezed.
-- Another method is compared only while the link would take at least twice as long over the piece as either end, and is sent only if it's over a 16th smaller. The quick forms aren't tried on fewer than 128 frames.
+- Another method is compared only if the first choice wasn't plain, and only while the link would take at least twice as long over the piece as either end. It's sent only if it's over a 16th smaller. The quick forms aren't tried on fewer than 128 frames.
 - A method that has looked too slow is reconsidered after 256 pieces, and on a distant link about 16 round trips more. One that hasn't been timed is taken to be held up as much as any lighter one is. None is expected to unpack quicker than plain.
 
 ### The report

@@ -16,7 +16,7 @@ A line is UTF-8, has at most 1,024 bytes, and ends with a line feed. Its words h
 | `detailed fetch …`, `detailed rest …` | the same as with `timed`, but SENT is followed by `held` or `free`, and an excerpt may have a `surplus` line |
 | `excerpt START END CHANNELS …`, and then any `fetch` or `rest` request | an `excerpt` line, and then the same download, of that excerpt in place of the file |
 
-Only `fetch` and `rest` may be answered by the methods `planes` and `lanes`. An older server refuses a request that it doesn't know. The client then asks again with `timed` in place of `detailed`, then with neither, and after that by `get` or `resume`. There's no older way to ask for an excerpt or a long list.
+Only `fetch` and `rest` may be answered by the methods `planes` and `lanes`. An older server refuses a request that it doesn't know. The client then asks again with `timed` in place of `detailed`, then with neither, and after that by `get` or `resume`. It stops after `timed` for an excerpt, since no server that's too old for times has those. There's no older way to ask for a long list either. src/dialect.stet lists what each of these four dialects adds.
 
 In place of any line, the server may send `error WORD` and close. The word is `bad_request`, `not_found`, `changed`, `unreadable`, `full` or `stopping`.
 

@@ -288,7 +288,7 @@ fn check_distant_link(
   far = download(Link { ..link, latency: round_trip / 2 }, 0s, holdup, slowness, pieces, late_start)
   expect far.elapsed <= time_allowed(near.elapsed + late_start, round_trip)
 
-  // A shorter download is one that README.md says can't be timed.
+  // A shorter download is one that LIMITS.md says can't be timed.
   busy = link.time_for(far.received)
   real = Times { ..far.totals, sending: busy }
   if real.slowest() >= 250ms and far.received >= 400_000 {
@@ -344,7 +344,7 @@ type LotSize = Int where 1500 <= it <= 64 << 10
 fn Outcome.is_true_to(self, link: Link) -> Bool {
   real = Times { ..@totals, sending: link.time_for(@received) }
 
-  // A shorter download is one that README.md says can't be timed.
+  // A shorter download is one that LIMITS.md says can't be timed.
   if real.slowest() < 250ms { return true }
   real.of(@totals.limit()) >= real.slowest() * 4 / 5
     and (@totals.limit() is not :sending
@@ -356,7 +356,7 @@ fn check_rough_link(link: Link, sound: Sound, holdup: Duration = 0s) {
   rough = download(link, 0s, holdup, sound: sound)
   expect rough.elapsed <= smooth.elapsed * 4 / 3
 
-  // README.md has two limits here. Above a gigabit, a distant link can go unseen for much of a
+  // LIMITS.md has two limits here. Above a gigabit, a distant link can go unseen for much of a
   // short download, even if it's smooth. And one that's only just full takes long to build up a
   // queue.
   Times { packing, unpacking, .. } = smooth.totals

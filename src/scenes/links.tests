@@ -172,7 +172,7 @@ test "on any link, between any ends, the stage that's named really took longest"
     unpacking: 1ms * write_ms * pieces,
   }
 
-  // A shorter download is one that README.md says can't be timed.
+  // A shorter download is one that LIMITS.md says can't be timed.
   if real.slowest() >= 250ms {
     named = Stage.from_name(report.limit) else panic("that's no stage")
     expect real.of(named) >= real.slowest() * 4 / 5
