@@ -64,12 +64,17 @@ fn check_times(report: Report, link: Link, usage: Usage) {
   }
 }
 
-// Keeps one core busy meanwhile.
+// Runs a program that keeps a core busy. It's killed with this script, even if a check panics.
+fn start_other_work(program: Str, arguments: [Text]) -> exec.Child {
+  :started(other) = exec.start(exec.any_program(program, arguments), exec.Start {
+    group: :tree(0s),
+  }) else panic("the other work didn't start")
+
+  other
+}
+
 fn while_busy<E>(work: fn() fails E) {
-  :started(other) = exec.start(
-    exec.any_program("timeout", ["60", "cksum", "/dev/zero"]),
-    exec.Start {},
-  ) else panic("the other work didn't start")
+  other = start_other_work("timeout", ["60", "cksum", "/dev/zero"])
   work()
   _ = exec.stop(other, :term, 10s)
 }
@@ -77,9 +82,7 @@ fn while_busy<E>(work: fn() fails E) {
 // Gives the client two cores, and makes it share each with four other programs.
 fn check_starved_client(lab: Lab) {
   others = ["2", "3"].flat_map(core => List.filled(4, core)).map(core => {
-    hog = exec.any_program("taskset", ["-c", core, "timeout", "60", "cksum", "/dev/zero"])
-    :started(other) = exec.start(hog, exec.Start {}) else panic("the other work didn't start")
-    other
+    start_other_work("taskset", ["-c", core, "timeout", "60", "cksum", "/dev/zero"])
   })
 
   run = lab.run("fetch tones.wav --into home", cores: "2,3")
