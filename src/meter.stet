@@ -97,7 +97,7 @@ pub fn Meter.arrive(edit self, now: MonotonicTime, sent: Dispatch, size: PieceSi
   guess = @guess(now, sent, size)
   seen = @sighting(now, sent, guess)
 
-  // An older server keeps too little on its way for a full link to be told from a rough one.
+  // Unless the server says when it's held up, a full link can't be told from a rough one.
   judgment = if sent.flow is :untold { roughness.taken_for_smooth } else { @roughness.judge(seen) }
   time = @charge(guess, overdue: max(seen.lateness - judgment.allowance, 0s))
 
